@@ -1,0 +1,76 @@
+// The format of a log's lines. An event begins at a line's first word that starts with @ and a
+// letter. What comes before that, such as a timestamp, is never looked at.
+
+pub data Assignment { key: Text, value: Text }
+
+pub type Event =
+  | start(List<Assignment>)
+  | set(List<Assignment>)
+  | send(id: Text)
+  | receive(id: Text, sender: Text)
+
+pub table Malformed | message: Str {
+  unknown_event     | "expected @start, @set, @send or @recv"
+  bad_state         | "expected KEY=VALUE"
+  bad_send          | "expected @send ID"
+  bad_receipt       | "expected @recv ID from NODE"
+  not_utf8          | "the event isn't UTF-8"
+}
+
+const start_word = "@start"
+
+// Returns none for a line that has no event, such as a node's other output.
+pub fn parse(line: [u8]) -> Event? {
+  at = try (find_start(line) else find_event(line))
+  words = line[at..].words().list()
+  [verb, ..] = words else panic("an event begins with a word")
+  operands = words[1..]
+  match text_of(verb)[..] {
+    "@start" => :start(operands.map(word => parse_assignment(word)))
+    "@set" => {
+      if operands.is_empty() { fail Malformed.bad_state }
+      :set(operands.map(word => parse_assignment(word)))
+    }
+    "@send" => {
+      [id, ..] = operands else fail Malformed.bad_send
+      :send(text_of(id))
+    }
+    "@recv" => {
+      [id, from, sender, ..] = operands else fail Malformed.bad_receipt
+      if from != "from".bytes { fail Malformed.bad_receipt }
+      :receive(text_of(id), text_of(sender))
+    }
+    else => fail Malformed.unknown_event
+  }
+}
+
+// A node that's killed may leave half a line, to which its next run adds a @start. So the last
+// @start counts wherever it is, even in the middle of a word, and what's before it is dropped.
+fn find_start(line: [u8]) -> Size? {
+  for at, byte in reverse line {
+    if byte == '@' and line[at..].strip_prefix(start_word) is some(rest) {
+      if rest.is_empty() or rest[0].is_space() { return at }
+    }
+  }
+
+  none
+}
+
+fn find_event(line: [u8]) -> Size? {
+  for at, byte in line {
+    begins_word = at == 0 or line[at - 1].is_space()
+    if byte == '@' and begins_word and line.get(at + 1) is some(next) and next.is_letter() {
+      return at
+    }
+  }
+
+  none
+}
+
+fn parse_assignment(word: [u8]) -> Assignment {
+  (key, some(value)) = word.cut('=') else fail Malformed.bad_state
+  if key.is_empty() { fail Malformed.bad_state }
+  Assignment { key: text_of(key), value: text_of(value) }
+}
+
+fn text_of(word: [u8]) -> Text { word.utf8() else fail Malformed.not_utf8 }

@@ -1,0 +1,42 @@
+fn assign(key: Str, value: Str) -> Assignment { Assignment { key, value } }
+
+test "each kind of event" {
+  expect parse("@start") == :start([])
+  expect parse("@start role=follower") == :start([assign("role", "follower")])
+  expect parse("@set role=leader  vote=") == :set([assign("role", "leader"), assign("vote", "")])
+  expect parse("@send m1") == :send("m1")
+  expect parse("@recv m1 from a\r") == :receive("m1", "a")
+}
+
+test "a message may be followed by anything" {
+  expect parse("@send m1 hello @bob") == :send("m1")
+  expect parse(concat(["@recv m1 from a ", [0xff]])) == :receive("m1", "a")
+}
+
+test "other output isn't an event" {
+  expect parse(each("", "ready", "mail ann@set.example", "listening @ 9000", "@", "@@set")) is none
+}
+
+test "a mistyped event is refused, and not skipped" {
+  expect parse(each("@recieve m1 from a", "@started")) fails :unknown_event
+  expect parse(each("@set", "@set leader", "@set =x", "@start now")) fails :bad_state
+  expect parse("@send") fails :bad_send
+  expect parse(each("@recv m1", "@recv m1 from", "@recv m1 to a")) fails :bad_receipt
+  expect parse(concat(["@send ", [0xff]])) fails :not_utf8
+}
+
+test "half a line from a killed node is dropped at its restart" {
+  torn = "10:00 @start role=leader"
+  restart = each("@start term=1", "10:01 @start term=1")
+  expect parse("{torn[..each(0..=torn.size)]}{restart}") == :start([assign("term", "1")])
+}
+
+test "what comes before an event has no effect" (prefix: List<u8>) {
+  line = each("@start", "@set role=leader", "@send m1", "@recv m1 from a", "ready")
+  expect parse(concat([prefix.filter(byte => byte != '@'), " ", line])) == parse(line)
+}
+
+test "any bytes are parsed or refused" (verb: u8, rest: List<u8>) {
+  verbs = ["", "@start ", "@set ", "@send ", "@recv "]
+  _ = parse(concat([verbs[verb % 5], rest])) catch _ { none }
+}
