@@ -1,0 +1,97 @@
+// The forbidden combination, such as `role=leader & role=leader`. Each part describes a different
+// node.
+
+// What a node has set since it last started.
+pub type State = Map<Text, Text>
+
+pub data Condition { key: Text, value: Text, is_negated: Bool = false }
+
+// A part with no node of its own may be played by any node.
+pub data Part { node: Size?, conditions: List<Condition> }
+
+// The nodes also have to agree on the value of each key in `same`.
+pub data Rule { parts: List<Part>, same: List<Text> }
+
+// The node that plays each part.
+pub type Cast = List<Size>
+
+pub type BadRule = empty_part | bad_condition(Text) | unknown_node(Text) | too_few_nodes
+
+pub BadRule is Shown {
+  fn text(self) -> Text {
+    match self {
+      :empty_part => "each part needs a KEY=VALUE or a KEY!=VALUE"
+      :bad_condition(word) => "expected KEY=VALUE or KEY!=VALUE, but found {word}"
+      :unknown_node(name) => "{name} isn't one of the nodes"
+      :too_few_nodes => "each part needs a node of its own"
+    }
+  }
+}
+
+pub fn parse(text: Str, same: [Text], names: [Text]) -> Rule {
+  rule = Rule { parts: text.split('&').list().map(part => parse_part(part, names)), same }
+  if rule.casts(names.size).is_empty() { fail BadRule.too_few_nodes }
+  rule
+}
+
+fn parse_part(text: Str, names: [Text]) -> Part {
+  var node: Size? = none, rest = text
+  if text.cut(':') is (label, some(after)) and not label.has('=') {
+    name = label.trim()
+    node = names.find_where(each => each == name) else fail BadRule.unknown_node(name)
+    rest = after
+  }
+
+  conditions = rest.words().list().map(word => parse_condition(word))
+  if conditions.is_empty() { fail BadRule.empty_part }
+  Part { node, conditions }
+}
+
+fn parse_condition(word: Str) -> Condition {
+  (left, some(value)) = word.cut('=') else fail BadRule.bad_condition(word)
+  key = left.trim_suffix("!")
+
+  // `role==leader` would be a rule that silently never matches.
+  if key.is_empty() or value.has('=') { fail BadRule.bad_condition(word) }
+  Condition { key, value, is_negated: key != left }
+}
+
+// A key that isn't set meets no condition, not even a negated one.
+fn Condition.is_met(self, state: State) -> Bool {
+  state.get(@key) is some(value) and (value == @value) != @is_negated
+}
+
+// If a node in this state can play the part, returns the values that the others have to share.
+pub fn Rule.match_part(self, part: Size, state: State) -> List<Text>? {
+  if not @parts[part].conditions.all(condition => condition.is_met(state)) { return none }
+  var values = List<Text>()
+  for key in @same { values.push(try state.get(key)) }
+  values
+}
+
+// Returns every way to give the parts to different nodes. Of those that only swap the nodes of
+// equal parts, it keeps the one that has them in rising order.
+pub fn Rule.casts(self, node_count: Size) -> List<Cast> {
+  var casts: List<Cast> = [[]]
+  for part in @parts {
+    var longer = List<Cast>()
+    for cast in casts {
+      for node in 0..node_count {
+        if @can_add(cast, part, node) { longer.push(cast + [node]) }
+      }
+    }
+
+    casts = longer
+  }
+
+  casts
+}
+
+fn Rule.can_add(self, cast: Cast, part: Part, node: Size) -> Bool {
+  if part.node is some(named) and named != node { return false }
+  for earlier, other in cast {
+    if other == node or (other > node and @parts[earlier] == part) { return false }
+  }
+
+  true
+}

@@ -1,0 +1,40 @@
+const names: List<Text> = ["a", "b", "c"]
+
+fn casts_of(text: Str) -> List<Cast> { parse(text, [], names).casts(names.size) }
+
+fn state(pairs: [(Text, Text)]) -> State { Map.of_pairs(pairs) }
+
+test "a part has conditions, and may name its node" {
+  expect parse("b: role=leader at=x:1&role!=leader", [], names).parts == [
+    Part {
+      node: 1,
+      conditions: [
+        Condition { key: "role", value: "leader" },
+        Condition { key: "at", value: "x:1" },
+      ],
+    },
+    Part { node: none, conditions: [Condition { key: "role", value: "leader", is_negated: true }] },
+  ]
+}
+
+test "a rule that could never match is refused" {
+  expect parse(each("", "x=1 &", "x=1 && x=1", "a:"), [], names) fails :empty_part
+  expect parse(each("leader", "=1", "!=1", "x==1", "x=1,y=2"), [], names) fails :bad_condition(_)
+  expect parse("d: x=1", [], names) fails :unknown_node("d")
+  expect parse(each("a: x=1 & a: x=2", "x=1 & x=1 & x=1 & x=1"), [], names) fails :too_few_nodes
+}
+
+test "each part is played by a different node" {
+  expect casts_of("x=1 & x=1") == [[0, 1], [0, 2], [1, 2]]
+  expect casts_of("x=1 & x=2") == [[0, 1], [0, 2], [1, 0], [1, 2], [2, 0], [2, 1]]
+  expect casts_of("x=1 & b: x=1") == [[0, 1], [2, 1]]
+}
+
+test "a node matches a part only if it has set every key" {
+  rule = parse("role=leader & role!=leader", ["term"], names)
+  expect rule.match_part(0, state([("role", "leader"), ("term", "2")])) == ["2"]
+  expect rule.match_part(1, state([("role", "leader"), ("term", "2")])) is none
+  expect rule.match_part(1, state([("role", "follower"), ("term", "3")])) == ["3"]
+  expect rule.match_part(0, state([("role", "leader")])) is none
+  expect rule.match_part(1, state([("term", "2")])) is none
+}
