@@ -1,0 +1,139 @@
+// Finds the earliest consistent cut at which chosen nodes are in chosen states, as in Garg and
+// Waldecker's "Detection of Weak Unstable Predicates in Distributed Programs".
+//
+// The cut starts before every event, and a node moves on only when it's forced to: its state is
+// wrong, or it has yet to send something that the cut receives. So the cut never passes an answer,
+// and where it ends doesn't depend on the order of the moves or on how much had been logged.
+import ./history { History }
+import ./matches { Matches, Stretch }
+
+// What a node has to be doing: matching a part, in a stretch that began after a position, and
+// perhaps with given shared values.
+pub data Want { part: Size, begun_after: Size = 0, shared: Size? = none }
+
+pub type Search {
+  pub wants: List<Want?>,  // by node
+  pub readonly cut: List<Size>,  // A position past a log's end waits for that node's next event.
+  followed: List<Size>,  // The sendings of the receipts before these positions are in the cut.
+}
+
+pub fn Search.new(take wants: List<Want?>) -> Search {
+  Search { cut: List.filled(wants.size, 0), followed: List.filled(wants.size, 0), wants }
+}
+
+fn is_met(want: Want?, matches: Matches, node: Size, position: Size) -> Bool {
+  claim result == holds(want, matches, node, position)
+
+  wanted = want else return true
+  stretch = matches.at(node, wanted.part, position) else return false
+  stretch.since > wanted.begun_after and (wanted.shared is none or wanted.shared == stretch.shared)
+}
+
+spec fn holds(want: Want?, matches: Matches, node: Int, position: Int) -> Bool {
+  wanted = want else return true
+  tracks = matches.stretches.get(node) else return false
+  track = tracks.get(wanted.part) else return false
+  some(some(stretch)) = track.get(position) else return false
+  stretch.since > wanted.begun_after
+    and if wanted.shared is some(shared) { stretch.shared == shared }
+}
+
+// True if what has been logged so far doesn't rule out that `goal` is an answer. It may reach past
+// the ends of the logs, to events that are still to come.
+spec fn may_answer(goal: [Size], wants: [Want?], history: History, matches: Matches) -> Bool {
+  goal.size == history.logs.size and wants.size == goal.size and every node, log in history.logs {
+    (if goal[node] <= log.steps.size { holds(wants[node], matches, node, goal[node]) })
+      and every at in 0..min(goal[node], log.steps.size) {
+        if log.steps[at] is :receive(_, sender, sent_at) { sent_at < goal[sender] }
+      }
+  }
+}
+
+// However the logs go on, a consistent cut of them that meets the wants is a goal that the search
+// has kept ahead of itself all along.
+pub proof fn later_answers_are_not_ruled_out(
+  goal: [Size],
+  wants: [Want?],
+  history: History,
+  later: History,
+  matches: Matches,
+) {
+  require later.logs.size == history.logs.size and wants.size == goal.size
+  require every node, log in history.logs {
+    log.steps.size <= later.logs[node].steps.size
+      and every at, step in log.steps { later.logs[node].steps[at] == step }
+  }
+
+  require later.is_consistent(goal)
+  require every node, log in history.logs {
+    if goal[node] <= log.steps.size { holds(wants[node], matches, node, goal[node]) }
+  }
+
+  claim may_answer(goal, wants, history, matches)
+}
+
+spec fn is_within(cut: [Size], goal: [Size]) -> Bool {
+  cut.size == goal.size and every node in 0..cut.size { cut[node] <= goal[node] }
+}
+
+// Makes one move that the node forces. Returns false if it forces none.
+pub fn Search.step(edit self, history: History, matches: Matches, node: Size) -> Bool {
+  // The search never passes an answer, whatever is logged later.
+  claim every goal: [Size] {
+    if may_answer(goal, @wants, history, matches) and is_within(old @cut, goal) {
+      is_within(@cut, goal)
+    }
+  }
+
+  steps = history.logs[node].steps
+  if @followed[node] < min(@cut[node], steps.size) {
+    if steps[@followed[node]] is :receive(_, sender, sent_at) {
+      @cut[sender] = max(@cut[sender], sent_at + 1)
+    }
+
+    @followed[node] += 1
+    return true
+  }
+
+  if @cut[node] > steps.size or is_met(@wants[node], matches, node, @cut[node]) { return false }
+  @cut[node] += 1
+  true
+}
+
+// Moves until no move is forced, or `gives_up` is true of the cut. Returns false if it gave up.
+pub fn Search.advance(
+  edit self,
+  history: History,
+  matches: Matches,
+  gives_up: fn([Size]) -> Bool,
+) -> Bool {
+  claim every goal: [Size] {
+    if may_answer(goal, @wants, history, matches) and is_within(old @cut, goal) {
+      is_within(@cut, goal)
+    }
+  }
+
+  var node: Size = 0, nodes_at_rest = 0
+  while nodes_at_rest < history.logs.size {
+    if @step(history, matches, node) {
+      if gives_up(@cut) { return false }
+      nodes_at_rest = 0
+    } else {
+      nodes_at_rest += 1
+      node = (node + 1) % history.logs.size
+    }
+  }
+
+  true
+}
+
+// Returns the nodes whose next events the search needs. After `advance`, the cut is the answer if
+// there are none.
+pub fn Search.awaited(self, history: History) -> List<Size> {
+  var nodes = List<Size>()
+  for node, log in history.logs {
+    if @cut[node] > log.steps.size { nodes.push(node) }
+  }
+
+  nodes
+}
