@@ -1,0 +1,142 @@
+// Turns the bytes of the nodes' logs into events for the detector. A receipt is held back, with
+// all that follows it in its log, until its sending has been read.
+import ./detector { Detector, Finding }
+import ./events { Event }
+import ./rule { Rule }
+
+// Lines are numbered from the start of a node's whole log, across its rotated files.
+pub data Line { number: Size, text: List<u8> }
+
+// Something in a node's log that keeps the rest of it from being checked.
+pub data Problem { node: Size, line_number: Size, reason: Text }
+
+type NodeLog {
+  unfinished_line: List<u8> = [],
+  line_count: Size = 0,
+  event_lines: List<Line> = [],
+  held: Deque<Event> = Deque(),  // the events of the last of `event_lines`
+  is_abandoned: Bool = false,
+}
+
+pub type Cluster {
+  pub readonly detector: Detector,
+  logs: List<NodeLog>,
+  new_problems: List<Problem> = [],
+}
+
+pub fn Cluster.new(rule: Rule, names: [Text]) -> Cluster {
+  Cluster { detector: Detector.new(rule, names), logs: List.filled(names.size, NodeLog {}) }
+}
+
+// Takes the next bytes of a node's log, which may end in the middle of a line.
+pub fn Cluster.feed(edit self, node: Size, bytes: [u8]) uses nothing {
+  var rest = bytes
+  while not @logs[node].is_abandoned {
+    (piece, after) = rest.cut('\n')
+    @logs[node].unfinished_line.extend(piece)
+    rest = after else return
+    if @logs[node].finish_line() is some(reason) { @abandon(node, reason) }
+  }
+}
+
+// Returns the reason if the line can't be used.
+fn NodeLog.finish_line(edit self) -> Str? {
+  var text = replace(edit @unfinished_line, [])
+
+  // A file that's truncated under a writer that doesn't append begins with a run of zeros.
+  text.retain(byte => byte != 0)
+  parsed = events.parse(text) catch malformed { return malformed.message }
+  if parsed is some(event) {
+    if @event_lines.is_empty() and event is not :start(_) {
+      return "the first event isn't @start, so the log's beginning is missing"
+    }
+
+    @event_lines.push(Line { number: @line_count + 1, text })
+    @held.push_back(event)
+  }
+
+  @line_count += 1
+  none
+}
+
+// Takes no more of a node's log, since skipping a receipt could make up a witness. The lines that
+// were read before still count, so the verdict doesn't depend on when the problem is met.
+pub fn Cluster.abandon(edit self, node: Size, reason: Str) {
+  @logs[node].is_abandoned = true
+  @new_problems.push(Problem { node, line_number: @logs[node].line_count + 1, reason })
+}
+
+pub fn Cluster.is_abandoned(self, node: Size) -> Bool { @logs[node].is_abandoned }
+
+// Returns the reasons that logs have been abandoned for since the last call.
+pub fn Cluster.take_problems(edit self) -> List<Problem> { replace(edit @new_problems, []) }
+
+pub fn Cluster.find(edit self) -> Finding? uses nothing {
+  var has_released = true
+  while has_released {
+    has_released = false
+    for node in 0..@logs.size {
+      while @release_next(node) { has_released = true }
+    }
+  }
+
+  @detector.find()
+}
+
+fn Cluster.release_next(edit self, node: Size) -> Bool {
+  edit log = @logs[node]
+  event = log.held.first() else return false
+  is_added = @detector.add(node, event) catch bad_message {
+    reason = match bad_message {
+      :sent_twice(id) => "{id} was sent before, so its receipts are ambiguous"
+      :unknown_sender(name) => "the sender {name} isn't one of the nodes"
+    }
+
+    @new_problems.push(Problem { node, line_number: log.first_held_number(), reason })
+    log.is_abandoned = true
+    log.held.clear()
+    return false
+  }
+
+  if is_added { _ = log.held.pop_front() }
+  is_added
+}
+
+fn NodeLog.first_held_number(self) -> Size { @event_lines[@event_lines.size - @held.size].number }
+
+// The line that brought a node to a position, or none before its first event.
+pub fn Cluster.line_at(self, node: Size, position: Size) -> read Line? {
+  @logs[node].event_lines.get(position - 1)
+}
+
+// The receipt that a node's log is held at, after `find`.
+pub fn Cluster.held_receipt(self, node: Size) -> Problem? {
+  log = @logs[node]
+  some(:receive(id, sender)) = log.held.first() else return none
+  reason = "no sending of {id} has been reached in {sender}'s log"
+  Problem { node, line_number: log.first_held_number(), reason }
+}
+
+// What's left unchecked if the logs end here, apart from the logs that were abandoned.
+pub fn Cluster.loose_ends(self) -> List<Problem> {
+  var problems = List<Problem>()
+  for node, log in @logs {
+    if @held_receipt(node) is some(problem) {
+      problems.push(problem)
+    } else if not log.is_abandoned and log.unfinished_line.any(byte => byte != 0) {
+      problems.push(Problem {
+        node,
+        line_number: log.line_count + 1,
+        reason: "the line has no end",
+      })
+    } else if not log.is_abandoned and log.event_lines.is_empty() {
+      problems.push(Problem {
+        node,
+        line_number: log.line_count + 1,
+        reason: "there are no events",
+      })
+    }
+  }
+
+  problems
+}

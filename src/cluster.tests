@@ -1,0 +1,91 @@
+import random
+import ./model
+import ./rule
+
+fn two_leaders(logs: [Str]) -> Cluster {
+  names = model.names[..logs.size]
+  var cluster = Cluster.new(rule.parse("role=leader & role=leader", [], names), names)
+  for node, log in logs { cluster.feed(node, log) }
+  cluster
+}
+
+fn places(problems: [Problem]) -> List<(Size, Size)> {
+  problems.map(problem => (problem.node, problem.line_number))
+}
+
+test "a receipt that's read before its sending waits for it" {
+  var cluster = two_leaders(["@start role=leader\n", "@start\n@recv m1 from a\n@set role=leader\n"])
+  expect cluster.find() is none
+  expect places(cluster.loose_ends()) == [(1, 2)]
+
+  var resigned = copy cluster
+  resigned.feed(0, "@set role=follower\n@send m1\n")
+  expect resigned.find() is none and resigned.loose_ends() == []
+
+  cluster.feed(0, "@send m1\n@set role=follower\n")
+  expect cluster.find()?.witness.cut == [2, 3]
+}
+
+test "receipts that each come before the other's sending are never used" {
+  log = "@start\n@recv m from NODE\n@send m\n@set role=leader\n"
+  var cluster = two_leaders([log.replace("NODE", "b"), log.replace("NODE", "a")])
+  expect cluster.find() is none and places(cluster.loose_ends()) == [(0, 2), (1, 2)]
+}
+
+test "half a line doesn't count" {
+  var cluster = two_leaders(["@start role=leader\n", "@start\n@set role=leader"])
+  expect cluster.find() is none and places(cluster.loose_ends()) == [(1, 2)]
+  cluster.feed(1, "-elect\n")
+  expect cluster.find() is none and cluster.loose_ends() == []
+}
+
+test "a log with no events is a loose end" {
+  expect places(two_leaders(["", "hello\n"]).loose_ends()) == [(0, 1), (1, 2)]
+}
+
+test "a log counts up to its first bad line, and no further" {
+  bad = each("@recieve m from a", "@send m", "@recv m from z")
+  leader = "@start role=leader\n"
+  var after = two_leaders([leader, "@start\nhello\n@send m\n{bad}\n@set role=leader\n"])
+  expect after.find() is none and after.is_abandoned(1)
+  expect places(after.take_problems()) == [(1, 4)] and after.take_problems() == []
+
+  var before = two_leaders([leader, "@start\n@send m\n@set role=leader\n{bad}\n"])
+  expect before.find()?.witness.cut == [1, 3]
+}
+
+test "a log that has lost its beginning isn't used" {
+  var cluster = two_leaders(["@start role=leader\n", "@set role=leader\n"])
+  expect cluster.find() is none and places(cluster.take_problems()) == [(1, 1)]
+}
+
+test "lines are numbered with the node's other output, and zeros are dropped" {
+  cluster = two_leaders(["booting\n\n\0\0@start\n", ""])
+  expect cluster.line_at(0, 0) is none
+  expect cluster.line_at(0, 1) == Line { number: 3, text: "@start".bytes }
+}
+
+test "timestamps, and where the writes were split, have no effect" (seed: Int) {
+  var rng = random.new(seed), cluster = two_leaders(["", "", ""])
+  logs = model.random_logs(edit rng)
+  expected = model.first_witness(:two_leaders, logs)
+  var unread = List.filled(3, List<u8>())
+  for node, log in logs {
+    for line in log {
+      unread[node].extend("10:{rng.below(60).zero_pad(2)} {line.text()}\n")
+    }
+  }
+
+  while unread.any(bytes => not bytes.is_empty()) {
+    node = Size(rng.below(3))
+    size = min(rng.below(80), unread[node].size)
+    cluster.feed(node, unread[node][..size])
+    unread[node].remove_range(0, size)
+    if cluster.find() is some(finding) and finding.awaited.is_empty() {
+      expect finding.witness.cut == expected
+    }
+  }
+
+  expect cluster.find()?.witness.cut == expected
+  expect cluster.loose_ends() == [] and cluster.take_problems() == []
+}
