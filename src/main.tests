@@ -1,0 +1,101 @@
+// These tests run the real main on a simulated machine.
+import server/scenarios { CommandResult, run_command, write_file }
+
+const two_leaders = "--forbid role=leader&role=leader logs a b c"
+
+// By the clocks, a resigns five seconds before b takes over.
+const log_a = """
+  10:00:00 @start role=follower
+  10:00:01 @set role=leader term=1
+  10:00:02 @send m1 heartbeat
+  10:00:03 @set role=follower
+  10:00:04 @send m2 resign
+
+  """
+
+const log_b = """
+  10:00:00 @start role=follower
+  10:00:07 timed out
+  10:00:07 @recv m1 from c
+  10:00:08 @set role=leader term=2
+
+  """
+
+// c votes for b when it has heard of the heartbeat, or else of the resignation.
+fn log_c(heard: Str) -> Text {
+  "10:00:00 @start role=follower\n10:00:05 @recv {heard} from a\n10:00:06 @send m1 vote\n"
+}
+
+const witness = """
+  Witness: a and b could have been in the forbidden states together.
+    a:2  entered  10:00:01 @set role=leader term=1
+    a:3  reached  10:00:02 @send m1 heartbeat
+    b:4  entered  10:00:08 @set role=leader term=2
+    c:3  reached  10:00:06 @send m1 vote
+
+  """
+
+const all_clear = "No witness.\n"
+const partly_checked = "No witness in the part of the logs that could be checked.\n"
+
+fn with_logs(a: Str, b: Str, c: Str, scene: fn()) {
+  files: [(Str, [u8])] = [("logs/a.log", a), ("logs/b.log", b), ("logs/c.log", c)]
+  scenarios.run(main, autostart: false, files: files, scene)
+}
+
+fn check(arguments: Str) -> CommandResult { run_command(arguments) }
+
+test "leaders whose times don't overlap could still have coexisted" with scenarios {
+  with_logs(log_a, log_b, log_c("m1"), () => {
+    expect check(two_leaders) == CommandResult { exit_code: 1, stdout: witness }
+    expect check("--forbid role=leader&role=leader logs c b a").stdout == witness
+    expect check("--same term {two_leaders}") == CommandResult { stdout: all_clear }
+  })
+}
+
+test "leaders whose times overlap are cleared by a chain of messages" with scenarios {
+  with_logs(log_a, log_b.replace("10:00:0", "09:59:5"), log_c("m2"), () => {
+    expect check(two_leaders) == CommandResult { stdout: all_clear }
+  })
+}
+
+test "a witness names every log, and can't control the terminal" with scenarios {
+  with_logs("\u{1b}[2J\t@start role=leader\r\n", "@start\n", "@start\n", () => {
+    expect check("--forbid a:role=leader logs a b").stdout == """
+      Witness: a was in the forbidden state.
+        a:1  entered  \u{fffd}[2J @start role=leader
+        b    before its first event
+
+      """
+  })
+}
+
+test "logs that can't be checked to their ends don't get the all clear" with scenarios {
+  with_logs("{log_a}@sned m3\n", log_b, log_c("m3"), () => {
+    expect check(two_leaders) == CommandResult {
+      exit_code: 3,
+      stdout: partly_checked,
+      stderr: """
+        both-led: unchecked from a:6: expected @start, @set, @send or @recv
+        both-led: unchecked from b:3: no sending of m1 has been reached in c's log
+        both-led: unchecked from c:2: no sending of m3 has been reached in a's log
+
+        """,
+    }
+  })
+}
+
+test "a mistake on the command line exits with 2" with scenarios {
+  with_logs("", "", "", () => {
+    for (arguments, message) in [
+      ("--forbid x=1 logs a a", "a is listed twice"),
+      ("--forbid x=1 logs logs/a.log", "\"logs/a.log\" can't be a node's name"),
+      ("--forbid x=1&x=1 logs a", "--forbid: each part needs a node of its own"),
+      ("--forbid d:x=1 logs a", "--forbid: d isn't one of the nodes"),
+    ] {
+      expect check(arguments) == CommandResult { exit_code: 2, stderr: "both-led: {message}\n" }
+    }
+
+    expect check("--forbid x=1 logs").exit_code == 2
+  })
+}

@@ -1,0 +1,49 @@
+// The text of a witness. It's made from the logs' contents alone, so it's the same on every run.
+import printf
+import ./cluster { Cluster, Problem }
+import ./witness { Witness }
+
+// Lists the line at which each node of the cast entered its forbidden state, and the line that
+// each node had reached at the witness's moment, if that's another one.
+pub fn describe_witness(cluster: Cluster, witness: Witness) -> Text uses nothing {
+  var rows = List<(Text, Text)>()
+  for node, position in witness.cut {
+    entered_at = entry_position(cluster, witness, node)
+    if entered_at is some(since) { rows.push(row(cluster, node, since, "entered")) }
+    if entered_at != position { rows.push(row(cluster, node, position, "reached")) }
+  }
+
+  who = list_names(cluster, witness.cast.sorted())
+  var text = if witness.cast.size == 1 {
+    "Witness: {who} was in the forbidden state.\n"
+  } else {
+    "Witness: {who} could have been in the forbidden states together.\n"
+  }
+
+  width = rows.map(((place, _)) => place.char_count()).max() else panic("there's a node")
+  for (place, what) in rows { text.add("  {place.pad_end(width)}  {what}\n") }
+  text
+}
+
+fn entry_position(cluster: Cluster, witness: Witness, node: Size) -> Size? {
+  part = try witness.cast.find(node)
+  cluster.detector.matches.at(node, part, witness.cut[node])?.since
+}
+
+fn row(cluster: Cluster, node: Size, position: Size, verb: Str) -> (Text, Text) {
+  name = cluster.detector.names[node]
+  line = cluster.line_at(node, position) else return (name, "before its first event")
+  shown = printf.replace_control_chars(line.text.trim_end().utf8_lossy().replace("\t", " "))
+  ("{name}:{line.number}", "{verb}  {shown}")
+}
+
+pub fn describe_problem(cluster: Cluster, problem: Problem) -> Text {
+  "{cluster.detector.names[problem.node]}:{problem.line_number}: {problem.reason}"
+}
+
+// As in "a, b and c".
+pub fn list_names(cluster: Cluster, nodes: [Size]) -> Text {
+  var names = nodes.map(node => cluster.detector.names[node])
+  last = names.pop() else panic("there's a node")
+  if names.is_empty() { last } else { "{names.join(", ")} and {last}" }
+}
