@@ -59,6 +59,14 @@ test "leaders whose times overlap are cleared by a chain of messages" with scena
   })
 }
 
+test "the witness is the same wherever a log was rotated" with scenarios {
+  split = each(0, 20, 30, log_a.size)
+  with_logs(log_a[split..], log_b, log_c("m1"), () => {
+    write_file("logs/a.log.1", log_a[..split])
+    expect check(two_leaders) == CommandResult { exit_code: 1, stdout: witness }
+  })
+}
+
 test "a witness names every log, and can't control the terminal" with scenarios {
   with_logs("\u{1b}[2J\t@start role=leader\r\n", "@start\n", "@start\n", () => {
     expect check("--forbid a:role=leader logs a b").stdout == """

@@ -2,6 +2,7 @@
 import io
 import printf
 import ./cluster { Cluster }
+import ./follower { Break, Follower, Progress }
 import ./report
 import ./rule { Rule }
 
@@ -14,9 +15,8 @@ pub table Verdict | exit_code: u8 {
 pub fn check(folder: Path, names: [Text], rule: Rule) -> Verdict {
   var cluster = Cluster.new(rule, names)
   for node, name in names {
-    io.open("{folder}/{name}.log").read_with(bytes => cluster.feed(node, bytes)) catch e {
-      cluster.abandon(node, "{e}")
-    }
+    var log = Follower.new(folder, name)
+    while read_more(edit cluster, node, edit log) is not :caught_up {}
   }
 
   finding = cluster.find()
@@ -37,6 +37,25 @@ pub fn check(folder: Path, names: [Text], rule: Rule) -> Verdict {
 
   io.write_stdout("No witness in the part of the logs that could be checked.\n")
   :partly_checked
+}
+
+fn read_more(edit cluster: Cluster, node: Size, edit log: Follower) -> Progress {
+  if cluster.is_abandoned(node) { return :caught_up }
+  progress = log.poll() catch e {
+    cluster.abandon(node, match e {
+      Break(reason) => reason.message
+      io.Error(error) => "{error}"
+    })
+
+    return :caught_up
+  }
+
+  if progress is :read(bytes) { cluster.feed(node, bytes) }
+  if progress is :replaced {
+    warn("{cluster.detector.names[node]}'s log was replaced; going on from the top of the new one")
+  }
+
+  progress
 }
 
 pub fn warn(message: Str) {

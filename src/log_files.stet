@@ -1,0 +1,56 @@
+// Finds the files of a node's log: NODE.log, and the older NODE.log.1, NODE.log.2 and so on.
+import io
+
+pub data LogFile { name: Text, age: Int, stat: io.Stat }
+
+// The file that the node writes to, unless it has yet to notice a rotation.
+pub fn LogFile.is_live(self) -> Bool { @age < 0 }
+
+pub fn live_name(node: Str) -> Text { "{node}.log" }
+
+// Returns -1 for the live file, the number of a rotated one, and none for any other name.
+pub fn age_of(file_name: Str, node: Str) -> Int? {
+  suffix = try file_name.strip_prefix(live_name(node))
+  if suffix.is_empty() { return -1 }
+  Int.of(try (try suffix.strip_prefix(".")).parse_digits(10))
+}
+
+// Returns the files, oldest first. A listing can miss a file that's being renamed, so this returns
+// none unless two in a row agree.
+pub fn list(folder: Path, node: Str) -> List<LogFile>? {
+  first = try list_once(folder, node)
+  second = try list_once(folder, node)
+  if first.size != second.size { return none }
+  for index, file in first {
+    if file.name != second[index].name or not file.stat.is_same_file(second[index].stat) {
+      return none
+    }
+  }
+
+  second
+}
+
+fn list_once(folder: Path, node: Str) -> List<LogFile>? {
+  var files = List<LogFile>()
+  for name in io.list_names(folder) {
+    age = age_of(name, node) else continue
+    path: Path = "{folder}/{name}"
+    stat = io.stat(path) else {
+      // A link to nothing stays that way, but anything else has just been moved.
+      if io.stat_no_follow(path)?.kind == :link { continue }
+      return none
+    }
+
+    if stat.kind is not :file { fail io.error(path, :not_file) }
+    files.push(LogFile { name, age, stat })
+  }
+
+  files.sort_by(file => -file.age)
+  files
+}
+
+// Returns none if the name has stopped leading to the file that was listed.
+pub fn LogFile.open(self, folder: Path) -> io.File? {
+  file = io.open("{folder}/{@name}") catch io.Error { reason: :missing, .. } { return none }
+  if file.stat().is_same_file(@stat) { file } else { none }
+}
