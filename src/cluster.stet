@@ -33,7 +33,9 @@ pub fn Cluster.feed(edit self, node: Size, bytes: [u8]) uses nothing {
   var rest = bytes
   while not @logs[node].is_abandoned {
     (piece, after) = rest.cut('\n')
-    @logs[node].unfinished_line.extend(piece)
+
+    // A file that's truncated under a writer that doesn't append begins with a run of zeros.
+    for part in piece.split(0) { @logs[node].unfinished_line.extend(part) }
     rest = after else return
     if @logs[node].finish_line() is some(reason) { @abandon(node, reason) }
   }
@@ -41,10 +43,7 @@ pub fn Cluster.feed(edit self, node: Size, bytes: [u8]) uses nothing {
 
 // Returns the reason if the line can't be used.
 fn NodeLog.finish_line(edit self) -> Str? {
-  var text = replace(edit @unfinished_line, [])
-
-  // A file that's truncated under a writer that doesn't append begins with a run of zeros.
-  text.retain(byte => byte != 0)
+  text = replace(edit @unfinished_line, [])
   parsed = events.parse(text) catch malformed { return malformed.message }
   if parsed is some(event) {
     if @event_lines.is_empty() and event is not :start(_) {
@@ -123,7 +122,7 @@ pub fn Cluster.loose_ends(self) -> List<Problem> {
   for node, log in @logs {
     if @held_receipt(node) is some(problem) {
       problems.push(problem)
-    } else if not log.is_abandoned and log.unfinished_line.any(byte => byte != 0) {
+    } else if not log.is_abandoned and not log.unfinished_line.is_empty() {
       problems.push(Problem {
         node,
         line_number: log.line_count + 1,

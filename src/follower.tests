@@ -1,5 +1,6 @@
 import io
 import system { FakeDisk }
+import tasks
 
 fn disk() -> FakeDisk {
   var fake = FakeDisk.new()
@@ -24,6 +25,13 @@ fn rotate() {
   shift_rotated_files()
   rename("a.log", "a.log.1")
 }
+
+fn copy_to_rotated() {
+  shift_rotated_files()
+  append("a.log.1", io.read_text("logs/a.log"))
+}
+
+fn truncate() { io.open_to_write("logs/a.log").resize(0) }
 
 // Reads all that there is for now. A | marks where lines may have been missed.
 fn Follower.catch_up(edit self) -> Text {
@@ -96,6 +104,73 @@ test "rotation that outruns the reader is reported" {
   expect follower.catch_up() fails Break.outrun
 }
 
+test "a restart that truncates the log is noticed, however much it then writes" {
+  var follower = Follower.new("logs", "a")
+  append("a.log", "old")
+  expect follower.catch_up() == "old"
+  truncate()
+  text = each("", "n", "new", "newer")
+  append("a.log", text)
+  expect follower.catch_up() == "|{text}"
+}
+
+test "what was unread at a truncation is found in the copy" {
+  var follower = Follower.new("logs", "a")
+  first = each("", "one ", "1234567 ".repeat(20_000))
+  append("a.log", first)
+  expect follower.catch_up() == first
+  for text in ["two ", "three "] {
+    append("a.log", text)
+    copy_to_rotated()
+    truncate()
+  }
+
+  append("a.log", "four ")
+  expect follower.catch_up() == "two three four "
+}
+
+test "what was read between the copy and the truncation isn't read again" {
+  var follower = Follower.new("logs", "a")
+  append("a.log", "one ")
+  expect follower.catch_up() == "one "
+  copy_to_rotated()
+  append("a.log", "two ")
+  expect follower.catch_up() == "two "
+  truncate()
+  append("a.log", "three ")
+  expect follower.catch_up() == "three "
+}
+
+test "a copy that's still being made isn't read as well as its original" {
+  var follower = Follower.new("logs", "a")
+  append("a.log", "one two ")
+  append("a.log.1", "one ")
+  expect follower.catch_up() == "one "
+  append("a.log.1", "two ")
+  expect follower.catch_up() == "two "
+  truncate()
+  append("a.log", "three ")
+  expect follower.catch_up() == "three "
+}
+
+test "a file that really does repeat the one before it is read after a wait" {
+  var follower = Follower.new("logs", "a")
+  append("a.log.1", "one ")
+  append("a.log", "one two ")
+  expect follower.catch_up() == "one "
+  _ = tasks.sleep(copy_patience)
+  expect follower.catch_up() == "one two "
+}
+
+test "a copy that was removed before it was read is reported" {
+  var follower = Follower.new("logs", "a")
+  append("a.log", "one ")
+  expect follower.catch_up() == "one "
+  truncate()
+  append("a.log.1", each("3 ", "three "))
+  expect follower.catch_up() fails Break.outrun
+}
+
 test "a log has to be a file" {
   io.make_folders("logs/a.log")
   var follower = Follower.new("logs", "a")
@@ -122,5 +197,42 @@ test "every byte is read once and in order, through any rotations" (actions: Lis
     }
   }
 
+  seen += follower.catch_up()
+  _ = tasks.sleep(copy_patience)  // An empty rotated file looks like a copy that has just begun.
   expect seen + follower.catch_up() == written
+}
+
+type CopyAction = write | poll | copy_more | rotate
+
+// A rotation here takes several steps, between which the follower may look. The node doesn't write
+// during one, since the truncation would destroy that.
+test "every byte is read once and in order, through any copies and truncations" (
+  actions: List<CopyAction>,
+  appends: Bool,
+) {
+  var follower = Follower.new("logs", "a"), written = "", seen = "", copied: Size? = none
+  writer = io.open_to_write("logs/a.log")
+  for number, action in actions + [:rotate] {
+    contents = io.read_text("logs/a.log")
+    match action {
+      :write => if copied is none {
+        writer.write_at(if appends { contents.size } else { written.size }, "{number} ")
+        written.add("{number} ")
+      }
+      :poll => if follower.poll() is :read(bytes) { seen.add(bytes.utf8_lossy()) }
+      :copy_more | :rotate => {
+        if copied is none { shift_rotated_files() }
+        from = copied else 0
+        to = if action is :rotate { contents.size } else { min(from + 2, contents.size) }
+        append("a.log.1", contents[from..to])
+        copied = to
+        if action is :rotate {
+          truncate()
+          copied = none
+        }
+      }
+    }
+  }
+
+  expect (seen + follower.catch_up()).replace("\0", "") == written
 }

@@ -1,10 +1,13 @@
 // Reads the nodes' logs, and gives the verdict.
 import io
 import printf
+import tasks
 import ./cluster { Cluster }
 import ./follower { Break, Follower, Progress }
 import ./report
 import ./rule { Rule }
+
+const settling_time = 10ms
 
 pub table Verdict | exit_code: u8 {
   clear           | 0
@@ -16,7 +19,11 @@ pub fn check(folder: Path, names: [Text], rule: Rule) -> Verdict {
   var cluster = Cluster.new(rule, names)
   for node, name in names {
     var log = Follower.new(folder, name)
-    while read_more(edit cluster, node, edit log) is not :caught_up {}
+    loop {
+      progress = read_more(edit cluster, node, edit log)
+      if progress is :caught_up { break }
+      if progress is :unsettled { _ = tasks.sleep(settling_time) }
+    }
   }
 
   finding = cluster.find()
