@@ -10,6 +10,15 @@ pub data Line { number: Size, text: List<u8> }
 // Something in a node's log that keeps the rest of it from being checked.
 pub data Problem { node: Size, line_number: Size, reason: Text }
 
+// This spoils every log, since receipts of the second message may have been tied to the first.
+pub data ReusedId { name: Text, line_number: Size, id: Text }
+
+pub ReusedId is Shown {
+  fn text(self) -> Text {
+    "{@name}:{@line_number}: {@id} was sent before, and each message needs an id of its own"
+  }
+}
+
 type NodeLog {
   unfinished_line: List<u8> = [],
   line_count: Size = 0,
@@ -86,15 +95,17 @@ fn Cluster.release_next(edit self, node: Size) -> Bool {
   edit log = @logs[node]
   event = log.held.first() else return false
   is_added = @detector.add(node, event) catch bad_message {
-    reason = match bad_message {
-      :sent_twice(id) => "{id} was sent before, so its receipts are ambiguous"
-      :unknown_sender(name) => "the sender {name} isn't one of the nodes"
+    line_number = log.first_held_number()
+    match bad_message {
+      :sent_twice(id) => fail ReusedId { name: @detector.names[node], line_number, id }
+      :unknown_sender(name) => {
+        reason = "the sender {name} isn't one of the nodes"
+        @new_problems.push(Problem { node, line_number, reason })
+        log.is_abandoned = true
+        log.held.clear()
+        return false
+      }
     }
-
-    @new_problems.push(Problem { node, line_number: log.first_held_number(), reason })
-    log.is_abandoned = true
-    log.held.clear()
-    return false
   }
 
   if is_added { _ = log.held.pop_front() }

@@ -44,7 +44,7 @@ test "a log with no events is a loose end" {
 }
 
 test "a log counts up to its first bad line, and no further" {
-  bad = each("@recieve m from a", "@send m", "@recv m from z")
+  bad = each("@recieve m from a", "@recv m from z")
   leader = "@start role=leader\n"
   var after = two_leaders([leader, "@start\nhello\n@send m\n{bad}\n@set role=leader\n"])
   expect after.find() is none and after.is_abandoned(1)
@@ -52,6 +52,14 @@ test "a log counts up to its first bad line, and no further" {
 
   var before = two_leaders([leader, "@start\n@send m\n@set role=leader\n{bad}\n"])
   expect before.find()?.witness.cut == [1, 3]
+}
+
+test "an id that's reused after a restart doesn't make up a witness" {
+  var cluster = two_leaders([
+    "@start role=leader\n@send m1\n@start\n@send m1\n",
+    "@start\n@recv m1 from a\n@set role=leader\n",
+  ])
+  expect cluster.find() fails ReusedId { name: "a", line_number: 4, id: "m1" }
 }
 
 test "a log that has lost its beginning isn't used" {

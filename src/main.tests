@@ -93,6 +93,13 @@ test "logs that can't be checked to their ends don't get the all clear" with sce
   })
 }
 
+test "a reused id leaves no verdict" with scenarios {
+  with_logs("{log_a}@start\n@send m1\n", log_b, log_c("m1"), () => {
+    stderr = "both-led: a:7: m1 was sent before, and each message needs an id of its own\n"
+    expect check(two_leaders) == CommandResult { exit_code: 2, stderr }
+  })
+}
+
 test "a mistake on the command line exits with 2" with scenarios {
   with_logs("", "", "", () => {
     for (arguments, message) in [
