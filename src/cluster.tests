@@ -89,7 +89,7 @@ test "timestamps, and where the writes were split, have no effect" (seed: Int) {
     size = min(rng.below(80), unread[node].size)
     cluster.feed(node, unread[node][..size])
     unread[node].remove_range(0, size)
-    if cluster.find() is some(finding) and finding.awaited.is_empty() {
+    if cluster.find() is some(finding) and finding.is_first() {
       expect finding.witness.cut == expected
     }
   }

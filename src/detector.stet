@@ -17,9 +17,10 @@ pub type Detector {
   leads: List<Lead>,
 }
 
-// The earliest witness so far. It's certain to be the first once `awaited` is empty. Until then,
-// what those nodes log next could give an earlier one.
+// The earliest witness so far, and the nodes whose next events could give an earlier one.
 pub data Finding { witness: Witness, awaited: List<Size> }
+
+pub fn Finding.is_first(self) -> Bool { @awaited.is_empty() }
 
 pub type BadMessage = sent_twice(id: Text) | unknown_sender(name: Text)
 

@@ -59,7 +59,7 @@ fn check_against_model(case: Case, seed: Int) -> Bool {
       if detector.add_line(node, line.text()) { added[node] += 1 }
     }
 
-    if detector.find() is some(finding) and finding.awaited.is_empty() {
+    if detector.find() is some(finding) and finding.is_first() {
       expect finding.witness.cut == expected
     }
   }

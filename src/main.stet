@@ -1,13 +1,15 @@
-// both-led --forbid RULE [--same KEY]... FOLDER NODE...
+// both-led --forbid RULE [--same KEY]... [--once] FOLDER NODE...
 import cli
-import ./rule
-import ./watcher
+import sockets
+import ./rule { Rule }
+import ./watcher { Verdict, Watcher }
 
-// Reads FOLDER/NODE.log for each node, and prints the first consistent moment at which the
+// Follows FOLDER/NODE.log for each node, and prints the first consistent moment at which the
 // forbidden combination holds.
 data Options {
   forbid: Text,      // a part for each node, as in 'role=leader & role=leader'
   same: List<Text>,  // a key whose value those nodes also have to share, such as term
+  once: Bool,        // check the logs as they are now, and don't wait for more
   folder: cli.File,
   nodes: Names,
 }
@@ -44,8 +46,19 @@ fn main() -> u8 {
     return refuse("--forbid: {e}")
   }
 
-  verdict = watcher.check(options.folder.path(), names, forbidden) catch e { return refuse("{e}") }
+  verdict = run(options, names, forbidden) catch e { return refuse("{e}") }
   verdict.exit_code
+}
+
+fn run(options: Options, names: [Text], forbidden: Rule) -> Verdict {
+  var logs = Watcher.new(options.folder.path(), names, forbidden)
+
+  // Only the first signal is caught, so a second one ends a long last reading.
+  if not options.once {
+    sockets.receive_signals([:int, :term], signals => logs.follow(signals))
+  }
+
+  logs.conclude()
 }
 
 fn refuse(message: Str) -> u8 {

@@ -1,5 +1,11 @@
 // These tests run the real main on a simulated machine.
-import server/scenarios { CommandResult, run_command, write_file }
+import io
+import random
+import tasks
+import server/scenarios {
+  CommandResult, HostProcess, main_host, run_command, start_command, wait, write_file,
+}
+import ./model
 
 const two_leaders = "--forbid role=leader&role=leader logs a b c"
 
@@ -43,7 +49,7 @@ fn with_logs(a: Str, b: Str, c: Str, scene: fn()) {
   scenarios.run(main, autostart: false, files: files, scene)
 }
 
-fn check(arguments: Str) -> CommandResult { run_command(arguments) }
+fn check(arguments: Str) -> CommandResult { run_command("--once {arguments}") }
 
 test "leaders whose times don't overlap could still have coexisted" with scenarios {
   with_logs(log_a, log_b, log_c("m1"), () => {
@@ -106,11 +112,87 @@ test "a mistake on the command line exits with 2" with scenarios {
       ("--forbid x=1 logs a a", "a is listed twice"),
       ("--forbid x=1 logs logs/a.log", "\"logs/a.log\" can't be a node's name"),
       ("--forbid x=1&x=1 logs a", "--forbid: each part needs a node of its own"),
+      ("--forbid x=1 nowhere a", "\"nowhere\": no such file or folder"),
       ("--forbid d:x=1 logs a", "--forbid: d isn't one of the nodes"),
     ] {
       expect check(arguments) == CommandResult { exit_code: 2, stderr: "both-led: {message}\n" }
     }
 
     expect check("--forbid x=1 logs").exit_code == 2
+  })
+}
+
+fn append(node: Str, text: Str) {
+  main_host().run_function(() => {
+    io.open_to_write("logs/{node}.log").add(text) catch e { panic("{e}") }
+  })
+}
+
+fn rotate(node: Str) {
+  main_host().run_function(() => {
+    for age in reverse 0..20 {
+      from: Path = if age == 0 { "logs/{node}.log" } else { "logs/{node}.log.{age}" }
+      io.rename(from, "logs/{node}.log.{age + 1}") catch e { expect e.reason is :missing }
+    }
+  })
+}
+
+fn outcome(process: HostProcess) -> CommandResult {
+  exit_code = process.wait_for_exit(10s) else panic("it's still running")
+  CommandResult { exit_code, stdout: process.stdout(), stderr: process.stderr() }
+}
+
+test "the witness is printed while the cluster runs" with scenarios {
+  with_logs("", "", "", () => {
+    process = start_command(two_leaders)
+    for (node, text) in [("b", log_b), ("a", log_a), ("c", log_c("m1"))] {
+      append(node, text)
+      wait(100ms)
+    }
+
+    // Until c has logged enough, it could yet turn out to have led earlier.
+    expect process.exit_code() is none and process.stdout() == ""
+    append("c", "@set idle=yes\n".repeat(5))
+    expect outcome(process) == CommandResult { exit_code: 1, stdout: witness }
+  })
+}
+
+test "a signal gets the verdict on all that has been written" with scenarios {
+  (heard, expected) = each(
+    ("m1", CommandResult { exit_code: 1, stdout: witness }),
+    ("m2", CommandResult { stdout: all_clear }),
+  )
+  with_logs(log_a, log_b, "", () => {
+    process = start_command(two_leaders)
+    wait(100ms)
+    append("c", log_c(heard))
+    process.signal(each(:int, :term))
+    expect outcome(process) == expected
+  })
+}
+
+test "nodes that write and rotate at their own pace give the finished logs' witness" (seed: Int)
+    with scenarios {
+  var rng = random.new(seed)
+  logs = model.random_logs(edit rng).map(log => log.map(line => "{line.text()}\n").join(""))
+  with_logs("", "", "", () => {
+    process = start_command(two_leaders)
+    wait(10ms)
+    _ = tasks.map([0, 1, 2], node => {
+      var pace = random.new(seed +% node), rest = logs[node][..]
+      while not rest.is_empty() {
+        size = min(1 + pace.below(60), rest.size)
+        append(model.names[node], rest[..size])
+        rest = rest[size..]
+        if pace.below(4) == 0 { rotate(model.names[node]) }
+        _ = tasks.sleep(1ms * pace.below(300))
+      }
+    })
+
+    if process.exit_code() is none { process.signal(:int) }
+    live = outcome(process)
+    for node, log in logs { write_file("whole/{model.names[node]}.log", log) }
+    finished = check(two_leaders.replace("logs", "whole"))
+    expect live.stdout == finished.stdout and live.exit_code == finished.exit_code
   })
 }

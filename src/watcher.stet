@@ -1,12 +1,16 @@
 // Reads the nodes' logs, and gives the verdict.
 import io
 import printf
+import sockets
 import tasks
-import ./cluster { Cluster }
+import ./changes { Changes }
+import ./cluster { Cluster, Problem }
+import ./detector { Finding }
 import ./follower { Break, Follower, Progress }
 import ./report
 import ./rule { Rule }
 
+// How long to leave a rotation before looking at its files again.
 const settling_time = 10ms
 
 pub table Verdict | exit_code: u8 {
@@ -15,41 +19,86 @@ pub table Verdict | exit_code: u8 {
   partly_checked  | 3
 }
 
-pub fn check(folder: Path, names: [Text], rule: Rule) -> Verdict {
-  var cluster = Cluster.new(rule, names)
-  for node, name in names {
-    var log = Follower.new(folder, name)
-    loop {
-      progress = read_more(edit cluster, node, edit log)
-      if progress is :caught_up { break }
-      if progress is :unsettled { _ = tasks.sleep(settling_time) }
-    }
-  }
+pub type Watcher {
+  folder: Path,
+  cluster: Cluster,
+  followers: List<Follower>,
+  has_skipped_lines: Bool = false,
+}
 
-  finding = cluster.find()
-  unchecked = cluster.take_problems() + cluster.loose_ends()
-  for problem in unchecked {
-    warn("unchecked from {report.describe_problem(cluster, problem)}")
+pub fn Watcher.new(folder: Path, names: [Text], rule: Rule) -> Watcher {
+  // A log may appear later, but a folder that can't be read is a mistake.
+  _ = io.list_names(folder)
+  followers = names.map(name => Follower.new(folder, name))
+  Watcher { folder, cluster: Cluster.new(rule, names), followers }
+}
+
+// Follows the logs until the first witness is certain, or a signal comes.
+pub fn Watcher.follow(edit self, signals: sockets.SignalQueue) {
+  var changes = Changes.new(@folder, @cluster.detector.names)
+  loop {
+    var is_busy = false, is_unsettled = false
+    for node in 0..@followers.size {
+      match @read_more(node) {
+        :read(_) | :moved_on | :replaced => is_busy = true
+        :unsettled => is_unsettled = true
+        :caught_up => {}
+      }
+    }
+
+    if @find() is some(finding) and finding.is_first() { return }
+    signal = if is_busy {
+      signals.next(wait: 0s)
+    } else if is_unsettled {
+      signals.next(wait: settling_time)
+    } else {
+      tasks.race(() => changes.wait(), () => signals.next()).1
+    }
+
+    if signal is not none { return }
+  }
+}
+
+// Reads each log to its present end, and prints the verdict on those logs. That's worth doing even
+// when the witness is certain, since a reused id further on would discredit it.
+pub fn Watcher.conclude(edit self) -> Verdict {
+  @read_to_ends()
+  finding = @find()
+  if finding is none or finding?.is_first() == false {
+    for problem in @cluster.loose_ends() { @report_unchecked(problem) }
   }
 
   if finding is some(first) {
-    io.write_stdout(report.describe_witness(cluster, first.witness))
-    return :witnessed
-  }
-
-  if unchecked.is_empty() {
+    io.write_stdout(report.describe_witness(@cluster, first.witness))
+    :witnessed
+  } else if @has_skipped_lines {
+    io.write_stdout("No witness in the part of the logs that could be checked.\n")
+    :partly_checked
+  } else {
     io.write_stdout("No witness.\n")
-    return :clear
+    :clear
   }
-
-  io.write_stdout("No witness in the part of the logs that could be checked.\n")
-  :partly_checked
 }
 
-fn read_more(edit cluster: Cluster, node: Size, edit log: Follower) -> Progress {
-  if cluster.is_abandoned(node) { return :caught_up }
-  progress = log.poll() catch e {
-    cluster.abandon(node, match e {
+// The logs take turns, so that few receipts have to be held back.
+fn Watcher.read_to_ends(edit self) {
+  var is_read = List.filled(@followers.size, false)
+  while is_read.has(false) {
+    for node in 0..@followers.size {
+      if is_read[node] { continue }
+      progress = @read_more(node)
+      is_read[node] = progress is :caught_up
+      if progress is :unsettled { _ = tasks.sleep(settling_time) }
+    }
+
+    _ = @find()
+  }
+}
+
+fn Watcher.read_more(edit self, node: Size) -> Progress {
+  if @cluster.is_abandoned(node) { return :caught_up }
+  progress = @followers[node].poll() catch e {
+    @cluster.abandon(node, match e {
       Break(reason) => reason.message
       io.Error(error) => "{error}"
     })
@@ -57,12 +106,23 @@ fn read_more(edit cluster: Cluster, node: Size, edit log: Follower) -> Progress 
     return :caught_up
   }
 
-  if progress is :read(bytes) { cluster.feed(node, bytes) }
+  if progress is :read(bytes) { @cluster.feed(node, bytes) }
   if progress is :replaced {
-    warn("{cluster.detector.names[node]}'s log was replaced; going on from the top of the new one")
+    warn("{@cluster.detector.names[node]}'s log was replaced; going on from the top of the new one")
   }
 
   progress
+}
+
+fn Watcher.find(edit self) -> Finding? {
+  finding = @cluster.find()
+  for problem in @cluster.take_problems() { @report_unchecked(problem) }
+  finding
+}
+
+fn Watcher.report_unchecked(edit self, problem: Problem) {
+  @has_skipped_lines = true
+  warn("unchecked from {report.describe_problem(@cluster, problem)}")
 }
 
 pub fn warn(message: Str) {
