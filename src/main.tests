@@ -171,6 +171,49 @@ test "a signal gets the verdict on all that has been written" with scenarios {
   })
 }
 
+test "a witness that a quiet log leaves uncertain is shown once, on standard error" with scenarios {
+  with_logs(log_a, log_b, log_c("m1"), () => {
+    process = start_command(two_leaders)
+    wait(5s)
+    heading = "both-led: found a witness, but more lines from c could give an earlier one"
+    expect process.stderr() == "{heading}\n{witness}" and process.stdout() == ""
+    process.signal(:int)
+    expect outcome(process).stdout == witness
+  })
+}
+
+test "a wait is mentioned only if it lasts" with scenarios {
+  with_logs("@start\n", "@start\n@recv m1 from a\n@recv m2 from a\n", "@start\n", () => {
+    process = start_command(two_leaders)
+    wait(500ms)
+    append("a", "@send m1\n")
+    wait(5s)
+    expect process.stderr()
+      == "both-led: waiting at b:3: no sending of m2 has been reached in a's log\n"
+  })
+}
+
+test "a log that's replaced is mentioned, and its earlier lines still count" with scenarios {
+  with_logs("@start role=leader\n", "@start\n", "@start\n", () => {
+    process = start_command("--forbid role=leader&role=leader logs a b")
+    wait(100ms)
+    main_host().run_function(() => io.remove("logs/a.log") catch e { panic("{e}") })
+    append("a", "@start\n@send m1\n")
+    wait(100ms)
+    append("b", "@set role=leader\n")
+    expect outcome(process) == CommandResult {
+      exit_code: 1,
+      stdout: """
+        Witness: a and b could have been in the forbidden states together.
+          a:1  entered  @start role=leader
+          b:2  entered  @set role=leader
+
+        """,
+      stderr: "both-led: a's log was replaced; going on from the top of the new one\n",
+    }
+  })
+}
+
 test "nodes that write and rotate at their own pace give the finished logs' witness" (seed: Int)
     with scenarios {
   var rng = random.new(seed)

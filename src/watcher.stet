@@ -7,6 +7,7 @@ import ./changes { Changes }
 import ./cluster { Cluster, Problem }
 import ./detector { Finding }
 import ./follower { Break, Follower, Progress }
+import ./reminders { Reminders, Wait }
 import ./report
 import ./rule { Rule }
 
@@ -23,6 +24,7 @@ pub type Watcher {
   folder: Path,
   cluster: Cluster,
   followers: List<Follower>,
+  reminders: Reminders = Reminders.new(),
   has_skipped_lines: Bool = false,
 }
 
@@ -46,7 +48,9 @@ pub fn Watcher.follow(edit self, signals: sockets.SignalQueue) {
       }
     }
 
-    if @find() is some(finding) and finding.is_first() { return }
+    finding = @find()
+    if is_certain(finding) { return }
+    @remind(finding)
     signal = if is_busy {
       signals.next(wait: 0s)
     } else if is_unsettled {
@@ -64,7 +68,7 @@ pub fn Watcher.follow(edit self, signals: sockets.SignalQueue) {
 pub fn Watcher.conclude(edit self) -> Verdict {
   @read_to_ends()
   finding = @find()
-  if finding is none or finding?.is_first() == false {
+  if not is_certain(finding) {
     for problem in @cluster.loose_ends() { @report_unchecked(problem) }
   }
 
@@ -118,6 +122,24 @@ fn Watcher.find(edit self) -> Finding? {
   finding = @cluster.find()
   for problem in @cluster.take_problems() { @report_unchecked(problem) }
   finding
+}
+
+fn is_certain(finding: Finding?) -> Bool { finding is some(found) and found.is_first() }
+
+// What's said here depends on timing, so it stays off standard output.
+fn Watcher.remind(edit self, finding: Finding?) {
+  var waits = @cluster.loose_ends().map(problem => Wait.loose_end(problem))
+  if finding is some(found) { waits.push(:uncertain(found.witness)) }
+  for wait in @reminders.due(waits, Clock.monotonic()) {
+    match wait {
+      :loose_end(problem) => warn("waiting at {report.describe_problem(@cluster, problem)}")
+      :uncertain(witness) => {
+        awaited = report.list_names(@cluster, finding?.awaited else panic("it has a witness"))
+        warn("found a witness, but more lines from {awaited} could give an earlier one")
+        io.print_error(report.describe_witness(@cluster, witness).trim_end())
+      }
+    }
+  }
 }
 
 fn Watcher.report_unchecked(edit self, problem: Problem) {
