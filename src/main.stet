@@ -52,13 +52,13 @@ fn main() -> u8 {
 
 fn run(options: Options, names: [Text], forbidden: Rule) -> Verdict {
   var logs = Watcher.new(options.folder.path(), names, forbidden)
+  if options.once { return logs.conclude() }
 
-  // Only the first signal is caught, so a second one ends a long last reading.
-  if not options.once {
-    sockets.receive_signals([:int, :term], signals => logs.follow(signals))
-  }
-
-  logs.conclude()
+  // Signals stay caught until the verdict is out, because `timeout` sends its signal twice.
+  sockets.receive_signals([:int, :term], signals => {
+    logs.follow(signals)
+    logs.conclude()
+  })
 }
 
 fn refuse(message: Str) -> u8 {
