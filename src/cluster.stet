@@ -76,6 +76,8 @@ pub fn Cluster.abandon(edit self, node: Size, reason: Str) {
 
 pub fn Cluster.is_abandoned(self, node: Size) -> Bool { @logs[node].is_abandoned }
 
+pub fn Cluster.has_abandoned_all(self) -> Bool { @logs.all(log => log.is_abandoned) }
+
 // Returns the reasons that logs have been abandoned for since the last call.
 pub fn Cluster.take_problems(edit self) -> List<Problem> { replace(edit @new_problems, []) }
 

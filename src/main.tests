@@ -182,6 +182,16 @@ test "a witness that a quiet log leaves uncertain is shown once, on standard err
   })
 }
 
+test "the watcher ends when no log is left to read" with scenarios {
+  with_logs("@start\n", "@oops\n", "@oops\n", () => {
+    process = start_command(two_leaders)
+    wait(5s)
+    expect process.exit_code() is none
+    append("a", "@oops\n")
+    expect outcome(process).exit_code == 3
+  })
+}
+
 test "a wait is mentioned only if it lasts" with scenarios {
   with_logs("@start\n", "@start\n@recv m1 from a\n@recv m2 from a\n", "@start\n", () => {
     process = start_command(two_leaders)

@@ -35,7 +35,7 @@ pub fn Watcher.new(folder: Path, names: [Text], rule: Rule) -> Watcher {
   Watcher { folder, cluster: Cluster.new(rule, names), followers }
 }
 
-// Follows the logs until the first witness is certain, or a signal comes.
+// Follows the logs until the first witness is certain, a signal comes, or no log is left to read.
 pub fn Watcher.follow(edit self, signals: sockets.SignalQueue) {
   var changes = Changes.new(@folder, @cluster.detector.names)
   loop {
@@ -49,7 +49,7 @@ pub fn Watcher.follow(edit self, signals: sockets.SignalQueue) {
     }
 
     finding = @find()
-    if is_certain(finding) { return }
+    if is_certain(finding) or @cluster.has_abandoned_all() { return }
     @remind(finding)
     signal = if is_busy {
       signals.next(wait: 0s)
