@@ -1,2 +1,62 @@
 # Could Both Have Led
 Follows the logs of a small cluster, and says whether forbidden states, such as two leaders, could have coexisted. It goes by the order of messages, and never by timestamps.
+
+    $ stet build
+    $ tmp/main --once --forbid 'role=leader & role=leader' example a b c
+    Witness: a and b could have been in the forbidden states together.
+      a:2  entered  10:00:01 @set role=leader term=1
+      a:3  reached  10:00:02 @send m1 heartbeat
+      b:4  entered  10:00:08 @set role=leader term=2
+      c:3  reached  10:00:06 @send m1 vote for b
+
+By the clocks, a stepped down five seconds before b took over. But no message carried that news to b, so nothing but luck kept them apart. `entered` is the line that put a node in its forbidden state, and `reached` is how far each log had got at that moment.
+
+Raft allows two leaders, so long as their terms differ:
+
+    $ tmp/main --once --forbid 'role=leader & role=leader' --same term example a b c
+    No witness.
+
+Without `--once`, it follows example/a.log, b.log and c.log, which needn't exist yet, until it has the first witness or gets Ctrl-C or SIGTERM.
+
+| Exit code | Meaning |
+|-|-|
+| 0 | No witness |
+| 1 | A witness |
+| 2 | No verdict: a wrong command line or folder, or a message id that was reused |
+| 3 | No witness, but part of a log couldn't be checked. Standard error says where and why |
+
+## What a node logs
+An event begins at a line's first word that starts with `@` and a letter. Anything may come before it, and lines with no such word are ignored. Flush after each line.
+
+| Event | Meaning |
+|-|-|
+| `@start [KEY=VALUE…]` | The node started or restarted, and forgot its state. This has to be its first event |
+| `@set KEY=VALUE…` | It changed these keys, all at once |
+| `@send ID [anything]` | It's about to send a message. Log a broadcast once |
+| `@recv ID from NODE [anything]` | It got one. Messages may be lost, reordered or duplicated |
+
+A node must never log two sendings with one id, even after a restart or for a retry.
+
+## Rules
+A rule has parts joined by `&`, and each part describes a different node. A part lists conditions, `KEY=VALUE` or `KEY!=VALUE`, and may name its node, as in `a: role=leader & role=candidate voted!=a`. With `--same KEY`, the nodes also have to agree on that key.
+
+## The first witness
+The first witness is the one with the fewest events behind it. Standard output gets it as soon as no log could still give an earlier one. A quiet log, such as a dead node's, can leave that open. Then the earliest so far is shown on standard error after a second, and standard output gets the answer when you stop the watcher.
+
+## Restarts and rotation
+A node's log is NODE.log, after any NODE.log.2, NODE.log.1 and so on. Rotation may rename the file, or copy and truncate it. Lines are numbered across all of a node's files, so a witness doesn't depend on where they were split.
+
+Have nodes append. The watcher also follows a log that's overwritten, removed, compressed or given another kind of name, and says when that happens. But it can't see lines that were destroyed before it read them, and it can't always tell that there were any.
+
+## What's proved
+- **A witness never has a receipt without its sending.** Every witness is checked for this before it's printed, and the check is proved to accept exactly the moments that have the sending of each receipt.
+- A receipt is taken in exactly when its sender has logged that id, and is tied to that sending.
+- For one choice of nodes and states, the search never goes past a moment that is a witness, or that later lines could make one. That holds whatever order it looks at the nodes in, and however much they had logged.
+
+That a witness's nodes match the rule is also checked before it's printed, but working out their states is only tested.
+
+## What's only tested
+- Finding the first witness among all choices of nodes, with or without `--same`, and that delays, interleaving and timestamps don't change it. Generated runs are compared with a model that tries every moment.
+- Parsing, printing, and following files, on a simulated disk and beside real processes that restart and rotate.
+
+A million events from five nodes take under a second and 200 MB, since every event stays in memory. The time grows with the number of ways to choose the rule's nodes: with thirty nodes and two parts, they took half a minute.
