@@ -99,6 +99,77 @@ test "logs that can't be checked to their ends don't get the all clear" with sce
   })
 }
 
+const logger_leader = "INFO:root:@start role=follower\nINFO:root:@set role=leader term=1\n"
+
+fn check_pair() -> CommandResult { check("--forbid role=leader&role=leader logs a b") }
+
+test "two leaders are found when a logger's prefix touches their events" with scenarios {
+  with_logs(logger_leader, logger_leader, "", () => {
+    expect check_pair() == CommandResult {
+      exit_code: 1,
+      stdout: """
+        Witness: a and b could have been in the forbidden states together.
+          a:2  entered  INFO:root:@set role=leader term=1
+          b:2  entered  INFO:root:@set role=leader term=1
+
+        """,
+    }
+  })
+}
+
+test "messages that touch their prefix keep two leaders apart" with scenarios {
+  a = "INFO:root:@start role=leader\nINFO:root:@set role=follower\nINFO:root:@send m1\n"
+  b = "INFO:root:@start role=follower\nINFO:root:@recv m1 from a\nINFO:root:@start role=leader\n"
+  with_logs(a, b, "", () => { expect check_pair() == CommandResult { stdout: all_clear } })
+}
+
+test "each node may have its own prefix, which the witness shows" with scenarios {
+  a = """
+    [10:00]@start role=follower
+    [10:01]@set role=leader
+    [10:02]@send m1 heartbeat
+    [10:03]@set role=follower
+
+    """
+  b = "b|@start role=follower\nb|@recv m1 from c\nb|@set role=leader\n"
+  c = "10:00:00@start role=follower\n10:00:05@recv m1 from a\n10:00:06@send m1 vote\n"
+  with_logs(a, b, c, () => {
+    expect check(two_leaders) == CommandResult {
+      exit_code: 1,
+      stdout: """
+        Witness: a and b could have been in the forbidden states together.
+          a:2  entered  [10:01]@set role=leader
+          a:3  reached  [10:02]@send m1 heartbeat
+          b:3  entered  b|@set role=leader
+          c:3  reached  10:00:06@send m1 vote
+
+        """,
+    }
+  })
+}
+
+test "an address, a message's text and half a line don't make a leader" with scenarios {
+  a = """
+    INFO:root:@start role=follower
+    INFO:root:mail ann@set.example role=leader
+    INFO:root:ops@settings role=leader
+    INFO:root:@send m1 relay x@set role=leader
+    INFO:root:@set role=leaderINFO:root:@start role=follower
+
+    """
+  with_logs(a, "INFO:root:@start role=leader\nINFO:root:@recv m1 from a\n", "", () => {
+    expect check_pair() == CommandResult { stdout: all_clear }
+  })
+}
+
+test "a malformed event that touches its prefix is a bad line" with scenarios {
+  a = "INFO:root:@start role=follower\nINFO:root:@recv m1\nINFO:root:@set role=leader\n"
+  with_logs(a, logger_leader, "", () => {
+    stderr = "both-led: unchecked from a:2: expected @recv ID from NODE\n"
+    expect check_pair() == CommandResult { exit_code: 3, stdout: partly_checked, stderr }
+  })
+}
+
 test "a reused id leaves no verdict" with scenarios {
   with_logs("{log_a}@start\n@send m1\n", log_b, log_c("m1"), () => {
     stderr = "both-led: a:7: m1 was sent before, and each message needs an id of its own\n"
