@@ -73,14 +73,23 @@ test "lines are numbered with the node's other output, and zeros are dropped" {
   expect cluster.line_at(0, 1) == Line { number: 3, text: "@start".bytes }
 }
 
-test "timestamps, and where the writes were split, have no effect" (seed: Int) {
+// A timestamp, any bytes that may be in a prefix, both or neither, and perhaps a space.
+fn random_prefix(edit rng: random.Rng) -> List<u8> {
+  time = if rng.below(2) == 0 { "10:{rng.below(60).zero_pad(2)}" } else { "" }
+  var bytes = List<u8>()
+  for _ in 0..rng.below(4) { bytes.push(u8(rng.below(256))) }
+  bytes.retain(byte => byte is not '@' | '"' | '\n')
+  concat([time, bytes, if rng.below(2) == 0 { " " } else { "" }])
+}
+
+test "timestamps, other prefixes, and where the writes were split, have no effect" (seed: Int) {
   var rng = random.new(seed), cluster = two_leaders(["", "", ""])
   logs = model.random_logs(edit rng)
   expected = model.first_witness(:two_leaders, logs)
   var unread = List.filled(3, List<u8>())
   for node, log in logs {
     for line in log {
-      unread[node].extend("10:{rng.below(60).zero_pad(2)} {line.text()}\n")
+      unread[node].extend(concat([random_prefix(edit rng), "{line.text()}\n"]))
     }
   }
 

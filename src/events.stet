@@ -21,6 +21,16 @@ const start_word = "@start"
 
 // Returns none for a line that has no event, such as a node's other output.
 pub fn parse(line: [u8]) -> Event? {
+  // An event is read or refused, and never skipped as other output.
+  claim if succeeds and result is none {
+    every at in 0..line.size {
+      not has_word_at(line, at, "@start")
+        and not has_word_at(line, at, "@set")
+        and not has_word_at(line, at, "@send")
+        and not has_word_at(line, at, "@recv")
+    }
+  }
+
   at = try (find_start(line) else find_event(line))
   words = line[at..].words().list()
   [verb, ..] = words else panic("an event begins with a word")
@@ -42,6 +52,14 @@ pub fn parse(line: [u8]) -> Event? {
     }
     else => fail Malformed.unknown_event
   }
+}
+
+spec fn has_word_at(line: [u8], at: Int, word: [u8]) -> Bool {
+  end = at + word.size
+  0 <= at
+    and end <= line.size
+    and line[at..end] == word
+    and (end == line.size or line[end].is_space())
 }
 
 // A node that's killed may leave half a line, to which its next run adds a @start. So the last

@@ -31,9 +31,27 @@ test "half a line from a killed node is dropped at its restart" {
   expect parse("{torn[..each(0..=torn.size)]}{restart}") == :start([assign("term", "1")])
 }
 
+type Outcome = parsed(Event?) | refused(Malformed)
+
+fn outcome(line: [u8]) -> Outcome {
+  Outcome.parsed(parse(line)) catch e { :refused(e) }
+}
+
 test "what comes before an event has no effect" (prefix: List<u8>) {
-  line = each("@start", "@set role=leader", "@send m1", "@recv m1 from a", "ready")
-  expect parse(concat([prefix.filter(byte => byte != '@'), " ", line])) == parse(line)
+  line = each(
+    "@start",
+    "@set role=leader",
+    "@send m1",
+    "@recv m1 from a",
+    "ready",
+    "@start now",
+    "@set",
+    "@send\t",
+    "@recv m1\r",
+    "@send m1 x@set role=leader",
+  )
+  gap = each(" ", "", "root@host:")
+  expect outcome(concat([prefix.filter(byte => byte != '@'), gap, line])) == outcome(line)
 }
 
 test "any bytes are parsed or refused" (verb: u8, rest: List<u8>) {
