@@ -12,6 +12,7 @@
 5. Wall clock times have no effect on the verdict.
 6. A restart or a rotation doesn't make the watcher skip a line that's still on the disk, or read one twice.
 7. The watcher doesn't give the all clear for logs that it couldn't check to their ends.
+8. A prefix with no `@` or `"` in it never changes the verdict, whether or not it ends in a space. The one exception is a misspelt event, which is plain text if the prefix touches it.
 
 ## Other rules
 - A key that isn't set meets no condition, not even `!=`, and can't be shared under `--same`.

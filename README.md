@@ -26,7 +26,7 @@ Without `--once`, it follows example/a.log, b.log and c.log, which needn't exist
 | 3 | No witness, but part of a log couldn't be checked. Standard error says where and why |
 
 ## What a node logs
-An event begins at a line's first word that starts with `@` and a letter. Anything may come before it, and lines with no such word are ignored. Flush after each line.
+An event begins at `@start`, `@set`, `@send` or `@recv`, followed by white space or the line's end. Whatever stands right before the `@` makes no difference, so a logger's prefix may touch it, as in `INFO:root:@set role=leader`. Lines with no event are ignored. Flush after each line.
 
 | Event | Meaning |
 |-|-|
@@ -35,7 +35,11 @@ An event begins at a line's first word that starts with `@` and a letter. Anythi
 | `@send ID [anything]` | It's about to send a message. Log a broadcast once |
 | `@recv ID from NODE [anything]` | It got one. Messages may be lost, reordered or duplicated |
 
-A node must never log two sendings with one id, even after a restart or for a retry. The word `@start` means a restart wherever it is in a line, so keep it out of other text.
+A node must never log two sendings with one id, even after a restart or for a retry.
+
+The first event on a line is the one that counts, and the rest of the line belongs to it. But a line's last `@start` outranks what's before it, so keep that word out of other text.
+
+Any other word that starts with `@` and a letter is a misspelt event, and makes a bad line: the log is checked no further. Any other `@` inside a word, as in `ann@set.example`, is plain text. So **a misspelt event that touches its prefix, as in `INFO:root:@sned m1`, is plain text too,** and gets no warning.
 
 ## Rules
 A rule has parts joined by `&`, and each part describes a different node. A part lists conditions, `KEY=VALUE` or `KEY!=VALUE`, and may name its node, as in `a: role=leader & role=candidate voted!=a`. With `--same KEY`, the nodes also have to agree on that key.
@@ -49,7 +53,9 @@ A node's log is NODE.log, after any NODE.log.2, NODE.log.1 and so on. Rotation m
 Have nodes append. The watcher also follows a log that's overwritten, removed, compressed or given another kind of name, and says when that happens. But it can't see lines that were destroyed before it read them, and it can't always tell that there were any.
 
 ## What's proved
-These are about the events once they've been read from the logs.
+A line that has `@start`, `@set`, `@send` or `@recv` before white space or its end is never taken for plain text: it gives an event or is refused. Which event it gives is only tested.
+
+The rest is about the events once they've been read from the logs.
 - **A witness never has a receipt without its sending.** Every witness is checked for this before it's printed, and the check is proved to accept exactly the moments that have the sending of each receipt.
 - Each receipt that the search sees is tied to the one sending of that id by that sender.
 - For one choice of nodes and states, the search never goes past a moment that is a witness, or that later lines could make one. That holds whatever order it looks at the nodes in, and however much they had logged.
@@ -57,7 +63,7 @@ These are about the events once they've been read from the logs.
 That a witness's nodes match the rule is also checked before it's printed, but working out their states is only tested.
 
 ## What's only tested
-- Finding the first witness among all choices of nodes, with or without `--same`, and that delays, interleaving and timestamps don't change it. Generated runs are compared with a model that tries every moment.
+- Finding the first witness among all choices of nodes, with or without `--same`, and that delays, interleaving, timestamps and other prefixes don't change it. Generated runs are compared with a model that tries every moment.
 - Parsing, holding a receipt back until its sending is read, printing, and following files, on a simulated disk and beside real processes that restart and rotate.
 
 A million events from five nodes take under a second and 200 MB, since every event stays in memory. The time grows with the number of ways to choose the rule's nodes: with thirty nodes and two parts, they took half a minute.

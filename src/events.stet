@@ -1,5 +1,5 @@
-// The format of a log's lines. An event begins at a line's first word that starts with @ and a
-// letter. What comes before that, such as a timestamp, is never looked at.
+// The format of a log's lines. An event may follow any prefix, such as a timestamp, with or without
+// a space between them, and takes the rest of its line.
 
 pub data Assignment { key: Text, value: Text }
 
@@ -16,8 +16,6 @@ pub table Malformed | message: Str {
   bad_receipt       | "expected @recv ID from NODE"
   not_utf8          | "the event isn't UTF-8"
 }
-
-const start_word = "@start"
 
 // Returns none for a line that has no event, such as a node's other output.
 pub fn parse(line: [u8]) -> Event? {
@@ -66,23 +64,29 @@ spec fn has_word_at(line: [u8], at: Int, word: [u8]) -> Bool {
 // @start counts wherever it is, even in the middle of a word, and what's before it is dropped.
 fn find_start(line: [u8]) -> Size? {
   for at, byte in reverse line {
-    if byte == '@' and line[at..].strip_prefix(start_word) is some(rest) {
-      if rest.is_empty() or rest[0].is_space() { return at }
-    }
+    if byte == '@' and is_word_at(line, at, "@start") { return at }
   }
 
   none
 }
 
+// Any word that starts with @ and a letter counts, so that a misspelt event is refused. Inside a
+// word only an event's exact name does, so that an address stays plain text.
 fn find_event(line: [u8]) -> Size? {
   for at, byte in line {
+    if byte != '@' { continue }
     begins_word = at == 0 or line[at - 1].is_space()
-    if byte == '@' and begins_word and line.get(at + 1) is some(next) and next.is_letter() {
-      return at
-    }
+    if begins_word and line.get(at + 1) is some(next) and next.is_letter() { return at }
+    if ["@set", "@send", "@recv"].any(verb => is_word_at(line, at, verb)) { return at }
   }
 
   none
+}
+
+fn is_word_at(line: [u8], at: Size, word: [u8]) -> Bool {
+  claim result == has_word_at(line, at, word)
+
+  line[at..].strip_prefix(word) is some(rest) and (rest.is_empty() or rest[0].is_space())
 }
 
 fn parse_assignment(word: [u8]) -> Assignment {

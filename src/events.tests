@@ -14,12 +14,19 @@ test "a message may be followed by anything" {
 }
 
 test "other output isn't an event" {
-  expect parse(each("", "ready", "mail ann@set.example", "listening @ 9000", "@", "@@set")) is none
+  expect parse(each("", "ready", "mail ann@set.example", "listening @ 9000", "@", "@@x")) is none
+  expect parse(each("ops@settings x=1", "x@sned m1", "x@send: m1", "x@recv2 m1 from a")) is none
+}
+
+test "the first event takes the rest of its line, unless a @start follows" {
+  expect parse(each("x@send m1 @set x=1", "@send m1 x@set x=1", "a@b.c:@send m1")) == :send("m1")
+  expect parse("@bob x@send m1") fails :unknown_event
+  expect parse("x@send m1 x@start x=1 x@start") == :start([])
 }
 
 test "a mistyped event is refused, and not skipped" {
   expect parse(each("@recieve m1 from a", "@started")) fails :unknown_event
-  expect parse(each("@set", "@set leader", "@set =x", "@start now")) fails :bad_state
+  expect parse(each("@set", "@@set", "@set leader", "@set =x", "@start now")) fails :bad_state
   expect parse("@send") fails :bad_send
   expect parse(each("@recv m1", "@recv m1 from", "@recv m1 to a")) fails :bad_receipt
   expect parse(concat(["@send ", [0xff]])) fails :not_utf8
