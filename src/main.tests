@@ -170,6 +170,48 @@ test "a malformed event that touches its prefix is a bad line" with scenarios {
   })
 }
 
+fn in_quotes(place: Str) -> Text { "both-led: unchecked from {place}: the event is in quotes\n" }
+
+test "two leaders whose logger quotes its messages don't get the all clear" with scenarios {
+  log = """
+    level=INFO msg="@start role=follower"
+    level=INFO msg="@set role=leader"
+
+    """
+  with_logs(log, log, "", () => {
+    stderr = in_quotes("a:1") + in_quotes("b:1")
+    expect check_pair() == CommandResult { exit_code: 3, stdout: partly_checked, stderr }
+  })
+}
+
+test "an event in the middle of a JSON string is a bad line" with scenarios {
+  a = "@start role=follower\n" + `{"level":"info","msg":"node a: @set role=leader"}` + "\n"
+  with_logs(a, logger_leader, "", () => {
+    stderr = in_quotes("a:2")
+    expect check_pair() == CommandResult { exit_code: 3, stdout: partly_checked, stderr }
+  })
+}
+
+test "quotes that don't enclose an event have no effect" with scenarios {
+  a = """
+    "a":@start role=follower
+    "a":@send m1 say "hi@start role=follower
+    "a":@set role=leader cmd="put"
+
+    """
+  with_logs(a, logger_leader, "", () => {
+    expect check_pair() == CommandResult {
+      exit_code: 1,
+      stdout: """
+        Witness: a and b could have been in the forbidden states together.
+          a:3  entered  "a":@set role=leader cmd="put"
+          b:2  entered  INFO:root:@set role=leader term=1
+
+        """,
+    }
+  })
+}
+
 test "a reused id leaves no verdict" with scenarios {
   with_logs("{log_a}@start\n@send m1\n", log_b, log_c("m1"), () => {
     stderr = "both-led: a:7: m1 was sent before, and each message needs an id of its own\n"
