@@ -106,3 +106,33 @@ test "timestamps, other prefixes, and where the writes were split, have no effec
   expect cluster.find()?.witness.cut == expected
   expect cluster.loose_ends() == [] and cluster.take_problems() == []
 }
+
+fn with_quotes(edit rng: random.Rng, count: Size) -> Text {
+  fillers = ["", "x", "msg=", "\\", "'", "é"]
+  List.filled(count + 1, 0).map(_ => fillers[rng.below(fillers.size)]).join("\"")
+}
+
+test "an event in quotes is a bad line, and other quotes have no effect" (seed: Int) {
+  before = each(0..5)
+  after = each(0..3)
+  is_enclosed = before % 2 == 1 and after > 0
+
+  var rng = random.new(seed)
+  logs = model.random_logs(edit rng)
+  var lines = logs.map(log => log.map(line => "{line.text()}\n"))
+  node = Size(rng.below(3))
+  at = Size(rng.below(logs[node].size))
+  prefix = with_quotes(edit rng, before) + " ".repeat(rng.below(2))
+  lines[node][at] = "{prefix}{logs[node][at].text()} note={with_quotes(edit rng, after)}\n"
+
+  var cluster = two_leaders(["", "", ""])
+  for index, log in lines { cluster.feed(index, log.join("")) }
+  cut = cluster.find()?.witness.cut
+  if is_enclosed {
+    problem = Problem { node, line_number: at + 1, reason: "the event is in quotes" }
+    expect cluster.take_problems() == [problem] and cluster.is_abandoned(node)
+  } else {
+    expect cut == model.first_witness(:two_leaders, logs)
+    expect cluster.loose_ends() == [] and cluster.take_problems() == []
+  }
+}
