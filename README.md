@@ -41,6 +41,10 @@ The first event on a line is the one that counts, and the rest of the line belon
 
 Any other word that starts with `@` and a letter is a misspelt event, and makes a bad line: the log is checked no further. Any other `@` inside a word, as in `ann@set.example`, is plain text. So **a misspelt event that touches its prefix, as in `INFO:root:@sned m1`, is plain text too,** and gets no warning.
 
+An event inside double quotes, as in `msg="@set role=leader"` or in JSON, makes a bad line too, and standard error says where. It's inside them if an odd number of `"` come before its `@` on the line, and another comes after it. A `"` counts even after a backslash. In `msg="@start"` there's no event, since a quote follows the word, so that line is plain text.
+
+**Other wrappings aren't recognized.** With single quotes, brackets or color codes, what closes them is read as part of the event: `'@set role=leader'` sets the role to `leader'`, with no warning. So have the logger end the line with the event.
+
 ## Rules
 A rule has parts joined by `&`, and each part describes a different node. A part lists conditions, `KEY=VALUE` or `KEY!=VALUE`, and may name its node, as in `a: role=leader & role=candidate voted!=a`. With `--same KEY`, the nodes also have to agree on that key.
 
@@ -64,6 +68,6 @@ That a witness's nodes match the rule is also checked before it's printed, but w
 
 ## What's only tested
 - Finding the first witness among all choices of nodes, with or without `--same`, and that delays, interleaving, timestamps and other prefixes don't change it. Generated runs are compared with a model that tries every moment.
-- Parsing, holding a receipt back until its sending is read, printing, and following files, on a simulated disk and beside real processes that restart and rotate.
+- Parsing, refusing an event in quotes, holding a receipt back until its sending is read, printing, and following files, on a simulated disk and beside real processes that restart and rotate.
 
 A million events from five nodes take under a second and 200 MB, since every event stays in memory. The time grows with the number of ways to choose the rule's nodes: with thirty nodes and two parts, they took half a minute.

@@ -15,6 +15,7 @@ pub table Malformed | message: Str {
   bad_send          | "expected @send ID"
   bad_receipt       | "expected @recv ID from NODE"
   not_utf8          | "the event isn't UTF-8"
+  in_quotes         | "the event is in quotes"
 }
 
 // Returns none for a line that has no event, such as a node's other output.
@@ -30,6 +31,7 @@ pub fn parse(line: [u8]) -> Event? {
   }
 
   at = try (find_start(line) else find_event(line))
+  if is_in_quotes(line, at) { fail Malformed.in_quotes }
   words = line[at..].words().list()
   [verb, ..] = words else panic("an event begins with a word")
   operands = words[1..]
@@ -87,6 +89,11 @@ fn is_word_at(line: [u8], at: Size, word: [u8]) -> Bool {
   claim result == has_word_at(line, at, word)
 
   line[at..].strip_prefix(word) is some(rest) and (rest.is_empty() or rest[0].is_space())
+}
+
+// Such an event can't be read, since the closing quote would become part of a value or an id.
+fn is_in_quotes(line: [u8], at: Size) -> Bool {
+  line[at..].has('"') and line[..at].count(byte => byte == '"') % 2 == 1
 }
 
 fn parse_assignment(word: [u8]) -> Assignment {

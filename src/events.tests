@@ -32,6 +32,13 @@ test "a mistyped event is refused, and not skipped" {
   expect parse(concat(["@send ", [0xff]])) fails :not_utf8
 }
 
+test "only the event that counts is refused for being in quotes" {
+  expect parse(each(`"@send m1"`, `msg="a: @start"`, `@send m1 "x @start x=1"`)) fails :in_quotes
+  expect parse(`@send m1 "@set x=1"`) == :send("m1")
+  expect parse(`"@set x=1" @start`) == :start([])
+  expect parse(each(`msg="ann@set.example"`, `msg="@start"`)) is none
+}
+
 test "half a line from a killed node is dropped at its restart" {
   torn = "10:00 @start role=leader"
   restart = each("@start term=1", "10:01 @start term=1")
