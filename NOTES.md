@@ -1,8 +1,5 @@
 # Notes
 ## Open questions
-- **Which witness is "first"?** SPEC.md doesn't say, and the order in which witnesses are found depends on timing. Here it's the consistent moment with the fewest events behind it. A tie goes to the one that's least far into the logs, taken in order of their nodes' names.
-- **What if a log goes quiet?** A dead node looks just like one whose log is delayed, and a delayed log could still give an earlier witness. So "while the cluster runs" and "the same first witness" can't both be had then. Here the witness so far is shown on standard error, and standard output gets the first witness once it's certain, or when the watcher is stopped.
-- **Does a crashed leader still lead?** No log records a crash, so here a node keeps its state until its next `@start`. A plain rule about two leaders therefore fires after a leader is killed and replaced, and `--same term` doesn't.
 - **Is `msg="@start"` an event in quotes?** An event's word has to be followed by white space or the line's end, and any other `@` inside a word is plain text. So here it's plain text. A log that quotes all its events still can't get the all clear, but one that quotes only a bare `@start` has that restart missed.
 
 ## Rules that must always hold
@@ -15,6 +12,9 @@
 7. The watcher doesn't give the all clear for logs that it couldn't check to their ends.
 8. A prefix with no `@` or `"` in it never changes the verdict, whether or not it ends in a space. The one exception is a misspelt event, which is plain text if the prefix touches it.
 9. A log with an event in quotes never gets the all clear.
+10. The first witness is the consistent, forbidden moment with the fewest events behind it. A tie goes to the one that's least far into the logs, taken in order of their nodes' names.
+11. While a quiet log could still give an earlier witness, the one so far goes to standard error. Standard output gets the first witness once it's certain, or when the watcher is stopped.
+12. A node keeps its state until its next `@start`, since no log records a crash. So a plain rule about two leaders fires after a leader is killed and replaced, and `--same term` doesn't.
 
 ## Other rules
 - A key that isn't set meets no condition, not even `!=`, and can't be shared under `--same`.
@@ -22,6 +22,6 @@
 - The same goes for a log that can't be read, that's rotated away faster than it's read, or whose rotated file grows after the node has written to the next one.
 - A receipt whose sending isn't logged holds up the rest of its log. A line counts once its newline is written. A wait for either, or for a log's first event, is mentioned after a second, and leaves the logs partly checked if it's still open at the end.
 - A reused id ends the run with no verdict as soon as it's reached. The first witness may have been printed before that line was written.
-- A `@start` counts anywhere in a line, and what's before it is dropped, because a killed node may leave half a line. Zero bytes are dropped too.
+- What's before a line's last `@start` is dropped, even an event in quotes, because a killed node may leave half a line. Zero bytes are dropped too.
 - If NODE.log begins by repeating NODE.log.1, or that file is empty, the watcher waits three seconds for a truncation before it takes them to be separate.
 - A log may be a link, but only to a file in the same folder or below it.
