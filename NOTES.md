@@ -11,7 +11,7 @@
 6. A restart or a rotation doesn't make the watcher skip a line that's still on the disk, or read one twice.
 7. The watcher doesn't give the all clear for logs that it couldn't check to their ends.
 8. A prefix with no `@` or `"` in it never changes the verdict, whether or not it ends in a space. The one exception is a misspelt event, which is plain text if the prefix touches it.
-9. A log with an event in quotes never gets the all clear.
+9. A log with an event in quotes never gets the all clear. On each line, that means the one event that counts.
 10. The first witness is the consistent, forbidden moment with the fewest events behind it. A tie goes to the one that's least far into the logs, taken in order of their nodes' names.
 11. While a quiet log could still give an earlier witness, the one so far goes to standard error. Standard output gets the first witness once it's certain, or when the watcher is stopped.
 12. A node keeps its state until its next `@start`, since no log records a crash. So a plain rule about two leaders fires after a leader is killed and replaced, and `--same term` doesn't.

@@ -41,7 +41,7 @@ The first event on a line is the one that counts, and the rest of the line belon
 
 Any other word that starts with `@` and a letter is a misspelt event, and makes a bad line: the log is checked no further. Any other `@` inside a word, as in `ann@set.example`, is plain text. So **a misspelt event that touches its prefix, as in `INFO:root:@sned m1`, is plain text too,** and gets no warning.
 
-An event inside double quotes, as in `msg="@set role=leader"` or in JSON, makes a bad line too, and standard error says where. It's inside them if an odd number of `"` come before its `@` on the line, and another comes after it. A `"` counts even after a backslash. In `msg="@start"` there's no event, since a quote follows the word, so that line is plain text.
+An event inside double quotes, as in `msg="@set role=leader"` or in JSON, makes a bad line too, and standard error says where. It's inside them if an odd number of `"` come before its `@` on the line, and another comes after it. A `"` counts even after a backslash, so one that's escaped earlier on the line can hide the quoting. In `msg="@start"` there's no event, since a quote follows the word, so that line is plain text.
 
 **Other wrappings aren't recognized.** With single quotes, brackets or color codes, what closes them is read as part of the event: `'@set role=leader'` sets the role to `leader'`, with no warning. So have the logger end the line with the event.
 
@@ -57,7 +57,7 @@ A node's log is NODE.log, after any NODE.log.2, NODE.log.1 and so on. Rotation m
 Have nodes append. The watcher also follows a log that's overwritten, removed, compressed or given another kind of name, and says when that happens. But it can't see lines that were destroyed before it read them, and it can't always tell that there were any.
 
 ## What's proved
-A line that has `@start`, `@set`, `@send` or `@recv` before white space or its end is never taken for plain text: it gives an event or is refused. Which event it gives is only tested.
+The parser never takes a line for plain text if it has `@start`, `@set`, `@send` or `@recv` followed by white space or the line's end. It gives an event or refuses the line. Which it does, and what's done with its answer, is only tested.
 
 The rest is about the events once they've been read from the logs.
 - **A witness never has a receipt without its sending.** Every witness is checked for this before it's printed, and the check is proved to accept exactly the moments that have the sending of each receipt.
