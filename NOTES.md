@@ -24,4 +24,5 @@
 - A reused id ends the run with no verdict as soon as it's reached. The first witness may have been printed before that line was written.
 - What's before a line's last `@start` is dropped, even an event in quotes, because a killed node may leave half a line. Zero bytes are dropped too.
 - If NODE.log begins by repeating NODE.log.1, or that file is empty, the watcher waits three seconds for a truncation before it takes them to be separate.
+- A skipped number is a hole once it has lasted three seconds, since a rotation leaves one free for a moment. The numbers may end at 1 or at 0, and NODE.log itself may be absent.
 - A log may be a link, but only to a file in the same folder or below it.

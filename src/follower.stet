@@ -7,6 +7,9 @@ import ./reading { Reading }
 // How long a log may take to be truncated after it has been copied.
 const copy_patience = 3s
 
+// How long a rotation may leave a number free, as it renames the files one by one.
+const gap_patience = 3s
+
 pub type Progress =
   | read(List<u8>)
   | caught_up  // There's nothing more to read for now.
@@ -29,6 +32,8 @@ pub type Follower {
   finished: List<io.Stat> = [],
   // Set while the current file could be a copy whose original has yet to be truncated.
   may_be_copy_until: MonotonicTime? = none,
+  // Set while a number is skipped after the current file's.
+  gap_seen_at: MonotonicTime? = none,
 }
 
 pub fn Follower.new(take folder: Path, node: Str) -> Follower { Follower { folder, node } }
@@ -82,6 +87,7 @@ fn Follower.move_to_next_file(edit self) -> Progress {
 
   unread = @list_unread() else return :unsettled
   position = @position_in(unread)
+  if @is_awaiting_gap(unread, position) { return :unsettled }
   newer = if position is some(index) { unread[index + 1..] } else { unread[..] }
 
   // A node may go on writing to a renamed file. It's done with it once it has written to a newer
@@ -96,6 +102,24 @@ fn Follower.move_to_next_file(edit self) -> Progress {
   @previous = replace(edit @current, next)
   @may_be_copy_until = copy_deadline(newer[0])
   if position is none { :replaced } else { :moved_on }
+}
+
+// A gap in the numbers after the current file is either a rotation that's under way, or a hole.
+fn Follower.is_awaiting_gap(edit self, unread: [LogFile], position: Size?) -> Bool {
+  index = position else {
+    if @gap_seen_at is not none { fail Break.outrun }
+    return false
+  }
+
+  hole = log_files.find_gap(unread[index..], @node) else {
+    @gap_seen_at = none
+    return false
+  }
+
+  since = @gap_seen_at else Clock.monotonic()
+  if Clock.monotonic() - since >= gap_patience { fail hole }
+  @gap_seen_at = since
+  true
 }
 
 // A live file that repeats the file before it has probably just been copied. If it stays that way,

@@ -56,12 +56,91 @@ test "a log may appear late, and grow" {
 }
 
 test "the rotated files are read first, and no others" {
-  for name in ["a.log", "a.log.1", "a.log.2", "a.log.10", "a.log.bak", "a.log3", "aa.log"] {
-    append(name, "{name} ")
+  for name in ["a.log", "a.log.bak", "a.log3", "aa.log"] { append(name, "{name} ") }
+  for age in 1..=10 { append("a.log.{age}", "{age} ") }
+  var follower = Follower.new("logs", "a")
+  expect follower.catch_up() == "10 9 8 7 6 5 4 3 2 1 a.log "
+}
+
+// Reads as --once does, and adds the hole that it stopped at.
+fn Follower.read_to_end(edit self) -> Text {
+  var text = ""
+  loop {
+    match @poll() catch log_files.Hole(hole) { return "{text}{hole}" } {
+      :read(bytes) => text.add(bytes.utf8_lossy())
+      :replaced => text.add("|")
+      :moved_on => {}
+      :unsettled => _ = tasks.sleep(1s)
+      :caught_up => return text
+    }
+  }
+}
+
+type Slot = absent | empty | written
+
+test "any set of files is read up to the first number that's skipped" {
+  var expected = "", has_begun = false, has_hole = false
+  for age in reverse 0..=4 {
+    name = if age == 0 { "a.log" } else { "a.log.{age}" }
+    slot = each(Slot.all)
+    if slot is :absent {
+      if has_begun and not has_hole and age > 0 {
+        expected.add("{name} is missing")
+        has_hole = true
+      }
+    } else {
+      text = if slot is :written { "{age} " } else { "" }
+      append(name, text)
+      has_begun = true
+      if not has_hole { expected.add(text) }
+    }
   }
 
   var follower = Follower.new("logs", "a")
-  expect follower.catch_up() == "a.log.10 a.log.2 a.log.1 a.log "
+  expect follower.read_to_end() == expected
+}
+
+test "the numbers may end at 0" {
+  for name in ["a.log.1", "a.log.0", "a.log"] { append(name, "{name} ") }
+  var follower = Follower.new("logs", "a")
+  expect follower.read_to_end() == "a.log.1 a.log.0 a.log "
+}
+
+test "a number that's only free during a rotation isn't a hole" {
+  var follower = Follower.new("logs", "a")
+  append("a.log.3", "one ")
+  append("a.log.1", "two ")
+  append("a.log", "three ")
+  expect follower.catch_up() == "one "
+  _ = tasks.sleep(2s)
+  rename("a.log.1", "a.log.2")
+  expect follower.catch_up() == "two "
+  _ = tasks.sleep(2s)
+  expect follower.catch_up() == ""
+  rename("a.log", "a.log.1")
+  expect follower.read_to_end() == "three "
+}
+
+test "a file that's removed before its turn leaves a hole" {
+  var follower = Follower.new("logs", "a")
+  append("a.log", "one ")
+  expect follower.catch_up() == "one "
+  for text in ["lost ", "three "] {
+    rotate()
+    append("a.log", text)
+  }
+
+  io.remove("logs/a.log.1")
+  expect follower.read_to_end() == "a.log.1 is missing"
+}
+
+test "a hole isn't forgotten when the file before it is removed" {
+  var follower = Follower.new("logs", "a")
+  append("a.log.2", "one ")
+  append("a.log", "three ")
+  expect follower.catch_up() == "one "
+  io.remove("logs/a.log.2")
+  expect follower.catch_up() fails Break.outrun
 }
 
 test "a renamed file is followed until the node writes to the new one" {

@@ -15,6 +15,31 @@ pub fn age_of(file_name: Str, node: Str) -> Int? {
   Int.of(try (try suffix.strip_prefix(".")).parse_digits(10))
 }
 
+// A sign that part of a log can't be read. What follows it can't be used, since it would be joined
+// to the wrong past.
+pub type Hole = missing(name: Text)
+
+pub Hole is Shown {
+  fn text(self) -> Text {
+    match self {
+      :missing(name) => "{name} is missing"
+    }
+  }
+}
+
+// Looks for a skipped number between the first of a listing's files and the next one with any
+// bytes, or the log's end if there's none. The numbers may end at 1 or at 0.
+pub fn find_gap(files: [LogFile], node: Str) -> Hole? {
+  for index, file in files {
+    if index > 0 and file.stat.size > 0 { break }
+    if file.age > 1 and (files.get(index + 1)?.age else -1) < file.age - 1 {
+      return :missing("{live_name(node)}.{file.age - 1}")
+    }
+  }
+
+  none
+}
+
 // Returns the files, oldest first. A listing can miss a file that's being renamed, so this returns
 // none unless two in a row agree.
 pub fn list(folder: Path, node: Str) -> List<LogFile>? {

@@ -99,6 +99,22 @@ test "logs that can't be checked to their ends don't get the all clear" with sce
   })
 }
 
+test "a log with a skipped number counts up to the hole, and no further" with scenarios {
+  // Read as one log, a's two files would have it lead along with b. The missing one may well have
+  // the receipt of m1.
+  b = "@start role=leader\n@set role=follower\n@send m1\n"
+  with_logs("", b, "", () => {
+    write_file("logs/a.log.3", "@start role=follower\n")
+    write_file("logs/a.log.1", "@set role=leader\n")
+    stderr = "both-led: unchecked from a:2: a.log.2 is missing\n"
+    expect check_pair() == CommandResult { exit_code: 3, stdout: partly_checked, stderr }
+    expect check("--forbid role=follower&role=leader logs a b").exit_code == 1
+
+    write_file("logs/a.log.2", "@recv m1 from b\n")
+    expect check_pair() == CommandResult { stdout: all_clear }
+  })
+}
+
 const logger_leader = "INFO:root:@start role=follower\nINFO:root:@set role=leader term=1\n"
 
 fn check_pair() -> CommandResult { check("--forbid role=leader&role=leader logs a b") }

@@ -7,6 +7,7 @@ import ./changes { Changes }
 import ./cluster { Cluster, Problem }
 import ./detector { Finding }
 import ./follower { Break, Follower, Progress }
+import ./log_files { Hole }
 import ./reminders { Reminders, Wait }
 import ./report
 import ./rule { Rule }
@@ -104,6 +105,7 @@ fn Watcher.read_more(edit self, node: Size) -> Progress {
   progress = @followers[node].poll() catch e {
     @cluster.abandon(node, match e {
       Break(reason) => reason.message
+      Hole(hole) => "{hole}"
       io.Error(error) => "{error}"
     })
 
