@@ -40,7 +40,7 @@ pub fn Follower.new(take folder: Path, node: Str) -> Follower { Follower { folde
 
 pub fn Follower.poll(edit self) -> Progress {
   if @previous is some(previous) and previous.has_more() { fail Break.late_write }
-  edit current = @current else return @open_oldest()
+  edit current = @current else return @begin()
   bytes = current.peek() else return @recover_from_truncation()
 
   // With no fingerprint, the only sign of a truncation is a copy that has appeared.
@@ -57,6 +57,16 @@ pub fn Follower.poll(edit self) -> Progress {
 fn Follower.accept(edit self, bytes: [u8]) {
   @reading().accept(bytes)
   if @may_be_copy_until is not none { @may_be_copy_until = Clock.monotonic() + copy_patience }
+}
+
+// A file that's compressed or given another name later on is read through its open handle, so such
+// names only matter before the first file is opened.
+fn Follower.begin(edit self) -> Progress {
+  progress = @open_oldest()
+
+  // This comes second, or a file that was compressed between the two looks would escape both.
+  if log_files.find_unreadable(@folder, @node) is some(hole) { fail hole }
+  progress
 }
 
 fn Follower.open_oldest(edit self) -> Progress {

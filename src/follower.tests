@@ -1,3 +1,4 @@
+import file_details
 import io
 import system { FakeDisk }
 import tasks
@@ -98,6 +99,53 @@ test "any set of files is read up to the first number that's skipped" {
 
   var follower = Follower.new("logs", "a")
   expect follower.read_to_end() == expected
+}
+
+test "a log that has a compressed or dated file at the start isn't read" {
+  name = each(
+    "a.log.1.gz",
+    "a.log.2.zst",
+    "a.log.gz",
+    "a.log.old.xz",
+    "a.log-20270108",
+    "a.log.2027-01-08",
+    "a.log_1",
+    "a.log.99999999999999999999",
+  )
+  append(name, "one ")
+  for other in ["a.log.1", "a.log"] {
+    if each(true, false) { append(other, "two ") }
+  }
+
+  var follower = Follower.new("logs", "a")
+  expect follower.catch_up() fails log_files.Hole.unreadable(name)
+}
+
+test "other files with a name like the log's aren't holes" {
+  append(each("a.log.bak", "a.log~", "a.logs.gz", "a.log2.gz", "aa.log.1.gz", "b.log.1.gz"), "x")
+  append("a.log", "one ")
+  var follower = Follower.new("logs", "a")
+  expect follower.read_to_end() == "one "
+}
+
+test "a link to nothing is a hole, unless it's the live file, which may be yet to come" {
+  file_details.make_symlink("later", "logs/a.log")
+  var follower = Follower.new("logs", "a")
+  expect follower.catch_up() == ""
+  file_details.make_symlink("gone", "logs/a.log.1")
+  expect follower.catch_up() fails log_files.Hole.unreadable("a.log.1")
+}
+
+test "a file that's compressed once it's open isn't a hole" {
+  var follower = Follower.new("logs", "a")
+  append("a.log", "one ")
+  expect follower.catch_up() == "one "
+  append("a.log", "two ")
+  rotate()
+  append("a.log.1.gz", "packed")
+  io.remove("logs/a.log.1")
+  append("a.log", "three ")
+  expect follower.read_to_end() == "two |three "
 }
 
 test "the numbers may end at 0" {

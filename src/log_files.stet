@@ -1,6 +1,8 @@
 // Finds the files of a node's log: NODE.log, and the older NODE.log.1, NODE.log.2 and so on.
 import io
 
+const compressed_endings: List<Text> = [".gz", ".bz2", ".xz", ".zst", ".lz4", ".zip", ".Z"]
+
 pub data LogFile { name: Text, age: Int, stat: io.Stat }
 
 // The file that the node writes to, unless it has yet to notice a rotation.
@@ -17,12 +19,13 @@ pub fn age_of(file_name: Str, node: Str) -> Int? {
 
 // A sign that part of a log can't be read. What follows it can't be used, since it would be joined
 // to the wrong past.
-pub type Hole = missing(name: Text)
+pub type Hole = missing(name: Text) | unreadable(name: Text)
 
 pub Hole is Shown {
   fn text(self) -> Text {
     match self {
       :missing(name) => "{name} is missing"
+      :unreadable(name) => "{name} seems to be part of the log, but can't be read as one"
     }
   }
 }
@@ -38,6 +41,31 @@ pub fn find_gap(files: [LogFile], node: Str) -> Hole? {
   }
 
   none
+}
+
+// Looks for a rotated file that `list` leaves out.
+pub fn find_unreadable(folder: Path, node: Str) -> Hole? {
+  for name in io.list_names(folder) {
+    is_left_out = match age_of(name, node) {
+      some(age) => age >= 0 and is_link_to_nothing("{folder}/{name}")
+      none => looks_rotated(name, node)
+    }
+
+    if is_left_out { return :unreadable(name) }
+  }
+
+  none
+}
+
+// True of a name with a number, a date or a compressor's ending after NODE.log.
+fn looks_rotated(file_name: Str, node: Str) -> Bool {
+  suffix = file_name.strip_prefix(live_name(node)) else return false
+  if suffix.bytes is ['.' | '-' | '_', '0'..='9', ..] { return true }
+  compressed_endings.any(ending => suffix.ends_with(ending) and suffix[0] is '.' | '-' | '_')
+}
+
+fn is_link_to_nothing(path: Path) -> Bool {
+  io.stat(path) is none and io.stat_no_follow(path)?.kind == :link
 }
 
 // Returns the files, oldest first. A listing can miss a file that's being renamed, so this returns

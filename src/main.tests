@@ -115,6 +115,26 @@ test "a log with a skipped number counts up to the hole, and no further" with sc
   })
 }
 
+test "a log with a compressed file gets neither the all clear nor a witness" with scenarios {
+  // The compressed file could have a's time as a leader, or a receipt that clears it.
+  with_logs(
+    each("@start role=follower\n", "@start role=leader\n"),
+    "@start role=leader\n",
+    "",
+    () => {
+      write_file("logs/a.log.1.gz", "packed")
+      reason = "a.log.1.gz seems to be part of the log, but can't be read as one"
+      stderr = "both-led: unchecked from a:1: {reason}\n"
+      expect check_pair() == CommandResult { exit_code: 3, stdout: partly_checked, stderr }
+
+      process = start_command("--forbid role=leader&role=leader logs a b")
+      wait(100ms)
+      process.signal(:int)
+      expect outcome(process) == CommandResult { exit_code: 3, stdout: partly_checked, stderr }
+    },
+  )
+}
+
 const logger_leader = "INFO:root:@start role=follower\nINFO:root:@set role=leader term=1\n"
 
 fn check_pair() -> CommandResult { check("--forbid role=leader&role=leader logs a b") }
