@@ -84,8 +84,8 @@ fn random_prefix(edit rng: random.Rng) -> List<u8> {
 
 test "timestamps, other prefixes, and where the writes were split, have no effect" (seed: Int) {
   var rng = random.new(seed), cluster = two_leaders(["", "", ""])
-  logs = model.random_logs(edit rng)
-  expected = model.first_witness(:two_leaders, logs)
+  logs = model.random_logs(edit rng, 3)
+  expected = model.first_witness(model.two_leaders, logs)?.cut
   var unread = List.filled(3, List<u8>())
   for node, log in logs {
     for line in log {
@@ -118,7 +118,7 @@ test "an event in quotes is a bad line, and other quotes have no effect" (seed: 
   is_enclosed = before % 2 == 1 and after > 0
 
   var rng = random.new(seed)
-  logs = model.random_logs(edit rng)
+  logs = model.random_logs(edit rng, 3)
   var lines = logs.map(log => log.map(line => "{line.text()}\n"))
   node = Size(rng.below(3))
   at = Size(rng.below(logs[node].size))
@@ -132,7 +132,7 @@ test "an event in quotes is a bad line, and other quotes have no effect" (seed: 
     problem = Problem { node, line_number: at + 1, reason: "the event is in quotes" }
     expect cluster.take_problems() == [problem] and cluster.is_abandoned(node)
   } else {
-    expect cut == model.first_witness(:two_leaders, logs)
+    expect cut == model.first_witness(model.two_leaders, logs)?.cut
     expect cluster.loose_ends() == [] and cluster.take_problems() == []
   }
 }

@@ -376,7 +376,7 @@ test "a log that's replaced is mentioned, and its earlier lines still count" wit
 test "nodes that write and rotate at their own pace give the finished logs' witness" (seed: Int)
     with scenarios {
   var rng = random.new(seed)
-  logs = model.random_logs(edit rng).map(log => log.map(line => "{line.text()}\n").join(""))
+  logs = model.random_logs(edit rng, 3).map(log => log.map(line => "{line.text()}\n").join(""))
   with_logs("", "", "", () => {
     process = start_command(two_leaders)
     wait(10ms)

@@ -1,31 +1,52 @@
-// Generated runs of a cluster, and a slow model of the verdict that tries every cut. The model
-// calls nothing of the program's.
+// Generated runs of a cluster, generated rules, and a slow model of the verdict that tries every
+// cut and every cast. The model calls nothing of the program's.
 import random
 
-pub const names: List<Text> = ["a", "b", "c"]
+pub const names: List<Text> = ["a", "b", "c", "d", "e"]
 
-pub type Line = start | set(key: Text, value: Text) | send(id: Int) | receive(id: Int, sender: Size)
+// The model tries every cut, so a larger cluster gets a shorter run.
+const most_events_by_node_count = [0, 30, 45, 45, 28, 20]
+
+pub type Pairs = List<(Text, Text)>
+pub type Line = start(Pairs) | set(Pairs) | send(id: Int) | receive(id: Int, sender: Size)
 
 pub fn Line.text(self) -> Text {
   match self {
-    :start => "@start"
-    :set(key, value) => "@set {key}={value}"
+    :start(pairs) => "@start{pairs_text(pairs)}"
+    :set(pairs) => "@set{pairs_text(pairs)}"
     :send(id) => "@send m{id}"
     :receive(id, sender) => "@recv m{id} from {names[sender]}"
   }
 }
 
+fn pairs_text(pairs: Pairs) -> Text { pairs.map(((key, value)) => " {key}={value}").join("") }
+
+// With these values, a term and a zone would be mixed up if they were compared as one text.
+fn random_pair(edit rng: random.Rng) -> (Text, Text) {
+  match rng.below(11) {
+    0..=2 => ("role", "leader")
+    3..=4 => ("role", "follower")
+    5..=7 => ("term", "1".repeat(1 + rng.below(2)))
+    else => ("zone", "1".repeat(1 + rng.below(2)))
+  }
+}
+
+fn random_pairs(edit rng: random.Rng, count: Size) -> Pairs {
+  var pairs = Pairs()
+  for _ in 0..count { pairs.push(random_pair(edit rng)) }
+  pairs
+}
+
 // Plays a run in which messages are lost, reordered and duplicated, and returns each node's log.
-pub fn random_logs(edit rng: random.Rng) -> List<List<Line>> {
-  var logs = List<List<Line>>.filled(names.size, [:start]), receipts = List<Line>()
-  for _ in 0..rng.below(45) {
-    node = Size(rng.below(names.size))
+pub fn random_logs(edit rng: random.Rng, node_count: Size) -> List<List<Line>> {
+  var logs = List<List<Line>>(), receipts = List<Line>()
+  for _ in 0..node_count { logs.push([:start(random_pairs(edit rng, rng.below(4)))]) }
+  for _ in 0..rng.below(most_events_by_node_count[node_count]) {
+    node = Size(rng.below(node_count))
     edit log = logs[node]
     match rng.below(20) {
-      0 => log.push(:start)
-      1..=3 => log.push(:set("role", "leader"))
-      4..=5 => log.push(:set("role", "follower"))
-      6..=9 => log.push(:set("term", "{rng.below(2)}"))
+      0 => log.push(:start(random_pairs(edit rng, rng.below(4))))
+      1..=9 => log.push(:set(random_pairs(edit rng, 1 + rng.below(2))))
       10..=13 => {
         id = log.count(line => line is :send(_))
         log.push(:send(id))
@@ -38,46 +59,74 @@ pub fn random_logs(edit rng: random.Rng) -> List<List<Line>> {
   logs
 }
 
-pub table Case    | rule: Str                                  | has_same_term: Bool {
-  one_leader      | "role=leader term=1"                       | false
-  two_leaders     | "role=leader & role=leader"                | false
-  two_in_a_term   | "role=leader & role=leader"                | true
-  named_leaders   | "c: role=leader & a: role=leader"          | true
-  leader_and_not  | "role!=leader & role=leader"               | true
-  three_in_a_term | "role=leader & role=leader & role!=nobody" | true
+// What's given to --forbid and --same.
+pub data Rule { text: Text, same: List<Text> = [] }
+
+pub const two_leaders = Rule { text: "role=leader & role=leader" }
+
+pub const chosen_rules: List<Rule> = [
+  Rule { text: "role=leader term=1" },
+  two_leaders,
+  Rule { text: "role=leader & role=leader", same: ["term"] },
+  Rule { text: "c: role=leader & a: role=leader", same: ["term"] },
+  Rule { text: "role!=leader & role=leader", same: ["term"] },
+  Rule { text: "role=leader & role=leader & role!=nobody", same: ["term"] },
+  Rule { text: "role=leader & role=leader", same: ["term", "zone"] },
+]
+
+const conditions: List<Text> = [
+  "role=leader",
+  "role=leader",
+  "role!=leader",
+  "role!=nobody",
+  "term!=1",
+  "role=leader zone=1",
+]
+
+// Up to four parts, some of which name their nodes, and up to three keys to share.
+pub fn random_rule(edit rng: random.Rng, node_count: Size) -> Rule {
+  var unnamed = copy names[..node_count], parts = List<Text>()
+  rng.shuffle(edit unnamed)
+  for part in 0..min(node_count, [1, 2, 2, 2, 3, 3, 4][rng.below(7)]) {
+    label = if rng.below(5) == 0 { "{unnamed[part]}: " } else { "" }
+    parts.push(label + conditions[rng.below(conditions.size)])
+  }
+
+  var keys: List<Text> = ["term", "zone", "role"]
+  rng.shuffle(edit keys)
+  Rule { text: parts.join(" & "), same: keys[..[0, 0, 1, 1, 2, 2, 3][rng.below(7)]] }
 }
 
-fn value_at(log: [Line], position: Size, key: Str) -> Text? {
-  for line in reverse log[..position] {
-    if line is :start { return none }
-    if line is :set(set_key, value) and set_key == key { return value }
+fn value_after(lines: [Line], key: Str) -> Text? {
+  for line in reverse lines {
+    if line is :start(pairs) | :set(pairs)
+        and pairs.last_where(pair => pair.0 == key) is some(pair) {
+      return pair.1
+    }
+
+    if line is :start(_) { return none }
   }
 
   none
 }
 
-fn is_forbidden(case: Case, roles: [Text?], terms: [Text?]) -> Bool {
-  for x in 0..3 {
-    for y in 0..3 {
-      if x == y or roles[x] != "leader" { continue }
-      z = 3 - x - y
-      agree = terms[x] is not none and terms[x] == terms[y]
-      holds = match case {
-        :one_leader => terms[x] == "1"
-        :two_leaders => roles[y] == "leader"
-        :two_in_a_term => roles[y] == "leader" and agree
-        :named_leaders => roles[y] == "leader" and agree and z == 1
-        :leader_and_not => roles[y] == "follower" and agree
-        :three_in_a_term => {
-          roles[y] == "leader" and roles[z] is not none and agree and terms[z] == terms[x]
-        }
-      }
-
-      if holds { return true }
+// If the node can play the part after these lines, returns its values of the shared keys.
+fn play(rule: Rule, part: Str, node: Size, lines: [Line]) -> List<Text>? {
+  for word in part.words() {
+    is_met = if word.cut_text("!=") is (key, some(value)) {
+      value_after(lines, key) is some(actual) and actual != value
+    } else if word.cut('=') is (key, some(value)) {
+      value_after(lines, key) is some(actual) and actual == value
+    } else {
+      word == "{names[node]}:"
     }
+
+    if not is_met { return none }
   }
 
-  false
+  var values = List<Text>()
+  for key in rule.same { values.push(try value_after(lines, key)) }
+  values
 }
 
 fn is_consistent(logs: [List<Line>], cut: [Size]) -> Bool {
@@ -92,21 +141,49 @@ fn is_consistent(logs: [List<Line>], cut: [Size]) -> Bool {
   true
 }
 
-// The consistent, forbidden cut with the fewest events, and of those the lowest.
-pub fn first_witness(case: Case, logs: [List<Line>]) -> List<Size>? {
-  var best: List<Size>? = none
-  for a in 0..=logs[0].size {
-    for b in 0..=logs[1].size {
-      for c in 0..=logs[2].size {
-        cut: List<Size> = [a, b, c]
-        if best is some(earlier) and earlier.sum() <= cut.sum() { continue }
-        if not is_consistent(logs, cut) { continue }
-        roles = List.filled_by(3, node => value_at(logs[node], cut[node], "role"))
-        terms = List.filled_by(3, node => value_at(logs[node], cut[node], "term"))
-        if is_forbidden(case, roles, terms) { best = cut }
-      }
+// Every list of numbers that are below these limits, from the lowest to the highest.
+fn all_below(limits: [Size]) -> List<List<Size>> {
+  var lists: List<List<Size>> = [[]]
+  for limit in limits {
+    lists = lists.flat_map(list => List.filled_by(limit, number => list + [Size(number)]))
+  }
+
+  lists
+}
+
+// `entered` has the position at which each node of the cast came into its forbidden state.
+pub data Witness { cast: List<Size>, cut: List<Size>, entered: List<Size> }
+
+// The consistent, forbidden cut with the fewest events, and of those the lowest, with the lowest
+// cast that's forbidden there.
+pub fn first_witness(rule: Rule, logs: [List<Line>]) -> Witness? {
+  plays = rule.text.split('&').list().map(part => {
+    List.filled_by(logs.size, node => {
+      List.filled_by(logs[node].size + 1, at => play(rule, part, node, logs[node][..at]))
+    })
+  })
+
+  casts = all_below(plays.map(_ => logs.size)).filter(cast => Set.of(cast).size == cast.size)
+  for cut in all_below(logs.map(log => Size(log.size + 1))).sorted_by(cut => cut.sum()) {
+    if not is_consistent(logs, cut) { continue }
+    for cast in casts {
+      if entries(plays, cast, cut) is some(entered) { return Witness { cast, cut, entered } }
     }
   }
 
-  best
+  none
+}
+
+// Returns none unless the cast is forbidden at the cut. `plays` is by part, node and position.
+fn entries(plays: [List<List<List<Text>?>>], cast: [Size], cut: [Size]) -> List<Size>? {
+  shared = try plays[0][cast[0]][cut[cast[0]]]
+  var entered = List<Size>()
+  for part, node in cast {
+    if plays[part][node][cut[node]] != shared { return none }
+    var at = cut[node]
+    while plays[part][node][at - 1] == shared { at -= 1 }
+    entered.push(at)
+  }
+
+  entered
 }
