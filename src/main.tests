@@ -279,7 +279,8 @@ fn append(node: Str, text: Str) {
 
 fn rotate(node: Str) {
   main_host().run_function(() => {
-    for age in reverse 0..20 {
+    names = io.list_names("logs") catch e { panic("{e}") }
+    for age in reverse 0..names.count(name => name.starts_with(node)) {
       from: Path = if age == 0 { "logs/{node}.log" } else { "logs/{node}.log.{age}" }
       io.rename(from, "logs/{node}.log.{age + 1}") catch e { expect e.reason is :missing }
     }
@@ -373,15 +374,54 @@ test "a log that's replaced is mentioned, and its earlier lines still count" wit
   })
 }
 
+// A generated run, with its command line but for the folder, and the model's verdict on it.
+data Run { options: Text, nodes: Text, logs: List<Text>, expected: CommandResult }
+
+fn random_run(edit rng: random.Rng, node_count: Size, forbidden: model.Rule) -> Run {
+  events = model.random_logs(edit rng, node_count)
+  first = model.first_witness(forbidden, events)
+  var written = List<model.Written>(), nodes = copy model.names[..node_count]
+  for log in events { written.push(model.write_out(edit rng, log)) }
+  rng.shuffle(edit nodes)
+
+  same = forbidden.same.map(key => " --same {key}").join("")
+  Run {
+    options: "--forbid '{forbidden.text}'{same}",
+    nodes: nodes.join(" "),
+    logs: written.map(log => log.text),
+    expected: CommandResult {
+      exit_code: if first is none { 0 } else { 1 },
+      stdout: model.verdict_text(first, written),
+    },
+  }
+}
+
+fn Run.check_finished(self) -> CommandResult {
+  for node, log in @logs { write_file("whole/{model.names[node]}.log", log) }
+  check("{@options} whole {@nodes}")
+}
+
+test "every line that's printed is the model's, for any rule and cluster" (seed: Int)
+    with scenarios {
+  var rng = random.new(seed)
+  node_count = Size(each(1..=5))
+  forbidden = model.random_rule(edit rng, node_count)
+  drawn = random_run(edit rng, node_count, forbidden)
+  with_logs("", "", "", () => { expect drawn.check_finished() == drawn.expected })
+}
+
 test "nodes that write and rotate at their own pace give the finished logs' witness" (seed: Int)
     with scenarios {
   var rng = random.new(seed)
-  logs = model.random_logs(edit rng, 3).map(log => log.map(line => "{line.text()}\n").join(""))
+  is_drawn = each(false, true)
+  node_count = if is_drawn { Size(1 + rng.below(5)) } else { 3 }
+  forbidden = if is_drawn { model.random_rule(edit rng, node_count) } else { model.two_leaders }
+  drawn = random_run(edit rng, node_count, forbidden)
   with_logs("", "", "", () => {
-    process = start_command(two_leaders)
+    process = start_command("{drawn.options} logs {drawn.nodes}")
     wait(10ms)
-    _ = tasks.map([0, 1, 2], node => {
-      var pace = random.new(seed +% node), rest = logs[node][..]
+    _ = tasks.map(List.filled_by(node_count, node => node), node => {
+      var pace = random.new(seed +% node), rest = drawn.logs[node][..]
       while not rest.is_empty() {
         size = min(1 + pace.below(60), rest.size)
         append(model.names[node], rest[..size])
@@ -393,8 +433,7 @@ test "nodes that write and rotate at their own pace give the finished logs' witn
 
     if process.exit_code() is none { process.signal(:int) }
     live = outcome(process)
-    for node, log in logs { write_file("whole/{model.names[node]}.log", log) }
-    finished = check(two_leaders.replace("logs", "whole"))
-    expect live.stdout == finished.stdout and live.exit_code == finished.exit_code
+    expect live.stdout == drawn.expected.stdout and live.exit_code == drawn.expected.exit_code
+    expect drawn.check_finished() == drawn.expected
   })
 }

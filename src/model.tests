@@ -187,3 +187,52 @@ fn entries(plays: [List<List<List<Text>?>>], cast: [Size], cut: [Size]) -> List<
 
   entered
 }
+
+// A log as a node writes it, with a wrong clock and other output between its events.
+pub data Written { text: Text = "", events: List<(Size, Text)> = [] }  // with their line numbers
+
+pub fn write_out(edit rng: random.Rng, log: [Line]) -> Written {
+  var written = Written {}
+  for line in log {
+    while rng.below(3) == 0 { written.text.add(["\n", "timed out\n"][rng.below(2)]) }
+    text = "10:{rng.below(60).zero_pad(2)} {line.text()}"
+    written.text.add("{text}\n")
+    written.events.push((written.text.count("\n"), text))
+  }
+
+  written
+}
+
+// What the program has to print for these logs.
+pub fn verdict_text(first: Witness?, logs: [Written]) -> Text {
+  witness = first else return "No witness.\n"
+  var rows = List<(Text, Text)>(), named = List<Text>()
+  for node, log in logs {
+    var shown = List<(Size, Text)>()
+    if witness.cast.find(node) is some(part) {
+      named.push(names[node])
+      shown.push((witness.entered[part], "entered"))
+    }
+
+    if witness.cut[node] == 0 {
+      rows.push((names[node], "before its first event"))
+    } else if shown.all(((position, _)) => position < witness.cut[node]) {
+      shown.push((witness.cut[node], "reached"))
+    }
+
+    for (position, verb) in shown {
+      (number, text) = log.events[position - 1]
+      rows.push(("{names[node]}:{number}", "{verb}  {text}"))
+    }
+  }
+
+  heading = if named is [only] {
+    "{only} was in the forbidden state"
+  } else {
+    who = "{named[..named.size - 1].join(", ")} and {named[named.size - 1]}"
+    "{who} could have been in the forbidden states together"
+  }
+
+  width = rows.map(row => row.0.size).max() else panic("there's a node")
+  "Witness: {heading}.\n" + rows.map(row => "  {row.0.pad_end(width)}  {row.1}\n").join("")
+}
