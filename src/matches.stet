@@ -1,57 +1,160 @@
 // Replays each node's state changes, and records which parts of the rule the node matched at each
-// position. A node is at position n once n of its events have happened.
+// position.
 import ./events { Assignment, Event }
+import ./meaning { agree, assigned, can_play, changed, value_after }
 import ./rule { Rule, State }
+import ./track { Stretch, Track }
 
-// A run of positions at which a node matches a part, and doesn't change the values that the nodes
-// have to share. Equal values get equal numbers in `shared`.
-pub data Stretch { since: Size, shared: Size }
+// Gives each list of shared values a number of its own.
+type Numbering { numbers: Map<List<Text>, Size> = Map() }
+  claim every index, entry in @numbers.entry_list() { entry.value == index }
+
+spec fn Numbering.lists(self) -> [List<Text>] { @numbers.keys() }
+
+fn Numbering.number(edit self, values: List<Text>) -> Size {
+  claim result < @lists().size and @lists()[result] == values
+  claim (old self).lists().is_prefix_of(@lists())
+
+  @numbers.get_or_insert(values, @numbers.size)
+}
 
 pub type Matches {
-  rule: Rule,
+  pub readonly rule: Rule,
+  pub readonly events: ProofOnly<List<List<Event>>>,  // by node
+  pub readonly tracks: List<List<Track>>,             // by node and part
   states: List<State>,
-  pub readonly stretches: List<List<List<Stretch?>>>,  // by node, part and position
-  shared_numbers: Map<List<Text>, Size> = Map(),
+  numbering: Numbering = Numbering {},
+}
+  claim @states.size == @events.size and @tracks.size == @events.size
+  claim every node, state in @states { is_state_after(state, @events[node]) }
+  claim every node, tracks in @tracks {
+    tracks.size == @rule.parts.size and every part, track in tracks {
+      is_track_of(track, @rule, part, @events[node], @numbering.lists())
+    }
+  }
+
+spec fn is_state_after(state: State, events: [Event]) -> Bool {
+  every key: Text { state.get(key) == value_after(events, key) }
+}
+
+// True if the track has a stretch exactly where the node can play the part, with its shared values.
+spec fn is_track_of(
+  track: Track,
+  rule: Rule,
+  part: Int,
+  log: [Event],
+  lists: [List<Text>],
+) -> Bool {
+  track.stretches.size == log.size + 1 and every at, stretch in track.stretches {
+    describes(stretch?.shared, rule, part, log[..at], lists)
+  }
+}
+
+spec fn describes(
+  shared: Size?,
+  rule: Rule,
+  part: Int,
+  events: [Event],
+  lists: [List<Text>],
+) -> Bool {
+  number = shared else return not can_play(rule, part, events)
+  can_play(rule, part, events) and number < lists.size and has_values(rule, events, lists[number])
+}
+
+spec fn has_values(rule: Rule, events: [Event], values: [Text]) -> Bool {
+  values.size == rule.same.size
+    and every index, key in rule.same { value_after(events, key) == values[index] }
 }
 
 pub fn Matches.new(take rule: Rule, node_count: Size) -> Matches {
-  // A node matches nothing before its first event, since it has set no key.
-  at_first: List<Stretch?> = [none]
-  stretches = List.filled(node_count, List.filled(rule.parts.size, at_first))
-  Matches { rule, states: List.filled(node_count, State()), stretches }
+  claim result.rule == rule and result.events.size == node_count
+  claim every log in result.events { log.is_empty() }
+
+  tracks = List.filled(node_count, List.filled(rule.parts.size, Track.new()))
+  spec events = range_list(0, node_count).map(_ => List<Event>())
+  Matches { rule, events: proof_only(events), tracks, states: List.filled(node_count, State()) }
 }
 
 pub fn Matches.at(self, node: Size, part: Size, position: Size) -> Stretch? {
-  @stretches[node][part][position]
+  @tracks[node][part].stretches[position]
 }
 
 pub fn Matches.add(edit self, node: Size, event: Event) {
-  match event {
-    :start(assignments) => {
-      @states[node].clear()
-      @assign(node, assignments)
+  claim @rule == old @rule
+  claim @events == (old @events).with_item_at(node, (old @events)[node] + [event])
+
+  apply(edit @states[node], event)
+  spec log = @events[node]
+  prove is_state_after(@states[node], log + [event])
+  extend_all(edit @tracks[node], edit @numbering, @rule, @states[node], event, proof_only(log))
+  @events = proof_only(@events.with_item_at(node, log + [event]))
+}
+
+// Adds the event's position to a node's tracks. `state` is the one after the event.
+fn extend_all(
+  edit tracks: List<Track>,
+  edit numbering: Numbering,
+  rule: Rule,
+  state: State,
+  event: Event,
+  log: ProofOnly<List<Event>>,
+) {
+  proved require is_state_after(state, log + [event])
+  proved require every part, track in tracks {
+    is_track_of(track, rule, part, log, numbering.lists())
+  }
+
+  claim tracks.size == (old tracks).size and (old numbering).lists().is_prefix_of(numbering.lists())
+  claim every part, track in tracks {
+    is_track_of(track, rule, part, log + [event], numbering.lists())
+  }
+
+  for part in 0..tracks.size {
+    invariant tracks.size == (old tracks).size
+      and (old numbering).lists().is_prefix_of(numbering.lists())
+    invariant every done in 0..part {
+      is_track_of(tracks[done], rule, done, log + [event], numbering.lists())
     }
-    :set(assignments) => @assign(node, assignments)
-    :send(_) | :receive(_, _) => for edit track in @stretches[node] {
-      track.push(track[track.size - 1])
+
+    invariant every left in part..tracks.size {
+      is_track_of(tracks[left], rule, left, log, numbering.lists())
     }
+
+    prove log[..log.size] == log
+    prove describes(tracks[part].last()?.shared, rule, part, log, numbering.lists())
+    prove if event is :send(_) | :receive(_, _) {
+      every key: Text { value_after(log + [event], key) == value_after(log, key) }
+    }
+
+    shared = match event {
+      :start(_) | :set(_) => rule.match_part(part, state).map(values => numbering.number(values))
+      :send(_) | :receive(_, _) => tracks[part].last()?.shared
+    }
+
+    prove describes(shared, rule, part, log + [event], numbering.lists())
+    tracks[part].push(shared)
+    prove every at in 0..=log.size { (log + [event])[..at] == log[..at] }
+    prove is_track_of(tracks[part], rule, part, log + [event], numbering.lists())
   }
 }
 
-fn Matches.assign(edit self, node: Size, assignments: [Assignment]) {
-  for assignment in assignments { @states[node][assignment.key] = assignment.value }
-  for part in 0..@rule.parts.size {
-    edit track = @stretches[node][part]
-    values = @rule.match_part(part, @states[node]) else {
-      track.push(none)
-      continue
-    }
+fn apply(edit state: State, event: Event) {
+  claim every key: Text { state.get(key) == changed(event, key, (old state).get(key)) }
 
-    shared = @shared_numbers.get_or_insert(values, @shared_numbers.size)
-    if track[track.size - 1] is some(current) and current.shared == shared {
-      track.push(current)
-    } else {
-      track.push(Stretch { since: track.size, shared })
+  match event {
+    :start(assignments) => {
+      state.clear()
+      assign(edit state, assignments)
     }
+    :set(assignments) => assign(edit state, assignments)
+    :send(_) | :receive(_, _) => {}
   }
+}
+
+fn assign(edit state: State, assignments: [Assignment]) {
+  claim every key: Text {
+    state.get(key) == assigned(assignments, key, (old state).get(key))
+  }
+
+  for assignment in assignments { state[assignment.key] = assignment.value }
 }

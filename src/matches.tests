@@ -8,7 +8,7 @@ fn beginnings(lines: [Str]) -> List<Size> {
     matches.add(0, events.parse(line) else panic("each line has an event"))
   }
 
-  matches.stretches[0][0].map(stretch => stretch?.since else 0)
+  matches.tracks[0][0].stretches.map(stretch => stretch?.since else 0)
 }
 
 test "a stretch lasts through messages and unrelated changes" {

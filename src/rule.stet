@@ -7,7 +7,7 @@ pub type State = Map<Text, Text>
 pub data Condition { key: Text, value: Text, is_negated: Bool = false }
 
 // A part with no node of its own may be played by any node.
-pub data Part { node: Size?, conditions: List<Condition> }
+pub data Part { node: Size?, conditions: List<Condition> } where conditions.size > 0
 
 // The nodes also have to agree on the value of each key in `same`.
 pub data Rule { parts: List<Part>, same: List<Text> }
@@ -63,6 +63,13 @@ fn Condition.is_met(self, state: State) -> Bool {
 
 // If a node in this state can play the part, returns the values that the others have to share.
 pub fn Rule.match_part(self, part: Size, state: State) -> List<Text>? {
+  claim (result is not none)
+    == (@parts[part].conditions.all(condition => condition.is_met(state))
+      and @same.all(key => state.has(key)))
+  claim if result is some(values) {
+    values.size == @same.size and every index, key in @same { state.get(key) == values[index] }
+  }
+
   if not @parts[part].conditions.all(condition => condition.is_met(state)) { return none }
   var values = List<Text>()
   for key in @same { values.push(try state.get(key)) }

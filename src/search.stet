@@ -5,7 +5,7 @@
 // wrong, or it has yet to send something that the cut receives. So the cut never passes an answer,
 // and where it ends doesn't depend on the order of the moves or on how much had been logged.
 import ./history { History }
-import ./matches { Matches, Stretch }
+import ./matches { Matches }
 
 // What a node has to be doing: matching a part, in a stretch that began after a position, and
 // perhaps with given shared values.
@@ -31,9 +31,9 @@ fn is_met(want: Want?, matches: Matches, node: Size, position: Size) -> Bool {
 
 spec fn holds(want: Want?, matches: Matches, node: Int, position: Int) -> Bool {
   wanted = want else return true
-  tracks = matches.stretches.get(node) else return false
+  tracks = matches.tracks.get(node) else return false
   track = tracks.get(wanted.part) else return false
-  some(some(stretch)) = track.get(position) else return false
+  some(some(stretch)) = track.stretches.get(position) else return false
   stretch.since > wanted.begun_after
     and if wanted.shared is some(shared) { stretch.shared == shared }
 }

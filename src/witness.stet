@@ -1,6 +1,7 @@
 // A Witness can only come from `check`, so a slip in the search can't get a false one printed.
 import ./history { History }
 import ./matches { Matches }
+import ./meaning
 import ./rule { Cast }
 
 pub type Witness { pub readonly cast: Cast, pub readonly cut: List<Size> }
@@ -10,7 +11,9 @@ pub Witness is Equal
 // Accepts a cut if it's consistent, and the cast's nodes are all in their forbidden states there.
 pub fn check(cast: Cast, cut: [Size], history: History, matches: Matches) -> Witness? {
   claim if result is some(witness) { history.is_consistent(witness.cut) }
-  claim (result is not none) == (history.is_consistent(cut) and is_forbidden(cast, cut, matches))
+  claim (result is not none)
+    == (history.is_consistent(cut)
+      and meaning.is_forbidden(matches.rule, matches.events, cast, cut))
   claim if result is some(witness) { witness.cast == cast and witness.cut == cut }
 
   if not history.check_consistent(cut) or not is_forbidden(cast, cut, matches) { return none }
@@ -19,6 +22,8 @@ pub fn check(cast: Cast, cut: [Size], history: History, matches: Matches) -> Wit
 
 // True if each node matches its part, and all of them agree on the shared values.
 pub fn is_forbidden(cast: Cast, cut: [Size], matches: Matches) -> Bool {
+  claim result == meaning.is_forbidden(matches.rule, matches.events, cast, cut)
+
   first = matches.at(cast[0], 0, cut[cast[0]]) else return false
   for part, node in cast {
     if matches.at(node, part, cut[node])?.shared != first.shared { return false }

@@ -1,0 +1,50 @@
+// What the rules mean, in terms of the logged events alone. Only claims use this, and it calls none
+// of the code that it judges.
+import ./events { Assignment, Event }
+import ./rule { Rule }
+
+// A key's value after these assignments, if it was `before` without them.
+pub spec fn assigned(assignments: [Assignment], key: Text, before: Text?) -> Text? {
+  last = assignments.last() else return before
+  if last.key == key { return last.value }
+  assigned(assignments[..assignments.size - 1], key, before)
+}
+
+pub spec fn changed(event: Event, key: Text, before: Text?) -> Text? {
+  match event {
+    :start(assignments) => assigned(assignments, key, none)
+    :set(assignments) => assigned(assignments, key, before)
+    :send(_) | :receive(_, _) => before
+  }
+}
+
+pub spec fn value_after(events: [Event], key: Text) -> Text? {
+  last = events.last() else return none
+  changed(last, key, value_after(events[..events.size - 1], key))
+}
+
+// True if a node meets the part's conditions after these events, and has set every shared key.
+pub spec fn can_play(rule: Rule, part: Int, events: [Event]) -> Bool {
+  0 <= part < rule.parts.size
+    and (every key in rule.same { value_after(events, key) is not none })
+    and every condition in rule.parts[part].conditions {
+      value_after(events, condition.key) is some(value)
+        and if condition.is_negated { value != condition.value } else { value == condition.value }
+    }
+}
+
+pub spec fn agree(rule: Rule, events: [Event], others: [Event]) -> Bool {
+  every key in rule.same { value_after(events, key) == value_after(others, key) }
+}
+
+// True if at the cut each node of the cast can play its part, and all agree on the shared keys.
+pub spec fn is_forbidden(rule: Rule, logs: [List<Event>], cast: [Size], cut: [Size]) -> Bool {
+  cast.size > 0
+    and (every node in cast {
+      node < logs.size and node < cut.size and cut[node] <= logs[node].size
+    })
+    and every part, node in cast {
+      can_play(rule, part, logs[node][..cut[node]])
+        and agree(rule, logs[node][..cut[node]], logs[cast[0]][..cut[cast[0]]])
+    }
+}
