@@ -12,12 +12,29 @@ import ./matches { Matches }
 pub data Want { part: Size, begun_after: Size = 0, shared: Size? = none }
 
 pub type Search {
-  pub wants: List<Want?>,  // by node
+  pub wants: List<Want?>,        // by node
   pub readonly cut: List<Size>,  // A position past a log's end waits for that node's next event.
-  followed: List<Size>,  // The sendings of the receipts before these positions are in the cut.
+  followed: List<Size>,
+}
+
+// The sendings of the receipts before the positions in `followed` are in the cut.
+pub spec fn Search.fits(self, history: History) -> Bool {
+  @cut.size == history.logs.size
+    and @followed.size == history.logs.size
+    and @wants.size == history.logs.size
+    and every node, log in history.logs {
+      @followed[node] <= min(@cut[node], log.steps.size) and every at in 0..@followed[node] {
+        if log.steps[at] is :receive(_, sender, sent_at) { sent_at < @cut[sender] }
+      }
+    }
 }
 
 pub fn Search.new(take wants: List<Want?>) -> Search {
+  claim result.wants == wants and result.cut.size == wants.size and result.cut.all(at => at == 0)
+  claim every history: History {
+    if history.logs.size == wants.size { result.fits(history) }
+  }
+
   Search { cut: List.filled(wants.size, 0), followed: List.filled(wants.size, 0), wants }
 }
 
@@ -76,8 +93,28 @@ spec fn is_within(cut: [Size], goal: [Size]) -> Bool {
   cut.size == goal.size and every node in 0..cut.size { cut[node] <= goal[node] }
 }
 
+spec fn Search.is_at_rest(self, history: History, matches: Matches, node: Int) -> Bool {
+  size = history.logs.get(node)?.steps.size else return false
+  position = @cut.get(node) else return false
+  (@followed.get(node) else 0) >= min(position, size)
+    and (position > size or node < @wants.size and holds(@wants[node], matches, node, position))
+}
+
+// How many moves could still be made in the logs so far.
+spec fn Search.moves_left(self, history: History) -> Int {
+  range_list(0, history.logs.size).sum(node => {
+    size = history.logs.get(node)?.steps.size else 0
+    max(size + 1 - (@cut.get(node) else 0), 0) + max(size - (@followed.get(node) else 0), 0)
+  })
+}
+
 // Makes one move that the node forces. Returns false if it forces none.
 pub fn Search.step(edit self, history: History, matches: Matches, node: Size) -> Bool {
+  claim @wants == old @wants and is_within(old @cut, @cut)
+  claim if (old self).fits(history) { @fits(history) }
+  claim if not result { self == old self and @is_at_rest(history, matches, node) }
+  claim if result { 0 <= @moves_left(history) < (old self).moves_left(history) }
+
   // The search never passes an answer, whatever is logged later.
   claim every goal: [Size] {
     if may_answer(goal, @wants, history, matches) and is_within(old @cut, goal) {
@@ -107,6 +144,15 @@ pub fn Search.advance(
   matches: Matches,
   gives_up: fn([Size]) -> Bool,
 ) -> Bool {
+  claim @wants == old @wants and is_within(old @cut, @cut)
+  claim if (old self).fits(history) { @fits(history) }
+
+  // It stops, and does so at an answer, unless it has given up or needs events that are to come.
+  claim terminates
+  claim if result and @fits(history) { may_answer(@cut, @wants, history, matches) }
+  claim result or gives_up(@cut)
+
+  // And that's the earliest answer.
   claim every goal: [Size] {
     if may_answer(goal, @wants, history, matches) and is_within(old @cut, goal) {
       is_within(@cut, goal)
@@ -115,6 +161,20 @@ pub fn Search.advance(
 
   var node: Size = 0, nodes_at_rest = 0
   while nodes_at_rest < history.logs.size {
+    invariant @wants == old @wants and is_within(old @cut, @cut)
+    invariant if (old self).fits(history) { @fits(history) }
+    invariant 0 <= nodes_at_rest <= history.logs.size
+      and (node < history.logs.size or nodes_at_rest == history.logs.size)
+
+    // The nodes at rest are the ones just before `node`, going round.
+    invariant every other in 0..history.logs.size {
+      if node - nodes_at_rest <= other < node or other >= history.logs.size + node - nodes_at_rest {
+        @is_at_rest(history, matches, other)
+      }
+    }
+
+    decreases (@moves_left(history), history.logs.size - nodes_at_rest)
+
     if @step(history, matches, node) {
       if gives_up(@cut) { return false }
       nodes_at_rest = 0
@@ -130,6 +190,8 @@ pub fn Search.advance(
 // Returns the nodes whose next events the search needs. After `advance`, the cut is the answer if
 // there are none.
 pub fn Search.awaited(self, history: History) -> List<Size> {
+  claim result.is_empty() == every node, log in history.logs { @cut[node] <= log.steps.size }
+
   var nodes = List<Size>()
   for node, log in history.logs {
     if @cut[node] > log.steps.size { nodes.push(node) }
