@@ -48,3 +48,16 @@ pub spec fn is_forbidden(rule: Rule, logs: [List<Event>], cast: [Size], cut: [Si
         and agree(rule, logs[node][..cut[node]], logs[cast[0]][..cut[cast[0]]])
     }
 }
+
+// True if the nodes are all different, and each may play the part at its index.
+pub spec fn can_begin_cast(rule: Rule, node_count: Int, nodes: [Size]) -> Bool {
+  nodes.size <= rule.parts.size and every part, node in nodes {
+    node < node_count
+      and (if rule.parts[part].node is some(named) { node == named })
+      and every earlier in 0..part { nodes[earlier] != node }
+  }
+}
+
+pub spec fn is_cast(rule: Rule, node_count: Int, nodes: [Size]) -> Bool {
+  nodes.size == rule.parts.size and can_begin_cast(rule, node_count, nodes)
+}

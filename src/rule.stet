@@ -1,5 +1,6 @@
 // The forbidden combination, such as `role=leader & role=leader`. Each part describes a different
 // node.
+import ./meaning
 
 // What a node has set since it last started.
 pub type State = Map<Text, Text>
@@ -76,22 +77,63 @@ pub fn Rule.match_part(self, part: Size, state: State) -> List<Text>? {
   values
 }
 
+// True if the nodes of equal parts are in rising order.
+pub spec fn Rule.is_rising(self, nodes: [Size]) -> Bool {
+  nodes.size <= @parts.size and every part, node in nodes {
+    every earlier in 0..part {
+      if @parts[earlier] == @parts[part] { nodes[earlier] <= node }
+    }
+  }
+}
+
+spec fn Rule.is_kept(self, node_count: Int, nodes: [Size]) -> Bool {
+  meaning.can_begin_cast(self, node_count, nodes) and @is_rising(nodes)
+}
+
 // Returns every way to give the parts to different nodes. Of those that only swap the nodes of
 // equal parts, it keeps the one that has them in rising order.
 pub fn Rule.casts(self, node_count: Size) -> List<Cast> {
+  claim every cast: Cast {
+    result.has(cast) == (meaning.is_cast(self, node_count, cast) and @is_rising(cast))
+  }
+
   var casts: List<Cast> = [[]]
-  for part in @parts {
-    var longer = List<Cast>()
-    for cast in casts {
-      for node in 0..node_count {
-        if @can_add(cast, part, node) { longer.push(cast + [node]) }
-      }
+  for index, part in @parts {
+    invariant every cast: Cast {
+      casts.has(cast) == (cast.size == index and @is_kept(node_count, cast))
     }
 
-    casts = longer
+    casts = @lengthen(casts, part, node_count)
+    prove every cast: Cast {
+      if cast.size == index + 1 { casts.has(cast) == @is_kept(node_count, cast) }
+    } by {
+      prove @is_kept(node_count, cast)
+        == (@is_kept(node_count, cast[..index])
+          and cast[index] < node_count
+          and @can_add(cast[..index], part, cast[index]))
+    }
   }
 
   casts
+}
+
+fn Rule.lengthen(self, casts: [Cast], part: Part, node_count: Size) -> List<Cast> {
+  claim every cast: Cast {
+    result.has(cast)
+      == (cast.last() is some(node)
+        and node < node_count
+        and casts.has(cast[..cast.size - 1])
+        and @can_add(cast[..cast.size - 1], part, node))
+  }
+
+  var longer = List<Cast>()
+  for cast in casts {
+    for node in 0..node_count {
+      if @can_add(cast, part, node) { longer.push(cast + [node]) }
+    }
+  }
+
+  longer
 }
 
 fn Rule.can_add(self, cast: Cast, part: Part, node: Size) -> Bool {
