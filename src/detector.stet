@@ -1,20 +1,17 @@
 // Runs a search for each way to cast the rule, and picks the first of their witnesses.
 import ./events { Event }
 import ./history { History }
+import ./lead { Lead }
 import ./matches { Matches }
-import ./rule { Cast, Rule }
-import ./search { Search, Want }
+import ./rule { Rule }
 import ./witness { Witness }
-
-// One search for a cast. If it's pinned, the node of the first part may not leave the stretch that
-// began at that position.
-type Lead { cast: Cast, search: Search, pinned_to: Size? = none }
 
 pub type Detector {
   pub readonly names: List<Text>,
   pub readonly history: History,
   pub readonly matches: Matches,
   leads: List<Lead>,
+  best: Witness? = none,  // the earliest so far
 }
 
 // The earliest witness so far, and the nodes whose next events could give an earlier one.
@@ -25,17 +22,11 @@ pub fn Finding.is_first(self) -> Bool { @awaited.is_empty() }
 pub type BadMessage = sent_twice(id: Text) | unknown_sender(name: Text)
 
 pub fn Detector.new(rule: Rule, names: [Text]) -> Detector uses nothing {
-  leads = rule.casts(names.size).map(cast => {
-    var wants = List<Want?>.filled(names.size, none)
-    for part, node in cast { wants[node] = Want { part } }
-    Lead { cast, search: Search.new(wants) }
-  })
-
   Detector {
     names,
     history: History.new(names.size),
     matches: Matches.new(rule, names.size),
-    leads,
+    leads: rule.casts(names.size).map(cast => Lead.new(cast, names.size)),
   }
 }
 
@@ -58,54 +49,33 @@ pub fn Detector.add(edit self, node: Size, event: Event) -> Bool uses nothing {
 // Searches the events that have been added since the last call.
 pub fn Detector.find(edit self) -> Finding? uses nothing {
   @advance_leads()
+  best = try @best
 
   // A lead's cut only grows, so one that's past a witness can never give an earlier one.
-  @leads.sort_by(lead => lead.rank())
-  found = try @leads.find_where(lead => lead.search.awaited(@history).is_empty())
-  @leads.truncate(found + 1)
-
-  lead = @leads[found]
-  checked = witness.check(lead.cast, lead.search.cut, @history, @matches)
-    else panic("the search ended at a cut that isn't a witness")
-  var awaited = @leads[..found].flat_map(rival => rival.search.awaited(@history)).sorted()
+  @leads.retain(lead => is_ahead(lead, best))
+  var awaited = @leads.flat_map(rival => rival.search.awaited(@history)).sorted()
   awaited.dedup()
-  Finding { witness: checked, awaited }
+  Finding { witness: best, awaited }
 }
 
 // The order of witnesses. It has nothing to do with when they're found.
-fn Lead.rank(self) -> (Int, List<Size>, Cast) { (@search.cut.sum(), @search.cut, @cast) }
+fn is_ahead(lead: Lead, best: Witness) -> Bool {
+  (lead.search.cut.sum(), lead.search.cut, lead.cast) < (best.cut.sum(), best.cut, best.cast)
+}
 
-// Afterward, each lead either awaits an event or is at a witness.
+// Afterward, each lead that's left awaits an event.
 fn Detector.advance_leads(edit self) {
   var unfinished = replace(edit @leads, [])
   while unfinished.pop() is some(next) {
     var lead = next
     if not lead.advance(@history, @matches) { continue }
-    is_at_rest = not lead.search.awaited(@history).is_empty()
-      or witness.is_forbidden(lead.cast, lead.search.cut, @matches)
-    if is_at_rest { @leads.push(lead) } else { unfinished.append(lead.split(@matches)) }
+    if not lead.search.awaited(@history).is_empty() {
+      @leads.push(lead)
+    } else if not witness.is_forbidden(lead.cast, lead.search.cut, @matches) {
+      unfinished.append(lead.split(@matches))
+    } else if @best is not some(best) or is_ahead(lead, best) {
+      @best = witness.check(lead.cast, lead.search.cut, @history, @matches)
+        else panic("the search ended at a cut that isn't a witness")
+    }
   }
-}
-
-// Returns false if the lead can't give a witness any more.
-fn Lead.advance(edit self, history: History, matches: Matches) -> Bool {
-  node = @cast[0]
-  @search.advance(history, matches, cut => {
-    @pinned_to is some(since) and matches.at(node, 0, cut[node])?.since != since
-  })
-}
-
-// The nodes all match their parts, but disagree on a shared value. No one of them is forced to move
-// on, so there are two cases to search: the others come to agree with the first node while it's in
-// this stretch, or it reaches a later one.
-fn Lead.split(self, matches: Matches) -> List<Lead> {
-  first = @cast[0]
-  stretch = matches.at(first, 0, @search.cut[first]) else panic("the node matches its part")
-  var stays = Lead { ..self, pinned_to: stretch.since }, leaves = copy self
-  for part, node in @cast {
-    stays.search.wants[node] = Want { part, shared: stretch.shared }
-  }
-
-  leaves.search.wants[first] = Want { part: 0, begun_after: stretch.since }
-  [stays, leaves]
 }
