@@ -1,8 +1,11 @@
 // Runs a search for each way to cast the rule, and picks the first of their witnesses.
+part proofs/detector
+
 import ./events { Event }
-import ./history { History }
+import ./history { History, Step }
 import ./lead { Lead }
 import ./matches { Matches }
+import ./meaning
 import ./rule { Rule }
 import ./witness { Witness }
 
@@ -13,6 +16,16 @@ pub type Detector {
   leads: List<Lead>,
   best: Witness? = none,  // the earliest so far
 }
+  claim is_history_of(@history, @names, @matches.events)
+  claim every lead in @leads { meaning.is_cast(@matches.rule, @names.size, lead.cast) }
+  claim if @best is some(best) {
+    meaning.is_witness(@matches.rule, @names, @matches.events, best.cast, best.cut)
+  }
+
+// True if the events that have been added make this a witness.
+pub spec fn Detector.has_witness(self, cast: [Size], cut: [Size]) -> Bool {
+  meaning.is_witness(@matches.rule, @names, @matches.events, cast, cut)
+}
 
 // The earliest witness so far, and the nodes whose next events could give an earlier one.
 pub data Finding { witness: Witness, awaited: List<Size> }
@@ -22,6 +35,9 @@ pub fn Finding.is_first(self) -> Bool { @awaited.is_empty() }
 pub type BadMessage = sent_twice(id: Text) | unknown_sender(name: Text)
 
 pub fn Detector.new(rule: Rule, names: [Text]) -> Detector uses nothing {
+  claim result.matches.rule == rule and result.names == names
+  claim every log in result.matches.events { log.is_empty() }
+
   Detector {
     names,
     history: History.new(names.size),
@@ -33,6 +49,15 @@ pub fn Detector.new(rule: Rule, names: [Text]) -> Detector uses nothing {
 // Adds a node's next event. Returns false, and adds nothing, for a receipt whose sending hasn't
 // been added yet.
 pub fn Detector.add(edit self, node: Size, event: Event) -> Bool uses nothing {
+  claim @matches.rule == old @matches.rule and @names == old @names
+  claim @matches.events
+    == if succeeds and result {
+      (old @matches.events).with_item_at(node, (old @matches.events)[node] + [event])
+    } else {
+      old @matches.events
+    }
+
+  spec before = self
   match event {
     :start(_) | :set(_) => @history.add_local(node)
     :send(id) => if not @history.add_send(node, id) { fail BadMessage.sent_twice(id) }
@@ -43,11 +68,22 @@ pub fn Detector.add(edit self, node: Size, event: Event) -> Bool uses nothing {
   }
 
   @matches.add(node, event)
+  proof if @best is some(best) {
+    witness_lasts(
+      @matches.rule, @names, before.matches.events, @matches.events, best.cast, best.cut,
+    )
+  }
+
   true
 }
 
 // Searches the events that have been added since the last call.
 pub fn Detector.find(edit self) -> Finding? uses nothing {
+  claim identical(@matches, old @matches) and @names == old @names
+
+  // A witness is real, and has the sending of each of its receipts.
+  claim if result is some(found) { @has_witness(found.witness.cast, found.witness.cut) }
+
   @advance_leads()
   best = try @best
 
@@ -65,8 +101,16 @@ fn is_ahead(lead: Lead, best: Witness) -> Bool {
 
 // Afterward, each lead that's left awaits an event.
 fn Detector.advance_leads(edit self) {
+  claim identical(@matches, old @matches) and @names == old @names
+
   var unfinished = replace(edit @leads, [])
   while unfinished.pop() is some(next) {
+    invariant every lead in @leads { meaning.is_cast(@matches.rule, @names.size, lead.cast) }
+    invariant every lead in unfinished { meaning.is_cast(@matches.rule, @names.size, lead.cast) }
+    invariant if @best is some(best) {
+      meaning.is_witness(@matches.rule, @names, @matches.events, best.cast, best.cut)
+    }
+
     var lead = next
     if not lead.advance(@history, @matches) { continue }
     if not lead.search.awaited(@history).is_empty() {
@@ -74,6 +118,7 @@ fn Detector.advance_leads(edit self) {
     } else if not witness.is_forbidden(lead.cast, lead.search.cut, @matches) {
       unfinished.append(lead.split(@matches))
     } else if @best is not some(best) or is_ahead(lead, best) {
+      proof consistent_alike(@history, @names, @matches.events, lead.search.cut)
       @best = witness.check(lead.cast, lead.search.cut, @history, @matches)
         else panic("the search ended at a cut that isn't a witness")
     }

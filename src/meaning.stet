@@ -61,3 +61,30 @@ pub spec fn can_begin_cast(rule: Rule, node_count: Int, nodes: [Size]) -> Bool {
 pub spec fn is_cast(rule: Rule, node_count: Int, nodes: [Size]) -> Bool {
   nodes.size == rule.parts.size and can_begin_cast(rule, node_count, nodes)
 }
+
+// True if the cut has the sending of every message that it has the receipt of.
+pub spec fn is_consistent(names: [Text], logs: [List<Event>], cut: [Size]) -> Bool {
+  names.size == logs.size
+    and cut.size == logs.size
+    and (every node, log in logs { cut[node] <= log.size })
+    and every node, log in logs {
+      every at in 0..cut[node] {
+        if log[at] is :receive(id, name) {
+          names.find(name) is some(sender)
+            and any sent_at in 0..cut[sender] { logs[sender][sent_at] == :send(id) }
+        }
+      }
+    }
+}
+
+pub spec fn is_witness(
+  rule: Rule,
+  names: [Text],
+  logs: [List<Event>],
+  cast: [Size],
+  cut: [Size],
+) -> Bool {
+  is_cast(rule, names.size, cast)
+    and is_consistent(names, logs, cut)
+    and is_forbidden(rule, logs, cast, cut)
+}
