@@ -17,7 +17,7 @@ pub type Detector {
   best: Witness? = none,  // the earliest so far
 }
   claim is_history_of(@history, @names, @matches.events)
-  claim every lead in @leads { meaning.is_cast(@matches.rule, @names.size, lead.cast) }
+  claim every lead in @leads { is_lead_for(lead, @matches.rule, @history) }
   claim if @best is some(best) {
     meaning.is_witness(@matches.rule, @names, @matches.events, best.cast, best.cut)
   }
@@ -105,8 +105,8 @@ fn Detector.advance_leads(edit self) {
 
   var unfinished = replace(edit @leads, [])
   while unfinished.pop() is some(next) {
-    invariant every lead in @leads { meaning.is_cast(@matches.rule, @names.size, lead.cast) }
-    invariant every lead in unfinished { meaning.is_cast(@matches.rule, @names.size, lead.cast) }
+    invariant every lead in @leads { is_lead_for(lead, @matches.rule, @history) }
+    invariant every lead in unfinished { is_lead_for(lead, @matches.rule, @history) }
     invariant if @best is some(best) {
       meaning.is_witness(@matches.rule, @names, @matches.events, best.cast, best.cut)
     }
@@ -118,6 +118,8 @@ fn Detector.advance_leads(edit self) {
     } else if not witness.is_forbidden(lead.cast, lead.search.cut, @matches) {
       unfinished.append(lead.split(@matches))
     } else if @best is not some(best) or is_ahead(lead, best) {
+      // The check below can't refuse it.
+      prove @history.is_consistent(lead.search.cut)
       proof consistent_alike(@history, @names, @matches.events, lead.search.cut)
       @best = witness.check(lead.cast, lead.search.cut, @history, @matches)
         else panic("the search ended at a cut that isn't a witness")

@@ -3,12 +3,80 @@
 import ./history { History }
 import ./matches { Matches }
 import ./rule { Cast }
-import ./search { Search, Want }
+import ./search { Search, Want, is_within, may_answer }
+import ./track { Stretch }
 
 // If it's pinned, the node of the first part may not leave the stretch that began at that position.
 pub type Lead { pub readonly cast: Cast, pub readonly search: Search, pinned_to: Size? = none }
+  claim every part, node in @cast {
+    node < @search.wants.size and @search.wants[node]?.part == part
+  }
+  claim every node, each in @search.wants {
+    if each is some(want) { @cast.get(want.part) == node }
+  }
+  claim if @pinned_to is some(since) {
+    @cast.first() is some(first) and @search.cut.get(first) is some(at) and since <= at
+  }
+
+// A witness that the logs may have, or may come to have, with the stretch of its first node.
+pub spec data Goal { cast: List<Size>, cut: List<Size>, stretch: Stretch }
+
+// True if what has been logged so far doesn't rule out the goal.
+pub spec fn Goal.is_possible(self, history: History, matches: Matches) -> Bool {
+  @cut.size == history.logs.size
+    and @cast.size > 0
+    and (every node in @cast { node < @cut.size })
+    and (every node, log in history.logs {
+      every at in 0..min(@cut[node], log.steps.size) {
+        if log.steps[at] is :receive(_, sender, sent_at) { sent_at < @cut[sender] }
+      }
+    })
+    and (every part, node in @cast {
+      if @cut[node] <= history.logs[node].steps.size {
+        matches.stretch(node, part, @cut[node])?.shared == @stretch.shared
+      }
+    })
+    and 0 < @stretch.since <= @cut[@cast[0]]
+    and every at in @stretch.since..=min(@cut[@cast[0]], history.logs[@cast[0]].steps.size) {
+      matches.stretch(@cast[0], 0, at) == @stretch
+    }
+}
+
+// True if both have had the same number of each node's events.
+pub spec fn is_in_step(history: History, matches: Matches) -> Bool {
+  matches.events.size == history.logs.size
+    and every node, log in history.logs { matches.events[node].size == log.steps.size }
+}
+
+// True if the goal is in this lead's case, and the search hasn't passed it.
+pub spec fn Lead.covers(self, goal: Goal) -> Bool {
+  @cast == goal.cast
+    and is_within(@search.cut, goal.cut)
+    and (if @pinned_to is some(since) { since == goal.stretch.since })
+    and every each in @search.wants {
+      if each is some(want) {
+        (if want.shared is some(shared) { shared == goal.stretch.shared })
+          and want.begun_after < if want.part == 0 { goal.stretch.since } else { 1 }
+      }
+    }
+}
 
 pub fn Lead.new(cast: Cast, node_count: Size) -> Lead {
+  proved require every part, node in cast {
+    every earlier in 0..part { cast[earlier] != node }
+  }
+
+  claim result.cast == cast
+  claim every history: History {
+    if history.logs.size == node_count { result.search.fits(history) }
+  }
+
+  claim every goal: Goal {
+    if goal.cast == cast and goal.cut.size == node_count and goal.stretch.since > 0 {
+      result.covers(goal)
+    }
+  }
+
   var wants = List<Want?>.filled(node_count, none)
   for part, node in cast { wants[node] = Want { part } }
   Lead { cast, search: Search.new(wants) }
@@ -16,6 +84,21 @@ pub fn Lead.new(cast: Cast, node_count: Size) -> Lead {
 
 // Returns false if the lead can't give a witness any more.
 pub fn Lead.advance(edit self, history: History, matches: Matches) -> Bool {
+  proved require @search.fits(history) and is_in_step(history, matches)
+  claim @cast == old @cast and @search.fits(history)
+  claim if result { may_answer(@search.cut, @search.wants, history, matches) }
+
+  // It neither passes a possible witness, nor gives up on one.
+  claim every goal: Goal {
+    if goal.is_possible(history, matches) and (old self).covers(goal) { result and @covers(goal) }
+  }
+
+  prove every goal: Goal {
+    if goal.is_possible(history, matches) and @covers(goal) {
+      may_answer(goal.cut, @search.wants, history, matches)
+    }
+  }
+
   node = @cast[0]
   @search.advance(history, matches, cut => {
     @pinned_to is some(since) and matches.at(node, 0, cut[node])?.since != since
@@ -26,12 +109,27 @@ pub fn Lead.advance(edit self, history: History, matches: Matches) -> Bool {
 // on, so there are two cases to search: the others come to agree with the first node while it's in
 // this stretch, or it reaches a later one.
 pub fn Lead.split(self, matches: Matches) -> List<Lead> {
+  claim every lead in result { lead.cast == @cast }
+  claim every history: History {
+    if @search.fits(history) {
+      every lead in result { lead.search.fits(history) }
+    }
+  }
+
+  // No possible witness is lost.
+  claim every history: History {
+    every goal: Goal {
+      if is_in_step(history, matches) and goal.is_possible(history, matches) and @covers(goal) {
+        any lead in result { lead.covers(goal) }
+      }
+    }
+  }
+
   first = @cast[0]
   stretch = matches.at(first, 0, @search.cut[first]) else panic("the node matches its part")
   var stays = Lead { ..self, pinned_to: stretch.since }, leaves = copy self
-  for part, node in @cast {
-    stays.search.wants[node] = Want { part, shared: stretch.shared }
-  }
+  stays.search.wants =
+    @search.wants.map(each => each.map(want => Want { part: want.part, shared: stretch.shared }))
 
   leaves.search.wants[first] = Want { part: 0, begun_after: stretch.since }
   [stays, leaves]

@@ -79,6 +79,13 @@ pub fn Matches.at(self, node: Size, part: Size, position: Size) -> Stretch? {
   @tracks[node][part].stretches[position]
 }
 
+// `at` for claims, which need a value for any arguments.
+pub spec fn Matches.stretch(self, node: Int, part: Int, position: Int) -> Stretch? {
+  tracks = try @tracks.get(node)
+  track = try tracks.get(part)
+  try track.stretches.get(position)
+}
+
 pub fn Matches.add(edit self, node: Size, event: Event) {
   claim @rule == old @rule
   claim @events == (old @events).with_item_at(node, (old @events)[node] + [event])

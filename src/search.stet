@@ -46,18 +46,16 @@ fn is_met(want: Want?, matches: Matches, node: Size, position: Size) -> Bool {
   stretch.since > wanted.begun_after and (wanted.shared is none or wanted.shared == stretch.shared)
 }
 
-spec fn holds(want: Want?, matches: Matches, node: Int, position: Int) -> Bool {
+pub spec fn holds(want: Want?, matches: Matches, node: Int, position: Int) -> Bool {
   wanted = want else return true
-  tracks = matches.tracks.get(node) else return false
-  track = tracks.get(wanted.part) else return false
-  some(some(stretch)) = track.stretches.get(position) else return false
+  stretch = matches.stretch(node, wanted.part, position) else return false
   stretch.since > wanted.begun_after
     and if wanted.shared is some(shared) { stretch.shared == shared }
 }
 
 // True if what has been logged so far doesn't rule out that `goal` is an answer. It may reach past
 // the ends of the logs, to events that are still to come.
-spec fn may_answer(goal: [Size], wants: [Want?], history: History, matches: Matches) -> Bool {
+pub spec fn may_answer(goal: [Size], wants: [Want?], history: History, matches: Matches) -> Bool {
   goal.size == history.logs.size and wants.size == goal.size and every node, log in history.logs {
     (if goal[node] <= log.steps.size { holds(wants[node], matches, node, goal[node]) })
       and every at in 0..min(goal[node], log.steps.size) {
@@ -89,7 +87,7 @@ pub proof fn later_answers_are_not_ruled_out(
   claim may_answer(goal, wants, history, matches)
 }
 
-spec fn is_within(cut: [Size], goal: [Size]) -> Bool {
+pub spec fn is_within(cut: [Size], goal: [Size]) -> Bool {
   cut.size == goal.size and every node in 0..cut.size { cut[node] <= goal[node] }
 }
 

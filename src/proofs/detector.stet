@@ -17,6 +17,10 @@ spec fn is_history_of(history: History, names: [Text], logs: [List<Event>]) -> B
   }
 }
 
+spec fn is_lead_for(lead: Lead, rule: Rule, history: History) -> Bool {
+  meaning.is_cast(rule, history.logs.size, lead.cast) and lead.search.fits(history)
+}
+
 proof fn consistent_alike(history: History, names: [Text], logs: [List<Event>], cut: [Size]) {
   require is_history_of(history, names, logs)
   claim history.is_consistent(cut) == meaning.is_consistent(names, logs, cut)
