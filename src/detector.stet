@@ -3,10 +3,11 @@ part proofs/detector
 
 import ./events { Event }
 import ./history { History, Step }
-import ./lead { Lead }
+import ./lead { Goal, Lead, is_in_step }
 import ./matches { Matches }
 import ./meaning
-import ./rule { Rule }
+import ./rule { Cast, Rule }
+import ./search { is_within }
 import ./witness { Witness }
 
 pub type Detector {
@@ -20,6 +21,12 @@ pub type Detector {
   claim every lead in @leads { is_lead_for(lead, @matches.rule, @history) }
   claim if @best is some(best) {
     meaning.is_witness(@matches.rule, @names, @matches.events, best.cast, best.cut)
+  }
+
+  claim every goal: Goal {
+    if is_open(goal, @best, @history, @matches) {
+      any lead in @leads { lead.covers(goal) }
+    }
   }
 
 // True if the events that have been added make this a witness.
@@ -68,6 +75,10 @@ pub fn Detector.add(edit self, node: Size, event: Event) -> Bool uses nothing {
   }
 
   @matches.add(node, event)
+  prove every goal: Goal {
+    if goal.is_possible(@history, @matches) { goal.is_possible(before.history, before.matches) }
+  }
+
   proof if @best is some(best) {
     witness_lasts(
       @matches.rule, @names, before.matches.events, @matches.events, best.cast, best.cut,
@@ -84,10 +95,40 @@ pub fn Detector.find(edit self) -> Finding? uses nothing {
   // A witness is real, and has the sending of each of its receipts.
   claim if result is some(found) { @has_witness(found.witness.cast, found.witness.cut) }
 
+  // If there's any witness, the result is the first.
+  claim every cast: Cast {
+    every cut: List<Size> {
+      if @has_witness(cast, cut) {
+        result is some(found)
+          and not meaning.is_before(cast, cut, found.witness.cast, found.witness.cut)
+      }
+    }
+  }
+
   @advance_leads()
+  prove every cast: Cast {
+    every cut: List<Size> {
+      if @has_witness(cast, cut) {
+        @best is some(best) and not meaning.is_before(cast, cut, best.cast, best.cut)
+      }
+    }
+  } by {
+    none_is_missed(self, cast, cut, 0)
+  }
+
   best = try @best
 
   // A lead's cut only grows, so one that's past a witness can never give an earlier one.
+  prove every lead in @leads {
+    every goal: Goal {
+      if lead.covers(goal) and meaning.is_before(goal.cast, goal.cut, best.cast, best.cut) {
+        meaning.is_before(lead.cast, lead.search.cut, best.cast, best.cut)
+      }
+    }
+  } by {
+    lead_is_no_later(lead, goal, best.cast, best.cut)
+  }
+
   @leads.retain(lead => is_ahead(lead, best))
   var awaited = @leads.flat_map(rival => rival.search.awaited(@history)).sorted()
   awaited.dedup()
@@ -96,16 +137,26 @@ pub fn Detector.find(edit self) -> Finding? uses nothing {
 
 // The order of witnesses. It has nothing to do with when they're found.
 fn is_ahead(lead: Lead, best: Witness) -> Bool {
+  claim result == meaning.is_before(lead.cast, lead.search.cut, best.cast, best.cut)
+
   (lead.search.cut.sum(), lead.search.cut, lead.cast) < (best.cut.sum(), best.cut, best.cast)
 }
 
 // Afterward, each lead that's left awaits an event.
 fn Detector.advance_leads(edit self) {
   claim identical(@matches, old @matches) and @names == old @names
+  claim every lead in @leads { is_waiting(lead, @history) }
 
   var unfinished = replace(edit @leads, [])
   while unfinished.pop() is some(next) {
     invariant every lead in @leads { is_lead_for(lead, @matches.rule, @history) }
+    invariant every lead in @leads { is_waiting(lead, @history) }
+    invariant every goal: Goal {
+      if is_open(goal, @best, @history, @matches) {
+        (any lead in @leads { lead.covers(goal) }) or any lead in unfinished { lead.covers(goal) }
+      }
+    }
+
     invariant every lead in unfinished { is_lead_for(lead, @matches.rule, @history) }
     invariant if @best is some(best) {
       meaning.is_witness(@matches.rule, @names, @matches.events, best.cast, best.cut)
@@ -117,12 +168,35 @@ fn Detector.advance_leads(edit self) {
       @leads.push(lead)
     } else if not witness.is_forbidden(lead.cast, lead.search.cut, @matches) {
       unfinished.append(lead.split(@matches))
-    } else if @best is not some(best) or is_ahead(lead, best) {
-      // The check below can't refuse it.
-      prove @history.is_consistent(lead.search.cut)
+    } else {
       proof consistent_alike(@history, @names, @matches.events, lead.search.cut)
-      @best = witness.check(lead.cast, lead.search.cut, @history, @matches)
-        else panic("the search ended at a cut that isn't a witness")
+      keep_earlier(edit @best, lead, @history, @matches)
     }
   }
+}
+
+// Retires a lead that has reached a witness.
+fn keep_earlier(edit best: Witness?, lead: Lead, history: History, matches: Matches) {
+  // So the last check can't refuse it.
+  proved require history.is_consistent(lead.search.cut)
+    and meaning.is_forbidden(matches.rule, matches.events, lead.cast, lead.search.cut)
+  claim best is some(kept)
+    and (best == old best or kept.cast == lead.cast and kept.cut == lead.search.cut)
+  claim every goal: Goal {
+    if is_open(goal, best, history, matches) {
+      is_open(goal, old best, history, matches) and not lead.covers(goal)
+    }
+  } by {
+    lead_is_no_later(lead, goal, lead.cast, lead.search.cut)
+    if old best is some(earlier) {
+      lead_is_no_later(lead, goal, earlier.cast, earlier.cut)
+      order_is_transitive(
+        goal.cast, goal.cut, lead.cast, lead.search.cut, earlier.cast, earlier.cut,
+      )
+    }
+  }
+
+  if best is some(earlier) and not is_ahead(lead, earlier) { return }
+  best = witness.check(lead.cast, lead.search.cut, history, matches)
+    else panic("the search ended at a cut that isn't a witness")
 }

@@ -88,6 +88,14 @@ pub spec fn Matches.stretch(self, node: Int, part: Int, position: Int) -> Stretc
 
 pub fn Matches.add(edit self, node: Size, event: Event) {
   claim @rule == old @rule
+  claim every each, log in old @events {
+    every part: Size {
+      every at in 0..=log.size {
+        @stretch(each, part, at) == (old self).stretch(each, part, at)
+      }
+    }
+  }
+
   claim @events == (old @events).with_item_at(node, (old @events)[node] + [event])
 
   apply(edit @states[node], event)
@@ -109,6 +117,10 @@ fn extend_all(
   proved require is_state_after(state, log + [event])
   proved require every part, track in tracks {
     is_track_of(track, rule, part, log, numbering.lists())
+  }
+
+  claim every part, track in old tracks {
+    part < tracks.size and track.stretches.is_prefix_of(tracks[part].stretches)
   }
 
   claim tracks.size == (old tracks).size and (old numbering).lists().is_prefix_of(numbering.lists())

@@ -88,3 +88,11 @@ pub spec fn is_witness(
     and is_consistent(names, logs, cut)
     and is_forbidden(rule, logs, cast, cut)
 }
+
+// The order of witnesses: by their number of events, then by how far they are into each log, and
+// then by who plays each part.
+pub spec fn is_before(cast: [Size], cut: [Size], other_cast: [Size], other_cut: [Size]) -> Bool {
+  if cut.sum() != other_cut.sum() { return cut.sum() < other_cut.sum() }
+  if cut != other_cut { return cut < other_cut }
+  cast < other_cast
+}

@@ -40,3 +40,112 @@ proof fn witness_lasts(
 
   prove every node, log in logs { later[node][..cut[node]] == log[..cut[node]] }
 }
+
+spec fn is_waiting(lead: Lead, history: History) -> Bool {
+  any node, log in history.logs { (lead.search.cut.get(node) else 0) > log.steps.size }
+}
+
+// True if the goal could yet turn out to be a witness that's before the best one so far.
+spec fn is_open(goal: Goal, best: Witness?, history: History, matches: Matches) -> Bool {
+  meaning.is_cast(matches.rule, history.logs.size, goal.cast)
+    and matches.rule.is_rising(goal.cast)
+    and goal.is_possible(history, matches)
+    and if best is some(found) {
+      meaning.is_before(goal.cast, goal.cut, found.cast, found.cut)
+    }
+}
+
+proof fn sum_grows(cut: [Size], later: [Size]) {
+  require is_within(cut, later)
+  claim cut == later or cut.sum() < later.sum()
+}
+
+proof fn order_is_transitive(
+  a: [Size],
+  a_cut: [Size],
+  b: [Size],
+  b_cut: [Size],
+  c: [Size],
+  c_cut: [Size],
+) {
+  claim if meaning.is_before(a, a_cut, b, b_cut) and meaning.is_before(b, b_cut, c, c_cut) {
+    meaning.is_before(a, a_cut, c, c_cut)
+  }
+}
+
+proof fn lead_is_no_later(lead: Lead, goal: Goal, cast: [Size], cut: [Size]) {
+  claim if lead.covers(goal) and meaning.is_before(goal.cast, goal.cut, cast, cut) {
+    meaning.is_before(lead.cast, lead.search.cut, cast, cut)
+  }
+
+  claim if lead.covers(goal) {
+    not meaning.is_before(goal.cast, goal.cut, lead.cast, lead.search.cut)
+  }
+
+  if lead.covers(goal) { sum_grows(lead.search.cut, goal.cut) }
+}
+
+// With every lead waiting for more events, no witness among those so far is before the best.
+proof fn none_in_rising_order_is_missed(detector: Detector, cast: [Size], cut: [Size]) {
+  require every lead in detector.leads { is_waiting(lead, detector.history) }
+  claim if detector.has_witness(cast, cut) and detector.matches.rule.is_rising(cast) {
+    detector.best is some(best) and not meaning.is_before(cast, cut, best.cast, best.cut)
+  }
+
+  if detector.has_witness(cast, cut) {
+    consistent_alike(detector.history, detector.names, detector.matches.events, cut)
+    prove detector.matches.stretch(cast[0], 0, cut[cast[0]]) is not none
+    if detector.matches.stretch(cast[0], 0, cut[cast[0]]) is some(stretch) {
+      goal = Goal { cast, cut, stretch }
+      prove goal.is_possible(detector.history, detector.matches)
+      prove every lead in detector.leads { not lead.covers(goal) }
+    }
+  }
+}
+
+// Nor is one whose cast has no lead, since swapping the nodes of equal parts into rising order
+// gives an earlier witness. The parts before `done` have been put in order.
+proof fn none_is_missed(detector: Detector, cast: [Size], cut: [Size], done: Int) {
+  require every lead in detector.leads { is_waiting(lead, detector.history) }
+  require detector.has_witness(cast, cut) and 0 <= done <= cast.size
+  require every later in 0..cast.size {
+    every part in 0..min(done, later) { not is_swapped(detector.matches.rule, cast, part, later) }
+  }
+
+  decreases (cast.size - done, cast.get(done) else 0)
+  claim detector.best is some(best) and not meaning.is_before(cast, cut, best.cast, best.cut)
+
+  rule = detector.matches.rule
+  if done == cast.size {
+    prove rule.is_rising(cast) by {
+      prove every later in 0..cast.size {
+        every part in 0..later { not is_swapped(rule, cast, part, later) }
+      }
+    }
+
+    none_in_rising_order_is_missed(detector, cast, cut)
+  } else if every later in done + 1..cast.size { not is_swapped(rule, cast, done, later) } {
+    none_is_missed(detector, cast, cut, done + 1)
+  } else {
+    prove every later in done + 1..cast.size {
+      if is_swapped(rule, cast, done, later) {
+        detector.best is some(best) and not meaning.is_before(cast, cut, best.cast, best.cut)
+      }
+    } by {
+      swapped = cast.with_item_at(done, cast[later]).with_item_at(later, cast[done])
+      prove meaning.is_cast(rule, detector.names.size, swapped)
+      prove meaning.is_forbidden(rule, detector.matches.events, swapped, cut)
+      prove swapped < cast
+      none_is_missed(detector, swapped, cut, done)
+      if detector.best is some(best) {
+        order_is_transitive(swapped, cut, cast, cut, best.cast, best.cut)
+      }
+    }
+  }
+}
+
+spec fn is_swapped(rule: Rule, cast: [Size], part: Int, later: Int) -> Bool {
+  0 <= part < later < min(cast.size, rule.parts.size)
+    and rule.parts[part] == rule.parts[later]
+    and cast[part] > cast[later]
+}
