@@ -34,6 +34,11 @@ pub spec fn Detector.has_witness(self, cast: [Size], cut: [Size]) -> Bool {
   meaning.is_witness(@matches.rule, @names, @matches.events, cast, cut)
 }
 
+// The witness that has no rival left.
+pub spec fn Detector.certain(self) -> Witness? {
+  if @leads.is_empty() { @best } else { none }
+}
+
 // The earliest witness so far, and the nodes whose next events could give an earlier one.
 pub data Finding { witness: Witness, awaited: List<Size> }
 
@@ -56,7 +61,9 @@ pub fn Detector.new(rule: Rule, names: [Text]) -> Detector uses nothing {
 // Adds a node's next event. Returns false, and adds nothing, for a receipt whose sending hasn't
 // been added yet.
 pub fn Detector.add(edit self, node: Size, event: Event) -> Bool uses nothing {
-  claim @matches.rule == old @matches.rule and @names == old @names
+  claim @matches.rule == old @matches.rule
+    and @names == old @names
+    and @certain() == (old self).certain()
   claim @matches.events
     == if succeeds and result {
       (old @matches.events).with_item_at(node, (old @matches.events)[node] + [event])
@@ -105,6 +112,10 @@ pub fn Detector.find(edit self) -> Finding? uses nothing {
     }
   }
 
+  // Once a witness is called the first, it's the result from then on, whatever is added.
+  claim @certain() == if result is some(found) and found.is_first() { found.witness } else { none }
+  claim if (old self).certain() is some(first) { @certain() == first }
+
   @advance_leads()
   prove every cast: Cast {
     every cut: List<Size> {
@@ -146,6 +157,7 @@ fn is_ahead(lead: Lead, best: Witness) -> Bool {
 fn Detector.advance_leads(edit self) {
   claim identical(@matches, old @matches) and @names == old @names
   claim every lead in @leads { is_waiting(lead, @history) }
+  claim if (old @leads).is_empty() { @leads.is_empty() and @best == old @best }
 
   var unfinished = replace(edit @leads, [])
   while unfinished.pop() is some(next) {

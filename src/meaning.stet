@@ -96,3 +96,10 @@ pub spec fn is_before(cast: [Size], cut: [Size], other_cast: [Size], other_cut: 
   if cut != other_cut { return cut < other_cut }
   cast < other_cast
 }
+
+// No two witnesses tie, so the logs alone decide which is first.
+pub proof fn order_is_total(cast: [Size], cut: [Size], other_cast: [Size], other_cut: [Size]) {
+  claim is_before(cast, cut, other_cast, other_cut)
+    or is_before(other_cast, other_cut, cast, cut)
+    or (cast == other_cast and cut == other_cut)
+}
