@@ -97,6 +97,7 @@ pub fn Detector.add(edit self, node: Size, event: Event) -> Bool uses nothing {
 
 // Searches the events that have been added since the last call.
 pub fn Detector.find(edit self) -> Finding? uses nothing {
+  claim terminates
   claim identical(@matches, old @matches) and @names == old @names
 
   // A witness is real, and has the sending of each of its receipts.
@@ -173,6 +174,8 @@ fn Detector.advance_leads(edit self) {
     invariant if @best is some(best) {
       meaning.is_witness(@matches.rule, @names, @matches.events, best.cast, best.cut)
     }
+
+    decreases unfinished.sum(lead => lead.most_cases(@matches))
 
     var lead = next
     if not lead.advance(@history, @matches) { continue }

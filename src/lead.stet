@@ -2,8 +2,9 @@
 // value.
 import ./history { History }
 import ./matches { Matches }
+import ./meaning
 import ./rule { Cast }
-import ./search { Search, Want, is_within, may_answer }
+import ./search { Search, Want, holds, is_within, may_answer }
 import ./track { Stretch }
 
 // If it's pinned, the node of the first part may not leave the stretch that began at that position.
@@ -16,6 +17,14 @@ pub type Lead { pub readonly cast: Cast, pub readonly search: Search, pinned_to:
   }
   claim if @pinned_to is some(since) {
     @cast.first() is some(first) and @search.cut.get(first) is some(at) and since <= at
+  }
+
+  claim if @pinned_to is not none {
+    every each in @search.wants {
+      if each is some(want) {
+        want.shared is not none and want.shared == @search.wants[@cast[0]]?.shared
+      }
+    }
   }
 
 // A witness that the logs may have, or may come to have, with the stretch of its first node.
@@ -61,6 +70,17 @@ pub spec fn Lead.covers(self, goal: Goal) -> Bool {
     }
 }
 
+// The most leads that this one could come to, itself included, in the logs so far. Each split uses
+// up one of the first node's stretches, and a pinned lead never splits.
+pub spec fn Lead.most_cases(self, matches: Matches) -> Int {
+  claim result > 0
+
+  if @pinned_to is not none { return 1 }
+  first = @cast.first() else return 1
+  some(some(want)) = @search.wants.get(first) else return 1
+  1 + 2 * max((matches.events.get(first)?.size else 0) - want.begun_after, 0)
+}
+
 pub fn Lead.new(cast: Cast, node_count: Size) -> Lead {
   proved require every part, node in cast {
     every earlier in 0..part { cast[earlier] != node }
@@ -86,6 +106,7 @@ pub fn Lead.new(cast: Cast, node_count: Size) -> Lead {
 pub fn Lead.advance(edit self, history: History, matches: Matches) -> Bool {
   proved require @search.fits(history) and is_in_step(history, matches)
   claim @cast == old @cast and @search.fits(history)
+  claim @most_cases(matches) == (old self).most_cases(matches)
   claim if result { may_answer(@search.cut, @search.wants, history, matches) }
 
   // It neither passes a possible witness, nor gives up on one.
@@ -109,6 +130,12 @@ pub fn Lead.advance(edit self, history: History, matches: Matches) -> Bool {
 // on, so there are two cases to search: the others come to agree with the first node while it's in
 // this stretch, or it reaches a later one.
 pub fn Lead.split(self, matches: Matches) -> List<Lead> {
+  proved require @cast.size > 0 and every node in @cast {
+    node < @search.cut.size and holds(@search.wants[node], matches, node, @search.cut[node])
+  }
+
+  proved require not meaning.is_forbidden(matches.rule, matches.events, @cast, @search.cut)
+  claim result.sum(lead => lead.most_cases(matches)) < @most_cases(matches)
   claim every lead in result { lead.cast == @cast }
   claim every history: History {
     if @search.fits(history) {
