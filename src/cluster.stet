@@ -25,12 +25,29 @@ type NodeLog {
   event_lines: List<Line> = [],
   held: Deque<Event> = Deque(),  // the events of the last of `event_lines`
   is_abandoned: Bool = false,
+  events: ProofOnly<List<Event>> = proof_only([]),  // the events of all of `event_lines`
 }
 
 pub type Cluster {
   pub readonly detector: Detector,
   logs: List<NodeLog>,
   new_problems: List<Problem> = [],
+}
+  claim @logs.size == @detector.names.size
+
+  // The detector gets each log's events once and in order, and only an abandoned log loses any.
+  claim every node, log in @logs { is_released_from(log, @detector.matches.events[node]) }
+
+  claim every method {
+    @logs.size == (old @logs).size and every node, log in old @logs {
+      if log.is_abandoned { @logs[node].is_abandoned }
+    }
+  }
+
+spec fn is_released_from(log: NodeLog, released: [Event]) -> Bool {
+  log.events.size == log.event_lines.size
+    and (released + log.held.items() == log.events
+      or log.is_abandoned and log.held.is_empty() and released.is_prefix_of(log.events))
 }
 
 pub fn Cluster.new(rule: Rule, names: [Text]) -> Cluster {
@@ -52,6 +69,15 @@ pub fn Cluster.feed(edit self, node: Size, bytes: [u8]) uses nothing {
 
 // Returns the reason if the line can't be used.
 fn NodeLog.finish_line(edit self) -> Str? {
+  // A line is refused, or has no event, or has its event kept.
+  claim if result is none {
+    events.parse(old @unfinished_line) returns parsed
+      and @events == match parsed {
+        some(event) => old @events + [event]
+        none => old @events
+      }
+  }
+
   text = replace(edit @unfinished_line, [])
   parsed = events.parse(text) catch malformed { return malformed.message }
   if parsed is some(event) {
@@ -61,6 +87,7 @@ fn NodeLog.finish_line(edit self) -> Str? {
 
     @event_lines.push(Line { number: @line_count + 1, text })
     @held.push_back(event)
+    @events = proof_only(@events + [event])
   }
 
   @line_count += 1
@@ -78,10 +105,33 @@ pub fn Cluster.is_abandoned(self, node: Size) -> Bool { @logs[node].is_abandoned
 
 pub fn Cluster.has_abandoned_all(self) -> Bool { @logs.all(log => log.is_abandoned) }
 
+// True if every log has events, and the detector has had all that was read of it.
+pub spec fn Cluster.has_checked_all(self) -> Bool {
+  every node, log in @logs {
+    not log.is_abandoned
+      and log.unfinished_line.is_empty()
+      and not log.events.is_empty()
+      and @detector.matches.events[node] == log.events
+  }
+}
+
+pub fn Cluster.is_fully_checked(self) -> Bool {
+  claim result == @has_checked_all()
+
+  @logs.all(log => {
+    not log.is_abandoned
+      and log.unfinished_line.is_empty()
+      and log.held.is_empty()
+      and not log.event_lines.is_empty()
+  })
+}
+
 // Returns the reasons that logs have been abandoned for since the last call.
 pub fn Cluster.take_problems(edit self) -> List<Problem> { replace(edit @new_problems, []) }
 
 pub fn Cluster.find(edit self) -> Finding? uses nothing {
+  claim if succeeds { @detector.is_first_so_far(result?.witness) }
+
   var has_released = true
   while has_released {
     has_released = false

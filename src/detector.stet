@@ -34,6 +34,17 @@ pub spec fn Detector.has_witness(self, cast: [Size], cut: [Size]) -> Bool {
   meaning.is_witness(@matches.rule, @names, @matches.events, cast, cut)
 }
 
+// True if it's a real witness and no other is before it, or if it's none and there's no witness.
+pub spec fn Detector.is_first_so_far(self, found: Witness?) -> Bool {
+  (if found is some(first) { @has_witness(first.cast, first.cut) }) and every cast: Cast {
+    every cut: List<Size> {
+      if @has_witness(cast, cut) {
+        found is some(first) and not meaning.is_before(cast, cut, first.cast, first.cut)
+      }
+    }
+  }
+}
+
 // The witness that has no rival left.
 pub spec fn Detector.certain(self) -> Witness? {
   if @leads.is_empty() { @best } else { none }
@@ -99,35 +110,14 @@ pub fn Detector.add(edit self, node: Size, event: Event) -> Bool uses nothing {
 pub fn Detector.find(edit self) -> Finding? uses nothing {
   claim terminates
   claim identical(@matches, old @matches) and @names == old @names
-
-  // A witness is real, and has the sending of each of its receipts.
-  claim if result is some(found) { @has_witness(found.witness.cast, found.witness.cut) }
-
-  // If there's any witness, the result is the first.
-  claim every cast: Cast {
-    every cut: List<Size> {
-      if @has_witness(cast, cut) {
-        result is some(found)
-          and not meaning.is_before(cast, cut, found.witness.cast, found.witness.cut)
-      }
-    }
-  }
+  claim @is_first_so_far(result?.witness)
 
   // Once a witness is called the first, it's the result from then on, whatever is added.
   claim @certain() == if result is some(found) and found.is_first() { found.witness } else { none }
   claim if (old self).certain() is some(first) { @certain() == first }
 
   @advance_leads()
-  prove every cast: Cast {
-    every cut: List<Size> {
-      if @has_witness(cast, cut) {
-        @best is some(best) and not meaning.is_before(cast, cut, best.cast, best.cut)
-      }
-    }
-  } by {
-    none_is_missed(self, cast, cut, 0)
-  }
-
+  proof best_is_first(self)
   best = try @best
 
   // A lead's cut only grows, so one that's past a witness can never give an earlier one.

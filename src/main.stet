@@ -30,6 +30,9 @@ const failure_code = 2
 const not_in_names = ascii_set("/:&= \t\r\n")
 
 fn main() -> u8 {
+  // Apart from --help, only the all clear exits with 0.
+  claim if result == 0 { Watcher.conclude returned :clear or cli.report called }
+
   options = cli.read<Options>(program) catch e { return cli.report(e) }
 
   // Sorted, so that the order of the operands can't change which witness is first.

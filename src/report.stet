@@ -6,6 +6,8 @@ import ./witness { Witness }
 // Lists the line at which each node of the cast entered its forbidden state, and the line that
 // each node had reached at the witness's moment, if that's another one.
 pub fn describe_witness(cluster: Cluster, witness: Witness) -> Text uses nothing {
+  claim result.starts_with("Witness: ")
+
   var rows = List<(Text, Text)>()
   for node, position in witness.cut {
     entered_at = entry_position(cluster, witness, node)

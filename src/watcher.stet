@@ -15,6 +15,8 @@ import ./rule { Rule }
 // How long to leave a rotation before looking at its files again.
 const settling_time = 10ms
 
+const all_clear = "No witness.\n"
+
 pub table Verdict | exit_code: u8 {
   clear           | 0
   witnessed       | 1
@@ -26,8 +28,8 @@ pub type Watcher {
   cluster: Cluster,
   followers: List<Follower>,
   reminders: Reminders = Reminders.new(),
-  has_skipped_lines: Bool = false,
 }
+  claim @followers.size == @cluster.detector.names.size
 
 pub fn Watcher.new(folder: Path, names: [Text], rule: Rule) -> Watcher {
   // A log may appear later, but a folder that can't be read is a mistake.
@@ -67,6 +69,22 @@ pub fn Watcher.follow(edit self, signals: sockets.SignalQueue) {
 // Reads each log to its present end, and prints the verdict on those logs. That's worth doing even
 // when the witness is certain, since a reused id further on would discredit it.
 pub fn Watcher.conclude(edit self) -> Verdict {
+  // The all clear is given exactly when the logs have no witness, and each was read to its end and
+  // checked that far.
+  claim if succeeds {
+    (result is :witnessed) == not @cluster.detector.is_first_so_far(none)
+  }
+
+  claim if succeeds and result is not :witnessed {
+    (result is :clear) == @cluster.has_checked_all()
+  }
+
+  claim if succeeds { Watcher.read_to_ends returned _ }
+  claim if succeeds { (result is :clear) == (io.printed() == all_clear.bytes) }
+  claim before report.describe_witness(cluster, witness) {
+    cluster.detector.is_first_so_far(witness)
+  }
+
   @read_to_ends()
   finding = @find()
   if not is_certain(finding) {
@@ -76,20 +94,32 @@ pub fn Watcher.conclude(edit self) -> Verdict {
   if finding is some(first) {
     io.write_stdout(report.describe_witness(@cluster, first.witness))
     :witnessed
-  } else if @has_skipped_lines {
+  } else if not @cluster.is_fully_checked() {
     io.write_stdout("No witness in the part of the logs that could be checked.\n")
     :partly_checked
   } else {
-    io.write_stdout("No witness.\n")
+    io.write_stdout(all_clear)
     :clear
   }
 }
 
 // The logs take turns, so that few receipts have to be held back.
 fn Watcher.read_to_ends(edit self) {
+  claim if succeeds {
+    every node in 0..@followers.size { Watcher.read_more(_, Size(node)) returned :caught_up }
+  }
+
   var is_read = List.filled(@followers.size, false)
   while is_read.has(false) {
+    invariant is_read.size == @followers.size and every each, is_done in is_read {
+      if is_done { Watcher.read_more(_, Size(each)) returned :caught_up }
+    }
+
     for node in 0..@followers.size {
+      invariant is_read.size == @followers.size and every each, is_done in is_read {
+        if is_done { Watcher.read_more(_, Size(each)) returned :caught_up }
+      }
+
       if is_read[node] { continue }
       progress = @read_more(node)
       is_read[node] = progress is :caught_up
@@ -101,6 +131,13 @@ fn Watcher.read_to_ends(edit self) {
 }
 
 fn Watcher.read_more(edit self, node: Size) -> Progress {
+  claim if result is :caught_up {
+    @cluster.is_abandoned(node) or Follower.poll returned :caught_up
+  }
+
+  claim after Follower.poll(_) returned :read(bytes) { Cluster.feed(_, node, bytes) called }
+  claim if Follower.poll failed _ { @cluster.is_abandoned(node) }
+
   if @cluster.is_abandoned(node) { return :caught_up }
   progress = @followers[node].poll() catch e {
     @cluster.abandon(node, match e {
@@ -144,8 +181,7 @@ fn Watcher.remind(edit self, finding: Finding?) {
   }
 }
 
-fn Watcher.report_unchecked(edit self, problem: Problem) {
-  @has_skipped_lines = true
+fn Watcher.report_unchecked(self, problem: Problem) {
   warn("unchecked from {report.describe_problem(@cluster, problem)}")
 }
 

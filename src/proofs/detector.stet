@@ -144,6 +144,21 @@ proof fn none_is_missed(detector: Detector, cast: [Size], cut: [Size], done: Int
   }
 }
 
+proof fn best_is_first(detector: Detector) {
+  require every lead in detector.leads { is_waiting(lead, detector.history) }
+  claim detector.is_first_so_far(detector.best)
+
+  prove every cast: Cast {
+    every cut: List<Size> {
+      if detector.has_witness(cast, cut) {
+        detector.best is some(best) and not meaning.is_before(cast, cut, best.cast, best.cut)
+      }
+    }
+  } by {
+    none_is_missed(detector, cast, cut, 0)
+  }
+}
+
 spec fn is_swapped(rule: Rule, cast: [Size], part: Int, later: Int) -> Bool {
   0 <= part < later < min(cast.size, rule.parts.size)
     and rule.parts[part] == rule.parts[later]
