@@ -1,6 +1,7 @@
 // These tests run the real main on a simulated machine.
 import io
 import random
+import sim
 import tasks
 import server/scenarios {
   CommandResult, HostProcess, main_host, run_command, start_command, wait, write_file,
@@ -372,6 +373,52 @@ test "a log that's replaced is mentioned, and its earlier lines still count" wit
       stderr: "both-led: a's log was replaced; going on from the top of the new one\n",
     }
   })
+}
+
+test "each line is read once, whichever file operation a rotation comes before" with scenarios {
+  is_copied = each(false, true)
+  operation = each(1..=150)
+
+  // A line that's skipped changes the witness's number, and one that's repeated reuses an id.
+  with_logs("@send m2\n", "", "", () => {
+    write_file("logs/a.log.2", "@start\n")
+    write_file("logs/a.log.1", "@send m1\n")
+    (process, interruption) = sim.pause_at_file_operation(
+      operation,
+      1m,
+      () => {
+        process = start_command("--forbid role=leader logs a")
+        wait(100ms)
+        process
+      },
+      _ => write_through_rotation(is_copied),
+    )
+
+    if operation == 1 { expect interruption is not none }
+    if operation == 150 { expect interruption is none }  // So no operation was left out.
+    if interruption is none { write_through_rotation(is_copied) }
+    stdout = "Witness: a was in the forbidden state.\n  a:5  entered  @set role=leader\n"
+    expect outcome(process) == CommandResult { exit_code: 1, stdout }
+  })
+}
+
+fn write_through_rotation(is_copied: Bool) {
+  append("a", "@send m3\n")
+  if is_copied {
+    main_host().run_function(() => {
+      {
+        for age in reverse 1..=2 { io.rename("logs/a.log.{age}", "logs/a.log.{age + 1}") }
+        io.open_to_write("logs/a.log.1").add(io.read("logs/a.log"))
+        io.open_to_write("logs/a.log").resize(0)
+      } catch e {
+        panic("{e}")
+      }
+    })
+  } else {
+    rotate("a")
+  }
+
+  append("a", "@set role=leader\n")
 }
 
 // A generated run, with its command line but for the folder, and the model's verdict on it.
