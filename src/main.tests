@@ -424,6 +424,10 @@ fn write_through_rotation(is_copied: Bool) {
 // A generated run, with its command line but for the folder, and the model's verdict on it.
 data Run { options: Text, nodes: Text, logs: List<Text>, expected: CommandResult }
 
+fn options_for(forbidden: model.Rule) -> Text {
+  "--forbid '{forbidden.text}'" + forbidden.same.map(key => " --same {key}").join("")
+}
+
 fn random_run(edit rng: random.Rng, node_count: Size, forbidden: model.Rule) -> Run {
   events = model.random_logs(edit rng, node_count)
   first = model.first_witness(forbidden, events)
@@ -431,9 +435,8 @@ fn random_run(edit rng: random.Rng, node_count: Size, forbidden: model.Rule) -> 
   for log in events { written.push(model.write_out(edit rng, log)) }
   rng.shuffle(edit nodes)
 
-  same = forbidden.same.map(key => " --same {key}").join("")
   Run {
-    options: "--forbid '{forbidden.text}'{same}",
+    options: options_for(forbidden),
     nodes: nodes.join(" "),
     logs: written.map(log => log.text),
     expected: CommandResult {
@@ -482,5 +485,47 @@ test "nodes that write and rotate at their own pace give the finished logs' witn
     live = outcome(process)
     expect live.stdout == drawn.expected.stdout and live.exit_code == drawn.expected.exit_code
     expect drawn.check_finished() == drawn.expected
+  })
+}
+
+type Damage = bad_line | no_line_end | lost_sending | skipped_number | compressed_file
+
+test "a damaged log never gets the all clear, and counts only up to the damage" (seed: Int)
+    with scenarios {
+  damage = each(Damage.all)
+  var rng = random.new(seed)
+  node_count = Size(1 + rng.below(5))
+  forbidden = model.random_rule(edit rng, node_count)
+  var events = model.random_logs(edit rng, node_count), written = List<model.Written>()
+  for log in events { written.push(model.write_out(edit rng, log)) }
+  node = Size(rng.below(node_count))
+  kept = if damage is :compressed_file { 0 } else { Size(rng.below(events[node].size)) }
+  lines = written[node].text.lines()
+  at = written[node].events[kept].0 - 1
+  before = lines[..at].map(line => "{line}\n").join("")
+  after = lines[at..].map(line => "{line}\n").join("")
+  with_logs("", "", "", () => {
+    for index, log in written { write_file("logs/{model.names[index]}.log", log.text) }
+    path = "logs/{model.names[node]}.log"
+    match damage {
+      :bad_line => write_file(path, "{before}@sned m\n{after}")
+      :no_line_end => write_file(path, "{before}{lines[at]}")
+      :lost_sending => write_file(path, "{before}@recv lost from a\n{after}")
+      :skipped_number => {
+        write_file("{path}.2", before)
+        write_file(path, after)
+      }
+      :compressed_file => write_file("{path}.1.gz", "packed")
+    }
+
+    events[node].truncate(kept)
+    first = model.first_witness(forbidden, events)
+    result = check("{options_for(forbidden)} logs {model.names[..node_count].join(" ")}")
+    if first is none {
+      expect result.exit_code == 3 and result.stdout == partly_checked
+      expect result.stderr.contains("unchecked from {model.names[node]}:")
+    } else {
+      expect result.exit_code == 1 and result.stdout == model.verdict_text(first, written)
+    }
   })
 }
