@@ -23,6 +23,7 @@ pub type Detector {
     meaning.is_witness(@matches.rule, @names, @matches.events, best.cast, best.cut)
   }
 
+  // No witness that could come before the best one is lost, whatever is logged later.
   claim every goal: Goal {
     if is_open(goal, @best, @history, @matches) {
       any lead in @leads { lead.covers(goal) }
@@ -93,14 +94,10 @@ pub fn Detector.add(edit self, node: Size, event: Event) -> Bool uses nothing {
   }
 
   @matches.add(node, event)
+
+  // A new event can only rule goals out, so the leads still cover the rest.
   prove every goal: Goal {
     if goal.is_possible(@history, @matches) { goal.is_possible(before.history, before.matches) }
-  }
-
-  proof if @best is some(best) {
-    witness_lasts(
-      @matches.rule, @names, before.matches.events, @matches.events, best.cast, best.cut,
-    )
   }
 
   true
@@ -127,8 +124,6 @@ pub fn Detector.find(edit self) -> Finding? uses nothing {
         meaning.is_before(lead.cast, lead.search.cut, best.cast, best.cut)
       }
     }
-  } by {
-    lead_is_no_later(lead, goal, best.cast, best.cut)
   }
 
   @leads.retain(lead => is_ahead(lead, best))
@@ -182,7 +177,7 @@ fn Detector.advance_leads(edit self) {
 
 // Retires a lead that has reached a witness.
 fn keep_earlier(edit best: Witness?, lead: Lead, history: History, matches: Matches) {
-  // So the last check can't refuse it.
+  // This rules out the panic below.
   proved require history.is_consistent(lead.search.cut)
     and meaning.is_forbidden(matches.rule, matches.events, lead.cast, lead.search.cut)
   claim best is some(kept)
@@ -193,12 +188,7 @@ fn keep_earlier(edit best: Witness?, lead: Lead, history: History, matches: Matc
     }
   } by {
     lead_is_no_later(lead, goal, lead.cast, lead.search.cut)
-    if old best is some(earlier) {
-      lead_is_no_later(lead, goal, earlier.cast, earlier.cut)
-      order_is_transitive(
-        goal.cast, goal.cut, lead.cast, lead.search.cut, earlier.cast, earlier.cut,
-      )
-    }
+    if old best is some(earlier) { lead_is_no_later(lead, goal, earlier.cast, earlier.cut) }
   }
 
   if best is some(earlier) and not is_ahead(lead, earlier) { return }

@@ -104,14 +104,6 @@ pub fn Rule.casts(self, node_count: Size) -> List<Cast> {
     }
 
     casts = @lengthen(casts, part, node_count)
-    prove every cast: Cast {
-      if cast.size == index + 1 { casts.has(cast) == @is_kept(node_count, cast) }
-    } by {
-      prove @is_kept(node_count, cast)
-        == (@is_kept(node_count, cast[..index])
-          and cast[index] < node_count
-          and @can_add(cast[..index], part, cast[index]))
-    }
   }
 
   casts

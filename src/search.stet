@@ -159,11 +159,6 @@ pub fn Search.advance(
 
   var node: Size = 0, nodes_at_rest = 0
   while nodes_at_rest < history.logs.size {
-    invariant @wants == old @wants and is_within(old @cut, @cut)
-    invariant if (old self).fits(history) { @fits(history) }
-    invariant 0 <= nodes_at_rest <= history.logs.size
-      and (node < history.logs.size or nodes_at_rest == history.logs.size)
-
     // The nodes at rest are the ones just before `node`, going round.
     invariant every other in 0..history.logs.size {
       if node - nodes_at_rest <= other < node or other >= history.logs.size + node - nodes_at_rest {

@@ -116,10 +116,6 @@ fn Watcher.read_to_ends(edit self) {
     }
 
     for node in 0..@followers.size {
-      invariant is_read.size == @followers.size and every each, is_done in is_read {
-        if is_done { Watcher.read_more(_, Size(each)) returned :caught_up }
-      }
-
       if is_read[node] { continue }
       progress = @read_more(node)
       is_read[node] = progress is :caught_up

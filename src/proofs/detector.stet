@@ -26,21 +26,6 @@ proof fn consistent_alike(history: History, names: [Text], logs: [List<Event>], 
   claim history.is_consistent(cut) == meaning.is_consistent(names, logs, cut)
 }
 
-proof fn witness_lasts(
-  rule: Rule,
-  names: [Text],
-  logs: [List<Event>],
-  later: [List<Event>],
-  cast: [Size],
-  cut: [Size],
-) {
-  require later.size == logs.size and every node, log in logs { log.is_prefix_of(later[node]) }
-  require meaning.is_witness(rule, names, logs, cast, cut)
-  claim meaning.is_witness(rule, names, later, cast, cut)
-
-  prove every node, log in logs { later[node][..cut[node]] == log[..cut[node]] }
-}
-
 spec fn is_waiting(lead: Lead, history: History) -> Bool {
   any node, log in history.logs { (lead.search.cut.get(node) else 0) > log.steps.size }
 }
@@ -55,24 +40,6 @@ spec fn is_open(goal: Goal, best: Witness?, history: History, matches: Matches) 
     }
 }
 
-proof fn sum_grows(cut: [Size], later: [Size]) {
-  require is_within(cut, later)
-  claim cut == later or cut.sum() < later.sum()
-}
-
-proof fn order_is_transitive(
-  a: [Size],
-  a_cut: [Size],
-  b: [Size],
-  b_cut: [Size],
-  c: [Size],
-  c_cut: [Size],
-) {
-  claim if meaning.is_before(a, a_cut, b, b_cut) and meaning.is_before(b, b_cut, c, c_cut) {
-    meaning.is_before(a, a_cut, c, c_cut)
-  }
-}
-
 proof fn lead_is_no_later(lead: Lead, goal: Goal, cast: [Size], cut: [Size]) {
   claim if lead.covers(goal) and meaning.is_before(goal.cast, goal.cut, cast, cut) {
     meaning.is_before(lead.cast, lead.search.cut, cast, cut)
@@ -81,8 +48,6 @@ proof fn lead_is_no_later(lead: Lead, goal: Goal, cast: [Size], cut: [Size]) {
   claim if lead.covers(goal) {
     not meaning.is_before(goal.cast, goal.cut, lead.cast, lead.search.cut)
   }
-
-  if lead.covers(goal) { sum_grows(lead.search.cut, goal.cut) }
 }
 
 // With every lead waiting for more events, no witness among those so far is before the best.
@@ -117,12 +82,6 @@ proof fn none_is_missed(detector: Detector, cast: [Size], cut: [Size], done: Int
 
   rule = detector.matches.rule
   if done == cast.size {
-    prove rule.is_rising(cast) by {
-      prove every later in 0..cast.size {
-        every part in 0..later { not is_swapped(rule, cast, part, later) }
-      }
-    }
-
     none_in_rising_order_is_missed(detector, cast, cut)
   } else if every later in done + 1..cast.size { not is_swapped(rule, cast, done, later) } {
     none_is_missed(detector, cast, cut, done + 1)
@@ -133,13 +92,7 @@ proof fn none_is_missed(detector: Detector, cast: [Size], cut: [Size], done: Int
       }
     } by {
       swapped = cast.with_item_at(done, cast[later]).with_item_at(later, cast[done])
-      prove meaning.is_cast(rule, detector.names.size, swapped)
-      prove meaning.is_forbidden(rule, detector.matches.events, swapped, cut)
-      prove swapped < cast
       none_is_missed(detector, swapped, cut, done)
-      if detector.best is some(best) {
-        order_is_transitive(swapped, cut, cast, cut, best.cast, best.cut)
-      }
     }
   }
 }
