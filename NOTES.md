@@ -1,5 +1,7 @@
 # Notes
 ## Open questions
+- **Should a log that's replaced while it's followed lose the all clear?** If it's overwritten, or copied, truncated and compressed, lines that weren't read yet may be gone, and the watcher can't tell. It says that the log was replaced and goes on, so the all clear is still possible, which strains rules 6 and 7. Refusing would leave every cluster whose nodes overwrite their logs at a restart partly checked.
+- **Which other names are part of a log?** a.log.bak, a.log.old and a.1.log are ignored, since they could as well be a spare copy or another node's log. If one is really a's older file, and a.log begins with `@start`, it's passed over in silence.
 - **Is `msg="@start"` an event in quotes?** An event's word has to be followed by white space or the line's end, and any other `@` inside a word is plain text. So here it's plain text. A log that quotes all its events still can't get the all clear, but one that quotes only a bare `@start` has that restart missed.
 
 ## Rules that must always hold
@@ -18,8 +20,9 @@
 
 ## Other rules
 - A key that isn't set meets no condition, not even `!=`, and can't be shared under `--same`.
+- If several choices of nodes are forbidden at the first witness's moment, it names the one whose nodes come first by name, part by part.
 - A log counts up to its first bad line and no further: an unknown or malformed event, an event in quotes, a sender that isn't listed, or a first event that isn't `@start`. The other logs are still followed, and the watcher ends when none is left.
-- The same goes for a log that can't be read, that's rotated away faster than it's read, or whose rotated file grows after the node has written to the next one.
+- The same goes for a log that can't be read, that has a hole, that's rotated away faster than it's read, or whose rotated file grows after the node has written to the next one.
 - A receipt whose sending isn't logged holds up the rest of its log. A line counts once its newline is written. A wait for either, or for a log's first event, is mentioned after a second, and leaves the logs partly checked if it's still open at the end.
 - A reused id ends the run with no verdict as soon as it's reached. The first witness may have been printed before that line was written.
 - What's before a line's last `@start` is dropped, even an event in quotes, because a killed node may leave half a line. Zero bytes are dropped too.

@@ -56,20 +56,26 @@ A node's log is NODE.log, after any NODE.log.2, NODE.log.1 and so on. Rotation m
 
 If a number is skipped, as with a.log.3 and a.log.1 but no a.log.2, the log is checked up to the hole and no further. If the watcher starts beside a compressed or dated file, such as a.log.1.gz or a.log-20270108, that log isn't checked at all: unpack the file, or give it its number. Either way there's no all clear, and standard error names the file.
 
-Have nodes append. The watcher also follows a log that's overwritten, removed, compressed or given another kind of name, and says when that happens. But it can't see lines that were destroyed before it read them, and it can't always tell that there were any.
+Have nodes append. The watcher also follows a log that's overwritten, removed, compressed or given another kind of name, and says when that happens. But it can't see lines that were destroyed or compressed before it read them, and it can't always tell that there were any. Nor can it tell that a log's oldest files were removed before it started, or have names like a.log.old, if what's left begins with `@start`.
 
 ## What's proved
 The parser never takes a line for plain text if it has `@start`, `@set`, `@send` or `@recv` followed by white space or the line's end. It gives an event or refuses the line. Which it does, and what's done with its answer, is only tested.
 
-The rest is about the events once they've been read from the logs.
-- **A witness never has a receipt without its sending.** Every witness is checked for this before it's printed, and the check is proved to accept exactly the moments that have the sending of each receipt.
-- Each receipt that the search sees is tied to the one sending of that id by that sender.
-- For one choice of nodes and states, the search never goes past a moment that is a witness, or that later lines could make one. That holds whatever order it looks at the nodes in, and however much they had logged.
+The rest is about the events once they've been read from the logs, and the rule once it has been parsed. It holds for any number of nodes, parts and `--same` keys. src/meaning.stet defines a witness from the events alone, and shares no code with the search.
+- **A witness is real.** At its moment, the nodes that it names are all different, meet their parts' conditions and agree on the `--same` keys. That includes working out each node's state through its restarts.
+- **A witness never has a receipt without its sending.** Each receipt is tied to the one sending of that id by that sender.
+- **If the events that the search has been given allow a witness, it finds the first.** That holds whatever order they came in and however often it looked. The search always ends, and no two witnesses tie for first.
+- **Once the search calls a witness certain, no later event changes it.**
+- **The all clear is given exactly when there's no witness and every log was checked to its end.** That means no log was given up, each has an event, none ends in half a line, and the search was given every event that was read, once and in order. It also means that the code that reads each log's files said there was no more. `No witness.` is printed only then, and nothing else but help with the command line exits with 0.
 
-That a witness's nodes match the rule is also checked before it's printed, but working out their states is only tested.
+These proofs don't rule out a crash, or running out of memory.
 
 ## What's only tested
-- Finding the first witness among all choices of nodes, with or without `--same`, and that delays, interleaving, timestamps and other prefixes don't change it. Generated runs are compared with a model that tries every moment.
-- Parsing, refusing an event in quotes, holding a receipt back until its sending is read, printing, and following files, on a simulated disk and beside real processes that restart and rotate.
+- Following files: that no byte is skipped or repeated, that a hole is noticed, and that "no more" is true. This is tested on a simulated disk, with a rotation before each file operation in turn, and beside real processes that restart and rotate.
+- Cutting the bytes into lines, parsing events and rules, refusing an event in quotes, and that timestamps and other prefixes have no effect.
+- That a receipt is held back no longer than until its sending is read, and that a witness is printed as soon as it's certain.
+- The text of a witness: the names, the `entered` and `reached` lines, and their numbers.
+
+For those, generated runs of one to five nodes, with rules of up to four parts and three `--same` keys, go through the whole program. Some are written and rotated while it follows them, and some have a damaged log. The exit code and all of standard output are compared with a model that tries every moment and every choice of nodes.
 
 A million events from five nodes take under a second and 200 MB, since every event stays in memory. The time grows with the number of ways to choose the rule's nodes: with thirty nodes and two parts, they took half a minute.
