@@ -272,6 +272,14 @@ test "a mistake on the command line exits with 2" with scenarios {
   })
 }
 
+test "a second rule is refused, and doesn't silence the first" with scenarios {
+  with_logs(logger_leader, logger_leader, "", () => {
+    result = check("--forbid role=leader&role=leader --forbid role=king logs a b")
+    expect result.exit_code == 2 and result.stdout == ""
+    expect result.stderr.contains("--forbid was given twice")
+  })
+}
+
 fn append(node: Str, text: Str) {
   main_host().run_function(() => {
     io.open_to_write("logs/{node}.log").add(text) catch e { panic("{e}") }
