@@ -33,7 +33,7 @@ fn main() -> u8 {
   // Apart from --help, only the all clear exits with 0.
   claim if result == 0 { Watcher.conclude returned :clear or cli.report called }
 
-  options = cli.read<Options>(program) catch e { return cli.report(e) }
+  options = cli.read<Options>(program, reject_repeats: true) catch e { return cli.report(e) }
 
   // Sorted, so that the order of the operands can't change which witness is first.
   names = options.nodes.sorted()
