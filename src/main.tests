@@ -280,6 +280,15 @@ test "a second rule is refused, and doesn't silence the first" with scenarios {
   })
 }
 
+test "a slip in --same doesn't give two leaders the all clear" with scenarios {
+  key = each("term zone", "term,zone", "term=1", "")
+  log = "@start role=leader term=1 zone=1\n"
+  with_logs(log, log, "@start\n", () => {
+    stderr = "both-led: --same: expected one key, but found \"{key}\"\n"
+    expect check("--same '{key}' {two_leaders}") == CommandResult { exit_code: 2, stderr }
+  })
+}
+
 fn append(node: Str, text: Str) {
   main_host().run_function(() => {
     io.open_to_write("logs/{node}.log").add(text) catch e { panic("{e}") }
