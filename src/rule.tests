@@ -1,3 +1,5 @@
+import ./events
+
 const names: List<Text> = ["a", "b", "c"]
 
 fn casts_of(text: Str) -> List<Cast> { parse(text, [], names).casts(names.size) }
@@ -22,6 +24,15 @@ test "a rule that could never match is refused" {
   expect parse(each("leader", "=1", "!=1", "x==1", "x=1,y=2"), [], names) fails :bad_condition(_)
   expect parse("d: x=1", [], names) fails :unknown_node("d")
   expect parse(each("a: x=1 & a: x=2", "x=1 & x=1 & x=1 & x=1"), [], names) fails :too_few_nodes
+}
+
+test "every key of a rule that's accepted is one that a log can set" (word: Text) {
+  key = each("", "term") + each("", " ", "\t", "=", "!", "-") + each("", word)
+  (text, same): (Text, List<Text>) = each(("x=1", [key]), ("{key}=1", []))
+  rule = parse(text, same, names) catch _ { return }
+  for used in rule.same + rule.parts.flat_map(part => part.conditions.map(each => each.key)) {
+    expect events.parse("@set {used}=1") == :set([events.Assignment { key: used, value: "1" }])
+  }
 }
 
 test "each part is played by a different node" {
