@@ -19,7 +19,7 @@
 12. A node keeps its state until its next `@start`, since no log records a crash. So a plain rule about two leaders fires after a leader is killed and replaced, and `--same term` doesn't.
 
 ## Other rules
-- A run checks one rule, so a second `--forbid` is refused.
+- A run checks one rule, so a second `--forbid` is refused. Each `--same` takes one key, which can't be empty or have white space, `=` or `,` in it.
 - A key that isn't set meets no condition, not even `!=`, and can't be shared under `--same`.
 - If several choices of nodes are forbidden at the first witness's moment, it names the one whose nodes come first by name, part by part.
 - A log counts up to its first bad line and no further: an unknown or malformed event, an event in quotes, a sender that isn't listed, or a first event that isn't `@start`. The other logs are still followed, and the watcher ends when none is left.

@@ -45,10 +45,7 @@ fn main() -> u8 {
     if index > 0 and names[index - 1] == name { return refuse("{name} is listed twice") }
   }
 
-  forbidden = rule.parse(options.forbid, options.same, names) catch e {
-    return refuse("--forbid: {e}")
-  }
-
+  forbidden = rule.parse(options.forbid, options.same, names) catch e { return refuse("{e}") }
   verdict = run(options, names, forbidden) catch e { return refuse("{e}") }
   verdict.exit_code
 }

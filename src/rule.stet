@@ -16,20 +16,35 @@ pub data Rule { parts: List<Part>, same: List<Text> }
 // The node that plays each part.
 pub type Cast = List<Size>
 
-pub type BadRule = empty_part | bad_condition(Text) | unknown_node(Text) | too_few_nodes
+pub type BadRule =
+  | empty_part
+  | bad_condition(Text)
+  | unknown_node(Text)
+  | too_few_nodes
+  | bad_key(Text)
+
+// A log could set a key with a comma in it, but `--same term,zone` is surely meant as two.
+const not_in_keys = ascii_set("=,")
 
 pub BadRule is Shown {
   fn text(self) -> Text {
     match self {
-      :empty_part => "each part needs a KEY=VALUE or a KEY!=VALUE"
-      :bad_condition(word) => "expected KEY=VALUE or KEY!=VALUE, but found {word}"
-      :unknown_node(name) => "{name} isn't one of the nodes"
-      :too_few_nodes => "each part needs a node of its own"
+      :empty_part => "--forbid: each part needs a KEY=VALUE or a KEY!=VALUE"
+      :bad_condition(word) => "--forbid: expected KEY=VALUE or KEY!=VALUE, but found {word}"
+      :unknown_node(name) => "--forbid: {name} isn't one of the nodes"
+      :too_few_nodes => "--forbid: each part needs a node of its own"
+      :bad_key(key) => "--same: expected one key, but found \"{key}\""
     }
   }
 }
 
 pub fn parse(text: Str, same: [Text], names: [Text]) -> Rule {
+  for key in same {
+    if key.is_empty() or key.bytes.any(byte => byte.is_space() or not_in_keys.has(byte)) {
+      fail BadRule.bad_key(key)
+    }
+  }
+
   rule = Rule { parts: text.split('&').list().map(part => parse_part(part, names)), same }
   if rule.casts(names.size).is_empty() { fail BadRule.too_few_nodes }
   rule
