@@ -136,6 +136,17 @@ test "a log with a compressed file gets neither the all clear nor a witness" wit
   )
 }
 
+test "files that are dated in digits alone don't make up a witness" with scenarios {
+  // Read as rotation numbers, the dates would put a's restart before its receipt.
+  with_logs("@set x=1\n", "@start role=leader\n@set role=follower\n@send m1\n", "", () => {
+    write_file("logs/a.log.20270107", "@start role=follower\n@recv m1 from b\n")
+    write_file("logs/a.log.20270108", "@start role=leader\n")
+    reason = "a.log.20270107 seems to be part of the log, but can't be read as one"
+    stderr = "both-led: unchecked from a:1: {reason}\n"
+    expect check_pair() == CommandResult { exit_code: 3, stdout: partly_checked, stderr }
+  })
+}
+
 const logger_leader = "INFO:root:@start role=follower\nINFO:root:@set role=leader term=1\n"
 
 fn check_pair() -> CommandResult { check("--forbid role=leader&role=leader logs a b") }
