@@ -1,5 +1,6 @@
 import file_details
 import io
+import random
 import system { FakeDisk }
 import tasks
 
@@ -119,6 +120,21 @@ test "a log that has a compressed or dated file at the start isn't read" {
 
   var follower = Follower.new("logs", "a")
   expect follower.catch_up() fails log_files.Hole.unreadable(name)
+}
+
+test "nothing is read of a log that has a dated file, however the date is written" (seed: Int) {
+  var rng = random.new(seed)
+  fields = [2000 + rng.below(100), 1 + rng.below(12), 1 + rng.below(28), rng.below(24)].map(
+    field => field.zero_pad(2)
+  )
+  date = fields[..each(2..=4)].join(each("", "-", "_", "."))
+  seconds = 1_000_000_000 + rng.below(2_000_000_000)
+  stamp: Text = each(date, fields[..3].join("")[2..], "{seconds}", "{seconds}000")
+  name = "a.log{each(".", "-", "_")}{stamp}"
+  append(name, "one ")
+  append("a.log", "two ")
+  var follower = Follower.new("logs", "a")
+  expect follower.read_to_end() == "{log_files.Hole.unreadable(name)}"
 }
 
 test "other files with a name like the log's aren't holes" {
