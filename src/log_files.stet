@@ -3,6 +3,9 @@ import io
 
 const compressed_endings: List<Text> = [".gz", ".bz2", ".xz", ".zst", ".lz4", ".zip", ".Z"]
 
+// A longer number is a date or a time, as in a.log.20270108, and those rise as files get newer.
+const most_digits = 5
+
 pub data LogFile { name: Text, age: Int, stat: io.Stat }
 
 // The file that the node writes to, unless it has yet to notice a rotation.
@@ -14,7 +17,9 @@ pub fn live_name(node: Str) -> Text { "{node}.log" }
 pub fn age_of(file_name: Str, node: Str) -> Int? {
   suffix = try file_name.strip_prefix(live_name(node))
   if suffix.is_empty() { return -1 }
-  Int.of(try (try suffix.strip_prefix(".")).parse_digits(10))
+  digits = try suffix.strip_prefix(".")
+  if digits.size > most_digits { return none }
+  Int.of(try digits.parse_digits(10))
 }
 
 // A sign that part of a log can't be read. What follows it can't be used, since it would be joined
