@@ -152,6 +152,15 @@ test "a link to nothing is a hole, unless it's the live file, which may be yet t
   expect follower.catch_up() fails log_files.Hole.unreadable("a.log.1")
 }
 
+test "a link from the live name to an older number doesn't hide the files between" {
+  // This logger counts upward, and keeps a link to the file that it's writing.
+  append("a.log.1", "one ")
+  append("a.log.2", "two ")
+  file_details.make_symlink("a.log.2", "logs/a.log")
+  var follower = Follower.new("logs", "a")
+  expect follower.read_to_end() == "a.log.2 and a.log are one file, so the order is unknown"
+}
+
 test "a file that's compressed once it's open isn't a hole" {
   var follower = Follower.new("logs", "a")
   append("a.log", "one ")
