@@ -161,6 +161,29 @@ test "a link from the live name to an older number doesn't hide the files betwee
   expect follower.read_to_end() == "a.log.2 and a.log are one file, so the order is unknown"
 }
 
+test "whichever two names lead to one file, each file is read once or the log is refused" {
+  names = ["a.log.3", "a.log.2", "a.log.1", "a.log"]
+  link = each(0..4)
+  target = each(0..4)
+  var files = ""
+  for index, name in names {
+    if index == link and link != target {
+      file_details.make_symlink(system.any_path(names[target]), "logs/{name}")
+    } else {
+      append(name, "{index} ")
+      files.add("{index} ")
+    }
+  }
+
+  // The order is only plain if the two names are the newest ones.
+  older = names[min(link, target)]
+  newer = names[max(link, target)]
+  is_plain = link == target or older == "a.log.1"
+  var follower = Follower.new("logs", "a")
+  expect follower.read_to_end()
+    == if is_plain { files } else { "{older} and {newer} are one file, so the order is unknown" }
+}
+
 test "a file that's compressed once it's open isn't a hole" {
   var follower = Follower.new("logs", "a")
   append("a.log", "one ")
