@@ -30,4 +30,4 @@
 - If NODE.log begins by repeating NODE.log.1, or that file is empty, the watcher waits three seconds for a truncation before it takes them to be separate.
 - A skipped number is a hole once it has lasted three seconds, since a rotation leaves one free for a moment. The numbers may end at 1 or at 0, and NODE.log itself may be absent.
 - When a log is first opened, these are parts of it that can't be read: NODE.log followed by `.`, `-` or `_` and then either a digit or a name with a compressor's ending, unless that's just a `.` and up to five digits; and a numbered link to nothing. That holds for a.log.1.gz beside a.log.1 too, since they may differ.
-- A log may be a link, but only to a file in the same folder or below it.
+- A log may be a link, but only to a file in the same folder or below it. If two of a log's names lead to one file, it's checked no further, unless they're NODE.log and the newest number.

@@ -24,13 +24,14 @@ pub fn age_of(file_name: Str, node: Str) -> Int? {
 
 // A sign that part of a log can't be read. What follows it can't be used, since it would be joined
 // to the wrong past.
-pub type Hole = missing(name: Text) | unreadable(name: Text)
+pub type Hole = missing(name: Text) | unreadable(name: Text) | linked(older: Text, newer: Text)
 
 pub Hole is Shown {
   fn text(self) -> Text {
     match self {
       :missing(name) => "{name} is missing"
       :unreadable(name) => "{name} seems to be part of the log, but can't be read as one"
+      :linked(older, newer) => "{older} and {newer} are one file, so the order is unknown"
     }
   }
 }
@@ -85,7 +86,22 @@ pub fn list(folder: Path, node: Str) -> List<LogFile>? {
     }
   }
 
+  if find_linked(second) is some(hole) { fail hole }
   second
+}
+
+// A file's place in the log goes by its name, so it may have only one. The exception is a live name
+// that leads to the newest rotated file, since nothing comes between them.
+fn find_linked(files: [LogFile]) -> Hole? {
+  var places = Map<(Int, Int), Size>()
+  for index, file in files {
+    first = places.get_or_insert((file.stat.device, file.stat.inode), index)
+    if first < index and not (file.is_live() and first == index - 1) {
+      return :linked(files[first].name, file.name)
+    }
+  }
+
+  none
 }
 
 fn list_once(folder: Path, node: Str) -> List<LogFile>? {
