@@ -33,6 +33,12 @@ fn copy_to_rotated() {
   append("a.log.1", io.read_text("logs/a.log"))
 }
 
+// As `cp a.log a.log.1` does, which keeps the old a.log.1's inode.
+fn copy_over_rotated() {
+  io.open_to_write("logs/a.log.1").resize(0)
+  append("a.log.1", io.read_text("logs/a.log"))
+}
+
 fn truncate() { io.open_to_write("logs/a.log").resize(0) }
 
 // Reads all that there is for now. A | marks where lines may have been missed.
@@ -302,6 +308,19 @@ test "what was unread at a truncation is found in the copy" {
 
   append("a.log", "four ")
   expect follower.catch_up() == "two three four "
+}
+
+test "what was unread is found in a copy that's made over the last one" {
+  var follower = Follower.new("logs", "a")
+  append("a.log.1", "one one one ")
+  append("a.log", "two ")
+  expect follower.catch_up() == "one one one two "
+  text = each("three ", "three three three ")
+  append("a.log", text)
+  copy_over_rotated()
+  truncate()
+  append("a.log", "four ")
+  expect follower.catch_up() == "{text}four "
 }
 
 test "what was read between the copy and the truncation isn't read again" {
