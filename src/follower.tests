@@ -430,3 +430,37 @@ test "every byte is read once and in order, through any copies and truncations" 
 
   expect (seen + follower.catch_up()).replace("\0", "") == written
 }
+
+// The follower has always read the last copy by the time that it's overwritten. It may say that
+// lines could be missing, since it can't always tell that.
+test "every byte is read once and in order, when each copy overwrites the last" (
+  actions: List<CopyAction>,
+) {
+  var follower = Follower.new("logs", "a"), written = "", seen = "", copied: Size? = none
+  append("a.log", "")
+  for number, action in actions + [:rotate] {
+    contents = io.read_text("logs/a.log")
+    match action {
+      :write => if copied is none {
+        append("a.log", "{number} ")
+        written.add("{number} ")
+      }
+      :poll => if follower.poll() is :read(bytes) { seen.add(bytes.utf8_lossy()) }
+      :copy_more | :rotate => {
+        if contents.is_empty() { continue }
+        if copied is none { io.open_to_write("logs/a.log.1").resize(0) }
+        from = copied else 0
+        to = if action is :rotate { contents.size } else { min(from + 2, contents.size) }
+        append("a.log.1", contents[from..to])
+        copied = to
+        if action is :rotate {
+          truncate()
+          copied = none
+          seen += follower.catch_up()
+        }
+      }
+    }
+  }
+
+  expect seen.replace("|", "") == written
+}
