@@ -39,7 +39,10 @@ pub type Follower {
 pub fn Follower.new(take folder: Path, node: Str) -> Follower { Follower { folder, node } }
 
 pub fn Follower.poll(edit self) -> Progress {
-  if @previous is some(previous) and previous.has_more() { fail Break.late_write }
+  if @previous is some(previous) and previous.has_more() and previous.is_intact() {
+    fail Break.late_write
+  }
+
   edit current = @current else return @begin()
   bytes = current.peek() else return @recover_from_truncation()
 
@@ -81,6 +84,7 @@ fn Follower.recover_from_truncation(edit self) -> Progress {
   unread = @list_unread() else return :unsettled
   @may_be_copy_until = none
   if unread.is_empty() or unread[0].is_live() or @reading().is_in(unread[0].stat) {
+    if unread.first() is some(file) { @may_be_copy_until = copy_deadline(file) }
     @reading().rewind()
     return :replaced
   }
@@ -152,10 +156,18 @@ fn Follower.position_in(self, files: [LogFile]) -> Size? {
 // Returns the files that are newer than all the finished ones, oldest first.
 fn Follower.list_unread(self) -> List<LogFile>? {
   var files = try log_files.list(@folder, @node)
-  last_finished = files.find_last_where(file => {
-    @finished.has(file.stat) or (@previous is some(last) and last.is_in(file.stat))
-  })
+  if files.find_last_where(file => @is_finished(file)) is some(index) {
+    files.remove_range(0, index + 1)
+  }
 
-  if last_finished is some(index) { files.remove_range(0, index + 1) }
   files
+}
+
+fn Follower.is_finished(self, file: LogFile) -> Bool {
+  // `cp a.log a.log.1` puts new lines in the file that was read last, and keeps its inode.
+  if @previous is some(previous) and previous.is_in(file.stat) {
+    return file.stat.size == 0 or previous.is_intact()
+  }
+
+  @finished.has(file.stat)
 }

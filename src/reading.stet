@@ -35,7 +35,7 @@ pub fn Reading.peek(self) -> List<u8>? {
   bytes.truncate(@file.read_at(@offset, edit bytes))
 
   // This comes second, so that it also vouches for the bytes that were just read.
-  if @is_repeated_in(self) { bytes } else { none }
+  if @is_intact() { bytes } else { none }
 }
 
 pub fn Reading.accept(edit self, bytes: [u8]) {
@@ -51,6 +51,9 @@ pub fn Reading.rewind(edit self) {
   @tail.clear()
   @has_fingerprint = false
 }
+
+// False if the file has been truncated or overwritten since it was read.
+pub fn Reading.is_intact(self) -> Bool { @is_repeated_in(self) }
 
 // True if the other's file has what was last read here, at the same place.
 pub fn Reading.is_repeated_in(self, other: Reading) -> Bool {
