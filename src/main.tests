@@ -403,6 +403,51 @@ test "a log that's replaced is mentioned, and its earlier lines still count" wit
   })
 }
 
+// Changes the files while the watcher is paused, and then gives it time to look at them.
+fn change_unseen(change: concurrent fn() fails io.Error) {
+  (_, changed) = sim.pause_at_file_operation(
+    1,
+    1m,
+    () => wait(5s),
+    _ => {
+      main_host().run_function(() => change() catch e { panic("{e}") })
+    },
+  )
+
+  expect changed is not none
+}
+
+fn overwrite(text: Str) {
+  file = io.open_to_write("logs/a.log")
+  file.resize(0)
+  file.add(text)
+}
+
+test "a leader whose lines were overwritten or compressed unread doesn't get the all clear"
+    with scenarios {
+  is_replaced = "the log was replaced, so earlier lines may be missing"
+  is_packed = "a.log.1.gz seems to be part of the log, but can't be read as one"
+  (seen, packs, reason) = each(
+    ("1 @start\n", false, is_replaced),
+    ("1 @start\n", true, is_replaced),
+    ("", true, is_packed),
+  )
+  with_logs(seen, "@start role=leader\n", "", () => {
+    process = start_command("--forbid role=leader&role=leader logs a b")
+    wait(100ms)
+    change_unseen(() => {
+      io.open_to_write("logs/a.log").add("2 @start role=leader\n")
+      if packs { io.open_to_write("logs/a.log.1.gz").add("packed") }
+      overwrite("3 @start\n")
+    })
+
+    process.signal(:int)
+    result = outcome(process)
+    expect result.exit_code == 3 and result.stdout == partly_checked
+    expect result.stderr.contains(reason)
+  })
+}
+
 test "each line is read once, whichever file operation a rotation comes before" with scenarios {
   is_copied = each(false, true)
   operation = each(1..=150)
