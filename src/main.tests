@@ -448,6 +448,74 @@ test "a leader whose lines were overwritten or compressed unread doesn't get the
   })
 }
 
+// What becomes of a.log's lines, and whether a.log is then a new file or an emptied one.
+type Fate = numbered | dated | compressed | destroyed
+data Turn { fate: Fate, is_copied: Bool, is_seen_first: Bool, is_idle_after: Bool }
+
+fn Turn.apply(self, number: Int) {
+  if @fate is :numbered {
+    for age in reverse 1..=number {
+      from: Path = "logs/a.log.{age}"
+      if io.exists(from) { io.rename(from, "logs/a.log.{age + 1}") }
+    }
+  }
+
+  kept_as: Path = match @fate {
+    :numbered => "logs/a.log.1"
+    :dated => "logs/a.log-2027010{number}"
+    :compressed => "logs/a.log.{number}.gz"
+    :destroyed => "logs/trash"
+  }
+
+  if @is_copied {
+    io.open_to_write(kept_as).add(io.read("logs/a.log"))
+  } else {
+    io.rename("logs/a.log", kept_as)
+  }
+
+  overwrite("")
+}
+
+type Turns = List<Turn> where 1 <= it.size <= 4
+
+test "a leader never gets the all clear, however its log is rotated" (turns: Turns, pick: u8)
+    with scenarios {
+  with_logs("", "@start role=leader\n", "", () => {
+    process = start_command("--forbid role=leader&role=leader logs a b")
+    wait(100ms)
+
+    // Lines that are destroyed leave no trace unless the watcher has seen some of their file.
+    var done = 0
+    while done < turns.size {
+      first = done
+      is_seen = turns[first].is_seen_first or turns[first].fate is :destroyed
+      if is_seen { append("a", "{first} @start\n") }
+      wait(5s)
+      if process.exit_code() is not none { break }
+      done += 1
+      while done < turns.size and not turns[done].is_seen_first and turns[done].fate != :destroyed {
+        done += 1
+      }
+
+      change_unseen(() => {
+        for number in first..done {
+          role = if number == pick % turns.size { "leader" } else { "follower" }
+          io.open_to_write("logs/a.log").add("{number} @start role={role}\n")
+          turns[number].apply(number)
+          if not turns[number].is_idle_after { overwrite("{number} @start\n") }
+        }
+      })
+    }
+
+    if process.exit_code() is none { process.signal(:int) }
+    result = outcome(process)
+    expect result.exit_code == 1 or result.exit_code == 3 and result.stdout == partly_checked
+    if turns.all(turn => turn.fate is :numbered and turn.is_copied == turns[0].is_copied) {
+      expect result.exit_code == 1
+    }
+  })
+}
+
 test "each line is read once, whichever file operation a rotation comes before" with scenarios {
   is_copied = each(false, true)
   operation = each(1..=150)
