@@ -1,6 +1,6 @@
 # Notes
 ## Open questions
-- **Should a log that's replaced while it's followed lose the all clear?** If it's overwritten, or copied, truncated and compressed, lines that weren't read yet may be gone, and the watcher can't tell. It says that the log was replaced and goes on, so the all clear is still possible, which strains rules 6 and 7. Refusing would leave every cluster whose nodes overwrite their logs at a restart partly checked.
+- **Should a log that's replaced while it's followed be checked any further?** If it's overwritten, removed or compressed, lines that weren't read yet may be gone, so it loses the all clear. The watcher still reads on, since usually nothing was lost. But if a receipt was, a later witness can be false, which strains rule 2, and only standard error warns of it. Stopping there would miss every witness after a node overwrites its log at a restart.
 - **Which other names are part of a log?** a.log.bak, a.log.old and a.1.log are ignored, since they could as well be a spare copy or another node's log. If one is really a's older file, and a.log begins with `@start`, it's passed over in silence.
 - **Is `msg="@start"` an event in quotes?** An event's word has to be followed by white space or the line's end, and any other `@` inside a word is plain text. So here it's plain text. A log that quotes all its events still can't get the all clear, but one that quotes only a bare `@start` has that restart missed.
 
@@ -30,4 +30,5 @@
 - If NODE.log begins by repeating NODE.log.1, or that file is empty, the watcher waits three seconds for a truncation before it takes them to be separate.
 - A skipped number is a hole once it has lasted three seconds, since a rotation leaves one free for a moment. The numbers may end at 1 or at 0, and NODE.log itself may be absent.
 - When a log is first opened, these are parts of it that can't be read: NODE.log followed by `.`, `-` or `_` and then either a digit or a name with a compressor's ending, unless that's just a `.` and up to five digits; and a numbered link to nothing. That holds for a.log.1.gz beside a.log.1 too, since they may differ.
+- If such a file is there when the run ends, there's no all clear, even if the watcher read it before it was compressed. The same goes for an older numbered file that appeared or changed after its turn.
 - A log may be a link, but only to a file in the same folder or below it. If two of a log's names lead to one file, it's checked no further, unless they're NODE.log and the newest number.

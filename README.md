@@ -56,7 +56,9 @@ A node's log is NODE.log, after any NODE.log.2, NODE.log.1 and so on. Rotation m
 
 If a number is skipped, as with a.log.3 and a.log.1 but no a.log.2, the log is checked up to the hole and no further. If the watcher starts beside a compressed or dated file, such as a.log.1.gz or a.log.20270108, that log isn't checked at all: unpack the file, or give it its number. Either way there's no all clear, and standard error names the file.
 
-Have nodes append. The watcher also follows a log that's overwritten, removed, compressed or given another kind of name, and says when that happens. But it can't see lines that were destroyed or compressed before it read them, and it can't always tell that there were any. Nor can it tell that a log's oldest files were removed before it started, or have names like a.log.old, if what's left begins with `@start`.
+Have nodes append, and rotate to plain numbered files. The watcher also follows a log that's overwritten, removed, compressed or dated as it runs. But lines may then be gone before it reads them, so there's no all clear, and standard error says why. If a lost line was a receipt, a witness from later in that log may be false.
+
+It can't tell that a file was overwritten before it had read any of it, or with the very lines that it had read. Nor can it tell that a log's oldest files were removed before it started, or have names like a.log.old, if what's left begins with `@start`.
 
 ## What's proved
 The parser never takes a line for plain text if it has `@start`, `@set`, `@send` or `@recv` followed by white space or the line's end. It gives an event or refuses the line. Which it does, and what's done with its answer, is only tested.

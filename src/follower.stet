@@ -1,7 +1,7 @@
 // Reads a node's log as one stream of bytes, whatever files it's spread over. A log may be rotated
 // by renaming it, or by copying it and then truncating it.
 import io
-import ./log_files { LogFile }
+import ./log_files { Hole, LogFile }
 import ./reading { Reading }
 
 // How long a log may take to be truncated after it has been copied.
@@ -17,10 +17,11 @@ pub type Progress =
   | moved_on   // It has gone on to another file, so ask again.
   | replaced   // The same, but the old contents are gone, along with any that weren't read.
 
-// Ways that the stream is known to be broken.
+// Ways that the stream is broken, or may be.
 pub table Break | message: Str {
   outrun        | "a file was rotated away before it was read, so lines may be missing"
   late_write    | "a rotated file was written to after the next one, so the order is unknown"
+  replaced      | "the log was replaced, so earlier lines may be missing"
 }
 
 pub type Follower {
@@ -34,11 +35,33 @@ pub type Follower {
   may_be_copy_until: MonotonicTime? = none,
   // Set while a number is skipped after the current file's.
   gap_seen_at: MonotonicTime? = none,
+  was_replaced: Bool = false,
 }
 
 pub fn Follower.new(take folder: Path, node: Str) -> Follower { Follower { folder, node } }
 
-pub fn Follower.poll(edit self) -> Progress {
+// When the run is ending, `:caught_up` also means that there's no sign of any line being missed.
+pub fn Follower.poll(edit self, is_ending: Bool = false) -> Progress {
+  progress = @advance()
+  if progress is :replaced { @was_replaced = true }
+  if is_ending and progress is :caught_up { @check_nothing_missed() } else { progress }
+}
+
+// These signs only count at the end, since the lines after them may still give a witness.
+fn Follower.check_nothing_missed(self) -> Progress {
+  if @was_replaced { fail Break.replaced }
+  if @current is none { return :caught_up }
+  files = log_files.list(@folder, @node) else return :unsettled
+  position = @position_in(files) else fail Break.replaced
+  for file in files[..position] {
+    if file.stat.size > 0 and not @is_finished(file) { fail Hole.skipped(file.name) }
+  }
+
+  if log_files.find_unreadable(@folder, @node) is some(hole) { fail hole }
+  :caught_up
+}
+
+fn Follower.advance(edit self) -> Progress {
   if @previous is some(previous) and previous.has_more() and previous.is_intact() {
     fail Break.late_write
   }
@@ -63,7 +86,7 @@ fn Follower.accept(edit self, bytes: [u8]) {
 }
 
 // A file that's compressed or given another name later on is read through its open handle, so such
-// names only matter before the first file is opened.
+// names only stop the reading before the first file is opened.
 fn Follower.begin(edit self) -> Progress {
   progress = @open_oldest()
 

@@ -24,13 +24,18 @@ pub fn age_of(file_name: Str, node: Str) -> Int? {
 
 // A sign that part of a log can't be read. What follows it can't be used, since it would be joined
 // to the wrong past.
-pub type Hole = missing(name: Text) | unreadable(name: Text) | linked(older: Text, newer: Text)
+pub type Hole =
+  | missing(name: Text)
+  | unreadable(name: Text)
+  | skipped(name: Text)
+  | linked(older: Text, newer: Text)
 
 pub Hole is Shown {
   fn text(self) -> Text {
     match self {
       :missing(name) => "{name} is missing"
       :unreadable(name) => "{name} seems to be part of the log, but can't be read as one"
+      :skipped(name) => "{name} appeared or changed after its turn, so earlier lines may be missing"
       :linked(older, newer) => "{older} and {newer} are one file, so the order is unknown"
     }
   }

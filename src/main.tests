@@ -398,7 +398,11 @@ test "a log that's replaced is mentioned, and its earlier lines still count" wit
           b:2  entered  @set role=leader
 
         """,
-      stderr: "both-led: a's log was replaced; going on from the top of the new one\n",
+      stderr: """
+        both-led: a's log was replaced; going on from the top of the new one
+        both-led: unchecked from a:4: the log was replaced, so earlier lines may be missing
+
+        """,
     }
   })
 }
@@ -448,6 +452,18 @@ test "a leader whose lines were overwritten or compressed unread doesn't get the
   })
 }
 
+test "an older file that arrives after its turn takes away the all clear" with scenarios {
+  with_logs("@start\n", "@start role=leader\n", "", () => {
+    process = start_command("--forbid role=leader&role=leader logs a b")
+    wait(100ms)
+    write_file("logs/a.log.1", "@start role=leader\n")
+    process.signal(:int)
+    reason = "a.log.1 appeared or changed after its turn, so earlier lines may be missing"
+    stderr = "both-led: unchecked from a:2: {reason}\n"
+    expect outcome(process) == CommandResult { exit_code: 3, stdout: partly_checked, stderr }
+  })
+}
+
 // What becomes of a.log's lines, and whether a.log is then a new file or an emptied one.
 type Fate = numbered | dated | compressed | destroyed
 data Turn { fate: Fate, is_copied: Bool, is_seen_first: Bool, is_idle_after: Bool }
@@ -484,12 +500,13 @@ test "a leader never gets the all clear, however its log is rotated" (turns: Tur
     process = start_command("--forbid role=leader&role=leader logs a b")
     wait(100ms)
 
-    // Lines that are destroyed leave no trace unless the watcher has seen some of their file.
+    // Destroyed lines leave no trace unless the watcher has seen some of their file, and the new
+    // file begins differently.
     var done = 0
     while done < turns.size {
       first = done
       is_seen = turns[first].is_seen_first or turns[first].fate is :destroyed
-      if is_seen { append("a", "{first} @start\n") }
+      if is_seen { append("a", "{first} seen @start\n") }
       wait(5s)
       if process.exit_code() is not none { break }
       done += 1

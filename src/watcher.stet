@@ -44,7 +44,7 @@ pub fn Watcher.follow(edit self, signals: sockets.SignalQueue) {
   loop {
     var is_busy = false, is_unsettled = false
     for node in 0..@followers.size {
-      match @read_more(node) {
+      match @read_more(node, is_ending: false) {
         :read(_) | :moved_on | :replaced => is_busy = true
         :unsettled => is_unsettled = true
         :caught_up => {}
@@ -106,18 +106,18 @@ pub fn Watcher.conclude(edit self) -> Verdict {
 // The logs take turns, so that few receipts have to be held back.
 fn Watcher.read_to_ends(edit self) {
   claim if succeeds {
-    every node in 0..@followers.size { Watcher.read_more(_, Size(node)) returned :caught_up }
+    every node in 0..@followers.size { Watcher.read_more(_, Size(node), true) returned :caught_up }
   }
 
   var is_read = List.filled(@followers.size, false)
   while is_read.has(false) {
     invariant is_read.size == @followers.size and every each, is_done in is_read {
-      if is_done { Watcher.read_more(_, Size(each)) returned :caught_up }
+      if is_done { Watcher.read_more(_, Size(each), true) returned :caught_up }
     }
 
     for node in 0..@followers.size {
       if is_read[node] { continue }
-      progress = @read_more(node)
+      progress = @read_more(node, is_ending: true)
       is_read[node] = progress is :caught_up
       if progress is :unsettled { _ = tasks.sleep(settling_time) }
     }
@@ -126,16 +126,16 @@ fn Watcher.read_to_ends(edit self) {
   }
 }
 
-fn Watcher.read_more(edit self, node: Size) -> Progress {
+fn Watcher.read_more(edit self, node: Size, is_ending: Bool) -> Progress {
   claim if result is :caught_up {
-    @cluster.is_abandoned(node) or Follower.poll returned :caught_up
+    @cluster.is_abandoned(node) or Follower.poll(_, is_ending) returned :caught_up
   }
 
-  claim after Follower.poll(_) returned :read(bytes) { Cluster.feed(_, node, bytes) called }
+  claim after Follower.poll(_, _) returned :read(bytes) { Cluster.feed(_, node, bytes) called }
   claim if Follower.poll failed _ { @cluster.is_abandoned(node) }
 
   if @cluster.is_abandoned(node) { return :caught_up }
-  progress = @followers[node].poll() catch e {
+  progress = @followers[node].poll(is_ending) catch e {
     @cluster.abandon(node, match e {
       Break(reason) => reason.message
       Hole(hole) => "{hole}"
