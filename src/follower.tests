@@ -365,6 +365,26 @@ test "a copy that was removed before it was read is reported" {
   expect follower.catch_up() fails Break.outrun
 }
 
+// Has the node write before each poll of a run that's ending. Returns how much was read, or none if
+// that would go on without end.
+fn size_read_in_flood(backlog: Size, piece_size: Size, rotates: Bool) -> Int? {
+  append("a.log", "x".repeat(backlog))
+  var follower = Follower.new("logs", "a"), size = 0
+  for number in 0..1000 {
+    if rotates and number % 50 == 49 { rotate() }
+    append("a.log", "{number}".pad_end(piece_size))
+    progress = follower.poll(is_ending: true) catch Break(_) { return size }
+    expect progress is not :caught_up
+    if progress is :read(bytes) { size += bytes.size }
+  }
+
+  none
+}
+
+test "a node that never stops writing can't keep the run from ending" {
+  expect size_read_in_flood(0, 10_000, false) is not none
+}
+
 test "a log has to be a file" {
   io.make_folders("logs/a.log")
   var follower = Follower.new("logs", "a")
