@@ -385,6 +385,12 @@ test "a node that never stops writing can't keep the run from ending" {
   expect size_read_in_flood(0, 10_000, false) is not none
 }
 
+test "at any pace, an ending run reads all that was there, and only so much more" {
+  backlog = each(0, 1, 100_000, 3_000_000)
+  size = size_read_in_flood(backlog, each(10_000, 70_000), each(false, true))
+  expect size is some(bytes) and backlog <= bytes <= 2 * backlog + 2_000_000
+}
+
 test "a log has to be a file" {
   io.make_folders("logs/a.log")
   var follower = Follower.new("logs", "a")
