@@ -25,6 +25,7 @@
 - A log counts up to its first bad line and no further: an unknown or malformed event, an event in quotes, a sender that isn't listed, or a first event that isn't `@start`. The other logs are still followed, and the watcher ends when none is left.
 - The same goes for a log that can't be read, that has a hole, that's rotated away faster than it's read, or whose rotated file grows after the node has written to the next one.
 - A receipt whose sending isn't logged holds up the rest of its log. A line counts once its newline is written. A wait for either, or for a log's first event, is mentioned after a second, and leaves the logs partly checked if it's still open at the end.
+- With `--once`, or once the run is ending, a log is read for at most twice what was left of it, and 1 MiB more. One that's still growing then is partly checked.
 - A reused id ends the run with no verdict as soon as it's reached. The first witness may have been printed before that line was written.
 - What's before a line's last `@start` is dropped, even an event in quotes, because a killed node may leave half a line. Zero bytes are dropped too.
 - If NODE.log begins by repeating NODE.log.1, or that file is empty, the watcher waits three seconds for a truncation before it takes them to be separate.

@@ -10,6 +10,10 @@ const copy_patience = 3s
 // How long a rotation may leave a number free, as it renames the files one by one.
 const gap_patience = 3s
 
+// A run that's ending reads up to twice what it had left, and this much more. That lets it catch up
+// with a busy node, without being kept going by one that floods its log.
+const spare_bytes = 1 << 20
+
 pub type Progress =
   | read(List<u8>)
   | caught_up  // There's nothing more to read for now.
@@ -22,6 +26,7 @@ pub table Break | message: Str {
   outrun        | "a file was rotated away before it was read, so lines may be missing"
   late_write    | "a rotated file was written to after the next one, so the order is unknown"
   replaced      | "the log was replaced, so earlier lines may be missing"
+  flooded       | "the log grows too fast to be read to its end"
 }
 
 pub type Follower {
@@ -36,15 +41,33 @@ pub type Follower {
   // Set while a number is skipped after the current file's.
   gap_seen_at: MonotonicTime? = none,
   was_replaced: Bool = false,
+  // Set once the run is ending.
+  bytes_allowed: Int? = none,
 }
 
 pub fn Follower.new(take folder: Path, node: Str) -> Follower { Follower { folder, node } }
 
 // When the run is ending, `:caught_up` also means that there's no sign of any line being missed.
 pub fn Follower.poll(edit self, is_ending: Bool = false) -> Progress {
+  if is_ending and @bytes_allowed is none {
+    @bytes_allowed = 2 * (@unread_size() else return :unsettled) + spare_bytes
+  }
+
   progress = @advance()
   if progress is :replaced { @was_replaced = true }
+  if progress is :read(bytes) and edit @bytes_allowed is some(allowed) {
+    allowed -= bytes.size
+    if allowed < 0 { fail Break.flooded }
+  }
+
   if is_ending and progress is :caught_up { @check_nothing_missed() } else { progress }
+}
+
+fn Follower.unread_size(self) -> Int? {
+  files = try @list_unread()
+  current = @current else return files.sum(file => file.stat.size)
+  current.unread_size()
+    + files.sum(file => if current.is_in(file.stat) { 0 } else { file.stat.size })
 }
 
 // These signs only count at the end, since the lines after them may still give a witness.

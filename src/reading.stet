@@ -29,6 +29,11 @@ pub fn Reading.stat(self) -> io.Stat { @file.stat() }
 
 pub fn Reading.has_more(self) -> Bool { @file.size() > @offset }
 
+pub fn Reading.unread_size(self) -> Int {
+  size = @file.size()
+  if @is_intact() { max(size - @offset, 0) } else { size }
+}
+
 // Returns the next bytes without moving past them, or none if the file has been truncated.
 pub fn Reading.peek(self) -> List<u8>? {
   var bytes = List.filled((@file.size() - @offset).clamp(0, chunk_size), u8(0))
