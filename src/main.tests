@@ -361,6 +361,14 @@ test "a witness that a quiet log leaves uncertain is shown once, on standard err
   })
 }
 
+test "a witness doesn't wait for a log that's been given up" with scenarios {
+  with_logs(log_a, log_b, "{log_c("m1")}@oops\n", () => {
+    stderr = "both-led: unchecked from c:4: expected @start, @set, @send or @recv\n"
+    process = start_command(two_leaders)
+    expect outcome(process) == CommandResult { exit_code: 1, stdout: witness, stderr }
+  })
+}
+
 test "the watcher ends when no log is left to read" with scenarios {
   with_logs("@start\n", "@oops\n", "@oops\n", () => {
     process = start_command(two_leaders)
