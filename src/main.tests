@@ -695,3 +695,39 @@ test "a damaged log never gets the all clear, and counts only up to the damage" 
     }
   })
 }
+
+test "with a bad line in one log, the witness comes once the others have gone past it" (seed: Int)
+    with scenarios {
+  var rng = random.new(seed)
+  node_count = Size(each(2..=4))
+  forbidden = model.random_rule(edit rng, node_count)
+  var events = model.random_logs(edit rng, node_count), written = List<model.Written>()
+  damaged = Size(rng.below(node_count))
+  events[damaged].truncate(rng.below(events[damaged].size + 1))
+  for log in events { written.push(model.write_out(edit rng, log)) }
+  first = model.first_witness(forbidden, events)
+  idling = "@set idle=yes\n".repeat(events.sum(log => log.size))
+  logs = List.filled_by(node_count, node => {
+    written[node].text + if node == damaged { "@oops\n" } else { idling }
+  })
+
+  splits = written.map(log => rng.below(log.text.size + 1))
+  with_logs("", "", "", () => {
+    process = start_command("{options_for(forbidden)} logs {model.names[..node_count].join(" ")}")
+    for node, log in logs {
+      append(model.names[node], if node == damaged { log } else { log[..splits[node]] })
+    }
+
+    wait(100ms)
+    for node, log in logs {
+      if node != damaged { append(model.names[node], log[splits[node]..]) }
+    }
+
+    if first is none {
+      wait(5s)
+      expect process.exit_code() is none
+    } else {
+      expect outcome(process).stdout == model.verdict_text(first, written)
+    }
+  })
+}
