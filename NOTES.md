@@ -22,7 +22,7 @@
 - A run checks one rule, so a second `--forbid` is refused. Each `--same` takes one key, which can't be empty or have white space, `=` or `,` in it.
 - A key that isn't set meets no condition, not even `!=`, and can't be shared under `--same`.
 - If several choices of nodes are forbidden at the first witness's moment, it names the one whose nodes come first by name, part by part.
-- A log counts up to its first bad line and no further: an unknown or malformed event, an event in quotes, a sender that isn't listed, or a first event that isn't `@start`. The other logs are still followed, and the watcher ends when none is left.
+- A log counts up to its first bad line and no further: an unknown or malformed event, an event in quotes, a sender that isn't listed, or a first event that isn't `@start`. The other logs are still followed, and the watcher ends when none is left. A witness doesn't wait for such a log, or for one that's held up by it.
 - The same goes for a log that can't be read, that has a hole, that's rotated away faster than it's read, or whose rotated file grows after the node has written to the next one.
 - A receipt whose sending isn't logged holds up the rest of its log. A line counts once its newline is written. A wait for either, or for a log's first event, is mentioned after a second, and leaves the logs partly checked if it's still open at the end.
 - With `--once`, or once the run is ending, a log is read for at most twice what was left of it, and 1 MiB more. One that's still growing then is partly checked.

@@ -105,6 +105,23 @@ pub fn Cluster.is_abandoned(self, node: Size) -> Bool { @logs[node].is_abandoned
 
 pub fn Cluster.has_abandoned_all(self) -> Bool { @logs.all(log => log.is_abandoned) }
 
+// The nodes that can't give the detector any more events, after `find`: those that were abandoned,
+// and those whose next event is a receipt from such a node, or in a circle of receipts.
+pub fn Cluster.stalled(self) -> List<Size> {
+  List.filled_by(@logs.size, node => Size(node)).filter(node => @is_stalled(node))
+}
+
+fn Cluster.is_stalled(self, node: Size) -> Bool {
+  var awaited = node
+  for _ in 0..@logs.size {
+    log = @logs[awaited]
+    some(:receive(_, sender)) = log.held.first() else return log.is_abandoned
+    awaited = @detector.names.find(sender) else panic("`find` has refused any unknown sender")
+  }
+
+  true
+}
+
 // True if every log has events, and the detector has had all that was read of it.
 pub spec fn Cluster.has_checked_all(self) -> Bool {
   every node, log in @logs {

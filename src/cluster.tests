@@ -32,6 +32,18 @@ test "receipts that each come before the other's sending are never used" {
   expect cluster.find() is none and places(cluster.loose_ends()) == [(0, 2), (1, 2)]
 }
 
+test "a log is stalled if it waits on one that was abandoned, or on itself" {
+  var cluster = two_leaders([
+    "@start\n@recv m from b\n@send m\n@oops\n",
+    "@start\n",
+    "@start\n@recv lost from a\n",
+    "@start\n@recv m from d\n@send m\n",
+  ])
+  expect cluster.find() is none and cluster.stalled() == [3]
+  cluster.feed(1, "@send m\n")
+  expect cluster.find() is none and cluster.stalled() == [0, 2, 3]
+}
+
 test "half a line doesn't count" {
   var cluster = two_leaders(["@start role=leader\n", "@start\n@set role=leader"])
   expect cluster.find() is none and places(cluster.loose_ends()) == [(1, 2)]

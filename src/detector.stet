@@ -132,6 +132,22 @@ pub fn Detector.find(edit self) -> Finding? uses nothing {
   Finding { witness: best, awaited }
 }
 
+// True if there could yet be a witness before the best one, given the nodes that will have no more
+// events.
+pub fn Detector.has_rival(self, stalled: [Size]) -> Bool {
+  claim every goal: Goal {
+    if not result and is_open(goal, @best, @history, @matches) {
+      any node in stalled {
+        node < goal.cut.size and goal.cut[node] > @history.logs[node].steps.size
+      }
+    }
+  }
+
+  @leads.any(
+    lead => not stalled.any(node => lead.search.cut[node] > @history.logs[node].steps.size)
+  )
+}
+
 // The order of witnesses. It has nothing to do with when they're found.
 fn is_ahead(lead: Lead, best: Witness) -> Bool {
   claim result == meaning.is_before(lead.cast, lead.search.cut, best.cast, best.cut)

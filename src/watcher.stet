@@ -38,7 +38,7 @@ pub fn Watcher.new(folder: Path, names: [Text], rule: Rule) -> Watcher {
   Watcher { folder, cluster: Cluster.new(rule, names), followers }
 }
 
-// Follows the logs until the first witness is certain, a signal comes, or no log is left to read.
+// Follows the logs until none can give an earlier witness, none is left to read, or a signal comes.
 pub fn Watcher.follow(edit self, signals: sockets.SignalQueue) {
   var changes = Changes.new(@folder, @cluster.detector.names)
   loop {
@@ -52,8 +52,10 @@ pub fn Watcher.follow(edit self, signals: sockets.SignalQueue) {
     }
 
     finding = @find()
-    if is_certain(finding) or @cluster.has_abandoned_all() { return }
-    @remind(finding)
+    stalled = @cluster.stalled()
+    if finding is not none and not @cluster.detector.has_rival(stalled) { return }
+    if @cluster.has_abandoned_all() { return }
+    @remind(finding, stalled)
     signal = if is_busy {
       signals.next(wait: 0s)
     } else if is_unsettled {
@@ -162,15 +164,16 @@ fn Watcher.find(edit self) -> Finding? {
 fn is_certain(finding: Finding?) -> Bool { finding is some(found) and found.is_first() }
 
 // What's said here depends on timing, so it stays off standard output.
-fn Watcher.remind(edit self, finding: Finding?) {
+fn Watcher.remind(edit self, finding: Finding?, stalled: [Size]) {
   var waits = @cluster.loose_ends().map(problem => Wait.loose_end(problem))
   if finding is some(found) { waits.push(:uncertain(found.witness)) }
   for wait in @reminders.due(waits, Clock.monotonic()) {
     match wait {
       :loose_end(problem) => warn("waiting at {report.describe_problem(@cluster, problem)}")
       :uncertain(witness) => {
-        awaited = report.list_names(@cluster, finding?.awaited else panic("it has a witness"))
-        warn("found a witness, but more lines from {awaited} could give an earlier one")
+        awaited = finding?.awaited else panic("it has a witness")
+        names = report.list_names(@cluster, awaited.filter(node => not stalled.has(node)))
+        warn("found a witness, but more lines from {names} could give an earlier one")
         io.print_error(report.describe_witness(@cluster, witness).trim_end())
       }
     }
