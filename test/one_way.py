@@ -1,5 +1,6 @@
 #!/usr/bin/env python3
 """Checks --same on long logs whose nodes don't all hear from each other."""
+import itertools
 import os
 import subprocess
 
@@ -30,4 +31,7 @@ def check(links):
     assert (result.returncode, result.stdout, result.stderr) == (0, "No witness.\n", ""), links
 
 
-check(["ab", "bc"])
+for count in range(4):
+    for forward in itertools.combinations(["ab", "ac", "bc"], count):
+        for back in [(), ("ca",)]:
+            check(forward + back)
