@@ -80,4 +80,4 @@ These proofs don't rule out a crash, or running out of memory.
 
 For those, generated runs of one to five nodes, with rules of up to four parts and three `--same` keys, go through the whole program. Some are written and rotated while it follows them, and some have a damaged log. The exit code and all of standard output are compared with a model that tries every moment and every choice of nodes.
 
-A million events from five nodes take under a second and 200 MB, since every event stays in memory. The time grows with the number of ways to choose the rule's nodes: with thirty nodes and two parts, they took half a minute.
+A million events from five nodes take under a second and 200 MB, since every event stays in memory. With `--same` and nodes that never hear from each other, they take about four seconds and 300 MB. The time grows with the number of ways to choose the rule's nodes: with thirty nodes and two parts, they took half a minute.

@@ -3,7 +3,7 @@ part proofs/detector
 
 import ./events { Event }
 import ./history { History, Step }
-import ./lead { Goal, Lead, is_in_step }
+import ./lead { Goal, Lead }
 import ./matches { Matches }
 import ./meaning
 import ./rule { Cast, Rule }

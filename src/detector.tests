@@ -40,6 +40,25 @@ test "a term that comes round again after a restart is still the same term" {
   expect detector.find()?.witness.cut == [1, 3, 0]
 }
 
+test "a search that skips far ahead in a log still heeds the receipts on the way" {
+  var detector = detector_for(model.Rule { ..two_leaders, same: ["term"] })
+  gap = each(0..40)
+  is_handed_over = each(false, true)
+  detector.log(0, ["@start role=leader term=1", "@send early", "@set role=follower", "@send late"])
+  detector.log(1, ["@start role=leader term=2"])
+  for at in 0..40 {
+    message = if is_handed_over { "late" } else { "early" }
+    detector.log(1, [if at == gap { "@recv {message} from a" } else { "@set x=1" }])
+  }
+
+  detector.log(1, ["@set term=1"])
+  if is_handed_over {
+    expect detector.find() is none
+  } else {
+    expect detector.find()?.witness.cut == [2, 42, 0]
+  }
+}
+
 test "a message that can't be matched to one sending is refused" {
   var detector = detector_for(two_leaders)
   detector.log(0, ["@start", "@send m1", "@start"])

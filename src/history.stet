@@ -6,11 +6,65 @@ pub type Step =
   | send(id: Text)
   | receive(id: Text, sender: Size, sent_at: Size)  // `sent_at` is an index in the sender's steps.
 
-pub type Log { pub readonly steps: List<Step> = [], sent_at: Map<Text, Size> = Map() }
+// A search that passes many steps at once looks at a checkpoint, and not at each of them.
+pub const checkpoint_spacing = 16
+
+// For each sender, how many of its events come before the first `end` steps of a log.
+pub data Checkpoint { end: Size, needs: List<Size> }
+
+pub spec fn Checkpoint.sums_up(self, steps: [Step]) -> Bool {
+  @end <= steps.size
+    and (every at in 0..@end {
+      if steps[at] is :receive(_, sender, sent_at) {
+        sender < @needs.size and sent_at < @needs[sender]
+      }
+    })
+    and every sender, need in @needs {
+      need == 0 or any at in 0..@end {
+        steps[at] is :receive(_, from, sent_at) and from == sender and sent_at + 1 == need
+      }
+    }
+}
+
+pub type Log {
+  pub readonly steps: List<Step> = [],
+  sent_at: Map<Text, Size> = Map(),
+  latest: Checkpoint,
+  checkpoints: List<Checkpoint> = [],
+}
   claim every id, at in @sent_at { at < @steps.size and @steps[at] == :send(id) }
   claim every at, step in @steps {
     if step is :send(id) { @sent_at.get(id) == at }
   }
+
+  claim @latest.end == @steps.size and @latest.sums_up(@steps)
+  claim every index, checkpoint in @checkpoints {
+    checkpoint.end == index * checkpoint_spacing and checkpoint.sums_up(@steps)
+  }
+
+  claim @checkpoints.size == @steps.size.ceil_div(checkpoint_spacing)
+
+fn Log.push(edit self, take step: Step) {
+  proved require if step is :send(id) { not @sent_at.has(id) }
+  claim @steps == old @steps + [step]
+
+  if @steps.size % checkpoint_spacing == 0 { @checkpoints.push(@latest) }
+  if step is :send(id) { @sent_at[id] = @steps.size }
+  if step is :receive(_, sender, sent_at) {
+    @latest.needs[sender] = max(@latest.needs[sender], sent_at + 1)
+  }
+
+  @steps.push(step)
+  @latest.end += 1
+}
+
+// Returns the last checkpoint that isn't past a position.
+pub fn Log.checkpoint_at(self, position: Size) -> read Checkpoint {
+  require position <= @steps.size
+  claim result.sums_up(@steps) and position - checkpoint_spacing < result.end <= position
+
+  if position == @steps.size { @latest } else { @checkpoints[position / checkpoint_spacing] }
+}
 
 pub type History { pub readonly logs: List<Log> }
   claim every log in @logs {
@@ -26,10 +80,11 @@ spec fn is_tied(logs: [Log], step: Step) -> Bool {
 }
 
 pub fn History.new(node_count: Size) -> History {
-  History { logs: List.filled(node_count, Log {}) }
+  log = Log { latest: Checkpoint { end: 0, needs: List.filled(node_count, 0) } }
+  History { logs: List.filled(node_count, log) }
 }
 
-pub fn History.add_local(edit self, node: Size) { @logs[node].steps.push(:local) }
+pub fn History.add_local(edit self, node: Size) { @logs[node].push(:local) }
 
 // Returns false, and adds nothing, if the node has already sent a message with this id.
 pub fn History.add_send(edit self, node: Size, id: Str) -> Bool {
@@ -37,8 +92,7 @@ pub fn History.add_send(edit self, node: Size, id: Str) -> Bool {
 
   edit log = @logs[node]
   if log.sent_at.has(id) { return false }
-  log.sent_at[id] = log.steps.size
-  log.steps.push(:send(id))
+  log.push(:send(id))
   true
 }
 
@@ -47,7 +101,7 @@ pub fn History.add_receipt(edit self, node: Size, id: Str, sender: Size) -> Bool
   claim result == (old @logs)[sender].steps.has(:send(id))
 
   sent_at = @logs[sender].sent_at.get(id) else return false
-  @logs[node].steps.push(:receive(id, sender, sent_at))
+  @logs[node].push(:receive(id, sender, sent_at))
   true
 }
 

@@ -4,7 +4,7 @@ import ./history { History }
 import ./matches { Matches }
 import ./meaning
 import ./rule { Cast }
-import ./search { Search, Want, holds, is_within, may_answer }
+import ./search { Search, Want, holds, is_in_step, is_within, may_answer }
 import ./track { Stretch }
 
 // If it's pinned, the node of the first part may not leave the stretch that began at that position.
@@ -49,12 +49,6 @@ pub spec fn Goal.is_possible(self, history: History, matches: Matches) -> Bool {
     and every at in @stretch.since..=min(@cut[@cast[0]], history.logs[@cast[0]].steps.size) {
       matches.stretch(@cast[0], 0, at) == @stretch
     }
-}
-
-// True if both have had the same number of each node's events.
-pub spec fn is_in_step(history: History, matches: Matches) -> Bool {
-  matches.events.size == history.logs.size
-    and every node, log in history.logs { matches.events[node].size == log.steps.size }
 }
 
 // True if the goal is in this lead's case, and the search hasn't passed it.

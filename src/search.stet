@@ -4,7 +4,7 @@
 // The cut starts before every event, and a node moves on only when it's forced to: its state is
 // wrong, or it has yet to send something that the cut receives. So the cut never passes an answer,
 // and where it ends doesn't depend on the order of the moves or on how much had been logged.
-import ./history { History }
+import ./history { History, checkpoint_spacing }
 import ./matches { Matches }
 
 // What a node has to be doing: matching a part, in a stretch that began after a position, and
@@ -29,6 +29,12 @@ pub spec fn Search.fits(self, history: History) -> Bool {
     }
 }
 
+// True if both have had the same number of each node's events.
+pub spec fn is_in_step(history: History, matches: Matches) -> Bool {
+  matches.events.size == history.logs.size
+    and every node, log in history.logs { matches.events[node].size == log.steps.size }
+}
+
 pub fn Search.new(take wants: List<Want?>) -> Search {
   claim result.wants == wants and result.cut.size == wants.size and result.cut.all(at => at == 0)
   claim every history: History {
@@ -44,6 +50,16 @@ fn is_met(want: Want?, matches: Matches, node: Size, position: Size) -> Bool {
   wanted = want else return true
   stretch = matches.at(node, wanted.part, position) else return false
   stretch.since > wanted.begun_after and (wanted.shared is none or wanted.shared == stretch.shared)
+}
+
+// Each shared value has a search of its own, so none can afford to walk through the whole log.
+fn next_to_try(want: Want?, matches: Matches, node: Size, position: Size) -> Size {
+  proved require node < matches.events.size and position <= matches.events[node].size
+  claim position < result <= matches.events[node].size + 1
+  claim every at in position + 1..result { not holds(want, matches, node, at) }
+
+  some(Want { part, shared: some(shared), .. }) = want else return position + 1
+  matches.tracks[node][part].next_with(shared, position)
 }
 
 pub spec fn holds(want: Want?, matches: Matches, node: Int, position: Int) -> Bool {
@@ -100,18 +116,33 @@ spec fn Search.is_at_rest(self, history: History, matches: Matches, node: Int) -
 
 // How many moves could still be made in the logs so far.
 spec fn Search.moves_left(self, history: History) -> Int {
-  range_list(0, history.logs.size).sum(node => {
-    size = history.logs.get(node)?.steps.size else 0
-    max(size + 1 - (@cut.get(node) else 0), 0) + max(size - (@followed.get(node) else 0), 0)
-  })
+  range_list(0, history.logs.size).sum(node => @moves_left_at(history, node))
+}
+
+spec fn Search.moves_left_at(self, history: History, node: Int) -> Int {
+  size = history.logs.get(node)?.steps.size else 0
+  max(size + 1 - (@cut.get(node) else 0), 0) + max(size - (@followed.get(node) else 0), 0)
+}
+
+proof fn moves_shrink(before: Search, after: Search, history: History, moved: Int) {
+  require 0 <= moved < history.logs.size
+  require after.moves_left_at(history, moved) < before.moves_left_at(history, moved)
+  require every node in 0..history.logs.size {
+    after.moves_left_at(history, node) <= before.moves_left_at(history, node)
+  }
+
+  claim 0 <= after.moves_left(history) < before.moves_left(history)
 }
 
 // Makes one move that the node forces. Returns false if it forces none.
 pub fn Search.step(edit self, history: History, matches: Matches, node: Size) -> Bool {
+  proved require is_in_step(history, matches)
   claim @wants == old @wants and is_within(old @cut, @cut)
   claim if (old self).fits(history) { @fits(history) }
   claim if not result { self == old self and @is_at_rest(history, matches, node) }
-  claim if result { 0 <= @moves_left(history) < (old self).moves_left(history) }
+  claim if result { 0 <= @moves_left(history) < (old self).moves_left(history) } by {
+    if result { moves_shrink(old self, self, history, node) }
+  }
 
   // The search never passes an answer, whatever is logged later.
   claim every goal: [Size] {
@@ -121,7 +152,15 @@ pub fn Search.step(edit self, history: History, matches: Matches, node: Size) ->
   }
 
   steps = history.logs[node].steps
-  if @followed[node] < min(@cut[node], steps.size) {
+  reached = min(@cut[node], steps.size)
+  if reached - @followed[node] >= checkpoint_spacing {
+    checkpoint = history.logs[node].checkpoint_at(reached)
+    for sender, need in checkpoint.needs { @cut[sender] = max(@cut[sender], need) }
+    @followed[node] = checkpoint.end
+    return true
+  }
+
+  if @followed[node] < reached {
     if steps[@followed[node]] is :receive(_, sender, sent_at) {
       @cut[sender] = max(@cut[sender], sent_at + 1)
     }
@@ -131,7 +170,7 @@ pub fn Search.step(edit self, history: History, matches: Matches, node: Size) ->
   }
 
   if @cut[node] > steps.size or is_met(@wants[node], matches, node, @cut[node]) { return false }
-  @cut[node] += 1
+  @cut[node] = next_to_try(@wants[node], matches, node, @cut[node])
   true
 }
 
@@ -142,6 +181,7 @@ pub fn Search.advance(
   matches: Matches,
   gives_up: fn([Size]) -> Bool,
 ) -> Bool {
+  proved require is_in_step(history, matches)
   claim @wants == old @wants and is_within(old @cut, @cut)
   claim if (old self).fits(history) { @fits(history) }
 

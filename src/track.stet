@@ -6,7 +6,10 @@
 pub data Stretch { since: Size, shared: Size }
 
 // A node matches nothing before its first event, since it has set no key.
-pub type Track { pub readonly stretches: List<Stretch?> = [none] }  // by position
+pub type Track {
+  pub readonly stretches: List<Stretch?> = [none],  // by position
+  beginnings: Map<Size, List<Size>> = Map(),        // of the stretches, by their shared values
+}
   claim @stretches.size > 0
 
   // A stretch is unbroken, and goes back as far as it can.
@@ -15,6 +18,16 @@ pub type Track { pub readonly stretches: List<Stretch?> = [none] }  // by positi
       0 < stretch.since <= at
         and @stretches[stretch.since - 1]?.shared != stretch.shared
         and every earlier in stretch.since..at { @stretches[earlier] == stretch }
+    }
+  }
+
+  claim every _, positions in @beginnings {
+    positions.is_sorted() and every position in positions { position < @stretches.size }
+  }
+
+  claim every each in @stretches {
+    if each is some(stretch) {
+      @beginnings.get(stretch.shared) is some(positions) and positions.has(stretch.since)
     }
   }
 
@@ -28,9 +41,22 @@ pub fn Track.push(edit self, shared: Size?) {
   claim every at, stretch in old @stretches { @stretches[at] == stretch }
 
   last = @last()
-  @stretches.push(match shared {
-    none => none
-    some(number) if last?.shared == number => last
-    some(number) => Stretch { since: @stretches.size, shared: number }
-  })
+  if shared is some(number) and last?.shared != number {
+    @beginnings.get_or_insert(number, []).push(@stretches.size)
+    @stretches.push(Stretch { since: @stretches.size, shared: number })
+  } else {
+    @stretches.push(if shared is none { none } else { last })
+  }
+}
+
+// Skips the positions that don't have these shared values. It may reach the one that's still to
+// come.
+pub fn Track.next_with(self, shared: Size, after: Size) -> Size {
+  require after < @stretches.size
+  claim after < result <= @stretches.size
+  claim every at in after + 1..result { @stretches[at]?.shared != shared }
+
+  if @stretches[after]?.shared == shared { return after + 1 }
+  positions = @beginnings.get(shared) else return @stretches.size
+  positions.get(positions.partition_point(position => position <= after)) else @stretches.size
 }
