@@ -108,6 +108,7 @@ pub fn Lead.advance(edit self, history: History, matches: Matches) -> Bool {
     if goal.is_possible(history, matches) and (old self).covers(goal) { result and @covers(goal) }
   }
 
+  // A goal in this lead's case is one of the answers that the search never passes.
   prove every goal: Goal {
     if goal.is_possible(history, matches) and @covers(goal) {
       may_answer(goal.cut, @search.wants, history, matches)
