@@ -36,7 +36,8 @@ test "only the event that counts is refused for being in quotes" {
   expect parse(each(`"@send m1"`, `msg="a: @start"`, `@send m1 "x @start x=1"`)) fails :in_quotes
   expect parse(`@send m1 "@set x=1"`) == :send("m1")
   expect parse(`"@set x=1" @start`) == :start([])
-  expect parse(each(`msg="ann@set.example"`, `msg="@start"`)) is none
+  expect parse(each(`msg="ann@set.example"`, `msg="@set"`)) is none
+  expect parse(`msg="@start"`) fails :in_quotes
 }
 
 test "half a line from a killed node is dropped at its restart" {

@@ -240,6 +240,55 @@ test "an event in the middle of a JSON string is a bad line" with scenarios {
   })
 }
 
+const told_by_a = "@start role=follower\n@recv m1 from a\n@set role=leader\n"
+
+test "a restart that's alone in its quotes doesn't make up a witness" with scenarios {
+  a = """
+    @start role=leader
+    level=INFO msg="@start"
+    @send m1
+
+    """
+  with_logs(a, told_by_a, "", () => {
+    held = "both-led: unchecked from b:2: no sending of m1 has been reached in a's log\n"
+    stderr = in_quotes("a:2") + held
+    expect check_pair() == CommandResult { exit_code: 3, stdout: partly_checked, stderr }
+  })
+}
+
+const later_leader = "@start role=follower term=0\n@set role=leader term=1\n"
+
+test "a restart that's alone in its quotes outranks half a line" with scenarios {
+  a = "@start role=follower\n@set role=follower" + `{"level":"info","msg":"@start"}` + "\n"
+  with_logs(a, later_leader, "", () => {
+    stderr = in_quotes("a:2")
+    expect check_pair() == CommandResult { exit_code: 3, stdout: partly_checked, stderr }
+  })
+}
+
+test "text that only looks like a restart in quotes stays plain" with scenarios {
+  a = """
+    @start role=leader
+    mail to="ann@start.example"
+    msg="@starting"
+    "x" y@start"
+    @send m1
+
+    """
+  with_logs(a, told_by_a, "", () => {
+    expect check_pair() == CommandResult {
+      exit_code: 1,
+      stdout: """
+        Witness: a and b could have been in the forbidden states together.
+          a:1  entered  @start role=leader
+          a:5  reached  @send m1
+          b:3  entered  @set role=leader
+
+        """,
+    }
+  })
+}
+
 test "quotes that don't enclose an event have no effect" with scenarios {
   a = """
     "a":@start role=follower
