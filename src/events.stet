@@ -30,6 +30,11 @@ pub fn parse(line: [u8]) -> Event? {
     }
   }
 
+  // If a line's last restart is in quotes, the line is refused, whatever else is on it.
+  claim every at in 0..line.size {
+    if is_last_restart(line, at) and is_enclosed(line, at) { fails Malformed.in_quotes }
+  }
+
   at = try (find_start(line) else find_event(line))
   if is_in_quotes(line, at) { fail Malformed.in_quotes }
   words = line[at..].words().list()
@@ -60,6 +65,18 @@ spec fn has_word_at(line: [u8], at: Int, word: [u8]) -> Bool {
     and end <= line.size
     and line[at..end] == word
     and (end == line.size or line[end].is_space())
+}
+
+spec fn is_enclosed(line: [u8], at: Int) -> Bool {
+  0 <= at <= line.size and line[..at].count(byte => byte == '"') % 2 == 1 and line[at..].has('"')
+}
+
+spec fn has_restart_at(line: [u8], at: Int) -> Bool {
+  has_word_at(line, at, "@start") or is_enclosed(line, at) and line[at..].starts_with(`@start"`)
+}
+
+spec fn is_last_restart(line: [u8], at: Int) -> Bool {
+  has_restart_at(line, at) and every later in at + 1..line.size { not has_restart_at(line, later) }
 }
 
 // A node that's killed may leave half a line, to which its next run adds a @start. So the last

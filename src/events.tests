@@ -69,6 +69,32 @@ test "what comes before an event has no effect" (prefix: List<u8>) {
   expect outcome(concat([prefix.filter(byte => byte != '@'), gap, line])) == outcome(line)
 }
 
+// Text that may surround a restart: quotes, an event that it outranks, and words that only look
+// like one.
+table Filler | text: Str {
+  quote      | `"`
+  space      | " "
+  address    | "ann@start.example"
+  longer     | "x@starting"
+  torn       | "@set role=lea"
+  restarted  | "@start role=leader "
+}
+
+test "a @start before a closing quote is refused, and before an opening one is plain text" (
+  before: List<Filler>,
+  after: List<Filler>,
+) {
+  opening = before.map(filler => filler.text).join("")
+  closing = after.filter(filler => filler is not :restarted).map(filler => filler.text).join("")
+  line = "{opening}x@start\"{closing}"
+  if before.count(filler => filler is :quote) % 2 == 1 {
+    expect outcome(line) == :refused(:in_quotes)
+  } else {
+    as_text = outcome("{opening}x@other\"{closing}")
+    expect "{outcome(line)}" == "{as_text}".replace("@other", "@start")
+  }
+}
+
 test "any bytes are parsed or refused" (verb: u8, rest: List<u8>) {
   verbs = ["", "@start ", "@set ", "@send ", "@recv "]
   _ = parse(concat([verbs[verb % 5], rest])) catch _ { none }
