@@ -2,7 +2,6 @@
 ## Open questions
 - **Should a log that's replaced while it's followed be checked any further?** If it's overwritten, removed or compressed, lines that weren't read yet may be gone, so it loses the all clear. The watcher still reads on, since usually nothing was lost. But if a receipt was, a later witness can be false, which strains rule 2, and only standard error warns of it. Stopping there would miss every witness after a node overwrites its log at a restart. A log that's fetched again whole, as by rsync, counts as replaced too, and its lines are read twice.
 - **Which other names are part of a log?** a.log.bak, a.log.old, a.1.log and a-2027-01-08.log are ignored, since they could as well be a spare copy or another node's log. So are the files beside a link's target in a subfolder. If one is really a's older file, and a.log begins with `@start`, it's passed over in silence, and the all clear may be wrong.
-- **Is `msg="@start"` an event in quotes?** An event's word has to be followed by white space or the line's end, and any other `@` inside a word is plain text. So here it's plain text. A log that quotes all its events still can't get the all clear, but one that quotes only a bare `@start` has that restart missed. That can make up a witness.
 - **Should a rule get the all clear if no log ever sets one of its keys or values?** It does, with no warning, since that's right for a rule like `error=yes`. But it also hides a slip such as `--same trem` or `term>=1`, and a log whose color codes or single quotes end up in its values.
 - **Should a reused id take back a witness?** A watcher that has printed its witness and ended never sees an id that's reused later, while `--once` on the finished logs gives no verdict. That strains rule 4. The alternative is to keep a witness that comes before the second sending, though one of its receipts may be of that sending.
 

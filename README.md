@@ -41,7 +41,7 @@ The first event on a line is the one that counts, and the rest of the line belon
 
 Any other word that starts with `@` and a letter is a misspelt event, and makes a bad line: the log is checked no further. Any other `@` inside a word, as in `ann@set.example`, is plain text. So **a misspelt event that touches its prefix, as in `INFO:root:@sned m1`, is plain text too,** and gets no warning.
 
-An event inside double quotes, as in `msg="@set role=leader"` or in JSON, makes a bad line too, and standard error says where. It's inside them if an odd number of `"` come before its `@` on the line, and another comes after it. A `"` counts even after a backslash, so one that's escaped earlier on the line can hide the quoting. In `msg="@start"` there's no event, since a quote follows the word, so that line is plain text.
+An event inside double quotes, as in `msg="@set role=leader"` or in JSON, makes a bad line too, and standard error says where. It's inside them if an odd number of `"` come before its `@` on the line, and another comes after it. A `"` counts even after a backslash, so one that's escaped earlier on the line can hide the quoting. `msg="@start"` is an event in quotes too: after an odd number of `"`, a `@start` may be followed at once by a `"`. That goes for no other event's name, so `msg="@set"` is plain text.
 
 **Other wrappings aren't recognized.** With single quotes, brackets or color codes, what closes them is read as part of the event: `'@set role=leader'` sets the role to `leader'`, with no warning. So have the logger end the line with the event.
 
@@ -61,7 +61,7 @@ Have nodes append, and rotate to plain numbered files. The watcher also follows 
 It can't tell that a file was overwritten before it had read any of it, or with the very lines that it had read. Nor can it tell that a log's oldest files were removed before it started, or have names like a.log.old, if what's left begins with `@start`.
 
 ## What's proved
-The parser never takes a line for plain text if it has `@start`, `@set`, `@send` or `@recv` followed by white space or the line's end. It gives an event or refuses the line. Which it does, and what's done with its answer, is only tested.
+The parser never takes a line for plain text if it has `@start`, `@set`, `@send` or `@recv` followed by white space or the line's end. It gives an event or refuses the line. It always refuses a line whose last `@start` is in quotes, as in `msg="@start"`. Which it does with other lines, and what's done with its answer, is only tested.
 
 The rest is about the events once they've been read from the logs, and the rule once it has been parsed. It holds for any number of nodes, parts and `--same` keys. src/meaning.stet defines a witness from the events alone, and shares no code with the search.
 - **A witness is real.** At its moment, the nodes that it names are all different, meet their parts' conditions and agree on the `--same` keys. That includes working out each node's state through its restarts.
@@ -74,7 +74,7 @@ These proofs don't rule out a crash, or running out of memory.
 
 ## What's only tested
 - Following files: that no byte is skipped or repeated, that a hole or a replaced log is noticed, and that "no more" is true. This is tested on a simulated disk, with a rotation before each file operation in turn, and beside real processes that restart and rotate.
-- Cutting the bytes into lines, parsing events and rules, refusing an event in quotes, and that timestamps and other prefixes have no effect.
+- Cutting the bytes into lines, parsing events and rules, refusing other events in quotes, and that timestamps and other prefixes have no effect.
 - That a receipt is held back no longer than until its sending is read, and that a witness is printed as soon as it's certain. That includes working out which logs can't go on after a bad line.
 - The text of a witness: the names, the `entered` and `reached` lines, and their numbers.
 

@@ -81,12 +81,30 @@ spec fn is_last_restart(line: [u8], at: Int) -> Bool {
 
 // A node that's killed may leave half a line, to which its next run adds a @start. So the last
 // @start counts wherever it is, even in the middle of a word, and what's before it is dropped.
+// It needs no operands, so a closing quote can end it as well as white space.
 fn find_start(line: [u8]) -> Size? {
-  for at, byte in reverse line {
-    if byte == '@' and is_word_at(line, at, "@start") { return at }
+  claim every at in 0..line.size {
+    if has_restart_at(line, at) { result is some(found) and at <= found }
   }
 
-  none
+  claim if result is some(found) { found < line.size and has_restart_at(line, found) }
+
+  var last: Size? = none, is_quoted = false
+  for at, byte in line {
+    invariant is_quoted == (line[..at].count(each => each == '"') % 2 == 1)
+    invariant if last is some(found) { found < at and has_restart_at(line, found) }
+    invariant every earlier in 0..at {
+      if has_restart_at(line, earlier) { last is some(found) and earlier <= found }
+    }
+
+    if byte == '"' { is_quoted = not is_quoted }
+    if byte != '@' { continue }
+    if is_word_at(line, at, "@start") or is_quoted and line[at..].starts_with(`@start"`) {
+      last = at
+    }
+  }
+
+  last
 }
 
 // Any word that starts with @ and a letter counts, so that a misspelt event is refused. Inside a
