@@ -478,8 +478,8 @@ fn change_unseen(change: concurrent fn() fails io.Error) {
   expect changed is not none
 }
 
-fn overwrite(text: Str) {
-  file = io.open_to_write("logs/a.log")
+fn overwrite(text: Str, node: Str = "a") {
+  file = io.open_to_write("logs/{node}.log")
   file.resize(0)
   file.add(text)
 }
@@ -518,6 +518,46 @@ test "an older file that arrives after its turn takes away the all clear" with s
     reason = "a.log.1 appeared or changed after its turn, so earlier lines may be missing"
     stderr = "both-led: unchecked from a:2: {reason}\n"
     expect outcome(process) == CommandResult { exit_code: 3, stdout: partly_checked, stderr }
+  })
+}
+
+fn unsure(node: Str) -> Text {
+  "Unsure: lines may be missing from {node}'s log, so this witness may be false.\n"
+}
+
+test "a witness from after an overwritten receipt says that it's unsure" with scenarios {
+  a = "@start role=leader\n@set role=follower\n@send m1\n"
+  with_logs(a, "@start role=follower\n", "", () => {
+    process = start_command("--forbid role=leader&role=leader logs a b")
+    wait(100ms)
+    change_unseen(() => {
+      io.open_to_write("logs/b.log").add("@recv m1 from a\n")
+      overwrite("@start role=leader\n", "b")
+    })
+
+    result = outcome(process)
+    expect result.exit_code == 1
+    expect result.stdout == """
+      Witness: a and b could have been in the forbidden states together.
+        a:1  entered  @start role=leader
+        b:2  entered  @start role=leader
+      Unsure: lines may be missing from b's log, so this witness may be false.
+
+      """
+  })
+}
+
+test "a witness is unsure of a log that only carried a message, even when it's shown early"
+    with scenarios {
+  with_logs(log_a, log_b, "booting\n", () => {
+    process = start_command(two_leaders)
+    wait(100ms)
+    change_unseen(() => overwrite(log_c("m1"), "c"))
+    wait(5s)
+    shown = witness.replace("c:3", "c:4") + unsure("c")
+    expect process.stderr().ends_with(shown) and process.stdout() == ""
+    process.signal(:int)
+    expect outcome(process).stdout == shown
   })
 }
 
