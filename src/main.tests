@@ -565,28 +565,27 @@ test "a witness is unsure of a log that only carried a message, even when it's s
 type Fate = numbered | dated | compressed | destroyed
 data Turn { fate: Fate, is_copied: Bool, is_seen_first: Bool, is_idle_after: Bool }
 
-fn Turn.apply(self, number: Int) {
-  if @fate is :numbered {
+fn Turn.apply(self, number: Int) { rotate_as(@fate, @is_copied, "a", number) }
+
+// `number` is at least the highest that the node's files have.
+fn rotate_as(fate: Fate, is_copied: Bool, node: Str, number: Int) {
+  if fate is :numbered {
     for age in reverse 1..=number {
-      from: Path = "logs/a.log.{age}"
-      if io.exists(from) { io.rename(from, "logs/a.log.{age + 1}") }
+      from: Path = "logs/{node}.log.{age}"
+      if io.exists(from) { io.rename(from, "logs/{node}.log.{age + 1}") }
     }
   }
 
-  kept_as: Path = match @fate {
-    :numbered => "logs/a.log.1"
-    :dated => "logs/a.log-2027010{number}"
-    :compressed => "logs/a.log.{number}.gz"
+  live: Path = "logs/{node}.log"
+  kept_as: Path = match fate {
+    :numbered => "logs/{node}.log.1"
+    :dated => "logs/{node}.log-2027010{number}"
+    :compressed => "logs/{node}.log.{number}.gz"
     :destroyed => "logs/trash"
   }
 
-  if @is_copied {
-    io.open_to_write(kept_as).add(io.read("logs/a.log"))
-  } else {
-    io.rename("logs/a.log", kept_as)
-  }
-
-  overwrite("")
+  if is_copied { io.open_to_write(kept_as).add(io.read(live)) } else { io.rename(live, kept_as) }
+  overwrite("", node)
 }
 
 type Turns = List<Turn> where 1 <= it.size <= 4
@@ -627,6 +626,110 @@ test "a leader never gets the all clear, however its log is rotated" (turns: Tur
     if turns.all(turn => turn.fate is :numbered and turn.is_copied == turns[0].is_copied) {
       expect result.exit_code == 1
     }
+  })
+}
+
+data Rotation { fate: Fate, is_copied: Bool }
+type Rotations = List<Rotation> where it.size <= 3
+
+// What may stop the watcher from reading any more of a log.
+type Ending = running | bad_line | late_write
+
+// A node logs a line, and another after each rotation. The rest happens once those are read.
+data Story {
+  rotations: Rotations,
+  leads_at: u8,
+  ending: Ending,
+  gets_older_file: Bool,
+  is_copied_last: Bool,
+}
+
+// Has the node lead in one of its lines. Returns true if lines may be missing before that one.
+fn Story.play(self, node: Str) -> Bool {
+  var rotations: List<Rotation> = copy @rotations
+  if @ending is :late_write {
+    rotations.push(Rotation { fate: :numbered, is_copied: false })
+  }
+
+  leads_at = @leads_at % (rotations.size + 1)
+  lines = List.filled_by(rotations.size + 1, number => {
+    "{number} @start role={if number == leads_at { "leader" } else { "follower" }}\n"
+  })
+
+  append(node, lines[0])
+  wait(1s)
+  for number, rotation in rotations {
+    change_unseen(() => {
+      rotate_as(rotation.fate, rotation.is_copied, node, number)
+      io.remove("logs/trash")
+      overwrite(lines[number + 1], node)
+    })
+  }
+
+  change_unseen(() => {
+    match @ending {
+      :running => {}
+      :bad_line => io.open_to_write("logs/{node}.log").add("@oops\n")
+      :late_write => io.open_to_write("logs/{node}.log.1").add("@recv m1 from c\n")
+    }
+  })
+
+  oldest = rotations.count(rotation => rotation.fate is :numbered) + 1
+  if @gets_older_file { write_file("logs/{node}.log.{oldest}", "old @start\n") }
+  if @is_copied_last {
+    change_unseen(() => rotate_as(:numbered, true, node, oldest))
+  }
+
+  // Nothing says which part of the log is in a copy that can't be read.
+  @gets_older_file
+    or rotations.any(rotation => rotation.is_copied and rotation.fate is :dated | :compressed)
+    or rotations[..leads_at].any(rotation => rotation.fate is not :numbered)
+    or @ending is :late_write and leads_at == rotations.size
+}
+
+test "a witness is unsure of just the logs that may have lost lines before its moment" (
+  a: Story,
+  b: Story,
+) with scenarios {
+  // d never logs, so with it the witness is shown early.
+  is_early = each(false, true)
+  with_logs("", "", "", () => {
+    nodes = if is_early { "d c b a" } else { "c b a" }
+    process = start_command("--forbid role=leader&role=leader&role=leader logs {nodes}")
+    doubts = [("a", a), ("b", b)].map(((node, story)) => {
+      if story.play(node) { unsure(node) } else { "" }
+    })
+
+    append("c", "@start role=leader\n")
+    last_row = if is_early { "before its first event" } else { "c:1  entered  @start role=leader" }
+    ending = "{last_row}\n{doubts.join("")}"
+    if is_early {
+      wait(5s)
+      expect process.stderr().ends_with(ending)
+      process.signal(:int)
+    }
+
+    result = outcome(process)
+    expect result.exit_code == 1 and result.stdout.ends_with(ending)
+  })
+}
+
+test "a copy is no reason for doubt, unless its original is never truncated" with scenarios {
+  is_truncated = each(true, false)
+  log = "@start role=leader\n"
+  with_logs(log, "", "", () => {
+    process = start_command("--forbid role=leader&role=leader logs a b")
+    wait(100ms)
+    write_file("logs/a.log.1", log[..each(3, log.size)])
+    append("b", log)
+    wait(1s)
+    if is_truncated {
+      write_file("logs/a.log.1", log)
+      main_host().run_function(() => overwrite("") catch e { panic("{e}") })
+    }
+
+    doubt = if is_truncated { "" } else { unsure("a") }
+    expect outcome(process).stdout.ends_with("b:1  entered  {log}{doubt}")
   })
 }
 
