@@ -1,13 +1,14 @@
 # Notes
 ## Open questions
-- **Should a log that's replaced while it's followed be checked any further?** If it's overwritten, removed or compressed, lines that weren't read yet may be gone, so it loses the all clear. The watcher still reads on, since usually nothing was lost. But if a receipt was, a later witness can be false, which strains rule 2, and only standard error warns of it. Stopping there would miss every witness after a node overwrites its log at a restart. A log that's fetched again whole, as by rsync, counts as replaced too, and its lines are read twice.
+- **Should a compressed file or a dated copy put all of a log in doubt?** It does, even beside a replacement whose place is known, since the watcher doesn't open it and so can't tell which lines it has. The cost is that under logrotate's `compress`, a witness from before the first rotation can be marked `Unsure:` too.
+- **Should copying and truncating put a log in doubt?** What a node writes between the two is destroyed. The watcher takes such a rotation to lose nothing, even if it read lines that the copy lacks, so there's no `Unsure:` line and the all clear is still given.
 - **Which other names are part of a log?** a.log.bak, a.log.old, a.1.log and a-2027-01-08.log are ignored, since they could as well be a spare copy or another node's log. So are the files beside a link's target in a subfolder. If one is really a's older file, and a.log begins with `@start`, it's passed over in silence, and the all clear may be wrong.
 - **Should a rule get the all clear if no log ever sets one of its keys or values?** It does, with no warning, since that's right for a rule like `error=yes`. But it also hides a slip such as `--same trem` or `term>=1`, and a log whose color codes or single quotes end up in its values.
 - **Should a reused id take back a witness?** A watcher that has printed its witness and ended never sees an id that's reused later, while `--once` on the finished logs gives no verdict. That strains rule 4. The alternative is to keep a witness that comes before the second sending, though one of its receipts may be of that sending.
 
 ## Rules that must always hold
 1. A witness never includes a message's receipt without its sending.
-2. A witness is real: at its moment, the nodes that it names are in the forbidden states.
+2. A witness is real: at its moment, the nodes that it names are in the forbidden states. That goes by the lines that were read, and rule 13 covers those that were lost.
 3. If the logs allow a forbidden moment, the watcher finds it.
 4. The same logs give the same first witness, however their writes were interleaved or delayed.
 5. Wall clock times have no effect on the verdict.
@@ -18,6 +19,7 @@
 10. The first witness is the consistent, forbidden moment with the fewest events behind it. A tie goes to the one that's least far into the logs, taken in order of their nodes' names.
 11. While a quiet log could still give an earlier witness, the one so far goes to standard error. Standard output gets the first witness once it's certain, or when the watcher is stopped.
 12. A node keeps its state until its next `@start`, since no log records a crash. So a plain rule about two leaders fires after a leader is killed and replaced, and `--same term` doesn't.
+13. A witness with no `Unsure:` line includes no line that follows a loss which the watcher noticed. Doubt never changes which witness is first.
 
 ## Other rules
 - A run checks one rule, so a second `--forbid` is refused. Each `--same` takes one key, which can't be empty or have white space, `=` or `,` in it.
@@ -33,4 +35,8 @@
 - A skipped number is a hole once it has lasted three seconds, since a rotation leaves one free for a moment. The numbers may end at 1 or at 0, and NODE.log itself may be absent.
 - When a log is first opened, these are parts of it that can't be read: NODE.log followed by `.`, `-` or `_` and then either a digit or a name with a compressor's ending, unless that's just a `.` and up to five digits; and a numbered link to nothing. That holds for a.log.1.gz beside a.log.1 too, since they may differ.
 - If such a file is there when the run ends, there's no all clear, even if the watcher read it before it was compressed. The same goes for an older numbered file that appeared or changed after its turn.
+- A log that's fetched again whole, as by rsync, counts as replaced, and its lines are read twice.
+- A line that's begun before a loss and ended after it is in doubt. If a rotated file grows after the next one was read, the doubt begins with that next one. A file that's renamed to a dated name once it's open puts only the lines after it in doubt.
+- A log that stops at a hole, or is rotated away faster than it's read, isn't read on, so that puts no line in doubt. An unknown numbered file that's found once the file being read is gone or overwritten is taken to be such a rotation.
+- Before a witness is shown, the files of each log in it are looked at again, even if that log was given up. If an older one looks like a copy, the witness waits up to three seconds for the truncation, and is unsure without it. A witness that was shown early isn't shown again for a loss that's noticed later.
 - A log may be a link, but only to a file in the same folder or below it. If two of a log's names lead to one file, it's checked no further, unless they're NODE.log and the newest number.

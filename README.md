@@ -56,7 +56,13 @@ A node's log is NODE.log, after any NODE.log.2, NODE.log.1 and so on. Rotation m
 
 If a number is skipped, as with a.log.3 and a.log.1 but no a.log.2, the log is checked up to the hole and no further. If the watcher starts beside a compressed or dated file, such as a.log.1.gz or a.log.20270108, that log isn't checked at all: unpack the file, or give it its number. Either way there's no all clear, and standard error names the file.
 
-Have nodes append, and rotate to plain numbered files. The watcher also follows a log that's overwritten, removed, compressed or dated as it runs. But lines may then be gone before it reads them, so there's no all clear, and standard error says why. If a lost line was a receipt, a witness from later in that log may be false.
+Have nodes append, and rotate to plain numbered files. The watcher also follows a log that's overwritten, removed, compressed or dated as it runs. But lines may then be gone before it reads them, so there's no all clear, and standard error says why.
+
+If a lost line was a receipt, a witness from later in that log may be false. So the log's lines are in doubt from the loss on, and a witness whose moment includes one ends with this line, once for each such log. That goes for one that's shown early too, and the exit code is still 1.
+
+    Unsure: lines may be missing from b's log, so this witness may be false.
+
+If a compressed file, a dated copy or an older numbered file turns up, the watcher can't tell where the loss was, and all of that log's lines are in doubt.
 
 It can't tell that a file was overwritten before it had read any of it, or with the very lines that it had read. Nor can it tell that a log's oldest files were removed before it started, or have names like a.log.old, if what's left begins with `@start`.
 
@@ -73,10 +79,10 @@ The rest is about the events once they've been read from the logs, and the rule 
 These proofs don't rule out a crash, or running out of memory.
 
 ## What's only tested
-- Following files: that no byte is skipped or repeated, that a hole or a replaced log is noticed, and that "no more" is true. This is tested on a simulated disk, with a rotation before each file operation in turn, and beside real processes that restart and rotate.
+- Following files: that no byte is skipped or repeated, that a hole or a replaced log is noticed, which lines are then in doubt, and that "no more" is true. This is tested on a simulated disk, with a rotation before each file operation in turn, and beside real processes that restart and rotate.
 - Cutting the bytes into lines, parsing events and rules, refusing other events in quotes, and that timestamps and other prefixes have no effect.
 - That a receipt is held back no longer than until its sending is read, and that a witness is printed as soon as it's certain. That includes working out which logs can't go on after a bad line.
-- The text of a witness: the names, the `entered` and `reached` lines, and their numbers.
+- The text of a witness: the names, the `entered` and `reached` lines, their numbers, and the `Unsure:` lines.
 
 For those, generated runs of one to five nodes, with rules of up to four parts and three `--same` keys, go through the whole program. Some are written and rotated while it follows them, and some have a damaged log. The exit code and all of standard output are compared with a model that tries every moment and every choice of nodes.
 

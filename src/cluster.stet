@@ -4,8 +4,9 @@ import ./detector { Detector, Finding }
 import ./events { Event }
 import ./rule { Rule }
 
-// Lines are numbered from the start of a node's whole log, across its rotated files.
-pub data Line { number: Size, text: List<u8> }
+// Lines are numbered from the start of a node's whole log, across its rotated files. `end` counts
+// its bytes in the same way, up to and including this line's newline.
+pub data Line { number: Size, end: Size, text: List<u8> }
 
 // Something in a node's log that keeps the rest of it from being checked.
 pub data Problem { node: Size, line_number: Size, reason: Text }
@@ -22,6 +23,7 @@ pub ReusedId is Shown {
 type NodeLog {
   unfinished_line: List<u8> = [],
   line_count: Size = 0,
+  byte_count: Size = 0,
   event_lines: List<Line> = [],
   held: Deque<Event> = Deque(),  // the events of the last of `event_lines`
   is_abandoned: Bool = false,
@@ -59,6 +61,7 @@ pub fn Cluster.feed(edit self, node: Size, bytes: [u8]) uses nothing {
   var rest = bytes
   while not @logs[node].is_abandoned {
     (piece, after) = rest.cut('\n')
+    @logs[node].byte_count += piece.size + if after is none { 0 } else { 1 }
 
     // A file that's truncated under a writer that doesn't append begins with a run of zeros.
     for part in piece.split(0) { @logs[node].unfinished_line.extend(part) }
@@ -85,7 +88,7 @@ fn NodeLog.finish_line(edit self) -> Str? {
       return "the first event isn't @start, so the log's beginning is missing"
     }
 
-    @event_lines.push(Line { number: @line_count + 1, text })
+    @event_lines.push(Line { number: @line_count + 1, end: @byte_count, text })
     @held.push_back(event)
     @events = proof_only(@events + [event])
   }

@@ -82,7 +82,7 @@ test "a log that has lost its beginning isn't used" {
 test "lines are numbered with the node's other output, and zeros are dropped" {
   cluster = two_leaders(["booting\n\n\0\0@start\n", ""])
   expect cluster.line_at(0, 0) is none
-  expect cluster.line_at(0, 1) == Line { number: 3, text: "@start".bytes }
+  expect cluster.line_at(0, 1) == Line { number: 3, end: 18, text: "@start".bytes }
 }
 
 // A timestamp, any bytes that may be in a prefix, both or neither, and perhaps a space.

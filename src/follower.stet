@@ -1,6 +1,7 @@
 // Reads a node's log as one stream of bytes, whatever files it's spread over. A log may be rotated
 // by renaming it, or by copying it and then truncating it.
 import io
+import tasks
 import ./log_files { Hole, LogFile }
 import ./reading { Reading }
 
@@ -9,6 +10,9 @@ const copy_patience = 3s
 
 // How long a rotation may leave a number free, as it renames the files one by one.
 const gap_patience = 3s
+
+// How long to leave a rotation before looking at its files again.
+pub const settling_time = 10ms
 
 // A run that's ending reads up to twice what it had left, and this much more. That lets it catch up
 // with a busy node, without being kept going by one that floods its log.
@@ -43,6 +47,11 @@ pub type Follower {
   was_replaced: Bool = false,
   // Set once the run is ending.
   bytes_allowed: Int? = none,
+  // These count the bytes of the whole stream.
+  size_read: Size = 0,
+  previous_end: Size = 0,
+  // Lines may be missing before any of the bytes from here on.
+  doubt_from: Size? = none,
 }
 
 pub fn Follower.new(take folder: Path, node: Str) -> Follower { Follower { folder, node } }
@@ -54,7 +63,11 @@ pub fn Follower.poll(edit self, is_ending: Bool = false) -> Progress {
   }
 
   progress = @advance()
-  if progress is :replaced { @was_replaced = true }
+  if progress is :replaced {
+    @was_replaced = true
+    @doubt(@size_read)
+  }
+
   if progress is :read(bytes) and edit @bytes_allowed is some(allowed) {
     allowed -= bytes.size
     if allowed < 0 { fail Break.flooded }
@@ -71,24 +84,86 @@ fn Follower.unread_size(self) -> Int? {
 }
 
 // These signs only count at the end, since the lines after them may still give a witness.
-fn Follower.check_nothing_missed(self) -> Progress {
+fn Follower.check_nothing_missed(edit self) -> Progress {
   if @was_replaced { fail Break.replaced }
   if @current is none { return :caught_up }
   files = log_files.list(@folder, @node) else return :unsettled
   position = @position_in(files) else fail Break.replaced
-  for file in files[..position] {
-    if file.stat.size > 0 and not @is_finished(file) { fail Hole.skipped(file.name) }
-  }
-
-  if log_files.find_unreadable(@folder, @node) is some(hole) { fail hole }
+  if @notice_skipped(files[..position]) is some(hole) { fail hole }
+  if @notice_unreadable() is some(hole) { fail hole }
   :caught_up
 }
 
-fn Follower.advance(edit self) -> Progress {
-  if @previous is some(previous) and previous.has_more() and previous.is_intact() {
-    fail Break.late_write
+// True if the stream's first bytes include any that follow a loss which has been noticed.
+pub fn Follower.is_in_doubt(self, size: Size) -> Bool { @doubt_from is some(from) and from < size }
+
+fn Follower.doubt(edit self, from: Size) { @doubt_from = min(from, @doubt_from else from) }
+
+// Looks for signs that lines are missing from what has been read, even if the reading has stopped.
+// It waits to see whether a file that looks like a copy has its original truncated.
+pub fn Follower.look_back(edit self) {
+  if @current is none { return }
+  _ = @notice_late_write()
+  _ = @notice_unreadable()
+  deadline = Clock.monotonic() + copy_patience
+  while @doubt_from != 0 {
+    is_last_look = Clock.monotonic() >= deadline
+    files = log_files.list(@folder, @node)
+    if files is some(all) and @notice_skipped(all[..@count_passed(all)]) is none { return }
+    if is_last_look { @doubt(0) } else { _ = tasks.sleep(settling_time) }
+  }
+}
+
+// How many of a listing's files are older than the lines that were read last. Those are in the
+// current file, or in its copy once it has been truncated.
+fn Follower.count_passed(self, files: [LogFile]) -> Size {
+  position = if @reading().has_fingerprint and @reading().is_intact() {
+    @position_in(files)
+  } else {
+    files.find_where(file => @has_unread_bytes(file) and @may_be_copy(file))
   }
 
+  max(position else 0, files.find_last_where(file => @is_finished(file.stat)) else 0)
+}
+
+fn Follower.notice_late_write(edit self) -> Bool {
+  is_late = @previous is some(previous) and previous.has_more() and previous.is_intact()
+  if is_late { @doubt(@previous_end) }
+  is_late
+}
+
+// Nothing says where in the stream such a file's lines belong, so all of it is in doubt.
+fn Follower.notice_skipped(edit self, passed: [LogFile]) -> Hole? {
+  file = try passed.first_where(file => @has_unread_bytes(file))
+  if not @may_be_copy(file) { @doubt(0) }
+  :skipped(file.name)
+}
+
+// The same goes for a compressed or dated file, unless it's one that was read under another name.
+fn Follower.notice_unreadable(edit self) -> Hole? {
+  names = log_files.list_unreadable(@folder, @node)
+  for name in names {
+    was_read = io.stat_no_follow("{@folder}/{name}") is some(stat)
+      and (@is_finished(stat) or @current is some(current) and current.is_in(stat))
+    if not was_read { @doubt(0) }
+  }
+
+  :unreadable(try names.first())
+}
+
+// True if the file agrees with what was read of the current one, or has moved since it was listed.
+fn Follower.may_be_copy(self, file: LogFile) -> Bool {
+  opened = Reading.open(@folder, file) catch io.Error(_) { return false }
+  var other = opened else return true
+  other.resume_from(@reading())
+}
+
+fn Follower.has_unread_bytes(self, file: LogFile) -> Bool {
+  file.stat.size > 0 and not @is_finished(file.stat)
+}
+
+fn Follower.advance(edit self) -> Progress {
+  if @notice_late_write() { fail Break.late_write }
   edit current = @current else return @begin()
   bytes = current.peek() else return @recover_from_truncation()
 
@@ -105,6 +180,7 @@ fn Follower.advance(edit self) -> Progress {
 
 fn Follower.accept(edit self, bytes: [u8]) {
   @reading().accept(bytes)
+  @size_read += bytes.size
   if @may_be_copy_until is not none { @may_be_copy_until = Clock.monotonic() + copy_patience }
 }
 
@@ -114,7 +190,7 @@ fn Follower.begin(edit self) -> Progress {
   progress = @open_oldest()
 
   // This comes second, or a file that was compressed between the two looks would escape both.
-  if log_files.find_unreadable(@folder, @node) is some(hole) { fail hole }
+  if @notice_unreadable() is some(hole) { fail hole }
   progress
 }
 
@@ -160,6 +236,7 @@ fn Follower.move_to_next_file(edit self) -> Progress {
 
   @finished.push(@reading().stat())
   @previous = replace(edit @current, next)
+  @previous_end = @size_read
   @may_be_copy_until = copy_deadline(newer[0])
   if position is none { :replaced } else { :moved_on }
 }
@@ -202,18 +279,18 @@ fn Follower.position_in(self, files: [LogFile]) -> Size? {
 // Returns the files that are newer than all the finished ones, oldest first.
 fn Follower.list_unread(self) -> List<LogFile>? {
   var files = try log_files.list(@folder, @node)
-  if files.find_last_where(file => @is_finished(file)) is some(index) {
+  if files.find_last_where(file => @is_finished(file.stat)) is some(index) {
     files.remove_range(0, index + 1)
   }
 
   files
 }
 
-fn Follower.is_finished(self, file: LogFile) -> Bool {
+fn Follower.is_finished(self, file: io.Stat) -> Bool {
   // `cp a.log a.log.1` puts new lines in the file that was read last, and keeps its inode.
-  if @previous is some(previous) and previous.is_in(file.stat) {
-    return file.stat.size == 0 or previous.is_intact()
+  if @previous is some(previous) and previous.is_in(file) {
+    return file.size == 0 or previous.is_intact()
   }
 
-  @finished.has(file.stat)
+  @finished.has(file)
 }

@@ -54,18 +54,12 @@ pub fn find_gap(files: [LogFile], node: Str) -> Hole? {
   none
 }
 
-// Looks for a rotated file that `list` leaves out.
-pub fn find_unreadable(folder: Path, node: Str) -> Hole? {
-  for name in io.list_names(folder) {
-    is_left_out = match age_of(name, node) {
-      some(age) => age >= 0 and is_link_to_nothing("{folder}/{name}")
-      none => looks_rotated(name, node)
-    }
-
-    if is_left_out { return :unreadable(name) }
-  }
-
-  none
+// Returns the names of the rotated files that `list` leaves out.
+pub fn list_unreadable(folder: Path, node: Str) -> List<Text> {
+  io.list_names(folder).filter(name => match age_of(name, node) {
+    some(age) => age >= 0 and is_link_to_nothing("{folder}/{name}")
+    none => looks_rotated(name, node)
+  })
 }
 
 // True of a name with a number, a date or a compressor's ending after NODE.log.

@@ -561,6 +561,15 @@ test "a witness is unsure of a log that only carried a message, even when it's s
   })
 }
 
+test "a line that's begun before a loss and ended after it is in doubt" with scenarios {
+  with_logs("@start\n@set role=lea", "", "", () => {
+    process = start_command("--forbid role=leader logs a")
+    wait(100ms)
+    change_unseen(() => overwrite("der\n"))
+    expect outcome(process).stdout.ends_with("a:2  entered  @set role=leader\n{unsure("a")}")
+  })
+}
+
 // What becomes of a.log's lines, and whether a.log is then a new file or an emptied one.
 type Fate = numbered | dated | compressed | destroyed
 data Turn { fate: Fate, is_copied: Bool, is_seen_first: Bool, is_idle_after: Bool }
@@ -757,6 +766,29 @@ test "each line is read once, whichever file operation a rotation comes before" 
     if interruption is none { write_through_rotation(is_copied) }
     stdout = "Witness: a was in the forbidden state.\n  a:5  entered  @set role=leader\n"
     expect outcome(process) == CommandResult { exit_code: 1, stdout }
+  })
+}
+
+test "a rotation that loses nothing leaves no doubt, whichever file operation it comes before"
+    with scenarios {
+  is_copied = each(false, true)
+  operation = each(1..=200)
+
+  // This line differs from the one after the rotation, or a truncation would leave no trace.
+  with_logs("1 @set role=leader\n", "", "", () => {
+    write_file("logs/a.log.2", "@start\n")
+    write_file("logs/a.log.1", "@send m1\n")
+    (result, interruption) = sim.pause_at_file_operation(
+      operation,
+      1m,
+      () => check("--forbid role=leader logs a"),
+      _ => write_through_rotation(is_copied),
+    )
+
+    if operation == 1 { expect interruption is not none }
+    if operation == 200 { expect interruption is none }  // So no operation was left out.
+    stdout = "Witness: a was in the forbidden state.\n  a:3  entered  1 @set role=leader\n"
+    expect result.exit_code == 1 and result.stdout == stdout
   })
 }
 

@@ -1,11 +1,13 @@
-// The text of a witness. It's made from the logs' contents alone, so it's the same on every run.
+// The text of a witness. It's made from the logs' contents alone, so it's the same on every run
+// that loses no lines.
 import printf
 import ./cluster { Cluster, Problem }
 import ./witness { Witness }
 
 // Lists the line at which each node of the cast entered its forbidden state, and the line that
-// each node had reached at the witness's moment, if that's another one.
-pub fn describe_witness(cluster: Cluster, witness: Witness) -> Text uses nothing {
+// each node had reached at the witness's moment, if that's another one. `unsure` has the nodes
+// whose logs may have lost lines before that moment.
+pub fn describe_witness(cluster: Cluster, witness: Witness, unsure: [Size]) -> Text uses nothing {
   claim result.starts_with("Witness: ")
 
   var rows = List<(Text, Text)>()
@@ -24,6 +26,11 @@ pub fn describe_witness(cluster: Cluster, witness: Witness) -> Text uses nothing
 
   width = rows.map(((place, _)) => place.char_count()).max() else panic("there's a node")
   for (place, what) in rows { text.add("  {place.pad_end(width)}  {what}\n") }
+  for node in unsure {
+    name = cluster.detector.names[node]
+    text.add("Unsure: lines may be missing from {name}'s log, so this witness may be false.\n")
+  }
+
   text
 }
 

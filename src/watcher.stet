@@ -6,14 +6,12 @@ import tasks
 import ./changes { Changes }
 import ./cluster { Cluster, Problem }
 import ./detector { Finding }
-import ./follower { Break, Follower, Progress }
+import ./follower { Break, Follower, Progress, settling_time }
 import ./log_files { Hole }
 import ./reminders { Reminders, Wait }
 import ./report
 import ./rule { Rule }
-
-// How long to leave a rotation before looking at its files again.
-const settling_time = 10ms
+import ./witness { Witness }
 
 const all_clear = "No witness.\n"
 
@@ -83,7 +81,7 @@ pub fn Watcher.conclude(edit self) -> Verdict {
 
   claim if succeeds { Watcher.read_to_ends returned _ }
   claim if succeeds { (result is :clear) == (io.printed() == all_clear.bytes) }
-  claim before report.describe_witness(cluster, witness) {
+  claim before report.describe_witness(cluster, witness, _) {
     cluster.detector.is_first_so_far(witness)
   }
 
@@ -94,7 +92,7 @@ pub fn Watcher.conclude(edit self) -> Verdict {
   }
 
   if finding is some(first) {
-    io.write_stdout(report.describe_witness(@cluster, first.witness))
+    io.write_stdout(@describe(first.witness))
     :witnessed
   } else if not @cluster.is_fully_checked() {
     io.write_stdout("No witness in the part of the logs that could be checked.\n")
@@ -161,6 +159,20 @@ fn Watcher.find(edit self) -> Finding? {
   finding
 }
 
+fn Watcher.describe(edit self, witness: Witness) -> Text {
+  var unsure = List<Size>()
+  for node, position in witness.cut {
+    line = @cluster.line_at(node, position) else continue
+    edit follower = @followers[node]
+
+    // Files that can't be listed stop the reading, but are no sign of a loss before that.
+    follower.look_back() catch _ {}
+    if follower.is_in_doubt(line.end) { unsure.push(node) }
+  }
+
+  report.describe_witness(@cluster, witness, unsure)
+}
+
 fn is_certain(finding: Finding?) -> Bool { finding is some(found) and found.is_first() }
 
 // What's said here depends on timing, so it stays off standard output.
@@ -174,7 +186,7 @@ fn Watcher.remind(edit self, finding: Finding?, stalled: [Size]) {
         awaited = finding?.awaited else panic("it has a witness")
         names = report.list_names(@cluster, awaited.filter(node => not stalled.has(node)))
         warn("found a witness, but more lines from {names} could give an earlier one")
-        io.print_error(report.describe_witness(@cluster, witness).trim_end())
+        io.print_error(@describe(witness).trim_end())
       }
     }
   }
