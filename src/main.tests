@@ -309,6 +309,40 @@ test "quotes that don't enclose an event have no effect" with scenarios {
   })
 }
 
+fn cleared_without(settings: [Str]) -> CommandResult {
+  stderr = settings.map(setting => "both-led: no log sets {setting}\n").join("")
+  CommandResult { stdout: all_clear, stderr }
+}
+
+test "the all clear names a misspelt key or value" with scenarios {
+  with_logs(later_leader, later_leader, "", () => {
+    expect check("--forbid role=leader&role=leader --same trem logs a b")
+      == cleared_without(["trem"])
+    expect check("--forbid role=Leader&role=Leader logs a b") == cleared_without(["role=Leader"])
+  })
+}
+
+test "the all clear names a value that single quotes have spoiled" with scenarios {
+  log = "'@start role=follower'\n'@set role=leader'\n"
+  with_logs(log, log, "", () => { expect check_pair() == cleared_without(["role=leader"]) })
+}
+
+test "what no log sets is named once, in the order of the command line" with scenarios {
+  with_logs(later_leader, "@start\n@send m1 sent=1\nsaid=1\n", "", () => {
+    forbidden = "b: term=7 sent=1 role!=king said!=1 & role=leader sent=2 role= term=7"
+    expect check("--same zone --same said --same term --forbid '{forbidden}' logs a b")
+      == cleared_without(["term=7", "sent", "said", "role=", "zone"])
+  })
+}
+
+test "what no log sets isn't named without the all clear" with scenarios {
+  with_logs(later_leader, "@start\n@oops\n", "", () => {
+    stderr = "both-led: unchecked from b:2: expected @start, @set, @send or @recv\n"
+    expect check("--forbid error=yes logs a b")
+      == CommandResult { exit_code: 3, stdout: partly_checked, stderr }
+  })
+}
+
 test "a reused id leaves no verdict" with scenarios {
   with_logs("{log_a}@start\n@send m1\n", log_b, log_c("m1"), () => {
     stderr = "both-led: a:7: m1 was sent before, and each message needs an id of its own\n"
