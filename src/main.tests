@@ -866,6 +866,7 @@ fn random_run(edit rng: random.Rng, node_count: Size, forbidden: model.Rule) -> 
     expected: CommandResult {
       exit_code: if first is none { 0 } else { 1 },
       stdout: model.verdict_text(first, written),
+      stderr: if first is none { model.unset_text(forbidden, events) } else { "" },
     },
   }
 }
@@ -879,7 +880,12 @@ test "every line that's printed is the model's, for any rule and cluster" (seed:
     with scenarios {
   var rng = random.new(seed)
   node_count = Size(each(1..=5))
-  forbidden = model.random_rule(edit rng, node_count)
+  forbidden = if each(false, true) {
+    model.misspelt_rule(edit rng, node_count)
+  } else {
+    model.random_rule(edit rng, node_count)
+  }
+
   drawn = random_run(edit rng, node_count, forbidden)
   with_logs("", "", "", () => { expect drawn.check_finished() == drawn.expected })
 }

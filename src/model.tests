@@ -97,6 +97,21 @@ pub fn random_rule(edit rng: random.Rng, node_count: Size) -> Rule {
   Rule { text: parts.join(" & "), same: keys[..[0, 0, 1, 1, 2, 2, 3][rng.below(7)]] }
 }
 
+// The same, with a few slips in the spelling of its keys and values.
+pub fn misspelt_rule(edit rng: random.Rng, node_count: Size) -> Rule {
+  rule = random_rule(edit rng, node_count)
+  Rule {
+    text: rule.text.words().list().map(word => misspell(edit rng, word)).join(" "),
+    same: rule.same.map(key => misspell(edit rng, key)),
+  }
+}
+
+fn misspell(edit rng: random.Rng, word: Str) -> Text {
+  slips = [("role", "Role"), ("leader", "Leader"), ("term", "trem"), ("zone", "zon"), ("=1", "=")]
+  (right, wrong) = slips[rng.below(slips.size)]
+  word.replace(right, wrong)
+}
+
 fn value_after(lines: [Line], key: Str) -> Text? {
   for line in reverse lines {
     if line is :start(pairs) | :set(pairs)
@@ -235,4 +250,24 @@ pub fn verdict_text(first: Witness?, logs: [Written]) -> Text {
 
   width = rows.map(row => row.0.size).max() else panic("there's a node")
   "Witness: {heading}.\n" + rows.map(row => "  {row.0.pad_end(width)}  {row.1}\n").join("")
+}
+
+// What the all clear has to come with: the rule's keys and wanted values that no log sets.
+pub fn unset_text(rule: Rule, logs: [List<Line>]) -> Text {
+  var pairs = Pairs(), unset = List<Text>()
+  for line in logs.flat_map(log => log) {
+    if line is :start(set) | :set(set) { pairs.extend(set) }
+  }
+
+  for word in "{rule.text} {rule.same.join(" ")}".words() {
+    if word == "&" or word.ends_with(":") { continue }
+    key = word.cut('=').0.trim_suffix("!")
+    if not pairs.any(pair => pair.0 == key) {
+      unset.push_unique(key)
+    } else if word.starts_with("{key}=") and not pairs.any(pair => "{pair.0}={pair.1}" == word) {
+      unset.push_unique(word)
+    }
+  }
+
+  unset.map(setting => "both-led: no log sets {setting}\n").join("")
 }
