@@ -3,7 +3,6 @@
 - **Should a compressed file or a dated copy put all of a log in doubt?** It does, even beside a replacement whose place is known, since the watcher doesn't open it and so can't tell which lines it has. The cost is that under logrotate's `compress`, a witness from before the first rotation can be marked `Unsure:` too.
 - **Should copying and truncating put a log in doubt?** What a node writes between the two is destroyed. The watcher takes such a rotation to lose nothing, even if it read lines that the copy lacks, so there's no `Unsure:` line and the all clear is still given.
 - **Which other names are part of a log?** a.log.bak, a.log.old, a.1.log and a-2027-01-08.log are ignored, since they could as well be a spare copy or another node's log. So are the files beside a link's target in a subfolder. If one is really a's older file, and a.log begins with `@start`, it's passed over in silence, and the all clear may be wrong.
-- **Should a rule get the all clear if no log ever sets one of its keys or values?** It does, with no warning, since that's right for a rule like `error=yes`. But it also hides a slip such as `--same trem` or `term>=1`, and a log whose color codes or single quotes end up in its values.
 - **Should a reused id take back a witness?** A watcher that has printed its witness and ended never sees an id that's reused later, while `--once` on the finished logs gives no verdict. That strains rule 4. The alternative is to keep a witness that comes before the second sending, though one of its receipts may be of that sending.
 
 ## Rules that must always hold
@@ -20,10 +19,12 @@
 11. While a quiet log could still give an earlier witness, the one so far goes to standard error. Standard output gets the first witness once it's certain, or when the watcher is stopped.
 12. A node keeps its state until its next `@start`, since no log records a crash. So a plain rule about two leaders fires after a leader is killed and replaced, and `--same term` doesn't.
 13. A witness with no `Unsure:` line includes no line that follows a loss which the watcher noticed. Doubt never changes which witness is first.
+14. The all clear always comes with word of each key, and each wanted value, that no log sets.
 
 ## Other rules
 - A run checks one rule, so a second `--forbid` is refused. Each `--same` takes one key, which can't be empty or have white space, `=` or `,` in it.
 - A key that isn't set meets no condition, not even `!=`, and can't be shared under `--same`.
+- What no log sets is named once each, in the order of the rule's text and then of the `--same` keys. Any `KEY=VALUE` of any node's `@start` or `@set` counts as set, even if the part names another node, or the same event goes on to give that key another value.
 - If several choices of nodes are forbidden at the first witness's moment, it names the one whose nodes come first by name, part by part.
 - A log counts up to its first bad line and no further: an unknown or malformed event, an event in quotes, a sender that isn't listed, or a first event that isn't `@start`. The other logs are still followed, and the watcher ends when none is left. A witness doesn't wait for such a log, or for one that's held up by it.
 - The same goes for a log that can't be read, that has a hole, that's rotated away faster than it's read, or whose rotated file grows after the node has written to the next one.

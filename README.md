@@ -43,10 +43,18 @@ Any other word that starts with `@` and a letter is a misspelt event, and makes 
 
 An event inside double quotes, as in `msg="@set role=leader"` or in JSON, makes a bad line too, and standard error says where. It's inside them if an odd number of `"` come before its `@` on the line, and another comes after it. A `"` counts even after a backslash, so one that's escaped earlier on the line can hide the quoting. `msg="@start"` is an event in quotes too: after an odd number of `"`, a `@start` may be followed at once by a `"`. That goes for no other event's name, so `msg="@set"` is plain text.
 
-**Other wrappings aren't recognized.** With single quotes, brackets or color codes, what closes them is read as part of the event: `'@set role=leader'` sets the role to `leader'`, with no warning. So have the logger end the line with the event.
+**Other wrappings aren't recognized.** With single quotes, brackets or color codes, what closes them is read as part of the event: `'@set role=leader'` sets the role to `leader'`. The only warning is the all clear's `no log sets role=leader`, if no other line does. So have the logger end the line with the event.
 
 ## Rules
-A rule has parts joined by `&`, and each part describes a different node. A part lists conditions, `KEY=VALUE` or `KEY!=VALUE`, and may name its node, as in `a: role=leader & role=candidate voted!=a`. With `--same KEY`, the nodes also have to agree on that key. Repeat it for each key. Check your spelling, since a key or a value that no log sets just never matches.
+A rule has parts joined by `&`, and each part describes a different node. A part lists conditions, `KEY=VALUE` or `KEY!=VALUE`, and may name its node, as in `a: role=leader & role=candidate voted!=a`. With `--same KEY`, the nodes also have to agree on that key. Repeat it for each key.
+A key or a value that no log sets never matches. That's right for a rule like `error=yes`, but it may be a slip, so with the all clear standard error names each one:
+
+    $ tmp/main --once --forbid 'role=Leader & role=Leader' --same trem example a b c
+    both-led: no log sets role=Leader
+    both-led: no log sets trem
+    No witness.
+
+A value is only named if its key is set somewhere, and the value of a `!=` isn't looked for.
 
 ## The first witness
 The first witness is the one with the fewest events behind it. Standard output gets it as soon as no log could still give an earlier one. A quiet log, such as a dead node's, can leave that open. Then the earliest so far is shown on standard error after a second, and standard output gets the answer when you stop the watcher.
@@ -75,6 +83,7 @@ The rest is about the events once they've been read from the logs, and the rule 
 - **If the events that the search has been given allow a witness, it finds the first.** That holds whatever order they came in and however often it looked. The search always ends, and no two witnesses tie for first.
 - **Once the search calls a witness certain, no later event changes it.**
 - **The all clear is given exactly when there's no witness and every log was checked to its end.** That means no log was given up, each has an event, none ends in half a line, and the search was given every event that was read, once and in order. It also means that the code that reads each log's files said there was no more. The verdict reads `No witness.` only then, and once the command line has been read, nothing else exits with 0.
+- **The all clear, and no other verdict, reports what no log sets.** That's exactly the keys of the rule and of `--same` that no event sets, and the wanted values that no event gives to the other keys. The wording of those lines, their order and that each comes once are only tested.
 
 These proofs don't rule out a crash, or running out of memory.
 
@@ -84,6 +93,6 @@ These proofs don't rule out a crash, or running out of memory.
 - That a receipt is held back no longer than until its sending is read, and that a witness is printed as soon as it's certain. That includes working out which logs can't go on after a bad line.
 - The text of a witness: the names, the `entered` and `reached` lines, their numbers, and the `Unsure:` lines.
 
-For those, generated runs of one to five nodes, with rules of up to four parts and three `--same` keys, go through the whole program. Some are written and rotated while it follows them, and some have a damaged log. The exit code and all of standard output are compared with a model that tries every moment and every choice of nodes.
+For those, generated runs of one to five nodes, with rules of up to four parts and three `--same` keys, go through the whole program. Some are written and rotated while it follows them, and some have a damaged log. The exit code and all of standard output are compared with a model that tries every moment and every choice of nodes. So is standard error, for logs that are finished and whole.
 
 A million events from five nodes take under a second and 200 MB, since every event stays in memory. With `--same` and nodes that never hear from each other, they take about four seconds and 300 MB. The time grows with the number of ways to choose the rule's nodes: with thirty nodes and two parts, they took half a minute. It also grows with the square of a log's rotated files: a thousand took 14 seconds.

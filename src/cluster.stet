@@ -1,8 +1,8 @@
 // Turns the bytes of the nodes' logs into events for the detector. A receipt is held back, with
 // all that follows it in its log, until its sending has been read.
 import ./detector { Detector, Finding }
-import ./events { Event }
-import ./rule { Rule }
+import ./events { Assignment, Event }
+import ./rule { Need, Rule }
 
 // Lines are numbered from the start of a node's whole log, across its rotated files. `end` counts
 // its bytes in the same way, up to and including this line's newline.
@@ -33,12 +33,15 @@ type NodeLog {
 pub type Cluster {
   pub readonly detector: Detector,
   logs: List<NodeLog>,
+  unmet: List<Need>,
   new_problems: List<Problem> = [],
 }
   claim @logs.size == @detector.names.size
 
   // The detector gets each log's events once and in order, and only an abandoned log loses any.
   claim every node, log in @logs { is_released_from(log, @detector.matches.events[node]) }
+
+  claim every need: Need { @unmet.has(need) == @detector.leaves_unmet(need) }
 
   claim every method {
     @logs.size == (old @logs).size and every node, log in old @logs {
@@ -53,7 +56,8 @@ spec fn is_released_from(log: NodeLog, released: [Event]) -> Bool {
 }
 
 pub fn Cluster.new(rule: Rule, names: [Text]) -> Cluster {
-  Cluster { detector: Detector.new(rule, names), logs: List.filled(names.size, NodeLog {}) }
+  logs = List.filled(names.size, NodeLog {})
+  Cluster { detector: Detector.new(rule, names), logs, unmet: rule.needs() }
 }
 
 // Takes the next bytes of a node's log, which may end in the middle of a line.
@@ -180,8 +184,28 @@ fn Cluster.release_next(edit self, node: Size) -> Bool {
     }
   }
 
-  if is_added { _ = log.held.pop_front() }
-  is_added
+  if not is_added { return false }
+  if event is :start(assignments) | :set(assignments) {
+    @unmet.retain(need => not assignments.any(assignment => meets(assignment, need)))
+  }
+
+  _ = log.held.pop_front()
+  true
+}
+
+fn meets(assignment: Assignment, need: Need) -> Bool {
+  assignment.key == need.key and (need.value is none or need.value == assignment.value)
+}
+
+// The keys that the rule needs and no log sets, and the values that it needs of the other keys.
+pub fn Cluster.unset(self) -> List<Need> {
+  claim every need: Need {
+    result.has(need)
+      == (@detector.leaves_unmet(need)
+        and (need.value is none or not @detector.leaves_unmet(Need { key: need.key, value: none })))
+  }
+
+  @unmet.filter(need => need.value is none or not @unmet.has(Need { key: need.key, value: none }))
 }
 
 fn NodeLog.first_held_number(self) -> Size { @event_lines[@event_lines.size - @held.size].number }

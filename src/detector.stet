@@ -6,7 +6,7 @@ import ./history { History, Step }
 import ./lead { Goal, Lead }
 import ./matches { Matches }
 import ./meaning
-import ./rule { Cast, Rule }
+import ./rule { Cast, Need, Rule }
 import ./search { is_within }
 import ./witness { Witness }
 
@@ -44,6 +44,11 @@ pub spec fn Detector.is_first_so_far(self, found: Witness?) -> Bool {
       }
     }
   }
+}
+
+// True if the rule has this need, and none of the events that have been added meets it.
+pub spec fn Detector.leaves_unmet(self, need: Need) -> Bool {
+  meaning.is_unmet(@matches.rule, @matches.events, need)
 }
 
 // The witness that has no rival left.

@@ -1,7 +1,7 @@
 // What the rules mean, in terms of the logged events alone. Only claims use this, and it calls none
 // of the code that it judges.
 import ./events { Assignment, Event }
-import ./rule { Rule }
+import ./rule { Need, Rule }
 
 // A key's value after these assignments, if it was `before` without them.
 pub spec fn assigned(assignments: [Assignment], key: Text, before: Text?) -> Text? {
@@ -102,4 +102,26 @@ pub proof fn order_is_total(cast: [Size], cut: [Size], other_cast: [Size], other
   claim is_before(cast, cut, other_cast, other_cut)
     or is_before(other_cast, other_cut, cast, cut)
     or (cast == other_cast and cut == other_cut)
+}
+
+// True of each key of the rule or of --same, and of each value that follows a plain `=`.
+pub spec fn is_needed(rule: Rule, need: Need) -> Bool {
+  need.value is none and rule.same.has(need.key) or any part in rule.parts {
+    any condition in part.conditions {
+      condition.key == need.key
+        and (need.value is none or not condition.is_negated and need.value == condition.value)
+    }
+  }
+}
+
+pub spec fn sets(event: Event, need: Need) -> Bool {
+  event is :start(assignments) | :set(assignments) and any assignment in assignments {
+    assignment.key == need.key and (need.value is none or need.value == assignment.value)
+  }
+}
+
+pub spec fn is_unmet(rule: Rule, logs: [List<Event>], need: Need) -> Bool {
+  is_needed(rule, need) and every log in logs {
+    every event in log { not sets(event, need) }
+  }
 }

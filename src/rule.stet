@@ -13,6 +13,9 @@ pub data Part { node: Size?, conditions: List<Condition> } where conditions.size
 // The nodes also have to agree on the value of each key in `same`.
 pub data Rule { parts: List<Part>, same: List<Text> }
 
+// A key that a rule needs some log to set, to this value if there is one.
+pub data Need { key: Text, value: Text? }
+
 // The node that plays each part.
 pub type Cast = List<Size>
 
@@ -90,6 +93,24 @@ pub fn Rule.match_part(self, part: Size, state: State) -> List<Text>? {
   var values = List<Text>()
   for key in @same { values.push(try state.get(key)) }
   values
+}
+
+// Returns each need once, in the order of the rule's text and then of the shared keys.
+pub fn Rule.needs(self) -> List<Need> {
+  claim every need: Need { result.has(need) == meaning.is_needed(self, need) }
+
+  var needs = List<Need>()
+  for part in @parts {
+    for condition in part.conditions {
+      needs.push_unique(Need { key: condition.key, value: none })
+      if not condition.is_negated {
+        needs.push_unique(Need { key: condition.key, value: condition.value })
+      }
+    }
+  }
+
+  for key in @same { needs.push_unique(Need { key, value: none }) }
+  needs
 }
 
 // True if the nodes of equal parts are in rising order.

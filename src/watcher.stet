@@ -10,7 +10,7 @@ import ./follower { Break, Follower, Progress, settling_time }
 import ./log_files { Hole }
 import ./reminders { Reminders, Wait }
 import ./report
-import ./rule { Rule }
+import ./rule { Need, Rule }
 import ./witness { Witness }
 
 const all_clear = "No witness.\n"
@@ -85,6 +85,13 @@ pub fn Watcher.conclude(edit self) -> Verdict {
     cluster.detector.is_first_so_far(witness)
   }
 
+  // The all clear, and nothing else, comes with word of what no log sets.
+  claim if succeeds and result is :clear {
+    every need in @cluster.unset() { report_unset(need) called }
+  }
+
+  claim if succeeds and result is not :clear { report_unset never called }
+
   @read_to_ends()
   finding = @find()
   if not is_certain(finding) {
@@ -98,6 +105,7 @@ pub fn Watcher.conclude(edit self) -> Verdict {
     io.write_stdout("No witness in the part of the logs that could be checked.\n")
     :partly_checked
   } else {
+    for need in @cluster.unset() { report_unset(need) }
     io.write_stdout(all_clear)
     :clear
   }
@@ -194,6 +202,11 @@ fn Watcher.remind(edit self, finding: Finding?, stalled: [Size]) {
 
 fn Watcher.report_unchecked(self, problem: Problem) {
   warn("unchecked from {report.describe_problem(@cluster, problem)}")
+}
+
+fn report_unset(need: Need) {
+  suffix = if need.value is some(value) { "={value}" } else { "" }
+  warn("no log sets {need.key}{suffix}")
 }
 
 pub fn warn(message: Str) {
