@@ -2,16 +2,14 @@
 ## Open questions
 - **Should a compressed file or a dated copy put all of a log in doubt?** It does, even beside a replacement whose place is known, since the watcher doesn't open it and so can't tell which lines it has. The cost is that under logrotate's `compress`, a witness from before the first rotation can be marked `Unsure:` too.
 - **Should copying and truncating put a log in doubt?** What a node writes between the two is destroyed. The watcher takes such a rotation to lose nothing, even if it read lines that the copy lacks, so there's no `Unsure:` line and the all clear is still given.
-- **Which other names are part of a log?** a.log.bak, a.log.old, a.1.log and a-2027-01-08.log are ignored, since they could as well be a spare copy or another node's log. So are the files beside a link's target in a subfolder. If one is really a's older file, and a.log begins with `@start`, it's passed over in silence, and the all clear may be wrong.
-- **Should a reused id take back a witness?** A watcher that has printed its witness and ended never sees an id that's reused later, while `--once` on the finished logs gives no verdict. That strains rule 4. The alternative is to keep a witness that comes before the second sending, though one of its receipts may be of that sending.
 
 ## Rules that must always hold
 1. A witness never includes a message's receipt without its sending.
 2. A witness is real: at its moment, the nodes that it names are in the forbidden states. That goes by the lines that were read, and rule 13 covers those that were lost.
 3. If the logs allow a forbidden moment, the watcher finds it.
-4. The same logs give the same first witness, however their writes were interleaved or delayed.
+4. The same logs give the same first witness, however their writes were interleaved or delayed. An id that's reused after the watcher has printed its witness and ended doesn't take the witness back.
 5. Wall clock times have no effect on the verdict.
-6. A restart or a rotation doesn't make the watcher skip a line that's still on the disk, or read one twice.
+6. A restart or a rotation doesn't make the watcher skip a line that's still on the disk, or read one twice. Unread lines in a compressed or dated copy aren't fetched, and count as lost.
 7. The watcher doesn't give the all clear for logs that it couldn't check to their ends.
 8. A prefix with no `@` or `"` in it never changes the verdict, whether or not it ends in a space. The one exception is a misspelt event, which is plain text if the prefix touches it.
 9. A log with an event in quotes never gets the all clear. On each line, that means the one event that counts.
@@ -20,6 +18,7 @@
 12. A node keeps its state until its next `@start`, since no log records a crash. So a plain rule about two leaders fires after a leader is killed and replaced, and `--same term` doesn't.
 13. A witness with no `Unsure:` line includes no line that follows a loss which the watcher noticed. Doubt never changes which witness is first.
 14. The all clear always comes with word of each key, and each wanted value, that no log sets.
+15. Names such as a.log.old and a.1.log, and files beside a link's target, aren't part of a log.
 
 ## Other rules
 - A run checks one rule, so a second `--forbid` is refused. Each `--same` takes one key, which can't be empty or have white space, `=` or `,` in it.
@@ -30,7 +29,7 @@
 - The same goes for a log that can't be read, that has a hole, that's rotated away faster than it's read, or whose rotated file grows after the node has written to the next one.
 - A receipt whose sending isn't logged holds up the rest of its log. A line counts once its newline is written. A wait for either, or for a log's first event, is mentioned after a second, and leaves the logs partly checked if it's still open at the end.
 - With `--once`, or once the run is ending, a log is read for at most twice what was left of it, and 1 MiB more. One that's still growing then is partly checked.
-- A reused id ends the run with no verdict as soon as it's reached. The first witness may have been printed before that line was written.
+- A reused id ends the run with no verdict as soon as it's reached.
 - What's before a line's last `@start` is dropped, even an event in quotes, because a killed node may leave half a line. Zero bytes are dropped too.
 - If NODE.log begins by repeating NODE.log.1, or that file is empty, the watcher waits three seconds for a truncation before it takes them to be separate.
 - A skipped number is a hole once it has lasted three seconds, since a rotation leaves one free for a moment. The numbers may end at 1 or at 0, and NODE.log itself may be absent.

@@ -35,7 +35,7 @@ An event begins at `@start`, `@set`, `@send` or `@recv`, followed by white space
 | `@send ID [anything]` | It's about to send a message. Log a broadcast once |
 | `@recv ID from NODE [anything]` | It got one. Messages may be lost, reordered or duplicated |
 
-A node must never log two sendings with one id, even after a restart or for a retry.
+A node must never log two sendings with one id, even after a restart or for a retry. If an id is reused after the watcher has printed its witness and ended, that doesn't take the witness back, though a new run on those logs gives no verdict.
 
 The first event on a line is the one that counts, and the rest of the line belongs to it. But a line's last `@start` outranks what's before it, so keep that word out of other text.
 
@@ -72,7 +72,9 @@ If a lost line was a receipt, a witness from later in that log may be false. So 
 
 If a compressed file, a dated copy or an older numbered file turns up, the watcher can't tell where the loss was, and all of that log's lines are in doubt.
 
-It can't tell that a file was overwritten before it had read any of it, or with the very lines that it had read. Nor can it tell that a log's oldest files were removed before it started, or have names like a.log.old, if what's left begins with `@start`.
+It can't tell that a file was overwritten before it had read any of it, or with the very lines that it had read. Nor can it tell that a log's oldest files were removed before it started, if what's left begins with `@start`, or that a node wrote between a copy and its truncation.
+
+Unread lines in a compressed or dated copy aren't fetched, and count as lost. Names such as a.log.old and a.1.log aren't part of a log, and nor are the files beside a link's target. If one is really a's older file, it's passed over in silence, and the all clear may be wrong.
 
 ## What's proved
 The parser never takes a line for plain text if it has `@start`, `@set`, `@send` or `@recv` followed by white space or the line's end. It gives an event or refuses the line. It always refuses a line whose last `@start` is in quotes, as in `msg="@start"`. Which it does with other lines, and what's done with its answer, is only tested.

@@ -150,6 +150,27 @@ test "other files with a name like the log's aren't holes" {
   expect follower.read_to_end() == "one "
 }
 
+test "the files beside a link's target aren't part of the log" {
+  io.make_folders("logs/run")
+  io.save("logs/run/a.log.1", "one ")
+  io.save("logs/run/a.log", "two ")
+  file_details.make_symlink("run/a.log", "logs/a.log")
+  var follower = Follower.new("logs", "a")
+  expect follower.read_to_end() == "two "
+}
+
+test "what was unread isn't fetched from a compressed or dated copy, and counts as lost" {
+  var follower = Follower.new("logs", "a")
+  append("a.log", "one ")
+  expect follower.catch_up() == "one "
+  append("a.log", "lost ")
+  append(each("a.log.1.gz", "a.log-20270108"), "one lost ")
+  truncate()
+  append("a.log", "three ")
+  expect follower.catch_up() == "|three "
+  expect follower.is_in_doubt("one t".size)
+}
+
 test "a link to nothing is a hole, unless it's the live file, which may be yet to come" {
   file_details.make_symlink("later", "logs/a.log")
   var follower = Follower.new("logs", "a")

@@ -343,6 +343,39 @@ test "what no log sets isn't named without the all clear" with scenarios {
   })
 }
 
+test "a witness from before a hole isn't unsure" with scenarios {
+  with_logs("@send m1\n", later_leader, "", () => {
+    write_file("logs/a.log.3", "@start role=leader\n")
+    write_file("logs/a.log.1", "@set role=follower\n")
+    result = check_pair()
+    expect result.exit_code == 1
+    expect result.stdout == """
+      Witness: a and b could have been in the forbidden states together.
+        a:1  entered  @start role=leader
+        b:2  entered  @set role=leader term=1
+
+      """
+  })
+}
+
+test "a.log.old and a.1.log aren't part of a log" with scenarios {
+  with_logs("@start role=follower\n", later_leader, "", () => {
+    for name in ["a.log.old", "a.1.log"] { write_file("logs/{name}", "@start role=leader\n") }
+    expect check_pair() == CommandResult { stdout: all_clear }
+  })
+}
+
+test "an id that's reused once the watcher has ended doesn't take its witness back" with scenarios {
+  with_logs("@start role=leader\n@send m1\n", told_by_a, "", () => {
+    process = start_command("--forbid role=leader&role=leader logs a b")
+    printed = outcome(process)
+    append("a", "@start\n@send m1\n")
+    wait(5s)
+    expect printed.exit_code == 1 and outcome(process) == printed
+    expect check_pair().exit_code == 2
+  })
+}
+
 test "a reused id leaves no verdict" with scenarios {
   with_logs("{log_a}@start\n@send m1\n", log_b, log_c("m1"), () => {
     stderr = "both-led: a:7: m1 was sent before, and each message needs an id of its own\n"
