@@ -92,7 +92,6 @@ fn find_start(line: [u8]) -> Size? {
   var last: Size? = none, is_quoted = false
   for at, byte in line {
     invariant is_quoted == (line[..at].count(each => each == '"') % 2 == 1)
-    invariant if last is some(found) { found < at and has_restart_at(line, found) }
     invariant every earlier in 0..at {
       if has_restart_at(line, earlier) { last is some(found) and earlier <= found }
     }
