@@ -70,7 +70,7 @@ If a lost line was a receipt, a witness from later in that log may be false. So 
 
     Unsure: lines may be missing from b's log, so this witness may be false.
 
-If a compressed file, a dated copy or an older numbered file turns up, the watcher can't tell where the loss was, and all of that log's lines are in doubt.
+If a compressed file, a dated copy or an older numbered file turns up, or an old file is changed, the watcher can't tell where the loss was, and all of that log's lines are in doubt.
 
 It can't tell that a file was overwritten before it had read any of it, or with the very lines that it had read. Nor can it tell that a log's oldest files were removed before it started, if what's left begins with `@start`, or that a node wrote between a copy and its truncation.
 
@@ -97,4 +97,4 @@ These proofs don't rule out a crash, or running out of memory.
 
 For those, generated runs of one to five nodes, with rules of up to four parts and three `--same` keys, go through the whole program. Some are written and rotated while it follows them, and some have a damaged log. The exit code and all of standard output are compared with a model that tries every moment and every choice of nodes. So is standard error, for logs that are finished and whole.
 
-A million events from five nodes take under a second and 200 MB, since every event stays in memory. With `--same` and nodes that never hear from each other, they take about four seconds and 300 MB. The time grows with the number of ways to choose the rule's nodes: with thirty nodes and two parts, they took half a minute. It also grows with the square of a log's rotated files: a thousand took 14 seconds.
+A million events from five nodes take under a second and about 200 MB, since every event stays in memory. With `--same` and nodes that never hear from each other, they take about four seconds and 300 MB. The time grows with the number of ways to choose the rule's nodes: with thirty nodes and two parts, they took half a minute. It also grows with the square of a log's rotated files: a thousand took 14 seconds.
