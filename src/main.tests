@@ -335,6 +335,15 @@ test "what no log sets is named once, in the order of the command line" with sce
   })
 }
 
+test "a key that quotes a restart doesn't get the all clear in silence" with scenarios {
+  key = `"@start"`
+  with_logs(later_leader, "@start\n@set {key}=1\n", "", () => {
+    expect check("--same '{key}' --forbid role=leader logs a") == cleared_without([key])
+    expect check("--same '{key}' --forbid role=leader logs a b")
+      == CommandResult { exit_code: 3, stdout: partly_checked, stderr: in_quotes("b:2") }
+  })
+}
+
 test "what no log sets isn't named without the all clear" with scenarios {
   with_logs(later_leader, "@start\n@oops\n", "", () => {
     stderr = "both-led: unchecked from b:2: expected @start, @set, @send or @recv\n"

@@ -26,13 +26,28 @@ test "a rule that could never match is refused" {
   expect parse(each("a: x=1 & a: x=2", "x=1 & x=1 & x=1 & x=1"), [], names) fails :too_few_nodes
 }
 
-test "every key of a rule that's accepted is one that a log can set" (word: Text) {
-  key = each("", "term") + each("", " ", "\t", "=", "!", "-") + each("", word)
+test "a log can set every key of a rule that's accepted, unless it quotes a restart" (word: Text) {
+  key = each("", "term") + each("", " ", "\t", "=", "!", "-") + each("", word, `"@start"`)
   (text, same): (Text, List<Text>) = each(("x=1", [key]), ("{key}=1", []))
   rule = parse(text, same, names) catch _ { return }
   for used in rule.same + rule.parts.flat_map(part => part.conditions.map(each => each.key)) {
-    expect events.parse("@set {used}=1") == :set([events.Assignment { key: used, value: "1" }])
+    line = "@set {used}=1"
+    if has_quoted_restart(used) {
+      expect events.parse(line) fails :in_quotes
+    } else {
+      expect events.parse(line) == :set([events.Assignment { key: used, value: "1" }])
+    }
   }
+}
+
+// Every other piece is inside quotes, unless it's the last.
+fn has_quoted_restart(key: Str) -> Bool {
+  pieces = key.split('"').list()
+  for index, piece in pieces[..pieces.size - 1] {
+    if index % 2 == 1 and piece.ends_with("@start") { return true }
+  }
+
+  false
 }
 
 test "each part is played by a different node" {
