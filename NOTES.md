@@ -1,7 +1,6 @@
 # Notes
 ## Open questions
-- **Should a compressed file or a dated copy put all of a log in doubt?** It does, even beside a replacement whose place is known, since the watcher doesn't open it and so can't tell which lines it has. The cost is that under logrotate's `compress`, a witness from before the first rotation can be marked `Unsure:` too.
-- **Should copying and truncating put a log in doubt?** What a node writes between the two is destroyed. The watcher takes such a rotation to lose nothing, even if it read lines that the copy lacks, so there's no `Unsure:` line and the all clear is still given.
+- **Where is a condition with no `=` split, if it has several of `<` and `>`?** At the first, so that slips such as `term>>3` and `1<term<5` are refused. The cost is that `a->b>3` is refused too, and has to be written `a->b>=4`.
 
 ## Rules that must always hold
 1. A witness never includes a message's receipt without its sending.
@@ -19,11 +18,22 @@
 13. A witness with no `Unsure:` line includes no line that follows a loss which the watcher noticed. Doubt never changes which witness is first.
 14. The all clear always comes with word of each key, and each wanted value, that no log sets.
 15. Names such as a.log.old and a.1.log, and files beside a link's target, aren't part of a log.
+16. A comparison only ever uses values that the nodes hold at one consistent moment. If any such moment is forbidden, the first is found.
+17. The all clear always comes with word of each key that's compared as a number but set to something else.
+18. A compressed file or a dated copy puts all of its log in doubt, even beside a replacement whose place is known.
+19. Copying and truncating is taken to lose nothing, even if the watcher read lines that the copy lacks. It brings no `Unsure:` line, and the all clear is still given.
 
 ## Other rules
 - A run checks one rule, so a second `--forbid` is refused. Each `--same` takes one key, which can't be empty or have white space, `=` or `,` in it.
 - A key that isn't set meets no condition, not even `!=`, and can't be shared under `--same`.
-- What no log sets is named once each, in the order of the rule's text and then of the `--same` keys. Any `KEY=VALUE` of any node's `@start` or `@set` counts as set, even if the part names another node, or the same event goes on to give that key another value.
+- `<`, `<=`, `>` and `>=` are met only if both sides are whole numbers: an optional `-` and then any number of ASCII digits. So `-0` is 0, and `+1` isn't one. `=`, `!=` and `--same` compare text.
+- A condition with an `=` is split at it, and a `!`, `<` or `>` just before it is part of the sign. `first.` means the first part's node at the start of a right side, and nowhere else.
+- A `:` after the sign of a part's first condition belongs to a condition, unless all that's before it is a node's name.
+- A node's `entered` line is the one since which it has met its conditions that have no `first.`, with no change to its `--same` keys or its own side of a `first.` condition. For the first part that includes every key after a `first.`. A change is one of text, so `7` to `07` counts.
+- A rule with `--same`, a comparison of numbers or a `first.` gets a `State:` line for each part. Values are shown as they were logged, with control characters replaced.
+- A key that isn't a whole number is named once, in the order of the comparisons of numbers in the rule's text, with the first such line of the first such log by name. Any `KEY=VALUE` counts, as for what no log sets.
+- Whether a quiet log could still give an earlier witness is judged without asking if a part's conditions contradict each other, as `x>first.y x<first.y` do.
+- What no log sets is named once each, in the order of the rule's text, left side first, and then of the `--same` keys. Any `KEY=VALUE` of any node's `@start` or `@set` counts as set, even if the part names another node, or the same event goes on to give that key another value.
 - If several choices of nodes are forbidden at the first witness's moment, it names the one whose nodes come first by name, part by part.
 - A log counts up to its first bad line and no further: an unknown or malformed event, an event in quotes, a sender that isn't listed, or a first event that isn't `@start`. The other logs are still followed, and the watcher ends when none is left. A witness doesn't wait for such a log, or for one that's held up by it.
 - The same goes for a log that can't be read, that has a hole, that's rotated away faster than it's read, or whose rotated file grows after the node has written to the next one.
