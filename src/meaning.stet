@@ -23,6 +23,10 @@ pub spec fn value_after(events: [Event], key: Text) -> Text? {
   changed(last, key, value_after(events[..events.size - 1], key))
 }
 
+pub spec fn whole_number(text: [u8]) -> Int? {
+  if text.starts_with("+") { none } else { parsed_int(text) }
+}
+
 // True if a node meets the part's conditions after these events, and has set every shared key.
 pub spec fn can_play(rule: Rule, part: Int, events: [Event]) -> Bool {
   0 <= part < rule.parts.size
