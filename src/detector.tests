@@ -87,7 +87,7 @@ fn expect_same(finding: Finding?, expected: model.Witness?) {
 // run has a witness.
 fn check_against_model(forbidden: model.Rule, node_count: Size, edit rng: random.Rng) -> Bool {
   var detector = detector_for(forbidden, node_count), added = List.filled(node_count, 0)
-  logs = model.random_logs(edit rng, node_count)
+  logs = model.random_logs(edit rng, node_count, forbidden.values)
   expected = model.first_witness(forbidden, logs)
   while added.sum() < logs.sum(log => log.size) {
     node = Size(rng.below(node_count))
@@ -113,6 +113,24 @@ test "the first witness is the model's, for any rule and one to five nodes" (see
   node_count = Size(each(1..=5))
   forbidden = model.random_rule(edit rng, node_count)
   _ = check_against_model(forbidden, node_count, edit rng)
+}
+
+test "the first witness is the model's, for any rule that compares" (seed: Int) {
+  var rng = random.new(seed)
+  node_count = Size(each(1..=5))
+  forbidden = model.comparing_rule(edit rng, node_count)
+  _ = check_against_model(forbidden, node_count, edit rng)
+}
+
+test "the model's rules that compare have both verdicts for every number of parts" {
+  var verdicts = Set<(Int, Bool)>()
+  for seed in 0..200 {
+    var rng = random.new(seed)
+    forbidden = model.comparing_rule(edit rng, 4)
+    verdicts.add((forbidden.text.count("&"), check_against_model(forbidden, 4, edit rng)))
+  }
+
+  expect verdicts.size == 8
 }
 
 test "the model's runs have both verdicts for every chosen rule" {

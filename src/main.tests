@@ -895,7 +895,7 @@ fn options_for(forbidden: model.Rule) -> Text {
 }
 
 fn random_run(edit rng: random.Rng, node_count: Size, forbidden: model.Rule) -> Run {
-  events = model.random_logs(edit rng, node_count)
+  events = model.random_logs(edit rng, node_count, forbidden.values)
   first = model.first_witness(forbidden, events)
   var written = List<model.Written>(), nodes = copy model.names[..node_count]
   for log in events { written.push(model.write_out(edit rng, log)) }
@@ -923,7 +923,7 @@ test "every line that's printed is the model's, for any rule and cluster" (seed:
   var rng = random.new(seed)
   node_count = Size(each(1..=5))
   forbidden = if each(false, true) {
-    model.misspelt_rule(edit rng, node_count)
+    model.misspelt(edit rng, model.random_rule(edit rng, node_count))
   } else {
     model.random_rule(edit rng, node_count)
   }

@@ -2,6 +2,7 @@
 // of the code that it judges.
 import ./events { Assignment, Event }
 import ./rule { Need, Rule }
+import ./signs { Sign }
 
 // A key's value after these assignments, if it was `before` without them.
 pub spec fn assigned(assignments: [Assignment], key: Text, before: Text?) -> Text? {
@@ -27,13 +28,24 @@ pub spec fn whole_number(text: [u8]) -> Int? {
   if text.starts_with("+") { none } else { parsed_int(text) }
 }
 
+pub spec fn compares(left: Text, sign: Sign, right: Text) -> Bool {
+  match sign {
+    :equal => left == right
+    :unequal => left != right
+    :less => whole_number(left) is some(a) and whole_number(right) is some(b) and a < b
+    :at_most => whole_number(left) is some(a) and whole_number(right) is some(b) and a <= b
+    :greater => whole_number(left) is some(a) and whole_number(right) is some(b) and a > b
+    :at_least => whole_number(left) is some(a) and whole_number(right) is some(b) and a >= b
+  }
+}
+
 // True if a node meets the part's conditions after these events, and has set every shared key.
 pub spec fn can_play(rule: Rule, part: Int, events: [Event]) -> Bool {
   0 <= part < rule.parts.size
     and (every key in rule.same { value_after(events, key) is not none })
     and every condition in rule.parts[part].conditions {
       value_after(events, condition.key) is some(value)
-        and if condition.is_negated { value != condition.value } else { value == condition.value }
+        and compares(value, condition.sign, condition.value)
     }
 }
 
@@ -113,7 +125,7 @@ pub spec fn is_needed(rule: Rule, need: Need) -> Bool {
   need.value is none and rule.same.has(need.key) or any part in rule.parts {
     any condition in part.conditions {
       condition.key == need.key
-        and (need.value is none or not condition.is_negated and need.value == condition.value)
+        and (need.value is none or condition.sign is :equal and need.value == condition.value)
     }
   }
 }

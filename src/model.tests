@@ -22,31 +22,43 @@ pub fn Line.text(self) -> Text {
 fn pairs_text(pairs: Pairs) -> Text { pairs.map(((key, value)) => " {key}={value}").join("") }
 
 // With these values, a term and a zone would be mixed up if they were compared as one text.
-fn random_pair(edit rng: random.Rng) -> (Text, Text) {
+const few_values: List<Text> = ["1", "11"]
+
+// These sort differently as numbers and as text, and two aren't numbers.
+const many_values: List<Text> = ["-10", "-2", "-0", "0", "1", "1", "01", "2", "2", "10", "3,", ""]
+
+fn random_pair(edit rng: random.Rng, values: [Text]) -> (Text, Text) {
   match rng.below(11) {
     0..=2 => ("role", "leader")
     3..=4 => ("role", "follower")
-    5..=7 => ("term", "1".repeat(1 + rng.below(2)))
-    else => ("zone", "1".repeat(1 + rng.below(2)))
+    5..=7 => ("term", values[rng.below(values.size)])
+    else => ("zone", values[rng.below(values.size)])
   }
 }
 
-fn random_pairs(edit rng: random.Rng, count: Size) -> Pairs {
+fn random_pairs(edit rng: random.Rng, count: Size, values: [Text]) -> Pairs {
   var pairs = Pairs()
-  for _ in 0..count { pairs.push(random_pair(edit rng)) }
+  for _ in 0..count { pairs.push(random_pair(edit rng, values)) }
   pairs
 }
 
 // Plays a run in which messages are lost, reordered and duplicated, and returns each node's log.
-pub fn random_logs(edit rng: random.Rng, node_count: Size) -> List<List<Line>> {
+pub fn random_logs(
+  edit rng: random.Rng,
+  node_count: Size,
+  values: [Text] = few_values,
+) -> List<List<Line>> {
   var logs = List<List<Line>>(), receipts = List<Line>()
-  for _ in 0..node_count { logs.push([:start(random_pairs(edit rng, rng.below(4)))]) }
+  for _ in 0..node_count {
+    logs.push([:start(random_pairs(edit rng, rng.below(4), values))])
+  }
+
   for _ in 0..rng.below(most_events_by_node_count[node_count]) {
     node = Size(rng.below(node_count))
     edit log = logs[node]
     match rng.below(20) {
-      0 => log.push(:start(random_pairs(edit rng, rng.below(4))))
-      1..=9 => log.push(:set(random_pairs(edit rng, 1 + rng.below(2))))
+      0 => log.push(:start(random_pairs(edit rng, rng.below(4), values)))
+      1..=9 => log.push(:set(random_pairs(edit rng, 1 + rng.below(2), values)))
       10..=13 => {
         id = log.count(line => line is :send(_))
         log.push(:send(id))
@@ -59,8 +71,8 @@ pub fn random_logs(edit rng: random.Rng, node_count: Size) -> List<List<Line>> {
   logs
 }
 
-// What's given to --forbid and --same.
-pub data Rule { text: Text, same: List<Text> = [] }
+// What's given to --forbid and --same, and the terms and zones of the runs to try it on.
+pub data Rule { text: Text, same: List<Text> = [], values: List<Text> = few_values }
 
 pub const two_leaders = Rule { text: "role=leader & role=leader" }
 
@@ -72,9 +84,10 @@ pub const chosen_rules: List<Rule> = [
   Rule { text: "role!=leader & role=leader", same: ["term"] },
   Rule { text: "role=leader & role=leader & role!=nobody", same: ["term"] },
   Rule { text: "role=leader & role=leader", same: ["term", "zone"] },
+  Rule { text: "role=leader term>1 & zone<=0", values: many_values },
 ]
 
-const conditions: List<Text> = [
+const plain_conditions: List<Text> = [
   "role=leader",
   "role=leader",
   "role!=leader",
@@ -83,8 +96,31 @@ const conditions: List<Text> = [
   "role=leader zone=1",
 ]
 
-// Up to four parts, some of which name their nodes, and up to three keys to share.
+// A rule that spells its values out.
 pub fn random_rule(edit rng: random.Rng, node_count: Size) -> Rule {
+  rule_from(edit rng, node_count, plain_conditions)
+}
+
+const signs: List<Text> = ["!=", "<=", ">=", "=", "<", ">"]
+
+fn pick(edit rng: random.Rng, choices: [Text]) -> Text { choices[rng.below(choices.size)] }
+
+fn random_comparison(edit rng: random.Rng) -> Text {
+  key = pick(edit rng, ["term", "zone"])
+  sign = pick(edit rng, signs)
+  key + sign + pick(edit rng, ["-2", "0", "01", "2"])
+}
+
+// It has few conditions to choose from, so that parts are often equal.
+pub fn comparing_rule(edit rng: random.Rng, node_count: Size) -> Rule {
+  var conditions: List<Text> = [pick(edit rng, plain_conditions), random_comparison(edit rng)]
+  conditions.push("{pick(edit rng, conditions)} {random_comparison(edit rng)}")
+  rule = rule_from(edit rng, node_count, conditions)
+  Rule { text: rule.text, same: rule.same.first_items(rng.below(3)), values: many_values }
+}
+
+// Up to four parts, some of which name their nodes, and up to three keys to share.
+fn rule_from(edit rng: random.Rng, node_count: Size, conditions: [Text]) -> Rule {
   var unnamed = copy names[..node_count], parts = List<Text>()
   rng.shuffle(edit unnamed)
   for part in 0..min(node_count, [1, 2, 2, 2, 3, 3, 4][rng.below(7)]) {
@@ -97,10 +133,10 @@ pub fn random_rule(edit rng: random.Rng, node_count: Size) -> Rule {
   Rule { text: parts.join(" & "), same: keys[..[0, 0, 1, 1, 2, 2, 3][rng.below(7)]] }
 }
 
-// The same, with a few slips in the spelling of its keys and values.
-pub fn misspelt_rule(edit rng: random.Rng, node_count: Size) -> Rule {
-  rule = random_rule(edit rng, node_count)
+// Makes a few slips in the spelling of a rule's keys and values.
+pub fn misspelt(edit rng: random.Rng, rule: Rule) -> Rule {
   Rule {
+    ..rule,
     text: rule.text.words().list().map(word => misspell(edit rng, word)).join(" "),
     same: rule.same.map(key => misspell(edit rng, key)),
   }
@@ -125,20 +161,29 @@ fn value_after(lines: [Line], key: Str) -> Text? {
   none
 }
 
+data Condition { key: Text, sign: Text, right: Text }
+
+fn conditions_in(text: Str) -> List<Condition> {
+  text.words().filter_map(word => {
+    sign = try signs.first_where(each => word.contains(each))
+    (key, right) = word.cut_text(sign)
+    Condition { key, sign, right: try right }
+  })
+}
+
+fn Condition.is_numeric(self) -> Bool { @sign != "=" and @sign != "!=" }
+
+fn Condition.is_met(self, lines: [Line]) -> Bool {
+  left = value_after(lines, @key) else return false
+  if not @is_numeric() { return (left == @right) == (@sign == "=") }
+  (some(a), some(b)) = (left.to_int(), @right.to_int()) else return false
+  @sign.contains(if a < b { "<" } else if a > b { ">" } else { "=" })
+}
+
 // If the node can play the part after these lines, returns its values of the shared keys.
 fn play(rule: Rule, part: Str, node: Size, lines: [Line]) -> List<Text>? {
-  for word in part.words() {
-    is_met = if word.cut_text("!=") is (key, some(value)) {
-      value_after(lines, key) is some(actual) and actual != value
-    } else if word.cut('=') is (key, some(value)) {
-      value_after(lines, key) is some(actual) and actual == value
-    } else {
-      word == "{names[node]}:"
-    }
-
-    if not is_met { return none }
-  }
-
+  if part.has(':') and not part.trim().starts_with("{names[node]}:") { return none }
+  if not conditions_in(part).all(condition => condition.is_met(lines)) { return none }
   var values = List<Text>()
   for key in rule.same { values.push(try value_after(lines, key)) }
   values
@@ -259,14 +304,16 @@ pub fn unset_text(rule: Rule, logs: [List<Line>]) -> Text {
     if line is :start(set) | :set(set) { pairs.extend(set) }
   }
 
-  for word in "{rule.text} {rule.same.join(" ")}".words() {
-    if word == "&" or word.ends_with(":") { continue }
-    key = word.cut('=').0.trim_suffix("!")
+  for Condition { key, sign, right } in conditions_in(rule.text) {
     if not pairs.any(pair => pair.0 == key) {
       unset.push_unique(key)
-    } else if word.starts_with("{key}=") and not pairs.any(pair => "{pair.0}={pair.1}" == word) {
-      unset.push_unique(word)
+    } else if sign == "=" and not pairs.has((key, right)) {
+      unset.push_unique("{key}={right}")
     }
+  }
+
+  for key in rule.same {
+    if not pairs.any(pair => pair.0 == key) { unset.push_unique(key) }
   }
 
   unset.map(setting => "both-led: no log sets {setting}\n").join("")

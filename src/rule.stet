@@ -1,11 +1,13 @@
 // The forbidden combination, such as `role=leader & role=leader`. Each part describes a different
 // node.
 import ./meaning
+import ./numbers
+import ./signs { Sign }
 
 // What a node has set since it last started.
 pub type State = Map<Text, Text>
 
-pub data Condition { key: Text, value: Text, is_negated: Bool = false }
+pub data Condition { key: Text, sign: Sign, value: Text }
 
 // A part with no node of its own may be played by any node.
 pub data Part { node: Size?, conditions: List<Condition> } where conditions.size > 0
@@ -22,6 +24,7 @@ pub type Cast = List<Size>
 pub type BadRule =
   | empty_part
   | bad_condition(Text)
+  | not_a_number(Text)
   | unknown_node(Text)
   | too_few_nodes
   | bad_key(Text)
@@ -29,11 +32,14 @@ pub type BadRule =
 // A log could set a key with a comma in it, but `--same term,zone` is surely meant as two.
 const not_in_keys = ascii_set("=,")
 
+const angle_brackets = ascii_set("<>")
+
 pub BadRule is Shown {
   fn text(self) -> Text {
     match self {
       :empty_part => "--forbid: each part needs a KEY=VALUE or a KEY!=VALUE"
       :bad_condition(word) => "--forbid: expected KEY=VALUE or KEY!=VALUE, but found {word}"
+      :not_a_number(word) => "--forbid: expected a whole number on the right of {word}"
       :unknown_node(name) => "--forbid: {name} isn't one of the nodes"
       :too_few_nodes => "--forbid: each part needs a node of its own"
       :bad_key(key) => "--same: expected one key, but found \"{key}\""
@@ -67,17 +73,25 @@ fn parse_part(text: Str, names: [Text]) -> Part {
 }
 
 fn parse_condition(word: Str) -> Condition {
-  (left, some(value)) = word.cut('=') else fail BadRule.bad_condition(word)
-  key = left.trim_suffix("!")
+  (key, sign, value) = cut_at_sign(word) else fail BadRule.bad_condition(word)
 
   // `role==leader` would be a rule that silently never matches.
   if key.is_empty() or value.has('=') { fail BadRule.bad_condition(word) }
-  Condition { key, value, is_negated: key != left }
+  if sign.is_numeric and not numbers.is_whole(value) { fail BadRule.not_a_number(word) }
+  Condition { key, sign, value }
+}
+
+// An `=` outranks a `<` or a `>`, which may be part of a key or a value, as in `leader=<nil>`.
+fn cut_at_sign(word: Str) -> (Str, Sign, Str)? {
+  at = try (word.find('=') else word.find_in(angle_brackets))
+  before = word[..at + 1]
+  sign = try Sign.all.filter(each => before.ends_with(each.symbol)).max_by(each => each.symbol.size)
+  (before.trim_suffix(sign.symbol), sign, word[at + 1..])
 }
 
 // A key that isn't set meets no condition, not even a negated one.
 fn Condition.is_met(self, state: State) -> Bool {
-  state.get(@key) is some(value) and (value == @value) != @is_negated
+  state.get(@key) is some(value) and @sign.holds(value, @value)
 }
 
 // If a node in this state can play the part, returns the values that the others have to share.
@@ -103,7 +117,7 @@ pub fn Rule.needs(self) -> List<Need> {
   for part in @parts {
     for condition in part.conditions {
       needs.push_unique(Need { key: condition.key, value: none })
-      if not condition.is_negated {
+      if condition.sign is :equal {
         needs.push_unique(Need { key: condition.key, value: condition.value })
       }
     }

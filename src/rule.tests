@@ -11,11 +11,11 @@ test "a part has conditions, and may name its node" {
     Part {
       node: 1,
       conditions: [
-        Condition { key: "role", value: "leader" },
-        Condition { key: "at", value: "x:1" },
+        Condition { key: "role", sign: :equal, value: "leader" },
+        Condition { key: "at", sign: :equal, value: "x:1" },
       ],
     },
-    Part { node: none, conditions: [Condition { key: "role", value: "leader", is_negated: true }] },
+    Part { node: none, conditions: [Condition { key: "role", sign: :unequal, value: "leader" }] },
   ]
 }
 
@@ -24,6 +24,31 @@ test "a rule that could never match is refused" {
   expect parse(each("leader", "=1", "!=1", "x==1", "x=1,y=2"), [], names) fails :bad_condition(_)
   expect parse("d: x=1", [], names) fails :unknown_node("d")
   expect parse(each("a: x=1 & a: x=2", "x=1 & x=1 & x=1 & x=1"), [], names) fails :too_few_nodes
+}
+
+test "a condition is split at its `=`, or else at its first `<` or `>`" {
+  for (word, key, sign, value) in [
+    ("x<1", "x", Sign.less, "1"),
+    ("x<=-1", "x", :at_most, "-1"),
+    ("x>007", "x", :greater, "007"),
+    ("a->b>=3", "a->b", :at_least, "3"),
+    ("a->b=up", "a->b", :equal, "up"),
+    ("leader=<nil>", "leader", :equal, "<nil>"),
+    ("leader!=<nil>", "leader", :unequal, "<nil>"),
+    ("x=>3", "x", :equal, ">3"),
+    ("x!!=", "x!", :unequal, ""),
+  ] {
+    expect parse_condition(word) == Condition { key, sign, value }
+  }
+}
+
+test "a comparison needs a key and a whole number" {
+  expect parse(each("<1", "<=1", ">1", ">=1", "x<==1"), [], names) fails :bad_condition(_)
+  expect parse(
+    each("x<", "x>=y", "x>+1", "x<1.5", "x<=-", "x>>1", "1<x<5", "a->b>3"),
+    [],
+    names,
+  ) fails :not_a_number(_)
 }
 
 test "a log can set every key of a rule that's accepted, unless it quotes a restart" (word: Text) {
