@@ -215,6 +215,22 @@ pub fn Cluster.line_at(self, node: Size, position: Size) -> read Line? {
   @logs[node].event_lines.get(position - 1)
 }
 
+// The value that a node last gave a key before a position. Only a witness needs this, so it's read
+// back from the lines and not kept.
+pub fn Cluster.last_value(self, node: Size, position: Size, key: Str) -> Text? {
+  setting = "{key}="
+  for line in reverse @logs[node].event_lines[..position] {
+    if not line.text.contains(setting) { continue }
+    event = events.parse(line.text) catch _ { panic("the line has been parsed before") }
+    if event is some(:start(assignments) | :set(assignments))
+        and assignments.last_where(each => each.key == key) is some(assignment) {
+      return assignment.value
+    }
+  }
+
+  none
+}
+
 // The receipt that a node's log is held at, after `find`.
 pub fn Cluster.held_receipt(self, node: Size) -> Problem? {
   log = @logs[node]

@@ -352,6 +352,55 @@ test "what no log sets isn't named without the all clear" with scenarios {
   })
 }
 
+test "a rule compares numbers of any length, and its witness shows the values" with scenarios {
+  a = """
+    @start term=none leader=<nil> a->b=up lag=-2 stamp=99999999999999999999
+    @set term=9
+    @set term=010 stamp=99999999999999999998
+    @set stamp=100000000000000000000
+    @set term=11
+
+    """
+  with_logs(a, "", "", () => {
+    forbidden = "term>=10 leader=<nil> a->b=up lag<-1 stamp>99999999999999999998"
+    expect check("--forbid '{forbidden}' logs a") == CommandResult {
+      exit_code: 1,
+      stdout: """
+        Witness: a was in the forbidden state.
+          a:4  entered  @set stamp=100000000000000000000
+        State: a had a->b=up lag=-2 leader=<nil> stamp=100000000000000000000 term=010
+
+        """,
+    }
+  })
+}
+
+test "a witness under --same shows the keys that the rule reads, and no others" with scenarios {
+  a = "@start role=candidate term=7 voted=a\n@set role=leader\n@set role=follower term=8\n"
+  with_logs(a, "@start role=candidate term=7 voted=b\n@set role=leader\n", "", () => {
+    expect check("--forbid role=leader&role=leader --same term logs a b") == CommandResult {
+      exit_code: 1,
+      stdout: """
+        Witness: a and b could have been in the forbidden states together.
+          a:2  entered  @set role=leader
+          b:2  entered  @set role=leader
+        State: a had role=leader term=7
+        State: b had role=leader term=7
+
+        """,
+    }
+  })
+}
+
+test "a state is sorted by key, comes from events alone, and can't control the terminal"
+    with scenarios {
+  a = "@start x=1 x=2 x-y=\u{1b}[2J\n@send m1 x=3\nx=4 @set max=5 z=\n"
+  with_logs(a, "", "", () => {
+    expect check("--forbid 'z= x-y!=1 x>0 x<9' --same x logs a").stdout.lines().last()
+      == "State: a had x=2 x-y=\u{fffd}[2J z="
+  })
+}
+
 test "a witness from before a hole isn't unsure" with scenarios {
   with_logs("@send m1\n", later_leader, "", () => {
     write_file("logs/a.log.3", "@start role=leader\n")
@@ -399,6 +448,10 @@ test "a mistake on the command line exits with 2" with scenarios {
       ("--forbid x=1 logs logs/a.log", "\"logs/a.log\" can't be a node's name"),
       ("--forbid x=1&x=1 logs a", "--forbid: each part needs a node of its own"),
       ("--forbid x=1 nowhere a", "\"nowhere\": no such file or folder"),
+      (
+        "--forbid x=1&last<=commit logs a b",
+        "--forbid: expected a whole number on the right of last<=commit",
+      ),
       ("--forbid d:x=1 logs a", "--forbid: d isn't one of the nodes"),
     ] {
       expect check(arguments) == CommandResult { exit_code: 2, stderr: "both-led: {message}\n" }
@@ -631,6 +684,20 @@ test "a witness is unsure of a log that only carried a message, even when it's s
     change_unseen(() => overwrite(log_c("m1"), "c"))
     wait(5s)
     shown = witness.replace("c:3", "c:4") + unsure("c")
+    expect process.stderr().ends_with(shown) and process.stdout() == ""
+    process.signal(:int)
+    expect outcome(process).stdout == shown
+  })
+}
+
+test "a witness that's shown early has its states, before its doubts" with scenarios {
+  with_logs(log_a, log_b, "booting\n", () => {
+    process = start_command("--forbid 'role=leader & role=leader term>1' logs a b c")
+    wait(100ms)
+    change_unseen(() => overwrite(log_c("m1"), "c"))
+    wait(5s)
+    states = "State: a had role=leader\nState: b had role=leader term=2\n"
+    shown = witness.replace("c:3", "c:4") + states + unsure("c")
     expect process.stderr().ends_with(shown) and process.stdout() == ""
     process.signal(:int)
     expect outcome(process).stdout == shown

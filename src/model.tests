@@ -212,7 +212,7 @@ fn all_below(limits: [Size]) -> List<List<Size>> {
 }
 
 // `entered` has the position at which each node of the cast came into its forbidden state.
-pub data Witness { cast: List<Size>, cut: List<Size>, entered: List<Size> }
+pub data Witness { cast: List<Size>, cut: List<Size>, entered: List<Size>, states: Text }
 
 // The consistent, forbidden cut with the fewest events, and of those the lowest, with the lowest
 // cast that's forbidden there.
@@ -227,7 +227,9 @@ pub fn first_witness(rule: Rule, logs: [List<Line>]) -> Witness? {
   for cut in all_below(logs.map(log => Size(log.size + 1))).sorted_by(cut => cut.sum()) {
     if not is_consistent(logs, cut) { continue }
     for cast in casts {
-      if entries(plays, cast, cut) is some(entered) { return Witness { cast, cut, entered } }
+      if entries(plays, cast, cut) is some(entered) {
+        return Witness { cast, cut, entered, states: states_text(rule, logs, cast, cut) }
+      }
     }
   }
 
@@ -246,6 +248,22 @@ fn entries(plays: [List<List<List<Text>?>>], cast: [Size], cut: [Size]) -> List<
   }
 
   entered
+}
+
+fn states_text(rule: Rule, logs: [List<Line>], cast: [Size], cut: [Size]) -> Text {
+  if rule.same.is_empty() and not ["<", ">"].any(form => rule.text.contains(form)) { return "" }
+  var text = ""
+  for part, words in rule.text.split('&').list() {
+    node = cast[part]
+    text.add("State: {names[node]} had")
+    for key in Set.of(conditions_in(words).map(each => each.key) + rule.same).keys().sorted() {
+      text.add(" {key}={value_after(logs[node][..cut[node]], key) else panic("it's set")}")
+    }
+
+    text.add("\n")
+  }
+
+  text
 }
 
 // A log as a node writes it, with a wrong clock and other output between its events.
@@ -294,7 +312,9 @@ pub fn verdict_text(first: Witness?, logs: [Written]) -> Text {
   }
 
   width = rows.map(row => row.0.size).max() else panic("there's a node")
-  "Witness: {heading}.\n" + rows.map(row => "  {row.0.pad_end(width)}  {row.1}\n").join("")
+  "Witness: {heading}.\n"
+    + rows.map(row => "  {row.0.pad_end(width)}  {row.1}\n").join("")
+    + witness.states
 }
 
 // What the all clear has to come with: the rule's keys and wanted values that no log sets.

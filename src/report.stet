@@ -26,6 +26,10 @@ pub fn describe_witness(cluster: Cluster, witness: Witness, unsure: [Size]) -> T
 
   width = rows.map(((place, _)) => place.char_count()).max() else panic("there's a node")
   for (place, what) in rows { text.add("  {place.pad_end(width)}  {what}\n") }
+  if not cluster.detector.matches.rule.is_spelled_out() {
+    for part, node in witness.cast { text.add(state_line(cluster, part, node, witness.cut[node])) }
+  }
+
   for node in unsure {
     name = cluster.detector.names[node]
     text.add("Unsure: lines may be missing from {name}'s log, so this witness may be false.\n")
@@ -44,6 +48,15 @@ fn row(cluster: Cluster, node: Size, position: Size, verb: Str) -> (Text, Text) 
   line = cluster.line_at(node, position) else return (name, "before its first event")
   shown = printf.replace_control_chars(line.text.trim_end().utf8_lossy().replace("\t", " "))
   ("{name}:{line.number}", "{verb}  {shown}")
+}
+
+fn state_line(cluster: Cluster, part: Size, node: Size, position: Size) -> Text {
+  settings = cluster.detector.matches.rule.keys_of(part).map(key => {
+    value = cluster.last_value(node, position, key) else panic("a witness has set the rule's keys")
+    printf.replace_control_chars("{key}={value}")
+  })
+
+  "State: {cluster.detector.names[node]} had {settings.join(" ")}\n"
 }
 
 pub fn describe_problem(cluster: Cluster, problem: Problem) -> Text {

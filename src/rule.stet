@@ -127,6 +127,21 @@ pub fn Rule.needs(self) -> List<Need> {
   needs
 }
 
+// True if the rule does no more than list values that keys have or don't have.
+pub fn Rule.is_spelled_out(self) -> Bool {
+  @same.is_empty() and @conditions().all(condition => not condition.sign.is_numeric)
+}
+
+fn Rule.conditions(self) -> List<Condition> { @parts.flat_map(part => part.conditions) }
+
+// The keys that the rule reads on the node that plays a part, in order and once each.
+pub fn Rule.keys_of(self, part: Size) -> List<Text> {
+  var keys = @parts[part].conditions.map(condition => condition.key) + @same
+  keys.sort()
+  keys.dedup()
+  keys
+}
+
 // True if the nodes of equal parts are in rising order.
 pub spec fn Rule.is_rising(self, nodes: [Size]) -> Bool {
   nodes.size <= @parts.size and every part, node in nodes {
