@@ -2,6 +2,8 @@
 // all that follows it in its log, until its sending has been read.
 import ./detector { Detector, Finding }
 import ./events { Assignment, Event }
+import ./meaning
+import ./numeric_keys { NumericKey, Place }
 import ./rule { Need, Rule }
 
 // Lines are numbered from the start of a node's whole log, across its rotated files. `end` counts
@@ -34,6 +36,7 @@ pub type Cluster {
   pub readonly detector: Detector,
   logs: List<NodeLog>,
   unmet: List<Need>,
+  pub readonly numeric_keys: List<NumericKey>,
   new_problems: List<Problem> = [],
 }
   claim @logs.size == @detector.names.size
@@ -42,6 +45,15 @@ pub type Cluster {
   claim every node, log in @logs { is_released_from(log, @detector.matches.events[node]) }
 
   claim every need: Need { @unmet.has(need) == @detector.leaves_unmet(need) }
+
+  claim every key: Text {
+    (any each in @numeric_keys { each.key == key })
+      == meaning.is_compared_as_number(@detector.matches.rule, key)
+  }
+
+  claim every each in @numeric_keys {
+    meaning.is_first_non_number(@detector.matches.events, each.key, each.non_number)
+  }
 
   claim every method {
     @logs.size == (old @logs).size and every node, log in old @logs {
@@ -57,7 +69,8 @@ spec fn is_released_from(log: NodeLog, released: [Event]) -> Bool {
 
 pub fn Cluster.new(rule: Rule, names: [Text]) -> Cluster {
   logs = List.filled(names.size, NodeLog {})
-  Cluster { detector: Detector.new(rule, names), logs, unmet: rule.needs() }
+  numeric_keys = rule.numeric_keys().map(key => NumericKey { key })
+  Cluster { detector: Detector.new(rule, names), logs, unmet: rule.needs(), numeric_keys }
 }
 
 // Takes the next bytes of a node's log, which may end in the middle of a line.
@@ -170,6 +183,7 @@ pub fn Cluster.find(edit self) -> Finding? uses nothing {
 fn Cluster.release_next(edit self, node: Size) -> Bool {
   edit log = @logs[node]
   event = log.held.first() else return false
+  place = Place { node, at: @detector.history.logs[node].steps.size }
   is_added = @detector.add(node, event) catch bad_message {
     line_number = log.first_held_number()
     match bad_message {
@@ -189,6 +203,7 @@ fn Cluster.release_next(edit self, node: Size) -> Bool {
     @unmet.retain(need => not assignments.any(assignment => meets(assignment, need)))
   }
 
+  for edit each in @numeric_keys { each.notice(event, place) }
   _ = log.held.pop_front()
   true
 }

@@ -401,6 +401,29 @@ test "a state is sorted by key, comes from events alone, and can't control the t
   })
 }
 
+test "the all clear ends with the first place where each number isn't one" with scenarios {
+  // b's lines are checked before a's, which wait for its message.
+  a = "@start x=1 y=1\n@recv m1 from b\nsaved\n@set x=1, x=1\n@set x=none\n"
+  b = "@start x=none y=+1 role=none\n@send m1\n"
+  with_logs(a, b, "@oops\n", () => {
+    forbidden = "--forbid 'a: y>5 role!=1 x>5 z>5 & x<0 y<0'"
+    expect check("{forbidden} logs b a") == CommandResult {
+      stdout: all_clear,
+      stderr: """
+        both-led: no log sets z
+        both-led: y isn't a whole number at b:1
+        both-led: x isn't a whole number at a:4
+
+        """,
+    }
+
+    stderr = "both-led: unchecked from c:1: expected @start, @set, @send or @recv\n"
+    expect check("{forbidden} logs a b c")
+      == CommandResult { exit_code: 3, stdout: partly_checked, stderr }
+    expect check("--forbid x>0 logs a b") is CommandResult { exit_code: 1, stderr: "", .. }
+  })
+}
+
 test "a witness from before a hole isn't unsure" with scenarios {
   with_logs("@send m1\n", later_leader, "", () => {
     write_file("logs/a.log.3", "@start role=leader\n")
@@ -967,6 +990,8 @@ fn random_run(edit rng: random.Rng, node_count: Size, forbidden: model.Rule) -> 
   var written = List<model.Written>(), nodes = copy model.names[..node_count]
   for log in events { written.push(model.write_out(edit rng, log)) }
   rng.shuffle(edit nodes)
+  warnings =
+    model.unset_text(forbidden, events) + model.non_numbers_text(forbidden, events, written)
 
   Run {
     options: options_for(forbidden),
@@ -975,8 +1000,16 @@ fn random_run(edit rng: random.Rng, node_count: Size, forbidden: model.Rule) -> 
     expected: CommandResult {
       exit_code: if first is none { 0 } else { 1 },
       stdout: model.verdict_text(first, written),
-      stderr: if first is none { model.unset_text(forbidden, events) } else { "" },
+      stderr: if first is none { warnings } else { "" },
     },
+  }
+}
+
+fn each_kind_of_rule(edit rng: random.Rng, node_count: Size) -> model.Rule {
+  if each(false, true) {
+    model.comparing_rule(edit rng, node_count)
+  } else {
+    model.random_rule(edit rng, node_count)
   }
 }
 
@@ -989,12 +1022,8 @@ test "every line that's printed is the model's, for any rule and cluster" (seed:
     with scenarios {
   var rng = random.new(seed)
   node_count = Size(each(1..=5))
-  forbidden = if each(false, true) {
-    model.misspelt(edit rng, model.random_rule(edit rng, node_count))
-  } else {
-    model.random_rule(edit rng, node_count)
-  }
-
+  var forbidden = each_kind_of_rule(edit rng, node_count)
+  if each(false, true) { forbidden = model.misspelt(edit rng, forbidden) }
   drawn = random_run(edit rng, node_count, forbidden)
   with_logs("", "", "", () => { expect drawn.check_finished() == drawn.expected })
 }
@@ -1004,7 +1033,7 @@ test "nodes that write and rotate at their own pace give the finished logs' witn
   var rng = random.new(seed)
   is_drawn = each(false, true)
   node_count = if is_drawn { Size(1 + rng.below(5)) } else { 3 }
-  forbidden = if is_drawn { model.random_rule(edit rng, node_count) } else { model.two_leaders }
+  forbidden = if is_drawn { each_kind_of_rule(edit rng, node_count) } else { model.two_leaders }
   drawn = random_run(edit rng, node_count, forbidden)
   with_logs("", "", "", () => {
     process = start_command("{drawn.options} logs {drawn.nodes}")

@@ -1,6 +1,7 @@
 // What the rules mean, in terms of the logged events alone. Only claims use this, and it calls none
 // of the code that it judges.
 import ./events { Assignment, Event }
+import ./numeric_keys { Place }
 import ./rule { Need, Rule }
 import ./signs { Sign }
 
@@ -140,4 +141,34 @@ pub spec fn is_unmet(rule: Rule, logs: [List<Event>], need: Need) -> Bool {
   is_needed(rule, need) and every log in logs {
     every event in log { not sets(event, need) }
   }
+}
+
+pub spec fn is_compared_as_number(rule: Rule, key: Text) -> Bool {
+  any part in rule.parts {
+    any condition in part.conditions {
+      condition.sign is not :equal | :unequal and condition.key == key
+    }
+  }
+}
+
+pub spec fn sets_non_number(event: Event, key: Text) -> Bool {
+  event is :start(assignments) | :set(assignments) and any assignment in assignments {
+    assignment.key == key and whole_number(assignment.value) is none
+  }
+}
+
+// True if the place is that of the first such event in the first such log, or none if there's none.
+pub spec fn is_first_non_number(logs: [List<Event>], key: Text, place: Place?) -> Bool {
+  (if place is some(first) {
+    first.node < logs.size
+      and first.at < logs[first.node].size
+      and sets_non_number(logs[first.node][first.at], key)
+  })
+    and every node, log in logs {
+      every at, event in log {
+        if sets_non_number(event, key) {
+          place is some(first) and (first.node < node or first.node == node and first.at <= at)
+        }
+      }
+    }
 }

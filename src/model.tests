@@ -338,3 +338,27 @@ pub fn unset_text(rule: Rule, logs: [List<Line>]) -> Text {
 
   unset.map(setting => "both-led: no log sets {setting}\n").join("")
 }
+
+// What follows that: where each key that's compared as a number is first set to something else.
+pub fn non_numbers_text(rule: Rule, logs: [List<Line>], written: [Written]) -> Text {
+  var warnings = List<Text>()
+  for condition in conditions_in(rule.text).filter(each => each.is_numeric()) {
+    place = first_non_number(condition.key, logs, written) else continue
+    warnings.push_unique("both-led: {condition.key} isn't a whole number at {place}\n")
+  }
+
+  warnings.join("")
+}
+
+fn first_non_number(key: Str, logs: [List<Line>], written: [Written]) -> Text? {
+  for node, log in logs {
+    for at, line in log {
+      if line is :start(pairs) | :set(pairs)
+          and pairs.any(pair => pair.0 == key and pair.1.to_int() is none) {
+        return "{names[node]}:{written[node].events[at].0}"
+      }
+    }
+  }
+
+  none
+}

@@ -127,6 +127,18 @@ pub fn Rule.needs(self) -> List<Need> {
   needs
 }
 
+// Returns each key that's compared as a number once, in the order of the rule's text.
+pub fn Rule.numeric_keys(self) -> List<Text> {
+  claim every key: Text { result.has(key) == meaning.is_compared_as_number(self, key) }
+
+  var keys = List<Text>()
+  for condition in @conditions() {
+    if condition.sign.is_numeric { keys.push_unique(condition.key) }
+  }
+
+  keys
+}
+
 // True if the rule does no more than list values that keys have or don't have.
 pub fn Rule.is_spelled_out(self) -> Bool {
   @same.is_empty() and @conditions().all(condition => not condition.sign.is_numeric)

@@ -8,6 +8,7 @@ import ./cluster { Cluster, Problem }
 import ./detector { Finding }
 import ./follower { Break, Follower, Progress, settling_time }
 import ./log_files { Hole }
+import ./numeric_keys { Place }
 import ./reminders { Reminders, Wait }
 import ./report
 import ./rule { Need, Rule }
@@ -92,6 +93,15 @@ pub fn Watcher.conclude(edit self) -> Verdict {
 
   claim if succeeds and result is not :clear { report_unset never called }
 
+  // The same goes for the keys that aren't always numbers.
+  claim if succeeds and result is :clear {
+    every each in @cluster.numeric_keys {
+      if each.non_number is some(place) { report_non_number(_, each.key, place) called }
+    }
+  }
+
+  claim if succeeds and result is not :clear { report_non_number never called }
+
   @read_to_ends()
   finding = @find()
   if not is_certain(finding) {
@@ -106,6 +116,10 @@ pub fn Watcher.conclude(edit self) -> Verdict {
     :partly_checked
   } else {
     for need in @cluster.unset() { report_unset(need) }
+    for each in @cluster.numeric_keys {
+      if each.non_number is some(place) { report_non_number(@cluster, each.key, place) }
+    }
+
     io.write_stdout(all_clear)
     :clear
   }
@@ -207,6 +221,11 @@ fn Watcher.report_unchecked(self, problem: Problem) {
 fn report_unset(need: Need) {
   suffix = if need.value is some(value) { "={value}" } else { "" }
   warn("no log sets {need.key}{suffix}")
+}
+
+fn report_non_number(cluster: Cluster, key: Text, place: Place) {
+  line = cluster.line_at(place.node, place.at + 1) else panic("each event has a line")
+  warn("{key} isn't a whole number at {cluster.detector.names[place.node]}:{line.number}")
 }
 
 pub fn warn(message: Str) {
