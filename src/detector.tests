@@ -122,11 +122,12 @@ test "the first witness is the model's, for any rule that compares" (seed: Int) 
   _ = check_against_model(forbidden, node_count, edit rng)
 }
 
-test "the model's rules that compare have both verdicts for every number of parts" {
+test "the model's rules with a `first.` have both verdicts for every number of parts" {
   var verdicts = Set<(Int, Bool)>()
   for seed in 0..200 {
     var rng = random.new(seed)
     forbidden = model.comparing_rule(edit rng, 4)
+    if not forbidden.text.contains("first.") { continue }
     verdicts.add((forbidden.text.count("&"), check_against_model(forbidden, 4, edit rng)))
   }
 

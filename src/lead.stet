@@ -1,30 +1,26 @@
-// One search for a cast, and the cases that it splits into when its nodes disagree on a shared
-// value.
+// One search for a cast, and the cases that it splits into when its nodes' values don't suit
+// each other.
 import ./history { History }
-import ./matches { Matches }
+import ./matches { Matches, Pin }
 import ./meaning
 import ./rule { Cast }
 import ./search { Search, Want, holds, is_in_step, is_within, may_answer }
 import ./track { Stretch }
 
-// If it's pinned, the node of the first part may not leave the stretch that began at that position.
-pub type Lead { pub readonly cast: Cast, pub readonly search: Search, pinned_to: Size? = none }
+// If it's pinned, the node of the first part may not leave that stretch.
+pub type Lead { pub readonly cast: Cast, pub readonly search: Search, pin: Pin? = none }
   claim every part, node in @cast {
     node < @search.wants.size and @search.wants[node]?.part == part
   }
   claim every node, each in @search.wants {
     if each is some(want) { @cast.get(want.part) == node }
   }
-  claim if @pinned_to is some(since) {
-    @cast.first() is some(first) and @search.cut.get(first) is some(at) and since <= at
+  claim if @pin is some(pin) {
+    @cast.first() == pin.node and @search.cut.get(pin.node) is some(at) and pin.stretch.since <= at
   }
 
-  claim if @pinned_to is not none {
-    every each in @search.wants {
-      if each is some(want) {
-        want.shared is not none and want.shared == @search.wants[@cast[0]]?.shared
-      }
-    }
+  claim every each in @search.wants {
+    if each is some(want) { want.pin == @pin }
   }
 
 // A witness that the logs may have, or may come to have, with the stretch of its first node.
@@ -43,6 +39,7 @@ pub spec fn Goal.is_possible(self, history: History, matches: Matches) -> Bool {
     and (every part, node in @cast {
       if @cut[node] <= history.logs[node].steps.size {
         matches.stretch(node, part, @cut[node])?.shared == @stretch.shared
+          and matches.may_meet(node, part, @cut[node], Pin { node: @cast[0], stretch: @stretch })
       }
     })
     and 0 < @stretch.since <= @cut[@cast[0]]
@@ -55,11 +52,10 @@ pub spec fn Goal.is_possible(self, history: History, matches: Matches) -> Bool {
 pub spec fn Lead.covers(self, goal: Goal) -> Bool {
   @cast == goal.cast
     and is_within(@search.cut, goal.cut)
-    and (if @pinned_to is some(since) { since == goal.stretch.since })
+    and (if @pin is some(pin) { pin.stretch == goal.stretch })
     and every each in @search.wants {
       if each is some(want) {
-        (if want.shared is some(shared) { shared == goal.stretch.shared })
-          and want.begun_after < if want.part == 0 { goal.stretch.since } else { 1 }
+        want.begun_after < if want.part == 0 { goal.stretch.since } else { 1 }
       }
     }
 }
@@ -69,7 +65,7 @@ pub spec fn Lead.covers(self, goal: Goal) -> Bool {
 pub spec fn Lead.most_cases(self, matches: Matches) -> Int {
   claim result > 0
 
-  if @pinned_to is not none { return 1 }
+  if @pin is not none { return 1 }
   first = @cast.first() else return 1
   some(some(want)) = @search.wants.get(first) else return 1
   1 + 2 * max((matches.events.get(first)?.size else 0) - want.begun_after, 0)
@@ -115,15 +111,14 @@ pub fn Lead.advance(edit self, history: History, matches: Matches) -> Bool {
     }
   }
 
-  node = @cast[0]
   @search.advance(history, matches, cut => {
-    @pinned_to is some(since) and matches.at(node, 0, cut[node])?.since != since
+    @pin is some(pin) and matches.at(pin.node, 0, cut[pin.node]) != pin.stretch
   })
 }
 
-// The nodes all match their parts, but disagree on a shared value. No one of them is forced to move
-// on, so there are two cases to search: the others come to agree with the first node while it's in
-// this stretch, or it reaches a later one.
+// The nodes all match their parts, but disagree on a shared value or fail a `first.` condition. No
+// one of them is forced to move on, so there are two cases to search: the others come to suit the
+// first node while it's in this stretch, or it reaches a later one.
 pub fn Lead.split(self, matches: Matches) -> List<Lead> {
   proved require @cast.size > 0 and every node in @cast {
     node < @search.cut.size and holds(@search.wants[node], matches, node, @search.cut[node])
@@ -149,9 +144,9 @@ pub fn Lead.split(self, matches: Matches) -> List<Lead> {
 
   first = @cast[0]
   stretch = matches.at(first, 0, @search.cut[first]) else panic("the node matches its part")
-  var stays = Lead { ..self, pinned_to: stretch.since }, leaves = copy self
-  stays.search.wants =
-    @search.wants.map(each => each.map(want => Want { part: want.part, shared: stretch.shared }))
+  pin = Pin { node: first, stretch }
+  var stays = Lead { ..self, pin }, leaves = copy self
+  stays.search.wants = @search.wants.map(each => each.map(want => Want { part: want.part, pin }))
 
   leaves.search.wants[first] = Want { part: 0, begun_after: stretch.since }
   [stays, leaves]

@@ -424,6 +424,171 @@ test "the all clear ends with the first place where each number isn't one" with 
   })
 }
 
+const lost_commit = "commit>0 & role=leader term>=first.term last<first.commit"
+
+test "a leader whose log is shorter than another node's commit is found" with scenarios {
+  a = """
+    @start role=follower term=1 commit=0 last=1
+    @set role=candidate term=2
+    @send m1 ask
+    @recv m1 from c
+    @set role=leader
+    @set last=2
+
+    """
+  b = """
+    @start role=leader term=1 commit=0 last=1
+    @set commit=1
+    @set last=2
+    @send m1 append
+    @recv m2 from c
+    @set commit=2
+
+    """
+  c = """
+    @start role=follower term=1 commit=0 last=1
+    @recv m1 from b
+    @set last=2
+    @send m2 ack
+    @recv m1 from a
+    @set term=2
+    @send m1 vote
+
+    """
+  with_logs(a, b, c, () => {
+    expect check("--forbid '{lost_commit}' logs a b c") == CommandResult {
+      exit_code: 1,
+      stdout: """
+        Witness: a and b could have been in the forbidden states together.
+          a:5  entered  @set role=leader
+          b:6  entered  @set commit=2
+          c:7  reached  @send m1 vote
+        State: b had commit=2 term=1
+        State: a had last=1 role=leader term=2
+
+        """,
+    }
+  })
+}
+
+test "a leader that has all that's committed gets the all clear" with scenarios {
+  a = """
+    @start role=leader term=1 commit=0 last=0
+    @set last=1
+    @send m1 append
+    @recv m1 from b
+    @set commit=1
+    @set last=2
+    @send m2 append
+
+    """
+  b = """
+    @start role=follower term=1 commit=0 last=0
+    @recv m1 from a
+    @set last=1
+    @send m1 ack
+    @recv m2 from a
+    @set last=2 commit=1
+
+    """
+  with_logs(a, b, "", () => {
+    expect check("--forbid '{lost_commit}' logs a b") == CommandResult { stdout: all_clear }
+  })
+}
+
+test "two decisions for one slot are found" with scenarios {
+  a = """
+    @start slot=1 decided=none
+    @set decided=x
+    @send m1
+    @set slot=2 decided=y
+    @send m2
+
+    """
+  b = """
+    @start slot=1 decided=none
+    @recv m1 from a
+    @set decided=x
+    @recv m2 from a
+    @set slot=2 decided=y
+    @set decided=z
+
+    """
+  c = "@start slot=1\n"
+  with_logs(a, b, c, () => {
+    forbidden = "decided!=none & decided!=none decided!=first.decided"
+    expect check("--forbid '{forbidden}' --same slot logs a b c") == CommandResult {
+      exit_code: 1,
+      stdout: """
+        Witness: a and b could have been in the forbidden states together.
+          a:4  entered  @set slot=2 decided=y
+          a:5  reached  @send m2
+          b:6  entered  @set decided=z
+          c    before its first event
+        State: a had decided=y slot=2
+        State: b had decided=z slot=2
+
+        """,
+    }
+  })
+}
+
+test "the later node by name may play the first of two equal parts" with scenarios {
+  a = "@start applied=3 commit=3\n"
+  b = "@start applied=2 commit=2\n@set applied=4\n"
+  with_logs(a, b, "", () => {
+    expect check("--forbid 'applied>first.commit & applied>first.commit' logs a b")
+      == CommandResult {
+        exit_code: 1,
+        stdout: """
+          Witness: a and b could have been in the forbidden states together.
+            a:1  entered  @start applied=3 commit=3
+            b:2  entered  @set applied=4
+          State: b had applied=4 commit=2
+          State: a had applied=3
+
+          """,
+      }
+  })
+}
+
+test "the all clear names a commit that a comma has spoiled" with scenarios {
+  a = "@start role=leader term=2 commit=0 last=1\n"
+  b = """
+    @start role=follower term=1 commit=0 last=3
+    saved to disk
+    @set commit=3, last=3
+    @set commit=none
+
+    """
+  with_logs(a, b, "", () => {
+    stderr = "both-led: commit isn't a whole number at b:3\n"
+    expect check("--forbid '{lost_commit}' logs a b") == CommandResult { stdout: all_clear, stderr }
+  })
+}
+
+test "a value that was changed before a message isn't compared with one from after it"
+    with scenarios {
+  a = "@start x=5\n@send early\n@set x=1\n@send late\n"
+  (message, exit_code) = each(("early", 1), ("late", 0))
+  with_logs(a, "@start y=9\n@recv {message} from a\n@set y=3\n", "", () => {
+    forbidden = each("x>0 & y<first.x", "y>0 & x>first.y")
+    expect check("--forbid '{forbidden}' logs a b").exit_code == exit_code
+  })
+}
+
+test "the all clear covers both sides of a condition, left first" with scenarios {
+  with_logs("@start x=one y=two z=three\n", "@start\n", "", () => {
+    expect check("--forbid 'q!=first.p x=first.y & x!=first.o' logs a b")
+      == cleared_without(["q", "p", "o"])
+    expect check("--forbid 'z=first.z & y<first.x' logs a b").stderr == """
+      both-led: y isn't a whole number at a:1
+      both-led: x isn't a whole number at a:1
+
+      """
+  })
+}
+
 test "a witness from before a hole isn't unsure" with scenarios {
   with_logs("@send m1\n", later_leader, "", () => {
     write_file("logs/a.log.3", "@start role=leader\n")
@@ -473,8 +638,9 @@ test "a mistake on the command line exits with 2" with scenarios {
       ("--forbid x=1 nowhere a", "\"nowhere\": no such file or folder"),
       (
         "--forbid x=1&last<=commit logs a b",
-        "--forbid: expected a whole number on the right of last<=commit",
+        "--forbid: expected a whole number or first.KEY on the right of last<=commit",
       ),
+      ("--forbid x=first. logs a", "--forbid: expected a key at the end of x=first."),
       ("--forbid d:x=1 logs a", "--forbid: d isn't one of the nodes"),
     ] {
       expect check(arguments) == CommandResult { exit_code: 2, stderr: "both-led: {message}\n" }
@@ -567,6 +733,14 @@ test "a witness doesn't wait for a log that's been given up" with scenarios {
     stderr = "both-led: unchecked from c:4: expected @start, @set, @send or @recv\n"
     process = start_command(two_leaders)
     expect outcome(process) == CommandResult { exit_code: 1, stdout: witness, stderr }
+  })
+}
+
+test "a witness doesn't wait for a quiet log to be compared with what isn't a number"
+    with scenarios {
+  with_logs("@start x=none\n@set z=1\n@set z=2\n@set x=2\n", "@start y=1\n", "", () => {
+    forbidden = each("a: x!=0 & b: y<first.x", "b: y!=0 & a: x>first.y")
+    expect outcome(start_command("--forbid '{forbidden}' logs a b")).exit_code == 1
   })
 }
 

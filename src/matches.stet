@@ -1,8 +1,11 @@
 // Replays each node's state changes, and records which parts of the rule the node matched at each
 // position.
+import ./comparison { Comparison }
 import ./events { Assignment, Event }
-import ./meaning { agree, assigned, can_play, changed, value_after }
-import ./rule { Rule, State }
+import ./meaning {
+  agree, assigned, can_play, changed, is_link_of, is_state_after, meets_part, value_after,
+}
+import ./rule { Link, Rule, State }
 import ./track { Stretch, Track }
 
 // Gives each list of shared values a number of its own.
@@ -22,6 +25,7 @@ pub type Matches {
   pub readonly rule: Rule,
   pub readonly events: ProofOnly<List<List<Event>>>,  // by node
   pub readonly tracks: List<List<Track>>,             // by node and part
+  comparisons: List<Comparison>,
   states: List<State>,
   numbering: Numbering = Numbering {},
 }
@@ -33,9 +37,8 @@ pub type Matches {
     }
   }
 
-spec fn is_state_after(state: State, events: [Event]) -> Bool {
-  every key: Text { state.get(key) == value_after(events, key) }
-}
+// The node that plays the first part, and a stretch that it's held to.
+pub data Pin { node: Size, stretch: Stretch }
 
 // True if the track has a stretch exactly where the node can play the part, with its shared values.
 spec fn is_track_of(
@@ -72,7 +75,14 @@ pub fn Matches.new(take rule: Rule, node_count: Size) -> Matches {
 
   tracks = List.filled(node_count, List.filled(rule.parts.size, Track.new()))
   spec events = range_list(0, node_count).map(_ => List<Event>())
-  Matches { rule, events: proof_only(events), tracks, states: List.filled(node_count, State()) }
+  comparisons = rule.links().map(link => Comparison.new(link, node_count))
+  Matches {
+    rule,
+    events: proof_only(events),
+    tracks,
+    comparisons,
+    states: List.filled(node_count, State()),
+  }
 }
 
 pub fn Matches.at(self, node: Size, part: Size, position: Size) -> Stretch? {
@@ -84,6 +94,23 @@ pub spec fn Matches.stretch(self, node: Int, part: Int, position: Int) -> Stretc
   tracks = try @tracks.get(node)
   track = try tracks.get(part)
   try track.stretches.get(position)
+}
+
+// False if the node has reached the position, the pin's stretch has begun, and with those values
+// the node doesn't meet the part.
+pub spec fn Matches.may_meet(self, node: Int, part: Int, position: Int, pin: Pin) -> Bool {
+  log = @events.get(node) else return true
+  first = @events.get(pin.node) else return true
+  if 0 <= position <= log.size and pin.stretch.since <= first.size {
+    meets_part(@rule, part, log[..position], first[..pin.stretch.since])
+  }
+}
+
+// True if a node that matches its part also meets the part's `first.` conditions.
+pub fn Matches.meets_links(self, node: Size, part: Size, position: Size, pin: Pin) -> Bool {
+  @comparisons.all(each => {
+    each.link.part != part or each.is_met(node, position, pin.node, pin.stretch.since)
+  })
 }
 
 pub fn Matches.add(edit self, node: Size, event: Event) {
@@ -99,8 +126,17 @@ pub fn Matches.add(edit self, node: Size, event: Event) {
   claim @events == (old @events).with_item_at(node, (old @events)[node] + [event])
 
   apply(edit @states[node], event)
+  for edit comparison in @comparisons { comparison.push(@rule, node, @states[node]) }
   spec log = @events[node]
-  extend_all(edit @tracks[node], edit @numbering, @rule, @states[node], event, proof_only(log))
+  extend_all(
+    edit @tracks[node],
+    edit @numbering,
+    @rule,
+    @states[node],
+    event,
+    proof_only(log),
+    part => @comparisons.any(each => each.has_changed(node, part)),
+  )
   @events = proof_only(@events.with_item_at(node, log + [event]))
 }
 
@@ -112,6 +148,7 @@ fn extend_all(
   state: State,
   event: Event,
   log: ProofOnly<List<Event>>,
+  is_break: fn(Size) -> Bool,
 ) {
   proved require is_state_after(state, log + [event])
   proved require every part, track in tracks {
@@ -142,7 +179,7 @@ fn extend_all(
     }
 
     prove describes(shared, rule, part, log + [event], numbering.lists())
-    tracks[part].push(shared)
+    tracks[part].push(shared, is_break(part))
     prove every at in 0..=log.size { (log + [event])[..at] == log[..at] }
     prove is_track_of(tracks[part], rule, part, log + [event], numbering.lists())
   }

@@ -2,7 +2,7 @@
 // of the code that it judges.
 import ./events { Assignment, Event }
 import ./numeric_keys { Place }
-import ./rule { Need, Rule }
+import ./rule { Condition, Link, Need, Rule, State }
 import ./signs { Sign }
 
 // A key's value after these assignments, if it was `before` without them.
@@ -25,6 +25,10 @@ pub spec fn value_after(events: [Event], key: Text) -> Text? {
   changed(last, key, value_after(events[..events.size - 1], key))
 }
 
+pub spec fn is_state_after(state: State, events: [Event]) -> Bool {
+  every key: Text { state.get(key) == value_after(events, key) }
+}
+
 pub spec fn whole_number(text: [u8]) -> Int? {
   if text.starts_with("+") { none } else { parsed_int(text) }
 }
@@ -40,30 +44,73 @@ pub spec fn compares(left: Text, sign: Sign, right: Text) -> Bool {
   }
 }
 
-// True if a node meets the part's conditions after these events, and has set every shared key.
-pub spec fn can_play(rule: Rule, part: Int, events: [Event]) -> Bool {
+// True if a node meets the condition after `events`, when the first part's node is after `first`.
+pub spec fn meets(condition: Condition, events: [Event], first: [Event]) -> Bool {
+  value_after(events, condition.key) is some(left) and match condition.right {
+    :value(right) => compares(left, condition.sign, right)
+    :first(key) => value_after(first, key) is some(right) and compares(left, condition.sign, right)
+  }
+}
+
+pub spec fn meets_part(rule: Rule, part: Int, events: [Event], first: [Event]) -> Bool {
   0 <= part < rule.parts.size
-    and (every key in rule.same { value_after(events, key) is not none })
-    and every condition in rule.parts[part].conditions {
-      value_after(events, condition.key) is some(value)
-        and compares(value, condition.sign, condition.value)
-    }
+    and every condition in rule.parts[part].conditions { meets(condition, events, first) }
+}
+
+pub spec fn has_shared_keys(rule: Rule, events: [Event]) -> Bool {
+  every key in rule.same { value_after(events, key) is not none }
 }
 
 pub spec fn agree(rule: Rule, events: [Event], others: [Event]) -> Bool {
   every key in rule.same { value_after(events, key) == value_after(others, key) }
 }
 
-// True if at the cut each node of the cast can play its part, and all agree on the shared keys.
+// True if at the cut each node of the cast meets its part, and all agree on the shared keys.
 pub spec fn is_forbidden(rule: Rule, logs: [List<Event>], cast: [Size], cut: [Size]) -> Bool {
   cast.size > 0
     and (every node in cast {
       node < logs.size and node < cut.size and cut[node] <= logs[node].size
     })
     and every part, node in cast {
-      can_play(rule, part, logs[node][..cut[node]])
+      meets_part(rule, part, logs[node][..cut[node]], logs[cast[0]][..cut[cast[0]]])
+        and has_shared_keys(rule, logs[node][..cut[node]])
         and agree(rule, logs[node][..cut[node]], logs[cast[0]][..cut[cast[0]]])
     }
+}
+
+// True if nothing in a node's own state keeps it from playing the part. A witness isn't defined by
+// this, but implies it.
+pub spec fn can_play(rule: Rule, part: Int, events: [Event]) -> Bool {
+  0 <= part < rule.parts.size
+    and has_shared_keys(rule, events)
+    and (every condition in rule.parts[part].conditions {
+      if part == 0 or condition.right is :value(_) {
+        meets(condition, events, events)
+      } else {
+        is_comparable(condition.sign, value_after(events, condition.key))
+      }
+    })
+    and if part == 0 {
+      every other in rule.parts {
+        every condition in other.conditions {
+          if condition.right is :first(key) {
+            is_comparable(condition.sign, value_after(events, key))
+          }
+        }
+      }
+    }
+}
+
+pub spec fn is_comparable(sign: Sign, side: Text?) -> Bool {
+  side is some(value) and (sign is :equal | :unequal or whole_number(value) is not none)
+}
+
+pub spec fn is_link_of(rule: Rule, link: Link) -> Bool {
+  link.part < rule.parts.size and any condition in rule.parts[link.part].conditions {
+    condition.key == link.key
+      and condition.sign == link.sign
+      and condition.right == :first(link.first_key)
+  }
 }
 
 // True if the nodes are all different, and each may play the part at its index.
@@ -121,12 +168,19 @@ pub proof fn order_is_total(cast: [Size], cut: [Size], other_cast: [Size], other
     or (cast == other_cast and cut == other_cut)
 }
 
+pub spec fn reads(condition: Condition, key: Text) -> Bool {
+  condition.key == key or condition.right == :first(key)
+}
+
 // True of each key of the rule or of --same, and of each value that follows a plain `=`.
 pub spec fn is_needed(rule: Rule, need: Need) -> Bool {
   need.value is none and rule.same.has(need.key) or any part in rule.parts {
     any condition in part.conditions {
-      condition.key == need.key
-        and (need.value is none or condition.sign is :equal and need.value == condition.value)
+      if need.value is some(value) {
+        condition.key == need.key and condition.sign is :equal and condition.right == :value(value)
+      } else {
+        reads(condition, need.key)
+      }
     }
   }
 }
@@ -146,7 +200,7 @@ pub spec fn is_unmet(rule: Rule, logs: [List<Event>], need: Need) -> Bool {
 pub spec fn is_compared_as_number(rule: Rule, key: Text) -> Bool {
   any part in rule.parts {
     any condition in part.conditions {
-      condition.sign is not :equal | :unequal and condition.key == key
+      condition.sign is not :equal | :unequal and reads(condition, key)
     }
   }
 }

@@ -53,6 +53,11 @@ pub fn random_logs(
     logs.push([:start(random_pairs(edit rng, rng.below(4), values))])
   }
 
+  // Comparisons need many keys to be set at once.
+  if values != few_values {
+    for edit log in logs { log.push(:set(random_pairs(edit rng, 6, values))) }
+  }
+
   for _ in 0..rng.below(most_events_by_node_count[node_count]) {
     node = Size(rng.below(node_count))
     edit log = logs[node]
@@ -85,6 +90,10 @@ pub const chosen_rules: List<Rule> = [
   Rule { text: "role=leader & role=leader & role!=nobody", same: ["term"] },
   Rule { text: "role=leader & role=leader", same: ["term", "zone"] },
   Rule { text: "role=leader term>1 & zone<=0", values: many_values },
+  Rule { text: "zone>0 & role=leader term>=first.term term<first.zone", values: many_values },
+  Rule { text: "zone!=1 & zone!=1 zone!=first.zone", same: ["term"], values: many_values },
+  Rule { text: "term>first.zone & term>first.zone", values: many_values },
+  Rule { text: "role=leader & role=leader & term=first.zone", values: many_values },
 ]
 
 const plain_conditions: List<Text> = [
@@ -108,7 +117,8 @@ fn pick(edit rng: random.Rng, choices: [Text]) -> Text { choices[rng.below(choic
 fn random_comparison(edit rng: random.Rng) -> Text {
   key = pick(edit rng, ["term", "zone"])
   sign = pick(edit rng, signs)
-  key + sign + pick(edit rng, ["-2", "0", "01", "2"])
+  number = pick(edit rng, ["-2", "0", "01", "2"])
+  key + sign + pick(edit rng, [number, "first.term", "first.zone"])
 }
 
 // It has few conditions to choose from, so that parts are often equal.
@@ -116,6 +126,13 @@ pub fn comparing_rule(edit rng: random.Rng, node_count: Size) -> Rule {
   var conditions: List<Text> = [pick(edit rng, plain_conditions), random_comparison(edit rng)]
   conditions.push("{pick(edit rng, conditions)} {random_comparison(edit rng)}")
   rule = rule_from(edit rng, node_count, conditions)
+
+  // A first part that compares a key with itself mostly can't be met, so few of those are kept.
+  first_part = conditions_in(rule.text.cut('&').0)
+  if first_part.any(each => each.first_key() == each.key) and rng.below(4) > 0 {
+    return comparing_rule(edit rng, node_count)
+  }
+
   Rule { text: rule.text, same: rule.same.first_items(rng.below(3)), values: many_values }
 }
 
@@ -173,20 +190,52 @@ fn conditions_in(text: Str) -> List<Condition> {
 
 fn Condition.is_numeric(self) -> Bool { @sign != "=" and @sign != "!=" }
 
-fn Condition.is_met(self, lines: [Line]) -> Bool {
+fn Condition.first_key(self) -> Text? { @right.strip_prefix("first.") }
+
+fn Condition.keys(self) -> List<Text> {
+  if @first_key() is some(other) { [@key, other] } else { [@key] }
+}
+
+// `first` has the lines of the node that plays the first part.
+fn Condition.is_met(self, lines: [Line], first: [Line]) -> Bool {
   left = value_after(lines, @key) else return false
-  if not @is_numeric() { return (left == @right) == (@sign == "=") }
-  (some(a), some(b)) = (left.to_int(), @right.to_int()) else return false
+  right = if @first_key() is some(key) { value_after(first, key) else return false } else { @right }
+  if not @is_numeric() { return (left == right) == (@sign == "=") }
+  (some(a), some(b)) = (left.to_int(), right.to_int()) else return false
   @sign.contains(if a < b { "<" } else if a > b { ">" } else { "=" })
 }
 
-// If the node can play the part after these lines, returns its values of the shared keys.
-fn play(rule: Rule, part: Str, node: Size, lines: [Line]) -> List<Text>? {
-  if part.has(':') and not part.trim().starts_with("{names[node]}:") { return none }
-  if not conditions_in(part).all(condition => condition.is_met(lines)) { return none }
+// The keys that count for a part's node whatever its own conditions are.
+fn common_keys(rule: Rule, part: Size) -> List<Text> {
+  if part > 0 { return rule.same }
+  conditions_in(rule.text).filter_map(condition => condition.first_key()) + rule.same
+}
+
+// If the node meets the part's conditions that have no `first.` after these lines, returns the
+// values that may not have changed since it entered its state.
+fn play(rule: Rule, part: Size, node: Size, lines: [Line]) -> List<Text>? {
+  text = rule.text.split('&').list()[part]
+  if text.has(':') and not text.trim().starts_with("{names[node]}:") { return none }
   var values = List<Text>()
-  for key in rule.same { values.push(try value_after(lines, key)) }
+  for condition in conditions_in(text) {
+    if condition.first_key() is not none {
+      values.push(try value_after(lines, condition.key))
+    } else if not condition.is_met(lines, []) {
+      return none
+    }
+  }
+
+  for key in common_keys(rule, part) { values.push(try value_after(lines, key)) }
   values
+}
+
+fn are_all_met(parts: [List<Condition>], logs: [List<Line>], cast: [Size], cut: [Size]) -> Bool {
+  first = logs[cast[0]][..cut[cast[0]]]
+  for part, node in cast {
+    if not parts[part].all(each => each.is_met(logs[node][..cut[node]], first)) { return false }
+  }
+
+  true
 }
 
 fn is_consistent(logs: [List<Line>], cut: [Size]) -> Bool {
@@ -217,7 +266,8 @@ pub data Witness { cast: List<Size>, cut: List<Size>, entered: List<Size>, state
 // The consistent, forbidden cut with the fewest events, and of those the lowest, with the lowest
 // cast that's forbidden there.
 pub fn first_witness(rule: Rule, logs: [List<Line>]) -> Witness? {
-  plays = rule.text.split('&').list().map(part => {
+  parts = rule.text.split('&').list().map(text => conditions_in(text))
+  plays = List.filled_by(parts.size, part => {
     List.filled_by(logs.size, node => {
       List.filled_by(logs[node].size + 1, at => play(rule, part, node, logs[node][..at]))
     })
@@ -227,7 +277,8 @@ pub fn first_witness(rule: Rule, logs: [List<Line>]) -> Witness? {
   for cut in all_below(logs.map(log => Size(log.size + 1))).sorted_by(cut => cut.sum()) {
     if not is_consistent(logs, cut) { continue }
     for cast in casts {
-      if entries(plays, cast, cut) is some(entered) {
+      if entries(plays, rule.same.size, cast, cut) is some(entered)
+          and are_all_met(parts, logs, cast, cut) {
         return Witness { cast, cut, entered, states: states_text(rule, logs, cast, cut) }
       }
     }
@@ -236,14 +287,21 @@ pub fn first_witness(rule: Rule, logs: [List<Line>]) -> Witness? {
   none
 }
 
-// Returns none unless the cast is forbidden at the cut. `plays` is by part, node and position.
-fn entries(plays: [List<List<List<Text>?>>], cast: [Size], cut: [Size]) -> List<Size>? {
-  shared = try plays[0][cast[0]][cut[cast[0]]]
+// Returns none unless each node can play its part at the cut, and they agree on their last
+// `same_count` values. `plays` is by part, node and position.
+fn entries(
+  plays: [List<List<List<Text>?>>],
+  same_count: Size,
+  cast: [Size],
+  cut: [Size],
+) -> List<Size>? {
+  first = try plays[0][cast[0]][cut[cast[0]]]
   var entered = List<Size>()
   for part, node in cast {
-    if plays[part][node][cut[node]] != shared { return none }
+    values = try plays[part][node][cut[node]]
+    if values.last_items(same_count) != first.last_items(same_count) { return none }
     var at = cut[node]
-    while plays[part][node][at - 1] == shared { at -= 1 }
+    while plays[part][node][at - 1] == values { at -= 1 }
     entered.push(at)
   }
 
@@ -251,12 +309,16 @@ fn entries(plays: [List<List<List<Text>?>>], cast: [Size], cut: [Size]) -> List<
 }
 
 fn states_text(rule: Rule, logs: [List<Line>], cast: [Size], cut: [Size]) -> Text {
-  if rule.same.is_empty() and not ["<", ">"].any(form => rule.text.contains(form)) { return "" }
+  if rule.same.is_empty() and not ["<", ">", "first."].any(form => rule.text.contains(form)) {
+    return ""
+  }
+
   var text = ""
   for part, words in rule.text.split('&').list() {
     node = cast[part]
     text.add("State: {names[node]} had")
-    for key in Set.of(conditions_in(words).map(each => each.key) + rule.same).keys().sorted() {
+    keys = conditions_in(words).map(each => each.key) + common_keys(rule, part)
+    for key in Set.of(keys).keys().sorted() {
       text.add(" {key}={value_after(logs[node][..cut[node]], key) else panic("it's set")}")
     }
 
@@ -324,11 +386,13 @@ pub fn unset_text(rule: Rule, logs: [List<Line>]) -> Text {
     if line is :start(set) | :set(set) { pairs.extend(set) }
   }
 
-  for Condition { key, sign, right } in conditions_in(rule.text) {
-    if not pairs.any(pair => pair.0 == key) {
-      unset.push_unique(key)
-    } else if sign == "=" and not pairs.has((key, right)) {
-      unset.push_unique("{key}={right}")
+  for condition in conditions_in(rule.text) {
+    for key in condition.keys() {
+      if not pairs.any(pair => pair.0 == key) {
+        unset.push_unique(key)
+      } else if condition.sign == "=" and condition.first_key() is none {
+        if not pairs.has((key, condition.right)) { unset.push_unique("{key}={condition.right}") }
+      }
     }
   }
 
@@ -342,9 +406,11 @@ pub fn unset_text(rule: Rule, logs: [List<Line>]) -> Text {
 // What follows that: where each key that's compared as a number is first set to something else.
 pub fn non_numbers_text(rule: Rule, logs: [List<Line>], written: [Written]) -> Text {
   var warnings = List<Text>()
-  for condition in conditions_in(rule.text).filter(each => each.is_numeric()) {
-    place = first_non_number(condition.key, logs, written) else continue
-    warnings.push_unique("both-led: {condition.key} isn't a whole number at {place}\n")
+  for key in conditions_in(rule.text)
+      .filter(each => each.is_numeric())
+      .flat_map(each => each.keys()) {
+    place = first_non_number(key, logs, written) else continue
+    warnings.push_unique("both-led: {key} isn't a whole number at {place}\n")
   }
 
   warnings.join("")

@@ -1,5 +1,6 @@
 // The forbidden combination, such as `role=leader & role=leader`. Each part describes a different
 // node.
+import ./events { Event }
 import ./meaning
 import ./numbers
 import ./signs { Sign }
@@ -7,7 +8,13 @@ import ./signs { Sign }
 // What a node has set since it last started.
 pub type State = Map<Text, Text>
 
-pub data Condition { key: Text, sign: Sign, value: Text }
+// `first` stands for a key's value on the node that plays the rule's first part.
+pub type Operand = value(Text) | first(key: Text)
+
+pub data Condition { key: Text, sign: Sign, right: Operand }
+
+// A condition whose right side is a `first.`, and the part that it's in.
+pub data Link { part: Size, key: Text, sign: Sign, first_key: Text }
 
 // A part with no node of its own may be played by any node.
 pub data Part { node: Size?, conditions: List<Condition> } where conditions.size > 0
@@ -25,6 +32,7 @@ pub type BadRule =
   | empty_part
   | bad_condition(Text)
   | not_a_number(Text)
+  | no_first_key(Text)
   | unknown_node(Text)
   | too_few_nodes
   | bad_key(Text)
@@ -39,7 +47,8 @@ pub BadRule is Shown {
     match self {
       :empty_part => "--forbid: each part needs a KEY=VALUE or a KEY!=VALUE"
       :bad_condition(word) => "--forbid: expected KEY=VALUE or KEY!=VALUE, but found {word}"
-      :not_a_number(word) => "--forbid: expected a whole number on the right of {word}"
+      :not_a_number(word) => "--forbid: expected a whole number or first.KEY on the right of {word}"
+      :no_first_key(word) => "--forbid: expected a key at the end of {word}"
       :unknown_node(name) => "--forbid: {name} isn't one of the nodes"
       :too_few_nodes => "--forbid: each part needs a node of its own"
       :bad_key(key) => "--same: expected one key, but found \"{key}\""
@@ -61,7 +70,7 @@ pub fn parse(text: Str, same: [Text], names: [Text]) -> Rule {
 
 fn parse_part(text: Str, names: [Text]) -> Part {
   var node: Size? = none, rest = text
-  if text.cut(':') is (label, some(after)) and not label.has('=') {
+  if text.cut(':') is (label, some(after)) and is_label(label, text, names) {
     name = label.trim()
     node = names.find_where(each => each == name) else fail BadRule.unknown_node(name)
     rest = after
@@ -72,13 +81,27 @@ fn parse_part(text: Str, names: [Text]) -> Part {
   Part { node, conditions }
 }
 
+// False if what's before a part's first `:` has a sign, as in `at=x:1` or `x>first.a:b`. A node's
+// name may have a `<` or a `>` too.
+fn is_label(label: Str, part: Str, names: [Text]) -> Bool {
+  if label.has('=') { return false }
+  is_comparison =
+    label.find_in(angle_brackets) is not none and part.words().first()?.has('=') == false
+  not is_comparison or names.any(name => name == label.trim())
+}
+
 fn parse_condition(word: Str) -> Condition {
   (key, sign, value) = cut_at_sign(word) else fail BadRule.bad_condition(word)
 
   // `role==leader` would be a rule that silently never matches.
   if key.is_empty() or value.has('=') { fail BadRule.bad_condition(word) }
+  if value.strip_prefix("first.") is some(first_key) {
+    if first_key.is_empty() { fail BadRule.no_first_key(word) }
+    return Condition { key, sign, right: :first(first_key) }
+  }
+
   if sign.is_numeric and not numbers.is_whole(value) { fail BadRule.not_a_number(word) }
-  Condition { key, sign, value }
+  Condition { key, sign, right: :value(value) }
 }
 
 // An `=` outranks a `<` or a `>`, which may be part of a key or a value, as in `leader=<nil>`.
@@ -89,24 +112,56 @@ fn cut_at_sign(word: Str) -> (Str, Sign, Str)? {
   (before.trim_suffix(sign.symbol), sign, word[at + 1..])
 }
 
-// A key that isn't set meets no condition, not even a negated one.
-fn Condition.is_met(self, state: State) -> Bool {
-  state.get(@key) is some(value) and @sign.holds(value, @value)
+// A key that isn't set meets no condition, not even `!=`. Only the first part's node has both sides
+// of a `first.` condition, so of another node this asks only that its own side can be compared.
+fn Condition.may_be_met(self, state: State, is_first: Bool) -> Bool {
+  left = state.get(@key) else return false
+  match @right {
+    :value(right) => @sign.holds(left, right)
+    :first(key) if is_first => state.get(key) is some(right) and @sign.holds(left, right)
+    :first(_) => @sign.can_compare(left)
+  }
+}
+
+// True if every key after a `first.` has a value that can be compared.
+fn Rule.has_first_keys(self, state: State) -> Bool {
+  @parts.all(part => part.conditions.all(condition => {
+    :first(key) = condition.right else return true
+    state.get(key) is some(value) and condition.sign.can_compare(value)
+  }))
 }
 
 // If a node in this state can play the part, returns the values that the others have to share.
 pub fn Rule.match_part(self, part: Size, state: State) -> List<Text>? {
-  claim (result is not none)
-    == (@parts[part].conditions.all(condition => condition.is_met(state))
-      and @same.all(key => state.has(key)))
+  claim every log: [Event] {
+    if meaning.is_state_after(state, log) {
+      (result is not none) == meaning.can_play(self, part, log)
+    }
+  }
+
   claim if result is some(values) {
     values.size == @same.size and every index, key in @same { state.get(key) == values[index] }
   }
 
-  if not @parts[part].conditions.all(condition => condition.is_met(state)) { return none }
+  is_first = part == 0
+  if not @parts[part].conditions.all(each => each.may_be_met(state, is_first)) { return none }
+  if is_first and not @has_first_keys(state) { return none }
   var values = List<Text>()
   for key in @same { values.push(try state.get(key)) }
   values
+}
+
+pub fn Rule.links(self) -> List<Link> {
+  claim every link: Link { result.has(link) == meaning.is_link_of(self, link) }
+
+  var links = List<Link>()
+  for index, part in @parts {
+    for Condition { key, sign, right } in part.conditions {
+      if right is :first(first_key) { links.push(Link { part: index, key, sign, first_key }) }
+    }
+  }
+
+  links
 }
 
 // Returns each need once, in the order of the rule's text and then of the shared keys.
@@ -117,8 +172,11 @@ pub fn Rule.needs(self) -> List<Need> {
   for part in @parts {
     for condition in part.conditions {
       needs.push_unique(Need { key: condition.key, value: none })
-      if condition.sign is :equal {
-        needs.push_unique(Need { key: condition.key, value: condition.value })
+      match condition.right {
+        :value(value) => if condition.sign is :equal {
+          needs.push_unique(Need { key: condition.key, value })
+        }
+        :first(key) => needs.push_unique(Need { key, value: none })
       }
     }
   }
@@ -133,7 +191,9 @@ pub fn Rule.numeric_keys(self) -> List<Text> {
 
   var keys = List<Text>()
   for condition in @conditions() {
-    if condition.sign.is_numeric { keys.push_unique(condition.key) }
+    if not condition.sign.is_numeric { continue }
+    keys.push_unique(condition.key)
+    if condition.right is :first(key) { keys.push_unique(key) }
   }
 
   keys
@@ -141,7 +201,9 @@ pub fn Rule.numeric_keys(self) -> List<Text> {
 
 // True if the rule does no more than list values that keys have or don't have.
 pub fn Rule.is_spelled_out(self) -> Bool {
-  @same.is_empty() and @conditions().all(condition => not condition.sign.is_numeric)
+  @same.is_empty()
+    and @conditions().all(condition => not condition.sign.is_numeric)
+    and not @has_links()
 }
 
 fn Rule.conditions(self) -> List<Condition> { @parts.flat_map(part => part.conditions) }
@@ -149,16 +211,27 @@ fn Rule.conditions(self) -> List<Condition> { @parts.flat_map(part => part.condi
 // The keys that the rule reads on the node that plays a part, in order and once each.
 pub fn Rule.keys_of(self, part: Size) -> List<Text> {
   var keys = @parts[part].conditions.map(condition => condition.key) + @same
+  if part == 0 { keys.append(@links().map(link => link.first_key)) }
   keys.sort()
   keys.dedup()
   keys
 }
 
-// True if the nodes of equal parts are in rising order.
+// True if swapping the nodes of two parts can't change whether a moment is forbidden. A `first.`
+// sets the first part apart even from an equal one.
+pub fn Rule.are_alike(self, earlier: Size, later: Size) -> Bool {
+  @parts[earlier] == @parts[later] and (earlier > 0 or not @has_links())
+}
+
+fn Rule.has_links(self) -> Bool {
+  @parts.any(part => part.conditions.any(condition => condition.right is :first(_)))
+}
+
+// True if the nodes of parts that are alike are in rising order.
 pub spec fn Rule.is_rising(self, nodes: [Size]) -> Bool {
   nodes.size <= @parts.size and every part, node in nodes {
     every earlier in 0..part {
-      if @parts[earlier] == @parts[part] { nodes[earlier] <= node }
+      if @are_alike(earlier, part) { nodes[earlier] <= node }
     }
   }
 }
@@ -168,25 +241,25 @@ spec fn Rule.is_kept(self, node_count: Int, nodes: [Size]) -> Bool {
 }
 
 // Returns every way to give the parts to different nodes. Of those that only swap the nodes of
-// equal parts, it keeps the one that has them in rising order.
+// parts that are alike, it keeps the one that has them in rising order.
 pub fn Rule.casts(self, node_count: Size) -> List<Cast> {
   claim every cast: Cast {
     result.has(cast) == (meaning.is_cast(self, node_count, cast) and @is_rising(cast))
   }
 
   var casts: List<Cast> = [[]]
-  for index, part in @parts {
+  for index in 0..@parts.size {
     invariant every cast: Cast {
       casts.has(cast) == (cast.size == index and @is_kept(node_count, cast))
     }
 
-    casts = @lengthen(casts, part, node_count)
+    casts = @lengthen(casts, index, node_count)
   }
 
   casts
 }
 
-fn Rule.lengthen(self, casts: [Cast], part: Part, node_count: Size) -> List<Cast> {
+fn Rule.lengthen(self, casts: [Cast], part: Size, node_count: Size) -> List<Cast> {
   claim every cast: Cast {
     result.has(cast)
       == (cast.last() is some(node)
@@ -205,10 +278,10 @@ fn Rule.lengthen(self, casts: [Cast], part: Part, node_count: Size) -> List<Cast
   longer
 }
 
-fn Rule.can_add(self, cast: Cast, part: Part, node: Size) -> Bool {
-  if part.node is some(named) and named != node { return false }
+fn Rule.can_add(self, cast: Cast, part: Size, node: Size) -> Bool {
+  if @parts[part].node is some(named) and named != node { return false }
   for earlier, other in cast {
-    if other == node or (other > node and @parts[earlier] == part) { return false }
+    if other == node or (other > node and @are_alike(earlier, part)) { return false }
   }
 
   true

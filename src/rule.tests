@@ -11,11 +11,14 @@ test "a part has conditions, and may name its node" {
     Part {
       node: 1,
       conditions: [
-        Condition { key: "role", sign: :equal, value: "leader" },
-        Condition { key: "at", sign: :equal, value: "x:1" },
+        Condition { key: "role", sign: :equal, right: :value("leader") },
+        Condition { key: "at", sign: :equal, right: :value("x:1") },
       ],
     },
-    Part { node: none, conditions: [Condition { key: "role", sign: :unequal, value: "leader" }] },
+    Part {
+      node: none,
+      conditions: [Condition { key: "role", sign: :unequal, right: :value("leader") }],
+    },
   ]
 }
 
@@ -38,7 +41,7 @@ test "a condition is split at its `=`, or else at its first `<` or `>`" {
     ("x=>3", "x", :equal, ">3"),
     ("x!!=", "x!", :unequal, ""),
   ] {
-    expect parse_condition(word) == Condition { key, sign, value }
+    expect parse_condition(word) == Condition { key, sign, right: :value(value) }
   }
 }
 
@@ -49,6 +52,25 @@ test "a comparison needs a key and a whole number" {
     [],
     names,
   ) fails :not_a_number(_)
+}
+
+test "`first.` counts at the start of a right side, and needs a key" {
+  sign = each(Sign.all)
+  key = each("y", "7", "first.y", "a->b")
+  expect parse_condition("first.x{sign.symbol}first.{key}")
+    == Condition { key: "first.x", sign, right: :first(key) }
+  expect parse_condition("x{sign.symbol}first.") fails :no_first_key(_)
+  expect parse_condition("{sign.symbol}first.y") fails :bad_condition(_)
+  for value in ["first", "First.y", "a.first.y"] {
+    expect parse_condition("x={value}").right == :value(value)
+  }
+}
+
+test "a colon after a comparison doesn't make it a node's name" {
+  expect parse(each("x>first.a:b", " x>1 a:b=2"), [], names).parts[0].node is none
+  expect parse(each("b:x>1", " b : x>first.a:b"), [], names).parts[0].node == 1
+  expect parse(each("x>1: y>2", "x>1:y=2"), [], ["a", "x>1"]).parts[0].node == 1
+  expect parse(each("d:x>1", "d>1:x=1"), [], names) fails :unknown_node(_)
 }
 
 test "a log can set every key of a rule that's accepted, unless it quotes a restart" (word: Text) {
@@ -79,6 +101,12 @@ test "each part is played by a different node" {
   expect casts_of("x=1 & x=1") == [[0, 1], [0, 2], [1, 2]]
   expect casts_of("x=1 & x=2") == [[0, 1], [0, 2], [1, 0], [1, 2], [2, 0], [2, 1]]
   expect casts_of("x=1 & b: x=1") == [[0, 1], [2, 1]]
+}
+
+test "with a `first.` in any part, either node of two equal parts may be the first" {
+  expect casts_of("x>first.y & x>first.y").size == 6
+  expect casts_of("x=1 & x=1 & y>first.y").size == 6
+  expect casts_of("x=1 & y>first.y & y>first.y") == [[0, 1, 2], [1, 0, 2], [2, 0, 1]]
 }
 
 test "a node matches a part only if it has set every key" {

@@ -5,11 +5,11 @@
 // wrong, or it has yet to send something that the cut receives. So the cut never passes an answer,
 // and where it ends doesn't depend on the order of the moves or on how much had been logged.
 import ./history { History, checkpoint_spacing }
-import ./matches { Matches }
+import ./matches { Matches, Pin }
 
 // What a node has to be doing: matching a part, in a stretch that began after a position, and
-// perhaps with given shared values.
-pub data Want { part: Size, begun_after: Size = 0, shared: Size? = none }
+// perhaps with values that suit one stretch of the first part's node.
+pub data Want { part: Size, begun_after: Size = 0, pin: Pin? = none }
 
 pub type Search {
   pub wants: List<Want?>,        // by node
@@ -49,24 +49,33 @@ fn is_met(want: Want?, matches: Matches, node: Size, position: Size) -> Bool {
 
   wanted = want else return true
   stretch = matches.at(node, wanted.part, position) else return false
-  stretch.since > wanted.begun_after and (wanted.shared is none or wanted.shared == stretch.shared)
+  if stretch.since <= wanted.begun_after { return false }
+  pin = wanted.pin else return true
+  if wanted.part == 0 { return stretch == pin.stretch }
+  stretch.shared == pin.stretch.shared and matches.meets_links(node, wanted.part, position, pin)
 }
 
-// Each shared value has a search of its own, so none can afford to walk through the whole log.
+// Each pin has a search of its own, so none can afford to walk through the whole log.
 fn next_to_try(want: Want?, matches: Matches, node: Size, position: Size) -> Size {
   proved require node < matches.events.size and position <= matches.events[node].size
   claim position < result <= matches.events[node].size + 1
   claim every at in position + 1..result { not holds(want, matches, node, at) }
 
-  some(Want { part, shared: some(shared), .. }) = want else return position + 1
-  matches.tracks[node][part].next_with(shared, position)
+  some(Want { part, pin: some(pin), .. }) = want else return position + 1
+  matches.tracks[node][part].next_with(pin.stretch.shared, position)
 }
 
 pub spec fn holds(want: Want?, matches: Matches, node: Int, position: Int) -> Bool {
   wanted = want else return true
   stretch = matches.stretch(node, wanted.part, position) else return false
   stretch.since > wanted.begun_after
-    and if wanted.shared is some(shared) { stretch.shared == shared }
+    and if wanted.pin is some(pin) {
+      if wanted.part == 0 {
+        stretch == pin.stretch
+      } else {
+        stretch.shared == pin.stretch.shared and matches.may_meet(node, wanted.part, position, pin)
+      }
+    }
 }
 
 // True if what has been logged so far doesn't rule out that `goal` is an answer. It may reach past

@@ -23,3 +23,10 @@ pub fn Sign.holds(self, left: Text, right: Text) -> Bool {
     :at_least => numbers.compare(left, right) is some(order) and order >= 0
   }
 }
+
+// False of a value that fails the sign whatever is on its other side.
+pub fn Sign.can_compare(self, value: Text) -> Bool {
+  claim result == meaning.is_comparable(self, value)
+
+  not @is_numeric or numbers.is_whole(value)
+}

@@ -1,6 +1,6 @@
 // A Witness can only come from `check`, so a slip in the search can't get a false one printed.
 import ./history { History }
-import ./matches { Matches }
+import ./matches { Matches, Pin }
 import ./meaning
 import ./rule { Cast }
 
@@ -20,13 +20,15 @@ pub fn check(cast: Cast, cut: [Size], history: History, matches: Matches) -> Wit
   Witness { cast, cut }
 }
 
-// True if each node matches its part, and all of them agree on the shared values.
+// True if each node meets its part, and all of them agree on the shared values.
 pub fn is_forbidden(cast: Cast, cut: [Size], matches: Matches) -> Bool {
   claim result == meaning.is_forbidden(matches.rule, matches.events, cast, cut)
 
   first = matches.at(cast[0], 0, cut[cast[0]]) else return false
+  pin = Pin { node: cast[0], stretch: first }
   for part, node in cast {
     if matches.at(node, part, cut[node])?.shared != first.shared { return false }
+    if not matches.meets_links(node, part, cut[node], pin) { return false }
   }
 
   true

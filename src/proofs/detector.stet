@@ -114,6 +114,6 @@ proof fn best_is_first(detector: Detector) {
 
 spec fn is_swapped(rule: Rule, cast: [Size], part: Int, later: Int) -> Bool {
   0 <= part < later < min(cast.size, rule.parts.size)
-    and rule.parts[part] == rule.parts[later]
+    and rule.are_alike(part, later)
     and cast[part] > cast[later]
 }

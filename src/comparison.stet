@@ -1,0 +1,55 @@
+// The values on both sides of one `first.` condition, for every node and position.
+import ./column { Column }
+import ./events { Event }
+import ./meaning { can_play, compares, is_state_after, value_after }
+import ./rule { Link, Rule, State }
+
+pub type Comparison {
+  pub readonly link: Link,
+  pub readonly left: List<Column>,   // by node, with no value where it can't play the link's part
+  pub readonly right: List<Column>,  // by node
+}
+
+pub spec fn Comparison.records(self, rule: Rule, logs: [List<Event>]) -> Bool {
+  @left.size == logs.size and @right.size == logs.size and every node, log in logs {
+    @left[node].size() == log.size + 1
+      and @right[node].size() == log.size + 1
+      and every at in 0..=log.size {
+        @left[node].value(at) == left_after(rule, @link, log[..at])
+          and @right[node].value(at) == value_after(log[..at], @link.first_key)
+      }
+  }
+}
+
+pub spec fn left_after(rule: Rule, link: Link, events: [Event]) -> Text? {
+  if can_play(rule, link.part, events) { value_after(events, link.key) } else { none }
+}
+
+pub fn Comparison.new(take link: Link, node_count: Size) -> Comparison {
+  columns = List.filled(node_count, Column.new())
+  Comparison { link, left: columns, right: columns }
+}
+
+// Adds a node's next position, at which it has this state.
+pub fn Comparison.push(edit self, rule: Rule, node: Size, state: State) {
+  plays = rule.match_part(@link.part, state) is not none
+  @left[node].push(if plays { state.get(@link.key) } else { none })
+  @right[node].push(state.get(@link.first_key))
+}
+
+// True if the node's last event changed a side that's its own when it plays this part.
+pub fn Comparison.has_changed(self, node: Size, part: Size) -> Bool {
+  part == @link.part and @left[node].has_changed() or part == 0 and @right[node].has_changed()
+}
+
+pub fn Comparison.is_met(
+  self,
+  node: Size,
+  position: Size,
+  first: Size,
+  first_position: Size,
+) -> Bool {
+  @left[node].at(position) is some(left)
+    and @right[first].at(first_position) is some(right)
+    and @link.sign.holds(left, right)
+}
