@@ -1,21 +1,23 @@
 // The values on both sides of one `first.` condition, for every node and position.
 import ./column { Column }
 import ./events { Event }
+import ./indexed_column { IndexedColumn }
 import ./meaning { can_play, compares, is_state_after, value_after }
 import ./rule { Link, Rule, State }
 
 pub type Comparison {
   pub readonly link: Link,
-  pub readonly left: List<Column>,   // by node, with no value where it can't play the link's part
-  pub readonly right: List<Column>,  // by node
+  pub readonly left: List<IndexedColumn>,  // by node, and empty where it can't play the part
+  pub readonly right: List<Column>,        // by node
 }
 
 pub spec fn Comparison.records(self, rule: Rule, logs: [List<Event>]) -> Bool {
   @left.size == logs.size and @right.size == logs.size and every node, log in logs {
-    @left[node].size() == log.size + 1
+    @left[node].sign == @link.sign
+      and @left[node].column.size() == log.size + 1
       and @right[node].size() == log.size + 1
       and every at in 0..=log.size {
-        @left[node].value(at) == left_after(rule, @link, log[..at])
+        @left[node].column.value(at) == left_after(rule, @link, log[..at])
           and @right[node].value(at) == value_after(log[..at], @link.first_key)
       }
   }
@@ -26,8 +28,8 @@ pub spec fn left_after(rule: Rule, link: Link, events: [Event]) -> Text? {
 }
 
 pub fn Comparison.new(take link: Link, node_count: Size) -> Comparison {
-  columns = List.filled(node_count, Column.new())
-  Comparison { link, left: columns, right: columns }
+  left = List.filled(node_count, IndexedColumn.new(link.sign))
+  Comparison { link, left, right: List.filled(node_count, Column.new()) }
 }
 
 // Adds a node's next position, at which it has this state.
@@ -39,7 +41,8 @@ pub fn Comparison.push(edit self, rule: Rule, node: Size, state: State) {
 
 // True if the node's last event changed a side that's its own when it plays this part.
 pub fn Comparison.has_changed(self, node: Size, part: Size) -> Bool {
-  part == @link.part and @left[node].has_changed() or part == 0 and @right[node].has_changed()
+  part == @link.part and @left[node].column.has_changed()
+    or part == 0 and @right[node].has_changed()
 }
 
 pub fn Comparison.is_met(
@@ -49,7 +52,19 @@ pub fn Comparison.is_met(
   first: Size,
   first_position: Size,
 ) -> Bool {
-  @left[node].at(position) is some(left)
+  @left[node].column.at(position) is some(left)
     and @right[first].at(first_position) is some(right)
     and @link.sign.holds(left, right)
+}
+
+// Skips some of the node's positions at which the condition isn't met.
+pub fn Comparison.next_to_try(
+  self,
+  node: Size,
+  after: Size,
+  first: Size,
+  first_position: Size,
+) -> Size {
+  right = @right[first].at(first_position) else panic("the first part's node has set the key")
+  @left[node].next_to_try(right, after)
 }

@@ -113,6 +113,18 @@ pub fn Matches.meets_links(self, node: Size, part: Size, position: Size, pin: Pi
   })
 }
 
+// Skips some of the positions at which the node can't play the part beside the pinned one.
+pub fn Matches.next_to_try(self, node: Size, part: Size, after: Size, pin: Pin) -> Size {
+  var next = @tracks[node][part].next_with(pin.stretch.shared, after)
+  for each in @comparisons {
+    if each.link.part == part {
+      next = max(next, each.next_to_try(node, after, pin.node, pin.stretch.since))
+    }
+  }
+
+  next
+}
+
 pub fn Matches.add(edit self, node: Size, event: Event) {
   claim @rule == old @rule
   claim every each, log in old @events {
