@@ -59,6 +59,18 @@ test "a search that skips far ahead in a log still heeds the receipts on the way
   }
 }
 
+test "one late line may give very many witnesses, in either order" {
+  var detector = detector_for(model.Rule { text: "a: commit>0 & b: last<first.commit" }, 2)
+  detector.log(1, ["@start last=999999"])
+  for commit in 1..=300_000 { detector.log(0, ["@set commit={commit}"]) }
+
+  // Each look reverses the waiting leads. If checking each witness took time for all of its events,
+  // this would exceed the test's time limit.
+  for _ in 0..each(1, 2) { expect detector.find() is none }
+  detector.log(1, ["@set last=6"])
+  expect detector.find()?.witness.cut == [7, 2]
+}
+
 test "a message that can't be matched to one sending is refused" {
   var detector = detector_for(two_leaders)
   detector.log(0, ["@start", "@send m1", "@start"])

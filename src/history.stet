@@ -128,7 +128,12 @@ pub fn History.check_consistent(self, cut: [Size]) -> Bool {
   }
 
   for node, log in @logs {
-    for at in 0..cut[node] {
+    checkpoint = log.checkpoint_at(cut[node])
+    for sender, need in checkpoint.needs {
+      if need > cut[sender] { return false }
+    }
+
+    for at in checkpoint.end..cut[node] {
       if log.steps[at] is :receive(_, sender, sent_at) and sent_at >= cut[sender] { return false }
     }
   }

@@ -25,3 +25,12 @@ test "a message may be in flight at a moment, but can't come from its future" {
   expect not history.check_consistent([2, 1])
   expect not history.check_consistent([1])
 }
+
+test "a receipt counts however far behind the cut it is" {
+  var history = History.new(2)
+  expect history.add_send(0, "m1") and history.add_receipt(1, "m1", 0)
+  for position in 2..40 {
+    history.add_local(1)
+    expect history.check_consistent([1, position]) and not history.check_consistent([0, position])
+  }
+}
