@@ -137,6 +137,9 @@ pub fn Detector.find(edit self) -> Finding? uses nothing {
   Finding { witness: best, awaited }
 }
 
+// `find` takes some time for each of these, however few events are new.
+pub fn Detector.lead_count(self) -> Size { @leads.size }
+
 // True if there could yet be a witness before the best one, given the nodes that will have no more
 // events.
 pub fn Detector.has_rival(self, stalled: [Size]) -> Bool {

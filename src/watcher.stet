@@ -16,6 +16,9 @@ import ./witness { Witness }
 
 const all_clear = "No witness.\n"
 
+// Looking at this many leads takes about as long as checking the lines of one read.
+const leads_per_read = 4000
+
 pub table Verdict | exit_code: u8 {
   clear           | 0
   witnessed       | 1
@@ -43,7 +46,7 @@ pub fn Watcher.follow(edit self, signals: sockets.SignalQueue) {
   loop {
     var is_busy = false, is_unsettled = false
     for node in 0..@followers.size {
-      match @read_more(node, is_ending: false) {
+      match @read_turn(node, is_ending: false) {
         :read(_) | :moved_on | :replaced => is_busy = true
         :unsettled => is_unsettled = true
         :caught_up => {}
@@ -139,13 +142,24 @@ fn Watcher.read_to_ends(edit self) {
 
     for node in 0..@followers.size {
       if is_read[node] { continue }
-      progress = @read_more(node, is_ending: true)
+      progress = @read_turn(node, is_ending: true)
       is_read[node] = progress is :caught_up
       if progress is :unsettled { _ = tasks.sleep(settling_time) }
     }
 
     _ = @find()
   }
+}
+
+// A node that's dead or cut off leaves ever more leads waiting, and each search looks at them all.
+// So the more there are, the more is read between searches.
+fn Watcher.read_turn(edit self, node: Size, is_ending: Bool) -> Progress {
+  for _ in 0..@cluster.detector.lead_count() / leads_per_read {
+    progress = @read_more(node, is_ending)
+    if progress is not :read(_) { return progress }
+  }
+
+  @read_more(node, is_ending)
 }
 
 fn Watcher.read_more(edit self, node: Size, is_ending: Bool) -> Progress {
