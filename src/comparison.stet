@@ -2,7 +2,7 @@
 import ./column { Column }
 import ./events { Event }
 import ./indexed_column { IndexedColumn }
-import ./meaning { can_play, compares, is_state_after, value_after }
+import ./meaning { can_play, compares, is_link_of, is_state_after, value_after }
 import ./rule { Link, Rule, State }
 
 pub type Comparison {
@@ -27,13 +27,43 @@ pub spec fn left_after(rule: Rule, link: Link, events: [Event]) -> Text? {
   if can_play(rule, link.part, events) { value_after(events, link.key) } else { none }
 }
 
+pub spec fn meets_link(link: Link, events: [Event], first: [Event]) -> Bool {
+  value_after(events, link.key) is some(left)
+    and value_after(first, link.first_key) is some(right)
+    and compares(left, link.sign, right)
+}
+
 pub fn Comparison.new(take link: Link, node_count: Size) -> Comparison {
+  claim result.link == link
+  claim every rule: Rule {
+    every logs: [List<Event>] {
+      if logs.size == node_count and (every log in logs { log.is_empty() }) {
+        result.records(rule, logs)
+      }
+    }
+  }
+
   left = List.filled(node_count, IndexedColumn.new(link.sign))
   Comparison { link, left, right: List.filled(node_count, Column.new()) }
 }
 
 // Adds a node's next position, at which it has this state.
 pub fn Comparison.push(edit self, rule: Rule, node: Size, state: State) {
+  claim @link == old @link and @right.size == (old @right).size
+  claim every each, column in old @right {
+    every at in 0..column.size() { @right[each].value(at) == column.value(at) }
+  }
+
+  claim every logs: [List<Event>] {
+    every event: Event {
+      if (old self).records(rule, logs)
+          and node < logs.size
+          and is_state_after(state, logs[node] + [event]) {
+        @records(rule, logs.with_item_at(node, logs[node] + [event]))
+      }
+    }
+  }
+
   plays = rule.match_part(@link.part, state) is not none
   @left[node].push(if plays { state.get(@link.key) } else { none })
   @right[node].push(state.get(@link.first_key))
@@ -52,6 +82,20 @@ pub fn Comparison.is_met(
   first: Size,
   first_position: Size,
 ) -> Bool {
+  claim every rule: Rule {
+    every logs: [List<Event>] {
+      if is_link_of(rule, @link) and @records(rule, logs) {
+        node < logs.size
+          and position <= logs[node].size
+          and if can_play(rule, @link.part, logs[node][..position]) {
+            first < logs.size
+              and first_position <= logs[first].size
+              and result == meets_link(@link, logs[node][..position], logs[first][..first_position])
+          }
+      }
+    }
+  }
+
   @left[node].column.at(position) is some(left)
     and @right[first].at(first_position) is some(right)
     and @link.sign.holds(left, right)

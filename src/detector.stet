@@ -4,7 +4,7 @@ part proofs/detector
 import ./events { Event }
 import ./history { History, Step }
 import ./lead { Goal, Lead }
-import ./matches { Matches }
+import ./matches { Matches, forbidden_alike }
 import ./meaning
 import ./rule { Cast, Need, Rule }
 import ./search { is_within }

@@ -86,10 +86,16 @@ pub spec fn meets(column: Column, position: Int, sign: Sign, right: Text) -> Boo
 }
 
 pub fn IndexedColumn.new(sign: Sign) -> IndexedColumn {
+  claim result.sign == sign and result.column.size() == 1 and result.column.value(0) is none
+
   IndexedColumn { sign, column: Column.new(), levels: widths.map(width => Level { width }) }
 }
 
 pub fn IndexedColumn.push(edit self, value: read Text?) {
+  claim @sign == old @sign and @column.size() == (old @column).size() + 1
+  claim @column.value(@column.size() - 1) == value
+  claim every at in 0..(old @column).size() { @column.value(at) == (old @column).value(at) }
+
   if value is some(left) {
     for edit level in @levels { level.add(@column.size(), @sign, left) }
   }

@@ -1,7 +1,7 @@
 // One search for a cast, and the cases that it splits into when its nodes' values don't suit
 // each other.
 import ./history { History }
-import ./matches { Matches, Pin }
+import ./matches { Matches, Pin, forbidden_alike }
 import ./meaning
 import ./rule { Cast }
 import ./search { Search, Want, holds, is_in_step, is_within, may_answer }
@@ -39,7 +39,9 @@ pub spec fn Goal.is_possible(self, history: History, matches: Matches) -> Bool {
     and (every part, node in @cast {
       if @cut[node] <= history.logs[node].steps.size {
         matches.stretch(node, part, @cut[node])?.shared == @stretch.shared
-          and matches.may_meet(node, part, @cut[node], Pin { node: @cast[0], stretch: @stretch })
+          and if part > 0 {
+            matches.may_meet(node, part, @cut[node], Pin { node: @cast[0], stretch: @stretch })
+          }
       }
     })
     and 0 < @stretch.since <= @cut[@cast[0]]
@@ -124,6 +126,7 @@ pub fn Lead.split(self, matches: Matches) -> List<Lead> {
     node < @search.cut.size and holds(@search.wants[node], matches, node, @search.cut[node])
   }
 
+  proved require @cast.size == matches.rule.parts.size
   proved require not meaning.is_forbidden(matches.rule, matches.events, @cast, @search.cut)
   claim result.sum(lead => lead.most_cases(matches)) < @most_cases(matches)
   claim every lead in result { lead.cast == @cast }
@@ -141,6 +144,9 @@ pub fn Lead.split(self, matches: Matches) -> List<Lead> {
       }
     }
   }
+
+  // A pinned lead whose wants all hold is at a witness, so this one isn't pinned.
+  prove @pin is none by { forbidden_alike(matches, @cast, @search.cut) }
 
   first = @cast[0]
   stretch = matches.at(first, 0, @search.cut[first]) else panic("the node matches its part")

@@ -1,6 +1,9 @@
 // Replays each node's state changes, and records which parts of the rule the node matched at each
 // position.
-import ./comparison { Comparison }
+part proofs/matches
+
+import ./column { Column }
+import ./comparison { Comparison, meets_link }
 import ./events { Assignment, Event }
 import ./meaning {
   agree, assigned, can_play, changed, is_link_of, is_state_after, meets_part, value_after,
@@ -36,6 +39,26 @@ pub type Matches {
       is_track_of(track, @rule, part, @events[node], @numbering.lists())
     }
   }
+
+  claim every each in @comparisons {
+    is_link_of(@rule, each.link) and each.records(@rule, @events)
+  }
+  claim every link: Link {
+    if is_link_of(@rule, link) {
+      any each in @comparisons { each.link == link }
+    }
+  }
+
+  // No key after a `first.` changes within a stretch of the first part.
+  claim every each in @comparisons {
+    every node, tracks in @tracks { tracks.size > 0 and is_steady(each.right[node], tracks[0]) }
+  }
+
+spec fn is_steady(column: Column, track: Track) -> Bool {
+  every at, each in track.stretches {
+    if each is some(stretch) { column.value(at) == column.value(stretch.since) }
+  }
+}
 
 // The node that plays the first part, and a stretch that it's held to.
 pub data Pin { node: Size, stretch: Stretch }
@@ -108,6 +131,14 @@ pub spec fn Matches.may_meet(self, node: Int, part: Int, position: Int, pin: Pin
 
 // True if a node that matches its part also meets the part's `first.` conditions.
 pub fn Matches.meets_links(self, node: Size, part: Size, position: Size, pin: Pin) -> Bool {
+  claim if @stretch(node, part, position) is not none {
+    result == @may_meet(node, part, position, pin)
+  } by {
+    if @events.get(pin.node) is some(first) and pin.stretch.since <= first.size {
+      links_decide(@rule, part, @events[node][..position], first[..pin.stretch.since])
+    }
+  }
+
   @comparisons.all(each => {
     each.link.part != part or each.is_met(node, position, pin.node, pin.stretch.since)
   })
@@ -115,6 +146,11 @@ pub fn Matches.meets_links(self, node: Size, part: Size, position: Size, pin: Pi
 
 // Skips some of the positions at which the node can't play the part beside the pinned one.
 pub fn Matches.next_to_try(self, node: Size, part: Size, after: Size, pin: Pin) -> Size {
+  claim node < @events.size and after < result <= @events[node].size + 1
+  claim every at in after + 1..result {
+    @stretch(node, part, at)?.shared != pin.stretch.shared or not @may_meet(node, part, at, pin)
+  }
+
   var next = @tracks[node][part].next_with(pin.stretch.shared, after)
   for each in @comparisons {
     if each.link.part == part {
@@ -147,7 +183,8 @@ pub fn Matches.add(edit self, node: Size, event: Event) {
     @states[node],
     event,
     proof_only(log),
-    part => @comparisons.any(each => each.has_changed(node, part)),
+    @comparisons,
+    node,
   )
   @events = proof_only(@events.with_item_at(node, log + [event]))
 }
@@ -160,7 +197,8 @@ fn extend_all(
   state: State,
   event: Event,
   log: ProofOnly<List<Event>>,
-  is_break: fn(Size) -> Bool,
+  comparisons: [Comparison],
+  node: Size,
 ) {
   proved require is_state_after(state, log + [event])
   proved require every part, track in tracks {
@@ -176,9 +214,27 @@ fn extend_all(
     is_track_of(track, rule, part, log + [event], numbering.lists())
   }
 
+  claim every each in comparisons {
+    if tracks.size > 0
+        and each.right.get(node) is some(column)
+        and column.size() == log.size + 2
+        and is_steady(column, (old tracks)[0]) {
+      is_steady(column, tracks[0])
+    }
+  }
+
   for part in 0..tracks.size {
     invariant tracks.size == (old tracks).size
       and (old numbering).lists().is_prefix_of(numbering.lists())
+    invariant every later in part..tracks.size { identical(tracks[later], (old tracks)[later]) }
+    invariant every each in comparisons {
+      if tracks.size > 0
+          and each.right.get(node) is some(column)
+          and column.size() == log.size + 2
+          and is_steady(column, (old tracks)[0]) {
+        is_steady(column, tracks[0])
+      }
+    }
 
     // A message changes no state, so the track can repeat its last position.
     prove if event is :send(_) | :receive(_, _) {
@@ -191,7 +247,7 @@ fn extend_all(
     }
 
     prove describes(shared, rule, part, log + [event], numbering.lists())
-    tracks[part].push(shared, is_break(part))
+    tracks[part].push(shared, comparisons.any(each => each.has_changed(node, part)))
     prove every at in 0..=log.size { (log + [event])[..at] == log[..at] }
     prove is_track_of(tracks[part], rule, part, log + [event], numbering.lists())
   }

@@ -67,7 +67,8 @@ pub spec fn agree(rule: Rule, events: [Event], others: [Event]) -> Bool {
 
 // True if at the cut each node of the cast meets its part, and all agree on the shared keys.
 pub spec fn is_forbidden(rule: Rule, logs: [List<Event>], cast: [Size], cut: [Size]) -> Bool {
-  cast.size > 0
+  0 < cast.size
+    and cast.size == rule.parts.size
     and (every node in cast {
       node < logs.size and node < cut.size and cut[node] <= logs[node].size
     })

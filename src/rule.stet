@@ -156,12 +156,19 @@ pub fn Rule.links(self) -> List<Link> {
 
   var links = List<Link>()
   for index, part in @parts {
-    for Condition { key, sign, right } in part.conditions {
-      if right is :first(first_key) { links.push(Link { part: index, key, sign, first_key }) }
+    invariant every link: Link {
+      links.has(link) == (link.part < index and meaning.is_link_of(self, link))
     }
+
+    links.append(part.conditions.filter_map(condition => condition.as_link(index)))
   }
 
   links
+}
+
+fn Condition.as_link(self, part: Size) -> Link? {
+  :first(first_key) = @right else return none
+  Link { part, key: @key, sign: @sign, first_key }
 }
 
 // Returns each need once, in the order of the rule's text and then of the shared keys.
@@ -190,10 +197,12 @@ pub fn Rule.numeric_keys(self) -> List<Text> {
   claim every key: Text { result.has(key) == meaning.is_compared_as_number(self, key) }
 
   var keys = List<Text>()
-  for condition in @conditions() {
-    if not condition.sign.is_numeric { continue }
-    keys.push_unique(condition.key)
-    if condition.right is :first(key) { keys.push_unique(key) }
+  for part in @parts {
+    for condition in part.conditions {
+      if not condition.sign.is_numeric { continue }
+      keys.push_unique(condition.key)
+      if condition.right is :first(key) { keys.push_unique(key) }
+    }
   }
 
   keys
@@ -201,12 +210,8 @@ pub fn Rule.numeric_keys(self) -> List<Text> {
 
 // True if the rule does no more than list values that keys have or don't have.
 pub fn Rule.is_spelled_out(self) -> Bool {
-  @same.is_empty()
-    and @conditions().all(condition => not condition.sign.is_numeric)
-    and not @has_links()
+  @same.is_empty() and @numeric_keys().is_empty() and not @has_links()
 }
-
-fn Rule.conditions(self) -> List<Condition> { @parts.flat_map(part => part.conditions) }
 
 // The keys that the rule reads on the node that plays a part, in order and once each.
 pub fn Rule.keys_of(self, part: Size) -> List<Text> {

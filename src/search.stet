@@ -62,7 +62,7 @@ fn next_to_try(want: Want?, matches: Matches, node: Size, position: Size) -> Siz
   claim every at in position + 1..result { not holds(want, matches, node, at) }
 
   some(Want { part, pin: some(pin), .. }) = want else return position + 1
-  matches.next_to_try(node, part, position, pin)
+  if part == 0 { position + 1 } else { matches.next_to_try(node, part, position, pin) }
 }
 
 pub spec fn holds(want: Want?, matches: Matches, node: Int, position: Int) -> Bool {

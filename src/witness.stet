@@ -1,6 +1,6 @@
 // A Witness can only come from `check`, so a slip in the search can't get a false one printed.
 import ./history { History }
-import ./matches { Matches, Pin }
+import ./matches { Matches, Pin, forbidden_alike }
 import ./meaning
 import ./rule { Cast }
 
@@ -22,13 +22,18 @@ pub fn check(cast: Cast, cut: [Size], history: History, matches: Matches) -> Wit
 
 // True if each node meets its part, and all of them agree on the shared values.
 pub fn is_forbidden(cast: Cast, cut: [Size], matches: Matches) -> Bool {
-  claim result == meaning.is_forbidden(matches.rule, matches.events, cast, cut)
+  claim result == meaning.is_forbidden(matches.rule, matches.events, cast, cut) by {
+    if cast.size > 0 and (every node in cast { node < cut.size }) {
+      forbidden_alike(matches, cast, cut)
+    }
+  }
 
+  if cast.size != matches.rule.parts.size { return false }
   first = matches.at(cast[0], 0, cut[cast[0]]) else return false
   pin = Pin { node: cast[0], stretch: first }
   for part, node in cast {
     if matches.at(node, part, cut[node])?.shared != first.shared { return false }
-    if not matches.meets_links(node, part, cut[node], pin) { return false }
+    if part > 0 and not matches.meets_links(node, part, cut[node], pin) { return false }
   }
 
   true
