@@ -1237,8 +1237,9 @@ test "a damaged log never gets the all clear, and counts only up to the damage" 
   damage = each(Damage.all)
   var rng = random.new(seed)
   node_count = Size(1 + rng.below(5))
-  forbidden = model.random_rule(edit rng, node_count)
-  var events = model.random_logs(edit rng, node_count), written = List<model.Written>()
+  forbidden = each_kind_of_rule(edit rng, node_count)
+  var events = model.random_logs(edit rng, node_count, forbidden.values)
+  var written = List<model.Written>()
   for log in events { written.push(model.write_out(edit rng, log)) }
   node = Size(rng.below(node_count))
   kept = if damage is :compressed_file { 0 } else { Size(rng.below(events[node].size)) }
@@ -1276,8 +1277,9 @@ test "with a bad line in one log, the witness comes once the others have gone pa
     with scenarios {
   var rng = random.new(seed)
   node_count = Size(each(2..=4))
-  forbidden = model.random_rule(edit rng, node_count)
-  var events = model.random_logs(edit rng, node_count), written = List<model.Written>()
+  forbidden = each_kind_of_rule(edit rng, node_count)
+  var events = model.random_logs(edit rng, node_count, forbidden.values)
+  var written = List<model.Written>()
   damaged = Size(rng.below(node_count))
   events[damaged].truncate(rng.below(events[damaged].size + 1))
   for log in events { written.push(model.write_out(edit rng, log)) }
