@@ -47,6 +47,28 @@ An event inside double quotes, as in `msg="@set role=leader"` or in JSON, makes 
 
 ## Rules
 A rule has parts joined by `&`, and each part describes a different node. A part lists conditions, `KEY=VALUE` or `KEY!=VALUE`, and may name its node, as in `a: role=leader & role=candidate voted!=a`. With `--same KEY`, the nodes also have to agree on that key. Repeat it for each key.
+
+`<`, `<=`, `>` and `>=` compare whole numbers, as in `term>=3`. That's an optional `-` and then digits, of any length. If either value is anything else, the condition isn't met. `=` and `!=` compare text, so `07` doesn't equal `7`. A condition is split at its `=`, so `leader=<nil>` and `a->b=up` compare text, or else at its first `<` or `>`.
+
+With any of the six signs, the right side may be `first.KEY`. That's the key's value, at the same moment, on the node that plays the rule's first part. If either key isn't set, the condition isn't met, even with `!=`.
+
+| Rule | What it forbids |
+|-|-|
+| `commit>0 & role=leader term>=first.term last<first.commit` | A leader whose log is shorter than what's committed |
+| `decided!=none & decided!=none decided!=first.decided` | Two different decisions |
+| `applied>first.commit` | A node that has applied more than it has committed |
+
+If a rule compares numbers, or uses `first.` or `--same`, its witness shows the values that the rule read, with a line for each part in the rule's order:
+
+    $ tmp/main --once --forbid 'role=leader & role=leader term<first.term' example a b c
+    Witness: a and b could have been in the forbidden states together.
+      a:2  entered  10:00:01 @set role=leader term=1
+      a:3  reached  10:00:02 @send m1 heartbeat
+      b:4  entered  10:00:08 @set role=leader term=2
+      c:3  reached  10:00:06 @send m1 vote for b
+    State: b had role=leader term=2
+    State: a had role=leader term=1
+
 A key or a value that no log sets never matches. That's right for a rule like `error=yes`, but it may be a slip, so with the all clear standard error names each one:
 
     $ tmp/main --once --forbid 'role=Leader & role=Leader' --same trem example a b c
@@ -54,7 +76,11 @@ A key or a value that no log sets never matches. That's right for a rule like `e
     both-led: no log sets trem
     No witness.
 
-A value is only named if its key is set somewhere, and the value of a `!=` isn't looked for.
+A value is only named if its key is set somewhere, and only one that's spelled out after a plain `=` is looked for. Keys are looked for on both sides.
+
+A value like `commit=3,` meets no comparison of numbers, and so could hide a bug. So the all clear then names each key that's compared as a number and that some event sets to anything else, with the first such line of the first such log. The exit code is still 0, since `commit=none` may be meant.
+
+    both-led: commit isn't a whole number at b:1
 
 ## The first witness
 The first witness is the one with the fewest events behind it. Standard output gets it as soon as no log could still give an earlier one. A quiet log, such as a dead node's, can leave that open. Then the earliest so far is shown on standard error after a second, and standard output gets the answer when you stop the watcher.
@@ -79,13 +105,15 @@ Unread lines in a compressed or dated copy aren't fetched, and count as lost. Na
 ## What's proved
 The parser never takes a line for plain text if it has `@start`, `@set`, `@send` or `@recv` followed by white space or the line's end. It gives an event or refuses the line. It always refuses a line whose last `@start` is in quotes, as in `msg="@start"`. Which it does with other lines, and what's done with its answer, is only tested.
 
-The rest is about the events once they've been read from the logs, and the rule once it has been parsed. It holds for any number of nodes, parts and `--same` keys. src/meaning.stet defines a witness from the events alone, and shares no code with the search.
+The rest is about the events once they've been read from the logs, and the rule once it has been parsed. It holds for any number of nodes, parts and `--same` keys, and for all six signs, with or without `first.`. src/meaning.stet defines a witness from the events alone, and shares no code with the search.
 - **A witness is real.** At its moment, the nodes that it names are all different, meet their parts' conditions and agree on the `--same` keys. That includes working out each node's state through its restarts.
+- **A comparison uses the values that the nodes hold at that one moment,** and whole numbers are compared by value, however long they are.
 - **A witness never has a receipt without its sending.** Each receipt is tied to the one sending of that id by that sender.
 - **If the events that the search has been given allow a witness, it finds the first.** That holds whatever order they came in and however often it looked. The search always ends, and no two witnesses tie for first.
 - **Once the search calls a witness certain, no later event changes it.**
 - **The all clear is given exactly when there's no witness and every log was checked to its end.** That means no log was given up, each has an event, none ends in half a line, and the search was given every event that was read, once and in order. It also means that the code that reads each log's files said there was no more. The verdict reads `No witness.` only then, and once the command line has been read, nothing else exits with 0.
 - **The all clear, and no other verdict, reports what no log sets.** That's exactly the keys of the rule and of `--same` that no event sets, and the wanted values that no event gives to the other keys. The wording of those lines, their order and that each comes once are only tested.
+- **The all clear, and no other verdict, reports each key that's compared as a number but set to something else,** with the first such event of the first such log. The wording, the line's number, the order, and that each comes once and no other does are only tested.
 
 These proofs don't rule out a crash, or running out of memory.
 
@@ -93,8 +121,8 @@ These proofs don't rule out a crash, or running out of memory.
 - Following files: that no byte is skipped or repeated, that a hole or a replaced log is noticed, which lines are then in doubt, and that "no more" is true. This is tested on a simulated disk, with a rotation before each file operation in turn, and beside real processes that restart and rotate.
 - Cutting the bytes into lines, parsing events and rules, refusing other events in quotes, and that timestamps and other prefixes have no effect.
 - That a receipt is held back no longer than until its sending is read, and that a witness is printed as soon as it's certain. That includes working out which logs can't go on after a bad line.
-- The text of a witness: the names, the `entered` and `reached` lines, their numbers, and the `Unsure:` lines.
+- The text of a witness: the names, the `entered` and `reached` lines, their numbers, the `State:` lines and their values, and the `Unsure:` lines.
 
 For those, generated runs of one to five nodes, with rules of up to four parts and three `--same` keys, go through the whole program. Some are written and rotated while it follows them, and some have a damaged log. The exit code and all of standard output are compared with a model that tries every moment and every choice of nodes. So is standard error, for logs that are finished and whole.
 
-A million events from five nodes take under a second and about 200 MB, since every event stays in memory. With `--same` and nodes that never hear from each other, they take about four seconds and 300 MB. The time grows with the number of ways to choose the rule's nodes: with thirty nodes and two parts, they took half a minute. It also grows with the square of a log's rotated files: a thousand took 14 seconds.
+A million events from five nodes take under a second and about 200 MB, since every event stays in memory. With `--same` and nodes that never hear from each other, they take about four seconds and 300 MB. With the first two rules in the table above they take about a second and 300 MB, or three seconds and 600 MB if one node is dead or cut off throughout. If nodes don't hear from each other, and one keeps meeting each of a part's `first.` conditions but never all at once, the time can grow with the square of the logs. The time grows with the number of ways to choose the rule's nodes: with thirty nodes and two parts, they took half a minute. It also grows with the square of a log's rotated files: a thousand took 14 seconds.
