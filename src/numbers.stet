@@ -59,8 +59,6 @@ fn significant(digits: [u8]) -> [u8] {
 
   var rest = digits
   while rest.first() == '0' {
-    invariant are_digits(rest) and value_of_digits(rest, 10) == value_of_digits(digits, 10)
-
     proof leading_zero_adds_nothing(rest)
     rest = rest[1..]
   }

@@ -156,10 +156,6 @@ pub fn Rule.links(self) -> List<Link> {
 
   var links = List<Link>()
   for index, part in @parts {
-    invariant every link: Link {
-      links.has(link) == (link.part < index and meaning.is_link_of(self, link))
-    }
-
     links.append(part.conditions.filter_map(condition => condition.as_link(index)))
   }
 

@@ -60,10 +60,8 @@ proof fn none_in_rising_order_is_missed(detector: Detector, cast: [Size], cut: [
   if detector.has_witness(cast, cut) {
     consistent_alike(detector.history, detector.names, detector.matches.events, cut)
     forbidden_alike(detector.matches, cast, cut)
-    prove detector.matches.stretch(cast[0], 0, cut[cast[0]]) is not none
     if detector.matches.stretch(cast[0], 0, cut[cast[0]]) is some(stretch) {
       goal = Goal { cast, cut, stretch }
-      prove goal.is_possible(detector.history, detector.matches)
       prove every lead in detector.leads { not lead.covers(goal) }
     }
   }

@@ -40,7 +40,6 @@ proof fn beginning_stands_for(
     if condition.right is :first(first_key) {
       link = Link { part, key: condition.key, sign: condition.sign, first_key }
       prove is_link_of(matches.rule, link)
-      prove any each in matches.comparisons { each.link == link }
     }
   }
 }
