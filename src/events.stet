@@ -136,4 +136,4 @@ fn parse_assignment(word: [u8]) -> Assignment {
   Assignment { key: text_of(key), value: text_of(value) }
 }
 
-fn text_of(word: [u8]) -> Text { word.utf8() else fail Malformed.not_utf8 }
+fn text_of(word: [u8]) -> Str { word.utf8() else fail Malformed.not_utf8 }
