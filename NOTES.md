@@ -1,6 +1,7 @@
 # Notes
 ## Open questions
-- **Where is a condition with no `=` split, if it has several of `<` and `>`?** At the first, so that slips such as `term>>3` and `1<term<5` are refused. The cost is that `a->b>3` is refused too, and has to be written `a->b>=4`.
+- **With no NODE and no `--once`, may the watcher end by itself at a witness, as it does when the nodes are named?** Only if every part of the rule names its node. Otherwise a log that turns up later could give an earlier witness, and ending would break rule 4. So, by rule 11, the witness is shown on standard error, and standard output gets it when the watcher is stopped. The cost is that a script has to stop the watcher, name the nodes or use `--once`.
+- **Does a subfolder with a log's name, such as old.log/, make a node?** No, since it isn't a log. Anything else with such a name does, even a pipe or a link that leads to no file, and then there's no all clear.
 
 ## Rules that must always hold
 1. A witness never includes a message's receipt without its sending.
@@ -13,29 +14,36 @@
 8. A prefix with no `@` or `"` in it never changes the verdict, whether or not it ends in a space. The one exception is a misspelt event, which is plain text if the prefix touches it.
 9. A log with an event in quotes never gets the all clear. On each line, that means the one event that counts.
 10. The first witness is the consistent, forbidden moment with the fewest events behind it. A tie goes to the one that's least far into the logs, taken in order of their nodes' names.
-11. While a quiet log could still give an earlier witness, the one so far goes to standard error. Standard output gets the first witness once it's certain, or when the watcher is stopped.
+11. While a quiet log, or with no NODE one that has yet to appear, could still give an earlier witness, the one so far goes to standard error. Standard output gets the first witness once it's certain, or when the watcher is stopped.
 12. A node keeps its state until its next `@start`, since no log records a crash. So a plain rule about two leaders fires after a leader is killed and replaced, and `--same term` doesn't.
 13. A witness with no `Unsure:` line includes no line that follows a loss which the watcher noticed. Doubt never changes which witness is first.
 14. The all clear always comes with word of each key, and each wanted value, that no log sets.
-15. Names such as a.log.old and a.1.log, and files beside a link's target, aren't part of a log.
+15. Names such as a.log.old and a.1.log, and files beside a link's target, aren't part of a's log.
 16. A comparison only ever uses values that the nodes hold at one consistent moment. If any such moment is forbidden, the first is found.
 17. The all clear always comes with word of each key that's compared as a number but set to something else.
 18. A compressed file or a dated copy puts all of its log in doubt, even beside a replacement whose place is known.
 19. Copying and truncating is taken to lose nothing, even if the watcher read lines that the copy lacks. It brings no `Unsure:` line, and the all clear is still given.
+20. With no NODE, standard output and the exit code are those that naming every node with a log in the folder would give. That includes a log that appears while the watcher follows.
+21. A run that names any node watches just the nodes that it names, and finding nodes costs it nothing.
 
 ## Other rules
 - A run checks one rule, so a second `--forbid` is refused. Each `--same` takes one key, which can't be empty or have white space, `=` or `,` in it.
+- With no NODE, a name counts if the folder holds NAME.log, or a numbered, dated or compressed file that's taken for part of that log. So one file may make two nodes, as a.log.1.log makes a and a.log.1. Files whose names begin with `.` are passed over.
+- A name that no node may have ends the run with no verdict as soon as its file is seen. A node whose files are removed stays a node.
+- With no NODE and no `--once`, the watcher waits for a first log, for a node that the rule names, for enough nodes to play its parts, and for the log of a receipt's sender. It says so after a second. If it's stopped before the rule has its nodes, there's no verdict. A rule that no further log could mend is refused at once, and so is one that names a node with a `<` or `>` before it has a log.
+- If the folder can't be listed while the watcher looks for more nodes, the run ends, with no all clear.
 - A key that isn't set meets no condition, not even `!=`, and can't be shared under `--same`.
 - `<`, `<=`, `>` and `>=` are met only if both sides are whole numbers: an optional `-` and then any number of ASCII digits. So `-0` is 0, and `+1` isn't one. `=`, `!=` and `--same` compare text.
 - A condition with an `=` is split at it, and a `!`, `<` or `>` just before it is part of the sign. `first.` means the first part's node at the start of a right side, and nowhere else.
+- A condition with no `=` is split at its first `<` or `>`. So `term>>3` and `1<term<5` are refused, and so is `a->b>3`, which has to be written `a->b>=4`.
 - A `:` after the sign of a part's first condition belongs to a condition, unless all that's before it is a node's name.
 - A node's `entered` line is the one since which it has met its conditions that have no `first.`, with no change to its `--same` keys or its own side of a `first.` condition. For the first part that includes every key after a `first.`. A change is one of text, so `7` to `07` counts.
 - A rule with `--same`, a comparison of numbers or a `first.` gets a `State:` line for each part. Values are shown as they were logged, with control characters replaced.
 - A key that isn't a whole number is named once, in the order of the comparisons of numbers in the rule's text, with the first such line of the first such log by name. Any `KEY=VALUE` counts, as for what no log sets.
-- Whether a quiet log could still give an earlier witness is judged without asking if a part's conditions contradict each other, as `x>first.y x<first.y` do.
+- Whether a quiet log could still give an earlier witness is judged without asking if a part's conditions contradict each other, as `x>first.y x<first.y` do. A log that has yet to appear is taken to be able to, if any part names no node.
 - What no log sets is named once each, in the order of the rule's text, left side first, and then of the `--same` keys. Any `KEY=VALUE` of any node's `@start` or `@set` counts as set, even if the part names another node, or the same event goes on to give that key another value.
 - If several choices of nodes are forbidden at the first witness's moment, it names the one whose nodes come first by name, part by part.
-- A log counts up to its first bad line and no further: an unknown or malformed event, an event in quotes, a sender that isn't listed, or a first event that isn't `@start`. The other logs are still followed, and the watcher ends when none is left. A witness doesn't wait for such a log, or for one that's held up by it.
+- A log counts up to its first bad line and no further: an unknown or malformed event, an event in quotes, a sender that isn't listed, or a first event that isn't `@start`. The other logs are still followed, and the watcher ends when none is left, unless one that has yet to appear could give a witness. A witness doesn't wait for such a log, or for one that's held up by it.
 - The same goes for a log that can't be read, that has a hole, that's rotated away faster than it's read, or whose rotated file grows after the node has written to the next one.
 - A receipt whose sending isn't logged holds up the rest of its log. A line counts once its newline is written. A wait for either, or for a log's first event, is mentioned after a second, and leaves the logs partly checked if it's still open at the end.
 - With `--once`, or once the run is ending, a log is read for at most twice what was left of it, and 1 MiB more. One that's still growing then is partly checked.
