@@ -69,6 +69,22 @@ fn looks_rotated(file_name: Str, node: Str) -> Bool {
   compressed_endings.any(ending => suffix.ends_with(ending) and suffix[0] is '.' | '-' | '_')
 }
 
+// The nodes whose logs a file is taken to be part of, unless it's hidden. There may be several:
+// a.log.1.log is the live file of a.log.1, and looks like a dated one of a's.
+pub fn nodes_of(file_name: Str) -> List<Text> {
+  var nodes = List<Text>()
+  if file_name.starts_with(".") { return nodes }
+  for at, byte in file_name.bytes {
+    if byte == '.' and is_part_of_log(file_name, file_name[..at]) { nodes.push(file_name[..at]) }
+  }
+
+  nodes
+}
+
+fn is_part_of_log(file_name: Str, node: Str) -> Bool {
+  age_of(file_name, node) is not none or looks_rotated(file_name, node)
+}
+
 fn is_link_to_nothing(path: Path) -> Bool {
   io.stat(path) is none and io.stat_no_follow(path)?.kind == :link
 }

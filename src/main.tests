@@ -646,7 +646,7 @@ test "a mistake on the command line exits with 2" with scenarios {
       expect check(arguments) == CommandResult { exit_code: 2, stderr: "both-led: {message}\n" }
     }
 
-    expect check("--forbid x=1 logs").exit_code == 2
+    expect check("--forbid x=1").exit_code == 2
   })
 }
 
@@ -664,6 +664,103 @@ test "a slip in --same doesn't give two leaders the all clear" with scenarios {
   with_logs(log, log, "@start\n", () => {
     stderr = "both-led: --same: expected one key, but found \"{key}\"\n"
     expect check("--same '{key}' {two_leaders}") == CommandResult { exit_code: 2, stderr }
+  })
+}
+
+// Runs a scene in which the folder logs has these files, and no others.
+fn with_files(files: [(Str, Str)], scene: fn()) {
+  scenarios.run(main, autostart: false, () => {
+    main_host().run_function(() => io.make_folders("logs") catch e { panic("{e}") })
+    for (name, text) in files { write_file("logs/{name}", text) }
+    scene()
+  })
+}
+
+const any_two_leaders = "--forbid role=leader&role=leader logs"
+const leading = "@start role=leader\n"
+const following = "@start role=follower\n"
+
+test "with no node named, one that nobody hears from isn't forgotten" with scenarios {
+  a = "@start role=follower term=1\n@set role=leader\n@send m1 heartbeat\n"
+  b = "@start role=follower term=1\n@recv m1 from a\n"
+  with_logs(a, b, "@start role=follower term=1\n@set role=leader\n", () => {
+    expect check("--same term {any_two_leaders}") == CommandResult {
+      exit_code: 1,
+      stdout: """
+        Witness: a and c could have been in the forbidden states together.
+          a:2  entered  @set role=leader
+          b    before its first event
+          c:2  entered  @set role=leader
+        State: a had role=leader term=1
+        State: c had role=leader term=1
+
+        """,
+    }
+
+    expect check("--same term {any_two_leaders} a b") == CommandResult { stdout: all_clear }
+  })
+}
+
+test "other files, hidden ones and subfolders make no node" with scenarios {
+  a = "@start role=leader\n@set role=follower\n@send m1\n"
+  with_files([("a.log", a), ("b.log", told_by_a)], () => {
+    for name in ["c.log.old", ".d.log", "e.txt", "old/f.log", "g.log/g.log", "10:00.log.1/h.log"] {
+      write_file("logs/{name}", leading)
+    }
+
+    expect check(any_two_leaders) == CommandResult { stdout: all_clear }
+  })
+}
+
+test "a rotated file alone makes a node, and a name may have a dot" with scenarios {
+  with_files([("node.1.log.1", following), ("c.log.1", "{leading}@send m1\n")], () => {
+    write_file("logs/node.1.log", "@recv m1 from c\n@set role=leader\n")
+    expect check("--forbid 'c: role=leader & role=leader' logs") == CommandResult {
+      exit_code: 1,
+      stdout: """
+        Witness: c and node.1 could have been in the forbidden states together.
+          c:1       entered  @start role=leader
+          c:2       reached  @send m1
+          node.1:3  entered  @set role=leader
+
+        """,
+    }
+  })
+}
+
+test "a node that's found but can't be checked takes away the all clear" with scenarios {
+  (name, text, problem) = each(
+    (
+      "c.log.1.gz",
+      "packed\n",
+      "c:1: c.log.1.gz seems to be part of the log, but can't be read as one",
+    ),
+    ("harness.log", "started 2 nodes\n", "harness:2: there are no events"),
+  )
+  with_files([("a.log", leading), ("b.log", following), (name, text)], () => {
+    stderr = "both-led: unchecked from {problem}\n"
+    expect check(any_two_leaders) == CommandResult { exit_code: 3, stdout: partly_checked, stderr }
+  })
+}
+
+test "a log whose name no node may have is refused, unless the nodes are named" with scenarios {
+  with_files([("a.log", leading), ("b.log", following), ("host:80.log", leading)], () => {
+    stderr = "both-led: \"host:80\" can't be a node's name\n"
+    expect check(any_two_leaders) == CommandResult { exit_code: 2, stderr }
+    expect check_pair() == CommandResult { stdout: all_clear }
+  })
+}
+
+test "a folder with no log in it is refused" with scenarios {
+  with_files([("a.txt", leading), ("old/a.log", leading)], () => {
+    stderr = "both-led: the folder has no log in it\n"
+    expect check("--forbid role=leader logs") == CommandResult { exit_code: 2, stderr }
+  })
+}
+
+test "the help shows that the names are optional" with scenarios {
+  with_files([], () => {
+    expect run_command("--help").stdout.contains("FOLDER [NODE...]")
   })
 }
 
@@ -1189,7 +1286,9 @@ fn each_kind_of_rule(edit rng: random.Rng, node_count: Size) -> model.Rule {
 
 fn Run.check_finished(self) -> CommandResult {
   for node, log in @logs { write_file("whole/{model.names[node]}.log", log) }
-  check("{@options} whole {@nodes}")
+  result = check("{@options} whole {@nodes}")
+  expect check("{@options} whole") == result
+  result
 }
 
 test "every line that's printed is the model's, for any rule and cluster" (seed: Int)
@@ -1247,7 +1346,7 @@ test "a damaged log never gets the all clear, and counts only up to the damage" 
   at = written[node].events[kept].0 - 1
   before = lines[..at].map(line => "{line}\n").join("")
   after = lines[at..].map(line => "{line}\n").join("")
-  with_logs("", "", "", () => {
+  with_files([], () => {
     for index, log in written { write_file("logs/{model.names[index]}.log", log.text) }
     path = "logs/{model.names[node]}.log"
     match damage {
@@ -1264,6 +1363,7 @@ test "a damaged log never gets the all clear, and counts only up to the damage" 
     events[node].truncate(kept)
     first = model.first_witness(forbidden, events)
     result = check("{options_for(forbidden)} logs {model.names[..node_count].join(" ")}")
+    expect check("{options_for(forbidden)} logs") == result
     if first is none {
       expect result.exit_code == 3 and result.stdout == partly_checked
       expect result.stderr.contains("unchecked from {model.names[node]}:")
