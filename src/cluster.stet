@@ -38,6 +38,8 @@ pub type Cluster {
   unmet: List<Need>,
   pub readonly numeric_keys: List<NumericKey>,
   new_problems: List<Problem> = [],
+  // While more nodes may join, a receipt from an unknown sender waits for that sender's log.
+  may_grow: Bool = false,
 }
   claim @logs.size == @detector.names.size
 
@@ -72,6 +74,32 @@ pub fn Cluster.new(rule: Rule, names: [Text]) -> Cluster {
   numeric_keys = rule.numeric_keys().map(key => NumericKey { key })
   Cluster { detector: Detector.new(rule, names), logs, unmet: rule.needs(), numeric_keys }
 }
+
+// Returns a cluster of these nodes, which include the earlier one's, with all that was read of
+// their logs. The search starts again, since the nodes are numbered by name. It doesn't go back to
+// the files, which may have lost lines since.
+pub fn Cluster.grown(take earlier: Cluster, rule: Rule, names: [Text]) -> Cluster uses nothing {
+  var logs = List.filled(names.size, NodeLog {})
+  places = earlier.detector.names.map(name => names.find(name) else panic("no node leaves"))
+  new_problems =
+    earlier.new_problems.map(problem => Problem { ..problem, node: places[problem.node] })
+  for node, log in take earlier.logs { logs[places[node]] = log.with_all_held() }
+  Cluster { ..Cluster.new(rule, names), logs, new_problems, may_grow: true }
+}
+
+fn NodeLog.with_all_held(take self) -> NodeLog {
+  var held = Deque<Event>()
+  for line in @event_lines { held.push_back(line.event()) }
+  NodeLog { ..self, held }
+}
+
+fn Line.event(self) -> Event {
+  parsed = events.parse(@text) catch _ { panic("the line has been parsed before") }
+  parsed else panic("only lines with events are kept")
+}
+
+// From here on, a sender that isn't one of the nodes makes a bad line.
+pub fn Cluster.stop_growing(edit self) { @may_grow = false }
 
 // Takes the next bytes of a node's log, which may end in the middle of a line.
 pub fn Cluster.feed(edit self, node: Size, bytes: [u8]) uses nothing {
@@ -136,7 +164,9 @@ fn Cluster.is_stalled(self, node: Size) -> Bool {
   for _ in 0..@logs.size {
     log = @logs[awaited]
     some(:receive(_, sender)) = log.held.first() else return log.is_abandoned
-    awaited = @detector.names.find(sender) else panic("`find` has refused any unknown sender")
+
+    // `find` has refused any unknown sender, unless it may yet join.
+    awaited = @detector.names.find(sender) else return false
   }
 
   true
@@ -188,6 +218,7 @@ fn Cluster.release_next(edit self, node: Size) -> Bool {
     line_number = log.first_held_number()
     match bad_message {
       :sent_twice(id) => fail ReusedId { name: @detector.names[node], line_number, id }
+      :unknown_sender(_) if @may_grow => return false
       :unknown_sender(name) => {
         reason = "the sender {name} isn't one of the nodes"
         @new_problems.push(Problem { node, line_number, reason })
@@ -236,8 +267,7 @@ pub fn Cluster.last_value(self, node: Size, position: Size, key: Str) -> Text? {
   setting = "{key}="
   for line in reverse @logs[node].event_lines[..position] {
     if not line.text.contains(setting) { continue }
-    event = events.parse(line.text) catch _ { panic("the line has been parsed before") }
-    if event is some(:start(assignments) | :set(assignments))
+    if line.event() is :start(assignments) | :set(assignments)
         and assignments.last_where(each => each.key == key) is some(assignment) {
       return assignment.value
     }
@@ -250,7 +280,12 @@ pub fn Cluster.last_value(self, node: Size, position: Size, key: Str) -> Text? {
 pub fn Cluster.held_receipt(self, node: Size) -> Problem? {
   log = @logs[node]
   some(:receive(id, sender)) = log.held.first() else return none
-  reason = "no sending of {id} has been reached in {sender}'s log"
+  reason = if @detector.names.has(sender) {
+    "no sending of {id} has been reached in {sender}'s log"
+  } else {
+    "the sender {sender} has no log"
+  }
+
   Problem { node, line_number: log.first_held_number(), reason }
 }
 

@@ -119,6 +119,59 @@ test "timestamps, other prefixes, and where the writes were split, have no effec
   expect cluster.loose_ends() == [] and cluster.take_problems() == []
 }
 
+fn grow(take cluster: Cluster, names: [Text]) -> Cluster {
+  forbidden = rule.parse("role=leader & role=leader", [], model.names)
+  Cluster.grown(cluster, forbidden, names)
+}
+
+test "a receipt from a node that may yet join waits for it" {
+  var cluster = grow(two_leaders(["", ""]), ["a", "b"])
+  cluster.feed(0, "@start\n@recv m from c\n@set role=leader\n")
+  cluster.feed(1, "@start role=leader\n")
+  expect cluster.find() is none and cluster.stalled() == [] and cluster.take_problems() == []
+  expect cluster.loose_ends()
+    == [Problem { node: 0, line_number: 2, reason: "the sender c has no log" }]
+
+  var joined = grow(cluster, ["a", "b", "c"])
+  joined.feed(2, "@start\n@send m\n")
+  expect joined.find()?.witness.cut == [3, 1, 2]
+
+  cluster.stop_growing()
+  expect cluster.find() is none and places(cluster.take_problems()) == [(0, 2)]
+}
+
+test "a log keeps its bad line when another node joins ahead of it" {
+  var cluster = grow(two_leaders(["@start role=leader\n@oops\n", ""]), ["0", "a", "b"])
+  cluster.feed(0, "@start role=leader\n")
+  expect cluster.find()?.witness.cut == [1, 1, 0]
+  expect cluster.stalled() == [1] and places(cluster.take_problems()) == [(1, 2)]
+}
+
+test "when each node joins has no effect" (seed: Int) {
+  var rng = random.new(seed)
+  logs = model.random_logs(edit rng, 4)
+  var unread = logs.map(log => log.map(line => "{line.text()}\n").join(""))
+  var cluster = Cluster.new(rule.parse("role=leader & role=leader", [], model.names), [])
+  while unread.any(text => not text.is_empty()) {
+    node = Size(rng.below(4))
+    name = model.names[node]
+    if not cluster.detector.names.has(name) {
+      cluster = grow(cluster, (cluster.detector.names + [name]).sorted())
+    }
+
+    size = min(rng.below(80), unread[node].size)
+    cluster.feed(
+      cluster.detector.names.find(name) else panic("it has joined"),
+      unread[node][..size],
+    )
+    unread[node] = unread[node][size..]
+    _ = cluster.find()
+  }
+
+  expect cluster.find()?.witness.cut == model.first_witness(model.two_leaders, logs)?.cut
+  expect cluster.is_fully_checked() and cluster.take_problems() == []
+}
+
 fn with_quotes(edit rng: random.Rng, count: Size) -> Text {
   fillers = ["", "x", "msg=", "\\", "'", "é"]
   List.filled(count + 1, 0).map(_ => fillers[rng.below(fillers.size)]).join("\"")
