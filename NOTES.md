@@ -31,7 +31,7 @@
 - With no NODE, a name counts if the folder holds NAME.log, or a numbered, dated or compressed file that's taken for part of that log. So one file may make two nodes, as a.log.1.log makes a and a.log.1. Files whose names begin with `.` are passed over.
 - A name that no node may have ends the run with no verdict as soon as its file is seen. A node whose files are removed stays a node.
 - With no NODE and no `--once`, the watcher waits for a first log, for a node that the rule names, for enough nodes to play its parts, and for the log of a receipt's sender. It says so after a second. If it's stopped before the rule has its nodes, there's no verdict. A rule that no further log could mend is refused at once, and so is one that names a node with a `<` or `>` before it has a log.
-- If the folder can't be listed while the watcher looks for more nodes, the run ends, with no all clear.
+- While the folder can't be listed, the watcher goes on with the nodes that it has, and ends when none of their logs is left. If that's still so at the end, there's no all clear.
 - A key that isn't set meets no condition, not even `!=`, and can't be shared under `--same`.
 - `<`, `<=`, `>` and `>=` are met only if both sides are whole numbers: an optional `-` and then any number of ASCII digits. So `-0` is 0, and `+1` isn't one. `=`, `!=` and `--same` compare text.
 - A condition with an `=` is split at it, and a `!`, `<` or `>` just before it is part of the sign. `first.` means the first part's node at the start of a right side, and nowhere else.

@@ -7,6 +7,7 @@ import ./log_files
 
 const longest_wait = 250ms
 
+// With no names, it waits for a change to any node's log.
 pub type Changes { names: List<Text>, watch: TreeWatch? }
 
 // This works without notifications if the system has none to spare.
@@ -21,8 +22,9 @@ pub fn Changes.new(folder: Path, names: [Text]) -> Changes {
 }
 
 fn is_log(path: [u8], names: [Text]) -> Bool {
-  path.utf8() is some(file_name)
-    and names.any(name => log_files.age_of(file_name, name) is not none)
+  file_name = path.utf8() else return false
+  if names.is_empty() { return not log_files.nodes_of(file_name).is_empty() }
+  names.any(name => log_files.age_of(file_name, name) is not none)
 }
 
 // Returns when a log may have changed, or the task is canceled.

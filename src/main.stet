@@ -1,8 +1,7 @@
 // both-led --forbid RULE [--same KEY]... [--once] FOLDER [NODE]...
 import cli
 import sockets
-import ./roster { BadNodes }
-import ./rule
+import ./roster { Wording }
 import ./watcher { Verdict, Watcher }
 
 // Follows FOLDER/NODE.log for each node, and prints the first consistent moment at which the
@@ -13,7 +12,7 @@ data Options {
   once: Bool,        // check the logs as they are now, and don't wait for more
   folder: cli.File,
   nodes: List<Text>,
-} where once or nodes.size > 0, "name the nodes, or use --once"
+}
 
 Options is cli.Cli {
   forbid as "--forbid RULE"
@@ -35,22 +34,29 @@ fn main() -> u8 {
 }
 
 fn run(options: Options) -> Verdict {
-  folder = options.folder.path()
-  names = if options.nodes.is_empty() {
-    roster.in_folder(folder)
-  } else {
-    roster.named(options.nodes)
-  }
-
-  if names.is_empty() { fail BadNodes.no_logs }
-  var logs = Watcher.new(folder, names, rule.parse(options.forbid, options.same, names))
+  var logs = watcher_for(options)
   if options.once { return logs.conclude() }
 
   // Signals stay caught until the verdict is out, because `timeout` sends its signal twice.
   sockets.receive_signals([:int, :term], signals => {
     logs.follow(signals)
+    logs.settle_nodes()
     logs.conclude()
   })
+}
+
+fn watcher_for(options: Options) -> Watcher {
+  folder = options.folder.path()
+  wording = Wording { forbid: options.forbid, same: options.same }
+  names = if not options.nodes.is_empty() {
+    roster.named(options.nodes)
+  } else if options.once {
+    roster.in_folder(folder)
+  } else {
+    return Watcher.of_whole_folder(folder, wording)
+  }
+
+  Watcher.new(folder, names, wording.rule_for(names))
 }
 
 fn refuse(message: Str) -> u8 {

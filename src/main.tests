@@ -887,6 +887,168 @@ test "a log that's replaced is mentioned, and its earlier lines still count" wit
   })
 }
 
+fn stopped(process: HostProcess) -> CommandResult {
+  expect process.exit_code() is none
+  process.signal(:int)
+  outcome(process)
+}
+
+test "a log that appears while the watcher follows makes a node" with scenarios {
+  with_files([("b.log", leading), ("c.log", following)], () => {
+    process = start_command(any_two_leaders)
+    wait(5s)
+    append("a", leading)
+    wait(each(0s, 5s))
+    result = stopped(process)
+    expect result.exit_code == 1 and result.stdout == """
+      Witness: a and b could have been in the forbidden states together.
+        a:1  entered  @start role=leader
+        b:1  entered  @start role=leader
+        c    before its first event
+
+      """
+  })
+}
+
+test "with no node named, a witness is shown early, since a later log may give the first"
+    with scenarios {
+  with_files([("a.log", leading), ("b.log", later_leader)], () => {
+    process = start_command(any_two_leaders)
+    wait(5s)
+    heading =
+      "both-led: found a witness, but a log that has yet to appear could give an earlier one"
+    expect process.stderr() == "{heading}\n{check_pair().stdout}" and process.stdout() == ""
+
+    append("c", leading)
+    wait(5s)
+    first = check(two_leaders)
+    expect first.stdout.starts_with("Witness: a and c ")
+      and process.stderr().ends_with(first.stdout)
+    expect stopped(process).stdout == first.stdout
+  })
+}
+
+test "a rule that names all its nodes waits for their logs, and then ends at its witness"
+    with scenarios {
+  with_files([], () => {
+    process = start_command("--forbid 'a: role=leader & b: role=leader' logs")
+    for (node, text) in [("b", log_b), ("a", log_a), ("c", log_c("m1") + "@set x=1\n".repeat(9))] {
+      wait(5s)
+      append(node, text)
+    }
+
+    expect outcome(process) == CommandResult {
+      exit_code: 1,
+      stdout: witness,
+      stderr: """
+        both-led: waiting for more logs: the folder has no log in it
+        both-led: waiting for more logs: --forbid: a isn't one of the nodes
+        both-led: waiting at b:3: the sender c has no log
+        both-led: waiting at b:3: the sender c has no log
+
+        """,
+    }
+  })
+}
+
+test "logs that were given up don't end the run while a later one could give a witness"
+    with scenarios {
+  (forbidden, a) = each(
+    ("role=leader", "@oops\n"),
+    ("c: role=leader", "@oops\n"),
+    ("a: role=leader", "@start\n@recv m1 from c\n@set role=leader\n@oops\n"),
+  )
+  with_files([("a.log", a)], () => {
+    process = start_command("--forbid '{forbidden}' logs")
+    wait(5s)
+    expect process.exit_code() is none
+    append("c", "{leading}@send m1\n")
+    if process.exit_code() is none { process.signal(:int) }
+    expect outcome(process).exit_code == 1
+  })
+}
+
+test "once all the nodes that a rule names are given up, the run ends" with scenarios {
+  with_files([("a.log", "@oops\n")], () => {
+    expect outcome(start_command("--forbid a:role=leader logs")).exit_code == 3
+  })
+}
+
+test "a run that's stopped before its nodes have logs ends as --once would" with scenarios {
+  (forbidden, files, exit_code) = each(
+    ("role=leader", 0, 2),
+    ("role=leader & role=leader", 1, 2),
+    ("c: role=leader", 1, 2),
+    ("role=leader", 1, 3),
+  )
+  with_files([("b.log", told_by_a)].first_items(files), () => {
+    process = start_command("--forbid '{forbidden}' logs")
+    wait(100ms)
+    result = stopped(process)
+    expect result.exit_code == exit_code and result == check("--forbid '{forbidden}' logs")
+  })
+}
+
+test "a mistake that no further log could mend is refused at once" with scenarios {
+  with_files([], () => {
+    for (arguments, message) in [
+      ("'a: x=1 & x==1' logs", "--forbid: expected KEY=VALUE or KEY!=VALUE, but found x==1"),
+      ("'a: x=1 & a: x=2' logs", "--forbid: each part needs a node of its own"),
+      ("'a b: x=1' logs", "--forbid: a b isn't one of the nodes"),
+      ("x=1 --same a,b logs", "--same: expected one key, but found \"a,b\""),
+      ("x=1 nowhere", "\"nowhere\": no such file or folder"),
+    ] {
+      stderr = "both-led: {message}\n"
+      expect outcome(start_command("--forbid {arguments}"))
+        == CommandResult { exit_code: 2, stderr }
+    }
+  })
+}
+
+test "a name that no node may have ends the run as soon as its log appears" with scenarios {
+  with_files([("a.log", following)], () => {
+    process = start_command("--forbid role=leader logs")
+    wait(5s)
+    append("host:80", leading)
+    stderr = "both-led: \"host:80\" can't be a node's name\n"
+    expect outcome(process) == CommandResult { exit_code: 2, stderr }
+  })
+}
+
+test "a folder that's removed ends the run, with the witness if there's one" with scenarios {
+  (a, exit_code) = each((following, 3), (leading, 1))
+  with_files([("a.log", "@start\n")], () => {
+    process = start_command("--forbid role=leader logs")
+    wait(100ms)
+    change_unseen(() => {
+      io.open_to_write("logs/a.log").add(a)
+      io.remove_tree("logs")
+    })
+
+    expect outcome(process).exit_code == exit_code
+  })
+}
+
+test "a newcomer doesn't make the watcher forget lost lines, or their loss" with scenarios {
+  (second_run, is_witnessed) = each(("", false), (following, false), (leading, true))
+  with_files([("b.log", "1 @start role=follower\n")], () => {
+    process = start_command(any_two_leaders)
+    wait(100ms)
+    change_unseen(() => {
+      if second_run.is_empty() { io.remove("logs/b.log") } else { overwrite(second_run, "b") }
+    })
+
+    append("a", leading)
+    wait(5s)
+    result = stopped(process)
+    if is_witnessed {
+      expect result.stdout.ends_with("b:2  entered  {leading}{unsure("b")}")
+    } else {
+      expect result.exit_code == 3 and result.stdout == partly_checked
+    }
+  })
+}
+
 // Changes the files while the watcher is paused, and then gives it time to look at them.
 fn change_unseen(change: concurrent fn() fails io.Error) {
   (_, changed) = sim.pause_at_file_operation(
@@ -1301,6 +1463,17 @@ test "every line that's printed is the model's, for any rule and cluster" (seed:
   with_logs("", "", "", () => { expect drawn.check_finished() == drawn.expected })
 }
 
+fn Run.write_slowly(self, node: Size, seed: Int) {
+  var pace = random.new(seed +% node), rest = @logs[node][..]
+  while not rest.is_empty() {
+    size = min(1 + pace.below(60), rest.size)
+    append(model.names[node], rest[..size])
+    rest = rest[size..]
+    if pace.below(4) == 0 { rotate(model.names[node]) }
+    _ = tasks.sleep(1ms * pace.below(300))
+  }
+}
+
 test "nodes that write and rotate at their own pace give the finished logs' witness" (seed: Int)
     with scenarios {
   var rng = random.new(seed)
@@ -1311,21 +1484,55 @@ test "nodes that write and rotate at their own pace give the finished logs' witn
   with_logs("", "", "", () => {
     process = start_command("{drawn.options} logs {drawn.nodes}")
     wait(10ms)
-    _ = tasks.map(List.filled_by(node_count, node => node), node => {
-      var pace = random.new(seed +% node), rest = drawn.logs[node][..]
-      while not rest.is_empty() {
-        size = min(1 + pace.below(60), rest.size)
-        append(model.names[node], rest[..size])
-        rest = rest[size..]
-        if pace.below(4) == 0 { rotate(model.names[node]) }
-        _ = tasks.sleep(1ms * pace.below(300))
-      }
-    })
-
+    _ = tasks.map(List.filled_by(node_count, node => node), node => drawn.write_slowly(node, seed))
     if process.exit_code() is none { process.signal(:int) }
     live = outcome(process)
     expect live.stdout == drawn.expected.stdout and live.exit_code == drawn.expected.exit_code
     expect drawn.check_finished() == drawn.expected
+  })
+}
+
+test "nodes that aren't named give the finished logs' witness, however late each begins" (seed: Int)
+    with scenarios {
+  var rng = random.new(seed)
+  node_count = Size(each(1..=5))
+  forbidden = each_kind_of_rule(edit rng, node_count)
+  drawn = random_run(edit rng, node_count, forbidden)
+  delays = drawn.logs.map(_ => [0s, 0s, 500ms, 10s, 20s][rng.below(5)])
+  with_files([], () => {
+    process = start_command("{drawn.options} logs")
+    wait(10ms)
+    _ = tasks.map(List.filled_by(node_count, node => node), node => {
+      _ = tasks.sleep(delays[node])
+      drawn.write_slowly(node, seed)
+    })
+
+    // A run that has ended by itself lacks the rows of the nodes that began after that.
+    wait(5s)
+    has_ended = process.exit_code() is not none
+    live = if has_ended { outcome(process) } else { stopped(process) }
+    expect live.exit_code == drawn.expected.exit_code
+    if has_ended {
+      expect forbidden.text.split('&').all(part => part.has(':'))
+      expect without_idle_nodes(live.stdout) == without_idle_nodes(drawn.expected.stdout)
+    } else {
+      expect live.stdout == drawn.expected.stdout
+    }
+  })
+}
+
+fn without_idle_nodes(stdout: Str) -> List<Text> {
+  stdout.lines().filter(line => not line.ends_with("before its first event")).map(line => "{line}")
+}
+
+test "a node is found whichever file operation its log's rotation comes before" with scenarios {
+  operation = each(1..=20)
+  with_files([("a.log", leading), ("b.log", following), ("c.log", leading)], () => {
+    (result, interruption) =
+      sim.pause_at_file_operation(operation, 1m, () => check(any_two_leaders), _ => rotate("c"))
+
+    expect interruption is not none and result.exit_code == 1
+    expect result.stdout == check(two_leaders).stdout
   })
 }
 

@@ -5,7 +5,7 @@ import ./witness { Witness }
 
 const patience = 1s
 
-pub type Wait = loose_end(Problem) | uncertain(Witness)
+pub type Wait = loose_end(Problem) | uncertain(Witness) | more_logs(reason: Text)
 
 type Entry { wait: Wait, since: MonotonicTime, is_told: Bool = false }
 

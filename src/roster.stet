@@ -3,6 +3,7 @@
 // first.
 import io
 import ./log_files
+import ./rule { Rule }
 
 // A name has to fit in a file's name, in a receipt and in a rule.
 const not_in_names = ascii_set("/:&= \t\r\n")
@@ -31,8 +32,9 @@ pub fn named(nodes: [Text]) -> List<Text> {
   names
 }
 
-pub fn in_folder(folder: Path) -> List<Text> {
-  var nodes = List<Text>()
+// A node that's known stays one even if its files are gone, since they may have had unread lines.
+pub fn in_folder(folder: Path, known: [Text] = []) -> List<Text> {
+  var nodes = copy known
 
   // A listing can miss a file that's being renamed, so there are two.
   for file_name in io.list_names(folder) + io.list_names(folder) {
@@ -45,3 +47,31 @@ pub fn in_folder(folder: Path) -> List<Text> {
 }
 
 fn is_subfolder(path: Path) -> Bool { io.stat_no_follow(path)?.kind == :folder }
+
+// A rule as the command line gives it. What it's parsed into depends on the nodes.
+pub data Wording { forbid: Text, same: List<Text> }
+
+pub fn Wording.rule_for(self, names: [Text]) -> Rule {
+  if names.is_empty() { fail BadNodes.no_logs }
+  rule.parse(@forbid, @same, names)
+}
+
+// The same, but it only fails if more nodes wouldn't help. Those that the rule lacks are numbered
+// after the real ones, so that it has no casts until they have joined.
+pub fn Wording.rule_for_at_least(self, names: [Text]) -> Rule {
+  rule.parse(@forbid, @same, names) catch mistake {
+    lacking = match mistake {
+      :unknown_node(name) if can_be_name(name) => name
+      :too_few_nodes if names.size <= @forbid.count("&") => ""
+      else => fail mistake
+    }
+
+    @rule_for_at_least(names + [lacking])
+  }
+}
+
+// Why the rule can't be checked on just these nodes.
+pub fn Wording.shortfall(self, names: [Text]) -> Text? {
+  _ = @rule_for(names) catch mistake { return "{mistake}" }
+  none
+}

@@ -11,6 +11,7 @@ import ./log_files { Hole }
 import ./numeric_keys { Place }
 import ./reminders { Reminders, Wait }
 import ./report
+import ./roster { Wording }
 import ./rule { Need, Rule }
 import ./witness { Witness }
 
@@ -30,6 +31,10 @@ pub type Watcher {
   cluster: Cluster,
   followers: List<Follower>,
   reminders: Reminders = Reminders.new(),
+  // Set while any log that appears makes a node, for which the rule has to be parsed again.
+  wording: Wording? = none,
+  // Why the rule can't be checked on the nodes so far.
+  shortfall: Text? = none,
 }
   claim @followers.size == @cluster.detector.names.size
 
@@ -40,10 +45,69 @@ pub fn Watcher.new(folder: Path, names: [Text], rule: Rule) -> Watcher {
   Watcher { folder, cluster: Cluster.new(rule, names), followers }
 }
 
+// Watches every log in the folder, including those that appear before `settle_nodes`.
+pub fn Watcher.of_whole_folder(folder: Path, wording: Wording) -> Watcher {
+  names = roster.in_folder(folder)
+  var logs = Watcher { ..Watcher.new(folder, [], wording.rule_for_at_least(names)), wording }
+  logs.grow_to(names, wording)
+  logs
+}
+
+fn Watcher.admit_newcomers(edit self) {
+  wording = @wording else return
+  names = roster.in_folder(@folder, @cluster.detector.names)
+  if names != @cluster.detector.names { @grow_to(names, wording) }
+}
+
+fn Watcher.grow_to(edit self, names: [Text], wording: Wording) {
+  rule = wording.rule_for_at_least(names)
+  @shortfall = wording.shortfall(names)
+  for node, name in names {
+    if not @cluster.detector.names.has(name) {
+      @followers.insert(node, Follower.new(@folder, name))
+    }
+  }
+
+  @cluster = Cluster.grown(replace(edit @cluster, Cluster.new(rule, [])), rule, names)
+
+  // The waits go by the nodes' numbers, which have changed.
+  @reminders = Reminders.new()
+}
+
+// Takes a last look for new logs, and from then on is like a watcher that was given the names.
+pub fn Watcher.settle_nodes(edit self) {
+  @admit_newcomers() catch io.Error(error) {
+    if @followers.is_empty() { fail error }
+
+    // A node may have been missed, so the logs can give a witness but not the all clear.
+    @read_to_ends()
+    for node in 0..@followers.size {
+      if not @cluster.is_abandoned(node) { @cluster.abandon(node, "{error}") }
+    }
+  }
+
+  wording = @wording.take() else return
+  _ = wording.rule_for(@cluster.detector.names)
+  @cluster.stop_growing()
+}
+
+// True if a node whose log has yet to appear could play a part. Its log might then give the first
+// witness, and that mustn't depend on how late it's written.
+fn Watcher.could_newcomer_play(self) -> Bool {
+  @wording is not none
+    and (@shortfall is not none
+      or @cluster.detector.matches.rule.parts.any(part => part.node is none))
+}
+
 // Follows the logs until none can give an earlier witness, none is left to read, or a signal comes.
 pub fn Watcher.follow(edit self, signals: sockets.SignalQueue) {
-  var changes = Changes.new(@folder, @cluster.detector.names)
+  var changes = Changes.new(@folder, if @wording is none { @cluster.detector.names } else { [] })
   loop {
+    // Without their folder, the logs go on only as far as the files that are open.
+    @admit_newcomers() catch io.Error(_) {
+      if @cluster.has_abandoned_all() { return }
+    }
+
     var is_busy = false, is_unsettled = false
     for node in 0..@followers.size {
       match @read_turn(node, is_ending: false) {
@@ -55,8 +119,11 @@ pub fn Watcher.follow(edit self, signals: sockets.SignalQueue) {
 
     finding = @find()
     stalled = @cluster.stalled()
-    if finding is not none and not @cluster.detector.has_rival(stalled) { return }
-    if @cluster.has_abandoned_all() { return }
+    if not @could_newcomer_play() {
+      if finding is not none and not @cluster.detector.has_rival(stalled) { return }
+      if @cluster.has_abandoned_all() and stalled.size == @followers.size { return }
+    }
+
     @remind(finding, stalled)
     signal = if is_busy {
       signals.next(wait: 0s)
@@ -215,13 +282,21 @@ fn is_certain(finding: Finding?) -> Bool { finding is some(found) and found.is_f
 fn Watcher.remind(edit self, finding: Finding?, stalled: [Size]) {
   var waits = @cluster.loose_ends().map(problem => Wait.loose_end(problem))
   if finding is some(found) { waits.push(:uncertain(found.witness)) }
+  if @shortfall is some(reason) { waits.push(:more_logs(reason)) }
   for wait in @reminders.due(waits, Clock.monotonic()) {
     match wait {
       :loose_end(problem) => warn("waiting at {report.describe_problem(@cluster, problem)}")
+      :more_logs(reason) => warn("waiting for more logs: {reason}")
       :uncertain(witness) => {
         awaited = finding?.awaited else panic("it has a witness")
-        names = report.list_names(@cluster, awaited.filter(node => not stalled.has(node)))
-        warn("found a witness, but more lines from {names} could give an earlier one")
+        source = if @cluster.detector.has_rival(stalled) {
+          names = report.list_names(@cluster, awaited.filter(node => not stalled.has(node)))
+          "more lines from {names}"
+        } else {
+          "a log that has yet to appear"
+        }
+
+        warn("found a witness, but {source} could give an earlier one")
         io.print_error(@describe(witness).trim_end())
       }
     }
