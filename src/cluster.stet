@@ -46,6 +46,8 @@ pub type Cluster {
   // The detector gets each log's events once and in order, and only an abandoned log loses any.
   claim every node, log in @logs { is_released_from(log, @detector.matches.events[node]) }
 
+  claim every log in @logs { log.is_parsed_from_lines() }
+
   claim every need: Need { @unmet.has(need) == @detector.leaves_unmet(need) }
 
   claim every key: Text {
@@ -69,6 +71,12 @@ spec fn is_released_from(log: NodeLog, released: [Event]) -> Bool {
       or log.is_abandoned and log.held.is_empty() and released.is_prefix_of(log.events))
 }
 
+spec fn NodeLog.is_parsed_from_lines(self) -> Bool {
+  @events.size == @event_lines.size and every at, line in @event_lines {
+    events.parse(line.text) returns parsed and parsed == @events[at]
+  }
+}
+
 pub fn Cluster.new(rule: Rule, names: [Text]) -> Cluster {
   logs = List.filled(names.size, NodeLog {})
   numeric_keys = rule.numeric_keys().map(key => NumericKey { key })
@@ -79,17 +87,47 @@ pub fn Cluster.new(rule: Rule, names: [Text]) -> Cluster {
 // their logs. The search starts again, since the nodes are numbered by name. It doesn't go back to
 // the files, which may have lost lines since.
 pub fn Cluster.grown(take earlier: Cluster, rule: Rule, names: [Text]) -> Cluster uses nothing {
+  require every node, name in earlier.detector.names { earlier.detector.names.find(name) == node }
+  claim result.detector.names == names and result.detector.matches.rule == rule
+  claim every node, name in earlier.detector.names {
+    names.find(name) is some(place) and result.logs[place].has_read_the_same(earlier.logs[node])
+  }
+
   var logs = List.filled(names.size, NodeLog {})
   places = earlier.detector.names.map(name => names.find(name) else panic("no node leaves"))
   new_problems =
     earlier.new_problems.map(problem => Problem { ..problem, node: places[problem.node] })
-  for node, log in take earlier.logs { logs[places[node]] = log.with_all_held() }
+
+  spec before = earlier.logs
+  for node, log in take earlier.logs {
+    invariant logs.size == names.size
+    invariant every each in logs {
+      each.is_parsed_from_lines() and each.held.items() == each.events
+    }
+
+    invariant every done in 0..node { logs[places[done]].has_read_the_same(before[done]) }
+
+    logs[places[node]] = log.with_all_held()
+  }
+
   Cluster { ..Cluster.new(rule, names), logs, new_problems, may_grow: true }
 }
 
+spec fn NodeLog.has_read_the_same(self, other: NodeLog) -> Bool {
+  identical(self, NodeLog { ..other, held: @held })
+}
+
 fn NodeLog.with_all_held(take self) -> NodeLog {
+  proved require @is_parsed_from_lines()
+  claim result.has_read_the_same(self) and result.held.items() == @events
+
   var held = Deque<Event>()
-  for line in @event_lines { held.push_back(line.event()) }
+  for at, line in @event_lines {
+    invariant held.items() == @events[..at]
+
+    held.push_back(line.event())
+  }
+
   NodeLog { ..self, held }
 }
 

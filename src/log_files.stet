@@ -72,9 +72,17 @@ fn looks_rotated(file_name: Str, node: Str) -> Bool {
 // The nodes whose logs a file is taken to be part of, unless it's hidden. There may be several:
 // a.log.1.log is the live file of a.log.1, and looks like a dated one of a's.
 pub fn nodes_of(file_name: Str) -> List<Text> {
+  claim every node: Text {
+    result.has(node) == (not file_name.starts_with(".") and is_part_of_log(file_name, node))
+  }
+
   var nodes = List<Text>()
   if file_name.starts_with(".") { return nodes }
   for at, byte in file_name.bytes {
+    invariant every node: Text {
+      nodes.has(node) == (node.size < at and is_part_of_log(file_name, node))
+    }
+
     if byte == '.' and is_part_of_log(file_name, file_name[..at]) { nodes.push(file_name[..at]) }
   }
 
@@ -82,6 +90,10 @@ pub fn nodes_of(file_name: Str) -> List<Text> {
 }
 
 fn is_part_of_log(file_name: Str, node: Str) -> Bool {
+  claim if result {
+    node.size < file_name.size and file_name.starts_with(node) and file_name[node.size] == '.'
+  }
+
   age_of(file_name, node) is not none or looks_rotated(file_name, node)
 }
 

@@ -62,12 +62,12 @@ fn Watcher.admit_newcomers(edit self) {
 fn Watcher.grow_to(edit self, names: [Text], wording: Wording) {
   rule = wording.rule_for_at_least(names)
   @shortfall = wording.shortfall(names)
-  for node, name in names {
-    if not @cluster.detector.names.has(name) {
-      @followers.insert(node, Follower.new(@folder, name))
-    }
+  var followers = names.map(name => Follower.new(@folder, name))
+  for node, name in @cluster.detector.names {
+    swap(edit @followers[node], edit followers[names.find(name) else panic("no node leaves")])
   }
 
+  @followers = followers
   @cluster = Cluster.grown(replace(edit @cluster, Cluster.new(rule, [])), rule, names)
 
   // The waits go by the nodes' numbers, which have changed.
@@ -76,6 +76,8 @@ fn Watcher.grow_to(edit self, names: [Text], wording: Wording) {
 
 // Takes a last look for new logs, and from then on is like a watcher that was given the names.
 pub fn Watcher.settle_nodes(edit self) {
+  claim if succeeds and roster.in_folder failed _ { @cluster.has_abandoned_all() }
+
   @admit_newcomers() catch io.Error(error) {
     if @followers.is_empty() { fail error }
 
