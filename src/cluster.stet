@@ -122,11 +122,7 @@ fn NodeLog.with_all_held(take self) -> NodeLog {
   claim result.has_read_the_same(self) and result.held.items() == @events
 
   var held = Deque<Event>()
-  for at, line in @event_lines {
-    invariant held.items() == @events[..at]
-
-    held.push_back(line.event())
-  }
+  for line in @event_lines { held.push_back(line.event()) }
 
   NodeLog { ..self, held }
 }
