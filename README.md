@@ -1,8 +1,12 @@
 # Could Both Have Led
 Follows the logs of a small cluster, and says whether forbidden states, such as two leaders, could have coexisted. It goes by the order of messages, and never by timestamps.
 
+    both-led --forbid RULE [--same KEY]... [--once] FOLDER [NODE...]
+
+The nodes' names are optional. Without them, every log in the folder is read.
+
     $ stet build
-    $ tmp/main --once --forbid 'role=leader & role=leader' example a b c
+    $ tmp/main --once --forbid 'role=leader & role=leader' example
     Witness: a and b could have been in the forbidden states together.
       a:2  entered  10:00:01 @set role=leader term=1
       a:3  reached  10:00:02 @send m1 heartbeat
@@ -16,14 +20,23 @@ Raft allows two leaders, so long as their terms differ:
     $ tmp/main --once --forbid 'role=leader & role=leader' --same term example a b c
     No witness.
 
-Without `--once`, it follows example/a.log, b.log and c.log, which needn't exist yet, until it has the first witness or gets Ctrl-C or SIGTERM.
+Without `--once`, that follows example/a.log, b.log and c.log, which needn't exist yet, until it has the first witness or gets Ctrl-C or SIGTERM.
 
 | Exit code | Meaning |
 |-|-|
 | 0 | No witness |
 | 1 | A witness |
-| 2 | No verdict: a wrong command line or folder, or a message id that was reused |
+| 2 | No verdict: a wrong command line or folder, too few logs for the rule, or a message id that was reused |
 | 3 | No witness, but part of a log couldn't be checked. Standard error says where and why |
+
+## Which nodes are watched
+If you name any nodes, just those are watched. Otherwise the nodes are all those that have a log in the folder, and standard output and the exit code are what naming them all would give.
+
+A name counts if the folder holds NAME.log, or a numbered, dated or compressed file of that log. So c.log.1 or c.log.1.gz alone makes c a node, node.1.log makes node.1 one, and c.log.old makes none. Subfolders, and files whose names begin with `.`, are passed over.
+
+Name your nodes if the folder has other logs. A harness.log with no events leaves the logs partly checked, a name like host:80.log is refused, and a copy of a's log or a link to it, such as a.1.log or latest.log, is taken for another node. With `--once`, a folder with no log is refused too.
+
+Without `--once`, a log that appears later joins the others, and the folder may start out empty. Such a log could always give an earlier witness, so **with no names, the watcher doesn't end by itself at a witness.** It shows the witness on standard error after a second, and standard output gets it when you stop the watcher. The exception is a rule whose parts all name their nodes. If you stop it before the rule's nodes have logs, there's no verdict.
 
 ## What a node logs
 An event begins at `@start`, `@set`, `@send` or `@recv`, followed by white space or the line's end. Whatever stands right before the `@` makes no difference, so a logger's prefix may touch it, as in `INFO:root:@set role=leader`. Lines with no event are ignored. Flush after each line.
@@ -83,7 +96,7 @@ A value like `commit=3,` meets no comparison of numbers, and so could hide a bug
     both-led: commit isn't a whole number at b:1
 
 ## The first witness
-The first witness is the one with the fewest events behind it. Standard output gets it as soon as no log could still give an earlier one. A quiet log, such as a dead node's, can leave that open. Then the earliest so far is shown on standard error after a second, and standard output gets the answer when you stop the watcher.
+The first witness is the one with the fewest events behind it. Standard output gets it as soon as no log could still give an earlier one. A quiet log, such as a dead node's, can leave that open, and so can one that has yet to appear if you named no nodes. Then the earliest so far is shown on standard error after a second, and standard output gets the answer when you stop the watcher.
 
 ## Restarts and rotation
 A node's log is NODE.log, after any NODE.log.2, NODE.log.1 and so on. Rotation may rename the file, or copy and truncate it. Lines are numbered across all of a node's files, so a witness doesn't depend on where they were split.
@@ -100,7 +113,7 @@ If a compressed file, a dated copy or an older numbered file turns up, or an old
 
 It can't tell that a file was overwritten before it had read any of it, or with the very lines that it had read. Nor can it tell that a log's oldest files were removed before it started, if what's left begins with `@start`, or that a node wrote between a copy and its truncation.
 
-Unread lines in a compressed or dated copy aren't fetched, and count as lost. Names such as a.log.old and a.1.log aren't part of a log, and nor are the files beside a link's target. If one is really a's older file, it's passed over in silence, and the all clear may be wrong.
+Unread lines in a compressed or dated copy aren't fetched, and count as lost. Names such as a.log.old and a.1.log aren't part of a's log, and nor are the files beside a link's target. If one is really a's older file, it's passed over in silence, or with no names taken for another node's, and the verdict may be wrong.
 
 ## What's proved
 The parser never takes a line for plain text if it has `@start`, `@set`, `@send` or `@recv` followed by white space or the line's end. It gives an event or refuses the line. It always refuses a line whose last `@start` is in quotes, as in `msg="@start"`. Which it does with other lines, and what's done with its answer, is only tested.
@@ -110,7 +123,8 @@ The rest is about the events once they've been read from the logs, and the rule 
 - **A comparison uses the values that the nodes hold at that one moment,** and whole numbers are compared by value, however long they are.
 - **A witness never has a receipt without its sending.** Each receipt is tied to the one sending of that id by that sender.
 - **If the events that the search has been given allow a witness, it finds the first.** That holds whatever order they came in and however often it looked. The search always ends, and no two witnesses tie for first.
-- **Once the search calls a witness certain, no later event changes it.**
+- **Once the search calls a witness certain, no later event changes it.** That's among the nodes that it has, since a new node starts it again.
+- **When a node joins, the others keep all that was read of their logs,** and a log that was given up stays so.
 - **The all clear is given exactly when there's no witness and every log was checked to its end.** That means no log was given up, each has an event, none ends in half a line, and the search was given every event that was read, once and in order. It also means that the code that reads each log's files said there was no more. The verdict reads `No witness.` only then, and once the command line has been read, nothing else exits with 0.
 - **The all clear, and no other verdict, reports what no log sets.** That's exactly the keys of the rule and of `--same` that no event sets, and the wanted values that no event gives to the other keys. The wording of those lines, their order and that each comes once are only tested.
 - **The all clear, and no other verdict, reports each key that's compared as a number but set to something else,** with the first such event of the first such log. The wording, the line's number, the order, and that each comes once and no other does are only tested.
@@ -118,11 +132,12 @@ The rest is about the events once they've been read from the logs, and the rule 
 These proofs don't rule out a crash, or running out of memory.
 
 ## What's only tested
+- Finding the nodes: that with no names the answer is the one that naming them all would give, however late each log appears. It's proved only that a file's name gives exactly the nodes whose logs the reader would count it in, unless it begins with `.`.
 - Following files: that no byte is skipped or repeated, that a hole or a replaced log is noticed, which lines are then in doubt, and that "no more" is true. This is tested on a simulated disk, with a rotation before each file operation in turn, and beside real processes that restart and rotate.
 - Cutting the bytes into lines, parsing events and rules, refusing other events in quotes, and that timestamps and other prefixes have no effect.
 - That a receipt is held back no longer than until its sending is read, and that a witness is printed as soon as it's certain. That includes working out which logs can't go on after a bad line.
 - The text of a witness: the names, the `entered` and `reached` lines, their numbers, the `State:` lines and their values, and the `Unsure:` lines.
 
-For those, generated runs of one to five nodes, with rules of up to four parts and three `--same` keys, go through the whole program. Some are written and rotated while it follows them, and some have a damaged log. The exit code and all of standard output are compared with a model that tries every moment and every choice of nodes. So is standard error, for logs that are finished and whole.
+For those, generated runs of one to five nodes, with rules of up to four parts and three `--same` keys, go through the whole program. Some are written and rotated while it follows them, some have nodes that begin late, and some have a damaged log. The finished logs are checked both with names and without. The exit code and all of standard output are compared with a model that tries every moment and every choice of nodes. So is standard error, for logs that are finished and whole.
 
-A million events from five nodes take under a second and about 200 MB, since every event stays in memory. With `--same` and nodes that never hear from each other, they take about four seconds and 300 MB. With the first two rules in the table above they take about a second and 300 MB, or three seconds and 600 MB if one node is dead or cut off throughout. If nodes don't hear from each other, and one keeps meeting each of a part's `first.` conditions but never all at once, the time can grow with the square of the logs. The time grows with the number of ways to choose the rule's nodes: with thirty nodes and two parts, they took half a minute. It also grows with the square of a log's rotated files: a thousand took 14 seconds.
+A million events from five nodes take under a second and about 200 MB, since every event stays in memory. With `--same` and nodes that never hear from each other, they take about four seconds and 300 MB. With the first two rules in the table above they take about a second and 300 MB, or three seconds and 600 MB if one node is dead or cut off throughout. If nodes don't hear from each other, and one keeps meeting each of a part's `first.` conditions but never all at once, the time can grow with the square of the logs. Each node that joins late has the search go over the events so far again, which for a million takes under a second and about 100 MB more. The time grows with the number of ways to choose the rule's nodes: with thirty nodes and two parts, they took half a minute. It also grows with the square of a log's rotated files: a thousand took 14 seconds.
