@@ -42,6 +42,7 @@
 - A key that isn't a whole number is named once, in the order of the comparisons of numbers in the rule's text, with the first such line of the first such log by name. Any `KEY=VALUE` counts, as for what no log sets.
 - Whether a quiet log could still give an earlier witness is judged without asking if a part's conditions contradict each other, as `x>first.y x<first.y` do. A log that has yet to appear is taken to be able to, if any part names no node.
 - What no log sets is named once each, in the order of the rule's text, left side first, and then of the `--same` keys. Any `KEY=VALUE` of any node's `@start` or `@set` counts as set, even if the part names another node, or the same event goes on to give that key another value.
+- With no NODE, a run that ends by itself has no `before its first event` row for a node whose log appears after that.
 - If several choices of nodes are forbidden at the first witness's moment, it names the one whose nodes come first by name, part by part.
 - A log counts up to its first bad line and no further: an unknown or malformed event, an event in quotes, a sender that isn't listed, or a first event that isn't `@start`. The other logs are still followed, and the watcher ends when none is left, unless one that has yet to appear could give a witness. A witness doesn't wait for such a log, or for one that's held up by it.
 - The same goes for a log that can't be read, that has a hole, that's rotated away faster than it's read, or whose rotated file grows after the node has written to the next one.

@@ -124,7 +124,7 @@ The rest is about the events once they've been read from the logs, and the rule 
 - **A witness never has a receipt without its sending.** Each receipt is tied to the one sending of that id by that sender.
 - **If the events that the search has been given allow a witness, it finds the first.** That holds whatever order they came in and however often it looked. The search always ends, and no two witnesses tie for first.
 - **Once the search calls a witness certain, no later event changes it.** That's among the nodes that it has, since a new node starts it again.
-- **When a node joins, the others keep all that was read of their logs,** and a log that was given up stays so.
+- **When a node joins, the others keep all that was read of their logs,** and a log that was given up stays so. That each then goes on from its place in its files is only tested.
 - **The all clear is given exactly when there's no witness and every log was checked to its end.** That means no log was given up, each has an event, none ends in half a line, and the search was given every event that was read, once and in order. It also means that the code that reads each log's files said there was no more. The verdict reads `No witness.` only then, and once the command line has been read, nothing else exits with 0.
 - **The all clear, and no other verdict, reports what no log sets.** That's exactly the keys of the rule and of `--same` that no event sets, and the wanted values that no event gives to the other keys. The wording of those lines, their order and that each comes once are only tested.
 - **The all clear, and no other verdict, reports each key that's compared as a number but set to something else,** with the first such event of the first such log. The wording, the line's number, the order, and that each comes once and no other does are only tested.
