@@ -116,26 +116,28 @@ It can't tell that a file was overwritten before it had read any of it, or with 
 Unread lines in a compressed or dated copy aren't fetched, and count as lost. Names such as a.log.old and a.1.log aren't part of a's log, and nor are the files beside a link's target. If one is really a's older file, it's passed over in silence, or with no names taken for another node's, and the verdict may be wrong.
 
 ## What's proved
-The parser never takes a line for plain text if it has `@start`, `@set`, `@send` or `@recv` followed by white space or the line's end. It gives an event or refuses the line. It always refuses a line whose last `@start` is in quotes, as in `msg="@start"`. Which it does with other lines, and what's done with its answer, is only tested.
+The proofs go by the lines that the watcher read. Reading the files is only tested, so **a line that's lost unnoticed can still give a false witness or a false all clear.** Nor do the proofs rule out a crash, a very long run, or running out of memory.
 
-The rest is about the events once they've been read from the logs, and the rule once it has been parsed. It holds for any number of nodes, parts and `--same` keys, and for all six signs, with or without `first.`. src/meaning.stet defines a witness from the events alone, and shares no code with the search.
+A line is never taken for plain text if it has `@start`, `@set`, `@send` or `@recv` followed by white space or the line's end: it gives an event or is refused. A line whose last `@start` is in quotes, as in `msg="@start"`, is always refused. The rest of parsing is only tested.
+
+The rules below are about the events and the rule once they've been parsed. They hold for any number of nodes, parts and `--same` keys, and for all six signs, with or without `first.`. src/meaning.stet defines a witness from the events alone, and shares no code with the search.
 - **A witness is real.** At its moment, the nodes that it names are all different, meet their parts' conditions and agree on the `--same` keys. That includes working out each node's state through its restarts.
 - **A comparison uses the values that the nodes hold at that one moment,** and whole numbers are compared by value, however long they are.
 - **A witness never has a receipt without its sending.** Each receipt is tied to the one sending of that id by that sender.
 - **If the events that the search has been given allow a witness, it finds the first.** That holds whatever order they came in and however often it looked. The search always ends, and no two witnesses tie for first.
-- **Once the search calls a witness certain, no later event changes it.** That's among the nodes that it has, since a new node starts it again.
-- **When a node joins, the others keep all that was read of their logs,** and a log that was given up stays so. That each then goes on from its place in its files is only tested.
-- **The all clear is given exactly when there's no witness and every log was checked to its end.** That means no log was given up, each has an event, none ends in half a line, and the search was given every event that was read, once and in order. It also means that the code that reads each log's files said there was no more. The verdict reads `No witness.` only then, and once the command line has been read, nothing else exits with 0.
-- **The all clear, and no other verdict, reports what no log sets.** That's exactly the keys of the rule and of `--same` that no event sets, and the wanted values that no event gives to the other keys. The wording of those lines, their order and that each comes once are only tested.
-- **The all clear, and no other verdict, reports each key that's compared as a number but set to something else,** with the first such event of the first such log. The wording, the line's number, the order, and that each comes once and no other does are only tested.
+- **Once the search calls a witness certain, no later event of the same nodes changes it.** That the watcher waits for this before it ends by itself is only tested.
+- **The step that adds a late node keeps all that was read of the other logs,** and a log that was given up stays so. That the watcher then goes on from its place in each log is only tested.
+- **The all clear is given exactly when there's no witness and the watcher knows of nothing left unchecked.** That means each watched log was read until it seemed to have no more, has an event, doesn't end in half a line and wasn't given up, and the search got every event that was read, once and in order. Only then does the watcher print `No witness.` Apart from `--help`, nothing else exits with 0.
+- **The all clear reports everything that no log sets:** each such key of the rule or of `--same`, and each such value that the rule wants of the other keys.
+- **The all clear reports each key that's compared as a number but set to something else,** with the first such event of the first such log.
 
-These proofs don't rule out a crash, or running out of memory.
+No other verdict makes those last two reports. Their wording, order and line numbers are only tested, and so is that they name nothing twice and nothing else.
 
 ## What's only tested
-- Finding the nodes: that with no names the answer is the one that naming them all would give, however late each log appears. It's proved only that a file's name gives exactly the nodes whose logs the reader would count it in, unless it begins with `.`.
-- Following files: that no byte is skipped or repeated, that a hole or a replaced log is noticed, which lines are then in doubt, and that "no more" is true. This is tested on a simulated disk, with a rotation before each file operation in turn, and beside real processes that restart and rotate.
+- Finding the nodes: which files count as logs, and that with no names the answer is the one that naming them all would give, however late each log appears. One step is proved: a file's name gives just the nodes whose logs it counts as part of, or none if it begins with `.`.
+- Following files: that no byte is skipped or repeated, that a hole or a replaced log is noticed, which lines are then in doubt, that a log is given up only for good reason, and that it has really been read to its end. This is tested on a simulated disk, with a rotation before each file operation in turn, and beside real processes that restart and rotate.
 - Cutting the bytes into lines, parsing events and rules, refusing other events in quotes, and that timestamps and other prefixes have no effect.
-- That a receipt is held back no longer than until its sending is read, and that a witness is printed as soon as it's certain. That includes working out which logs can't go on after a bad line.
+- That a receipt is held back no longer than until its sending is read, and that the watcher ends at a witness once it's certain, and no sooner. That includes working out which logs can't go on after a bad line.
 - The text of a witness: the names, the `entered` and `reached` lines, their numbers, the `State:` lines and their values, and the `Unsure:` lines.
 
 For those, generated runs of one to five nodes, with rules of up to four parts and three `--same` keys, go through the whole program. Some are written and rotated while it follows them, some have nodes that begin late, and some have a damaged log. The finished logs are checked both with names and without. The exit code and all of standard output are compared with a model that tries every moment and every choice of nodes. So is standard error, for logs that are finished and whole.
