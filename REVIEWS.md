@@ -67,3 +67,88 @@ README.md or NOTES.md names each of these gaps. Each was tried, and could hurt a
 - **Should a link to a's log be another node?** With no names, latest.log gave `a and latest could have been in the forbidden states together`.
 - **Should a log that's fetched again whole be read twice?** Replacing b.log with a longer copy, as rsync does, ended the run with exit 2 and blamed b for reusing an id.
 - **With no names, should a run end as one with names does?** The ticket's own command shows its witness only on standard error until it's stopped (the first open question in NOTES.md). A rule that names all its nodes does end by itself, but then has no row for a node whose log comes later, so its output depends on timing, despite rule 20.
+
+## 2027-01-09, a second review, of commit 6aeb57e
+Six more bugs: four in following logs that are copied and truncated, one in speed, and one in when the watcher ends. The code is as it was for the review above, so its six still stand.
+
+**Tried on the built program.** 3,200 generated runs rotated a log by renaming, hard links, or a copy made in pieces, with half lines, writers that don't append, and a watcher that was paused or started in mid-rotation. The 1,600 that kept every old file were all right. In the others, a paused watcher was allowed to report a loss. Twelve of those went wrong: ten as in bug 1, one that blamed b for a reused id as in bug 2, and one in which the test's SIGTERM killed a watcher that had printed its witness and was exiting. Also tried: the same content twice, a node that writes throughout its rotations, absolute and `..` links, a folder that's relinked or made again, names that aren't UTF-8, a 100 MB line, 300 nodes, a dozen shapes of rule and traffic for speed, 200 signals among writes, memory over 100,000 writes, and a full disk for standard output.
+
+### Bugs, worst first
+1 to 4 have the same logs, watcher and SIGTERM as 1 to 4 above. A `sleep` lets the watcher catch up.
+
+**1. Once the watcher has read a line that a copy lacks, it mishandles the next copy over that file.** Rule 19 allows for such a line, and any busy node writes one. Begin with:
+
+    cp b.log b.log.1; echo hello >> b.log; sleep 1; : > b.log; sleep 1
+
+Then pause the watcher, run this, and resume it:
+
+    echo '@set role=leader' >> b.log
+    cp b.log b.log.1; : > b.log
+
+- Right: the witness, since the line is on the disk in b.log.1 (rules 3 and 6), or at least no all clear (rule 7). Without the `hello`, the watcher does give a witness.
+- Got: `No witness.`, exit 0, and nothing on standard error.
+- It gives a false witness too. Let a.log go on with `@set role=follower` and `@send m1`, make the line `@recv m1 from a`, and append `@set role=leader` to b.log before resuming. The watcher names a:1 and b:3 and exits with 1, with no `Unsure:` line or other warning.
+- With no pause, it misses the witness. Let b append a plain line each millisecond, run `cp b.log b.log.1; truncate -s 0 b.log` once a second for five seconds, and then have b lead. Nine runs of ten gave exit 3, with `a rotated file was written to after the next one`, and the tenth gave an unsure witness. With `rm -f b.log.1` before each copy, all ten were right.
+
+**2. A rotation is missed if the new b.log begins as the old one did, so lines are skipped or read twice.** That's a restart script that saves the log, for a node that logs no times. This needs no pause:
+
+    cp b.log b.log.1; echo '@start role=follower' > b.log; sleep 1
+    echo '@send m1' >> b.log; sleep 1
+    mv b.log.1 b.log.2; cp b.log b.log.1; : > b.log; sleep 1
+    echo '@set role=leader' >> b.log
+
+- Right: the witness a:1 and b:4, exit 1, which `--once` gives on those files. Every line is on the disk, once (rule 6). README.md excuses a log that's overwritten with the very lines that were read, but this one was rotated, and its copy is beside it.
+- Got: exit 2, with `b:4: m1 was sent before`, in 18 runs of 30, and with the watcher paused for the first line.
+- It skips lines too. With the watcher paused, append `@set role=leader` to b.log and run the first line above. It then exits with 3, where `--once` gives the witness. If b goes on to write a plain line, and `cp b.log b.log.1; : > b.log` follows two seconds later, it gives `No witness.`, exit 0, and nothing on standard error.
+
+**3. The earlier bug 1 doesn't need an empty copy.** Two quick restarts do it too. Let b.log also have a line `hello`. Pause the watcher, run this, and resume it:
+
+    echo '@set role=leader' >> b.log
+    cp b.log b.log.1; echo '@start role=follower' > b.log
+    cp b.log b.log.1; echo '@start role=follower' > b.log
+
+- Right: exit 3, since the log was rotated away faster than it was read (rule 7). Nothing was written between a copy and its truncation, and there was no b.log.1 when `hello` was read.
+- Got: `No witness.`, exit 0, and nothing on standard error.
+
+**4. The earlier bug 4 doesn't need an empty b.log.1.** The log is also given up if the new copy begins with all of the old one, as when a restarted node gets further than it did before:
+
+    cp b.log b.log.1; : > b.log; sleep 1
+    printf '@start role=follower\nhello\n' >> b.log; sleep 1
+    cp b.log b.log.1; : > b.log; sleep 1
+    echo '@set role=leader' >> b.log
+
+- Right: the witness a:1 and b:4, exit 1. The watcher had read every earlier line, and the new one is on the disk (rules 3, 6 and 19).
+- Got: exit 3, with `unchecked from b:4: a rotated file was written to after the next one`. Without `hello` and the last line, the all clear is refused with `the log was replaced`.
+
+**5. With two parts, `--same` and a single `first.` condition, the time grows with the square of the logs.** Run `--once --forbid 'owner!=none & owner!=first.owner' --same shard`, to check that nodes agree on each shard's owner. Each log begins with `@start`. In round i, X is 0 or 1 by turns:
+
+| Node | Its events in round i |
+|-|-|
+| a | `@set shard=sX owner=oX`, `@send mi` |
+| b | `@recv mi from a`, `@set shard=sX owner=oX` |
+
+- Right: `No witness.` in seconds. `owner=o0 & owner=o1` with `--same shard` takes 0.1 s on the largest of these logs. README.md warns of such growth only if a node meets each of a part's `first.` conditions but never all at once, which takes two of them.
+- Got: that answer, after 7 s for 40,000 events, 30 s for 80,000 and 126 s for 160,000.
+
+**6. One sending that isn't logged keeps the watcher from ending at a certain witness.** Run `--forbid 'role=leader & role=leader' . a b c` on these logs:
+
+| Node | Its log |
+|-|-|
+| a | `@start role=leader` |
+| b | `@start role=follower`, `@send h1` to `@send h1000`, `@set role=leader`, `@send z` |
+| c | `@start role=follower`, `@recv m9 from b` |
+
+- Right: the witness a:1 and b:1002 on standard output at once, and exit 1 (rule 11). c can't go on until b sends m9, which would come after b:1003, so no log could give an earlier witness. With `@recv z from b` in its place, the watcher does end at once.
+- Got: `found a witness, but more lines from c could give an earlier one`, and nothing on standard output until it was stopped.
+
+### For the owner to decide
+Each of these was tried, and could hurt a user. README.md or NOTES.md names or implies all but the first and the last.
+- **Should half a line be dropped if the restarted node prints something before its `@start`?** `@set role=leader` with no newline, followed by `booting`, hid a second leader with no warning (exit 0). `@set role=lea` followed by `node b is up` made a bad line, so a later witness was missed (exit 3).
+- **Should zero bytes in the middle of a log count as a loss?** A power cut can leave them in place of lines. Zeros in place of a receipt gave a witness with no `Unsure:` line. And a log that's filled with zeros in advance is never read again once the watcher has passed them, so a later leader got the all clear.
+- **Should numbers that rise with time be refused?** With a receipt in b.log.1 and the later `@start role=leader` in b.log.2, the files are read backward. That gave a witness that the receipt rules out, with no warning.
+- **Should `cp b.log.1 b.log.2; cp b.log b.log.1; : > b.log` be followed?** It loses nothing, but the watcher gave the log up with `rotated away before it was read`, and missed a witness that `--once` finds.
+- **Should a rotator's own line in the new file stop the reading?** newsyslog writes `logfile turned over` there. One more plain line in the old file then made the watcher give the log up, and miss a witness.
+- **Should a copy that's never truncated be read twice?** `cp b.log b.log.1`, as a backup, made `--once` exit with 2 and blame b for reusing an id.
+- **Should a restart mend a bad line?** `  @property` in a Python traceback ended the checking of that log, so a leader after the restart was missed (exit 3).
+- **Should a node that doesn't append be this slow to check?** With `node > b.log`, each copy begins with as many zeros as the node has written. 100 copies of 1 MB each took 52 s, against 0.2 s if it appends, and 200 took over 200 s.
+- **Should a node's name have its control characters replaced on standard output?** With no names, a file called `ESC[2Jx.log` sends that code to the terminal in the witness. Standard error escapes it.
