@@ -210,6 +210,46 @@ test "an address, a message's text and half a line don't make a leader" with sce
   })
 }
 
+test "a leader on a line with two events doesn't get the all clear" with scenarios {
+  (a, b, place) = each(
+    (leading, "{following}@send m1 hi@set role=leader\n\n", "b:2"),
+    (leading, "{following}hello\n@send m1 hi@start role=follower@set term=2\n", "b:3"),
+    (
+      "{leading}@set role=follower\n@send m1\n",
+      """
+        10:00:01 @start role=follower
+        10:00:02 @send h1 ping10:00:02 @recv m1 from a
+
+        10:00:03 @set role=leader
+
+        """,
+      "b:2",
+    ),
+  )
+  with_logs(a, b, "", () => {
+    stderr = "both-led: unchecked from {place}: the line has two events\n"
+    expect check_pair() == CommandResult { exit_code: 3, stdout: partly_checked, stderr }
+  })
+}
+
+test "a witness from before a line with two events still counts" with scenarios {
+  with_logs(leading, "{following}@set role=leader\n@send m1 hi@send m2 hi\n", "", () => {
+    result = check_pair()
+    expect result.exit_code == 1 and result.stdout == led_at(2)
+  })
+}
+
+// The witness of a's first line, and of b's `@set role=leader`.
+fn led_at(line_number: Int) -> Text {
+  place = "b:{line_number}"
+  """
+    Witness: a and b could have been in the forbidden states together.
+      {"a:1".pad_end(place.size)}  entered  @start role=leader
+      {place}  entered  @set role=leader
+
+    """
+}
+
 test "a malformed event that touches its prefix is a bad line" with scenarios {
   a = "INFO:root:@start role=follower\nINFO:root:@recv m1\nINFO:root:@set role=leader\n"
   with_logs(a, logger_leader, "", () => {
