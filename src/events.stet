@@ -30,6 +30,15 @@ pub fn parse(line: [u8]) -> Event? {
     }
   }
 
+  // Nor is one skipped as part of an earlier event, unless a restart outranks them both.
+  claim if succeeds {
+    every at in 0..line.size {
+      if is_second_event(line, at) {
+        any later in at + 1..line.size { has_restart_at(line, later) }
+      }
+    }
+  }
+
   // If a line's last restart is in quotes, the line is refused, whatever else is on it.
   claim every at in 0..line.size {
     if is_last_restart(line, at) and is_enclosed(line, at) { fails Malformed.in_quotes }
@@ -65,6 +74,19 @@ spec fn has_word_at(line: [u8], at: Int, word: [u8]) -> Bool {
     and end <= line.size
     and line[at..end] == word
     and (end == line.size or line[end].is_space())
+}
+
+spec fn has_event_at(line: [u8], at: Int) -> Bool {
+  has_word_at(line, at, "@start")
+    or has_word_at(line, at, "@set")
+    or has_word_at(line, at, "@send")
+    or has_word_at(line, at, "@recv")
+}
+
+spec fn is_second_event(line: [u8], at: Int) -> Bool {
+  has_event_at(line, at)
+    and not has_word_at(line, at, "@start")
+    and any earlier in 0..at { has_event_at(line, earlier) }
 }
 
 spec fn is_enclosed(line: [u8], at: Int) -> Bool {
