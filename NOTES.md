@@ -25,6 +25,7 @@
 19. Copying and truncating is taken to lose nothing, even if the watcher read lines that the copy lacks. It brings no `Unsure:` line, and the all clear is still given.
 20. With no NODE, standard output and the exit code are those that naming every node with a log in the folder would give. That includes a log that appears while the watcher follows.
 21. A run that names any node watches just the nodes that it names, and finding nodes costs it nothing.
+22. A line with two events never gets the all clear, unless its last `@start` outranks them.
 
 ## Other rules
 - A run checks one rule, so a second `--forbid` is refused. Each `--same` takes one key, which can't be empty or have white space, `=` or `,` in it.
@@ -44,7 +45,7 @@
 - What no log sets is named once each, in the order of the rule's text, left side first, and then of the `--same` keys. Any `KEY=VALUE` of any node's `@start` or `@set` counts as set, even if the part names another node, or the same event goes on to give that key another value.
 - With no NODE, a run that ends by itself has no `before its first event` row for a node whose log appears after that.
 - If several choices of nodes are forbidden at the first witness's moment, it names the one whose nodes come first by name, part by part.
-- A log counts up to its first bad line and no further: an unknown or malformed event, an event in quotes, a sender that isn't listed, or a first event that isn't `@start`. The other logs are still followed, and the watcher ends when none is left, unless one that has yet to appear could give a witness. A witness doesn't wait for such a log, or for one that's held up by it.
+- A log counts up to its first bad line and no further: an unknown or malformed event, an event in quotes, a line with two events, a sender that isn't listed, or a first event that isn't `@start`. The other logs are still followed, and the watcher ends when none is left, unless one that has yet to appear could give a witness. A witness doesn't wait for such a log, or for one that's held up by it.
 - The same goes for a log that can't be read, that has a hole, that's rotated away faster than it's read, or whose rotated file grows after the node has written to the next one.
 - A receipt whose sending isn't logged holds up the rest of its log. A line counts once its newline is written. A wait for either, or for a log's first event, is mentioned after a second, and leaves the logs partly checked if it's still open at the end.
 - With `--once`, or once the run is ending, a log is read for at most twice what was left of it, and 1 MiB more. One that's still growing then is partly checked.

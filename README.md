@@ -52,7 +52,9 @@ A node must never log two sendings with one id, even after a restart or for a re
 
 The first event on a line is the one that counts, and the rest of the line belongs to it. But a line's last `@start` outranks what's before it, so keep that word out of other text.
 
-Any other word that starts with `@` and a letter is a misspelt event, and makes a bad line: the log is checked no further. Any other `@` inside a word, as in `ann@set.example`, is plain text. So **a misspelt event that touches its prefix, as in `INFO:root:@sned m1`, is plain text too,** and gets no warning.
+If `@set`, `@send` or `@recv`, followed by white space or the line's end, comes anywhere after the event that counts, the line has two events. Threads that print at once leave such lines, as in `@send m1 hi@set role=leader`. That's a bad line: the log is checked no further, and standard error says where.
+
+Any other word that starts with `@` and a letter is a misspelt event, and makes a bad line as well. Any other `@` inside a word, as in `ann@set.example`, is plain text. So **a misspelt event that touches its prefix, as in `INFO:root:@sned m1`, is plain text too,** and gets no warning.
 
 An event inside double quotes, as in `msg="@set role=leader"` or in JSON, makes a bad line too, and standard error says where. It's inside them if an odd number of `"` come before its `@` on the line, and another comes after it. A `"` counts even after a backslash, so one that's escaped earlier on the line can hide the quoting. `msg="@start"` is an event in quotes too: after an odd number of `"`, a `@start` may be followed at once by a `"`. That goes for no other event's name, so `msg="@set"` is plain text.
 
@@ -118,7 +120,7 @@ Unread lines in a compressed or dated copy aren't fetched, and count as lost. Na
 ## What's proved
 The proofs go by the lines that the watcher read. Reading the files is only tested, so **a line that's lost unnoticed can still give a false witness or a false all clear.** Nor do the proofs rule out a crash, a very long run, or running out of memory.
 
-A line is never taken for plain text if it has `@start`, `@set`, `@send` or `@recv` followed by white space or the line's end: it gives an event or is refused. A line whose last `@start` is in quotes, as in `msg="@start"`, is always refused. The rest of parsing is only tested.
+A line is never taken for plain text if it has `@start`, `@set`, `@send` or `@recv` followed by white space or the line's end: it gives an event or is refused. A line is always refused if a `@set`, `@send` or `@recv` like that follows another event, and no `@start` comes after it. A line whose last `@start` is in quotes, as in `msg="@start"`, is always refused. The rest of parsing is only tested.
 
 The rules below are about the events and the rule once they've been parsed. They hold for any number of nodes, parts and `--same` keys, and for all six signs, with or without `first.`. src/meaning.stet defines a witness from the events alone, and shares no code with the search.
 - **A witness is real.** At its moment, the nodes that it names are all different, meet their parts' conditions and agree on the `--same` keys. That includes working out each node's state through its restarts.

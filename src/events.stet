@@ -1,5 +1,5 @@
 // The format of a log's lines. An event may follow any prefix, such as a timestamp, with or without
-// a space between them, and takes the rest of its line.
+// a space between them, and takes the rest of its line, which may have no other event.
 
 pub data Assignment { key: Text, value: Text }
 
@@ -16,6 +16,7 @@ pub table Malformed | message: Str {
   bad_receipt       | "expected @recv ID from NODE"
   not_utf8          | "the event isn't UTF-8"
   in_quotes         | "the event is in quotes"
+  two_events        | "the line has two events"
 }
 
 // Returns none for a line that has no event, such as a node's other output.
@@ -46,6 +47,13 @@ pub fn parse(line: [u8]) -> Event? {
 
   at = try (find_start(line) else find_event(line))
   if is_in_quotes(line, at) { fail Malformed.in_quotes }
+
+  // Threads that print at once may leave two events on a line. Nothing says where the first ends.
+  if has_verb_after(line, at) {
+    is_event = is_verb_at(line, at) or is_word_at(line, at, "@start")
+    fail if is_event { Malformed.two_events } else { Malformed.unknown_event }
+  }
+
   words = line[at..].words().list()
   [verb, ..] = words else panic("an event begins with a word")
   operands = words[1..]
@@ -131,14 +139,33 @@ fn find_start(line: [u8]) -> Size? {
 // Any word that starts with @ and a letter counts, so that a misspelt event is refused. Inside a
 // word only an event's exact name does, so that an address stays plain text.
 fn find_event(line: [u8]) -> Size? {
+  claim every at in 0..line.size {
+    if is_verb_at(line, at) { result is some(found) and found <= at }
+  }
+
   for at, byte in line {
     if byte != '@' { continue }
     begins_word = at == 0 or line[at - 1].is_space()
     if begins_word and line.get(at + 1) is some(next) and next.is_letter() { return at }
-    if ["@set", "@send", "@recv"].any(verb => is_word_at(line, at, verb)) { return at }
+    if is_verb_at(line, at) { return at }
   }
 
   none
+}
+
+fn has_verb_after(line: [u8], first: Size) -> Bool {
+  claim result == any at in first + 1..line.size { is_verb_at(line, at) }
+
+  for at in first + 1..line.size {
+    if line[at] == '@' and is_verb_at(line, at) { return true }
+  }
+
+  false
+}
+
+// True if an event other than a restart begins there.
+fn is_verb_at(line: [u8], at: Size) -> Bool {
+  is_word_at(line, at, "@set") or is_word_at(line, at, "@send") or is_word_at(line, at, "@recv")
 }
 
 fn is_word_at(line: [u8], at: Size, word: [u8]) -> Bool {

@@ -18,8 +18,17 @@ test "other output isn't an event" {
   expect parse(each("ops@settings x=1", "x@sned m1", "x@send: m1", "x@recv2 m1 from a")) is none
 }
 
+test "a line with two events is refused, whichever they are and however they're joined" {
+  first = each("@start", "@start x=1", "@set x=1", "@send m1", "@send m1 hi", "@recv m1 from a")
+  second = each("@set x=2", "@send m2", "@recv m2 from a", "@set", "@send\t", "@recv\r")
+  gap = if first == "@start" { " " } else { each("", " ", "10:00:02 ", "INFO:root:") }
+  expect parse("{each("", "x")}{first}{gap}{second}") fails :two_events
+}
+
 test "the first event takes the rest of its line, unless a @start follows" {
-  expect parse(each("x@send m1 @set x=1", "@send m1 x@set x=1", "a@b.c:@send m1")) == :send("m1")
+  rest = each("", "to ann@set.example", "@all @sender", "@recv: m2", "@Set x=1")
+  expect parse("{each("", "x", "a@b.c:")}@send m1 {rest}") == :send("m1")
+  expect parse("@send m1 hi@set x=1@start") == :start([])
   expect parse("@bob x@send m1") fails :unknown_event
   expect parse("x@send m1 x@start x=1 x@start") == :start([])
 }
@@ -34,7 +43,7 @@ test "a mistyped event is refused, and not skipped" {
 
 test "only the event that counts is refused for being in quotes" {
   expect parse(each(`"@send m1"`, `msg="a: @start"`, `@send m1 "x @start x=1"`)) fails :in_quotes
-  expect parse(`@send m1 "@set x=1"`) == :send("m1")
+  expect parse(`@send m1 "@set x=1"`) fails :two_events
   expect parse(`"@set x=1" @start`) == :start([])
   expect parse(each(`msg="ann@set.example"`, `msg="@set"`)) is none
   expect parse(`msg="@start"`) fails :in_quotes

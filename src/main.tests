@@ -201,12 +201,17 @@ test "an address, a message's text and half a line don't make a leader" with sce
     INFO:root:@start role=follower
     INFO:root:mail ann@set.example role=leader
     INFO:root:ops@settings role=leader
-    INFO:root:@send m1 relay x@set role=leader
-    INFO:root:@set role=leaderINFO:root:@start role=follower
+    INFO:root:@send m1 to ann@set.example and @all @sender
+    INFO:root:@send m2 hi@set role=leaderINFO:root:@start role=follower
 
     """
   with_logs(a, "INFO:root:@start role=leader\nINFO:root:@recv m1 from a\n", "", () => {
     expect check_pair() == CommandResult { stdout: all_clear }
+
+    write_file("logs/a.log", a.replace("to ann@set.example", "relay x@set role=leader"))
+    result = check_pair()
+    expect result.exit_code == 3 and result.stdout == partly_checked
+    expect result.stderr.contains("a:4: the line has two events")
   })
 }
 
