@@ -1,7 +1,6 @@
 # Notes
 ## Open questions
-- **With no NODE and no `--once`, may the watcher end by itself at a witness, as it does when the nodes are named?** Only if every part of the rule names its node. Otherwise a log that turns up later could give an earlier witness, and ending would break rule 4. So, by rule 11, the witness is shown on standard error, and standard output gets it when the watcher is stopped. The cost is that a script has to stop the watcher, name the nodes or use `--once`.
-- **Does a subfolder with a log's name, such as old.log/, make a node?** No, since it isn't a log. Anything else with such a name does, even a pipe or a link that leads to no file, and then there's no all clear.
+None.
 
 ## Rules that must always hold
 1. A witness never includes a message's receipt without its sending.
@@ -26,6 +25,8 @@
 20. With no NODE, standard output and the exit code are those that naming every node with a log in the folder would give. That includes a log that appears while the watcher follows.
 21. A run that names any node watches just the nodes that it names, and finding nodes costs it nothing.
 22. A line with two events never gets the all clear, unless its last `@start` outranks them.
+23. With no NODE and no `--once`, the watcher ends by itself at a witness only if every part of the rule names its node. Otherwise a later log could give an earlier witness, so rule 11 applies until the watcher is stopped.
+24. A subfolder with a log's name, such as old.log/, makes no node. Anything else with such a name does, even a pipe or a link that leads to no file, and then there's no all clear.
 
 ## Other rules
 - A run checks one rule, so a second `--forbid` is refused. Each `--same` takes one key, which can't be empty or have white space, `=` or `,` in it.

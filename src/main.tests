@@ -757,6 +757,20 @@ test "other files, hidden ones and subfolders make no node" with scenarios {
   })
 }
 
+test "a copy of a log is another node, and a subfolder with a log's name is none" with scenarios {
+  with_files([("a.log", leading), ("b.log", leading), ("old.log/c.log", leading)], () => {
+    expect check(any_two_leaders) == CommandResult {
+      exit_code: 1,
+      stdout: """
+        Witness: a and b could have been in the forbidden states together.
+          a:1  entered  @start role=leader
+          b:1  entered  @start role=leader
+
+        """,
+    }
+  })
+}
+
 test "a rotated file alone makes a node, and a name may have a dot" with scenarios {
   with_files([("node.1.log.1", following), ("c.log.1", "{leading}@send m1\n")], () => {
     write_file("logs/node.1.log", "@recv m1 from c\n@set role=leader\n")
