@@ -1,4 +1,5 @@
 // These tests run the real main on a simulated machine.
+import file_details
 import io
 import random
 import sim
@@ -768,6 +769,20 @@ test "a copy of a log is another node, and a subfolder with a log's name is none
 
         """,
     }
+  })
+}
+
+fn change_files(change: concurrent fn() fails io.Error) {
+  main_host().run_function(() => change() catch e { panic("{e}") })
+}
+
+test "a leader and a link to its log aren't two leaders" with scenarios {
+  with_files([("a.log", leading), ("b.log", following)], () => {
+    change_files(() => file_details.make_symlink("a.log", "logs/latest.log"))
+    stderr = "both-led: a and latest can't both be nodes, since a.log and latest.log are one file\n"
+    expect check("{any_two_leaders} {each("", "latest b a")}")
+      == CommandResult { exit_code: 2, stderr }
+    expect check_pair() == CommandResult { stdout: all_clear }
   })
 }
 
