@@ -3,6 +3,7 @@ import file_details
 import io
 import random
 import sim
+import system
 import tasks
 import server/scenarios {
   CommandResult, HostProcess, main_host, run_command, start_command, wait, write_file,
@@ -783,6 +784,39 @@ test "a leader and a link to its log aren't two leaders" with scenarios {
     expect check("{any_two_leaders} {each("", "latest b a")}")
       == CommandResult { exit_code: 2, stderr }
     expect check_pair() == CommandResult { stdout: all_clear }
+  })
+}
+
+type Occasion = before_once | before_start | while_following | as_it_stops
+
+test "two nodes that share a file get no verdict, whichever file it is and whenever it's linked"
+    with scenarios {
+  target = each("a.log", "a.log.1")
+  link = each("z.log", "z.log.1")
+  is_hard = each(false, true)
+  nodes = each("", "z b a")
+  occasion = each(Occasion.all)
+  with_files([("a.log.1", leading), ("a.log", "@send m1\n{leading}"), ("b.log", following)], () => {
+    arguments = "{any_two_leaders} {nodes}"
+    is_early = occasion is :before_once | :before_start
+    if is_early { make_link(target, link, is_hard) }
+    process = start_command(if occasion is :before_once { "--once {arguments}" } else { arguments })
+    if not is_early {
+      wait(100ms)
+      make_link(target, link, is_hard)
+      if occasion is :as_it_stops { process.signal(:int) }
+    }
+
+    stderr = "both-led: a and z can't both be nodes, since {target} and {link} are one file\n"
+    expect outcome(process) == CommandResult { exit_code: 2, stderr }
+  })
+}
+
+fn make_link(target: Text, name: Text, is_hard: Bool) {
+  change_files(() => if is_hard {
+    file_details.make_hard_link("logs/{target}", "logs/{name}")
+  } else {
+    file_details.make_symlink(system.any_path(target), "logs/{name}")
   })
 }
 
