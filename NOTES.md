@@ -27,6 +27,7 @@ None.
 22. A line with two events never gets the all clear, unless its last `@start` outranks them.
 23. With no NODE and no `--once`, the watcher ends by itself at a witness only if every part of the rule names its node. Otherwise a later log could give an earlier witness, so rule 11 applies until the watcher is stopped.
 24. A subfolder with a log's name, such as old.log/, makes no node. Anything else with such a name does, even a pipe or a link that leads to no file, and then there's no all clear.
+25. If two watched nodes' logs are one file, there's no verdict, and standard error names both. A copy is another node.
 
 ## Other rules
 - A run checks one rule, so a second `--forbid` is refused. Each `--same` takes one key, which can't be empty or have white space, `=` or `,` in it.
@@ -60,4 +61,5 @@ None.
 - A line that's begun before a loss and ended after it is in doubt. If a rotated file grows after the next one was read, the doubt begins with that next one. A file that's renamed to a dated name once it's open puts only the lines after it in doubt.
 - A log that stops at a hole, or is rotated away faster than it's read, isn't read on, so that puts no line in doubt. An unknown numbered file that's found once the file being read is gone or overwritten is taken to be such a rotation.
 - Before a witness is shown, the files of each log in it are looked at again, even if that log was given up. If an older one looks like a copy, the witness waits up to three seconds for the truncation, and is unsure without it. A witness that was shown early isn't shown again for a loss that's noticed later.
+- Two nodes' logs are one file if they share any live or numbered file, by a hard or a symbolic link. That's looked for whenever a log goes on to another file, and before the verdict.
 - A log may be a link, but only to a file in the same folder or below it. If two of a log's names lead to one file, it's checked no further, unless they're NODE.log and the newest number.

@@ -26,7 +26,7 @@ Without `--once`, that follows example/a.log, b.log and c.log, which needn't exi
 |-|-|
 | 0 | No witness |
 | 1 | A witness |
-| 2 | No verdict: a wrong command line or folder, too few logs for the rule, or a message id that was reused |
+| 2 | No verdict: a wrong command line or folder, too few logs for the rule, two nodes with one file, or a message id that was reused |
 | 3 | No witness, but part of a log couldn't be checked. Standard error says where and why |
 
 ## Which nodes are watched
@@ -34,7 +34,9 @@ If you name any nodes, just those are watched. Otherwise the nodes are all those
 
 A name counts if the folder holds NAME.log, or a numbered, dated or compressed file of that log. So c.log.1 or c.log.1.gz alone makes c a node, node.1.log makes node.1 one, and c.log.old makes none. Subfolders, and files whose names begin with `.`, are passed over.
 
-Name your nodes if the folder has other logs. A harness.log with no events leaves the logs partly checked, a name like host:80.log is refused, and a copy of a's log or a link to it, such as a.1.log or latest.log, is taken for another node. With `--once`, a folder with no log is refused too.
+Name your nodes if the folder has other logs. A harness.log with no events leaves the logs partly checked, a name like host:80.log is refused, and a copy of a's log, such as a.1.log, is taken for another node. With `--once`, a folder with no log is refused too.
+
+With or without names, the run is refused if two watched nodes' logs are one file, as when latest.log is a link to a.log. Standard error names both.
 
 Without `--once`, a log that appears later joins the others, and the folder may start out empty. Such a log could always give an earlier witness, so **with no names, the watcher doesn't end by itself at a witness.** It shows the witness on standard error after a second, and standard output gets it when you stop the watcher. The exception is a rule whose parts all name their nodes. If you stop it before the rule's nodes have logs, there's no verdict.
 
@@ -136,7 +138,7 @@ The rules below are about the events and the rule once they've been parsed. They
 No other verdict makes those last two reports. Their wording, order and line numbers are only tested, and so is that they name nothing twice and nothing else.
 
 ## What's only tested
-- Finding the nodes: which files count as logs, and that with no names the answer is the one that naming them all would give, however late each log appears. One step is proved: a file's name gives just the nodes whose logs it counts as part of, or none if it begins with `.`.
+- Finding the nodes: which files count as logs, that no two nodes share one, and that with no names the answer is the one that naming them all would give, however late each log appears. One step is proved: a file's name gives just the nodes whose logs it counts as part of, or none if it begins with `.`.
 - Following files: that no byte is skipped or repeated, that a hole or a replaced log is noticed, which lines are then in doubt, that a log is given up only for good reason, and that it has really been read to its end. This is tested on a simulated disk, with a rotation before each file operation in turn, and beside real processes that restart and rotate.
 - Cutting the bytes into lines, parsing events and rules, refusing other events in quotes, and that timestamps and other prefixes have no effect.
 - That a receipt is held back no longer than until its sending is read, and that the watcher ends at a witness once it's certain, and no sooner. That includes working out which logs can't go on after a bad line.

@@ -8,7 +8,9 @@ import ./rule { Rule }
 // A name has to fit in a file's name, in a receipt and in a rule.
 const not_in_names = ascii_set("/:&= \t\r\n")
 
-pub type BadNodes = bad_name(Text) | listed_twice(Text) | no_logs
+pub data NodeFile { node: Text, name: Text }
+
+pub type BadNodes = bad_name(Text) | listed_twice(Text) | no_logs | one_file(NodeFile, NodeFile)
 
 pub BadNodes is Shown {
   fn text(self) -> Text {
@@ -16,6 +18,8 @@ pub BadNodes is Shown {
       :bad_name(name) => "\"{name}\" can't be a node's name"
       :listed_twice(name) => "{name} is listed twice"
       :no_logs => "the folder has no log in it"
+      :one_file(first, second) => "{first.node} and {second.node} can't both be nodes, "
+        + "since {first.name} and {second.name} are one file"
     }
   }
 }
@@ -47,6 +51,29 @@ pub fn in_folder(folder: Path, known: [Text] = []) -> List<Text> {
 }
 
 fn is_subfolder(path: Path) -> Bool { io.stat_no_follow(path)?.kind == :folder }
+
+// Refuses nodes whose logs share a file, as through a link, since one node would be taken for two.
+// What can't be looked at is left for the followers to report.
+pub fn check_apart(folder: Path, names: [Text]) {
+  var owners = Map<(Int, Int), NodeFile>()
+  for name in io.list_names(folder) catch _ { return } {
+    node = names.first_where(each => log_files.age_of(name, each) is not none) else continue
+    identity = identity_of("{folder}/{name}") else continue
+    file = NodeFile { node, name }
+    owner = owners.get_or_insert(identity, file)
+
+    // The first name is looked at again, in case its file was renamed, or removed and its inode
+    // reused.
+    if owner.node != node and identity_of("{folder}/{owner.name}") == identity {
+      fail BadNodes.one_file(owner, file)
+    }
+  }
+}
+
+fn identity_of(path: Path) -> (Int, Int)? {
+  stat = try (io.stat(path) catch _ { none })
+  if stat.kind is :file { (stat.device, stat.inode) } else { none }
+}
 
 // A rule as the command line gives it. What it's parsed into depends on the nodes.
 pub data Wording { forbid: Text, same: List<Text> }

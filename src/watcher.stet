@@ -110,15 +110,17 @@ pub fn Watcher.follow(edit self, signals: sockets.SignalQueue) {
       if @cluster.has_abandoned_all() { return }
     }
 
-    var is_busy = false, is_unsettled = false
+    var is_busy = false, is_unsettled = false, has_new_file = false
     for node in 0..@followers.size {
       match @read_turn(node, is_ending: false) {
-        :read(_) | :moved_on | :replaced => is_busy = true
+        :read(_) => is_busy = true
+        :moved_on | :replaced => has_new_file = true
         :unsettled => is_unsettled = true
         :caught_up => {}
       }
     }
 
+    if has_new_file { @check_apart() }
     finding = @find()
     stalled = @cluster.stalled()
     if not @could_newcomer_play() {
@@ -127,7 +129,7 @@ pub fn Watcher.follow(edit self, signals: sockets.SignalQueue) {
     }
 
     @remind(finding, stalled)
-    signal = if is_busy {
+    signal = if is_busy or has_new_file {
       signals.next(wait: 0s)
     } else if is_unsettled {
       signals.next(wait: settling_time)
@@ -174,7 +176,10 @@ pub fn Watcher.conclude(edit self) -> Verdict {
 
   claim if succeeds and result is not :clear { report_non_number never called }
 
+  // A link may be there already, or be made while the logs are read.
+  @check_apart()
   @read_to_ends()
+  @check_apart()
   finding = @find()
   if not is_certain(finding) {
     for problem in @cluster.loose_ends() { @report_unchecked(problem) }
@@ -196,6 +201,8 @@ pub fn Watcher.conclude(edit self) -> Verdict {
     :clear
   }
 }
+
+fn Watcher.check_apart(self) { roster.check_apart(@folder, @cluster.detector.names) }
 
 // The logs take turns, so that few receipts have to be held back.
 fn Watcher.read_to_ends(edit self) {
