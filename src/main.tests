@@ -1202,6 +1202,32 @@ test "a leader whose lines were overwritten or compressed unread doesn't get the
   })
 }
 
+// Lets the watcher read a leading a and this log of b's, and stops it after the steps.
+fn with_watcher(b: Str, steps: fn(), check_result: fn(CommandResult)) {
+  with_files([("a.log", leading), ("b.log", b)], () => {
+    process = start_command("--forbid role=leader&role=leader logs a b")
+    wait(1s)
+    steps()
+    if process.exit_code() is none { process.signal(:term) }
+    check_result(outcome(process))
+  })
+}
+
+const lead = "@set role=leader\n"
+
+test "a leader that overwrites its log from the top is found" with scenarios {
+  // The old lines that are left mustn't be read again, or m1 would seem to be reused.
+  b = following + "hello\n".repeat(1000) + each("", "@send m1\n")
+  with_watcher(
+    b,
+    () => change_unseen(() => io.open_to_write("logs/b.log").write_at(0, following + lead)),
+    result => {
+      expect result.exit_code == 1
+      expect result.stdout == led_at(b.count("\n") + 1) + unsure("b")
+    },
+  )
+}
+
 test "an older file that arrives after its turn takes away the all clear" with scenarios {
   with_logs("@start\n", "@start role=leader\n", "", () => {
     process = start_command("--forbid role=leader&role=leader logs a b")
