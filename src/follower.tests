@@ -316,6 +316,50 @@ test "a restart that truncates the log is noticed, however much it then writes" 
   expect follower.catch_up() == "|{text}"
 }
 
+// Reads on as a run that's ending does. Returns the text, and whether the log could be cleared.
+fn Follower.finish(edit self) -> (Text, Bool) {
+  var text = ""
+  loop {
+    match @poll(is_ending: true) catch _ { return (text, false) } {
+      :read(bytes) => text.add(bytes.utf8_lossy())
+      :replaced | :moved_on => {}
+      :unsettled => _ = tasks.sleep(100ms)
+      :caught_up => return (text, true)
+    }
+  }
+}
+
+type Sequel = nothing | more_lines | renamed | copied
+
+test "a line that's overwritten is noticed wherever it is, and the others aren't read again" (
+  pick: u16,
+) {
+  lines = List.filled_by(each(2, 1000, 20_000), number => "old {number.zero_pad(5)}\n")
+  append("a.log", lines.join(""))
+  var follower = Follower.new("logs", "a")
+  expect follower.catch_up() == lines.join("")
+
+  // With its last line changed too, the file would look like one that was truncated.
+  number = each(0, lines.size - 2, (pick + lines.size / 2) % (lines.size - 1))
+  io.open_to_write("logs/a.log").write_at(number * lines[0].size, "new")
+  match each(Sequel.all) {
+    :nothing => {}
+    :more_lines => append("a.log", "more\n")
+    :renamed => {
+      rotate()
+      append("a.log", "more\n")
+    }
+    :copied => {
+      copy_to_rotated()
+      truncate()
+    }
+  }
+
+  (text, is_clear) = follower.finish()
+  expect not is_clear and not text.contains("old")
+  if text.contains("more") { expect follower.is_in_doubt(lines.size * lines[0].size + 1) }
+}
+
 test "what was unread at a truncation is found in the copy" {
   var follower = Follower.new("logs", "a")
   first = each("", "one ", "1234567 ".repeat(20_000))
