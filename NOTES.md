@@ -57,6 +57,7 @@ None.
 - A skipped number is a hole once it has lasted three seconds, since a rotation leaves one free for a moment. The numbers may end at 1 or at 0, and NODE.log itself may be absent.
 - When a log is first opened, these are parts of it that can't be read: NODE.log followed by `.`, `-` or `_` and then either a digit or a name with a compressor's ending, unless that's just a `.` and up to five digits; and a numbered link to nothing. That holds for a.log.1.gz beside a.log.1 too, since they may differ.
 - If such a file is there when the run ends, there's no all clear, even if the watcher read it before it was compressed. The same goes for an older numbered file that appeared or changed after its turn.
+- A file that has changed, but still has the last line that was read in its place, was written over without being truncated. Of the changed lines, only those in its first 64 KB are read, and they're in doubt. A change that's over 4 KB from both ends is only noticed when the file is left, a witness is shown or the run ends, and puts all of that file's lines in doubt.
 - A log that's fetched again whole, as by rsync, counts as replaced, and its lines are read twice.
 - A line that's begun before a loss and ended after it is in doubt. If a rotated file grows after the next one was read, the doubt begins with that next one. A file that's renamed to a dated name once it's open puts only the lines after it in doubt.
 - A log that stops at a hole, or is rotated away faster than it's read, isn't read on, so that puts no line in doubt. An unknown numbered file that's found once the file being read is gone or overwritten is taken to be such a rotation.

@@ -45,6 +45,8 @@ pub type Follower {
   // Set while a number is skipped after the current file's.
   gap_seen_at: MonotonicTime? = none,
   was_replaced: Bool = false,
+  // The lines that were written over others, until they're passed on.
+  changed_lines: List<u8> = [],
   // Set once the run is ending.
   bytes_allowed: Int? = none,
   // These count the bytes of the whole stream.
@@ -68,9 +70,12 @@ pub fn Follower.poll(edit self, is_ending: Bool = false) -> Progress {
     @doubt(@size_read)
   }
 
-  if progress is :read(bytes) and edit @bytes_allowed is some(allowed) {
-    allowed -= bytes.size
-    if allowed < 0 { fail Break.flooded }
+  if progress is :read(bytes) {
+    @size_read += bytes.size
+    if edit @bytes_allowed is some(allowed) {
+      allowed -= bytes.size
+      if allowed < 0 { fail Break.flooded }
+    }
   }
 
   if is_ending and progress is :caught_up { @check_nothing_missed() } else { progress }
@@ -85,8 +90,9 @@ fn Follower.unread_size(self) -> Int? {
 
 // These signs only count at the end, since the lines after them may still give a witness.
 fn Follower.check_nothing_missed(edit self) -> Progress {
-  if @was_replaced { fail Break.replaced }
   if @current is none { return :caught_up }
+  if not @check_whole() { return :unsettled }
+  if @was_replaced { fail Break.replaced }
   files = log_files.list(@folder, @node) else return :unsettled
   position = @position_in(files) else fail Break.replaced
   if @notice_skipped(files[..position]) is some(hole) { fail hole }
@@ -103,6 +109,7 @@ fn Follower.doubt(edit self, from: Size) { @doubt_from = min(from, @doubt_from e
 // It waits to see whether a file that looks like a copy has its original truncated.
 pub fn Follower.look_back(edit self) {
   if @current is none { return }
+  _ = @check_whole()
   _ = @notice_late_write()
   _ = @notice_unreadable()
   deadline = Clock.monotonic() + copy_patience
@@ -117,13 +124,23 @@ pub fn Follower.look_back(edit self) {
 // How many of a listing's files are older than the lines that were read last. Those are in the
 // current file, or in its copy once it has been truncated.
 fn Follower.count_passed(self, files: [LogFile]) -> Size {
-  position = if @reading().has_fingerprint and @reading().is_intact() {
+  position = if @reading().has_fingerprint() and @reading().is_intact() {
     @position_in(files)
   } else {
     files.find_where(file => @has_unread_bytes(file) and @may_be_copy(file))
   }
 
   max(position else 0, files.find_last_where(file => @is_finished(file.stat)) else 0)
+}
+
+// Only the ends of the current file are compared at each poll, so this looks for a change between
+// them. Returns false if they have changed too, which is left for the next poll.
+fn Follower.check_whole(edit self) -> Bool {
+  if @reading().is_whole() { return true }
+  if not @reading().is_intact() { return false }
+  @was_replaced = true
+  @doubt(@previous_end)
+  true
 }
 
 fn Follower.notice_late_write(edit self) -> Bool {
@@ -164,11 +181,12 @@ fn Follower.has_unread_bytes(self, file: LogFile) -> Bool {
 
 fn Follower.advance(edit self) -> Progress {
   if @notice_late_write() { fail Break.late_write }
+  if not @changed_lines.is_empty() { return :read(replace(edit @changed_lines, [])) }
   edit current = @current else return @begin()
   bytes = current.peek() else return @recover_from_truncation()
 
   // With no fingerprint, the only sign of a truncation is a copy that has appeared.
-  if not current.has_fingerprint {
+  if not current.has_fingerprint() {
     unread = @list_unread() else return :unsettled
     if @position_in(unread) is some(index) and index > 0 { return @open_oldest() }
   }
@@ -180,7 +198,6 @@ fn Follower.advance(edit self) -> Progress {
 
 fn Follower.accept(edit self, bytes: [u8]) {
   @reading().accept(bytes)
-  @size_read += bytes.size
   if @may_be_copy_until is not none { @may_be_copy_until = Clock.monotonic() + copy_patience }
 }
 
@@ -207,7 +224,7 @@ fn Follower.recover_from_truncation(edit self) -> Progress {
   @may_be_copy_until = none
   if unread.is_empty() or unread[0].is_live() or @reading().is_in(unread[0].stat) {
     if unread.first() is some(file) { @may_be_copy_until = copy_deadline(file) }
-    @reading().rewind()
+    @changed_lines = @reading().start_again()
     return :replaced
   }
 
@@ -231,7 +248,7 @@ fn Follower.move_to_next_file(edit self) -> Progress {
   if newer.all(file => file.stat.size == 0) { return :caught_up }
   next = Reading.open(@folder, newer[0]) else return :unsettled
   if newer[0].is_live() and @is_awaiting_truncation_of(next) { return :unsettled }
-  if @reading().has_more() { return :moved_on }
+  if not @check_whole() or @reading().has_more() { return :moved_on }
   if position is none and not newer[0].is_live() { fail Break.outrun }
 
   @finished.push(@reading().stat())
