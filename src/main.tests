@@ -1228,6 +1228,105 @@ test "a leader that overwrites its log from the top is found" with scenarios {
   )
 }
 
+// These do to b's log what `echo … >> b.log`, `cp b.log b.log.1` and `echo … > b.log` do.
+fn log_b_line(text: Str) { io.open_to_write("logs/b.log").add(text) }
+
+fn copy_b() {
+  saved = io.open_to_write("logs/b.log.1")
+  saved.resize(0)
+  saved.add(io.read("logs/b.log"))
+}
+
+fn copy_and_restart_b(text: Str = "") {
+  copy_b()
+  overwrite(text, "b")
+}
+
+// Changes the files, and lets the watcher catch up.
+fn step(change: concurrent fn() fails io.Error) {
+  change_files(change)
+  wait(1s)
+}
+
+fn expect_led_at(line_number: Int, result: CommandResult) {
+  expect result == CommandResult { exit_code: 1, stdout: led_at(line_number) }
+}
+
+test "a leader is found in a copy that's made over one which lacked a line" with scenarios {
+  with_watcher(
+    following,
+    () => {
+      step(() => {
+        copy_b()
+        log_b_line("hello\n")
+      })
+
+      step(() => overwrite("", "b"))
+      change_unseen(() => {
+        log_b_line(lead)
+        copy_and_restart_b()
+      })
+    },
+    result => expect_led_at(3, result),
+  )
+}
+
+test "a node that writes throughout its rotations is followed" with scenarios {
+  with_watcher(
+    following,
+    () => {
+      for _ in 0..5 {
+        step(() => log_b_line("hello\n".repeat(1000)))
+        change_files(copy_b)
+        step(() => log_b_line("hello\n"))
+        change_files(() => overwrite("hello\n", "b"))
+      }
+
+      append("b", lead)
+    },
+    result => expect_led_at(5012, result),
+  )
+}
+
+test "a leader that's lost to two quick copies doesn't get the all clear" with scenarios {
+  restart = each("", following)
+  with_watcher(
+    "{following}hello\n",
+    () => change_unseen(() => {
+      log_b_line(lead)
+      for _ in 0..2 { copy_and_restart_b(restart) }
+    }),
+    result => {
+      stderr = "both-led: unchecked from b:3: a file was rotated away before it was read, so lines may be missing\n"
+      expect result == CommandResult { exit_code: 3, stdout: partly_checked, stderr }
+    },
+  )
+}
+
+test "a copy that begins with all of the one before it isn't taken for a late write"
+    with scenarios {
+  with_watcher(
+    following,
+    () => {
+      step(() => copy_and_restart_b())
+      step(() => log_b_line("{following}hello\n"))
+      step(() => copy_and_restart_b())
+      append("b", lead)
+    },
+    result => expect_led_at(4, result),
+  )
+}
+
+test "a copy over an empty file isn't taken for a late write" with scenarios {
+  with_files([("a.log", leading), ("b.log.1", ""), ("b.log", following)], () => {
+    process = start_command("--forbid role=leader&role=leader logs a b")
+    wait(each(1s, 4s))
+    step(() => copy_and_restart_b())
+    append("b", lead)
+    expect_led_at(2, outcome(process))
+  })
+}
+
 test "an older file that arrives after its turn takes away the all clear" with scenarios {
   with_logs("@start\n", "@start role=leader\n", "", () => {
     process = start_command("--forbid role=leader&role=leader logs a b")
