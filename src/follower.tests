@@ -555,3 +555,126 @@ test "every byte is read once and in order, when each copy overwrites the last" 
 
   expect seen.replace("|", "") == written
 }
+
+// How a.log's lines get to a.log.1, and what becomes of the file that had that name.
+type Style = copy_over | copy_after_shift
+
+// In a busy rotation the node writes after the copy is made, and the follower has time to read
+// that.
+type Step = write | look | rotate(Style) | rotate_busily(Style) | truncate
+
+// A node, its rotations and its follower. A line with a # is only ever written once.
+type Scene {
+  follower: Follower = Follower.new("logs", "a"),
+  looks_at_every_step: Bool,
+  written: Text = "",
+  seen: Text = "",
+  is_given_up: Bool = false,
+  // What has been written since a.log was last empty.
+  live: Text = "",
+  // The lines that were written to a file after the follower had read a # there. If one of them is
+  // destroyed unread, the files show it, since none of them goes on from what was read.
+  traceable: List<Text> = [],
+}
+
+fn Scene.play(edit self, steps: [Step]) {
+  append("a.log", "")
+  @look()
+  for step in steps {
+    match step {
+      :write => @write("#{@written.size};\n")
+      :look => @look()
+      :rotate(style) | :rotate_busily(style) => {
+        @save(style)
+        @pass_time()
+        if step is :rotate_busily(_) {
+          @write("#{@written.size};\n")
+          @look()
+        }
+
+        @empty_live()
+      }
+      :truncate => if not @looks_at_every_step { @empty_live() }
+    }
+
+    @pass_time()
+  }
+}
+
+fn Scene.write(edit self, line: Str) {
+  if @live.lines().any(each => each.starts_with("#") and @seen.contains(each)) {
+    @traceable.push(line)
+  }
+
+  append("a.log", line)
+  @written.add(line)
+  @live.add(line)
+}
+
+fn Scene.save(self, style: Style) {
+  match style {
+    :copy_over => copy_over_rotated()
+    :copy_after_shift => copy_to_rotated()
+  }
+}
+
+fn Scene.empty_live(edit self) {
+  truncate()
+  @live = ""
+}
+
+fn Scene.pass_time(edit self) {
+  if @looks_at_every_step { @look() }
+  _ = tasks.sleep(50ms)
+}
+
+fn Scene.look(edit self) {
+  while not @is_given_up {
+    match @follower.poll() catch _ {
+      @is_given_up = true
+      return
+    } {
+      :read(bytes) => @seen.add(bytes.utf8_lossy())
+      :moved_on | :replaced => {}
+      :unsettled => _ = tasks.sleep(100ms)
+      :caught_up => return
+    }
+  }
+}
+
+// Ends the run, and returns true if the log could be cleared.
+fn Scene.end(edit self) -> Bool {
+  if @is_given_up { return false }
+  (rest, is_clear) = @follower.finish()
+  @seen.add(rest)
+  is_clear
+}
+
+fn Scene.expect_exact(edit self) {
+  is_clear = @end()
+  expect @seen == @written
+  @follower.look_back()
+  expect is_clear and not @follower.is_in_doubt(@seen.size)
+}
+
+test "rotations that are seen to lose nothing have each line read once, and leave no doubt" (
+  steps: List<Step>,
+) {
+  var scene = Scene { looks_at_every_step: true }
+  scene.play(steps)
+  scene.expect_exact()
+}
+
+test "however long the follower is paused, a loss that the files show rules out the all clear" (
+  steps: List<Step>,
+) {
+  var scene = Scene { looks_at_every_step: false }
+  scene.play(steps)
+  is_clear = scene.end()
+  on_disk = io.list_names("logs").map(name => io.read_text("logs/{name}")).join("")
+  for line in scene.written.lines().filter(each => each.starts_with("#")) {
+    expect scene.seen.count(line) <= 1
+    is_shown = on_disk.contains(line) or scene.traceable.has("{line}\n")
+    if is_clear and is_shown { expect scene.seen.contains(line) }
+  }
+}
