@@ -53,10 +53,12 @@ None.
 - With `--once`, or once the run is ending, a log is read for at most twice what was left of it, and 1 MiB more. One that's still growing then is partly checked.
 - A reused id ends the run with no verdict as soon as it's reached.
 - What's before a line's last `@start` is dropped, even an event in quotes, because a killed node may leave half a line. Zero bytes are dropped too.
-- If NODE.log begins by repeating NODE.log.1, or that file is empty, the watcher waits three seconds for a truncation before it takes them to be separate.
+- If NODE.log begins by repeating NODE.log.1 before any of it has been read, the watcher waits three seconds for a truncation before it takes them to be separate. If some has been read, it reads on, and the truncation may come at any time. A run that's ending waits for it until the copy is three seconds old, and has no all clear without it.
+- A copy may lack lines that were read only if it was seen before they were, or its time shows that it's no later. Otherwise the log was rotated away faster than it was read. An empty copy only accounts for a truncation in the next three seconds.
+- A rotated file whose time changes, but not its bytes, isn't read again, unless NODE.log has changed too and it could be a new copy of that.
 - A skipped number is a hole once it has lasted three seconds, since a rotation leaves one free for a moment. The numbers may end at 1 or at 0, and NODE.log itself may be absent.
 - When a log is first opened, these are parts of it that can't be read: NODE.log followed by `.`, `-` or `_` and then either a digit or a name with a compressor's ending, unless that's just a `.` and up to five digits; and a numbered link to nothing. That holds for a.log.1.gz beside a.log.1 too, since they may differ.
-- If such a file is there when the run ends, there's no all clear, even if the watcher read it before it was compressed. The same goes for an older numbered file that appeared or changed after its turn.
+- If such a file is there when the run ends, there's no all clear, even if the watcher read it before it was compressed. The same goes for an older numbered file that appeared or changed after its turn, even if it's gone again once it has been noticed.
 - A file that has changed, but still has the last line that was read in its place, was written over without being truncated. Of the changed lines, only those in its first 64 KB are read, and they're in doubt. A change that's over 4 KB from both ends is only noticed when the file is left, a witness is shown or the run ends, and puts all of that file's lines in doubt.
 - A log that's fetched again whole, as by rsync, counts as replaced, and its lines are read twice.
 - A line that's begun before a loss and ended after it is in doubt. If a rotated file grows after the next one was read, the doubt begins with that next one. A file that's renamed to a dated name once it's open puts only the lines after it in doubt.

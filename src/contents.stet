@@ -16,6 +16,8 @@ pub type Contents {
   pub readonly has_fingerprint: Bool = false,
 }
 
+pub data Digest { size: Size, sum: u64 }
+
 pub fn Contents.new() -> Contents { Contents {} }
 
 // The first bytes of a file, or all of it if it has fewer.
@@ -44,6 +46,13 @@ pub fn Contents.add(edit self, bytes: [u8]) {
   @head.extend(bytes.first_items(Size(chunk_size - @head.size)))
   @tail = concat([@tail, bytes.last_items(block_size)]).last_items(block_size)
   @has_fingerprint = @has_fingerprint or bytes.any(byte => byte != 0)
+}
+
+pub fn Contents.digest(self) -> Digest {
+  var sum = xxh.Xxh64.new()
+  for each in @sums { sum.add(each.le_bytes()) }
+  sum.add(@tail)
+  Digest { size: @size, sum: sum.digest() }
 }
 
 // A quick look, at the first and the last block.

@@ -1,9 +1,12 @@
 // Reads a node's log as one stream of bytes, whatever files it's spread over. A log may be rotated
 // by renaming it, or by copying it and then truncating it.
+part copies
+
 import io
 import tasks
+import ./finished_files { FinishedFiles }
 import ./log_files { Hole, LogFile }
-import ./reading { Reading }
+import ./reading { Peek, Reading }
 
 // How long a log may take to be truncated after it has been copied.
 const copy_patience = 3s
@@ -37,9 +40,14 @@ pub type Follower {
   folder: Path,
   node: Text,
   current: Reading? = none,
+  // The last finished file that had any bytes.
   previous: Reading? = none,
-  // A removed file's inode may be reused at once, so these include the size and the time.
-  finished: List<io.Stat> = [],
+  finished: FinishedFiles = FinishedFiles.new(),
+  pending: PendingCopy? = none,
+  // These are as they were when copies were last looked for.
+  newest_rotated: [io.Stat?; 2] = [none, none],
+  // The name of a file that was passed over.
+  skipped: Text? = none,
   // Set while the current file could be a copy whose original has yet to be truncated.
   may_be_copy_until: MonotonicTime? = none,
   // Set while a number is skipped after the current file's.
@@ -64,7 +72,7 @@ pub fn Follower.poll(edit self, is_ending: Bool = false) -> Progress {
     @bytes_allowed = 2 * (@unread_size() else return :unsettled) + spare_bytes
   }
 
-  progress = @advance()
+  progress = @advance() catch Moved(_) { :unsettled }
   if progress is :replaced {
     @was_replaced = true
     @doubt(@size_read)
@@ -93,11 +101,20 @@ fn Follower.check_nothing_missed(edit self) -> Progress {
   if @current is none { return :caught_up }
   if not @check_whole() { return :unsettled }
   if @was_replaced { fail Break.replaced }
+  if @skipped is some(name) { fail Hole.skipped(name) }
   files = log_files.list(@folder, @node) else return :unsettled
+  if @is_rotating() { return :unsettled }
   position = @position_in(files) else fail Break.replaced
-  if @notice_skipped(files[..position]) is some(hole) { fail hole }
+  if @notice_skipped(files, position) is some(hole) { fail hole }
   if @notice_unreadable() is some(hole) { fail hole }
   :caught_up
+}
+
+fn Follower.is_rotating(self) -> Bool {
+  log_files.stat_newest_rotated(@folder, @node) != @newest_rotated
+    or @pending is some(pending)
+      and pending.saved.contents.size > 0
+      and Clock.monotonic() < pending.expected_by
 }
 
 // True if the stream's first bytes include any that follow a loss which has been noticed.
@@ -110,13 +127,16 @@ fn Follower.doubt(edit self, from: Size) { @doubt_from = min(from, @doubt_from e
 pub fn Follower.look_back(edit self) {
   if @current is none { return }
   _ = @check_whole()
-  _ = @notice_late_write()
+  if @has_late_write() and @previous is some(previous) and not @reading().agrees_with(previous) {
+    @doubt(@previous_end)
+  }
+
   _ = @notice_unreadable()
   deadline = Clock.monotonic() + copy_patience
   while @doubt_from != 0 {
     is_last_look = Clock.monotonic() >= deadline
     files = log_files.list(@folder, @node)
-    if files is some(all) and @notice_skipped(all[..@count_passed(all)]) is none { return }
+    if files is some(all) and @notice_skipped(all, @count_passed(all)) is none { return }
     if is_last_look { @doubt(0) } else { _ = tasks.sleep(settling_time) }
   }
 }
@@ -130,7 +150,7 @@ fn Follower.count_passed(self, files: [LogFile]) -> Size {
     files.find_where(file => @has_unread_bytes(file) and @may_be_copy(file))
   }
 
-  max(position else 0, files.find_last_where(file => @is_finished(file.stat)) else 0)
+  max(position else 0, @finished.find_last(files) else 0)
 }
 
 // Only the ends of the current file are compared at each poll, so this looks for a change between
@@ -143,17 +163,29 @@ fn Follower.check_whole(edit self) -> Bool {
   true
 }
 
-fn Follower.notice_late_write(edit self) -> Bool {
-  is_late = @previous is some(previous) and previous.has_more() and previous.is_intact()
-  if is_late { @doubt(@previous_end) }
-  is_late
+fn Follower.has_late_write(self) -> Bool {
+  @previous is some(previous)
+    and previous.origin is not :copied
+    and previous.has_more()
+    and previous.is_intact()
 }
 
-// Nothing says where in the stream such a file's lines belong, so all of it is in doubt.
-fn Follower.notice_skipped(edit self, passed: [LogFile]) -> Hole? {
-  file = try passed.first_where(file => @has_unread_bytes(file))
-  if not @may_be_copy(file) { @doubt(0) }
-  :skipped(file.name)
+fn Follower.fail_late_write(edit self) {
+  @doubt(@previous_end)
+  fail Break.late_write
+}
+
+// Looks among a listing's first files. Nothing says where in the stream such a file's lines belong,
+// so all of it is in doubt.
+fn Follower.notice_skipped(edit self, listing: [LogFile], passed_count: Size) -> Hole? {
+  for file in listing[..passed_count] {
+    if not @has_unread_bytes(file) { continue }
+    if @least_size_of(file) is none and @finished.recognize(@folder, file, listing) { continue }
+    if not @may_be_copy(file) { @doubt(0) }
+    return :skipped(file.name)
+  }
+
+  none
 }
 
 // The same goes for a compressed or dated file, unless it's one that was read under another name.
@@ -161,7 +193,7 @@ fn Follower.notice_unreadable(edit self) -> Hole? {
   names = log_files.list_unreadable(@folder, @node)
   for name in names {
     was_read = io.stat_no_follow("{@folder}/{name}") is some(stat)
-      and (@is_finished(stat) or @current is some(current) and current.is_in(stat))
+      and (@finished.has(stat) or @current is some(current) and current.is_in(stat))
     if not was_read { @doubt(0) }
   }
 
@@ -171,34 +203,36 @@ fn Follower.notice_unreadable(edit self) -> Hole? {
 // True if the file agrees with what was read of the current one, or has moved since it was listed.
 fn Follower.may_be_copy(self, file: LogFile) -> Bool {
   opened = Reading.open(@folder, file) catch io.Error(_) { return false }
-  var other = opened else return true
-  other.resume_from(@reading())
+  @reading().agrees_with(opened else return true)
 }
 
 fn Follower.has_unread_bytes(self, file: LogFile) -> Bool {
-  file.stat.size > 0 and not @is_finished(file.stat)
+  file.stat.size > 0 and not @finished.has(file.stat)
 }
 
 fn Follower.advance(edit self) -> Progress {
-  if @notice_late_write() { fail Break.late_write }
   if not @changed_lines.is_empty() { return :read(replace(edit @changed_lines, [])) }
-  edit current = @current else return @begin()
-  bytes = current.peek() else return @recover_from_truncation()
+  if @current is none { return @begin() }
+  peek = @reading().peek()
 
-  // With no fingerprint, the only sign of a truncation is a copy that has appeared.
-  if not current.has_fingerprint() {
-    unread = @list_unread() else return :unsettled
-    if @position_in(unread) is some(index) and index > 0 { return @open_oldest() }
+  // This comes after the peek, so a copy that isn't there yet will have all of its bytes.
+  newest_rotated = log_files.stat_newest_rotated(@folder, @node)
+  if newest_rotated != @newest_rotated or @may_have_been_copied(peek) {
+    if @follow_copies(peek) is some(progress) { return progress }
+    @newest_rotated = newest_rotated
   }
 
-  if bytes.is_empty() { return @move_to_next_file() }
-  @accept(bytes)
-  :read(bytes)
+  @reading().accept(peek)
+  if peek.bytes.is_empty() { return @move_to_next_file() }
+  if @may_be_copy_until is not none { @may_be_copy_until = Clock.monotonic() + copy_patience }
+  :read(take peek.bytes)
 }
 
-fn Follower.accept(edit self, bytes: [u8]) {
-  @reading().accept(bytes)
-  if @may_be_copy_until is not none { @may_be_copy_until = Clock.monotonic() + copy_patience }
+fn Follower.may_have_been_copied(self, peek: Peek) -> Bool {
+  not peek.is_intact
+    or @pending is not none
+    or @reading().origin is :live and not @reading().has_fingerprint()
+    or @has_late_write()
 }
 
 // A file that's compressed or given another name later on is read through its open handle, so such
@@ -219,21 +253,6 @@ fn Follower.open_oldest(edit self) -> Progress {
   :moved_on
 }
 
-fn Follower.recover_from_truncation(edit self) -> Progress {
-  unread = @list_unread() else return :unsettled
-  @may_be_copy_until = none
-  if unread.is_empty() or unread[0].is_live() or @reading().is_in(unread[0].stat) {
-    if unread.first() is some(file) { @may_be_copy_until = copy_deadline(file) }
-    @changed_lines = @reading().start_again()
-    return :replaced
-  }
-
-  var in_copy = Reading.open(@folder, unread[0]) else return :unsettled
-  if not in_copy.resume_from(@reading()) { fail Break.outrun }
-  @current = in_copy
-  :moved_on
-}
-
 fn Follower.move_to_next_file(edit self) -> Progress {
   live = io.stat("{@folder}/{log_files.live_name(@node)}")
   if live is some(stat) and @reading().is_in(stat) { return :caught_up }
@@ -245,17 +264,28 @@ fn Follower.move_to_next_file(edit self) -> Progress {
 
   // A node may go on writing to a renamed file. It's done with it once it has written to a newer
   // one, so the last look at the old file has to come after the listing.
-  if newer.all(file => file.stat.size == 0) { return :caught_up }
-  next = Reading.open(@folder, newer[0]) else return :unsettled
-  if newer[0].is_live() and @is_awaiting_truncation_of(next) { return :unsettled }
-  if not @check_whole() or @reading().has_more() { return :moved_on }
+  index = newer.find_where(file => file.stat.size > 0) else {
+    if newer.is_empty() or @reading().origin is not :copied { return :caught_up }
+    newer.size - 1
+  }
+
+  next = @open(newer[index])
+  if newer[index].is_live() and @is_awaiting_truncation_of(next) { return :unsettled }
+  if not @check_whole() or not @reading().is_unchanged() { return :moved_on }
   if position is none and not newer[0].is_live() { fail Break.outrun }
 
-  @finished.push(@reading().stat())
-  @previous = replace(edit @current, next)
-  @previous_end = @size_read
-  @may_be_copy_until = copy_deadline(newer[0])
+  for file in newer[..index] { @finished.add(file.stat) }
+  @finish(next)
+  @may_be_copy_until = copy_deadline(newer[index])
   if position is none { :replaced } else { :moved_on }
+}
+
+fn Follower.finish(edit self, take next: Reading) {
+  done = replace(edit @current, next) else panic("a file is open")
+  @finished.add(done.seen else panic("it has been read"), done.contents.digest())
+  if done.contents.size > 0 { @previous = done }
+  @previous_end = @size_read
+  @pending = none
 }
 
 // A gap in the numbers after the current file is either a rotation that's under way, or a hole.
@@ -280,7 +310,7 @@ fn Follower.is_awaiting_gap(edit self, unread: [LogFile], position: Size?) -> Bo
 // then the node really did write the same lines again.
 fn Follower.is_awaiting_truncation_of(self, live: Reading) -> Bool {
   deadline = @may_be_copy_until else return false
-  Clock.monotonic() < deadline and @reading().is_repeated_in(live)
+  Clock.monotonic() < deadline and @reading().contents.size > 0 and @reading().is_repeated_in(live)
 }
 
 fn copy_deadline(file: LogFile) -> MonotonicTime? {
@@ -293,21 +323,11 @@ fn Follower.position_in(self, files: [LogFile]) -> Size? {
   files.find_where(file => @reading().is_in(file.stat))
 }
 
-// Returns the files that are newer than all the finished ones, oldest first.
-fn Follower.list_unread(self) -> List<LogFile>? {
-  var files = try log_files.list(@folder, @node)
-  if files.find_last_where(file => @is_finished(file.stat)) is some(index) {
-    files.remove_range(0, index + 1)
-  }
-
-  files
+fn Follower.is_previous(self, file: LogFile) -> Bool {
+  @previous is some(previous) and previous.is_in(file.stat)
 }
 
-fn Follower.is_finished(self, file: io.Stat) -> Bool {
-  // `cp a.log a.log.1` puts new lines in the file that was read last, and keeps its inode.
-  if @previous is some(previous) and previous.is_in(file) {
-    return file.size == 0 or previous.is_intact()
-  }
-
-  @finished.has(file)
+// Returns the files that are newer than all the finished ones, oldest first.
+fn Follower.list_unread(self) -> List<LogFile>? {
+  @finished.skip(try log_files.list(@folder, @node))
 }

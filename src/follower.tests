@@ -317,7 +317,7 @@ test "a restart that truncates the log is noticed, however much it then writes" 
 }
 
 // Reads on as a run that's ending does. Returns the text, and whether the log could be cleared.
-fn Follower.finish(edit self) -> (Text, Bool) {
+fn Follower.end_run(edit self) -> (Text, Bool) {
   var text = ""
   loop {
     match @poll(is_ending: true) catch _ { return (text, false) } {
@@ -355,7 +355,7 @@ test "a line that's overwritten is noticed wherever it is, and the others aren't
     }
   }
 
-  (text, is_clear) = follower.finish()
+  (text, is_clear) = follower.end_run()
   expect not is_clear and not text.contains("old")
   if text.contains("more") { expect follower.is_in_doubt(lines.size * lines[0].size + 1) }
 }
@@ -583,7 +583,11 @@ fn Scene.play(edit self, steps: [Step]) {
   for step in steps {
     match step {
       :write => @write("#{@written.size};\n")
-      :look => @look()
+      // If an empty log is copied, a truncation in the next few seconds is taken to go with that.
+      :look => for _ in 0..2 {
+        @look()
+        _ = tasks.sleep(copy_patience)
+      }
       :rotate(style) | :rotate_busily(style) => {
         @save(style)
         @pass_time()
@@ -636,8 +640,7 @@ fn Scene.look(edit self) {
     } {
       :read(bytes) => @seen.add(bytes.utf8_lossy())
       :moved_on | :replaced => {}
-      :unsettled => _ = tasks.sleep(100ms)
-      :caught_up => return
+      :caught_up | :unsettled => return
     }
   }
 }
@@ -645,7 +648,7 @@ fn Scene.look(edit self) {
 // Ends the run, and returns true if the log could be cleared.
 fn Scene.end(edit self) -> Bool {
   if @is_given_up { return false }
-  (rest, is_clear) = @follower.finish()
+  (rest, is_clear) = @follower.end_run()
   @seen.add(rest)
   is_clear
 }

@@ -117,6 +117,11 @@ pub fn list(folder: Path, node: Str) -> List<LogFile>? {
   second
 }
 
+// Any rotation changes one of these, and they're much quicker to look at than the whole folder.
+pub fn stat_newest_rotated(folder: Path, node: Str) -> [io.Stat?; 2] {
+  [io.stat("{folder}/{live_name(node)}.0"), io.stat("{folder}/{live_name(node)}.1")]
+}
+
 // A file's place in the log goes by its name, so it may have only one. The exception is a live name
 // that leads to the newest rotated file, since nothing comes between them.
 fn find_linked(files: [LogFile]) -> Hole? {

@@ -1,0 +1,166 @@
+// What the follower makes of a rotated file that's new or changed, and older than the current one.
+// Usually it's a copy of the current one, which has been truncated or soon will be.
+part of follower
+
+// A copy whose original has yet to be truncated.
+type PendingCopy {
+  saved: Reading,
+  // How much of the original had been read before the copy was first seen.
+  least_size: Size,
+  expected_by: MonotonicTime,
+}
+
+// A file has moved or changed since it was listed, so the follower has to look again.
+type Moved {}
+
+// Returns none if the reading goes on in the current file.
+fn Follower.follow_copies(edit self, peek: Peek) -> Progress? {
+  // A copy may be made over the previous file at any time, so this has to come before the listing.
+  is_late = @has_late_write()
+  listing = log_files.list(@folder, @node) else fail Moved {}
+  unread = @finished.skip(listing)
+  position = @position_in(unread)
+  older = unread[..position else if peek.is_intact { 0 } else { unread.size }]
+  copies = older.filter(file => not file.is_live() and not @finished.has(file.stat))
+  if is_late and not copies.any(file => @is_previous(file)) { @fail_late_write() }
+  if copies.is_empty() {
+    @pending = none
+    return if peek.is_intact { none } else { @start_again(unread) }
+  }
+
+  // Those before the best match were made earlier, and their original was never seen truncated.
+  best = if copies.size == 1 { 0 } else { @find_copy(copies, peek) else copies.size - 1 }
+  file = copies[best]
+  is_truncated = not peek.is_intact or @is_rewritten_after(file, peek)
+  if not is_truncated and best == copies.size - 1 and @await_truncation(file) {
+    @pass_over(copies[..best], listing)
+    return none
+  }
+
+  // With no fingerprint, a copy that has appeared is the only sign of a truncation.
+  may_be_truncated = is_truncated or not @reading().has_fingerprint() and not @is_only_touched(file)
+  if may_be_truncated and @may_resume_in(file, peek) {
+    @pass_over(copies[..best], listing)
+    return @resume_in(file, listing, is_truncated)
+  }
+
+  if peek.is_intact and not @reading().is_intact() { fail Moved {} }
+  if copies.any(each => @is_previous(each)) and @has_late_write() { @fail_late_write() }
+  if not peek.is_intact { fail Break.outrun }
+  @pass_over(copies, listing)
+  @pending = none
+  none
+}
+
+// The oldest file that has all that was read of the current one, or else that may be its copy.
+fn Follower.find_copy(self, files: [LogFile], peek: Peek) -> Size? {
+  files.find_where(file => @reading().is_all_in(@open(file)))
+    else files.find_where(file => not peek.is_intact and @may_resume_in(file, peek))
+}
+
+fn Follower.start_again(edit self, unread: [LogFile]) -> Progress {
+  @may_be_copy_until = if unread.first() is some(file) { copy_deadline(file) } else { none }
+  @changed_lines = @reading().start_again()
+  :replaced
+}
+
+// If an empty file is truncated, only its time shows that.
+fn Follower.is_rewritten_after(self, saved: LogFile, peek: Peek) -> Bool {
+  seen = @reading().seen else return false
+  peek.stat.size == 0
+    and saved.stat.size == 0
+    and seen.modified != peek.stat.modified
+    and saved.stat.modified <= peek.stat.modified
+}
+
+// True if the current file begins with all of this one. The reading then goes on in the original,
+// since the copy will lack whatever the node writes before the truncation.
+fn Follower.await_truncation(edit self, file: LogFile) -> Bool {
+  // If none of the original has been read, the two may just as well be separate.
+  if file.stat.size > 0 and not @reading().has_fingerprint() { return false }
+  if not (@pending is some(known) and known.saved.seen == file.stat) {
+    var saved = @open(file)
+    saved.accept_as_copy(file.stat)
+    if not saved.is_all_in(@reading()) { return false }
+    @pending = PendingCopy {
+      least_size: @least_size_of(file) else @reading().contents.size,
+      expected_by: @pending?.expected_by else Clock.monotonic() + copy_patience,
+      saved,
+    }
+
+    if @is_previous(file) { @previous = none }
+  }
+
+  pending = @pending else panic("it has just been set")
+  if not pending.saved.is_repeated_in(@reading()) { return false }
+
+  // Truncating an empty log may leave no trace, and its copy mustn't excuse a later truncation.
+  if file.stat.size == 0 and Clock.monotonic() >= pending.expected_by {
+    @finished.add(file.stat)
+    @pending = none
+  }
+
+  true
+}
+
+// Returns none unless this is the pending copy, as it was last seen or with more of it made.
+fn Follower.least_size_of(self, file: LogFile) -> Size? {
+  pending = try @pending
+  seen = try pending.saved.seen
+  is_same = seen == file.stat or seen.is_same_file(file.stat) and seen.size < file.stat.size
+  if is_same { pending.least_size } else { none }
+}
+
+// A copy may only lack lines that were read if it was made before them. Otherwise it's a copy of
+// later contents, and the one that had the rest of these is gone.
+fn Follower.may_resume_in(self, file: LogFile, peek: Peek) -> Bool {
+  has_enough = file.stat.size >= (@least_size_of(file) else @reading().contents.size)
+  is_earlier = file.stat.size > 0
+    and @reading().seen is some(seen)
+    and file.stat.modified <= seen.modified
+    and file.stat.modified < peek.stat.modified
+  (has_enough or is_earlier) and @reading().agrees_with(@open(file))
+}
+
+fn Follower.resume_in(
+  edit self,
+  file: LogFile,
+  listing: [LogFile],
+  is_truncated: Bool,
+) -> Progress {
+  // If a number is skipped before this file, then the real copy is gone.
+  if @finished.find_last(listing) is some(index) and @is_previous(listing[index]) {
+    if @is_awaiting_gap(listing, index) { return :unsettled }
+  }
+
+  // The original may have been seen to hold more than was read, and than the copy has.
+  is_cut_short =
+    @reading().seen is some(seen) and seen.size > max(@reading().contents.size, file.stat.size)
+  var saved = @open(file)
+  saved.resume_from(@reading())
+  @current = saved
+  @pending = none
+  if @is_previous(file) { @previous = none }
+  @may_be_copy_until = if is_truncated { none } else { copy_deadline(file) }
+  if is_cut_short { :replaced } else { :moved_on }
+}
+
+// A file that has been read can't have been copied over if the current one hasn't changed.
+fn Follower.is_only_touched(self, file: LogFile) -> Bool {
+  @is_previous(file) and @reading().is_unchanged()
+}
+
+// These files have no place in the stream, so unless they were read before, all of it is in doubt.
+fn Follower.pass_over(edit self, files: [LogFile], listing: [LogFile]) {
+  for file in files {
+    if file.stat.size > 0 and not @finished.recognize(@folder, file, listing) {
+      if io.stat("{@folder}/{file.name}") != file.stat { fail Moved {} }
+      @skipped = file.name
+      @doubt(0)
+    }
+
+    if not @finished.has(file.stat) { @finished.add(file.stat) }
+  }
+}
+
+fn Follower.open(self, file: LogFile) -> Reading { Reading.open(@folder, file) else fail Moved {} }
