@@ -1327,6 +1327,63 @@ test "a copy over an empty file isn't taken for a late write" with scenarios {
   })
 }
 
+fn shift_b() { io.rename("logs/b.log.1", "logs/b.log.2") }
+
+test "a log that's saved at a restart is read once, though the new one begins the same"
+    with scenarios {
+  with_watcher(
+    following,
+    () => {
+      change_unseen(() => copy_and_restart_b(following))
+      step(() => log_b_line("@send m1\n"))
+      step(() => {
+        shift_b()
+        copy_and_restart_b()
+      })
+
+      append("b", lead)
+    },
+    result => {
+      expect_led_at(4, result)
+      expect check_pair() == result
+    },
+  )
+}
+
+test "a leader is found in a log that's saved at a restart" with scenarios {
+  with_watcher(
+    following,
+    () => {
+      change_unseen(() => {
+        log_b_line(lead)
+        copy_and_restart_b(following + each("", "hello again, and again\n"))
+      })
+
+      if each(false, true) { change_files(() => copy_and_restart_b()) }
+    },
+    result => expect_led_at(2, result),
+  )
+}
+
+test "a restart that the files can't tell from a slow rotation has no line read twice"
+    with scenarios {
+  with_watcher(
+    following,
+    () => {
+      change_unseen(() => copy_and_restart_b("{following}@send m1\n"))
+      step(() => {
+        shift_b()
+        copy_and_restart_b()
+      })
+
+      append("b", lead)
+    },
+    result => {
+      expect result.exit_code == 1 and result.stdout == led_at(3) + unsure("b")
+    },
+  )
+}
+
 test "an older file that arrives after its turn takes away the all clear" with scenarios {
   with_logs("@start\n", "@start role=leader\n", "", () => {
     process = start_command("--forbid role=leader&role=leader logs a b")
