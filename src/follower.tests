@@ -559,9 +559,14 @@ test "every byte is read once and in order, when each copy overwrites the last" 
 // How a.log's lines get to a.log.1, and what becomes of the file that had that name.
 type Style = copy_over | copy_after_shift
 
-// In a busy rotation the node writes after the copy is made, and the follower has time to read
-// that.
-type Step = write | look | rotate(Style) | rotate_busily(Style) | truncate
+// What comes between a copy and its truncation: nothing, some time, or a line that the follower has
+// time to read.
+type Pace = sudden | gradual | busy
+
+// A restart is a rotation after which the node writes its banner at once.
+type Step = write | write_banner | look | rotate(Style, Pace) | restart(Style, Pace) | truncate
+
+const banner = "started\n"
 
 // A node, its rotations and its follower. A line with a # is only ever written once.
 type Scene {
@@ -583,20 +588,22 @@ fn Scene.play(edit self, steps: [Step]) {
   for step in steps {
     match step {
       :write => @write("#{@written.size};\n")
+      :write_banner => @write(banner)
       // If an empty log is copied, a truncation in the next few seconds is taken to go with that.
       :look => for _ in 0..2 {
         @look()
         _ = tasks.sleep(copy_patience)
       }
-      :rotate(style) | :rotate_busily(style) => {
+      :rotate(style, pace) | :restart(style, pace) => {
         @save(style)
-        @pass_time()
-        if step is :rotate_busily(_) {
+        if pace is not :sudden { @pass_time() }
+        if pace is :busy {
           @write("#{@written.size};\n")
           @look()
         }
 
         @empty_live()
+        if step is :restart(_, _) { @write(banner) }
       }
       :truncate => if not @looks_at_every_step { @empty_live() }
     }
@@ -606,7 +613,7 @@ fn Scene.play(edit self, steps: [Step]) {
 }
 
 fn Scene.write(edit self, line: Str) {
-  if @live.lines().any(each => each.starts_with("#") and @seen.contains(each)) {
+  if line != banner and @live.lines().any(each => each.starts_with("#") and @seen.contains(each)) {
     @traceable.push(line)
   }
 
