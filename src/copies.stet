@@ -32,14 +32,13 @@ fn Follower.follow_copies(edit self, peek: Peek) -> Progress? {
   best = if copies.size == 1 { 0 } else { @find_copy(copies, peek) else copies.size - 1 }
   file = copies[best]
   is_truncated = not peek.is_intact or @is_rewritten_after(file, peek)
-  if not is_truncated and best == copies.size - 1 and @await_truncation(file) {
+  is_live = listing.last() is some(last) and last.is_live() and @reading().is_in(last.stat)
+  if is_live and not is_truncated and best == copies.size - 1 and @await_truncation(file) {
     @pass_over(copies[..best], listing)
     return none
   }
 
-  // With no fingerprint, a copy that has appeared is the only sign of a truncation.
-  may_be_truncated = is_truncated or not @reading().has_fingerprint() and not @is_only_touched(file)
-  if may_be_truncated and @may_resume_in(file, peek) {
+  if (is_truncated or @may_have_begun_again(file)) and @may_resume_in(file, peek) {
     @pass_over(copies[..best], listing)
     return @resume_in(file, listing, is_truncated)
   }
@@ -55,7 +54,7 @@ fn Follower.follow_copies(edit self, peek: Peek) -> Progress? {
 // The oldest file that has all that was read of the current one, or else that may be its copy.
 fn Follower.find_copy(self, files: [LogFile], peek: Peek) -> Size? {
   files.find_where(file => @reading().is_all_in(@open(file)))
-    else files.find_where(file => not peek.is_intact and @may_resume_in(file, peek))
+    else files.find_where(file => @may_resume_in(file, peek))
 }
 
 fn Follower.start_again(edit self, unread: [LogFile]) -> Progress {
@@ -64,13 +63,30 @@ fn Follower.start_again(edit self, unread: [LogFile]) -> Progress {
   :replaced
 }
 
-// If an empty file is truncated, only its time shows that.
+// If a file is truncated and given the very same bytes, or none again, only its time shows that.
 fn Follower.is_rewritten_after(self, saved: LogFile, peek: Peek) -> Bool {
   seen = @reading().seen else return false
-  peek.stat.size == 0
-    and saved.stat.size == 0
-    and seen.modified != peek.stat.modified
-    and saved.stat.modified <= peek.stat.modified
+  is_rewritten = peek.stat.size == seen.size
+    and peek.stat.size == saved.stat.size
+    and peek.stat.modified != seen.modified
+    and peek.stat.modified >= saved.stat.modified
+  if not is_rewritten or seen.size == 0 { return is_rewritten }
+
+  // A write changes the time a moment before the size.
+  _ = tasks.sleep(settling_time)
+  if @reading().stat() != peek.stat { fail Moved {} }
+  true
+}
+
+// The current file still has what was read of it. But if it has been written to, it may have been
+// truncated first, and have begun the same way again.
+fn Follower.may_have_begun_again(self, saved: LogFile) -> Bool {
+  if not @is_previous(saved) {
+    return not @reading().is_unchanged() or not @reading().has_fingerprint()
+  }
+
+  // A file that the node was seen writing to is likelier to have had a late write than a copy.
+  not @reading().is_unchanged() and not (@previous?.origin == :live and @has_late_write())
 }
 
 // True if the current file begins with all of this one. The reading then goes on in the original,
@@ -114,12 +130,14 @@ fn Follower.least_size_of(self, file: LogFile) -> Size? {
 // A copy may only lack lines that were read if it was made before them. Otherwise it's a copy of
 // later contents, and the one that had the rest of these is gone.
 fn Follower.may_resume_in(self, file: LogFile, peek: Peek) -> Bool {
-  has_enough = file.stat.size >= (@least_size_of(file) else @reading().contents.size)
+  has_all = file.stat.size >= @reading().contents.size
+  was_seen_earlier = @least_size_of(file) is some(size) and file.stat.size >= size
   is_earlier = file.stat.size > 0
     and @reading().seen is some(seen)
     and file.stat.modified <= seen.modified
     and file.stat.modified < peek.stat.modified
-  (has_enough or is_earlier) and @reading().agrees_with(@open(file))
+  (has_all or not peek.is_intact and (was_seen_earlier or is_earlier))
+    and @reading().agrees_with(@open(file))
 }
 
 fn Follower.resume_in(
@@ -143,11 +161,6 @@ fn Follower.resume_in(
   if @is_previous(file) { @previous = none }
   @may_be_copy_until = if is_truncated { none } else { copy_deadline(file) }
   if is_cut_short { :replaced } else { :moved_on }
-}
-
-// A file that has been read can't have been copied over if the current one hasn't changed.
-fn Follower.is_only_touched(self, file: LogFile) -> Bool {
-  @is_previous(file) and @reading().is_unchanged()
 }
 
 // These files have no place in the stream, so unless they were read before, all of it is in doubt.

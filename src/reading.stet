@@ -29,6 +29,8 @@ pub fn Reading.open(folder: Path, listed: LogFile) -> Reading? {
 
 pub fn Reading.is_in(self, file: io.Stat) -> Bool { @identity.is_same_file(file) }
 
+pub fn Reading.stat(self) -> io.Stat { @file.stat() }
+
 pub fn Reading.is_unchanged(self) -> Bool { @file.stat() == @seen }
 
 pub fn Reading.has_fingerprint(self) -> Bool { @contents.has_fingerprint }
