@@ -1384,6 +1384,30 @@ test "a restart that the files can't tell from a slow rotation has no line read 
   )
 }
 
+test "a node that's quiet through its rotations is still followed" with scenarios {
+  leads = each(true, false)
+  with_watcher(
+    following,
+    () => {
+      for _ in 0..each(2, 5) {
+        step(() => {
+          io.rename("logs/b.log", "logs/b.log.1")
+          overwrite("", "b")
+        })
+      }
+
+      if leads { append("b", lead) }
+    },
+    result => {
+      if leads {
+        expect_led_at(2, result)
+      } else {
+        expect result == CommandResult { stdout: all_clear }
+      }
+    },
+  )
+}
+
 test "an older file that arrives after its turn takes away the all clear" with scenarios {
   with_logs("@start\n", "@start role=leader\n", "", () => {
     process = start_command("--forbid role=leader&role=leader logs a b")
