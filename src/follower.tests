@@ -557,10 +557,10 @@ test "every byte is read once and in order, when each copy overwrites the last" 
 }
 
 // How a.log's lines get to a.log.1, and what becomes of the file that had that name.
-type Style = copy_over | copy_after_shift
+type Style = copy_over | copy_after_shift | rename_over | rename_after_shift
 
-// What comes between a copy and its truncation: nothing, some time, or a line that the follower has
-// time to read.
+// What comes between saving a.log and emptying it: nothing, some time, or a line that the follower
+// has time to read.
 type Pace = sudden | gradual | busy
 
 // A restart is a rotation after which the node writes its banner at once.
@@ -577,13 +577,15 @@ type Scene {
   is_given_up: Bool = false,
   // What has been written since a.log was last empty.
   live: Text = "",
+  // The file that the node has open, which stays the same if it's renamed.
+  writer: io.File? = none,
   // The lines that were written to a file after the follower had read a # there. If one of them is
   // destroyed unread, the files show it, since none of them goes on from what was read.
   traceable: List<Text> = [],
 }
 
 fn Scene.play(edit self, steps: [Step]) {
-  append("a.log", "")
+  @empty_live()
   @look()
   for step in steps {
     match step {
@@ -617,7 +619,7 @@ fn Scene.write(edit self, line: Str) {
     @traceable.push(line)
   }
 
-  append("a.log", line)
+  (@writer else panic("the node has begun")).add(line)
   @written.add(line)
   @live.add(line)
 }
@@ -626,11 +628,14 @@ fn Scene.save(self, style: Style) {
   match style {
     :copy_over => copy_over_rotated()
     :copy_after_shift => copy_to_rotated()
+    :rename_over => rename("a.log", "a.log.1")
+    :rename_after_shift => rotate()
   }
 }
 
 fn Scene.empty_live(edit self) {
   truncate()
+  @writer = io.open_to_write("logs/a.log")
   @live = ""
 }
 
