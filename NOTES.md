@@ -63,7 +63,7 @@ None.
 - A file that has changed, but still has the last line that was read in its place, was written over without being truncated. Of the changed lines, only those in its first 64 KB are read, and they're in doubt. A change that's over 4 KB from both ends is only noticed when the file is left, a witness is shown or the run ends, and puts all of that file's lines in doubt.
 - A log that's fetched again whole, as by rsync, counts as replaced, and its lines are read twice.
 - A line that's begun before a loss and ended after it is in doubt. If a rotated file grows after the next one was read, the doubt begins with that next one. A file that's renamed to a dated name once it's open puts only the lines after it in doubt.
-- A log that stops at a hole, or is rotated away faster than it's read, isn't read on, so that puts no line in doubt. An unknown numbered file that's found once the file being read is gone or overwritten is taken to be such a rotation.
+- A log that stops at a hole, or is rotated away faster than it's read, isn't read on, so that puts no line in doubt. An unknown numbered file that's found once the file being read is gone or overwritten is taken to be such a rotation, unless the watcher saw each empty file that led up to it.
 - Before a witness is shown, the files of each log in it are looked at again, even if that log was given up. If an older one looks like a copy, the witness waits up to three seconds for the truncation, and is unsure without it. A witness that was shown early isn't shown again for a loss that's noticed later.
 - Two nodes' logs are one file if they share any live or numbered file, by a hard or a symbolic link. That's looked for whenever a log goes on to another file, and before the verdict.
 - A log may be a link, but only to a file in the same folder or below it. If two of a log's names lead to one file, it's checked no further, unless they're NODE.log and the newest number.

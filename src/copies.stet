@@ -25,6 +25,11 @@ fn Follower.follow_copies(edit self, peek: Peek) -> Progress? {
   if is_late and not copies.any(file => @is_previous(file)) { @fail_late_write() }
   if copies.is_empty() {
     @pending = none
+    if @is_copied_over(peek) {
+      @reading().mark_as_copy()
+      return @go_on_to_next()
+    }
+
     return if peek.is_intact { none } else { @start_again(unread) }
   }
 
@@ -40,7 +45,10 @@ fn Follower.follow_copies(edit self, peek: Peek) -> Progress? {
 
   if (is_truncated or @may_have_begun_again(file)) and @may_resume_in(file, peek) {
     @pass_over(copies[..best], listing)
-    return @resume_in(file, listing, is_truncated)
+
+    // Otherwise this may be a copy of the live file as it is now, whose truncation is yet to come.
+    is_settled = is_live and is_truncated and @reading().has_fingerprint()
+    return @resume_in(file, listing, is_settled)
   }
 
   if peek.is_intact and not @reading().is_intact() { fail Moved {} }
@@ -55,6 +63,23 @@ fn Follower.follow_copies(edit self, peek: Peek) -> Progress? {
 fn Follower.find_copy(self, files: [LogFile], peek: Peek) -> Size? {
   files.find_where(file => @reading().is_all_in(@open(file)))
     else files.find_where(file => @may_resume_in(file, peek))
+}
+
+// True if the current file had been read to its end, and the next one has since been copied over
+// it. Otherwise it's the node that has changed it.
+fn Follower.is_copied_over(self, peek: Peek) -> Bool {
+  (some(next), some(seen)) = (@next, @reading().seen) else return false
+  if peek.stat == seen or @reading().contents.size < seen.size { return false }
+  if peek.stat.size == 0 { return true }
+  if not peek.is_intact { return next.has_more() or not next.is_unchanged() }
+
+  // A file that the next one already repeated is a copy that's still being made.
+  if next.seen?.size != 0 { return false }
+  if not next.has_more() {
+    return @reading().origin is not :live and not next.is_unchanged()
+  }
+
+  @reading().is_repeated_in(next) and @reading().is_peek_repeated_in(peek, next)
 }
 
 fn Follower.start_again(edit self, unread: [LogFile]) -> Progress {
@@ -140,12 +165,7 @@ fn Follower.may_resume_in(self, file: LogFile, peek: Peek) -> Bool {
     and @reading().agrees_with(@open(file))
 }
 
-fn Follower.resume_in(
-  edit self,
-  file: LogFile,
-  listing: [LogFile],
-  is_truncated: Bool,
-) -> Progress {
+fn Follower.resume_in(edit self, file: LogFile, listing: [LogFile], is_settled: Bool) -> Progress {
   // If a number is skipped before this file, then the real copy is gone.
   if @finished.find_last(listing) is some(index) and @is_previous(listing[index]) {
     if @is_awaiting_gap(listing, index) { return :unsettled }
@@ -157,9 +177,10 @@ fn Follower.resume_in(
   var saved = @open(file)
   saved.resume_from(@reading())
   @current = saved
+  @next = none
   @pending = none
   if @is_previous(file) { @previous = none }
-  @may_be_copy_until = if is_truncated { none } else { copy_deadline(file) }
+  @may_be_copy_until = if is_settled { none } else { copy_deadline(file) }
   if is_cut_short { :replaced } else { :moved_on }
 }
 
@@ -172,7 +193,7 @@ fn Follower.pass_over(edit self, files: [LogFile], listing: [LogFile]) {
       @doubt(0)
     }
 
-    if not @finished.has(file.stat) { @finished.add(file.stat) }
+    @finished.add(file.stat)
   }
 }
 

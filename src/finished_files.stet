@@ -13,7 +13,7 @@ pub fn FinishedFiles.new() -> FinishedFiles { FinishedFiles {} }
 
 // A file that was passed over without being read has no digest.
 pub fn FinishedFiles.add(edit self, stat: io.Stat, digest: Digest? = none) {
-  @entries.push(Entry { stat, digest })
+  if not @has(stat) { @entries.push(Entry { stat, digest }) }
 }
 
 pub fn FinishedFiles.has(self, stat: io.Stat) -> Bool { @entries.any(entry => entry.stat == stat) }

@@ -42,6 +42,9 @@ pub type Follower {
   current: Reading? = none,
   // The last finished file that had any bytes.
   previous: Reading? = none,
+  // The newest file, while the reading waits before it. Any between them were seen to be empty, so
+  // this keeps the place in the log if they and the current one are removed.
+  next: Reading? = none,
   finished: FinishedFiles = FinishedFiles.new(),
   pending: PendingCopy? = none,
   // These are as they were when copies were last looked for.
@@ -104,7 +107,7 @@ fn Follower.check_nothing_missed(edit self) -> Progress {
   if @skipped is some(name) { fail Hole.skipped(name) }
   files = log_files.list(@folder, @node) else return :unsettled
   if @is_rotating() { return :unsettled }
-  position = @position_in(files) else fail Break.replaced
+  position = @place_in(files) else fail Break.replaced
   if @notice_skipped(files, position) is some(hole) { fail hole }
   if @notice_unreadable() is some(hole) { fail hole }
   :caught_up
@@ -224,7 +227,13 @@ fn Follower.advance(edit self) -> Progress {
 
   @reading().accept(peek)
   if peek.bytes.is_empty() { return @move_to_next_file() }
-  if @may_be_copy_until is not none { @may_be_copy_until = Clock.monotonic() + copy_patience }
+
+  // A file that grows once it has been renamed may be having a copy made over it.
+  is_renamed = @reading().origin is :live and newest_rotated.has(peek.stat)
+  if is_renamed or @may_be_copy_until is not none {
+    @may_be_copy_until = Clock.monotonic() + copy_patience
+  }
+
   :read(take peek.bytes)
 }
 
@@ -258,26 +267,60 @@ fn Follower.move_to_next_file(edit self) -> Progress {
   if live is some(stat) and @reading().is_in(stat) { return :caught_up }
 
   unread = @list_unread() else return :unsettled
-  position = @position_in(unread)
-  if @is_awaiting_gap(unread, position) { return :unsettled }
-  newer = if position is some(index) { unread[index + 1..] } else { unread[..] }
+  place = @place_in(unread)
+  if @is_awaiting_gap(unread, place) { return :unsettled }
+  newer = if @position_in(unread) is some(index) { unread[index + 1..] } else { unread[..] }
+  if @next is some(next) and next.has_more() and not newer.any(file => @is_next(file)) {
+    return if @is_done() { @go_on_to_next() } else { :moved_on }
+  }
 
   // A node may go on writing to a renamed file. It's done with it once it has written to a newer
   // one, so the last look at the old file has to come after the listing.
   index = newer.find_where(file => file.stat.size > 0) else {
-    if newer.is_empty() or @reading().origin is not :copied { return :caught_up }
+    if not @reading().is_unchanged() { return :moved_on }
+    if newer.is_empty() or place is none { return :caught_up }
+    if @reading().origin is not :copied {
+      @wait_before(newer)
+      return :caught_up
+    }
+
     newer.size - 1
   }
 
-  next = @open(newer[index])
-  if newer[index].is_live() and @is_awaiting_truncation_of(next) { return :unsettled }
-  if not @check_whole() or not @reading().is_unchanged() { return :moved_on }
-  if position is none and not newer[0].is_live() { fail Break.outrun }
+  target = @open(newer[index])
+  if newer[index].is_live() and @is_awaiting_truncation_of(target) {
+    @wait_before(newer)
+    return :unsettled
+  }
 
-  for file in newer[..index] { @finished.add(file.stat) }
-  @finish(next)
+  if not @is_done() { return :moved_on }
+  if place is none and not newer[0].is_live() { fail Break.outrun }
+  if not @is_next(newer[index]) { @finish_empty(newer[..index]) }
+  @finish(target)
   @may_be_copy_until = copy_deadline(newer[index])
-  if position is none { :replaced } else { :moved_on }
+  if place is none { :replaced } else { :moved_on }
+}
+
+fn Follower.is_done(edit self) -> Bool { @check_whole() and @reading().is_unchanged() }
+
+// Waits before the last of these files, since the others are empty. While that one is unchanged, an
+// empty file that appears may be a copy of it whose truncation is yet to come.
+fn Follower.wait_before(edit self, newer: [LogFile]) {
+  [.., newest] = newer else panic("there's a newer file")
+  if @next?.seen == newest.stat { return }
+  if not @is_next(newest) { @next = @open(newest) }
+  if edit @next is some(next) { next.note(newest.stat) }
+  @finish_empty(newer[..newer.size - 1])
+}
+
+fn Follower.finish_empty(edit self, files: [LogFile]) {
+  for file in files { @finished.add(file.stat) }
+}
+
+fn Follower.go_on_to_next(edit self) -> Progress {
+  @finish(@next.take() else panic("it's waiting before a file"))
+  @may_be_copy_until = none
+  :moved_on
 }
 
 fn Follower.finish(edit self, take next: Reading) {
@@ -285,6 +328,7 @@ fn Follower.finish(edit self, take next: Reading) {
   @finished.add(done.seen else panic("it has been read"), done.contents.digest())
   if done.contents.size > 0 { @previous = done }
   @previous_end = @size_read
+  @next = none
   @pending = none
 }
 
@@ -322,6 +366,13 @@ fn Follower.reading(self) -> edit Reading { @current else panic("a file is open"
 fn Follower.position_in(self, files: [LogFile]) -> Size? {
   files.find_where(file => @reading().is_in(file.stat))
 }
+
+// The same, or if the current file is gone, the position of the one that's known to follow it.
+fn Follower.place_in(self, files: [LogFile]) -> Size? {
+  @position_in(files) else files.find_where(file => @is_next(file))
+}
+
+fn Follower.is_next(self, file: LogFile) -> Bool { @next is some(next) and next.is_in(file.stat) }
 
 fn Follower.is_previous(self, file: LogFile) -> Bool {
   @previous is some(previous) and previous.is_in(file.stat)

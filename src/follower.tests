@@ -615,7 +615,10 @@ fn Scene.play(edit self, steps: [Step]) {
 }
 
 fn Scene.write(edit self, line: Str) {
-  if line != banner and @live.lines().any(each => each.starts_with("#") and @seen.contains(each)) {
+  // Rule 19 excuses a line that seems to come between a copy and its truncation.
+  saved = io.read_text("logs/a.log.1") catch io.Error { reason: :missing, .. } { "" }
+  is_excused = not saved.is_empty() and @live.starts_with(saved)
+  if not is_excused and @live.lines().any(each => each.starts_with("#") and @seen.contains(each)) {
     @traceable.push(line)
   }
 

@@ -55,6 +55,10 @@ pub fn Reading.accept(edit self, peek: Peek) {
   if not peek.bytes.is_empty() { @contents.add(peek.bytes) }
 }
 
+pub fn Reading.note(edit self, listed: io.Stat) { @seen = listed }
+
+pub fn Reading.mark_as_copy(edit self) { @origin = :copied }
+
 // Takes in all that the file had when it was listed.
 pub fn Reading.accept_as_copy(edit self, listed: io.Stat) {
   @seen = listed
@@ -82,6 +86,11 @@ pub fn Reading.is_whole(self) -> Bool { @is_all_in(self) }
 pub fn Reading.is_repeated_in(self, other: Reading) -> Bool { @contents.has_ends_in(other.file) }
 
 pub fn Reading.is_all_in(self, other: Reading) -> Bool { @contents.is_all_in(other.file) }
+
+// True if the other's file has the peek's bytes at the same place.
+pub fn Reading.is_peek_repeated_in(self, peek: Peek, other: Reading) -> Bool {
+  other.file.read_exact(@contents.size, peek.bytes.size) == peek.bytes
+}
 
 // True if the other's file has what was read here, as far as it goes.
 pub fn Reading.agrees_with(self, other: Reading) -> Bool { @contents.agrees_with(other.file) }
