@@ -1408,6 +1408,46 @@ test "a node that's quiet through its rotations is still followed" with scenario
   )
 }
 
+test "a rotation that copies the older files too is followed" with scenarios {
+  with_watcher(
+    following,
+    () => {
+      step(() => copy_and_restart_b())
+      for number in 1..=3 {
+        change_unseen(() => {
+          log_b_line("@send m{number}\n")
+          io.copy_file("logs/b.log.1", "logs/b.log.2")
+          copy_and_restart_b()
+        })
+      }
+
+      append("b", lead)
+    },
+    result => expect_led_at(5, result),
+  )
+}
+
+test "a log that's copied and then removed is followed" with scenarios {
+  // Unless the copy is seen beside the log, it could be a later file with the same lines.
+  is_seen = each(true, false)
+  with_watcher(
+    "{following}@send m1\n",
+    () => {
+      if is_seen { step(copy_b) }
+      change_unseen(() => {
+        if not is_seen { copy_b() }
+        io.remove("logs/b.log")
+      })
+
+      append("b", lead)
+    },
+    result => {
+      expect result.exit_code == 1
+      expect result.stdout == led_at(3) + if is_seen { "" } else { unsure("b") }
+    },
+  )
+}
+
 test "an older file that arrives after its turn takes away the all clear" with scenarios {
   with_logs("@start\n", "@start role=leader\n", "", () => {
     process = start_command("--forbid role=leader&role=leader logs a b")
