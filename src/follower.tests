@@ -34,9 +34,11 @@ fn copy_to_rotated() {
 }
 
 // As `cp a.log a.log.1` does, which keeps the old a.log.1's inode.
-fn copy_over_rotated() {
-  io.open_to_write("logs/a.log.1").resize(0)
-  append("a.log.1", io.read_text("logs/a.log"))
+fn copy_over_rotated() { copy_over("a.log", "a.log.1") }
+
+fn copy_over(from: Str, to: Str) {
+  io.open_to_write("logs/{to}").resize(0)
+  append(to, io.read_text("logs/{from}"))
 }
 
 fn truncate() { io.open_to_write("logs/a.log").resize(0) }
@@ -557,7 +559,13 @@ test "every byte is read once and in order, when each copy overwrites the last" 
 }
 
 // How a.log's lines get to a.log.1, and what becomes of the file that had that name.
-type Style = copy_over | copy_after_shift | rename_over | rename_after_shift
+type Style =
+  | copy_over
+  | copy_after_shift
+  | copy_each_file
+  | copy_and_remove
+  | rename_over
+  | rename_after_shift
 
 // What comes between saving a.log and emptying it: nothing, some time, or a line that the follower
 // has time to read.
@@ -598,12 +606,15 @@ fn Scene.play(edit self, steps: [Step]) {
       }
       :rotate(style, pace) | :restart(style, pace) => {
         @save(style)
-        if pace is not :sudden { @pass_time() }
+
+        // Unless a copy is seen beside the log that's removed, it could be a later file.
+        if pace is not :sudden or style is :copy_and_remove { @pass_time() }
         if pace is :busy {
           @write("#{@written.size};\n")
           @look()
         }
 
+        if style is :copy_and_remove { io.remove("logs/a.log") }
         @empty_live()
         if step is :restart(_, _) { @write(banner) }
       }
@@ -630,7 +641,14 @@ fn Scene.write(edit self, line: Str) {
 fn Scene.save(self, style: Style) {
   match style {
     :copy_over => copy_over_rotated()
-    :copy_after_shift => copy_to_rotated()
+    :copy_after_shift | :copy_and_remove => copy_to_rotated()
+    :copy_each_file => {
+      for age in reverse 1..3 {
+        if io.exists("logs/a.log.{age}") { copy_over("a.log.{age}", "a.log.{age + 1}") }
+      }
+
+      copy_over_rotated()
+    }
     :rename_over => rename("a.log", "a.log.1")
     :rename_after_shift => rotate()
   }
