@@ -56,6 +56,7 @@ None.
 - If NODE.log begins by repeating NODE.log.1 before any of it has been read, the watcher waits three seconds for a truncation before it takes them to be separate. If some has been read, it reads on, and the truncation may come at any time. A run that's ending waits for it until the copy is three seconds old, and has no all clear without it.
 - NODE.log is taken to have been truncated, though it begins as before, if its new copy has bytes that it lacks, or if the two are the same and its time has changed since. If it has grown as well, that looks like a rotation that's under way. Should no truncation of that copy follow, the copy counts as a file that appeared after its turn.
 - A copy may lack lines that were read only if it was seen before they were, or its time shows that it's no later. Otherwise the log was rotated away faster than it was read. An empty copy only accounts for a truncation in the next three seconds.
+- A rotation may copy the older files in place of renaming them, and may remove NODE.log once it's copied. If the copy wasn't seen before the removal, the log counts as replaced.
 - A rotated file whose time changes, but not its bytes, isn't read again, unless NODE.log has changed too and it could be a new copy of that.
 - A skipped number is a hole once it has lasted three seconds, since a rotation leaves one free for a moment. The numbers may end at 1 or at 0, and NODE.log itself may be absent.
 - When a log is first opened, these are parts of it that can't be read: NODE.log followed by `.`, `-` or `_` and then either a digit or a name with a compressor's ending, unless that's just a `.` and up to five digits; and a numbered link to nothing. That holds for a.log.1.gz beside a.log.1 too, since they may differ.

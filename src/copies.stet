@@ -19,22 +19,32 @@ fn Follower.follow_copies(edit self, peek: Peek) -> Progress? {
   is_late = @has_late_write()
   listing = log_files.list(@folder, @node) else fail Moved {}
   unread = @finished.skip(listing)
-  position = @position_in(unread)
-  older = unread[..position else if peek.is_intact { 0 } else { unread.size }]
-  copies = older.filter(file => not file.is_live() and not @finished.has(file.stat))
-  if is_late and not copies.any(file => @is_previous(file)) { @fail_late_write() }
-  if copies.is_empty() {
-    @pending = none
-    if @is_copied_over(peek) {
-      @reading().mark_as_copy()
-      return @go_on_to_next()
-    }
+  older = unread[..@place_in(unread) else unread.size]
+  changed = older.filter(file => not file.is_live() and not @finished.has(file.stat))
+  if is_late and not changed.any(file => @is_previous(file)) { @fail_late_write() }
+  shifted =
+    @finished.count_shifted(@folder, changed, listing, needs_proof: @reading().has_fingerprint())
+  @pass_over(changed[..shifted], listing)
+  @finished.note_ages(listing)
 
-    return if peek.is_intact { none } else { @start_again(unread) }
+  // A file that has been removed is read to its end first.
+  if peek.is_intact and @position_in(unread) is none { return none }
+
+  // While the reading waits before the next file, an empty one can only be a copy of that.
+  copies = changed[shifted..].filter(file => file.stat.size > 0 or @next is none)
+  if not copies.is_empty() { return @choose_copy(copies, listing, peek) }
+  @pending = none
+  if @is_copied_over(peek) {
+    @reading().mark_as_copy()
+    return @go_on_to_next(listing)
   }
 
+  if peek.is_intact { none } else { @start_again(unread) }
+}
+
+fn Follower.choose_copy(edit self, copies: [LogFile], listing: [LogFile], peek: Peek) -> Progress? {
   // Those before the best match were made earlier, and their original was never seen truncated.
-  best = if copies.size == 1 { 0 } else { @find_copy(copies, peek) else copies.size - 1 }
+  best = @find_copy(copies, peek) else copies.size - 1
   file = copies[best]
   is_truncated = not peek.is_intact or @is_rewritten_after(file, peek)
   is_live = listing.last() is some(last) and last.is_live() and @reading().is_in(last.stat)
@@ -61,8 +71,27 @@ fn Follower.follow_copies(edit self, peek: Peek) -> Progress? {
 
 // The oldest file that has all that was read of the current one, or else that may be its copy.
 fn Follower.find_copy(self, files: [LogFile], peek: Peek) -> Size? {
-  files.find_where(file => @reading().is_all_in(@open(file)))
-    else files.find_where(file => @may_resume_in(file, peek))
+  if files.size == 1 { return 0 }
+  files.find_where(file => file.stat.size > 0 and @reading().is_all_in(@open(file)))
+    else files.find_where(file => not peek.is_intact and @may_resume_in(file, peek))
+}
+
+// If the current file was removed once it had been copied, the copy takes its place among the
+// files. Returns true if it wasn't seen in time, and so may be a later file with the same lines.
+fn Follower.adopt_copy(edit self, listing: [LogFile]) -> Bool {
+  copies =
+    @finished.skip(listing).filter(file => not file.is_live() and not @finished.has(file.stat))
+  best = copies.find_where(file => {
+    file.stat.size == @reading().contents.size and @reading().is_all_in(@open(file))
+  })
+    else copies.find_where(file => @least_size_of(file) is not none)
+    else return false
+
+  was_seen = @least_size_of(copies[best]) is not none
+  if not @note_copy(copies[best]) { return false }
+  @pass_over(copies[..best], listing)
+  @stand_in = @pending.take()?.saved
+  not was_seen
 }
 
 // True if the current file had been read to its end, and the next one has since been copied over
@@ -114,33 +143,40 @@ fn Follower.may_have_begun_again(self, saved: LogFile) -> Bool {
   not @reading().is_unchanged() and not (@previous?.origin == :live and @has_late_write())
 }
 
-// True if the current file begins with all of this one. The reading then goes on in the original,
-// since the copy will lack whatever the node writes before the truncation.
+// True if this is a copy whose original is yet to be truncated. The reading then goes on in the
+// original, since the copy will lack whatever the node writes before that.
 fn Follower.await_truncation(edit self, file: LogFile) -> Bool {
   // If none of the original has been read, the two may just as well be separate.
   if file.stat.size > 0 and not @reading().has_fingerprint() { return false }
-  if not (@pending is some(known) and known.saved.seen == file.stat) {
-    var saved = @open(file)
-    saved.accept_as_copy(file.stat)
-    if not saved.is_all_in(@reading()) { return false }
-    @pending = PendingCopy {
-      least_size: @least_size_of(file) else @reading().contents.size,
-      expected_by: @pending?.expected_by else Clock.monotonic() + copy_patience,
-      saved,
-    }
-
-    if @is_previous(file) { @previous = none }
-  }
-
-  pending = @pending else panic("it has just been set")
-  if not pending.saved.is_repeated_in(@reading()) { return false }
+  if not @note_copy(file) { return false }
 
   // Truncating an empty log may leave no trace, and its copy mustn't excuse a later truncation.
-  if file.stat.size == 0 and Clock.monotonic() >= pending.expected_by {
+  if file.stat.size == 0
+      and @pending is some(pending)
+      and Clock.monotonic() >= pending.expected_by {
     @finished.add(file.stat)
     @pending = none
   }
 
+  true
+}
+
+// If the current file begins with all of this one, makes it the pending copy and returns true.
+fn Follower.note_copy(edit self, file: LogFile) -> Bool {
+  if @pending is some(known) and known.saved.seen == file.stat {
+    return known.saved.is_repeated_in(@reading())
+  }
+
+  var saved = @open(file)
+  saved.accept_as_copy(file.stat)
+  if not saved.is_all_in(@reading()) { return false }
+  @pending = PendingCopy {
+    least_size: @least_size_of(file) else @reading().contents.size,
+    expected_by: @pending?.expected_by else Clock.monotonic() + copy_patience,
+    saved,
+  }
+
+  if @is_previous(file) { @previous = none }
   true
 }
 
@@ -177,7 +213,7 @@ fn Follower.resume_in(edit self, file: LogFile, listing: [LogFile], is_settled: 
   var saved = @open(file)
   saved.resume_from(@reading())
   @current = saved
-  @next = none
+  @stand_in = none
   @pending = none
   if @is_previous(file) { @previous = none }
   @may_be_copy_until = if is_settled { none } else { copy_deadline(file) }
@@ -186,8 +222,11 @@ fn Follower.resume_in(edit self, file: LogFile, listing: [LogFile], is_settled: 
 
 // These files have no place in the stream, so unless they were read before, all of it is in doubt.
 fn Follower.pass_over(edit self, files: [LogFile], listing: [LogFile]) {
-  for file in files {
-    if file.stat.size > 0 and not @finished.recognize(@folder, file, listing) {
+  for file in reverse files {
+    // An empty one only counts where it may have been the copy of what was being read.
+    is_harmless = file.stat.size == 0
+      and (@pending is not none or not @reading().has_fingerprint() or @reading().is_intact())
+    if not is_harmless and not @finished.recognize(@folder, file, listing) {
       if io.stat("{@folder}/{file.name}") != file.stat { fail Moved {} }
       @skipped = file.name
       @doubt(0)

@@ -45,8 +45,12 @@ pub type Follower {
   // The newest file, while the reading waits before it. Any between them were seen to be empty, so
   // this keeps the place in the log if they and the current one are removed.
   next: Reading? = none,
+  // The last of those between them, which does the same if the newest is removed too.
+  last_between: io.Stat? = none,
   finished: FinishedFiles = FinishedFiles.new(),
   pending: PendingCopy? = none,
+  // The copy of the current file, if that has been removed.
+  stand_in: Reading? = none,
   // These are as they were when copies were last looked for.
   newest_rotated: [io.Stat?; 2] = [none, none],
   // The name of a file that was passed over.
@@ -266,12 +270,14 @@ fn Follower.move_to_next_file(edit self) -> Progress {
   live = io.stat("{@folder}/{log_files.live_name(@node)}")
   if live is some(stat) and @reading().is_in(stat) { return :caught_up }
 
-  unread = @list_unread() else return :unsettled
+  listing = log_files.list(@folder, @node) else return :unsettled
+  if @place_in(listing) is none and @adopt_copy(listing) { return :replaced }
+  unread = @finished.skip(listing)
   place = @place_in(unread)
   if @is_awaiting_gap(unread, place) { return :unsettled }
   newer = if @position_in(unread) is some(index) { unread[index + 1..] } else { unread[..] }
   if @next is some(next) and next.has_more() and not newer.any(file => @is_next(file)) {
-    return if @is_done() { @go_on_to_next() } else { :moved_on }
+    return if @is_done() { @go_on_to_next(newer) } else { :moved_on }
   }
 
   // A node may go on writing to a renamed file. It's done with it once it has written to a newer
@@ -279,7 +285,7 @@ fn Follower.move_to_next_file(edit self) -> Progress {
   index = newer.find_where(file => file.stat.size > 0) else {
     if not @reading().is_unchanged() { return :moved_on }
     if newer.is_empty() or place is none { return :caught_up }
-    if @reading().origin is not :copied {
+    if @reading().origin is not :copied and @stand_in is none {
       @wait_before(newer)
       return :caught_up
     }
@@ -307,6 +313,7 @@ fn Follower.is_done(edit self) -> Bool { @check_whole() and @reading().is_unchan
 // empty file that appears may be a copy of it whose truncation is yet to come.
 fn Follower.wait_before(edit self, newer: [LogFile]) {
   [.., newest] = newer else panic("there's a newer file")
+  @last_between = newer.get(newer.size - 2)?.stat
   if @next?.seen == newest.stat { return }
   if not @is_next(newest) { @next = @open(newest) }
   if edit @next is some(next) { next.note(newest.stat) }
@@ -317,18 +324,30 @@ fn Follower.finish_empty(edit self, files: [LogFile]) {
   for file in files { @finished.add(file.stat) }
 }
 
-fn Follower.go_on_to_next(edit self) -> Progress {
-  @finish(@next.take() else panic("it's waiting before a file"))
+fn Follower.go_on_to_next(edit self, listed: [LogFile]) -> Progress {
+  was_listed = listed.any(file => @is_next(file))
+  var next = @next.take() else panic("it's waiting before a file")
   @may_be_copy_until = none
+
+  // If it repeated the current file and was then removed, the current one is its copy.
+  if not was_listed and next.seen?.size != 0 and @reading().is_all_in(next) {
+    next.resume_from(@reading())
+    @stand_in = replace(edit @current, next)
+  } else {
+    @finish(next)
+  }
+
   :moved_on
 }
 
 fn Follower.finish(edit self, take next: Reading) {
   done = replace(edit @current, next) else panic("a file is open")
-  @finished.add(done.seen else panic("it has been read"), done.contents.digest())
+  @finished.add_read(done)
+  if @stand_in.take() is some(saved) { @finished.add_read(saved) }
   if done.contents.size > 0 { @previous = done }
   @previous_end = @size_read
   @next = none
+  @last_between = none
   @pending = none
 }
 
@@ -364,12 +383,12 @@ fn copy_deadline(file: LogFile) -> MonotonicTime? {
 fn Follower.reading(self) -> edit Reading { @current else panic("a file is open") }
 
 fn Follower.position_in(self, files: [LogFile]) -> Size? {
-  files.find_where(file => @reading().is_in(file.stat))
+  files.find_where(file => @reading().is_in(file.stat) or @stand_in?.seen == file.stat)
 }
 
 // The same, or if the current file is gone, the position of the one that's known to follow it.
 fn Follower.place_in(self, files: [LogFile]) -> Size? {
-  @position_in(files) else files.find_where(file => @is_next(file))
+  @position_in(files) else files.find_where(file => @is_next(file) or file.stat == @last_between)
 }
 
 fn Follower.is_next(self, file: LogFile) -> Bool { @next is some(next) and next.is_in(file.stat) }
