@@ -1448,6 +1448,16 @@ test "a log that's copied and then removed is followed" with scenarios {
   )
 }
 
+test "a leader is found if the watcher starts between a copy and its truncation" with scenarios {
+  with_files([("a.log", leading), ("b.log.1", following), ("b.log", following + lead)], () => {
+    process = start_command("--forbid role=leader&role=leader logs a b")
+    wait(1s)
+    step(() => overwrite("", "b"))
+    if process.exit_code() is none { process.signal(:term) }
+    expect_led_at(2, outcome(process))
+  })
+}
+
 test "an older file that arrives after its turn takes away the all clear" with scenarios {
   with_logs("@start\n", "@start role=leader\n", "", () => {
     process = start_command("--forbid role=leader&role=leader logs a b")
