@@ -414,6 +414,21 @@ test "a copy that's still being made isn't read as well as its original" {
   expect follower.catch_up() == "three "
 }
 
+test "whatever the log had beyond its copy when the follower began is read, or counts as lost" {
+  extra = "two\n".repeat(each(1, 16_384, 16_385))
+  append("a.log", "one\n{extra}")
+  append("a.log.1", "on")
+  var follower = Follower.new("logs", "a")
+  expect follower.catch_up() == "on"
+  append("a.log.1", "e\n")
+  expect follower.catch_up() == "e\n"
+  if each(false, true) { io.remove("logs/a.log") } else { truncate() }
+  after = each("", "one\n", "one\n" + "new\n".repeat(20_000))
+  append("a.log", after)
+  expected = if extra.size <= 65_536 { extra + after } else { extra[..65_536] + after }
+  expect follower.end_run() == (expected, extra.size <= 65_536)
+}
+
 test "a file that really does repeat the one before it is read after a wait" {
   var follower = Follower.new("logs", "a")
   append("a.log.1", "one ")
@@ -590,6 +605,8 @@ type Scene {
   // The lines that were written to a file after the follower had read a # there. If one of them is
   // destroyed unread, the files show it, since none of them goes on from what was read.
   traceable: List<Text> = [],
+  // The lines that were in a.log when the follower looked.
+  in_view: Set<Text> = Set(),
 }
 
 fn Scene.play(edit self, steps: [Step]) {
@@ -666,6 +683,7 @@ fn Scene.pass_time(edit self) {
 }
 
 fn Scene.look(edit self) {
+  for line in @live.lines() { @in_view.add(line) }
   while not @is_given_up {
     match @follower.poll() catch _ {
       @is_given_up = true
@@ -710,7 +728,7 @@ test "however long the follower is paused, a loss that the files show rules out 
   on_disk = io.list_names("logs").map(name => io.read_text("logs/{name}")).join("")
   for line in scene.written.lines().filter(each => each.starts_with("#")) {
     expect scene.seen.count(line) <= 1
-    is_shown = on_disk.contains(line) or scene.traceable.has("{line}\n")
+    is_shown = on_disk.contains(line) or scene.in_view.has(line) or scene.traceable.has("{line}\n")
     if is_clear and is_shown { expect scene.seen.contains(line) }
   }
 }
