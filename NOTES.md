@@ -53,7 +53,7 @@ None.
 - With `--once`, or once the run is ending, a log is read for at most twice what was left of it, and 1 MiB more. One that's still growing then is partly checked.
 - A reused id ends the run with no verdict as soon as it's reached.
 - What's before a line's last `@start` is dropped, even an event in quotes, because a killed node may leave half a line. Zero bytes are dropped too.
-- If NODE.log begins by repeating NODE.log.1 before any of it has been read, the watcher waits three seconds for a truncation before it takes them to be separate. If some has been read, it reads on, and the truncation may come at any time. A run that's ending waits for it until the copy is three seconds old, and has no all clear without it.
+- If NODE.log begins by repeating NODE.log.1 before any of it has been read, the watcher waits three seconds for a truncation before it takes them to be separate. If one comes, it reads up to 64 KB that the copy lacks, and any more count as lost. If some has been read, it reads on, and the truncation may come at any time. A run that's ending waits for it until the copy is three seconds old, and has no all clear without it.
 - NODE.log is taken to have been truncated, though it begins as before, if its new copy has bytes that it lacks, or if the two are the same and its time has changed since. If it has grown as well, that looks like a rotation that's under way. Should no truncation of that copy follow, the copy counts as a file that appeared after its turn.
 - A copy may lack lines that were read only if it was seen before they were, or its time shows that it's no later. Otherwise the log was rotated away faster than it was read. An empty copy only accounts for a truncation in the next three seconds.
 - A rotation may copy the older files in place of renaming them, and may remove NODE.log once it's copied. If the copy wasn't seen before the removal, the log counts as replaced.

@@ -10,6 +10,10 @@ type PendingCopy {
   expected_by: MonotonicTime,
 }
 
+// What the live file has beyond the current one, while that may be its copy. These are the first
+// bytes from `start`, and there may be more up to `end`.
+type Surplus { start: Size, end: Int, bytes: List<u8> }
+
 // A file has moved or changed since it was listed, so the follower has to look again.
 type Moved {}
 
@@ -22,8 +26,10 @@ fn Follower.follow_copies(edit self, peek: Peek) -> Progress? {
   older = unread[..@place_in(unread) else unread.size]
   changed = older.filter(file => not file.is_live() and not @finished.has(file.stat))
   if is_late and not changed.any(file => @is_previous(file)) { @fail_late_write() }
-  shifted =
-    @finished.count_shifted(@folder, changed, listing, needs_proof: @reading().has_fingerprint())
+
+  // While the live file is being read, a file that has its lines is likelier to be its copy.
+  needs_proof = @is_live_in(listing) and @reading().has_fingerprint()
+  shifted = @finished.count_shifted(@folder, changed, listing, needs_proof)
   @pass_over(changed[..shifted], listing)
   @finished.note_ages(listing)
 
@@ -34,9 +40,10 @@ fn Follower.follow_copies(edit self, peek: Peek) -> Progress? {
   copies = changed[shifted..].filter(file => file.stat.size > 0 or @next is none)
   if not copies.is_empty() { return @choose_copy(copies, listing, peek) }
   @pending = none
+  if not peek.is_intact and @release_surplus(listing) is some(progress) { return progress }
   if @is_copied_over(peek) {
     @reading().mark_as_copy()
-    return @go_on_to_next(listing)
+    return @go_on_to_next()
   }
 
   if peek.is_intact { none } else { @start_again(unread) }
@@ -47,7 +54,7 @@ fn Follower.choose_copy(edit self, copies: [LogFile], listing: [LogFile], peek: 
   best = @find_copy(copies, peek) else copies.size - 1
   file = copies[best]
   is_truncated = not peek.is_intact or @is_rewritten_after(file, peek)
-  is_live = listing.last() is some(last) and last.is_live() and @reading().is_in(last.stat)
+  is_live = @is_live_in(listing)
   if is_live and not is_truncated and best == copies.size - 1 and @await_truncation(file) {
     @pass_over(copies[..best], listing)
     return none
@@ -57,7 +64,7 @@ fn Follower.choose_copy(edit self, copies: [LogFile], listing: [LogFile], peek: 
     @pass_over(copies[..best], listing)
 
     // Otherwise this may be a copy of the live file as it is now, whose truncation is yet to come.
-    is_settled = is_live and is_truncated and @reading().has_fingerprint()
+    is_settled = @next is not none or is_live and is_truncated and @reading().has_fingerprint()
     return @resume_in(file, listing, is_settled)
   }
 
@@ -103,17 +110,18 @@ fn Follower.is_copied_over(self, peek: Peek) -> Bool {
   if not peek.is_intact { return next.has_more() or not next.is_unchanged() }
 
   // A file that the next one already repeated is a copy that's still being made.
-  if next.seen?.size != 0 { return false }
+  if @surplus is not none { return false }
   if not next.has_more() {
     return @reading().origin is not :live and not next.is_unchanged()
   }
 
-  @reading().is_repeated_in(next) and @reading().is_peek_repeated_in(peek, next)
+  @reading().is_repeated_in(next) and next.has_at(seen.size, peek.bytes)
 }
 
 fn Follower.start_again(edit self, unread: [LogFile]) -> Progress {
   @may_be_copy_until = if unread.first() is some(file) { copy_deadline(file) } else { none }
-  @changed_lines = @reading().start_again()
+  @recovered = @reading().start_again()
+  @surplus = none
   :replaced
 }
 
@@ -214,10 +222,51 @@ fn Follower.resume_in(edit self, file: LogFile, listing: [LogFile], is_settled: 
   saved.resume_from(@reading())
   @current = saved
   @stand_in = none
+  @surplus = none
   @pending = none
   if @is_previous(file) { @previous = none }
   @may_be_copy_until = if is_settled { none } else { copy_deadline(file) }
   if is_cut_short { :replaced } else { :moved_on }
+}
+
+// Waits before a live file that repeats the current one. If they turn out to be separate it's read
+// from its top, but a truncation would destroy the rest of it, so that's kept meanwhile.
+fn Follower.hold_surplus(edit self, live: Reading, newer: [LogFile]) {
+  start = @reading().contents.size
+  end = newer[newer.size - 1].stat.size
+  bytes = live.read_at(start, end)
+  if bytes.size < (end - start).clamp(0, chunk_size) { fail Moved {} }
+  @wait_before(newer)
+  @surplus = Surplus { start, end, bytes }
+}
+
+// Once that file has been truncated or removed, passes on what no copy of it has.
+fn Follower.release_surplus(edit self, files: [LogFile]) -> Progress? {
+  (some(surplus), some(next)) = (@surplus, @next) else return none
+  is_listed = files.any(file => @is_next(file))
+  if is_listed and @is_holding(next, surplus) { return none }
+
+  // The copy may have been completed since it was last read.
+  if @reading().has_more() and @reading().is_intact() { return :moved_on }
+  is_saved = files.any(file => {
+    not file.is_live() and not @finished.has(file.stat) and @is_holding(@open(file), surplus)
+  })
+
+  // What has been read since is part of the surplus, unless a later copy was made over this one.
+  size = @reading().contents.size
+  taken = surplus.bytes.first_items(Size(size - surplus.start))
+  is_same_copy = @reading().has_at(surplus.start, taken)
+  @recovered = if is_saved or not is_same_copy { [] } else { surplus.bytes[taken.size..] }
+  is_lost = not is_saved and (not is_same_copy or surplus.end > size + @recovered.size)
+  @surplus = none
+  if not is_listed { @next = none } else if edit @next is some(truncated) { truncated.note(none) }
+  if is_lost { :replaced } else { :moved_on }
+}
+
+fn Follower.is_holding(self, file: Reading, surplus: Surplus) -> Bool {
+  file.stat().size >= surplus.end
+    and @reading().is_repeated_in(file)
+    and file.has_at(surplus.start, surplus.bytes)
 }
 
 // These files have no place in the stream, so unless they were read before, all of it is in doubt.
@@ -234,6 +283,10 @@ fn Follower.pass_over(edit self, files: [LogFile], listing: [LogFile]) {
 
     @finished.add(file.stat)
   }
+}
+
+fn Follower.is_live_in(self, listing: [LogFile]) -> Bool {
+  listing.last() is some(last) and last.is_live() and @reading().is_in(last.stat)
 }
 
 fn Follower.open(self, file: LogFile) -> Reading { Reading.open(@folder, file) else fail Moved {} }

@@ -4,6 +4,7 @@ part copies
 
 import io
 import tasks
+import ./contents { chunk_size }
 import ./finished_files { FinishedFiles }
 import ./log_files { Hole, LogFile }
 import ./reading { Peek, Reading }
@@ -49,6 +50,7 @@ pub type Follower {
   last_between: io.Stat? = none,
   finished: FinishedFiles = FinishedFiles.new(),
   pending: PendingCopy? = none,
+  surplus: Surplus? = none,
   // The copy of the current file, if that has been removed.
   stand_in: Reading? = none,
   // These are as they were when copies were last looked for.
@@ -60,8 +62,8 @@ pub type Follower {
   // Set while a number is skipped after the current file's.
   gap_seen_at: MonotonicTime? = none,
   was_replaced: Bool = false,
-  // The lines that were written over others, until they're passed on.
-  changed_lines: List<u8> = [],
+  // What was written over other lines, or rescued from a truncation, until it's passed on.
+  recovered: List<u8> = [],
   // Set once the run is ending.
   bytes_allowed: Int? = none,
   // These count the bytes of the whole stream.
@@ -218,7 +220,7 @@ fn Follower.has_unread_bytes(self, file: LogFile) -> Bool {
 }
 
 fn Follower.advance(edit self) -> Progress {
-  if not @changed_lines.is_empty() { return :read(replace(edit @changed_lines, [])) }
+  if not @recovered.is_empty() { return :read(replace(edit @recovered, [])) }
   if @current is none { return @begin() }
   peek = @reading().peek()
 
@@ -276,8 +278,9 @@ fn Follower.move_to_next_file(edit self) -> Progress {
   place = @place_in(unread)
   if @is_awaiting_gap(unread, place) { return :unsettled }
   newer = if @position_in(unread) is some(index) { unread[index + 1..] } else { unread[..] }
+  if @release_surplus(newer) is some(progress) { return progress }
   if @next is some(next) and next.has_more() and not newer.any(file => @is_next(file)) {
-    return if @is_done() { @go_on_to_next(newer) } else { :moved_on }
+    return if @is_done() { @go_on_to_next() } else { :moved_on }
   }
 
   // A node may go on writing to a renamed file. It's done with it once it has written to a newer
@@ -295,7 +298,7 @@ fn Follower.move_to_next_file(edit self) -> Progress {
 
   target = @open(newer[index])
   if newer[index].is_live() and @is_awaiting_truncation_of(target) {
-    @wait_before(newer)
+    @hold_surplus(target, newer)
     return :unsettled
   }
 
@@ -324,19 +327,9 @@ fn Follower.finish_empty(edit self, files: [LogFile]) {
   for file in files { @finished.add(file.stat) }
 }
 
-fn Follower.go_on_to_next(edit self, listed: [LogFile]) -> Progress {
-  was_listed = listed.any(file => @is_next(file))
-  var next = @next.take() else panic("it's waiting before a file")
+fn Follower.go_on_to_next(edit self) -> Progress {
+  @finish(@next.take() else panic("it's waiting before a file"))
   @may_be_copy_until = none
-
-  // If it repeated the current file and was then removed, the current one is its copy.
-  if not was_listed and next.seen?.size != 0 and @reading().is_all_in(next) {
-    next.resume_from(@reading())
-    @stand_in = replace(edit @current, next)
-  } else {
-    @finish(next)
-  }
-
   :moved_on
 }
 
@@ -348,6 +341,7 @@ fn Follower.finish(edit self, take next: Reading) {
   @previous_end = @size_read
   @next = none
   @last_between = none
+  @surplus = none
   @pending = none
 }
 

@@ -55,7 +55,7 @@ pub fn Reading.accept(edit self, peek: Peek) {
   if not peek.bytes.is_empty() { @contents.add(peek.bytes) }
 }
 
-pub fn Reading.note(edit self, listed: io.Stat) { @seen = listed }
+pub fn Reading.note(edit self, listed: io.Stat?) { @seen = listed }
 
 pub fn Reading.mark_as_copy(edit self) { @origin = :copied }
 
@@ -87,9 +87,10 @@ pub fn Reading.is_repeated_in(self, other: Reading) -> Bool { @contents.has_ends
 
 pub fn Reading.is_all_in(self, other: Reading) -> Bool { @contents.is_all_in(other.file) }
 
-// True if the other's file has the peek's bytes at the same place.
-pub fn Reading.is_peek_repeated_in(self, peek: Peek, other: Reading) -> Bool {
-  other.file.read_exact(@contents.size, peek.bytes.size) == peek.bytes
+pub fn Reading.read_at(self, at: Size, end: Int) -> List<u8> { read_chunk(@file, at, end) }
+
+pub fn Reading.has_at(self, at: Int, bytes: [u8]) -> Bool {
+  @file.read_exact(at, bytes.size) == bytes
 }
 
 // True if the other's file has what was read here, as far as it goes.
