@@ -5,7 +5,7 @@ part of follower
 // A copy whose original has yet to be truncated.
 type PendingCopy {
   saved: Reading,
-  // How much of the original had been read before the copy was first seen.
+  // If it ends up with less than this, then it isn't a copy of what was read.
   least_size: Size,
   expected_by: MonotonicTime,
 }
@@ -64,7 +64,7 @@ fn Follower.choose_copy(edit self, copies: [LogFile], listing: [LogFile], peek: 
     @pass_over(copies[..best], listing)
 
     // Otherwise this may be a copy of the live file as it is now, whose truncation is yet to come.
-    is_settled = @next is not none or is_live and is_truncated and @reading().has_fingerprint()
+    is_settled = @next is not none or is_live and @reading().has_fingerprint()
     return @resume_in(file, listing, is_settled)
   }
 
@@ -178,8 +178,11 @@ fn Follower.note_copy(edit self, file: LogFile) -> Bool {
   var saved = @open(file)
   saved.accept_as_copy(file.stat)
   if not saved.is_all_in(@reading()) { return false }
+
+  // An empty one may only just have been begun. Any other was made by now, whatever it lacks.
+  size_read = @reading().contents.size
   @pending = PendingCopy {
-    least_size: @least_size_of(file) else @reading().contents.size,
+    least_size: if file.stat.size == 0 { size_read } else { min(saved.contents.size, size_read) },
     expected_by: @pending?.expected_by else Clock.monotonic() + copy_patience,
     saved,
   }
@@ -204,7 +207,7 @@ fn Follower.may_resume_in(self, file: LogFile, peek: Peek) -> Bool {
   is_earlier = file.stat.size > 0
     and @reading().seen is some(seen)
     and file.stat.modified <= seen.modified
-    and file.stat.modified < peek.stat.modified
+    and file.stat.modified < @reading().stat().modified
   (has_all or not peek.is_intact and (was_seen_earlier or is_earlier))
     and @reading().agrees_with(@open(file))
 }
@@ -222,7 +225,6 @@ fn Follower.resume_in(edit self, file: LogFile, listing: [LogFile], is_settled: 
   saved.resume_from(@reading())
   @current = saved
   @stand_in = none
-  @surplus = none
   @pending = none
   if @is_previous(file) { @previous = none }
   @may_be_copy_until = if is_settled { none } else { copy_deadline(file) }
@@ -247,14 +249,14 @@ fn Follower.release_surplus(edit self, files: [LogFile]) -> Progress? {
   if is_listed and @is_holding(next, surplus) { return none }
 
   // The copy may have been completed since it was last read.
-  if @reading().has_more() and @reading().is_intact() { return :moved_on }
+  if @reading().has_more() and @reading().peek().is_intact { return :moved_on }
   is_saved = files.any(file => {
     not file.is_live() and not @finished.has(file.stat) and @is_holding(@open(file), surplus)
   })
 
   // What has been read since is part of the surplus, unless a later copy was made over this one.
   size = @reading().contents.size
-  taken = surplus.bytes.first_items(Size(size - surplus.start))
+  taken = surplus.bytes.first_items(max(size - surplus.start, 0))
   is_same_copy = @reading().has_at(surplus.start, taken)
   @recovered = if is_saved or not is_same_copy { [] } else { surplus.bytes[taken.size..] }
   is_lost = not is_saved and (not is_same_copy or surplus.end > size + @recovered.size)

@@ -280,7 +280,7 @@ fn Follower.move_to_next_file(edit self) -> Progress {
   newer = if @position_in(unread) is some(index) { unread[index + 1..] } else { unread[..] }
   if @release_surplus(newer) is some(progress) { return progress }
   if @next is some(next) and next.has_more() and not newer.any(file => @is_next(file)) {
-    return if @is_done() { @go_on_to_next() } else { :moved_on }
+    return @go_on_to_removed_next()
   }
 
   // A node may go on writing to a renamed file. It's done with it once it has written to a newer
@@ -325,6 +325,16 @@ fn Follower.wait_before(edit self, newer: [LogFile]) {
 
 fn Follower.finish_empty(edit self, files: [LogFile]) {
   for file in files { @finished.add(file.stat) }
+}
+
+// That file can still be read, though the current one may be a copy of its beginning.
+fn Follower.go_on_to_removed_next(edit self) -> Progress {
+  if not @is_done() { return :moved_on }
+  if @current is some(saved) and edit @next is some(next) and saved.is_all_in(next) {
+    next.resume_from(saved)
+  }
+
+  @go_on_to_next()
 }
 
 fn Follower.go_on_to_next(edit self) -> Progress {

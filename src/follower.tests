@@ -402,6 +402,47 @@ test "what was read between the copy and the truncation isn't read again" {
   expect follower.catch_up() == "three "
 }
 
+test "a copy that's made under another name may lack the lines that were read since" {
+  var follower = Follower.new("logs", "a")
+  append("a.log", "one ")
+  expect follower.catch_up() == "one "
+  append("saved", "one ")
+  _ = tasks.sleep(50ms)
+  append("a.log", "two ")
+  expect follower.catch_up() == "two "
+  rename("saved", "a.log.1")
+  if each(false, true) { expect follower.catch_up() == "" }
+  _ = tasks.sleep(50ms)
+  truncate()
+  append("a.log", "three ")
+  expect follower.end_run() == ("three ", true)
+}
+
+test "a file that's only touched isn't read again" {
+  var follower = Follower.new("logs", "a")
+  append("a.log.1", "one ")
+  text = each("", "two ")
+  append("a.log", text)
+  expect follower.catch_up() == "one {text}"
+  _ = tasks.sleep(1s)
+  now = system.FileTime.of(Clock.now())
+  file_details.set_times("logs/{each("a.log", "a.log.1")}", now, now)
+  expect follower.end_run() == ("", true)
+}
+
+test "a hole before a new copy isn't missed because the log was empty" {
+  var follower = Follower.new("logs", "a")
+  for text in ["one ", "lost ", "three "] {
+    append("a.log", text)
+    copy_to_rotated()
+    truncate()
+    if text == "one " { expect follower.catch_up() == "one " }
+  }
+
+  io.remove("logs/a.log.2")
+  expect follower.read_to_end() == "a.log.2 is missing"
+}
+
 test "a copy that's still being made isn't read as well as its original" {
   var follower = Follower.new("logs", "a")
   append("a.log", "one two ")
@@ -711,6 +752,16 @@ fn Scene.expect_exact(edit self) {
   expect is_clear and not @follower.is_in_doubt(@seen.size)
 }
 
+fn Scene.expect_no_silent_loss(edit self) {
+  is_clear = @end()
+  on_disk = io.list_names("logs").map(name => io.read_text("logs/{name}")).join("")
+  for line in @written.lines().filter(each => each.starts_with("#")) {
+    expect @seen.count(line) <= 1
+    is_shown = on_disk.contains(line) or @in_view.has(line) or @traceable.has("{line}\n")
+    if is_clear and is_shown { expect @seen.contains(line) }
+  }
+}
+
 test "rotations that are seen to lose nothing have each line read once, and leave no doubt" (
   steps: List<Step>,
 ) {
@@ -724,11 +775,52 @@ test "however long the follower is paused, a loss that the files show rules out 
 ) {
   var scene = Scene { looks_at_every_step: false }
   scene.play(steps)
-  is_clear = scene.end()
-  on_disk = io.list_names("logs").map(name => io.read_text("logs/{name}")).join("")
-  for line in scene.written.lines().filter(each => each.starts_with("#")) {
-    expect scene.seen.count(line) <= 1
-    is_shown = on_disk.contains(line) or scene.in_view.has(line) or scene.traceable.has("{line}\n")
-    if is_clear and is_shown { expect scene.seen.contains(line) }
-  }
+  scene.expect_no_silent_loss()
+}
+
+// Generated runs found faults with these.
+const hard_cases: List<List<Step>> = [
+  [
+    :rotate(:rename_over, :sudden),
+    :look,
+    :write,
+    :rotate(:copy_and_remove, :gradual),
+    :rotate(:copy_each_file, :gradual),
+    :rotate(:copy_each_file, :busy),
+  ],
+  [:write, :rotate(:copy_and_remove, :busy), :rotate(:copy_each_file, :sudden)],
+  [:write, :restart(:copy_and_remove, :busy), :restart(:copy_over, :busy)],
+  [:write, :write, :rotate(:copy_over, :busy), :write, :rotate(:copy_over, :busy)],
+  [:write_banner, :restart(:copy_after_shift, :busy), :write_banner, :restart(:copy_over, :busy)],
+  [:rotate(:rename_over, :sudden), :write, :rotate(:copy_over, :busy)],
+  [:rotate(:rename_over, :gradual), :rotate(:copy_each_file, :busy)],
+  [:rotate(:rename_after_shift, :busy), :rotate(:copy_each_file, :busy)],
+  [
+    :rotate(:rename_over, :busy),
+    :rotate(:rename_over, :gradual),
+    :rotate(:copy_and_remove, :sudden),
+    :write,
+  ],
+  [
+    :write_banner,
+    :look,
+    :restart(:copy_over, :sudden),
+    :write,
+    :look,
+    :restart(:copy_and_remove, :sudden),
+  ],
+  [
+    :write_banner,
+    :write,
+    :restart(:copy_each_file, :gradual),
+    :look,
+    :restart(:copy_each_file, :sudden),
+    :restart(:rename_over, :gradual),
+  ],
+]
+
+test "the hard cases are followed, with pauses or without" {
+  var scene = Scene { looks_at_every_step: each(false, true) }
+  scene.play(hard_cases[each(0..hard_cases.size)])
+  if scene.looks_at_every_step { scene.expect_exact() } else { scene.expect_no_silent_loss() }
 }

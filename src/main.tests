@@ -1755,6 +1755,39 @@ test "a rotation that loses nothing leaves no doubt, whichever file operation it
   })
 }
 
+type Saving = restarted | rotated | shifted_by_copying
+
+test "a saved log is read once, whichever file operation its truncation comes before"
+    with scenarios {
+  saving = each(Saving.all)
+  operation = each(1..=90)
+  with_watcher(
+    following,
+    () => {
+      step(() => copy_and_restart_b("hello\n"))
+      change_files(() => {
+        if saving is :shifted_by_copying { io.copy_file("logs/b.log.1", "logs/b.log.2") }
+        copy_b()
+      })
+
+      (_, interruption) = sim.pause_at_file_operation(
+        operation,
+        1m,
+        () => wait(2s),
+        _ => {
+          change_files(() => overwrite(if saving is :restarted { "hello\n" } else { "" }, "b"))
+        },
+      )
+
+      expect interruption is not none
+      step(() => log_b_line("@send m1\n"))
+      step(() => copy_and_restart_b())
+      append("b", lead)
+    },
+    result => expect_led_at(if saving is :restarted { 5 } else { 4 }, result),
+  )
+}
+
 fn write_through_rotation(is_copied: Bool) {
   append("a", "@send m3\n")
   if is_copied {
