@@ -147,8 +147,10 @@ fn Follower.may_have_begun_again(self, saved: LogFile) -> Bool {
     return not @reading().is_unchanged() or not @reading().has_fingerprint()
   }
 
-  // A file that the node was seen writing to is likelier to have had a late write than a copy.
-  not @reading().is_unchanged() and not (@previous?.origin == :live and @has_late_write())
+  // If that file has only grown, it's likelier to have had a late write than a copy, unless it was
+  // never seen as the live file and it goes on from what was read of the current one.
+  may_be_copy = @previous?.origin != :live and @reading().has_fingerprint()
+  not @reading().is_unchanged() and (may_be_copy or not @has_late_write())
 }
 
 // True if this is a copy whose original is yet to be truncated. The reading then goes on in the

@@ -283,6 +283,17 @@ test "a renamed file is followed until the node writes to the new one" {
   expect follower.catch_up() fails Break.late_write
 }
 
+test "a late write isn't taken for a copy of a file that has only just been opened" {
+  append("a.log.1", "one ")
+  append("a.log", "two ")
+  var follower = Follower.new("logs", "a")
+  expect follower.poll() == :moved_on
+  expect follower.poll() == :read(copy "one ".bytes)
+  expect follower.poll() == :moved_on
+  append("a.log.1", "late")
+  expect follower.catch_up() fails Break.late_write
+}
+
 test "a file that's removed, or given another kind of name, is read to its end" {
   var follower = Follower.new("logs", "a")
   append("a.log.1", "one ")
