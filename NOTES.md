@@ -21,13 +21,15 @@ None.
 16. A comparison only ever uses values that the nodes hold at one consistent moment. If any such moment is forbidden, the first is found.
 17. The all clear always comes with word of each key that's compared as a number but set to something else.
 18. A compressed file or a dated copy puts all of its log in doubt, even beside a replacement whose place is known.
-19. Copying and truncating is taken to lose nothing, even if the watcher read lines that the copy lacks. It brings no `Unsure:` line, and the all clear is still given.
+19. Copying and truncating is taken to lose nothing, even if the watcher read lines that the copy lacks. It brings no `Unsure:` line, and the all clear is still given, unless rule 26 applies.
 20. With no NODE, standard output and the exit code are those that naming every node with a log in the folder would give. That includes a log that appears while the watcher follows.
 21. A run that names any node watches just the nodes that it names, and finding nodes costs it nothing.
 22. A line with two events never gets the all clear, unless its last `@start` outranks them.
 23. With no NODE and no `--once`, the watcher ends by itself at a witness only if every part of the rule names its node. Otherwise a later log could give an earlier witness, so rule 11 applies until the watcher is stopped.
 24. A subfolder with a log's name, such as old.log/, makes no node. Anything else with such a name does, even a pipe or a link that leads to no file, and then there's no all clear.
 25. If two watched nodes' logs are one file, there's no verdict, and standard error names both. A copy is another node.
+26. However a log is copied, truncated or overwritten, and however long the watcher is paused, a line that it didn't read rules out the all clear, wherever the files show the loss. Where they can't settle what happened, exit code 3 or an `Unsure:` line will do.
+27. A rotation that's seen to lose nothing has no line read twice, and no log given up.
 
 ## Other rules
 - A run checks one rule, so a second `--forbid` is refused. Each `--same` takes one key, which can't be empty or have white space, `=` or `,` in it.
@@ -45,7 +47,6 @@ None.
 - A key that isn't a whole number is named once, in the order of the comparisons of numbers in the rule's text, with the first such line of the first such log by name. Any `KEY=VALUE` counts, as for what no log sets.
 - Whether a quiet log could still give an earlier witness is judged without asking if a part's conditions contradict each other, as `x>first.y x<first.y` do. A log that has yet to appear is taken to be able to, if any part names no node.
 - What no log sets is named once each, in the order of the rule's text, left side first, and then of the `--same` keys. Any `KEY=VALUE` of any node's `@start` or `@set` counts as set, even if the part names another node, or the same event goes on to give that key another value.
-- With no NODE, a run that ends by itself has no `before its first event` row for a node whose log appears after that.
 - If several choices of nodes are forbidden at the first witness's moment, it names the one whose nodes come first by name, part by part.
 - A log counts up to its first bad line and no further: an unknown or malformed event, an event in quotes, a line with two events, a sender that isn't listed, or a first event that isn't `@start`. The other logs are still followed, and the watcher ends when none is left, unless one that has yet to appear could give a witness. A witness doesn't wait for such a log, or for one that's held up by it.
 - The same goes for a log that can't be read, that has a hole, that's rotated away faster than it's read, or whose rotated file grows after the node has written to the next one.
@@ -55,14 +56,13 @@ None.
 - What's before a line's last `@start` is dropped, even an event in quotes, because a killed node may leave half a line. Zero bytes are dropped too.
 - If NODE.log begins by repeating NODE.log.1 before any of it has been read, the watcher waits three seconds for a truncation before it takes them to be separate. If one comes, it reads up to 64 KB that the copy lacks, and any more count as lost. If some has been read, it reads on, and the truncation may come at any time. A run that's ending waits for it until the copy is three seconds old, and has no all clear without it.
 - NODE.log is taken to have been truncated, though it begins as before, if its new copy has bytes that it lacks, or if the two are the same and its time has changed since. If it has grown as well, that looks like a rotation that's under way. Should no truncation of that copy follow, the copy counts as a file that appeared after its turn.
-- A copy may lack lines that were read only if it was seen before they were, or its time shows that it's no later. Otherwise the log was rotated away faster than it was read. An empty copy only accounts for a truncation in the next three seconds.
+- A copy may lack lines that were read only if it was seen before the truncation, or its time is no later than theirs. Otherwise the log was rotated away faster than it was read. An empty copy has to be seen before any of the log is read, and only accounts for a truncation in the next three seconds. If the log was seen to be longer than both its copy and what was read of it, it counts as replaced.
 - A rotation may copy the older files in place of renaming them, and may remove NODE.log once it's copied. If the copy wasn't seen before the removal, the log counts as replaced.
 - A rotated file whose time changes, but not its bytes, isn't read again, unless NODE.log has changed too and it could be a new copy of that.
 - A skipped number is a hole once it has lasted three seconds, since a rotation leaves one free for a moment. The numbers may end at 1 or at 0, and NODE.log itself may be absent.
 - When a log is first opened, these are parts of it that can't be read: NODE.log followed by `.`, `-` or `_` and then either a digit or a name with a compressor's ending, unless that's just a `.` and up to five digits; and a numbered link to nothing. That holds for a.log.1.gz beside a.log.1 too, since they may differ.
 - If such a file is there when the run ends, there's no all clear, even if the watcher read it before it was compressed. The same goes for an older numbered file that appeared or changed after its turn, even if it's gone again once it has been noticed.
 - A file that has changed, but still has the last line that was read in its place, was written over without being truncated. Of the changed lines, only those in its first 64 KB are read, and they're in doubt. A change that's over 4 KB from both ends is only noticed when the file is left, a witness is shown or the run ends, and puts all of that file's lines in doubt.
-- A log that's fetched again whole, as by rsync, counts as replaced, and its lines are read twice.
 - A line that's begun before a loss and ended after it is in doubt. If a rotated file grows after the next one was read, the doubt begins with that next one. A file that's renamed to a dated name once it's open puts only the lines after it in doubt.
 - A log that stops at a hole, or is rotated away faster than it's read, isn't read on, so that puts no line in doubt. An unknown numbered file that's found once the file being read is gone or overwritten is taken to be such a rotation, unless the watcher saw each empty file that led up to it.
 - Before a witness is shown, the files of each log in it are looked at again, even if that log was given up. If an older one looks like a copy, the witness waits up to three seconds for the truncation, and is unsure without it. A witness that was shown early isn't shown again for a loss that's noticed later.

@@ -103,11 +103,11 @@ A value like `commit=3,` meets no comparison of numbers, and so could hide a bug
 The first witness is the one with the fewest events behind it. Standard output gets it as soon as no log could still give an earlier one. A quiet log, such as a dead node's, can leave that open, and so can one that has yet to appear if you named no nodes. Then the earliest so far is shown on standard error after a second, and standard output gets the answer when you stop the watcher.
 
 ## Restarts and rotation
-A node's log is NODE.log, after any NODE.log.2, NODE.log.1 and so on. Rotation may rename the file, or copy and truncate it. Lines are numbered across all of a node's files, so a witness doesn't depend on where they were split.
+A node's log is NODE.log, after any NODE.log.2, NODE.log.1 and so on. Rotation may rename the file, or copy and truncate it, and may write over the oldest one. Lines are numbered across all of a node's files, so a witness doesn't depend on where they were split.
 
 If a number is skipped, as with a.log.3 and a.log.1 but no a.log.2, the log is checked up to the hole and no further. If the watcher starts beside a compressed or dated file, such as a.log.1.gz or a.log.20270108, that log isn't checked at all: unpack the file, or give it its number. Either way there's no all clear, and standard error names the file.
 
-Have nodes append, and rotate to plain numbered files. The watcher also follows a log that's overwritten, removed, compressed or dated as it runs. But lines may then be gone before it reads them, so there's no all clear, and standard error says why.
+Have nodes append, and rotate to plain numbered files. The watcher also follows a log that's overwritten, removed, compressed or dated as it runs. But lines may then be gone before it reads them, so there's no all clear, and standard error says why. If a log is written over without being truncated, only the changed lines in its first 64 KB are read, and then whatever is added to its end.
 
 If a lost line was a receipt, a witness from later in that log may be false. So the log's lines are in doubt from the loss on, and a witness whose moment includes one ends with this line, once for each such log. That goes for one that's shown early too, and the exit code is still 1.
 
@@ -115,9 +115,46 @@ If a lost line was a receipt, a witness from later in that log may be false. So 
 
 If a compressed file, a dated copy or an older numbered file turns up, or an old file is changed, the watcher can't tell where the loss was, and all of that log's lines are in doubt.
 
-It can't tell that a file was overwritten before it had read any of it, or with the very lines that it had read. Nor can it tell that a log's oldest files were removed before it started, if what's left begins with `@start`, or that a node wrote between a copy and its truncation.
+**Where the files can't settle what happened, the answer is exit code 3 or an `Unsure:` line,** even if nothing was lost. That's so if a log is rotated twice while the watcher is paused and the first file is gone, or if it's copied and then never truncated. It's also so if, between two looks, a log is copied, restarted with all the same lines and then given more, since that looks like a copy that was never truncated.
+
+Some losses leave no sign in the files, and so can give a false all clear or a false witness. The watcher can't tell:
+- that a file was overwritten before it had read any of it, or with the very lines that it had read
+- that a log went through more rotations than the files show, if the oldest new file begins with all that it had read of the log
+- that a log's oldest files were removed before it started, if what's left begins with `@start`
+- that a node wrote between a copy and its truncation, unless it looked in between
 
 Unread lines in a compressed or dated copy aren't fetched, and count as lost. Names such as a.log.old and a.1.log aren't part of a's log, and nor are the files beside a link's target. If one is really a's older file, it's passed over in silence, or with no names taken for another node's, and the verdict may be wrong.
+
+## Known gaps
+Besides the limits above, these are known and unfixed. REVIEWS.md has inputs for most of them.
+
+These can give a wrong verdict with no warning:
+- **Half a line followed by a restart's banner** is read as one line. So `@set role=leader` with no newline, and then `booting`, sets the role to `leaderbooting` and hides a leader. If the banner has spaces, the line may be a bad one. Have `@start` be the first thing that a node prints.
+- A whole event that lacks only its newline is dropped at a restart, so `@recv m1 from a@start` loses the receipt.
+- `@start` in a message's text, as in `@send m1 cmd=@start`, is a restart, and the event before it is dropped. But one that has a prefix, and is followed at once by another thread's text, is missed.
+- Zero bytes in the middle of a log are dropped, though a power cut may have left them in place of lines.
+- Numbers that rise with time, so that a.log.2 is newer than a.log.1, have the files read backward.
+
+These have lines read twice, so that a node may be blamed for reusing an id (exit code 2):
+- A backup called NODE.log.1 that's there before the log is read, and whose original isn't truncated within three seconds.
+- A log that's fetched again whole, as by rsync, or whose copy is only given its number after the truncation.
+- A `touch` of a log that's the same as its untruncated copy, or of a rotated file along with an empty log.
+
+These can keep a witness from you:
+- A restart doesn't mend a bad line, so `  @property` in a Python traceback ends the checking of that log (exit code 3).
+- So does a line in the old file after a rotator has put one of its own in the new file, as newsyslog does.
+- If a node has a receipt whose sending is never logged, the watcher may not end by itself at a witness that's certain. It's shown on standard error, and printed when you stop the watcher.
+- A signal that comes just as the watcher exits can replace its exit code.
+
+These only affect what's shown:
+- If a rotated file repeats all of the one before it, and the watcher missed the rotation or started just before it, the repeated lines may be skipped. Later lines' numbers are then too low.
+- With no names, a run that ends by itself has no `before its first event` row for a node whose log appears after that.
+- Control characters in a node's name reach standard output as they are.
+
+These are slow:
+- With `--same`, the time can grow with the square of the logs if the rule has three parts and one node is cut off (two minutes for 400,000 events), or two parts and a `first.` condition (two minutes for 160,000).
+- A rule with a part for every node, as in a check for deadlock, takes time and memory that double with each node: 12 seconds and 1 GB for 24.
+- If a node doesn't append, as with `node > b.log`, each copy of its log begins with as many zeros as it has written. A hundred copies of 1 MB take most of a minute.
 
 ## What's proved
 The proofs go by the lines that the watcher read. Reading the files is only tested, so **a line that's lost unnoticed can still give a false witness or a false all clear.** Nor do the proofs rule out a crash, a very long run, or running out of memory.
@@ -139,11 +176,11 @@ No other verdict makes those last two reports. Their wording, order and line num
 
 ## What's only tested
 - Finding the nodes: which files count as logs, that no two nodes share one, and that with no names the answer is the one that naming them all would give, however late each log appears. One step is proved: a file's name gives just the nodes whose logs it counts as part of, or none if it begins with `.`.
-- Following files: that no byte is skipped or repeated, that a hole or a replaced log is noticed, which lines are then in doubt, that a log is given up only for good reason, and that it has really been read to its end. This is tested on a simulated disk, with a rotation before each file operation in turn, and beside real processes that restart and rotate.
+- Following files: that no byte is skipped or repeated, that a hole or a replaced log is noticed, which lines are then in doubt, that a log is given up only for good reason, and that it has really been read to its end. This is tested on a simulated disk, with a rotation before each file operation in turn, with generated mixes of six kinds of rotation, restarts and pauses, and with lines overwritten anywhere. It's also tested beside real processes that restart and rotate.
 - Cutting the bytes into lines, parsing events and rules, refusing other events in quotes, and that timestamps and other prefixes have no effect.
 - That a receipt is held back no longer than until its sending is read, and that the watcher ends at a witness once it's certain, and no sooner. That includes working out which logs can't go on after a bad line.
 - The text of a witness: the names, the `entered` and `reached` lines, their numbers, the `State:` lines and their values, and the `Unsure:` lines.
 
 For those, generated runs of one to five nodes, with rules of up to four parts and three `--same` keys, go through the whole program. Some are written and rotated while it follows them, some have nodes that begin late, and some have a damaged log. The finished logs are checked both with names and without. The exit code and all of standard output are compared with a model that tries every moment and every choice of nodes. So is standard error, for logs that are finished and whole.
 
-A million events from five nodes take under a second and about 200 MB, since every event stays in memory. With `--same` and nodes that never hear from each other, they take about four seconds and 300 MB. With the first two rules in the table above they take about a second and 300 MB, or three seconds and 600 MB if one node is dead or cut off throughout. If nodes don't hear from each other, and one keeps meeting each of a part's `first.` conditions but never all at once, the time can grow with the square of the logs. Each node that joins late has the search go over the events so far again, which for a million takes under a second and about 100 MB more. The time grows with the number of ways to choose the rule's nodes: with thirty nodes and two parts, they took half a minute. It also grows with the square of a log's rotated files: a thousand took 14 seconds.
+A million events from five nodes take under a second and about 200 MB, since every event stays in memory. With `--same` and nodes that never hear from each other, they take about four seconds and 300 MB. With the first two rules in the table above they take about a second and 300 MB, or three seconds and 600 MB if one node is dead or cut off throughout. If nodes don't hear from each other, and one keeps meeting each of a part's `first.` conditions but never all at once, the time can grow with the square of the logs. Each node that joins late has the search go over the events so far again, which for a million takes under a second and about 100 MB more. The time grows with the number of ways to choose the rule's nodes: with thirty nodes and two parts, they took half a minute. It also grows with the square of a log's rotated files: a thousand took three seconds.
