@@ -136,14 +136,11 @@ fn Follower.doubt(edit self, from: Size) { @doubt_from = min(from, @doubt_from e
 pub fn Follower.look_back(edit self) {
   if @current is none { return }
   _ = @check_whole()
-  if @has_late_write() and @previous is some(previous) and not @reading().agrees_with(previous) {
-    @doubt(@previous_end)
-  }
-
   _ = @notice_unreadable()
   deadline = Clock.monotonic() + copy_patience
   while @doubt_from != 0 {
     is_last_look = Clock.monotonic() >= deadline
+    @notice_late_write()
     files = log_files.list(@folder, @node)
     if files is some(all) and @notice_skipped(all, @count_passed(all)) is none { return }
     if is_last_look { @doubt(0) } else { _ = tasks.sleep(settling_time) }
@@ -156,7 +153,7 @@ fn Follower.count_passed(self, files: [LogFile]) -> Size {
   position = if @reading().has_fingerprint() and @reading().is_intact() {
     @position_in(files)
   } else {
-    files.find_where(file => @has_unread_bytes(file) and @may_be_copy(file))
+    files.find_where(file => @has_unread_bytes(file) and @may_be_copy(file, @reading()))
   }
 
   max(position else 0, @finished.find_last(files) else 0)
@@ -179,6 +176,14 @@ fn Follower.has_late_write(self) -> Bool {
     and previous.is_intact()
 }
 
+// The place of such lines is known, so they only put the later ones in doubt.
+fn Follower.notice_late_write(edit self) {
+  previous = @previous else return
+  if not @has_late_write() or @reading().agrees_with(previous) { return }
+  @finished.add(previous.stat())
+  @doubt(@previous_end)
+}
+
 fn Follower.fail_late_write(edit self) {
   @doubt(@previous_end)
   fail Break.late_write
@@ -187,10 +192,19 @@ fn Follower.fail_late_write(edit self) {
 // Looks among a listing's first files. Nothing says where in the stream such a file's lines belong,
 // so all of it is in doubt.
 fn Follower.notice_skipped(edit self, listing: [LogFile], passed_count: Size) -> Hole? {
-  for file in listing[..passed_count] {
+  for index, file in listing[..passed_count] {
     if not @has_unread_bytes(file) { continue }
     if @least_size_of(file) is none and @finished.recognize(@folder, file, listing) { continue }
-    if not @may_be_copy(file) { @doubt(0) }
+
+    // One that's older than a finished file could only be a copy of that.
+    is_older = @finished.find_last(listing) is some(last) and index < last
+    may_be_copy = if is_older {
+      @previous is some(previous) and @may_be_copy(file, previous)
+    } else {
+      @may_be_copy(file, @reading())
+    }
+
+    if not may_be_copy { @doubt(0) }
     return :skipped(file.name)
   }
 
@@ -209,10 +223,10 @@ fn Follower.notice_unreadable(edit self) -> Hole? {
   :unreadable(try names.first())
 }
 
-// True if the file agrees with what was read of the current one, or has moved since it was listed.
-fn Follower.may_be_copy(self, file: LogFile) -> Bool {
+// True if the file agrees with what was read of the original, or has moved since it was listed.
+fn Follower.may_be_copy(self, file: LogFile, original: Reading) -> Bool {
   opened = Reading.open(@folder, file) catch io.Error(_) { return false }
-  @reading().agrees_with(opened else return true)
+  original.agrees_with(opened else return true)
 }
 
 fn Follower.has_unread_bytes(self, file: LogFile) -> Bool {

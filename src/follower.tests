@@ -283,6 +283,22 @@ test "a renamed file is followed until the node writes to the new one" {
   expect follower.catch_up() fails Break.late_write
 }
 
+test "a late write puts just the next file's lines in doubt" {
+  append("a.log.1", "one ")
+  append("a.log", "two ")
+  var follower = Follower.new("logs", "a")
+  expect follower.catch_up() == "one two "
+  append("a.log.1", "late")
+  if each(false, true) { expect follower.catch_up() fails Break.late_write }
+  if each(false, true) {
+    copy_to_rotated()
+    truncate()
+  }
+
+  follower.look_back()
+  expect not follower.is_in_doubt("one ".size) and follower.is_in_doubt("one t".size)
+}
+
 test "a late write isn't taken for a copy of a file that has only just been opened" {
   append("a.log.1", "one ")
   append("a.log", "two ")
