@@ -41,6 +41,12 @@ test "a mistyped event is refused, and not skipped" {
   expect parse(concat(["@send ", [0xff]])) fails :not_utf8
 }
 
+test "a misspelt event is reported as that if another follows, even if it isn't UTF-8" {
+  misspelt = concat(["@s", [0xff]])
+  expect parse(misspelt) fails :not_utf8
+  expect parse(concat([misspelt, " @set x=1"])) fails :unknown_event
+}
+
 test "only the event that counts is refused for being in quotes" {
   expect parse(each(`"@send m1"`, `msg="a: @start"`, `@send m1 "x @start x=1"`)) fails :in_quotes
   expect parse(`@send m1 "@set x=1"`) fails :two_events

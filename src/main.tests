@@ -2013,3 +2013,76 @@ test "with a bad line in one log, the witness comes once the others have gone pa
     }
   })
 }
+
+test "the numbers may end at 0, and a line may be split over three files" with scenarios {
+  files = [
+    ("a.log", leading),
+    ("b.log.1", "{following}booting\n@set ro"),
+    ("b.log.0", "le=candidate\n@set role=le"),
+    ("b.log", "ader\n"),
+  ]
+  with_files(files, () => expect_led_at(4, check_pair()))
+}
+
+test "a leader after a hole isn't a witness" with scenarios {
+  files = [("a.log", leading), ("b.log.3", following), ("b.log.1", lead), ("b.log", "hello\n")]
+  with_files(files, () => {
+    stderr = "both-led: unchecked from b:2: b.log.2 is missing\n"
+    expect check_pair() == CommandResult { exit_code: 3, stdout: partly_checked, stderr }
+  })
+}
+
+test "a witness of three nodes has each one's state since its last restart" with scenarios {
+  a = "@start s=waiting\n@start\n@send m1\n@set s=waiting\n"
+  b = "@start s=eating\n@recv m1 from a\n@set s=waiting\n"
+  with_logs(a, b, "@start s=waiting\n@set s=eating\n", () => {
+    expect check("--forbid 's=waiting & s=waiting & s=waiting' logs c a b") == CommandResult {
+      exit_code: 1,
+      stdout: """
+        Witness: a, b and c could have been in the forbidden states together.
+          a:4  entered  @set s=waiting
+          b:3  entered  @set s=waiting
+          c:1  entered  @start s=waiting
+
+        """,
+    }
+  })
+}
+
+test "a tie goes to the witness that's least far into the first log by name" with scenarios {
+  with_logs(leading, leading, leading, () => {
+    expect check(two_leaders) == CommandResult {
+      exit_code: 1,
+      stdout: """
+        Witness: b and c could have been in the forbidden states together.
+          a    before its first event
+          b:1  entered  @start role=leader
+          c:1  entered  @start role=leader
+
+        """,
+    }
+  })
+}
+
+test "an id that's reused after a restart discredits an earlier witness" with scenarios {
+  with_logs("{leading}@send m1\n{following}@send m1\n", told_by_a, "", () => {
+    stderr = "both-led: a:4: m1 was sent before, and each message needs an id of its own\n"
+    expect check_pair() == CommandResult { exit_code: 2, stderr }
+  })
+}
+
+test "a leader that's held up by a receipt, or by half a line, isn't a witness" with scenarios {
+  (a, b, reason) = each(
+    (
+      "{leading}@send m1\n",
+      "{following}@recv m9 from a\n{lead}",
+      "no sending of m9 has been reached in a's log",
+    ),
+    (leading, "{following}@recv m1 from c\n{lead}", "the sender c isn't one of the nodes"),
+    (leading, "{following}@set role=leader", "the line has no end"),
+  )
+  with_logs(a, b, "{following}@send m1\n", () => {
+    stderr = "both-led: unchecked from b:2: {reason}\n"
+    expect check_pair() == CommandResult { exit_code: 3, stdout: partly_checked, stderr }
+  })
+}
