@@ -55,7 +55,8 @@ pub fn Contents.digest(self) -> Digest {
   Digest { size: @size, sum: sum.digest() }
 }
 
-// A quick look, at the first and the last block.
+// True if the file has the first and the last block in their places. This is quick enough for every
+// poll, but misses a change between them.
 pub fn Contents.has_ends_in(self, file: io.File) -> Bool {
   @ends_with_in(@tail, file)
     and (@size == @tail.size or file.read_exact(0, block_size) == @head[..block_size])
@@ -70,10 +71,14 @@ fn Contents.ends_with_in(self, end: [u8], file: io.File) -> Bool {
   file.read_exact(@size - end.size, end.size) == end
 }
 
-pub fn Contents.is_all_in(self, file: io.File) -> Bool { @agrees_with(file) and @has_ends_in(file) }
+// True if the file begins with all of these contents. This reads them all again.
+pub fn Contents.has_every_byte_in(self, file: io.File) -> Bool {
+  @overlap_matches(file) and @has_ends_in(file)
+}
 
-// True if nothing differs, as far as both go.
-pub fn Contents.agrees_with(self, file: io.File) -> Bool {
+// The same, but the file may be shorter, as an unfinished copy is. Nothing differs as far as both
+// go.
+pub fn Contents.overlap_matches(self, file: io.File) -> Bool {
   for start in 0..@size by chunk_size {
     var at = start
     for block in read_chunk(file, start, @size).chunks(block_size) {

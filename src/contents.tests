@@ -19,15 +19,17 @@ test "a file holds the contents unless a byte differs, however they were read" (
   }
 
   expect contents == Contents.of(file_with(bytes + [1]), size)
-  expect contents.is_all_in(file_with(bytes)) and contents.is_all_in(file_with(bytes + [1]))
+  expect contents.has_every_byte_in(file_with(bytes))
+    and contents.has_every_byte_in(file_with(bytes + [1]))
 
   shorter = file_with(bytes[..rng.below(size)])
-  expect contents.agrees_with(shorter) and not contents.is_all_in(shorter)
+  expect contents.overlap_matches(shorter) and not contents.has_every_byte_in(shorter)
 
   at = each(0, rng.below(size), size - 1)
   bytes[at] = bytes[at] +% 1
-  expect not contents.agrees_with(file_with(bytes)) and not contents.is_all_in(file_with(bytes))
+  expect not contents.overlap_matches(file_with(bytes))
+    and not contents.has_every_byte_in(file_with(bytes))
   if at < chunk_size or at >= size - block_size {
-    expect not contents.agrees_with(file_with(bytes[..at + 1]))
+    expect not contents.overlap_matches(file_with(bytes[..at + 1]))
   }
 }

@@ -34,26 +34,26 @@ fn Follower.follow_copies(edit self, peek: Peek) -> Progress? {
   @finished.note_ages(listing)
 
   // A file that has been removed is read to its end first.
-  if peek.is_intact and @position_in(unread) is none { return none }
+  if peek.follows_on and @position_in(unread) is none { return none }
 
   // While the reading waits before the next file, an empty one can only be a copy of that.
   copies = changed[shifted..].filter(file => file.stat.size > 0 or @next is none)
   if not copies.is_empty() { return @choose_copy(copies, listing, peek) }
   @pending = none
-  if not peek.is_intact and @release_surplus(listing) is some(progress) { return progress }
+  if not peek.follows_on and @release_surplus(listing) is some(progress) { return progress }
   if @is_copied_over(peek) {
     @reading().mark_as_copy()
     return @go_on_to_next()
   }
 
-  if peek.is_intact { none } else { @start_again(unread) }
+  if peek.follows_on { none } else { @start_again(unread) }
 }
 
 fn Follower.choose_copy(edit self, copies: [LogFile], listing: [LogFile], peek: Peek) -> Progress? {
   // Those before the best match were made earlier, and their original was never seen truncated.
   best = @find_copy(copies, peek) else copies.size - 1
   file = copies[best]
-  is_truncated = not peek.is_intact or @is_rewritten_after(file, peek)
+  is_truncated = not peek.follows_on or @is_rewritten_after(file, peek)
   is_live = @is_live_in(listing)
   if is_live and not is_truncated and best == copies.size - 1 and @await_truncation(file) {
     @pass_over(copies[..best], listing)
@@ -68,9 +68,9 @@ fn Follower.choose_copy(edit self, copies: [LogFile], listing: [LogFile], peek: 
     return @resume_in(file, listing, is_settled)
   }
 
-  if peek.is_intact and not @reading().is_intact() { fail Moved {} }
+  if peek.follows_on and not @reading().still_has_ends() { fail Moved {} }
   if copies.any(each => @is_previous(each)) and @has_late_write() { @fail_late_write() }
-  if not peek.is_intact { fail Break.outrun }
+  if not peek.follows_on { fail Break.outrun }
   @pass_over(copies, listing)
   @pending = none
   none
@@ -79,8 +79,8 @@ fn Follower.choose_copy(edit self, copies: [LogFile], listing: [LogFile], peek: 
 // The oldest file that has all that was read of the current one, or else that may be its copy.
 fn Follower.find_copy(self, files: [LogFile], peek: Peek) -> Size? {
   if files.size == 1 { return 0 }
-  files.find_where(file => file.stat.size > 0 and @reading().is_all_in(@open(file)))
-    else files.find_where(file => not peek.is_intact and @may_resume_in(file, peek))
+  files.find_where(file => file.stat.size > 0 and @reading().has_every_byte_in(@open(file)))
+    else files.find_where(file => not peek.follows_on and @may_resume_in(file, peek))
 }
 
 // If the current file was removed once it had been copied, the copy takes its place among the
@@ -89,7 +89,7 @@ fn Follower.adopt_copy(edit self, listing: [LogFile]) -> Bool {
   copies =
     @finished.skip(listing).filter(file => not file.is_live() and not @finished.has(file.stat))
   best = copies.find_where(file => {
-    file.stat.size == @reading().contents.size and @reading().is_all_in(@open(file))
+    file.stat.size == @reading().contents.size and @reading().has_every_byte_in(@open(file))
   })
     else copies.find_where(file => @least_size_of(file) is not none)
     else return false
@@ -107,7 +107,7 @@ fn Follower.is_copied_over(self, peek: Peek) -> Bool {
   (some(next), some(seen)) = (@next, @reading().seen) else return false
   if peek.stat == seen or @reading().contents.size < seen.size { return false }
   if peek.stat.size == 0 { return true }
-  if not peek.is_intact { return next.has_more() or not next.is_unchanged() }
+  if not peek.follows_on { return next.has_more() or not next.is_unchanged() }
 
   // A file that the next one already repeated is a copy that's still being made.
   if @surplus is not none { return false }
@@ -115,12 +115,17 @@ fn Follower.is_copied_over(self, peek: Peek) -> Bool {
     return @reading().origin is not :live and not next.is_unchanged()
   }
 
-  @reading().is_repeated_in(next) and next.has_at(seen.size, peek.bytes)
+  @reading().has_ends_in(next) and next.has_at(seen.size, peek.bytes)
 }
 
 fn Follower.start_again(edit self, unread: [LogFile]) -> Progress {
   @may_be_copy_until = if unread.first() is some(file) { copy_deadline(file) } else { none }
-  @recovered = @reading().start_again()
+  if @reading().is_written_over() {
+    @recovered = @reading().accept_changed_lines()
+  } else {
+    @reading().rewind()
+  }
+
   @surplus = none
   :replaced
 }
@@ -174,12 +179,12 @@ fn Follower.await_truncation(edit self, file: LogFile) -> Bool {
 // If the current file begins with all of this one, makes it the pending copy and returns true.
 fn Follower.note_copy(edit self, file: LogFile) -> Bool {
   if @pending is some(known) and known.saved.seen == file.stat {
-    return known.saved.is_repeated_in(@reading())
+    return known.saved.has_ends_in(@reading())
   }
 
   var saved = @open(file)
   saved.accept_as_copy(file.stat)
-  if not saved.is_all_in(@reading()) { return false }
+  if not saved.has_every_byte_in(@reading()) { return false }
 
   // An empty one may only just have been begun. Any other was made by now, whatever it lacks.
   size_read = @reading().contents.size
@@ -210,8 +215,8 @@ fn Follower.may_resume_in(self, file: LogFile, peek: Peek) -> Bool {
     and @reading().seen is some(seen)
     and file.stat.modified <= seen.modified
     and file.stat.modified < @reading().stat().modified
-  (has_all or not peek.is_intact and (was_seen_earlier or is_earlier))
-    and @reading().agrees_with(@open(file))
+  (has_all or not peek.follows_on and (was_seen_earlier or is_earlier))
+    and @reading().overlap_matches(@open(file))
 }
 
 fn Follower.resume_in(edit self, file: LogFile, listing: [LogFile], is_settled: Bool) -> Progress {
@@ -251,7 +256,7 @@ fn Follower.release_surplus(edit self, files: [LogFile]) -> Progress? {
   if is_listed and @is_holding(next, surplus) { return none }
 
   // The copy may have been completed since it was last read.
-  if @reading().has_more() and @reading().peek().is_intact { return :moved_on }
+  if @reading().has_more() and @reading().peek().follows_on { return :moved_on }
   is_saved = files.any(file => {
     not file.is_live() and not @finished.has(file.stat) and @is_holding(@open(file), surplus)
   })
@@ -263,13 +268,18 @@ fn Follower.release_surplus(edit self, files: [LogFile]) -> Progress? {
   @recovered = if is_saved or not is_same_copy { [] } else { surplus.bytes[taken.size..] }
   is_lost = not is_saved and (not is_same_copy or surplus.end > size + @recovered.size)
   @surplus = none
-  if not is_listed { @next = none } else if edit @next is some(truncated) { truncated.note(none) }
+  if not is_listed {
+    @next = none
+  } else if edit @next is some(truncated) {
+    truncated.forget_seen()
+  }
+
   if is_lost { :replaced } else { :moved_on }
 }
 
 fn Follower.is_holding(self, file: Reading, surplus: Surplus) -> Bool {
   file.stat().size >= surplus.end
-    and @reading().is_repeated_in(file)
+    and @reading().has_ends_in(file)
     and file.has_at(surplus.start, surplus.bytes)
 }
 
@@ -278,7 +288,7 @@ fn Follower.pass_over(edit self, files: [LogFile], listing: [LogFile]) {
   for file in reverse files {
     // An empty one only counts where it may have been the copy of what was being read.
     is_harmless = file.stat.size == 0
-      and (@pending is not none or not @reading().has_fingerprint() or @reading().is_intact())
+      and (@pending is not none or not @reading().has_fingerprint() or @reading().still_has_ends())
     if not is_harmless and not @finished.recognize(@folder, file, listing) {
       if io.stat("{@folder}/{file.name}") != file.stat { fail Moved {} }
       @skipped = file.name

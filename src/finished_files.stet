@@ -4,13 +4,18 @@ import ./contents { Contents, Digest }
 import ./log_files { LogFile }
 import ./reading { Reading }
 
+// A file that was finished since the last listing is taken to be NODE.log.1. So a file with its
+// lines and a higher number is that one shifted along, while another NODE.log.1 is a new copy of
+// the log.
+const assumed_age = 1
+
 // `cp a.log a.log.1` keeps that file's inode, and a removed file's may be reused at once. So a file
 // only stays finished while its size and its time stay the same too.
 type Entry {
   stat: io.Stat,
   digest: Digest?,
   // Its number when the files were last listed, if it was among them.
-  age: Int? = 1,
+  age: Int? = assumed_age,
 }
 
 pub type FinishedFiles { entries: List<Entry> = [] }

@@ -150,7 +150,7 @@ pub fn Follower.look_back(edit self) {
 // How many of a listing's files are older than the lines that were read last. Those are in the
 // current file, or in its copy once it has been truncated.
 fn Follower.count_passed(self, files: [LogFile]) -> Size {
-  position = if @reading().has_fingerprint() and @reading().is_intact() {
+  position = if @reading().has_fingerprint() and @reading().still_has_ends() {
     @position_in(files)
   } else {
     files.find_where(file => @has_unread_bytes(file) and @may_be_copy(file, @reading()))
@@ -162,8 +162,8 @@ fn Follower.count_passed(self, files: [LogFile]) -> Size {
 // Only the ends of the current file are compared at each poll, so this looks for a change between
 // them. Returns false if they have changed too, which is left for the next poll.
 fn Follower.check_whole(edit self) -> Bool {
-  if @reading().is_whole() { return true }
-  if not @reading().is_intact() { return false }
+  if @reading().still_has_every_byte() { return true }
+  if not @reading().still_has_ends() { return false }
   @was_replaced = true
   @doubt(@previous_end)
   true
@@ -173,13 +173,13 @@ fn Follower.has_late_write(self) -> Bool {
   @previous is some(previous)
     and previous.origin is not :copied
     and previous.has_more()
-    and previous.is_intact()
+    and previous.still_has_ends()
 }
 
 // The place of such lines is known, so they only put the later ones in doubt.
 fn Follower.notice_late_write(edit self) {
   previous = @previous else return
-  if not @has_late_write() or @reading().agrees_with(previous) { return }
+  if not @has_late_write() or @reading().overlap_matches(previous) { return }
   @finished.add(previous.stat())
   @doubt(@previous_end)
 }
@@ -226,7 +226,7 @@ fn Follower.notice_unreadable(edit self) -> Hole? {
 // True if the file agrees with what was read of the original, or has moved since it was listed.
 fn Follower.may_be_copy(self, file: LogFile, original: Reading) -> Bool {
   opened = Reading.open(@folder, file) catch io.Error(_) { return false }
-  original.agrees_with(opened else return true)
+  original.overlap_matches(opened else return true)
 }
 
 fn Follower.has_unread_bytes(self, file: LogFile) -> Bool {
@@ -258,7 +258,7 @@ fn Follower.advance(edit self) -> Progress {
 }
 
 fn Follower.may_have_been_copied(self, peek: Peek) -> Bool {
-  not peek.is_intact
+  not peek.follows_on
     or @pending is not none
     or @reading().origin is :live and not @reading().has_fingerprint()
     or @has_late_write()
@@ -333,7 +333,7 @@ fn Follower.wait_before(edit self, newer: [LogFile]) {
   @last_between = newer.get(newer.size - 2)?.stat
   if @next?.seen == newest.stat { return }
   if not @is_next(newest) { @next = @open(newest) }
-  if edit @next is some(next) { next.note(newest.stat) }
+  if edit @next is some(next) { next.mark_seen(newest.stat) }
   @finish_empty(newer[..newer.size - 1])
 }
 
@@ -344,7 +344,7 @@ fn Follower.finish_empty(edit self, files: [LogFile]) {
 // That file can still be read, though the current one may be a copy of its beginning.
 fn Follower.go_on_to_removed_next(edit self) -> Progress {
   if not @is_done() { return :moved_on }
-  if @current is some(saved) and edit @next is some(next) and saved.is_all_in(next) {
+  if @current is some(saved) and edit @next is some(next) and saved.has_every_byte_in(next) {
     next.resume_from(saved)
   }
 
@@ -391,7 +391,7 @@ fn Follower.is_awaiting_gap(edit self, unread: [LogFile], position: Size?) -> Bo
 // then the node really did write the same lines again.
 fn Follower.is_awaiting_truncation_of(self, live: Reading) -> Bool {
   deadline = @may_be_copy_until else return false
-  Clock.monotonic() < deadline and @reading().contents.size > 0 and @reading().is_repeated_in(live)
+  Clock.monotonic() < deadline and @reading().contents.size > 0 and @reading().has_ends_in(live)
 }
 
 fn copy_deadline(file: LogFile) -> MonotonicTime? {

@@ -12,14 +12,15 @@ pub type Reading {
   identity: io.Stat,
   pub readonly origin: Origin,
   pub readonly contents: Contents = Contents.new(),
-  // The file as it was at the last peek that was accepted.
+  // The file as it was last seen, which is usually at the last peek that was accepted.
   pub readonly seen: io.Stat? = none,
   // Set once the file has been written over without being truncated.
-  is_written_over: Bool = false,
+  was_written_over: Bool = false,
 }
 
-// The next bytes of a file. They're only of use if it's intact.
-pub data Peek { stat: io.Stat, bytes: List<u8>, is_intact: Bool }
+// The next bytes of a file. They only follow on from what was read if the file hasn't shrunk, and
+// still has both ends of that.
+pub data Peek { stat: io.Stat, bytes: List<u8>, follows_on: Bool }
 
 // Returns none if the file has moved since it was listed.
 pub fn Reading.open(folder: Path, listed: LogFile) -> Reading? {
@@ -39,7 +40,7 @@ pub fn Reading.has_more(self) -> Bool { @file.size() > @contents.size }
 
 pub fn Reading.unread_size(self) -> Int {
   size = @file.size()
-  if @is_intact() { max(size - @contents.size, 0) } else { size }
+  if @still_has_ends() { max(size - @contents.size, 0) } else { size }
 }
 
 pub fn Reading.peek(self) -> Peek {
@@ -47,7 +48,7 @@ pub fn Reading.peek(self) -> Peek {
   bytes = read_chunk(@file, @contents.size, stat.size)
 
   // This comes second, so that it also vouches for the bytes that were just read.
-  Peek { stat, bytes, is_intact: stat.size >= (@seen?.size else 0) and @is_intact() }
+  Peek { stat, bytes, follows_on: stat.size >= (@seen?.size else 0) and @still_has_ends() }
 }
 
 pub fn Reading.accept(edit self, peek: Peek) {
@@ -55,7 +56,11 @@ pub fn Reading.accept(edit self, peek: Peek) {
   if not peek.bytes.is_empty() { @contents.add(peek.bytes) }
 }
 
-pub fn Reading.note(edit self, listed: io.Stat?) { @seen = listed }
+pub fn Reading.mark_seen(edit self, listed: io.Stat) { @seen = listed }
+
+// For a truncation that has been dealt with. Otherwise the next peek would find the file shorter
+// than it was seen to be, and take that for another.
+pub fn Reading.forget_seen(edit self) { @seen = none }
 
 pub fn Reading.mark_as_copy(edit self) { @origin = :copied }
 
@@ -65,36 +70,48 @@ pub fn Reading.accept_as_copy(edit self, listed: io.Stat) {
   @contents = Contents.of(@file, listed.size)
 }
 
-// Goes back to the top of a file that isn't intact. But if it still ends as it did, then it was
-// written over, and old lines are left in it. So it stays in its place, and returns the new ones.
-pub fn Reading.start_again(edit self) -> List<u8> {
-  @is_written_over =
-    @file.size() >= @contents.size and (@is_written_over or @contents.has_last_line_in(@file))
-  kept_size = if @is_written_over { @contents.size } else { 0 }
-  before = replace(edit @contents, Contents.of(@file, kept_size))
-  @seen = none
+// Of a file that no longer follows on, true if it was written over and not truncated. It's then no
+// shorter, and still ends as it did, so old lines are left in it.
+pub fn Reading.is_written_over(self) -> Bool {
+  @file.size() >= @contents.size and (@was_written_over or @contents.has_last_line_in(@file))
+}
+
+// Stays in its place in a file that was written over, and returns the new lines before that.
+pub fn Reading.accept_changed_lines(edit self) -> List<u8> {
+  @was_written_over = true
+  before = replace(edit @contents, Contents.of(@file, @contents.size))
+  @forget_seen()
   before.lines_changed_in(@contents)
 }
 
-// False if the file has been truncated, or overwritten at either end, since it was read.
-pub fn Reading.is_intact(self) -> Bool { @is_repeated_in(self) }
+// Goes back to the top of a file that was truncated.
+pub fn Reading.rewind(edit self) {
+  @was_written_over = false
+  @contents = Contents.new()
+  @forget_seen()
+}
 
-// The same, but it reads all of the file again.
-pub fn Reading.is_whole(self) -> Bool { @is_all_in(self) }
+// The next five compare what was read here with a file as it is now, as src/contents.stet
+// describes. The `still_` ones look at this reading's own file, and the rest at the other's.
+pub fn Reading.still_has_ends(self) -> Bool { @has_ends_in(self) }
 
-// True if the other's file has the two ends of what was read here, at the same places.
-pub fn Reading.is_repeated_in(self, other: Reading) -> Bool { @contents.has_ends_in(other.file) }
+pub fn Reading.still_has_every_byte(self) -> Bool { @has_every_byte_in(self) }
 
-pub fn Reading.is_all_in(self, other: Reading) -> Bool { @contents.is_all_in(other.file) }
+pub fn Reading.has_ends_in(self, other: Reading) -> Bool { @contents.has_ends_in(other.file) }
+
+pub fn Reading.has_every_byte_in(self, other: Reading) -> Bool {
+  @contents.has_every_byte_in(other.file)
+}
+
+pub fn Reading.overlap_matches(self, other: Reading) -> Bool {
+  @contents.overlap_matches(other.file)
+}
 
 pub fn Reading.read_at(self, at: Size, end: Int) -> List<u8> { read_chunk(@file, at, end) }
 
 pub fn Reading.has_at(self, at: Int, bytes: [u8]) -> Bool {
   @file.read_exact(at, bytes.size) == bytes
 }
-
-// True if the other's file has what was read here, as far as it goes.
-pub fn Reading.agrees_with(self, other: Reading) -> Bool { @contents.agrees_with(other.file) }
 
 // Goes to the same place in this copy of the original's file. It may be shorter, if the original
 // was read further between the copy and the truncation.
