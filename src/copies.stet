@@ -21,7 +21,7 @@ type Moved {}
 fn Follower.follow_copies(edit self, peek: Peek) -> Progress? {
   // A copy may be made over the previous file at any time, so this has to come before the listing.
   is_late = @has_late_write()
-  listing = log_files.list(@folder, @node) else fail Moved {}
+  listing = @log.list() else fail Moved {}
   unread = @finished.skip(listing)
   older = unread[..@place_in(unread) else unread.size]
   changed = older.filter(file => not file.is_live() and not @finished.has(file.stat))
@@ -29,7 +29,7 @@ fn Follower.follow_copies(edit self, peek: Peek) -> Progress? {
 
   // While the live file is being read, a file that has its lines is likelier to be its copy.
   needs_proof = @is_live_in(listing) and @reading().has_fingerprint()
-  shifted = @finished.count_shifted(@folder, changed, listing, needs_proof)
+  shifted = @finished.count_shifted(@log, changed, listing, needs_proof)
   @pass_over(changed[..shifted], listing)
   @finished.note_ages(listing)
 
@@ -289,8 +289,8 @@ fn Follower.pass_over(edit self, files: [LogFile], listing: [LogFile]) {
     // An empty one only counts where it may have been the copy of what was being read.
     is_harmless = file.stat.size == 0
       and (@pending is not none or not @reading().has_fingerprint() or @reading().still_has_ends())
-    if not is_harmless and not @finished.recognize(@folder, file, listing) {
-      if io.stat("{@folder}/{file.name}") != file.stat { fail Moved {} }
+    if not is_harmless and not @finished.recognize(@log, file, listing) {
+      if io.stat(@log.path_of(file.name)) != file.stat { fail Moved {} }
       @skipped = file.name
       @doubt(0)
     }
@@ -303,4 +303,4 @@ fn Follower.is_live_in(self, listing: [LogFile]) -> Bool {
   listing.last() is some(last) and last.is_live() and @reading().is_in(last.stat)
 }
 
-fn Follower.open(self, file: LogFile) -> Reading { Reading.open(@folder, file) else fail Moved {} }
+fn Follower.open(self, file: LogFile) -> Reading { Reading.open(@log, file) else fail Moved {} }

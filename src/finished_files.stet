@@ -1,7 +1,7 @@
 // The files of a log that need no more reading.
 import io
 import ./contents { Contents, Digest }
-import ./log_files { LogFile }
+import ./log_files { Log, LogFile }
 import ./reading { Reading }
 
 // A file that was finished since the last listing is taken to be NODE.log.1. So a file with its
@@ -48,9 +48,9 @@ pub fn FinishedFiles.skip(self, files: [LogFile]) -> List<LogFile> {
 
 // If a file holds just what a finished one did that's no longer in the listing, then it's that
 // file, touched or copied. So it takes that one's place, and this returns true.
-pub fn FinishedFiles.recognize(edit self, folder: Path, file: LogFile, listing: [LogFile]) -> Bool {
+pub fn FinishedFiles.recognize(edit self, log: Log, file: LogFile, listing: [LogFile]) -> Bool {
   if not @entries.any(entry => entry.may_have_become(file, listing)) { return false }
-  digest = digest_of(folder, file) else return false
+  digest = digest_of(log, file) else return false
   edit found = @entries.last_where(entry => {
     entry.digest == digest and entry.may_have_become(file, listing)
   }) else return false
@@ -68,7 +68,7 @@ fn Entry.may_have_become(self, file: LogFile, listing: [LogFile]) -> Bool {
 // `needs_proof` only counts a copy whose original has been written over.
 pub fn FinishedFiles.count_shifted(
   self,
-  folder: Path,
+  log: Log,
   changed: [LogFile],
   listing: [LogFile],
   needs_proof: Bool,
@@ -84,7 +84,7 @@ pub fn FinishedFiles.count_shifted(
     })
 
     not originals.is_empty()
-      and digest_of(folder, file) is some(digest)
+      and digest_of(log, file) is some(digest)
       and originals.any(entry => entry.digest == digest)
   })
 
@@ -98,6 +98,6 @@ pub fn FinishedFiles.note_ages(edit self, listing: [LogFile]) {
 }
 
 // Returns none if the file has moved since it was listed.
-fn digest_of(folder: Path, file: LogFile) -> Digest? {
-  Contents.of(try file.open(folder), file.stat.size).digest()
+fn digest_of(log: Log, file: LogFile) -> Digest? {
+  Contents.of(try log.open(file), file.stat.size).digest()
 }

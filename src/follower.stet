@@ -6,7 +6,7 @@ import io
 import tasks
 import ./contents { chunk_size }
 import ./finished_files { FinishedFiles }
-import ./log_files { Hole, LogFile }
+import ./log_files { Hole, Log, LogFile }
 import ./reading { Peek, Reading }
 
 // How long a log may take to be truncated after it has been copied.
@@ -38,8 +38,7 @@ pub table Break | message: Str {
 }
 
 pub type Follower {
-  folder: Path,
-  node: Text,
+  log: Log,
   current: Reading? = none,
   // The last finished file that had any bytes.
   previous: Reading? = none,
@@ -73,7 +72,9 @@ pub type Follower {
   doubt_from: Size? = none,
 }
 
-pub fn Follower.new(take folder: Path, node: Str) -> Follower { Follower { folder, node } }
+pub fn Follower.new(take folder: Path, node: Str) -> Follower {
+  Follower { log: Log { folder, node } }
+}
 
 // When the run is ending, `:caught_up` also means that there's no sign of any line being missed.
 pub fn Follower.poll(edit self, is_ending: Bool = false) -> Progress {
@@ -111,7 +112,7 @@ fn Follower.check_nothing_missed(edit self) -> Progress {
   if not @check_whole() { return :unsettled }
   if @was_replaced { fail Break.replaced }
   if @skipped is some(name) { fail Hole.skipped(name) }
-  files = log_files.list(@folder, @node) else return :unsettled
+  files = @log.list() else return :unsettled
   if @is_rotating() { return :unsettled }
   position = @place_in(files) else fail Break.replaced
   if @notice_skipped(files, position) is some(hole) { fail hole }
@@ -120,7 +121,7 @@ fn Follower.check_nothing_missed(edit self) -> Progress {
 }
 
 fn Follower.is_rotating(self) -> Bool {
-  log_files.stat_newest_rotated(@folder, @node) != @newest_rotated
+  @log.stat_newest_rotated() != @newest_rotated
     or @pending is some(pending)
       and pending.saved.contents.size > 0
       and Clock.monotonic() < pending.expected_by
@@ -141,7 +142,7 @@ pub fn Follower.look_back(edit self) {
   while @doubt_from != 0 {
     is_last_look = Clock.monotonic() >= deadline
     @notice_late_write()
-    files = log_files.list(@folder, @node)
+    files = @log.list()
     if files is some(all) and @notice_skipped(all, @count_passed(all)) is none { return }
     if is_last_look { @doubt(0) } else { _ = tasks.sleep(settling_time) }
   }
@@ -194,7 +195,7 @@ fn Follower.fail_late_write(edit self) {
 fn Follower.notice_skipped(edit self, listing: [LogFile], passed_count: Size) -> Hole? {
   for index, file in listing[..passed_count] {
     if not @has_unread_bytes(file) { continue }
-    if @least_size_of(file) is none and @finished.recognize(@folder, file, listing) { continue }
+    if @least_size_of(file) is none and @finished.recognize(@log, file, listing) { continue }
 
     // One that's older than a finished file could only be a copy of that.
     is_older = @finished.find_last(listing) is some(last) and index < last
@@ -213,9 +214,9 @@ fn Follower.notice_skipped(edit self, listing: [LogFile], passed_count: Size) ->
 
 // The same goes for a compressed or dated file, unless it's one that was read under another name.
 fn Follower.notice_unreadable(edit self) -> Hole? {
-  names = log_files.list_unreadable(@folder, @node)
+  names = @log.list_unreadable()
   for name in names {
-    was_read = io.stat_no_follow("{@folder}/{name}") is some(stat)
+    was_read = io.stat_no_follow(@log.path_of(name)) is some(stat)
       and (@finished.has(stat) or @current is some(current) and current.is_in(stat))
     if not was_read { @doubt(0) }
   }
@@ -225,7 +226,7 @@ fn Follower.notice_unreadable(edit self) -> Hole? {
 
 // True if the file agrees with what was read of the original, or has moved since it was listed.
 fn Follower.may_be_copy(self, file: LogFile, original: Reading) -> Bool {
-  opened = Reading.open(@folder, file) catch io.Error(_) { return false }
+  opened = Reading.open(@log, file) catch io.Error(_) { return false }
   original.overlap_matches(opened else return true)
 }
 
@@ -239,7 +240,7 @@ fn Follower.advance(edit self) -> Progress {
   peek = @reading().peek()
 
   // This comes after the peek, so a copy that isn't there yet will have all of its bytes.
-  newest_rotated = log_files.stat_newest_rotated(@folder, @node)
+  newest_rotated = @log.stat_newest_rotated()
   if newest_rotated != @newest_rotated or @may_have_been_copied(peek) {
     if @follow_copies(peek) is some(progress) { return progress }
     @newest_rotated = newest_rotated
@@ -277,16 +278,16 @@ fn Follower.begin(edit self) -> Progress {
 fn Follower.open_oldest(edit self) -> Progress {
   unread = @list_unread() else return :unsettled
   oldest = unread.first() else return :caught_up
-  @current = Reading.open(@folder, oldest) else return :unsettled
+  @current = Reading.open(@log, oldest) else return :unsettled
   @may_be_copy_until = copy_deadline(oldest)
   :moved_on
 }
 
 fn Follower.move_to_next_file(edit self) -> Progress {
-  live = io.stat("{@folder}/{log_files.live_name(@node)}")
+  live = @log.stat_live()
   if live is some(stat) and @reading().is_in(stat) { return :caught_up }
 
-  listing = log_files.list(@folder, @node) else return :unsettled
+  listing = @log.list() else return :unsettled
   if @place_in(listing) is none and @adopt_copy(listing) { return :replaced }
   unread = @finished.skip(listing)
   place = @place_in(unread)
@@ -376,7 +377,7 @@ fn Follower.is_awaiting_gap(edit self, unread: [LogFile], position: Size?) -> Bo
     return false
   }
 
-  hole = log_files.find_gap(unread[index..], @node) else {
+  hole = @log.find_gap(unread[index..]) else {
     @gap_seen_at = none
     return false
   }
@@ -416,6 +417,4 @@ fn Follower.is_previous(self, file: LogFile) -> Bool {
 }
 
 // Returns the files that are newer than all the finished ones, oldest first.
-fn Follower.list_unread(self) -> List<LogFile>? {
-  @finished.skip(try log_files.list(@folder, @node))
-}
+fn Follower.list_unread(self) -> List<LogFile>? { @finished.skip(try @log.list()) }

@@ -6,12 +6,19 @@ const compressed_endings: List<Text> = [".gz", ".bz2", ".xz", ".zst", ".lz4", ".
 // A longer number is a date or a time, as in a.log.20270108, and those rise as files get newer.
 const most_digits = 5
 
+// Where a node's log is kept.
+pub data Log { folder: Path, node: Text }
+
 pub data LogFile { name: Text, age: Int, stat: io.Stat }
 
 // The file that the node writes to, unless it has yet to notice a rotation.
 pub fn LogFile.is_live(self) -> Bool { @age < 0 }
 
-pub fn live_name(node: Str) -> Text { "{node}.log" }
+fn live_name(node: Str) -> Text { "{node}.log" }
+
+pub fn Log.path_of(self, name: Str) -> Path { "{@folder}/{name}" }
+
+pub fn Log.stat_live(self) -> io.Stat? { io.stat(@path_of(live_name(@node))) }
 
 // Returns -1 for the live file, the number of a rotated one, and none for any other name.
 pub fn age_of(file_name: Str, node: Str) -> Int? {
@@ -43,11 +50,11 @@ pub Hole is Shown {
 
 // Looks for a skipped number between the first of a listing's files and the next one with any
 // bytes, or the log's end if there's none. The numbers may end at 1 or at 0.
-pub fn find_gap(files: [LogFile], node: Str) -> Hole? {
+pub fn Log.find_gap(self, files: [LogFile]) -> Hole? {
   for index, file in files {
     if index > 0 and file.stat.size > 0 { break }
     if file.age > 1 and (files.get(index + 1)?.age else -1) < file.age - 1 {
-      return :missing("{live_name(node)}.{file.age - 1}")
+      return :missing("{live_name(@node)}.{file.age - 1}")
     }
   }
 
@@ -55,10 +62,10 @@ pub fn find_gap(files: [LogFile], node: Str) -> Hole? {
 }
 
 // Returns the names of the rotated files that `list` leaves out.
-pub fn list_unreadable(folder: Path, node: Str) -> List<Text> {
-  io.list_names(folder).filter(name => match age_of(name, node) {
-    some(age) => age >= 0 and is_link_to_nothing("{folder}/{name}")
-    none => looks_rotated(name, node)
+pub fn Log.list_unreadable(self) -> List<Text> {
+  io.list_names(@folder).filter(name => match age_of(name, @node) {
+    some(age) => age >= 0 and is_link_to_nothing(@path_of(name))
+    none => looks_rotated(name, @node)
   })
 }
 
@@ -103,9 +110,9 @@ fn is_link_to_nothing(path: Path) -> Bool {
 
 // Returns the files, oldest first. A listing can miss a file that's being renamed, so this returns
 // none unless two in a row agree.
-pub fn list(folder: Path, node: Str) -> List<LogFile>? {
-  first = try list_once(folder, node)
-  second = try list_once(folder, node)
+pub fn Log.list(self) -> List<LogFile>? {
+  first = try @list_once()
+  second = try @list_once()
   if first.size != second.size { return none }
   for index, file in first {
     if file.name != second[index].name or not file.stat.is_same_file(second[index].stat) {
@@ -118,8 +125,8 @@ pub fn list(folder: Path, node: Str) -> List<LogFile>? {
 }
 
 // Any rotation changes one of these, and they're much quicker to look at than the whole folder.
-pub fn stat_newest_rotated(folder: Path, node: Str) -> [io.Stat?; 2] {
-  [io.stat("{folder}/{live_name(node)}.0"), io.stat("{folder}/{live_name(node)}.1")]
+pub fn Log.stat_newest_rotated(self) -> [io.Stat?; 2] {
+  [io.stat("{@folder}/{live_name(@node)}.0"), io.stat("{@folder}/{live_name(@node)}.1")]
 }
 
 // A file's place in the log goes by its name, so it may have only one. The exception is a live name
@@ -136,11 +143,11 @@ fn find_linked(files: [LogFile]) -> Hole? {
   none
 }
 
-fn list_once(folder: Path, node: Str) -> List<LogFile>? {
+fn Log.list_once(self) -> List<LogFile>? {
   var files = List<LogFile>()
-  for name in io.list_names(folder) {
-    age = age_of(name, node) else continue
-    path: Path = "{folder}/{name}"
+  for name in io.list_names(@folder) {
+    age = age_of(name, @node) else continue
+    path = @path_of(name)
     stat = io.stat(path) else {
       // A link to nothing stays that way, but anything else has just been moved.
       if io.stat_no_follow(path)?.kind == :link { continue }
@@ -156,7 +163,7 @@ fn list_once(folder: Path, node: Str) -> List<LogFile>? {
 }
 
 // Returns none if the name has stopped leading to the file that was listed.
-pub fn LogFile.open(self, folder: Path) -> io.File? {
-  file = io.open("{folder}/{@name}") catch io.Error { reason: :missing, .. } { return none }
-  if file.stat().is_same_file(@stat) { file } else { none }
+pub fn Log.open(self, listed: LogFile) -> io.File? {
+  file = io.open(@path_of(listed.name)) catch io.Error { reason: :missing, .. } { return none }
+  if file.stat().is_same_file(listed.stat) { file } else { none }
 }

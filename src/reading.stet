@@ -2,7 +2,7 @@
 // truncated and written again, may be as long as it was before.
 import io
 import ./contents { Contents, read_chunk }
-import ./log_files { LogFile }
+import ./log_files { Log, LogFile }
 
 // What a file was when it was opened. A node may go on writing to any file but a copy.
 pub type Origin = live | rotated | copied
@@ -23,9 +23,9 @@ pub type Reading {
 pub data Peek { stat: io.Stat, bytes: List<u8>, follows_on: Bool }
 
 // Returns none if the file has moved since it was listed.
-pub fn Reading.open(folder: Path, listed: LogFile) -> Reading? {
+pub fn Reading.open(log: Log, listed: LogFile) -> Reading? {
   origin: Origin = if listed.is_live() { :live } else { :rotated }
-  Reading { file: try listed.open(folder), identity: listed.stat, origin }
+  Reading { file: try log.open(listed), identity: listed.stat, origin }
 }
 
 pub fn Reading.is_in(self, file: io.Stat) -> Bool { @identity.is_same_file(file) }
