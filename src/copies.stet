@@ -291,8 +291,7 @@ fn Follower.pass_over(edit self, files: [LogFile], listing: [LogFile]) {
       and (@pending is not none or not @reading().has_fingerprint() or @reading().still_has_ends())
     if not is_harmless and not @finished.recognize(@log, file, listing) {
       if io.stat(@log.path_of(file.name)) != file.stat { fail Moved {} }
-      @skipped = file.name
-      @doubt(0)
+      @doubt.note_skipped_file(file.name)
     }
 
     @finished.add(file.stat)

@@ -6,6 +6,7 @@ import io
 import tasks
 import ./contents { chunk_size }
 import ./finished_files { FinishedFiles }
+import ./follower/doubt { Doubt }
 import ./log_files { Hole, Log, LogFile }
 import ./reading { Peek, Reading }
 
@@ -54,22 +55,15 @@ pub type Follower {
   stand_in: Reading? = none,
   // These are as they were when copies were last looked for.
   newest_rotated: [io.Stat?; 2] = [none, none],
-  // The name of a file that was passed over.
-  skipped: Text? = none,
   // Set while the current file could be a copy whose original has yet to be truncated.
   may_be_copy_until: MonotonicTime? = none,
   // Set while a number is skipped after the current file's.
   gap_seen_at: MonotonicTime? = none,
-  was_replaced: Bool = false,
   // What was written over other lines, or rescued from a truncation, until it's passed on.
   recovered: List<u8> = [],
   // Set once the run is ending.
   bytes_allowed: Int? = none,
-  // These count the bytes of the whole stream.
-  size_read: Size = 0,
-  previous_end: Size = 0,
-  // Lines may be missing before any of the bytes from here on.
-  doubt_from: Size? = none,
+  doubt: Doubt = Doubt.new(),
 }
 
 pub fn Follower.new(take folder: Path, node: Str) -> Follower {
@@ -83,13 +77,9 @@ pub fn Follower.poll(edit self, is_ending: Bool = false) -> Progress {
   }
 
   progress = @advance() catch Moved(_) { :unsettled }
-  if progress is :replaced {
-    @was_replaced = true
-    @doubt(@size_read)
-  }
-
+  if progress is :replaced { @doubt.note_replacement() }
   if progress is :read(bytes) {
-    @size_read += bytes.size
+    @doubt.count_read(bytes.size)
     if edit @bytes_allowed is some(allowed) {
       allowed -= bytes.size
       if allowed < 0 { fail Break.flooded }
@@ -110,8 +100,8 @@ fn Follower.unread_size(self) -> Int? {
 fn Follower.check_nothing_missed(edit self) -> Progress {
   if @current is none { return :caught_up }
   if not @check_whole() { return :unsettled }
-  if @was_replaced { fail Break.replaced }
-  if @skipped is some(name) { fail Hole.skipped(name) }
+  if @doubt.was_replaced { fail Break.replaced }
+  if @doubt.skipped_file is some(name) { fail Hole.skipped(name) }
   files = @log.list() else return :unsettled
   if @is_rotating() { return :unsettled }
   position = @place_in(files) else fail Break.replaced
@@ -128,9 +118,7 @@ fn Follower.is_rotating(self) -> Bool {
 }
 
 // True if the stream's first bytes include any that follow a loss which has been noticed.
-pub fn Follower.is_in_doubt(self, size: Size) -> Bool { @doubt_from is some(from) and from < size }
-
-fn Follower.doubt(edit self, from: Size) { @doubt_from = min(from, @doubt_from else from) }
+pub fn Follower.is_in_doubt(self, size: Size) -> Bool { @doubt.reaches_into(size) }
 
 // Looks for signs that lines are missing from what has been read, even if the reading has stopped.
 // It waits to see whether a file that looks like a copy has its original truncated.
@@ -139,12 +127,12 @@ pub fn Follower.look_back(edit self) {
   _ = @check_whole()
   _ = @notice_unreadable()
   deadline = Clock.monotonic() + copy_patience
-  while @doubt_from != 0 {
+  while not @doubt.is_total() {
     is_last_look = Clock.monotonic() >= deadline
     @notice_late_write()
     files = @log.list()
     if files is some(all) and @notice_skipped(all, @count_passed(all)) is none { return }
-    if is_last_look { @doubt(0) } else { _ = tasks.sleep(settling_time) }
+    if is_last_look { @doubt.note_stray_file() } else { _ = tasks.sleep(settling_time) }
   }
 }
 
@@ -165,8 +153,7 @@ fn Follower.count_passed(self, files: [LogFile]) -> Size {
 fn Follower.check_whole(edit self) -> Bool {
   if @reading().still_has_every_byte() { return true }
   if not @reading().still_has_ends() { return false }
-  @was_replaced = true
-  @doubt(@previous_end)
+  @doubt.note_overwrite()
   true
 }
 
@@ -182,11 +169,11 @@ fn Follower.notice_late_write(edit self) {
   previous = @previous else return
   if not @has_late_write() or @reading().overlap_matches(previous) { return }
   @finished.add(previous.stat())
-  @doubt(@previous_end)
+  @doubt.note_late_write()
 }
 
 fn Follower.fail_late_write(edit self) {
-  @doubt(@previous_end)
+  @doubt.note_late_write()
   fail Break.late_write
 }
 
@@ -205,7 +192,7 @@ fn Follower.notice_skipped(edit self, listing: [LogFile], passed_count: Size) ->
       @may_be_copy(file, @reading())
     }
 
-    if not may_be_copy { @doubt(0) }
+    if not may_be_copy { @doubt.note_stray_file() }
     return :skipped(file.name)
   }
 
@@ -218,7 +205,7 @@ fn Follower.notice_unreadable(edit self) -> Hole? {
   for name in names {
     was_read = io.stat_no_follow(@log.path_of(name)) is some(stat)
       and (@finished.has(stat) or @current is some(current) and current.is_in(stat))
-    if not was_read { @doubt(0) }
+    if not was_read { @doubt.note_stray_file() }
   }
 
   :unreadable(try names.first())
@@ -363,7 +350,7 @@ fn Follower.finish(edit self, take next: Reading) {
   @finished.add_read(done)
   if @stand_in.take() is some(saved) { @finished.add_read(saved) }
   if done.contents.size > 0 { @previous = done }
-  @previous_end = @size_read
+  @doubt.begin_next_file()
   @next = none
   @last_between = none
   @surplus = none
