@@ -10,13 +10,6 @@ type PendingCopy {
   expected_by: MonotonicTime,
 }
 
-// What the live file has beyond the current one, while that may be its copy. These are the first
-// bytes from `start`, and there may be more up to `end`.
-type Surplus { start: Size, end: Int, bytes: List<u8> }
-
-// A file has moved or changed since it was listed, so the follower has to look again.
-type Moved {}
-
 // Returns none if the reading goes on in the current file.
 fn Follower.follow_copies(edit self, peek: Peek) -> Progress? {
   // A copy may be made over the previous file at any time, so this has to come before the listing.
@@ -37,13 +30,13 @@ fn Follower.follow_copies(edit self, peek: Peek) -> Progress? {
   if peek.follows_on and @position_in(unread) is none { return none }
 
   // While the reading waits before the next file, an empty one can only be a copy of that.
-  copies = changed[shifted..].filter(file => file.stat.size > 0 or @next is none)
+  copies = changed[shifted..].filter(file => file.stat.size > 0 or @ahead.next is none)
   if not copies.is_empty() { return @choose_copy(copies, listing, peek) }
   @pending = none
   if not peek.follows_on and @release_surplus(listing) is some(progress) { return progress }
   if @is_copied_over(peek) {
     @reading().mark_as_copy()
-    return @go_on_to_next()
+    return @go_on_to_next(@ahead.take_next())
   }
 
   if peek.follows_on { none } else { @start_again(unread) }
@@ -64,7 +57,7 @@ fn Follower.choose_copy(edit self, copies: [LogFile], listing: [LogFile], peek: 
     @pass_over(copies[..best], listing)
 
     // Otherwise this may be a copy of the live file as it is now, whose truncation is yet to come.
-    is_settled = @next is not none or is_live and @reading().has_fingerprint()
+    is_settled = @ahead.next is not none or is_live and @reading().has_fingerprint()
     return @resume_in(file, listing, is_settled)
   }
 
@@ -104,13 +97,14 @@ fn Follower.adopt_copy(edit self, listing: [LogFile]) -> Bool {
 // True if the current file had been read to its end, and the next one has since been copied over
 // it. Otherwise it's the node that has changed it.
 fn Follower.is_copied_over(self, peek: Peek) -> Bool {
-  (some(next), some(seen)) = (@next, @reading().seen) else return false
+  next = @ahead.next?.file else return false
+  seen = @reading().seen else return false
   if peek.stat == seen or @reading().contents.size < seen.size { return false }
   if peek.stat.size == 0 { return true }
   if not peek.follows_on { return next.has_more() or not next.is_unchanged() }
 
   // A file that the next one already repeated is a copy that's still being made.
-  if @surplus is not none { return false }
+  if @ahead.next?.surplus is not none { return false }
   if not next.has_more() {
     return @reading().origin is not :live and not next.is_unchanged()
   }
@@ -126,7 +120,7 @@ fn Follower.start_again(edit self, unread: [LogFile]) -> Progress {
     @reading().rewind()
   }
 
-  @surplus = none
+  @ahead.drop_surplus()
   :replaced
 }
 
@@ -222,7 +216,7 @@ fn Follower.may_resume_in(self, file: LogFile, peek: Peek) -> Bool {
 fn Follower.resume_in(edit self, file: LogFile, listing: [LogFile], is_settled: Bool) -> Progress {
   // If a number is skipped before this file, then the real copy is gone.
   if @finished.find_last(listing) is some(index) and @is_previous(listing[index]) {
-    if @is_awaiting_gap(listing, index) { return :unsettled }
+    if @gap.wait_out(@log, listing, index) is some(progress) { return progress }
   }
 
   // The original may have been seen to hold more than was read, and than the copy has.
@@ -245,15 +239,16 @@ fn Follower.hold_surplus(edit self, live: Reading, newer: [LogFile]) {
   end = newer[newer.size - 1].stat.size
   bytes = live.read_at(start, end)
   if bytes.size < (end - start).clamp(0, chunk_size) { fail Moved {} }
-  @wait_before(newer)
-  @surplus = Surplus { start, end, bytes }
+  @ahead.wait_before(@log, newer, edit @finished)
+  @ahead.hold(Surplus { start, end, bytes })
 }
 
 // Once that file has been truncated or removed, passes on what no copy of it has.
 fn Follower.release_surplus(edit self, files: [LogFile]) -> Progress? {
-  (some(surplus), some(next)) = (@surplus, @next) else return none
-  is_listed = files.any(file => @is_next(file))
-  if is_listed and @is_holding(next, surplus) { return none }
+  next = @ahead.next else return none
+  surplus = next.surplus else return none
+  is_listed = files.any(file => @ahead.is_next(file))
+  if is_listed and @is_holding(next.file, surplus) { return none }
 
   // The copy may have been completed since it was last read.
   if @reading().has_more() and @reading().peek().follows_on { return :moved_on }
@@ -267,13 +262,7 @@ fn Follower.release_surplus(edit self, files: [LogFile]) -> Progress? {
   is_same_copy = @reading().has_at(surplus.start, taken)
   @recovered = if is_saved or not is_same_copy { [] } else { surplus.bytes[taken.size..] }
   is_lost = not is_saved and (not is_same_copy or surplus.end > size + @recovered.size)
-  @surplus = none
-  if not is_listed {
-    @next = none
-  } else if edit @next is some(truncated) {
-    truncated.forget_seen()
-  }
-
+  if is_listed { @ahead.note_next_truncated() } else { @ahead.note_next_removed() }
   if is_lost { :replaced } else { :moved_on }
 }
 
@@ -302,4 +291,4 @@ fn Follower.is_live_in(self, listing: [LogFile]) -> Bool {
   listing.last() is some(last) and last.is_live() and @reading().is_in(last.stat)
 }
 
-fn Follower.open(self, file: LogFile) -> Reading { Reading.open(@log, file) else fail Moved {} }
+fn Follower.open(self, file: LogFile) -> Reading { Reading.open(@log, file) }

@@ -6,59 +6,35 @@ import io
 import tasks
 import ./contents { chunk_size }
 import ./finished_files { FinishedFiles }
+import ./follower/ahead { Ahead, Surplus }
 import ./follower/doubt { Doubt }
-import ./log_files { Hole, Log, LogFile }
+import ./follower/gap_wait { GapWait }
+import ./follower/progress { Break, Progress, settling_time }
+import ./log_files { Hole, Log, LogFile, Moved }
 import ./reading { Peek, Reading }
 
 // How long a log may take to be truncated after it has been copied.
 const copy_patience = 3s
 
-// How long a rotation may leave a number free, as it renames the files one by one.
-const gap_patience = 3s
-
-// How long to leave a rotation before looking at its files again.
-pub const settling_time = 10ms
-
 // A run that's ending reads up to twice what it had left, and this much more. That lets it catch up
 // with a busy node, without being kept going by one that floods its log.
 const spare_bytes = 1 << 20
-
-pub type Progress =
-  | read(List<u8>)
-  | caught_up  // There's nothing more to read for now.
-  | unsettled  // The files are being rotated, so ask again shortly.
-  | moved_on   // It has gone on to another file, so ask again.
-  | replaced   // The same, but the old contents are gone, along with any that weren't read.
-
-// Ways that the stream is broken, or may be.
-pub table Break | message: Str {
-  outrun        | "a file was rotated away before it was read, so lines may be missing"
-  late_write    | "a rotated file was written to after the next one, so the order is unknown"
-  replaced      | "the log was replaced, so earlier lines may be missing"
-  flooded       | "the log grows too fast to be read to its end"
-}
 
 pub type Follower {
   log: Log,
   current: Reading? = none,
   // The last finished file that had any bytes.
   previous: Reading? = none,
-  // The newest file, while the reading waits before it. Any between them were seen to be empty, so
-  // this keeps the place in the log if they and the current one are removed.
-  next: Reading? = none,
-  // The last of those between them, which does the same if the newest is removed too.
-  last_between: io.Stat? = none,
+  ahead: Ahead = Ahead.new(),
   finished: FinishedFiles = FinishedFiles.new(),
   pending: PendingCopy? = none,
-  surplus: Surplus? = none,
   // The copy of the current file, if that has been removed.
   stand_in: Reading? = none,
   // These are as they were when copies were last looked for.
   newest_rotated: [io.Stat?; 2] = [none, none],
   // Set while the current file could be a copy whose original has yet to be truncated.
   may_be_copy_until: MonotonicTime? = none,
-  // Set while a number is skipped after the current file's.
-  gap_seen_at: MonotonicTime? = none,
+  gap: GapWait = GapWait.new(),
   // What was written over other lines, or rescued from a truncation, until it's passed on.
   recovered: List<u8> = [],
   // Set once the run is ending.
@@ -213,8 +189,8 @@ fn Follower.notice_unreadable(edit self) -> Hole? {
 
 // True if the file agrees with what was read of the original, or has moved since it was listed.
 fn Follower.may_be_copy(self, file: LogFile, original: Reading) -> Bool {
-  opened = Reading.open(@log, file) catch io.Error(_) { return false }
-  original.overlap_matches(opened else return true)
+  opened = Reading.open(@log, file) catch e { return e is Moved(_) }
+  original.overlap_matches(opened)
 }
 
 fn Follower.has_unread_bytes(self, file: LogFile) -> Bool {
@@ -265,7 +241,7 @@ fn Follower.begin(edit self) -> Progress {
 fn Follower.open_oldest(edit self) -> Progress {
   unread = @list_unread() else return :unsettled
   oldest = unread.first() else return :caught_up
-  @current = Reading.open(@log, oldest) else return :unsettled
+  @current = Reading.open(@log, oldest) catch Moved(_) { return :unsettled }
   @may_be_copy_until = copy_deadline(oldest)
   :moved_on
 }
@@ -278,10 +254,12 @@ fn Follower.move_to_next_file(edit self) -> Progress {
   if @place_in(listing) is none and @adopt_copy(listing) { return :replaced }
   unread = @finished.skip(listing)
   place = @place_in(unread)
-  if @is_awaiting_gap(unread, place) { return :unsettled }
+  if @gap.wait_out(@log, unread, place) is some(progress) { return progress }
   newer = if @position_in(unread) is some(index) { unread[index + 1..] } else { unread[..] }
   if @release_surplus(newer) is some(progress) { return progress }
-  if @next is some(next) and next.has_more() and not newer.any(file => @is_next(file)) {
+  if @ahead.next is some(next)
+      and next.file.has_more()
+      and not newer.any(file => @ahead.is_next(file)) {
     return @go_on_to_removed_next()
   }
 
@@ -291,7 +269,7 @@ fn Follower.move_to_next_file(edit self) -> Progress {
     if not @reading().is_unchanged() { return :moved_on }
     if newer.is_empty() or place is none { return :caught_up }
     if @reading().origin is not :copied and @stand_in is none {
-      @wait_before(newer)
+      @ahead.wait_before(@log, newer, edit @finished)
       return :caught_up
     }
 
@@ -306,24 +284,13 @@ fn Follower.move_to_next_file(edit self) -> Progress {
 
   if not @is_done() { return :moved_on }
   if place is none and not newer[0].is_live() { fail Break.outrun }
-  if not @is_next(newer[index]) { @finish_empty(newer[..index]) }
+  if not @ahead.is_next(newer[index]) { @finish_empty(newer[..index]) }
   @finish(target)
   @may_be_copy_until = copy_deadline(newer[index])
   if place is none { :replaced } else { :moved_on }
 }
 
 fn Follower.is_done(edit self) -> Bool { @check_whole() and @reading().is_unchanged() }
-
-// Waits before the last of these files, since the others are empty. While that one is unchanged, an
-// empty file that appears may be a copy of it whose truncation is yet to come.
-fn Follower.wait_before(edit self, newer: [LogFile]) {
-  [.., newest] = newer else panic("there's a newer file")
-  @last_between = newer.get(newer.size - 2)?.stat
-  if @next?.seen == newest.stat { return }
-  if not @is_next(newest) { @next = @open(newest) }
-  if edit @next is some(next) { next.mark_seen(newest.stat) }
-  @finish_empty(newer[..newer.size - 1])
-}
 
 fn Follower.finish_empty(edit self, files: [LogFile]) {
   for file in files { @finished.add(file.stat) }
@@ -332,15 +299,13 @@ fn Follower.finish_empty(edit self, files: [LogFile]) {
 // That file can still be read, though the current one may be a copy of its beginning.
 fn Follower.go_on_to_removed_next(edit self) -> Progress {
   if not @is_done() { return :moved_on }
-  if @current is some(saved) and edit @next is some(next) and saved.has_every_byte_in(next) {
-    next.resume_from(saved)
-  }
-
-  @go_on_to_next()
+  var next = @ahead.take_next()
+  if @reading().has_every_byte_in(next) { next.resume_from(@reading()) }
+  @go_on_to_next(next)
 }
 
-fn Follower.go_on_to_next(edit self) -> Progress {
-  @finish(@next.take() else panic("it's waiting before a file"))
+fn Follower.go_on_to_next(edit self, take next: Reading) -> Progress {
+  @finish(next)
   @may_be_copy_until = none
   :moved_on
 }
@@ -351,28 +316,8 @@ fn Follower.finish(edit self, take next: Reading) {
   if @stand_in.take() is some(saved) { @finished.add_read(saved) }
   if done.contents.size > 0 { @previous = done }
   @doubt.begin_next_file()
-  @next = none
-  @last_between = none
-  @surplus = none
+  @ahead = Ahead.new()
   @pending = none
-}
-
-// A gap in the numbers after the current file is either a rotation that's under way, or a hole.
-fn Follower.is_awaiting_gap(edit self, unread: [LogFile], position: Size?) -> Bool {
-  index = position else {
-    if @gap_seen_at is not none { fail Break.outrun }
-    return false
-  }
-
-  hole = @log.find_gap(unread[index..]) else {
-    @gap_seen_at = none
-    return false
-  }
-
-  since = @gap_seen_at else Clock.monotonic()
-  if Clock.monotonic() - since >= gap_patience { fail hole }
-  @gap_seen_at = since
-  true
 }
 
 // A live file that repeats the file before it has probably just been copied. If it stays that way,
@@ -394,10 +339,8 @@ fn Follower.position_in(self, files: [LogFile]) -> Size? {
 
 // The same, or if the current file is gone, the position of the one that's known to follow it.
 fn Follower.place_in(self, files: [LogFile]) -> Size? {
-  @position_in(files) else files.find_where(file => @is_next(file) or file.stat == @last_between)
+  @position_in(files) else files.find_where(file => @ahead.is_known_to_follow(file))
 }
-
-fn Follower.is_next(self, file: LogFile) -> Bool { @next is some(next) and next.is_in(file.stat) }
 
 fn Follower.is_previous(self, file: LogFile) -> Bool {
   @previous is some(previous) and previous.is_in(file.stat)

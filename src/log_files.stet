@@ -29,6 +29,9 @@ pub fn age_of(file_name: Str, node: Str) -> Int? {
   Int.of(try digits.parse_digits(10))
 }
 
+// A file has moved or changed since it was listed, so the follower has to look again.
+pub data Moved {}
+
 // A sign that part of a log can't be read. What follows it can't be used, since it would be joined
 // to the wrong past.
 pub type Hole =

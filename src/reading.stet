@@ -2,7 +2,7 @@
 // truncated and written again, may be as long as it was before.
 import io
 import ./contents { Contents, read_chunk }
-import ./log_files { Log, LogFile }
+import ./log_files { Log, LogFile, Moved }
 
 // What a file was when it was opened. A node may go on writing to any file but a copy.
 pub type Origin = live | rotated | copied
@@ -22,10 +22,10 @@ pub type Reading {
 // still has both ends of that.
 pub data Peek { stat: io.Stat, bytes: List<u8>, follows_on: Bool }
 
-// Returns none if the file has moved since it was listed.
-pub fn Reading.open(log: Log, listed: LogFile) -> Reading? {
+pub fn Reading.open(log: Log, listed: LogFile) -> Reading {
   origin: Origin = if listed.is_live() { :live } else { :rotated }
-  Reading { file: try log.open(listed), identity: listed.stat, origin }
+  file = log.open(listed) else fail Moved {}
+  Reading { file, identity: listed.stat, origin }
 }
 
 pub fn Reading.is_in(self, file: io.Stat) -> Bool { @identity.is_same_file(file) }

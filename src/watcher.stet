@@ -6,7 +6,8 @@ import tasks
 import ./changes { Changes }
 import ./cluster { Cluster, Problem }
 import ./detector { Finding }
-import ./follower { Break, Follower, Progress, settling_time }
+import ./follower { Follower }
+import ./follower/progress { Break, Progress, settling_time }
 import ./log_files { Hole }
 import ./numeric_keys { Place }
 import ./reminders { Reminders, Wait }
