@@ -2,14 +2,6 @@
 // Usually it's a copy of the current one, which has been truncated or soon will be.
 part of follower
 
-// A copy whose original has yet to be truncated.
-type PendingCopy {
-  saved: Reading,
-  // If it ends up with less than this, then it isn't a copy of what was read.
-  least_size: Size,
-  expected_by: MonotonicTime,
-}
-
 // Returns none if the reading goes on in the current file.
 fn Follower.follow_copies(edit self, peek: Peek) -> Progress? {
   // A copy may be made over the previous file at any time, so this has to come before the listing.
@@ -32,7 +24,7 @@ fn Follower.follow_copies(edit self, peek: Peek) -> Progress? {
   // While the reading waits before the next file, an empty one can only be a copy of that.
   copies = changed[shifted..].filter(file => file.stat.size > 0 or @ahead.next is none)
   if not copies.is_empty() { return @choose_copy(copies, listing, peek) }
-  @pending = none
+  @truncation.drop_copy()
   if not peek.follows_on and @release_surplus(listing) is some(progress) { return progress }
   if @is_copied_over(peek) {
     @reading().mark_as_copy()
@@ -48,7 +40,11 @@ fn Follower.choose_copy(edit self, copies: [LogFile], listing: [LogFile], peek: 
   file = copies[best]
   is_truncated = not peek.follows_on or @is_rewritten_after(file, peek)
   is_live = @is_live_in(listing)
-  if is_live and not is_truncated and best == copies.size - 1 and @await_truncation(file) {
+  if is_live
+      and not is_truncated
+      and best == copies.size - 1
+      and take @sight_copy(file) is some(sighting) {
+    @wait_in_original(file, sighting)
     @pass_over(copies[..best], listing)
     return none
   }
@@ -65,7 +61,7 @@ fn Follower.choose_copy(edit self, copies: [LogFile], listing: [LogFile], peek: 
   if copies.any(each => @is_previous(each)) and @has_late_write() { @fail_late_write() }
   if not peek.follows_on { fail Break.outrun }
   @pass_over(copies, listing)
-  @pending = none
+  @truncation.drop_copy()
   none
 }
 
@@ -84,13 +80,14 @@ fn Follower.adopt_copy(edit self, listing: [LogFile]) -> Bool {
   best = copies.find_where(file => {
     file.stat.size == @reading().contents.size and @reading().has_every_byte_in(@open(file))
   })
-    else copies.find_where(file => @least_size_of(file) is not none)
+    else copies.find_where(file => @truncation.is_copy(file))
     else return false
 
-  was_seen = @least_size_of(copies[best]) is not none
-  if not @note_copy(copies[best]) { return false }
+  was_seen = @truncation.is_copy(copies[best])
+  sighting = @truncation.sight(@log, copies[best], @reading()) else return false
+  @keep_copy(copies[best], sighting)
   @pass_over(copies[..best], listing)
-  @stand_in = @pending.take()?.saved
+  @stand_in = @truncation.take_copy()
   not was_seen
 }
 
@@ -113,7 +110,12 @@ fn Follower.is_copied_over(self, peek: Peek) -> Bool {
 }
 
 fn Follower.start_again(edit self, unread: [LogFile]) -> Progress {
-  @may_be_copy_until = if unread.first() is some(file) { copy_deadline(file) } else { none }
+  @truncation = if unread.first() is some(file) {
+    TruncationWait.for_file(file)
+  } else {
+    TruncationWait.new()
+  }
+
   if @reading().is_written_over() {
     @recovered = @reading().accept_changed_lines()
   } else {
@@ -152,59 +154,35 @@ fn Follower.may_have_begun_again(self, saved: LogFile) -> Bool {
   not @reading().is_unchanged() and (may_be_copy or not @has_late_write())
 }
 
-// True if this is a copy whose original is yet to be truncated. The reading then goes on in the
-// original, since the copy will lack whatever the node writes before that.
-fn Follower.await_truncation(edit self, file: LogFile) -> Bool {
+// Returns none unless this is a copy whose original is yet to be truncated.
+fn Follower.sight_copy(self, file: LogFile) -> Sighting? {
   // If none of the original has been read, the two may just as well be separate.
-  if file.stat.size > 0 and not @reading().has_fingerprint() { return false }
-  if not @note_copy(file) { return false }
+  if file.stat.size > 0 and not @reading().has_fingerprint() { return none }
+  @truncation.sight(@log, file, @reading())
+}
+
+// The reading goes on in the original, since the copy will lack whatever the node writes before the
+// truncation.
+fn Follower.wait_in_original(edit self, file: LogFile, take sighting: Sighting) {
+  @keep_copy(file, sighting)
 
   // Truncating an empty log may leave no trace, and its copy mustn't excuse a later truncation.
-  if file.stat.size == 0
-      and @pending is some(pending)
-      and Clock.monotonic() >= pending.expected_by {
+  if file.stat.size == 0 and @truncation.is_overdue() {
     @finished.add(file.stat)
-    @pending = none
+    @truncation.drop_copy()
   }
-
-  true
 }
 
-// If the current file begins with all of this one, makes it the pending copy and returns true.
-fn Follower.note_copy(edit self, file: LogFile) -> Bool {
-  if @pending is some(known) and known.saved.seen == file.stat {
-    return known.saved.has_ends_in(@reading())
-  }
-
-  var saved = @open(file)
-  saved.accept_as_copy(file.stat)
-  if not saved.has_every_byte_in(@reading()) { return false }
-
-  // An empty one may only just have been begun. Any other was made by now, whatever it lacks.
-  size_read = @reading().contents.size
-  @pending = PendingCopy {
-    least_size: if file.stat.size == 0 { size_read } else { min(saved.contents.size, size_read) },
-    expected_by: @pending?.expected_by else Clock.monotonic() + copy_patience,
-    saved,
-  }
-
+fn Follower.keep_copy(edit self, file: LogFile, take sighting: Sighting) {
+  @truncation.keep_copy(sighting)
   if @is_previous(file) { @previous = none }
-  true
-}
-
-// Returns none unless this is the pending copy, as it was last seen or with more of it made.
-fn Follower.least_size_of(self, file: LogFile) -> Size? {
-  pending = try @pending
-  seen = try pending.saved.seen
-  is_same = seen == file.stat or seen.is_same_file(file.stat) and seen.size < file.stat.size
-  if is_same { pending.least_size } else { none }
 }
 
 // A copy may only lack lines that were read if it was made before them. Otherwise it's a copy of
 // later contents, and the one that had the rest of these is gone.
 fn Follower.may_resume_in(self, file: LogFile, peek: Peek) -> Bool {
   has_all = file.stat.size >= @reading().contents.size
-  was_seen_earlier = @least_size_of(file) is some(size) and file.stat.size >= size
+  was_seen_earlier = @truncation.least_size_of(file) is some(size) and file.stat.size >= size
   is_earlier = file.stat.size > 0
     and @reading().seen is some(seen)
     and file.stat.modified <= seen.modified
@@ -226,9 +204,8 @@ fn Follower.resume_in(edit self, file: LogFile, listing: [LogFile], is_settled: 
   saved.resume_from(@reading())
   @current = saved
   @stand_in = none
-  @pending = none
   if @is_previous(file) { @previous = none }
-  @may_be_copy_until = if is_settled { none } else { copy_deadline(file) }
+  @truncation = if is_settled { TruncationWait.new() } else { TruncationWait.for_file(file) }
   if is_cut_short { :replaced } else { :moved_on }
 }
 
@@ -277,7 +254,9 @@ fn Follower.pass_over(edit self, files: [LogFile], listing: [LogFile]) {
   for file in reverse files {
     // An empty one only counts where it may have been the copy of what was being read.
     is_harmless = file.stat.size == 0
-      and (@pending is not none or not @reading().has_fingerprint() or @reading().still_has_ends())
+      and (@truncation.has_copy()
+        or not @reading().has_fingerprint()
+        or @reading().still_has_ends())
     if not is_harmless and not @finished.recognize(@log, file, listing) {
       if io.stat(@log.path_of(file.name)) != file.stat { fail Moved {} }
       @doubt.note_skipped_file(file.name)

@@ -10,11 +10,9 @@ import ./follower/ahead { Ahead, Surplus }
 import ./follower/doubt { Doubt }
 import ./follower/gap_wait { GapWait }
 import ./follower/progress { Break, Progress, settling_time }
+import ./follower/truncation_wait { Sighting, TruncationWait, copy_patience }
 import ./log_files { Hole, Log, LogFile, Moved }
 import ./reading { Peek, Reading }
-
-// How long a log may take to be truncated after it has been copied.
-const copy_patience = 3s
 
 // A run that's ending reads up to twice what it had left, and this much more. That lets it catch up
 // with a busy node, without being kept going by one that floods its log.
@@ -27,13 +25,11 @@ pub type Follower {
   previous: Reading? = none,
   ahead: Ahead = Ahead.new(),
   finished: FinishedFiles = FinishedFiles.new(),
-  pending: PendingCopy? = none,
+  truncation: TruncationWait = TruncationWait.new(),
   // The copy of the current file, if that has been removed.
   stand_in: Reading? = none,
   // These are as they were when copies were last looked for.
   newest_rotated: [io.Stat?; 2] = [none, none],
-  // Set while the current file could be a copy whose original has yet to be truncated.
-  may_be_copy_until: MonotonicTime? = none,
   gap: GapWait = GapWait.new(),
   // What was written over other lines, or rescued from a truncation, until it's passed on.
   recovered: List<u8> = [],
@@ -87,10 +83,7 @@ fn Follower.check_nothing_missed(edit self) -> Progress {
 }
 
 fn Follower.is_rotating(self) -> Bool {
-  @log.stat_newest_rotated() != @newest_rotated
-    or @pending is some(pending)
-      and pending.saved.contents.size > 0
-      and Clock.monotonic() < pending.expected_by
+  @log.stat_newest_rotated() != @newest_rotated or @truncation.is_due()
 }
 
 // True if the stream's first bytes include any that follow a loss which has been noticed.
@@ -158,7 +151,7 @@ fn Follower.fail_late_write(edit self) {
 fn Follower.notice_skipped(edit self, listing: [LogFile], passed_count: Size) -> Hole? {
   for index, file in listing[..passed_count] {
     if not @has_unread_bytes(file) { continue }
-    if @least_size_of(file) is none and @finished.recognize(@log, file, listing) { continue }
+    if not @truncation.is_copy(file) and @finished.recognize(@log, file, listing) { continue }
 
     // One that's older than a finished file could only be a copy of that.
     is_older = @finished.find_last(listing) is some(last) and index < last
@@ -212,18 +205,13 @@ fn Follower.advance(edit self) -> Progress {
   @reading().accept(peek)
   if peek.bytes.is_empty() { return @move_to_next_file() }
 
-  // A file that grows once it has been renamed may be having a copy made over it.
-  is_renamed = @reading().origin is :live and newest_rotated.has(peek.stat)
-  if is_renamed or @may_be_copy_until is not none {
-    @may_be_copy_until = Clock.monotonic() + copy_patience
-  }
-
+  @truncation.note_growth(is_renamed: @reading().origin is :live and newest_rotated.has(peek.stat))
   :read(take peek.bytes)
 }
 
 fn Follower.may_have_been_copied(self, peek: Peek) -> Bool {
   not peek.follows_on
-    or @pending is not none
+    or @truncation.has_copy()
     or @reading().origin is :live and not @reading().has_fingerprint()
     or @has_late_write()
 }
@@ -242,7 +230,7 @@ fn Follower.open_oldest(edit self) -> Progress {
   unread = @list_unread() else return :unsettled
   oldest = unread.first() else return :caught_up
   @current = Reading.open(@log, oldest) catch Moved(_) { return :unsettled }
-  @may_be_copy_until = copy_deadline(oldest)
+  @truncation = TruncationWait.for_file(oldest)
   :moved_on
 }
 
@@ -277,7 +265,7 @@ fn Follower.move_to_next_file(edit self) -> Progress {
   }
 
   target = @open(newer[index])
-  if newer[index].is_live() and @is_awaiting_truncation_of(target) {
+  if newer[index].is_live() and @truncation.may_be_original(target, @reading()) {
     @hold_surplus(target, newer)
     return :unsettled
   }
@@ -285,8 +273,7 @@ fn Follower.move_to_next_file(edit self) -> Progress {
   if not @is_done() { return :moved_on }
   if place is none and not newer[0].is_live() { fail Break.outrun }
   if not @ahead.is_next(newer[index]) { @finish_empty(newer[..index]) }
-  @finish(target)
-  @may_be_copy_until = copy_deadline(newer[index])
+  @finish(target, TruncationWait.for_file(newer[index]))
   if place is none { :replaced } else { :moved_on }
 }
 
@@ -305,30 +292,18 @@ fn Follower.go_on_to_removed_next(edit self) -> Progress {
 }
 
 fn Follower.go_on_to_next(edit self, take next: Reading) -> Progress {
-  @finish(next)
-  @may_be_copy_until = none
+  @finish(next, TruncationWait.new())
   :moved_on
 }
 
-fn Follower.finish(edit self, take next: Reading) {
+fn Follower.finish(edit self, take next: Reading, take truncation: TruncationWait) {
   done = replace(edit @current, next) else panic("a file is open")
   @finished.add_read(done)
   if @stand_in.take() is some(saved) { @finished.add_read(saved) }
   if done.contents.size > 0 { @previous = done }
   @doubt.begin_next_file()
   @ahead = Ahead.new()
-  @pending = none
-}
-
-// A live file that repeats the file before it has probably just been copied. If it stays that way,
-// then the node really did write the same lines again.
-fn Follower.is_awaiting_truncation_of(self, live: Reading) -> Bool {
-  deadline = @may_be_copy_until else return false
-  Clock.monotonic() < deadline and @reading().contents.size > 0 and @reading().has_ends_in(live)
-}
-
-fn copy_deadline(file: LogFile) -> MonotonicTime? {
-  if file.is_live() { none } else { Clock.monotonic() + copy_patience }
+  @truncation = truncation
 }
 
 fn Follower.reading(self) -> edit Reading { @current else panic("a file is open") }
