@@ -5,17 +5,19 @@ part of follower
 // Returns none if the reading goes on in the current file.
 fn follow_copies(edit trail: Trail, peek: Peek) -> Progress? {
   // A copy may be made over the previous file at any time, so this has to come before the listing.
-  is_late = has_late_write(trail)
+  is_late = renaming.has_late_write(trail)
   listing = trail.list()
   unread = trail.finished.skip(listing)
   older = unread[..trail.place_in(unread) else unread.size]
   changed = older.filter(file => trail.is_unexplained(file))
-  if is_late and not changed.any(file => trail.is_previous(file)) { fail_late_write(edit trail) }
+  if is_late and not changed.any(file => trail.is_previous(file)) {
+    renaming.fail_late_write(edit trail)
+  }
 
   // While the live file is being read, a file that has its lines is likelier to be its copy.
   needs_proof = trail.is_live_in(listing) and trail.current.has_fingerprint()
   shifted = trail.finished.count_shifted(trail.log, changed, listing, needs_proof)
-  pass_over(edit trail, changed[..shifted], listing)
+  losses.pass_over(edit trail, changed[..shifted], listing)
   trail.finished.note_ages(listing)
 
   // A file that has been removed is read to its end first.
@@ -48,12 +50,12 @@ fn choose_copy(edit trail: Trail, copies: [LogFile], listing: [LogFile], peek: P
       and best == copies.size - 1
       and take sight_copy(trail, file) is some(sighting) {
     wait_in_original(edit trail, file, sighting)
-    pass_over(edit trail, copies[..best], listing)
+    losses.pass_over(edit trail, copies[..best], listing)
     return none
   }
 
   if (is_truncated or may_have_begun_again(trail, file)) and may_resume_in(trail, file, peek) {
-    pass_over(edit trail, copies[..best], listing)
+    losses.pass_over(edit trail, copies[..best], listing)
 
     // Otherwise this may be a copy of the live file as it is now, whose truncation is yet to come.
     is_settled = trail.ahead.next is not none or is_live and trail.current.has_fingerprint()
@@ -61,12 +63,12 @@ fn choose_copy(edit trail: Trail, copies: [LogFile], listing: [LogFile], peek: P
   }
 
   if peek.follows_on and not trail.current.still_has_ends() { fail Moved {} }
-  if copies.any(each => trail.is_previous(each)) and has_late_write(trail) {
-    fail_late_write(edit trail)
+  if copies.any(each => trail.is_previous(each)) and renaming.has_late_write(trail) {
+    renaming.fail_late_write(edit trail)
   }
 
   if not peek.follows_on { fail Break.outrun }
-  pass_over(edit trail, copies, listing)
+  losses.pass_over(edit trail, copies, listing)
   trail.truncation.drop_copy()
   none
 }
@@ -92,7 +94,7 @@ fn adopt_copy(edit trail: Trail, listing: [LogFile]) -> Bool {
   was_seen = trail.truncation.is_copy(copies[best])
   sighting = trail.truncation.sight(trail.log, copies[best], trail.current) else return false
   trail.keep_copy(copies[best], sighting)
-  pass_over(edit trail, copies[..best], listing)
+  losses.pass_over(edit trail, copies[..best], listing)
   trail.let_copy_stand_in()
   not was_seen
 }
@@ -157,7 +159,7 @@ fn may_have_begun_again(trail: Trail, saved: LogFile) -> Bool {
   // If that file has only grown, it's likelier to have had a late write than a copy, unless it was
   // never seen as the live file and it goes on from what was read of the current one.
   may_be_copy = trail.previous?.origin != :live and trail.current.has_fingerprint()
-  not trail.current.is_unchanged() and (may_be_copy or not has_late_write(trail))
+  not trail.current.is_unchanged() and (may_be_copy or not renaming.has_late_write(trail))
 }
 
 // Returns none unless this is a copy whose original is yet to be truncated.
@@ -243,21 +245,4 @@ fn is_holding(trail: Trail, file: Reading, surplus: Surplus) -> Bool {
   file.stat().size >= surplus.end
     and trail.current.has_ends_in(file)
     and file.has_at(surplus.start, surplus.bytes)
-}
-
-// These files have no place in the stream, so unless they were read before, all of it is in doubt.
-fn pass_over(edit trail: Trail, files: [LogFile], listing: [LogFile]) {
-  for file in reverse files {
-    // An empty one only counts where it may have been the copy of what was being read.
-    is_harmless = file.stat.size == 0
-      and (trail.truncation.has_copy()
-        or not trail.current.has_fingerprint()
-        or trail.current.still_has_ends())
-    if not is_harmless and not trail.finished.recognize(trail.log, file, listing) {
-      if io.stat(trail.log.path_of(file.name)) != file.stat { fail Moved {} }
-      trail.doubt.note_skipped_file(file.name)
-    }
-
-    trail.finished.add(file.stat)
-  }
 }

@@ -6,6 +6,8 @@ import io
 import tasks
 import ./contents { chunk_size }
 import ./follower/ahead { Ahead, Surplus }
+import ./follower/losses
+import ./rotation/renaming
 import ./follower/progress { Break, Progress, settling_time }
 import ./follower/trail { Trail }
 import ./follower/truncation_wait { Sighting, TruncationWait, copy_patience }
@@ -43,12 +45,16 @@ pub fn Follower.poll(edit self, is_ending: Bool = false) -> Progress {
     }
   }
 
-  if is_ending and progress is :caught_up { check_nothing_missed(edit trail) } else { progress }
+  if is_ending and progress is :caught_up {
+    losses.check_nothing_missed(edit trail)
+  } else {
+    progress
+  }
 }
 
 // Looks for signs that lines are missing from what has been read, even if the reading has stopped.
 pub fn Follower.look_back(edit self) {
-  if edit @trail is some(trail) { look_back(edit trail) }
+  if edit @trail is some(trail) { losses.look_back(edit trail) }
 }
 
 // True if the stream's first bytes include any that follow a loss which has been noticed.
@@ -80,130 +86,6 @@ fn Follower.open_oldest(edit self) -> Progress {
   :moved_on
 }
 
-// These signs only count at the end, since the lines after them may still give a witness.
-fn check_nothing_missed(edit trail: Trail) -> Progress {
-  if not check_whole(edit trail) { return :unsettled }
-  if trail.doubt.was_replaced { fail Break.replaced }
-  if trail.doubt.skipped_file is some(name) { fail Hole.skipped(name) }
-  files = trail.log.list() else return :unsettled
-  if is_rotating(trail) { return :unsettled }
-  position = trail.place_in(files) else fail Break.replaced
-  if notice_skipped(edit trail, files, position) is some(hole) { fail hole }
-  if notice_unreadable(edit trail) is some(hole) { fail hole }
-  :caught_up
-}
-
-fn is_rotating(trail: Trail) -> Bool {
-  trail.log.stat_newest_rotated() != trail.newest_rotated or trail.truncation.is_due()
-}
-
-// Looks for signs that lines are missing from what has been read, even if the reading has stopped.
-// It waits to see whether a file that looks like a copy has its original truncated.
-fn look_back(edit trail: Trail) {
-  _ = check_whole(edit trail)
-  _ = notice_unreadable(edit trail)
-  deadline = Clock.monotonic() + copy_patience
-  while not trail.doubt.is_total() {
-    is_last_look = Clock.monotonic() >= deadline
-    notice_late_write(edit trail)
-    files = trail.log.list()
-    if files is some(all) and notice_skipped(edit trail, all, count_passed(trail, all)) is none {
-      return
-    }
-
-    if is_last_look { trail.doubt.note_stray_file() } else { _ = tasks.sleep(settling_time) }
-  }
-}
-
-// How many of a listing's files are older than the lines that were read last. Those are in the
-// current file, or in its copy once it has been truncated.
-fn count_passed(trail: Trail, files: [LogFile]) -> Size {
-  position = if trail.current.has_fingerprint() and trail.current.still_has_ends() {
-    trail.position_in(files)
-  } else {
-    files.find_where(
-      file => has_unread_bytes(trail, file) and may_be_copy(trail, file, trail.current)
-    )
-  }
-
-  max(position else 0, trail.finished.find_last(files) else 0)
-}
-
-// Only the ends of the current file are compared at each poll, so this looks for a change between
-// them. Returns false if they have changed too, which is left for the next poll.
-fn check_whole(edit trail: Trail) -> Bool {
-  if trail.current.still_has_every_byte() { return true }
-  if not trail.current.still_has_ends() { return false }
-  trail.doubt.note_overwrite()
-  true
-}
-
-fn has_late_write(trail: Trail) -> Bool {
-  trail.previous is some(previous)
-    and previous.origin is not :copied
-    and previous.has_more()
-    and previous.still_has_ends()
-}
-
-// The place of such lines is known, so they only put the later ones in doubt.
-fn notice_late_write(edit trail: Trail) {
-  previous = trail.previous else return
-  if not has_late_write(trail) or trail.current.overlap_matches(previous) { return }
-  trail.finished.add(previous.stat())
-  trail.doubt.note_late_write()
-}
-
-fn fail_late_write(edit trail: Trail) {
-  trail.doubt.note_late_write()
-  fail Break.late_write
-}
-
-// Looks among a listing's first files. Nothing says where in the stream such a file's lines belong,
-// so all of it is in doubt.
-fn notice_skipped(edit trail: Trail, listing: [LogFile], passed_count: Size) -> Hole? {
-  for index, file in listing[..passed_count] {
-    if not has_unread_bytes(trail, file) { continue }
-    if not trail.truncation.is_copy(file) and trail.finished.recognize(trail.log, file, listing) {
-      continue
-    }
-
-    // One that's older than a finished file could only be a copy of that.
-    is_older = trail.finished.find_last(listing) is some(last) and index < last
-    may_be_copy = if is_older {
-      trail.previous is some(previous) and may_be_copy(trail, file, previous)
-    } else {
-      may_be_copy(trail, file, trail.current)
-    }
-
-    if not may_be_copy { trail.doubt.note_stray_file() }
-    return :skipped(file.name)
-  }
-
-  none
-}
-
-// The same goes for a compressed or dated file, unless it's one that was read under another name.
-fn notice_unreadable(edit trail: Trail) -> Hole? {
-  names = trail.log.list_unreadable()
-  for name in names {
-    was_read = io.stat_no_follow(trail.log.path_of(name)) is some(stat)
-      and (trail.finished.has(stat) or trail.current.is_in(stat))
-    if not was_read { trail.doubt.note_stray_file() }
-  }
-
-  :unreadable(try names.first())
-}
-
-// True if the file agrees with what was read of the original, or has moved since it was listed.
-fn may_be_copy(trail: Trail, file: LogFile, original: Reading) -> Bool {
-  opened = Reading.open(trail.log, file) catch e { return e is Moved(_) }
-  original.overlap_matches(opened)
-}
-
-fn has_unread_bytes(trail: Trail, file: LogFile) -> Bool {
-  file.stat.size > 0 and not trail.finished.has(file.stat)
-}
-
 fn advance(edit trail: Trail) -> Progress {
   if not trail.recovered.is_empty() { return :read(replace(edit trail.recovered, [])) }
   peek = trail.current.peek()
@@ -228,7 +110,7 @@ fn may_have_been_copied(trail: Trail, peek: Peek) -> Bool {
   not peek.follows_on
     or trail.truncation.has_copy()
     or trail.current.origin is :live and not trail.current.has_fingerprint()
-    or has_late_write(trail)
+    or renaming.has_late_write(trail)
 }
 
 fn move_to_next_file(edit trail: Trail) -> Progress {
@@ -253,9 +135,8 @@ fn move_to_next_file(edit trail: Trail) -> Progress {
   index = newer.find_where(file => file.stat.size > 0) else {
     if not trail.current.is_unchanged() { return :moved_on }
     if newer.is_empty() or place is none { return :caught_up }
-    if trail.current.origin is not :copied and trail.stand_in is none {
-      trail.ahead.wait_before(trail.log, newer, edit trail.finished)
-      return :caught_up
+    if renaming.may_node_write_to_current(trail) {
+      return renaming.wait_for_node(edit trail, newer)
     }
 
     newer.size - 1
@@ -267,7 +148,7 @@ fn move_to_next_file(edit trail: Trail) -> Progress {
     return :unsettled
   }
 
-  if not is_done(edit trail) { return :moved_on }
+  if losses.take_last_look(edit trail) is :changed { return :moved_on }
   if place is none and not newer[0].is_live() { fail Break.outrun }
   if not trail.ahead.is_next(newer[index]) {
     for file in newer[..index] { trail.finished.add(file.stat) }
@@ -277,11 +158,9 @@ fn move_to_next_file(edit trail: Trail) -> Progress {
   if place is none { :replaced } else { :moved_on }
 }
 
-fn is_done(edit trail: Trail) -> Bool { check_whole(edit trail) and trail.current.is_unchanged() }
-
 // That file can still be read, though the current one may be a copy of its beginning.
 fn go_on_to_removed_next(edit trail: Trail) -> Progress {
-  if not is_done(edit trail) { return :moved_on }
+  if losses.take_last_look(edit trail) is :changed { return :moved_on }
   var next = trail.ahead.take_next()
   if trail.current.has_every_byte_in(next) { next.resume_from(trail.current) }
   go_on_to_next(edit trail, next)
