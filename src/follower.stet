@@ -4,15 +4,15 @@ part copies
 
 import io
 import tasks
-import ./contents { chunk_size }
-import ./follower/ahead { Ahead, Surplus }
 import ./follower/losses
-import ./rotation/renaming
 import ./follower/progress { Break, Progress, settling_time }
 import ./follower/trail { Trail }
 import ./follower/truncation_wait { Sighting, TruncationWait, copy_patience }
 import ./log_files { Hole, Log, LogFile, Moved }
 import ./reading { Peek, Reading }
+import ./rotation/copying
+import ./rotation/renaming
+import ./rotation/untruncated
 
 // A run that's ending reads up to twice what it had left, and this much more. That lets it catch up
 // with a busy node, without being kept going by one that floods its log.
@@ -123,7 +123,7 @@ fn move_to_next_file(edit trail: Trail) -> Progress {
   place = trail.place_in(unread)
   if trail.gap.wait_out(trail.log, unread, place) is some(progress) { return progress }
   newer = if trail.position_in(unread) is some(index) { unread[index + 1..] } else { unread[..] }
-  if release_surplus(edit trail, newer) is some(progress) { return progress }
+  if untruncated.release_surplus(edit trail, newer) is some(progress) { return progress }
   if trail.ahead.next is some(next)
       and next.file.has_more()
       and not newer.any(file => trail.ahead.is_next(file)) {
@@ -144,8 +144,7 @@ fn move_to_next_file(edit trail: Trail) -> Progress {
 
   target = trail.open(newer[index])
   if newer[index].is_live() and trail.truncation.may_be_original(target, trail.current) {
-    hold_surplus(edit trail, target, newer)
-    return :unsettled
+    return untruncated.wait_in_copy(edit trail, target, newer)
   }
 
   if losses.take_last_look(edit trail) is :changed { return :moved_on }

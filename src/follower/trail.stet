@@ -45,7 +45,7 @@ pub fn Trail.go_on_to(edit self, take next: Reading, take truncation: Truncation
   @doubt.begin_next_file()
 }
 
-// Goes to the same place in a copy of the current file.
+// Goes to the same place in a copy of the current file. It's settled if its truncation is past.
 pub fn Trail.go_to_copy(edit self, file: LogFile, is_settled: Bool) {
   var saved = @open(file)
   saved.resume_from(@current)
