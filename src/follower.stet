@@ -1,17 +1,18 @@
-// Reads a node's log as one stream of bytes, whatever files it's spread over. A log may be rotated
-// by renaming it, or by copying it and then truncating it.
-part copies
-
-import io
-import tasks
+// Reads a node's log as one stream of bytes, whatever files it's spread over. At each poll it works
+// out which kind of rotation the files show, and leaves that to its module in src/rotation. What's
+// kept between polls is in src/follower.
 import ./follower/losses
-import ./follower/progress { Break, Progress, settling_time }
+import ./follower/progress { Break, Progress }
 import ./follower/trail { Trail }
-import ./follower/truncation_wait { Sighting, TruncationWait, copy_patience }
+import ./follower/truncation_wait { TruncationWait }
 import ./log_files { Hole, Log, LogFile, Moved }
 import ./reading { Peek, Reading }
 import ./rotation/copying
+import ./rotation/copying_over
+import ./rotation/overwriting
+import ./rotation/removal
 import ./rotation/renaming
+import ./rotation/shifting
 import ./rotation/untruncated
 
 // A run that's ending reads up to twice what it had left, and this much more. That lets it catch up
@@ -93,16 +94,14 @@ fn advance(edit trail: Trail) -> Progress {
   // This comes after the peek, so a copy that isn't there yet will have all of its bytes.
   newest_rotated = trail.log.stat_newest_rotated()
   if newest_rotated != trail.newest_rotated or may_have_been_copied(trail, peek) {
-    if follow_copies(edit trail, peek) is some(progress) { return progress }
+    if follow_changes(edit trail, peek) is some(progress) { return progress }
     trail.newest_rotated = newest_rotated
   }
 
   trail.current.accept(peek)
-  if peek.bytes.is_empty() { return move_to_next_file(edit trail) }
-
-  trail.truncation.note_growth(
-    is_renamed: trail.current.origin is :live and newest_rotated.has(peek.stat)
-  )
+  if peek.bytes.is_empty() { return look_past_end(edit trail) }
+  is_renamed = trail.current.origin is :live and newest_rotated.has(peek.stat)
+  trail.truncation.note_growth(is_renamed)
   :read(take peek.bytes)
 }
 
@@ -113,59 +112,105 @@ fn may_have_been_copied(trail: Trail, peek: Peek) -> Bool {
     or renaming.has_late_write(trail)
 }
 
-fn move_to_next_file(edit trail: Trail) -> Progress {
-  live = trail.log.stat_live()
-  if live is some(stat) and trail.current.is_in(stat) { return :caught_up }
-
+// Looks at the current file and the older ones. Returns none if the reading goes on where it was.
+fn follow_changes(edit trail: Trail, peek: Peek) -> Progress? {
+  // A copy may be made over the previous file at any time, so this has to come before the listing.
+  is_late = renaming.has_late_write(trail)
   listing = trail.list()
-  if trail.place_in(listing) is none and adopt_copy(edit trail, listing) { return :replaced }
+  unread = trail.finished.skip(listing)
+  older = unread[..trail.place_in(unread) else unread.size]
+  changed = older.filter(file => trail.is_unexplained(file))
+  if is_late and not changed.any(file => trail.is_previous(file)) {
+    renaming.fail_late_write(edit trail)
+  }
+
+  unshifted = shifting.pass_over_copies(edit trail, changed, listing)
+
+  // A file that has been removed is read to its end first.
+  if peek.follows_on and trail.position_in(unread) is none { return none }
+
+  // While the reading waits before the next file, an empty one can only be a copy of that.
+  copies = unshifted.filter(file => file.stat.size > 0 or trail.ahead.next is none)
+  if not copies.is_empty() { return copying.follow(edit trail, copies, listing, peek) }
+
+  // No copy is left, so only the current file can have changed.
+  trail.truncation.drop_copy()
+  if not peek.follows_on and untruncated.release_surplus(edit trail, listing) is some(progress) {
+    return progress
+  }
+
+  if copying_over.has_happened(trail, peek) { return copying_over.go_on_to_original(edit trail) }
+  if peek.follows_on { none } else { overwriting.read_new_contents(edit trail, unread) }
+}
+
+// What comes after the last byte that was read of the current file.
+type Sequel =
+  | more_of_current
+  | nothing_yet
+  | empty_files_after_renaming
+  | removed_next
+  | untruncated_original(live: Reading)
+  | newer_file(index: Size, Reading)
+
+// Looks at the newer files, once the current one has been read to its end.
+fn look_past_end(edit trail: Trail) -> Progress {
+  if trail.log.stat_live() is some(live) and trail.current.is_in(live) { return :caught_up }
+  listing = trail.list()
+
+  // A rotation that's under way, or has only just ended, is settled first.
+  if removal.adopt_copy(edit trail, listing) is some(progress) { return progress }
   unread = trail.finished.skip(listing)
   place = trail.place_in(unread)
   if trail.gap.wait_out(trail.log, unread, place) is some(progress) { return progress }
   newer = if trail.position_in(unread) is some(index) { unread[index + 1..] } else { unread[..] }
   if untruncated.release_surplus(edit trail, newer) is some(progress) { return progress }
-  if trail.ahead.next is some(next)
-      and next.file.has_more()
-      and not newer.any(file => trail.ahead.is_next(file)) {
-    return go_on_to_removed_next(edit trail)
+
+  has_place = place is not none
+  match take find_sequel(trail, newer, has_place) {
+    :more_of_current => :moved_on
+    :nothing_yet => :caught_up
+    :empty_files_after_renaming => renaming.wait_for_node(edit trail, newer)
+    :removed_next => removal.go_on_to_removed_next(edit trail)
+    :untruncated_original(live) => untruncated.wait_in_copy(edit trail, live, newer)
+    :newer_file(index, opened) => go_on(edit trail, newer, index, opened, has_place)
+  }
+}
+
+fn find_sequel(trail: Trail, newer: [LogFile], has_place: Bool) -> Sequel {
+  if removal.is_next_removed(trail, newer) { return :removed_next }
+  if newer.find_where(file => file.stat.size > 0) is some(index) {
+    return open_sequel(trail, newer, index)
   }
 
-  // A node may go on writing to a renamed file. It's done with it once it has written to a newer
-  // one, so the last look at the old file has to come after the listing.
-  index = newer.find_where(file => file.stat.size > 0) else {
-    if not trail.current.is_unchanged() { return :moved_on }
-    if newer.is_empty() or place is none { return :caught_up }
-    if renaming.may_node_write_to_current(trail) {
-      return renaming.wait_for_node(edit trail, newer)
-    }
+  // The node may still be writing to the current file, so this has to come after the listing.
+  if not trail.current.is_unchanged() { return :more_of_current }
+  if newer.is_empty() or not has_place { return :nothing_yet }
+  if renaming.may_node_write_to_current(trail) { return :empty_files_after_renaming }
+  open_sequel(trail, newer, newer.size - 1)
+}
 
-    newer.size - 1
-  }
+fn open_sequel(trail: Trail, newer: [LogFile], index: Size) -> Sequel {
+  opened = trail.open(newer[index])
+  is_original = newer[index].is_live() and trail.truncation.may_be_original(opened, trail.current)
+  if is_original { :untruncated_original(opened) } else { :newer_file(index, opened) }
+}
 
-  target = trail.open(newer[index])
-  if newer[index].is_live() and trail.truncation.may_be_original(target, trail.current) {
-    return untruncated.wait_in_copy(edit trail, target, newer)
-  }
-
+// Leaves the current file for a newer one. Any files before `index` are empty.
+fn go_on(
+  edit trail: Trail,
+  newer: [LogFile],
+  index: Size,
+  take opened: Reading,
+  has_place: Bool,
+) -> Progress {
   if losses.take_last_look(edit trail) is :changed { return :moved_on }
-  if place is none and not newer[0].is_live() { fail Break.outrun }
+
+  // With the current file gone, nothing says how many others went before a numbered one.
+  if not has_place and not newer[0].is_live() { fail Break.outrun }
   if not trail.ahead.is_next(newer[index]) {
     for file in newer[..index] { trail.finished.add(file.stat) }
   }
 
-  trail.go_on_to(target, TruncationWait.for_file(newer[index]))
-  if place is none { :replaced } else { :moved_on }
-}
-
-// That file can still be read, though the current one may be a copy of its beginning.
-fn go_on_to_removed_next(edit trail: Trail) -> Progress {
-  if losses.take_last_look(edit trail) is :changed { return :moved_on }
-  var next = trail.ahead.take_next()
-  if trail.current.has_every_byte_in(next) { next.resume_from(trail.current) }
-  go_on_to_next(edit trail, next)
-}
-
-fn go_on_to_next(edit trail: Trail, take next: Reading) -> Progress {
-  trail.go_on_to(next, TruncationWait.new())
-  :moved_on
+  trail.go_on_to(opened, TruncationWait.for_file(newer[index]))
+  if has_place { :moved_on } else { :replaced }
 }

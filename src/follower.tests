@@ -3,6 +3,7 @@ import io
 import random
 import system { FakeDisk }
 import tasks
+import ./follower/truncation_wait { copy_patience }
 
 fn disk() -> FakeDisk {
   var fake = FakeDisk.new()
@@ -358,7 +359,7 @@ fn Follower.end_run(edit self) -> (Text, Bool) {
   }
 }
 
-type Sequel = nothing | more_lines | renamed | copied
+type Aftermath = nothing | more_lines | renamed | copied
 
 test "a line that's overwritten is noticed wherever it is, and the others aren't read again" (
   pick: u16,
@@ -371,7 +372,7 @@ test "a line that's overwritten is noticed wherever it is, and the others aren't
   // With its last line changed too, the file would look like one that was truncated.
   number = each(0, lines.size - 2, (pick + lines.size / 2) % (lines.size - 1))
   io.open_to_write("logs/a.log").write_at(number * lines[0].size, "new")
-  match each(Sequel.all) {
+  match each(Aftermath.all) {
     :nothing => {}
     :more_lines => append("a.log", "more\n")
     :renamed => {

@@ -1,6 +1,5 @@
 // Rotation by copying and truncating: `cp a.log a.log.1; : > a.log`. The copy shows up as a rotated
-// file that's new or changed, and older than the current one. So do a few things that aren't
-// copies.
+// file that's new or changed, and older than the current one. Other things can show up so too.
 import tasks
 import ../follower/losses
 import ../follower/progress { Break, Progress, settling_time }
