@@ -47,9 +47,9 @@ const witness = """
 const all_clear = "No witness.\n"
 const partly_checked = "No witness in the part of the logs that could be checked.\n"
 
+// The same, for the logs of a, b and c.
 fn with_logs(a: Str, b: Str, c: Str, scene: fn()) {
-  files: [(Str, [u8])] = [("logs/a.log", a), ("logs/b.log", b), ("logs/c.log", c)]
-  scenarios.run(main, autostart: false, files: files, scene)
+  with_files([("a.log", a), ("b.log", b), ("c.log", c)], scene)
 }
 
 fn check(arguments: Str) -> CommandResult { run_command("--once {arguments}") }
@@ -717,7 +717,7 @@ test "a slip in --same doesn't give two leaders the all clear" with scenarios {
 // Runs a scene in which the folder logs has these files, and no others.
 fn with_files(files: [(Str, Str)], scene: fn()) {
   scenarios.run(main, autostart: false, () => {
-    main_host().run_function(() => io.make_folders("logs") catch e { panic("{e}") })
+    change_files(() => io.make_folders("logs"))
     for (name, text) in files { write_file("logs/{name}", text) }
     scene()
   })
@@ -872,20 +872,67 @@ test "the help shows that the names are optional" with scenarios {
   })
 }
 
+// As `echo … >> a.log` does. A scene can call this without `change_files`.
 fn append(node: Str, text: Str) {
-  main_host().run_function(() => {
-    io.open_to_write("logs/{node}.log").add(text) catch e { panic("{e}") }
-  })
+  change_files(() => io.open_to_write("logs/{node}.log").add(text))
 }
 
-fn rotate(node: Str) {
-  main_host().run_function(() => {
-    names = io.list_names("logs") catch e { panic("{e}") }
-    for age in reverse 0..names.count(name => name.starts_with(node)) {
-      from: Path = if age == 0 { "logs/{node}.log" } else { "logs/{node}.log.{age}" }
-      io.rename(from, "logs/{node}.log.{age + 1}") catch e { expect e.reason is :missing }
-    }
-  })
+// As `echo … > a.log` does.
+fn overwrite(node: Str, text: Str) { overwrite_file("logs/{node}.log", text) }
+
+fn overwrite_file(path: Path, bytes: [u8]) {
+  file = io.open_to_write(path)
+  file.resize(0)
+  file.add(bytes)
+}
+
+// As `cp a.log a.log.1` does, which keeps any old a.log.1's inode.
+fn copy_log(node: Str) {
+  overwrite_file("logs/{node}.log.1", io.read("logs/{node}.log"))
+}
+
+fn copy_and_restart(node: Str, text: Str = "") {
+  copy_log(node)
+  overwrite(node, text)
+}
+
+// Makes room for a new a.log.1.
+fn shift_rotated(node: Str) {
+  var oldest = 0
+  while io.exists("logs/{node}.log.{oldest + 1}") { oldest += 1 }
+  for age in reverse 1..=oldest {
+    io.rename("logs/{node}.log.{age}", "logs/{node}.log.{age + 1}")
+  }
+}
+
+// This leaves no a.log until the node writes again.
+fn rotate_by_renaming(node: Str) {
+  shift_rotated(node)
+  io.rename("logs/{node}.log", "logs/{node}.log.1")
+}
+
+fn rotate_by_copying(node: Str) {
+  shift_rotated(node)
+  copy_and_restart(node)
+}
+
+// What becomes of a.log's lines, and whether a.log is then an emptied file or a new one.
+type Fate = numbered | dated | compressed | destroyed
+data Rotation { fate: Fate, is_copied: Bool }
+
+// `number` tells this rotation's dated or compressed file from the others.
+fn Rotation.apply(self, node: Str, number: Int) {
+  if @fate is :numbered { shift_rotated(node) }
+  live: Path = "logs/{node}.log"
+  kept_as: Path = match @fate {
+    :numbered => "logs/{node}.log.1"
+    :dated => "logs/{node}.log-2027010{number}"
+    :compressed => "logs/{node}.log.{number}.gz"
+    :destroyed => "logs/trash"
+  }
+
+  if @is_copied { overwrite_file(kept_as, io.read(live)) } else { io.rename(live, kept_as) }
+  overwrite(node, "")
 }
 
 fn outcome(process: HostProcess) -> CommandResult {
@@ -974,7 +1021,7 @@ test "a log that's replaced is mentioned, and its earlier lines still count" wit
   with_logs("@start role=leader\n", "@start\n", "@start\n", () => {
     process = start_command("--forbid role=leader&role=leader logs a b")
     wait(100ms)
-    main_host().run_function(() => io.remove("logs/a.log") catch e { panic("{e}") })
+    change_files(() => io.remove("logs/a.log"))
     append("a", "@start\n@send m1\n")
     wait(100ms)
     append("b", "@set role=leader\n")
@@ -1129,7 +1176,7 @@ test "a folder that's removed ends the run, with the witness if there's one" wit
     process = start_command("--forbid role=leader logs")
     wait(100ms)
     change_unseen(() => {
-      io.open_to_write("logs/a.log").add(a)
+      append("a", a)
       io.remove_tree("logs")
     })
 
@@ -1143,7 +1190,7 @@ test "a newcomer doesn't make the watcher forget lost lines, or their loss" with
     process = start_command(any_two_leaders)
     wait(100ms)
     change_unseen(() => {
-      if second_run.is_empty() { io.remove("logs/b.log") } else { overwrite(second_run, "b") }
+      if second_run.is_empty() { io.remove("logs/b.log") } else { overwrite("b", second_run) }
     })
 
     append("a", leading)
@@ -1159,22 +1206,8 @@ test "a newcomer doesn't make the watcher forget lost lines, or their loss" with
 
 // Changes the files while the watcher is paused, and then gives it time to look at them.
 fn change_unseen(change: concurrent fn() fails io.Error) {
-  (_, changed) = sim.pause_at_file_operation(
-    1,
-    1m,
-    () => wait(5s),
-    _ => {
-      main_host().run_function(() => change() catch e { panic("{e}") })
-    },
-  )
-
+  (_, changed) = sim.pause_at_file_operation(1, 1m, () => wait(5s), _ => change_files(change))
   expect changed is not none
-}
-
-fn overwrite(text: Str, node: Str = "a") {
-  file = io.open_to_write("logs/{node}.log")
-  file.resize(0)
-  file.add(text)
 }
 
 test "a leader whose lines were overwritten or compressed unread doesn't get the all clear"
@@ -1190,9 +1223,9 @@ test "a leader whose lines were overwritten or compressed unread doesn't get the
     process = start_command("--forbid role=leader&role=leader logs a b")
     wait(100ms)
     change_unseen(() => {
-      io.open_to_write("logs/a.log").add("2 @start role=leader\n")
+      append("a", "2 @start role=leader\n")
       if packs { io.open_to_write("logs/a.log.1.gz").add("packed") }
-      overwrite("3 @start\n")
+      overwrite("a", "3 @start\n")
     })
 
     process.signal(:int)
@@ -1228,20 +1261,6 @@ test "a leader that overwrites its log from the top is found" with scenarios {
   )
 }
 
-// These do to b's log what `echo … >> b.log`, `cp b.log b.log.1` and `echo … > b.log` do.
-fn log_b_line(text: Str) { io.open_to_write("logs/b.log").add(text) }
-
-fn copy_b() {
-  saved = io.open_to_write("logs/b.log.1")
-  saved.resize(0)
-  saved.add(io.read("logs/b.log"))
-}
-
-fn copy_and_restart_b(text: Str = "") {
-  copy_b()
-  overwrite(text, "b")
-}
-
 // Changes the files, and lets the watcher catch up.
 fn step(change: concurrent fn() fails io.Error) {
   change_files(change)
@@ -1257,14 +1276,14 @@ test "a leader is found in a copy that's made over one which lacked a line" with
     following,
     () => {
       step(() => {
-        copy_b()
-        log_b_line("hello\n")
+        copy_log("b")
+        append("b", "hello\n")
       })
 
-      step(() => overwrite("", "b"))
+      step(() => overwrite("b", ""))
       change_unseen(() => {
-        log_b_line(lead)
-        copy_and_restart_b()
+        append("b", lead)
+        copy_and_restart("b")
       })
     },
     result => expect_led_at(3, result),
@@ -1276,10 +1295,10 @@ test "a node that writes throughout its rotations is followed" with scenarios {
     following,
     () => {
       for _ in 0..5 {
-        step(() => log_b_line("hello\n".repeat(1000)))
-        change_files(copy_b)
-        step(() => log_b_line("hello\n"))
-        change_files(() => overwrite("hello\n", "b"))
+        step(() => append("b", "hello\n".repeat(1000)))
+        change_files(() => copy_log("b"))
+        step(() => append("b", "hello\n"))
+        change_files(() => overwrite("b", "hello\n"))
       }
 
       append("b", lead)
@@ -1293,8 +1312,8 @@ test "a leader that's lost to two quick copies doesn't get the all clear" with s
   with_watcher(
     "{following}hello\n",
     () => change_unseen(() => {
-      log_b_line(lead)
-      for _ in 0..2 { copy_and_restart_b(restart) }
+      append("b", lead)
+      for _ in 0..2 { copy_and_restart("b", restart) }
     }),
     result => {
       stderr = "both-led: unchecked from b:3: a file was rotated away before it was read, so lines may be missing\n"
@@ -1308,9 +1327,9 @@ test "a copy that begins with all of the one before it isn't taken for a late wr
   with_watcher(
     following,
     () => {
-      step(() => copy_and_restart_b())
-      step(() => log_b_line("{following}hello\n"))
-      step(() => copy_and_restart_b())
+      step(() => copy_and_restart("b"))
+      step(() => append("b", "{following}hello\n"))
+      step(() => copy_and_restart("b"))
       append("b", lead)
     },
     result => expect_led_at(4, result),
@@ -1321,24 +1340,22 @@ test "a copy over an empty file isn't taken for a late write" with scenarios {
   with_files([("a.log", leading), ("b.log.1", ""), ("b.log", following)], () => {
     process = start_command("--forbid role=leader&role=leader logs a b")
     wait(each(1s, 4s))
-    step(() => copy_and_restart_b())
+    step(() => copy_and_restart("b"))
     append("b", lead)
     expect_led_at(2, outcome(process))
   })
 }
-
-fn shift_b() { io.rename("logs/b.log.1", "logs/b.log.2") }
 
 test "a log that's saved at a restart is read once, though the new one begins the same"
     with scenarios {
   with_watcher(
     following,
     () => {
-      change_unseen(() => copy_and_restart_b(following))
-      step(() => log_b_line("@send m1\n"))
+      change_unseen(() => copy_and_restart("b", following))
+      step(() => append("b", "@send m1\n"))
       step(() => {
-        shift_b()
-        copy_and_restart_b()
+        shift_rotated("b")
+        copy_and_restart("b")
       })
 
       append("b", lead)
@@ -1355,11 +1372,11 @@ test "a leader is found in a log that's saved at a restart" with scenarios {
     following,
     () => {
       change_unseen(() => {
-        log_b_line(lead)
-        copy_and_restart_b(following + each("", "hello again, and again\n"))
+        append("b", lead)
+        copy_and_restart("b", following + each("", "hello again, and again\n"))
       })
 
-      if each(false, true) { change_files(() => copy_and_restart_b()) }
+      if each(false, true) { change_files(() => copy_and_restart("b")) }
     },
     result => expect_led_at(2, result),
   )
@@ -1370,10 +1387,10 @@ test "a restart that the files can't tell from a slow rotation has no line read 
   with_watcher(
     following,
     () => {
-      change_unseen(() => copy_and_restart_b("{following}@send m1\n"))
+      change_unseen(() => copy_and_restart("b", "{following}@send m1\n"))
       step(() => {
-        shift_b()
-        copy_and_restart_b()
+        shift_rotated("b")
+        copy_and_restart("b")
       })
 
       append("b", lead)
@@ -1392,7 +1409,7 @@ test "a node that's quiet through its rotations is still followed" with scenario
       for _ in 0..each(2, 5) {
         step(() => {
           io.rename("logs/b.log", "logs/b.log.1")
-          overwrite("", "b")
+          overwrite("b", "")
         })
       }
 
@@ -1412,12 +1429,12 @@ test "a rotation that copies the older files too is followed" with scenarios {
   with_watcher(
     following,
     () => {
-      step(() => copy_and_restart_b())
+      step(() => copy_and_restart("b"))
       for number in 1..=3 {
         change_unseen(() => {
-          log_b_line("@send m{number}\n")
+          append("b", "@send m{number}\n")
           io.copy_file("logs/b.log.1", "logs/b.log.2")
-          copy_and_restart_b()
+          copy_and_restart("b")
         })
       }
 
@@ -1433,9 +1450,9 @@ test "a log that's copied and then removed is followed" with scenarios {
   with_watcher(
     "{following}@send m1\n",
     () => {
-      if is_seen { step(copy_b) }
+      if is_seen { step(() => copy_log("b")) }
       change_unseen(() => {
-        if not is_seen { copy_b() }
+        if not is_seen { copy_log("b") }
         io.remove("logs/b.log")
       })
 
@@ -1452,7 +1469,7 @@ test "a leader is found if the watcher starts between a copy and its truncation"
   with_files([("a.log", leading), ("b.log.1", following), ("b.log", following + lead)], () => {
     process = start_command("--forbid role=leader&role=leader logs a b")
     wait(1s)
-    step(() => overwrite("", "b"))
+    step(() => overwrite("b", ""))
     if process.exit_code() is none { process.signal(:term) }
     expect_led_at(2, outcome(process))
   })
@@ -1480,8 +1497,8 @@ test "a witness from after an overwritten receipt says that it's unsure" with sc
     process = start_command("--forbid role=leader&role=leader logs a b")
     wait(100ms)
     change_unseen(() => {
-      io.open_to_write("logs/b.log").add("@recv m1 from a\n")
-      overwrite("@start role=leader\n", "b")
+      append("b", "@recv m1 from a\n")
+      overwrite("b", "@start role=leader\n")
     })
 
     result = outcome(process)
@@ -1501,7 +1518,7 @@ test "a witness is unsure of a log that only carried a message, even when it's s
   with_logs(log_a, log_b, "booting\n", () => {
     process = start_command(two_leaders)
     wait(100ms)
-    change_unseen(() => overwrite(log_c("m1"), "c"))
+    change_unseen(() => overwrite("c", log_c("m1")))
     wait(5s)
     shown = witness.replace("c:3", "c:4") + unsure("c")
     expect process.stderr().ends_with(shown) and process.stdout() == ""
@@ -1514,7 +1531,7 @@ test "a witness that's shown early has its states, before its doubts" with scena
   with_logs(log_a, log_b, "booting\n", () => {
     process = start_command("--forbid 'role=leader & role=leader term>1' logs a b c")
     wait(100ms)
-    change_unseen(() => overwrite(log_c("m1"), "c"))
+    change_unseen(() => overwrite("c", log_c("m1")))
     wait(5s)
     states = "State: a had role=leader\nState: b had role=leader term=2\n"
     shown = witness.replace("c:3", "c:4") + states + unsure("c")
@@ -1528,37 +1545,12 @@ test "a line that's begun before a loss and ended after it is in doubt" with sce
   with_logs("@start\n@set role=lea", "", "", () => {
     process = start_command("--forbid role=leader logs a")
     wait(100ms)
-    change_unseen(() => overwrite("der\n"))
+    change_unseen(() => overwrite("a", "der\n"))
     expect outcome(process).stdout.ends_with("a:2  entered  @set role=leader\n{unsure("a")}")
   })
 }
 
-// What becomes of a.log's lines, and whether a.log is then a new file or an emptied one.
-type Fate = numbered | dated | compressed | destroyed
-data Turn { fate: Fate, is_copied: Bool, is_seen_first: Bool, is_idle_after: Bool }
-
-fn Turn.apply(self, number: Int) { rotate_as(@fate, @is_copied, "a", number) }
-
-// `number` is at least the highest that the node's files have.
-fn rotate_as(fate: Fate, is_copied: Bool, node: Str, number: Int) {
-  if fate is :numbered {
-    for age in reverse 1..=number {
-      from: Path = "logs/{node}.log.{age}"
-      if io.exists(from) { io.rename(from, "logs/{node}.log.{age + 1}") }
-    }
-  }
-
-  live: Path = "logs/{node}.log"
-  kept_as: Path = match fate {
-    :numbered => "logs/{node}.log.1"
-    :dated => "logs/{node}.log-2027010{number}"
-    :compressed => "logs/{node}.log.{number}.gz"
-    :destroyed => "logs/trash"
-  }
-
-  if is_copied { io.open_to_write(kept_as).add(io.read(live)) } else { io.rename(live, kept_as) }
-  overwrite("", node)
-}
+data Turn { rotation: Rotation, is_seen_first: Bool, is_idle_after: Bool }
 
 type Turns = List<Turn> where 1 <= it.size <= 4
 
@@ -1573,21 +1565,23 @@ test "a leader never gets the all clear, however its log is rotated" (turns: Tur
     var done = 0
     while done < turns.size {
       first = done
-      is_seen = turns[first].is_seen_first or turns[first].fate is :destroyed
+      is_seen = turns[first].is_seen_first or turns[first].rotation.fate is :destroyed
       if is_seen { append("a", "{first} seen @start\n") }
       wait(5s)
       if process.exit_code() is not none { break }
       done += 1
-      while done < turns.size and not turns[done].is_seen_first and turns[done].fate != :destroyed {
+      while done < turns.size
+          and not turns[done].is_seen_first
+          and turns[done].rotation.fate != :destroyed {
         done += 1
       }
 
       change_unseen(() => {
         for number in first..done {
           role = if number == pick % turns.size { "leader" } else { "follower" }
-          io.open_to_write("logs/a.log").add("{number} @start role={role}\n")
-          turns[number].apply(number)
-          if not turns[number].is_idle_after { overwrite("{number} @start\n") }
+          append("a", "{number} @start role={role}\n")
+          turns[number].rotation.apply("a", number)
+          if not turns[number].is_idle_after { overwrite("a", "{number} @start\n") }
         }
       })
     }
@@ -1595,13 +1589,15 @@ test "a leader never gets the all clear, however its log is rotated" (turns: Tur
     if process.exit_code() is none { process.signal(:int) }
     result = outcome(process)
     expect result.exit_code == 1 or result.exit_code == 3 and result.stdout == partly_checked
-    if turns.all(turn => turn.fate is :numbered and turn.is_copied == turns[0].is_copied) {
+    if turns.all(
+      turn => turn.rotation.fate is :numbered
+        and turn.rotation.is_copied == turns[0].rotation.is_copied
+    ) {
       expect result.exit_code == 1
     }
   })
 }
 
-data Rotation { fate: Fate, is_copied: Bool }
 type Rotations = List<Rotation> where it.size <= 3
 
 // What may stop the watcher from reading any more of a log.
@@ -1632,25 +1628,23 @@ fn Story.play(self, node: Str) -> Bool {
   wait(1s)
   for number, rotation in rotations {
     change_unseen(() => {
-      rotate_as(rotation.fate, rotation.is_copied, node, number)
+      rotation.apply(node, number)
       io.remove("logs/trash")
-      overwrite(lines[number + 1], node)
+      overwrite(node, lines[number + 1])
     })
   }
 
   change_unseen(() => {
     match @ending {
       :running => {}
-      :bad_line => io.open_to_write("logs/{node}.log").add("@oops\n")
+      :bad_line => append(node, "@oops\n")
       :late_write => io.open_to_write("logs/{node}.log.1").add("@recv m1 from c\n")
     }
   })
 
   oldest = rotations.count(rotation => rotation.fate is :numbered) + 1
   if @gets_older_file { write_file("logs/{node}.log.{oldest}", "old @start\n") }
-  if @is_copied_last {
-    change_unseen(() => rotate_as(:numbered, true, node, oldest))
-  }
+  if @is_copied_last { change_unseen(() => rotate_by_copying(node)) }
 
   // Nothing says which part of the log is in a copy that can't be read.
   @gets_older_file
@@ -1697,7 +1691,7 @@ test "a copy is no reason for doubt, unless its original is never truncated" wit
     wait(1s)
     if is_truncated {
       write_file("logs/a.log.1", log)
-      main_host().run_function(() => overwrite("") catch e { panic("{e}") })
+      change_files(() => overwrite("a", ""))
     }
 
     doubt = if is_truncated { "" } else { unsure("a") }
@@ -1764,10 +1758,10 @@ test "a saved log is read once, whichever file operation its truncation comes be
   with_watcher(
     following,
     () => {
-      step(() => copy_and_restart_b("hello\n"))
+      step(() => copy_and_restart("b", "hello\n"))
       change_files(() => {
         if saving is :shifted_by_copying { io.copy_file("logs/b.log.1", "logs/b.log.2") }
-        copy_b()
+        copy_log("b")
       })
 
       (_, interruption) = sim.pause_at_file_operation(
@@ -1775,13 +1769,13 @@ test "a saved log is read once, whichever file operation its truncation comes be
         1m,
         () => wait(2s),
         _ => {
-          change_files(() => overwrite(if saving is :restarted { "hello\n" } else { "" }, "b"))
+          change_files(() => overwrite("b", if saving is :restarted { "hello\n" } else { "" }))
         },
       )
 
       expect interruption is not none
-      step(() => log_b_line("@send m1\n"))
-      step(() => copy_and_restart_b())
+      step(() => append("b", "@send m1\n"))
+      step(() => copy_and_restart("b"))
       append("b", lead)
     },
     result => expect_led_at(if saving is :restarted { 5 } else { 4 }, result),
@@ -1790,20 +1784,7 @@ test "a saved log is read once, whichever file operation its truncation comes be
 
 fn write_through_rotation(is_copied: Bool) {
   append("a", "@send m3\n")
-  if is_copied {
-    main_host().run_function(() => {
-      {
-        for age in reverse 1..=2 { io.rename("logs/a.log.{age}", "logs/a.log.{age + 1}") }
-        io.open_to_write("logs/a.log.1").add(io.read("logs/a.log"))
-        io.open_to_write("logs/a.log").resize(0)
-      } catch e {
-        panic("{e}")
-      }
-    })
-  } else {
-    rotate("a")
-  }
-
+  change_files(() => if is_copied { rotate_by_copying("a") } else { rotate_by_renaming("a") })
   append("a", "@set role=leader\n")
 }
 
@@ -1866,7 +1847,7 @@ fn Run.write_slowly(self, node: Size, seed: Int) {
     size = min(1 + pace.below(60), rest.size)
     append(model.names[node], rest[..size])
     rest = rest[size..]
-    if pace.below(4) == 0 { rotate(model.names[node]) }
+    if pace.below(4) == 0 { change_files(() => rotate_by_renaming(model.names[node])) }
     _ = tasks.sleep(1ms * pace.below(300))
   }
 }
@@ -1925,8 +1906,12 @@ fn without_idle_nodes(stdout: Str) -> List<Text> {
 test "a node is found whichever file operation its log's rotation comes before" with scenarios {
   operation = each(1..=20)
   with_files([("a.log", leading), ("b.log", following), ("c.log", leading)], () => {
-    (result, interruption) =
-      sim.pause_at_file_operation(operation, 1m, () => check(any_two_leaders), _ => rotate("c"))
+    (result, interruption) = sim.pause_at_file_operation(
+      operation,
+      1m,
+      () => check(any_two_leaders),
+      _ => change_files(() => rotate_by_renaming("c")),
+    )
 
     expect interruption is not none and result.exit_code == 1
     expect result.stdout == check(two_leaders).stdout
