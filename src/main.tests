@@ -5,12 +5,16 @@ import random
 import sim
 import system
 import tasks
+import unix
 import server/scenarios {
   CommandResult, HostProcess, main_host, run_command, start_command, wait, write_file,
 }
 import ./model
 
-const two_leaders = "--forbid role=leader&role=leader logs a b c"
+const two_leaders = "--forbid role=leader&role=leader"
+const two_leaders_in_folder = "{two_leaders} logs"
+const two_leaders_of_pair = "{two_leaders} logs a b"
+const two_leaders_of_three = "{two_leaders} logs a b c"
 
 // By the clocks, a resigns five seconds before b takes over.
 const log_a = """
@@ -56,15 +60,15 @@ fn check(arguments: Str) -> CommandResult { run_command("--once {arguments}") }
 
 test "leaders whose times don't overlap could still have coexisted" with scenarios {
   with_logs(log_a, log_b, log_c("m1"), () => {
-    expect check(two_leaders) == CommandResult { exit_code: 1, stdout: witness }
-    expect check("--forbid role=leader&role=leader logs c b a").stdout == witness
-    expect check("--same term {two_leaders}") == CommandResult { stdout: all_clear }
+    expect check(two_leaders_of_three) == CommandResult { exit_code: 1, stdout: witness }
+    expect check("{two_leaders} logs c b a").stdout == witness
+    expect check("--same term {two_leaders_of_three}") == CommandResult { stdout: all_clear }
   })
 }
 
 test "leaders whose times overlap are cleared by a chain of messages" with scenarios {
   with_logs(log_a, log_b.replace("10:00:0", "09:59:5"), log_c("m2"), () => {
-    expect check(two_leaders) == CommandResult { stdout: all_clear }
+    expect check(two_leaders_of_three) == CommandResult { stdout: all_clear }
   })
 }
 
@@ -72,7 +76,7 @@ test "the witness is the same wherever a log was rotated" with scenarios {
   split = each(0, 20, 30, log_a.size)
   with_logs(log_a[split..], log_b, log_c("m1"), () => {
     write_file("logs/a.log.1", log_a[..split])
-    expect check(two_leaders) == CommandResult { exit_code: 1, stdout: witness }
+    expect check(two_leaders_of_three) == CommandResult { exit_code: 1, stdout: witness }
   })
 }
 
@@ -89,7 +93,7 @@ test "a witness names every log, and can't control the terminal" with scenarios 
 
 test "logs that can't be checked to their ends don't get the all clear" with scenarios {
   with_logs("{log_a}@sned m3\n", log_b, log_c("m3"), () => {
-    expect check(two_leaders) == CommandResult {
+    expect check(two_leaders_of_three) == CommandResult {
       exit_code: 3,
       stdout: partly_checked,
       stderr: """
@@ -130,7 +134,7 @@ test "a log with a compressed file gets neither the all clear nor a witness" wit
       stderr = "both-led: unchecked from a:1: {reason}\n"
       expect check_pair() == CommandResult { exit_code: 3, stdout: partly_checked, stderr }
 
-      process = start_command("--forbid role=leader&role=leader logs a b")
+      process = watch_pair()
       wait(100ms)
       process.signal(:int)
       expect outcome(process) == CommandResult { exit_code: 3, stdout: partly_checked, stderr }
@@ -149,12 +153,14 @@ test "files that are dated in digits alone don't make up a witness" with scenari
   })
 }
 
-const logger_leader = "INFO:root:@start role=follower\nINFO:root:@set role=leader term=1\n"
+const elected_with_prefix = "INFO:root:@start role=follower\nINFO:root:@set role=leader term=1\n"
 
-fn check_pair() -> CommandResult { check("--forbid role=leader&role=leader logs a b") }
+fn check_pair() -> CommandResult { check(two_leaders_of_pair) }
+
+fn watch_pair() -> HostProcess { start_command(two_leaders_of_pair) }
 
 test "two leaders are found when a logger's prefix touches their events" with scenarios {
-  with_logs(logger_leader, logger_leader, "", () => {
+  with_logs(elected_with_prefix, elected_with_prefix, "", () => {
     expect check_pair() == CommandResult {
       exit_code: 1,
       stdout: """
@@ -184,7 +190,7 @@ test "each node may have its own prefix, which the witness shows" with scenarios
   b = "b|@start role=follower\nb|@recv m1 from c\nb|@set role=leader\n"
   c = "10:00:00@start role=follower\n10:00:05@recv m1 from a\n10:00:06@send m1 vote\n"
   with_logs(a, b, c, () => {
-    expect check(two_leaders) == CommandResult {
+    expect check(two_leaders_of_three) == CommandResult {
       exit_code: 1,
       stdout: """
         Witness: a and b could have been in the forbidden states together.
@@ -219,10 +225,10 @@ test "an address, a message's text and half a line don't make a leader" with sce
 
 test "a leader on a line with two events doesn't get the all clear" with scenarios {
   (a, b, place) = each(
-    (leading, "{following}@send m1 hi@set role=leader\n\n", "b:2"),
-    (leading, "{following}hello\n@send m1 hi@start role=follower@set term=2\n", "b:3"),
+    (start_leader, "{start_follower}@send m1 hi@set role=leader\n\n", "b:2"),
+    (start_leader, "{start_follower}hello\n@send m1 hi@start role=follower@set term=2\n", "b:3"),
     (
-      "{leading}@set role=follower\n@send m1\n",
+      "{start_leader}@set role=follower\n@send m1\n",
       """
         10:00:01 @start role=follower
         10:00:02 @send h1 ping10:00:02 @recv m1 from a
@@ -240,7 +246,7 @@ test "a leader on a line with two events doesn't get the all clear" with scenari
 }
 
 test "a witness from before a line with two events still counts" with scenarios {
-  with_logs(leading, "{following}@set role=leader\n@send m1 hi@send m2 hi\n", "", () => {
+  with_logs(start_leader, "{start_follower}@set role=leader\n@send m1 hi@send m2 hi\n", "", () => {
     result = check_pair()
     expect result.exit_code == 1 and result.stdout == led_at(2)
   })
@@ -259,7 +265,7 @@ fn led_at(line_number: Int) -> Text {
 
 test "a malformed event that touches its prefix is a bad line" with scenarios {
   a = "INFO:root:@start role=follower\nINFO:root:@recv m1\nINFO:root:@set role=leader\n"
-  with_logs(a, logger_leader, "", () => {
+  with_logs(a, elected_with_prefix, "", () => {
     stderr = "both-led: unchecked from a:2: expected @recv ID from NODE\n"
     expect check_pair() == CommandResult { exit_code: 3, stdout: partly_checked, stderr }
   })
@@ -281,13 +287,13 @@ test "two leaders whose logger quotes its messages don't get the all clear" with
 
 test "an event in the middle of a JSON string is a bad line" with scenarios {
   a = "@start role=follower\n" + `{"level":"info","msg":"node a: @set role=leader"}` + "\n"
-  with_logs(a, logger_leader, "", () => {
+  with_logs(a, elected_with_prefix, "", () => {
     stderr = in_quotes("a:2")
     expect check_pair() == CommandResult { exit_code: 3, stdout: partly_checked, stderr }
   })
 }
 
-const told_by_a = "@start role=follower\n@recv m1 from a\n@set role=leader\n"
+const elected_after_m1 = "@start role=follower\n@recv m1 from a\n@set role=leader\n"
 
 test "a restart that's alone in its quotes doesn't make up a witness" with scenarios {
   a = """
@@ -296,18 +302,18 @@ test "a restart that's alone in its quotes doesn't make up a witness" with scena
     @send m1
 
     """
-  with_logs(a, told_by_a, "", () => {
+  with_logs(a, elected_after_m1, "", () => {
     held = "both-led: unchecked from b:2: no sending of m1 has been reached in a's log\n"
     stderr = in_quotes("a:2") + held
     expect check_pair() == CommandResult { exit_code: 3, stdout: partly_checked, stderr }
   })
 }
 
-const later_leader = "@start role=follower term=0\n@set role=leader term=1\n"
+const elected_in_term_1 = "@start role=follower term=0\n@set role=leader term=1\n"
 
 test "a restart that's alone in its quotes outranks half a line" with scenarios {
   a = "@start role=follower\n@set role=follower" + `{"level":"info","msg":"@start"}` + "\n"
-  with_logs(a, later_leader, "", () => {
+  with_logs(a, elected_in_term_1, "", () => {
     stderr = in_quotes("a:2")
     expect check_pair() == CommandResult { exit_code: 3, stdout: partly_checked, stderr }
   })
@@ -322,7 +328,7 @@ test "text that only looks like a restart in quotes stays plain" with scenarios 
     @send m1
 
     """
-  with_logs(a, told_by_a, "", () => {
+  with_logs(a, elected_after_m1, "", () => {
     expect check_pair() == CommandResult {
       exit_code: 1,
       stdout: """
@@ -343,7 +349,7 @@ test "quotes that don't enclose an event have no effect" with scenarios {
     "a":@set role=leader cmd="put"
 
     """
-  with_logs(a, logger_leader, "", () => {
+  with_logs(a, elected_with_prefix, "", () => {
     expect check_pair() == CommandResult {
       exit_code: 1,
       stdout: """
@@ -362,9 +368,8 @@ fn cleared_without(settings: [Str]) -> CommandResult {
 }
 
 test "the all clear names a misspelt key or value" with scenarios {
-  with_logs(later_leader, later_leader, "", () => {
-    expect check("--forbid role=leader&role=leader --same trem logs a b")
-      == cleared_without(["trem"])
+  with_logs(elected_in_term_1, elected_in_term_1, "", () => {
+    expect check("{two_leaders} --same trem logs a b") == cleared_without(["trem"])
     expect check("--forbid role=Leader&role=Leader logs a b") == cleared_without(["role=Leader"])
   })
 }
@@ -375,7 +380,7 @@ test "the all clear names a value that single quotes have spoiled" with scenario
 }
 
 test "what no log sets is named once, in the order of the command line" with scenarios {
-  with_logs(later_leader, "@start\n@send m1 sent=1\nsaid=1\n", "", () => {
+  with_logs(elected_in_term_1, "@start\n@send m1 sent=1\nsaid=1\n", "", () => {
     forbidden = "b: term=7 sent=1 role!=king said!=1 & role=leader sent=2 role= term=7"
     expect check("--same zone --same said --same term --forbid '{forbidden}' logs a b")
       == cleared_without(["term=7", "sent", "said", "role=", "zone"])
@@ -384,7 +389,7 @@ test "what no log sets is named once, in the order of the command line" with sce
 
 test "a key that quotes a restart doesn't get the all clear in silence" with scenarios {
   key = `"@start"`
-  with_logs(later_leader, "@start\n@set {key}=1\n", "", () => {
+  with_logs(elected_in_term_1, "@start\n@set {key}=1\n", "", () => {
     expect check("--same '{key}' --forbid role=leader logs a") == cleared_without([key])
     expect check("--same '{key}' --forbid role=leader logs a b")
       == CommandResult { exit_code: 3, stdout: partly_checked, stderr: in_quotes("b:2") }
@@ -392,7 +397,7 @@ test "a key that quotes a restart doesn't get the all clear in silence" with sce
 }
 
 test "what no log sets isn't named without the all clear" with scenarios {
-  with_logs(later_leader, "@start\n@oops\n", "", () => {
+  with_logs(elected_in_term_1, "@start\n@oops\n", "", () => {
     stderr = "both-led: unchecked from b:2: expected @start, @set, @send or @recv\n"
     expect check("--forbid error=yes logs a b")
       == CommandResult { exit_code: 3, stdout: partly_checked, stderr }
@@ -425,7 +430,7 @@ test "a rule compares numbers of any length, and its witness shows the values" w
 test "a witness under --same shows the keys that the rule reads, and no others" with scenarios {
   a = "@start role=candidate term=7 voted=a\n@set role=leader\n@set role=follower term=8\n"
   with_logs(a, "@start role=candidate term=7 voted=b\n@set role=leader\n", "", () => {
-    expect check("--forbid role=leader&role=leader --same term logs a b") == CommandResult {
+    expect check("{two_leaders} --same term logs a b") == CommandResult {
       exit_code: 1,
       stdout: """
         Witness: a and b could have been in the forbidden states together.
@@ -637,7 +642,7 @@ test "the all clear covers both sides of a condition, left first" with scenarios
 }
 
 test "a witness from before a hole isn't unsure" with scenarios {
-  with_logs("@send m1\n", later_leader, "", () => {
+  with_logs("@send m1\n", elected_in_term_1, "", () => {
     write_file("logs/a.log.3", "@start role=leader\n")
     write_file("logs/a.log.1", "@set role=follower\n")
     result = check_pair()
@@ -652,15 +657,15 @@ test "a witness from before a hole isn't unsure" with scenarios {
 }
 
 test "a.log.old and a.1.log aren't part of a log" with scenarios {
-  with_logs("@start role=follower\n", later_leader, "", () => {
+  with_logs("@start role=follower\n", elected_in_term_1, "", () => {
     for name in ["a.log.old", "a.1.log"] { write_file("logs/{name}", "@start role=leader\n") }
     expect check_pair() == CommandResult { stdout: all_clear }
   })
 }
 
 test "an id that's reused once the watcher has ended doesn't take its witness back" with scenarios {
-  with_logs("@start role=leader\n@send m1\n", told_by_a, "", () => {
-    process = start_command("--forbid role=leader&role=leader logs a b")
+  with_logs("@start role=leader\n@send m1\n", elected_after_m1, "", () => {
+    process = watch_pair()
     printed = outcome(process)
     append("a", "@start\n@send m1\n")
     wait(5s)
@@ -672,7 +677,7 @@ test "an id that's reused once the watcher has ended doesn't take its witness ba
 test "a reused id leaves no verdict" with scenarios {
   with_logs("{log_a}@start\n@send m1\n", log_b, log_c("m1"), () => {
     stderr = "both-led: a:7: m1 was sent before, and each message needs an id of its own\n"
-    expect check(two_leaders) == CommandResult { exit_code: 2, stderr }
+    expect check(two_leaders_of_three) == CommandResult { exit_code: 2, stderr }
   })
 }
 
@@ -698,8 +703,8 @@ test "a mistake on the command line exits with 2" with scenarios {
 }
 
 test "a second rule is refused, and doesn't silence the first" with scenarios {
-  with_logs(logger_leader, logger_leader, "", () => {
-    result = check("--forbid role=leader&role=leader --forbid role=king logs a b")
+  with_logs(elected_with_prefix, elected_with_prefix, "", () => {
+    result = check("{two_leaders} --forbid role=king logs a b")
     expect result.exit_code == 2 and result.stdout == ""
     expect result.stderr.contains("--forbid was given twice")
   })
@@ -710,7 +715,7 @@ test "a slip in --same doesn't give two leaders the all clear" with scenarios {
   log = "@start role=leader term=1 zone=1\n"
   with_logs(log, log, "@start\n", () => {
     stderr = "both-led: --same: expected one key, but found \"{key}\"\n"
-    expect check("--same '{key}' {two_leaders}") == CommandResult { exit_code: 2, stderr }
+    expect check("--same '{key}' {two_leaders_of_three}") == CommandResult { exit_code: 2, stderr }
   })
 }
 
@@ -723,15 +728,14 @@ fn with_files(files: [(Str, Str)], scene: fn()) {
   })
 }
 
-const any_two_leaders = "--forbid role=leader&role=leader logs"
-const leading = "@start role=leader\n"
-const following = "@start role=follower\n"
+const start_leader = "@start role=leader\n"
+const start_follower = "@start role=follower\n"
 
 test "with no node named, one that nobody hears from isn't forgotten" with scenarios {
   a = "@start role=follower term=1\n@set role=leader\n@send m1 heartbeat\n"
   b = "@start role=follower term=1\n@recv m1 from a\n"
   with_logs(a, b, "@start role=follower term=1\n@set role=leader\n", () => {
-    expect check("--same term {any_two_leaders}") == CommandResult {
+    expect check("--same term {two_leaders_in_folder}") == CommandResult {
       exit_code: 1,
       stdout: """
         Witness: a and c could have been in the forbidden states together.
@@ -744,33 +748,36 @@ test "with no node named, one that nobody hears from isn't forgotten" with scena
         """,
     }
 
-    expect check("--same term {any_two_leaders} a b") == CommandResult { stdout: all_clear }
+    expect check("--same term {two_leaders_in_folder} a b") == CommandResult { stdout: all_clear }
   })
 }
 
 test "other files, hidden ones and subfolders make no node" with scenarios {
   a = "@start role=leader\n@set role=follower\n@send m1\n"
-  with_files([("a.log", a), ("b.log", told_by_a)], () => {
+  with_files([("a.log", a), ("b.log", elected_after_m1)], () => {
     for name in ["c.log.old", ".d.log", "e.txt", "old/f.log", "g.log/g.log", "10:00.log.1/h.log"] {
-      write_file("logs/{name}", leading)
+      write_file("logs/{name}", start_leader)
     }
 
-    expect check(any_two_leaders) == CommandResult { stdout: all_clear }
+    expect check(two_leaders_in_folder) == CommandResult { stdout: all_clear }
   })
 }
 
 test "a copy of a log is another node, and a subfolder with a log's name is none" with scenarios {
-  with_files([("a.log", leading), ("b.log", leading), ("old.log/c.log", leading)], () => {
-    expect check(any_two_leaders) == CommandResult {
-      exit_code: 1,
-      stdout: """
-        Witness: a and b could have been in the forbidden states together.
-          a:1  entered  @start role=leader
-          b:1  entered  @start role=leader
+  with_files(
+    [("a.log", start_leader), ("b.log", start_leader), ("old.log/c.log", start_leader)],
+    () => {
+      expect check(two_leaders_in_folder) == CommandResult {
+        exit_code: 1,
+        stdout: """
+          Witness: a and b could have been in the forbidden states together.
+            a:1  entered  @start role=leader
+            b:1  entered  @start role=leader
 
-        """,
-    }
-  })
+          """,
+      }
+    },
+  )
 }
 
 fn change_files(change: concurrent fn() fails io.Error) {
@@ -778,10 +785,10 @@ fn change_files(change: concurrent fn() fails io.Error) {
 }
 
 test "a leader and a link to its log aren't two leaders" with scenarios {
-  with_files([("a.log", leading), ("b.log", following)], () => {
+  with_files([("a.log", start_leader), ("b.log", start_follower)], () => {
     change_files(() => file_details.make_symlink("a.log", "logs/latest.log"))
     stderr = "both-led: a and latest can't both be nodes, since a.log and latest.log are one file\n"
-    expect check("{any_two_leaders} {each("", "latest b a")}")
+    expect check("{two_leaders_in_folder} {each("", "latest b a")}")
       == CommandResult { exit_code: 2, stderr }
     expect check_pair() == CommandResult { stdout: all_clear }
   })
@@ -796,20 +803,24 @@ test "two nodes that share a file get no verdict, whichever file it is and whene
   is_hard = each(false, true)
   nodes = each("", "z b a")
   occasion = each(Occasion.all)
-  with_files([("a.log.1", leading), ("a.log", "@send m1\n{leading}"), ("b.log", following)], () => {
-    arguments = "{any_two_leaders} {nodes}"
-    is_early = occasion is :before_once | :before_start
-    if is_early { make_link(target, link, is_hard) }
-    process = start_command(if occasion is :before_once { "--once {arguments}" } else { arguments })
-    if not is_early {
-      wait(100ms)
-      make_link(target, link, is_hard)
-      if occasion is :as_it_stops { process.signal(:int) }
-    }
+  with_files(
+    [("a.log.1", start_leader), ("a.log", "@send m1\n{start_leader}"), ("b.log", start_follower)],
+    () => {
+      arguments = "{two_leaders_in_folder} {nodes}"
+      is_early = occasion is :before_once | :before_start
+      if is_early { make_link(target, link, is_hard) }
+      process =
+        start_command(if occasion is :before_once { "--once {arguments}" } else { arguments })
+      if not is_early {
+        wait(100ms)
+        make_link(target, link, is_hard)
+        if occasion is :as_it_stops { process.signal(:int) }
+      }
 
-    stderr = "both-led: a and z can't both be nodes, since {target} and {link} are one file\n"
-    expect outcome(process) == CommandResult { exit_code: 2, stderr }
-  })
+      stderr = "both-led: a and z can't both be nodes, since {target} and {link} are one file\n"
+      expect outcome(process) == CommandResult { exit_code: 2, stderr }
+    },
+  )
 }
 
 fn make_link(target: Text, name: Text, is_hard: Bool) {
@@ -821,7 +832,7 @@ fn make_link(target: Text, name: Text, is_hard: Bool) {
 }
 
 test "a rotated file alone makes a node, and a name may have a dot" with scenarios {
-  with_files([("node.1.log.1", following), ("c.log.1", "{leading}@send m1\n")], () => {
+  with_files([("node.1.log.1", start_follower), ("c.log.1", "{start_leader}@send m1\n")], () => {
     write_file("logs/node.1.log", "@recv m1 from c\n@set role=leader\n")
     expect check("--forbid 'c: role=leader & role=leader' logs") == CommandResult {
       exit_code: 1,
@@ -845,22 +856,26 @@ test "a node that's found but can't be checked takes away the all clear" with sc
     ),
     ("harness.log", "started 2 nodes\n", "harness:2: there are no events"),
   )
-  with_files([("a.log", leading), ("b.log", following), (name, text)], () => {
+  with_files([("a.log", start_leader), ("b.log", start_follower), (name, text)], () => {
     stderr = "both-led: unchecked from {problem}\n"
-    expect check(any_two_leaders) == CommandResult { exit_code: 3, stdout: partly_checked, stderr }
+    expect check(two_leaders_in_folder)
+      == CommandResult { exit_code: 3, stdout: partly_checked, stderr }
   })
 }
 
 test "a log whose name no node may have is refused, unless the nodes are named" with scenarios {
-  with_files([("a.log", leading), ("b.log", following), ("host:80.log", leading)], () => {
-    stderr = "both-led: \"host:80\" can't be a node's name\n"
-    expect check(any_two_leaders) == CommandResult { exit_code: 2, stderr }
-    expect check_pair() == CommandResult { stdout: all_clear }
-  })
+  with_files(
+    [("a.log", start_leader), ("b.log", start_follower), ("host:80.log", start_leader)],
+    () => {
+      stderr = "both-led: \"host:80\" can't be a node's name\n"
+      expect check(two_leaders_in_folder) == CommandResult { exit_code: 2, stderr }
+      expect check_pair() == CommandResult { stdout: all_clear }
+    },
+  )
 }
 
 test "a folder with no log in it is refused" with scenarios {
-  with_files([("a.txt", leading), ("old/a.log", leading)], () => {
+  with_files([("a.txt", start_leader), ("old/a.log", start_leader)], () => {
     stderr = "both-led: the folder has no log in it\n"
     expect check("--forbid role=leader logs") == CommandResult { exit_code: 2, stderr }
   })
@@ -942,7 +957,7 @@ fn outcome(process: HostProcess) -> CommandResult {
 
 test "the witness is printed while the cluster runs" with scenarios {
   with_logs("", "", "", () => {
-    process = start_command(two_leaders)
+    process = start_command(two_leaders_of_three)
     for (node, text) in [("b", log_b), ("a", log_a), ("c", log_c("m1"))] {
       append(node, text)
       wait(100ms)
@@ -961,7 +976,7 @@ test "a signal gets the verdict on all that has been written" with scenarios {
     ("m2", CommandResult { stdout: all_clear }),
   )
   with_logs(log_a, log_b, "", () => {
-    process = start_command(two_leaders)
+    process = start_command(two_leaders_of_three)
     wait(100ms)
     append("c", log_c(heard))
     process.signal(each(:int, :term))
@@ -971,7 +986,7 @@ test "a signal gets the verdict on all that has been written" with scenarios {
 
 test "a witness that a quiet log leaves uncertain is shown once, on standard error" with scenarios {
   with_logs(log_a, log_b, log_c("m1"), () => {
-    process = start_command(two_leaders)
+    process = start_command(two_leaders_of_three)
     wait(5s)
     heading = "both-led: found a witness, but more lines from c could give an earlier one"
     expect process.stderr() == "{heading}\n{witness}" and process.stdout() == ""
@@ -983,7 +998,7 @@ test "a witness that a quiet log leaves uncertain is shown once, on standard err
 test "a witness doesn't wait for a log that's been given up" with scenarios {
   with_logs(log_a, log_b, "{log_c("m1")}@oops\n", () => {
     stderr = "both-led: unchecked from c:4: expected @start, @set, @send or @recv\n"
-    process = start_command(two_leaders)
+    process = start_command(two_leaders_of_three)
     expect outcome(process) == CommandResult { exit_code: 1, stdout: witness, stderr }
   })
 }
@@ -998,7 +1013,7 @@ test "a witness doesn't wait for a quiet log to be compared with what isn't a nu
 
 test "the watcher ends when no log is left to read" with scenarios {
   with_logs("@start\n", "@oops\n", "@oops\n", () => {
-    process = start_command(two_leaders)
+    process = start_command(two_leaders_of_three)
     wait(5s)
     expect process.exit_code() is none
     append("a", "@oops\n")
@@ -1008,7 +1023,7 @@ test "the watcher ends when no log is left to read" with scenarios {
 
 test "a wait is mentioned only if it lasts" with scenarios {
   with_logs("@start\n", "@start\n@recv m1 from a\n@recv m2 from a\n", "@start\n", () => {
-    process = start_command(two_leaders)
+    process = start_command(two_leaders_of_three)
     wait(500ms)
     append("a", "@send m1\n")
     wait(5s)
@@ -1019,7 +1034,7 @@ test "a wait is mentioned only if it lasts" with scenarios {
 
 test "a log that's replaced is mentioned, and its earlier lines still count" with scenarios {
   with_logs("@start role=leader\n", "@start\n", "@start\n", () => {
-    process = start_command("--forbid role=leader&role=leader logs a b")
+    process = watch_pair()
     wait(100ms)
     change_files(() => io.remove("logs/a.log"))
     append("a", "@start\n@send m1\n")
@@ -1042,6 +1057,11 @@ test "a log that's replaced is mentioned, and its earlier lines still count" wit
   })
 }
 
+fn stop_if_running(process: HostProcess, signal: unix.SignalKind = :int) -> CommandResult {
+  if process.exit_code() is none { process.signal(signal) }
+  outcome(process)
+}
+
 fn stopped(process: HostProcess) -> CommandResult {
   expect process.exit_code() is none
   process.signal(:int)
@@ -1049,10 +1069,10 @@ fn stopped(process: HostProcess) -> CommandResult {
 }
 
 test "a log that appears while the watcher follows makes a node" with scenarios {
-  with_files([("b.log", leading), ("c.log", following)], () => {
-    process = start_command(any_two_leaders)
+  with_files([("b.log", start_leader), ("c.log", start_follower)], () => {
+    process = start_command(two_leaders_in_folder)
     wait(5s)
-    append("a", leading)
+    append("a", start_leader)
     wait(each(0s, 5s))
     result = stopped(process)
     expect result.exit_code == 1 and result.stdout == """
@@ -1067,16 +1087,16 @@ test "a log that appears while the watcher follows makes a node" with scenarios 
 
 test "with no node named, a witness is shown early, since a later log may give the first"
     with scenarios {
-  with_files([("a.log", leading), ("b.log", later_leader)], () => {
-    process = start_command(any_two_leaders)
+  with_files([("a.log", start_leader), ("b.log", elected_in_term_1)], () => {
+    process = start_command(two_leaders_in_folder)
     wait(5s)
     heading =
       "both-led: found a witness, but a log that has yet to appear could give an earlier one"
     expect process.stderr() == "{heading}\n{check_pair().stdout}" and process.stdout() == ""
 
-    append("c", leading)
+    append("c", start_leader)
     wait(5s)
-    first = check(two_leaders)
+    first = check(two_leaders_of_three)
     expect first.stdout.starts_with("Witness: a and c ")
       and process.stderr().ends_with(first.stdout)
     expect stopped(process).stdout == first.stdout
@@ -1117,9 +1137,8 @@ test "logs that were given up don't end the run while a later one could give a w
     process = start_command("--forbid '{forbidden}' logs")
     wait(5s)
     expect process.exit_code() is none
-    append("c", "{leading}@send m1\n")
-    if process.exit_code() is none { process.signal(:int) }
-    expect outcome(process).exit_code == 1
+    append("c", "{start_leader}@send m1\n")
+    expect stop_if_running(process).exit_code == 1
   })
 }
 
@@ -1136,7 +1155,7 @@ test "a run that's stopped before its nodes have logs ends as --once would" with
     ("c: role=leader", 1, 2),
     ("role=leader", 1, 3),
   )
-  with_files([("b.log", told_by_a)].first_items(files), () => {
+  with_files([("b.log", elected_after_m1)].first_items(files), () => {
     process = start_command("--forbid '{forbidden}' logs")
     wait(100ms)
     result = stopped(process)
@@ -1161,17 +1180,17 @@ test "a mistake that no further log could mend is refused at once" with scenario
 }
 
 test "a name that no node may have ends the run as soon as its log appears" with scenarios {
-  with_files([("a.log", following)], () => {
+  with_files([("a.log", start_follower)], () => {
     process = start_command("--forbid role=leader logs")
     wait(5s)
-    append("host:80", leading)
+    append("host:80", start_leader)
     stderr = "both-led: \"host:80\" can't be a node's name\n"
     expect outcome(process) == CommandResult { exit_code: 2, stderr }
   })
 }
 
 test "a folder that's removed ends the run, with the witness if there's one" with scenarios {
-  (a, exit_code) = each((following, 3), (leading, 1))
+  (a, exit_code) = each((start_follower, 3), (start_leader, 1))
   with_files([("a.log", "@start\n")], () => {
     process = start_command("--forbid role=leader logs")
     wait(100ms)
@@ -1185,19 +1204,19 @@ test "a folder that's removed ends the run, with the witness if there's one" wit
 }
 
 test "a newcomer doesn't make the watcher forget lost lines, or their loss" with scenarios {
-  (second_run, is_witnessed) = each(("", false), (following, false), (leading, true))
+  (second_run, is_witnessed) = each(("", false), (start_follower, false), (start_leader, true))
   with_files([("b.log", "1 @start role=follower\n")], () => {
-    process = start_command(any_two_leaders)
+    process = start_command(two_leaders_in_folder)
     wait(100ms)
     change_unseen(() => {
       if second_run.is_empty() { io.remove("logs/b.log") } else { overwrite("b", second_run) }
     })
 
-    append("a", leading)
+    append("a", start_leader)
     wait(5s)
     result = stopped(process)
     if is_witnessed {
-      expect result.stdout.ends_with("b:2  entered  {leading}{unsure("b")}")
+      expect result.stdout.ends_with("b:2  entered  {start_leader}{unsure("b")}")
     } else {
       expect result.exit_code == 3 and result.stdout == partly_checked
     }
@@ -1220,7 +1239,7 @@ test "a leader whose lines were overwritten or compressed unread doesn't get the
     ("", true, is_packed),
   )
   with_logs(seen, "@start role=leader\n", "", () => {
-    process = start_command("--forbid role=leader&role=leader logs a b")
+    process = watch_pair()
     wait(100ms)
     change_unseen(() => {
       append("a", "2 @start role=leader\n")
@@ -1237,23 +1256,24 @@ test "a leader whose lines were overwritten or compressed unread doesn't get the
 
 // Lets the watcher read a leading a and this log of b's, and stops it after the steps.
 fn with_watcher(b: Str, steps: fn(), check_result: fn(CommandResult)) {
-  with_files([("a.log", leading), ("b.log", b)], () => {
-    process = start_command("--forbid role=leader&role=leader logs a b")
+  with_files([("a.log", start_leader), ("b.log", b)], () => {
+    process = watch_pair()
     wait(1s)
     steps()
-    if process.exit_code() is none { process.signal(:term) }
-    check_result(outcome(process))
+    check_result(stop_if_running(process, :term))
   })
 }
 
-const lead = "@set role=leader\n"
+const set_leader = "@set role=leader\n"
 
 test "a leader that overwrites its log from the top is found" with scenarios {
   // The old lines that are left mustn't be read again, or m1 would seem to be reused.
-  b = following + "hello\n".repeat(1000) + each("", "@send m1\n")
+  b = start_follower + "hello\n".repeat(1000) + each("", "@send m1\n")
   with_watcher(
     b,
-    () => change_unseen(() => io.open_to_write("logs/b.log").write_at(0, following + lead)),
+    () => change_unseen(
+      () => io.open_to_write("logs/b.log").write_at(0, start_follower + set_leader)
+    ),
     result => {
       expect result.exit_code == 1
       expect result.stdout == led_at(b.count("\n") + 1) + unsure("b")
@@ -1273,7 +1293,7 @@ fn expect_led_at(line_number: Int, result: CommandResult) {
 
 test "a leader is found in a copy that's made over one which lacked a line" with scenarios {
   with_watcher(
-    following,
+    start_follower,
     () => {
       step(() => {
         copy_log("b")
@@ -1282,7 +1302,7 @@ test "a leader is found in a copy that's made over one which lacked a line" with
 
       step(() => overwrite("b", ""))
       change_unseen(() => {
-        append("b", lead)
+        append("b", set_leader)
         copy_and_restart("b")
       })
     },
@@ -1292,7 +1312,7 @@ test "a leader is found in a copy that's made over one which lacked a line" with
 
 test "a node that writes throughout its rotations is followed" with scenarios {
   with_watcher(
-    following,
+    start_follower,
     () => {
       for _ in 0..5 {
         step(() => append("b", "hello\n".repeat(1000)))
@@ -1301,18 +1321,18 @@ test "a node that writes throughout its rotations is followed" with scenarios {
         change_files(() => overwrite("b", "hello\n"))
       }
 
-      append("b", lead)
+      append("b", set_leader)
     },
     result => expect_led_at(5012, result),
   )
 }
 
 test "a leader that's lost to two quick copies doesn't get the all clear" with scenarios {
-  restart = each("", following)
+  restart = each("", start_follower)
   with_watcher(
-    "{following}hello\n",
+    "{start_follower}hello\n",
     () => change_unseen(() => {
-      append("b", lead)
+      append("b", set_leader)
       for _ in 0..2 { copy_and_restart("b", restart) }
     }),
     result => {
@@ -1325,23 +1345,23 @@ test "a leader that's lost to two quick copies doesn't get the all clear" with s
 test "a copy that begins with all of the one before it isn't taken for a late write"
     with scenarios {
   with_watcher(
-    following,
+    start_follower,
     () => {
       step(() => copy_and_restart("b"))
-      step(() => append("b", "{following}hello\n"))
+      step(() => append("b", "{start_follower}hello\n"))
       step(() => copy_and_restart("b"))
-      append("b", lead)
+      append("b", set_leader)
     },
     result => expect_led_at(4, result),
   )
 }
 
 test "a copy over an empty file isn't taken for a late write" with scenarios {
-  with_files([("a.log", leading), ("b.log.1", ""), ("b.log", following)], () => {
-    process = start_command("--forbid role=leader&role=leader logs a b")
+  with_files([("a.log", start_leader), ("b.log.1", ""), ("b.log", start_follower)], () => {
+    process = watch_pair()
     wait(each(1s, 4s))
     step(() => copy_and_restart("b"))
-    append("b", lead)
+    append("b", set_leader)
     expect_led_at(2, outcome(process))
   })
 }
@@ -1349,16 +1369,16 @@ test "a copy over an empty file isn't taken for a late write" with scenarios {
 test "a log that's saved at a restart is read once, though the new one begins the same"
     with scenarios {
   with_watcher(
-    following,
+    start_follower,
     () => {
-      change_unseen(() => copy_and_restart("b", following))
+      change_unseen(() => copy_and_restart("b", start_follower))
       step(() => append("b", "@send m1\n"))
       step(() => {
         shift_rotated("b")
         copy_and_restart("b")
       })
 
-      append("b", lead)
+      append("b", set_leader)
     },
     result => {
       expect_led_at(4, result)
@@ -1369,11 +1389,11 @@ test "a log that's saved at a restart is read once, though the new one begins th
 
 test "a leader is found in a log that's saved at a restart" with scenarios {
   with_watcher(
-    following,
+    start_follower,
     () => {
       change_unseen(() => {
-        append("b", lead)
-        copy_and_restart("b", following + each("", "hello again, and again\n"))
+        append("b", set_leader)
+        copy_and_restart("b", start_follower + each("", "hello again, and again\n"))
       })
 
       if each(false, true) { change_files(() => copy_and_restart("b")) }
@@ -1385,15 +1405,15 @@ test "a leader is found in a log that's saved at a restart" with scenarios {
 test "a restart that the files can't tell from a slow rotation has no line read twice"
     with scenarios {
   with_watcher(
-    following,
+    start_follower,
     () => {
-      change_unseen(() => copy_and_restart("b", "{following}@send m1\n"))
+      change_unseen(() => copy_and_restart("b", "{start_follower}@send m1\n"))
       step(() => {
         shift_rotated("b")
         copy_and_restart("b")
       })
 
-      append("b", lead)
+      append("b", set_leader)
     },
     result => {
       expect result.exit_code == 1 and result.stdout == led_at(3) + unsure("b")
@@ -1404,7 +1424,7 @@ test "a restart that the files can't tell from a slow rotation has no line read 
 test "a node that's quiet through its rotations is still followed" with scenarios {
   leads = each(true, false)
   with_watcher(
-    following,
+    start_follower,
     () => {
       for _ in 0..each(2, 5) {
         step(() => {
@@ -1413,7 +1433,7 @@ test "a node that's quiet through its rotations is still followed" with scenario
         })
       }
 
-      if leads { append("b", lead) }
+      if leads { append("b", set_leader) }
     },
     result => {
       if leads {
@@ -1427,7 +1447,7 @@ test "a node that's quiet through its rotations is still followed" with scenario
 
 test "a rotation that copies the older files too is followed" with scenarios {
   with_watcher(
-    following,
+    start_follower,
     () => {
       step(() => copy_and_restart("b"))
       for number in 1..=3 {
@@ -1438,7 +1458,7 @@ test "a rotation that copies the older files too is followed" with scenarios {
         })
       }
 
-      append("b", lead)
+      append("b", set_leader)
     },
     result => expect_led_at(5, result),
   )
@@ -1448,7 +1468,7 @@ test "a log that's copied and then removed is followed" with scenarios {
   // Unless the copy is seen beside the log, it could be a later file with the same lines.
   is_seen = each(true, false)
   with_watcher(
-    "{following}@send m1\n",
+    "{start_follower}@send m1\n",
     () => {
       if is_seen { step(() => copy_log("b")) }
       change_unseen(() => {
@@ -1456,7 +1476,7 @@ test "a log that's copied and then removed is followed" with scenarios {
         io.remove("logs/b.log")
       })
 
-      append("b", lead)
+      append("b", set_leader)
     },
     result => {
       expect result.exit_code == 1
@@ -1466,18 +1486,20 @@ test "a log that's copied and then removed is followed" with scenarios {
 }
 
 test "a leader is found if the watcher starts between a copy and its truncation" with scenarios {
-  with_files([("a.log", leading), ("b.log.1", following), ("b.log", following + lead)], () => {
-    process = start_command("--forbid role=leader&role=leader logs a b")
-    wait(1s)
-    step(() => overwrite("b", ""))
-    if process.exit_code() is none { process.signal(:term) }
-    expect_led_at(2, outcome(process))
-  })
+  with_files(
+    [("a.log", start_leader), ("b.log.1", start_follower), ("b.log", start_follower + set_leader)],
+    () => {
+      process = watch_pair()
+      wait(1s)
+      step(() => overwrite("b", ""))
+      expect_led_at(2, stop_if_running(process, :term))
+    },
+  )
 }
 
 test "an older file that arrives after its turn takes away the all clear" with scenarios {
   with_logs("@start\n", "@start role=leader\n", "", () => {
-    process = start_command("--forbid role=leader&role=leader logs a b")
+    process = watch_pair()
     wait(100ms)
     write_file("logs/a.log.1", "@start role=leader\n")
     process.signal(:int)
@@ -1494,7 +1516,7 @@ fn unsure(node: Str) -> Text {
 test "a witness from after an overwritten receipt says that it's unsure" with scenarios {
   a = "@start role=leader\n@set role=follower\n@send m1\n"
   with_logs(a, "@start role=follower\n", "", () => {
-    process = start_command("--forbid role=leader&role=leader logs a b")
+    process = watch_pair()
     wait(100ms)
     change_unseen(() => {
       append("b", "@recv m1 from a\n")
@@ -1516,7 +1538,7 @@ test "a witness from after an overwritten receipt says that it's unsure" with sc
 test "a witness is unsure of a log that only carried a message, even when it's shown early"
     with scenarios {
   with_logs(log_a, log_b, "booting\n", () => {
-    process = start_command(two_leaders)
+    process = start_command(two_leaders_of_three)
     wait(100ms)
     change_unseen(() => overwrite("c", log_c("m1")))
     wait(5s)
@@ -1557,7 +1579,7 @@ type Turns = List<Turn> where 1 <= it.size <= 4
 test "a leader never gets the all clear, however its log is rotated" (turns: Turns, pick: u8)
     with scenarios {
   with_logs("", "@start role=leader\n", "", () => {
-    process = start_command("--forbid role=leader&role=leader logs a b")
+    process = watch_pair()
     wait(100ms)
 
     // Destroyed lines leave no trace unless the watcher has seen some of their file, and the new
@@ -1586,8 +1608,7 @@ test "a leader never gets the all clear, however its log is rotated" (turns: Tur
       })
     }
 
-    if process.exit_code() is none { process.signal(:int) }
-    result = outcome(process)
+    result = stop_if_running(process)
     expect result.exit_code == 1 or result.exit_code == 3 and result.stdout == partly_checked
     if turns.all(
       turn => turn.rotation.fate is :numbered
@@ -1684,7 +1705,7 @@ test "a copy is no reason for doubt, unless its original is never truncated" wit
   is_truncated = each(true, false)
   log = "@start role=leader\n"
   with_logs(log, "", "", () => {
-    process = start_command("--forbid role=leader&role=leader logs a b")
+    process = watch_pair()
     wait(100ms)
     write_file("logs/a.log.1", log[..each(3, log.size)])
     append("b", log)
@@ -1756,7 +1777,7 @@ test "a saved log is read once, whichever file operation its truncation comes be
   saving = each(Saving.all)
   operation = each(1..=90)
   with_watcher(
-    following,
+    start_follower,
     () => {
       step(() => copy_and_restart("b", "hello\n"))
       change_files(() => {
@@ -1776,7 +1797,7 @@ test "a saved log is read once, whichever file operation its truncation comes be
       expect interruption is not none
       step(() => append("b", "@send m1\n"))
       step(() => copy_and_restart("b"))
-      append("b", lead)
+      append("b", set_leader)
     },
     result => expect_led_at(if saving is :restarted { 5 } else { 4 }, result),
   )
@@ -1863,8 +1884,7 @@ test "nodes that write and rotate at their own pace give the finished logs' witn
     process = start_command("{drawn.options} logs {drawn.nodes}")
     wait(10ms)
     _ = tasks.map(List.filled_by(node_count, node => node), node => drawn.write_slowly(node, seed))
-    if process.exit_code() is none { process.signal(:int) }
-    live = outcome(process)
+    live = stop_if_running(process)
     expect live.stdout == drawn.expected.stdout and live.exit_code == drawn.expected.exit_code
     expect drawn.check_finished() == drawn.expected
   })
@@ -1905,16 +1925,16 @@ fn without_idle_nodes(stdout: Str) -> List<Text> {
 
 test "a node is found whichever file operation its log's rotation comes before" with scenarios {
   operation = each(1..=20)
-  with_files([("a.log", leading), ("b.log", following), ("c.log", leading)], () => {
+  with_files([("a.log", start_leader), ("b.log", start_follower), ("c.log", start_leader)], () => {
     (result, interruption) = sim.pause_at_file_operation(
       operation,
       1m,
-      () => check(any_two_leaders),
+      () => check(two_leaders_in_folder),
       _ => change_files(() => rotate_by_renaming("c")),
     )
 
     expect interruption is not none and result.exit_code == 1
-    expect result.stdout == check(two_leaders).stdout
+    expect result.stdout == check(two_leaders_of_three).stdout
   })
 }
 
@@ -2001,8 +2021,8 @@ test "with a bad line in one log, the witness comes once the others have gone pa
 
 test "the numbers may end at 0, and a line may be split over three files" with scenarios {
   files = [
-    ("a.log", leading),
-    ("b.log.1", "{following}booting\n@set ro"),
+    ("a.log", start_leader),
+    ("b.log.1", "{start_follower}booting\n@set ro"),
     ("b.log.0", "le=candidate\n@set role=le"),
     ("b.log", "ader\n"),
   ]
@@ -2010,7 +2030,12 @@ test "the numbers may end at 0, and a line may be split over three files" with s
 }
 
 test "a leader after a hole isn't a witness" with scenarios {
-  files = [("a.log", leading), ("b.log.3", following), ("b.log.1", lead), ("b.log", "hello\n")]
+  files = [
+    ("a.log", start_leader),
+    ("b.log.3", start_follower),
+    ("b.log.1", set_leader),
+    ("b.log", "hello\n"),
+  ]
   with_files(files, () => {
     stderr = "both-led: unchecked from b:2: b.log.2 is missing\n"
     expect check_pair() == CommandResult { exit_code: 3, stdout: partly_checked, stderr }
@@ -2035,8 +2060,8 @@ test "a witness of three nodes has each one's state since its last restart" with
 }
 
 test "a tie goes to the witness that's least far into the first log by name" with scenarios {
-  with_logs(leading, leading, leading, () => {
-    expect check(two_leaders) == CommandResult {
+  with_logs(start_leader, start_leader, start_leader, () => {
+    expect check(two_leaders_of_three) == CommandResult {
       exit_code: 1,
       stdout: """
         Witness: b and c could have been in the forbidden states together.
@@ -2050,7 +2075,7 @@ test "a tie goes to the witness that's least far into the first log by name" wit
 }
 
 test "an id that's reused after a restart discredits an earlier witness" with scenarios {
-  with_logs("{leading}@send m1\n{following}@send m1\n", told_by_a, "", () => {
+  with_logs("{start_leader}@send m1\n{start_follower}@send m1\n", elected_after_m1, "", () => {
     stderr = "both-led: a:4: m1 was sent before, and each message needs an id of its own\n"
     expect check_pair() == CommandResult { exit_code: 2, stderr }
   })
@@ -2059,14 +2084,18 @@ test "an id that's reused after a restart discredits an earlier witness" with sc
 test "a leader that's held up by a receipt, or by half a line, isn't a witness" with scenarios {
   (a, b, reason) = each(
     (
-      "{leading}@send m1\n",
-      "{following}@recv m9 from a\n{lead}",
+      "{start_leader}@send m1\n",
+      "{start_follower}@recv m9 from a\n{set_leader}",
       "no sending of m9 has been reached in a's log",
     ),
-    (leading, "{following}@recv m1 from c\n{lead}", "the sender c isn't one of the nodes"),
-    (leading, "{following}@set role=leader", "the line has no end"),
+    (
+      start_leader,
+      "{start_follower}@recv m1 from c\n{set_leader}",
+      "the sender c isn't one of the nodes",
+    ),
+    (start_leader, "{start_follower}@set role=leader", "the line has no end"),
   )
-  with_logs(a, b, "{following}@send m1\n", () => {
+  with_logs(a, b, "{start_follower}@send m1\n", () => {
     stderr = "both-led: unchecked from b:2: {reason}\n"
     expect check_pair() == CommandResult { exit_code: 3, stdout: partly_checked, stderr }
   })
