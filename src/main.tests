@@ -5,58 +5,34 @@ import random
 import sim
 import system
 import tasks
-import unix
-import server/scenarios {
-  CommandResult, HostProcess, main_host, run_command, start_command, wait, write_file,
+import server/scenarios { CommandResult, run_command, start_command, wait, write_file }
+import ./end_to_end/helpers/commands {
+  check, check_pair, expect_led_at, outcome, stop_if_running, stopped, two_leaders,
+  two_leaders_in_folder, two_leaders_of_three, watch_pair, with_watcher,
+}
+import ./end_to_end/helpers/files {
+  Rotation, append, change_files, change_unseen, copy_and_restart, copy_log, overwrite,
+  rotate_by_copying, rotate_by_renaming, shift_rotated, step,
+}
+import ./end_to_end/helpers/samples {
+  all_clear, elected_after_m1, elected_in_term_1, elected_with_prefix, in_quotes, led_at, log_a,
+  log_b, log_c, partly_checked, set_leader, start_follower, start_leader, unsure, witness,
 }
 import ./model
 
-const two_leaders = "--forbid role=leader&role=leader"
-const two_leaders_in_folder = "{two_leaders} logs"
-const two_leaders_of_pair = "{two_leaders} logs a b"
-const two_leaders_of_three = "{two_leaders} logs a b c"
-
-// By the clocks, a resigns five seconds before b takes over.
-const log_a = """
-  10:00:00 @start role=follower
-  10:00:01 @set role=leader term=1
-  10:00:02 @send m1 heartbeat
-  10:00:03 @set role=follower
-  10:00:04 @send m2 resign
-
-  """
-
-const log_b = """
-  10:00:00 @start role=follower
-  10:00:07 timed out
-  10:00:07 @recv m1 from c
-  10:00:08 @set role=leader term=2
-
-  """
-
-// c votes for b when it has heard of the heartbeat, or else of the resignation.
-fn log_c(heard: Str) -> Text {
-  "10:00:00 @start role=follower\n10:00:05 @recv {heard} from a\n10:00:06 @send m1 vote\n"
+// Runs a scene in which the folder logs has these files, and no others.
+pub fn with_files(files: [(Str, Str)], scene: fn()) {
+  scenarios.run(main, autostart: false, () => {
+    change_files(() => io.make_folders("logs"))
+    for (name, text) in files { write_file("logs/{name}", text) }
+    scene()
+  })
 }
-
-const witness = """
-  Witness: a and b could have been in the forbidden states together.
-    a:2  entered  10:00:01 @set role=leader term=1
-    a:3  reached  10:00:02 @send m1 heartbeat
-    b:4  entered  10:00:08 @set role=leader term=2
-    c:3  reached  10:00:06 @send m1 vote
-
-  """
-
-const all_clear = "No witness.\n"
-const partly_checked = "No witness in the part of the logs that could be checked.\n"
 
 // The same, for the logs of a, b and c.
 fn with_logs(a: Str, b: Str, c: Str, scene: fn()) {
   with_files([("a.log", a), ("b.log", b), ("c.log", c)], scene)
 }
-
-fn check(arguments: Str) -> CommandResult { run_command("--once {arguments}") }
 
 test "leaders whose times don't overlap could still have coexisted" with scenarios {
   with_logs(log_a, log_b, log_c("m1"), () => {
@@ -153,12 +129,6 @@ test "files that are dated in digits alone don't make up a witness" with scenari
   })
 }
 
-const elected_with_prefix = "INFO:root:@start role=follower\nINFO:root:@set role=leader term=1\n"
-
-fn check_pair() -> CommandResult { check(two_leaders_of_pair) }
-
-fn watch_pair() -> HostProcess { start_command(two_leaders_of_pair) }
-
 test "two leaders are found when a logger's prefix touches their events" with scenarios {
   with_logs(elected_with_prefix, elected_with_prefix, "", () => {
     expect check_pair() == CommandResult {
@@ -252,17 +222,6 @@ test "a witness from before a line with two events still counts" with scenarios 
   })
 }
 
-// The witness of a's first line, and of b's `@set role=leader`.
-fn led_at(line_number: Int) -> Text {
-  place = "b:{line_number}"
-  """
-    Witness: a and b could have been in the forbidden states together.
-      {"a:1".pad_end(place.size)}  entered  @start role=leader
-      {place}  entered  @set role=leader
-
-    """
-}
-
 test "a malformed event that touches its prefix is a bad line" with scenarios {
   a = "INFO:root:@start role=follower\nINFO:root:@recv m1\nINFO:root:@set role=leader\n"
   with_logs(a, elected_with_prefix, "", () => {
@@ -270,8 +229,6 @@ test "a malformed event that touches its prefix is a bad line" with scenarios {
     expect check_pair() == CommandResult { exit_code: 3, stdout: partly_checked, stderr }
   })
 }
-
-fn in_quotes(place: Str) -> Text { "both-led: unchecked from {place}: the event is in quotes\n" }
 
 test "two leaders whose logger quotes its messages don't get the all clear" with scenarios {
   log = """
@@ -293,8 +250,6 @@ test "an event in the middle of a JSON string is a bad line" with scenarios {
   })
 }
 
-const elected_after_m1 = "@start role=follower\n@recv m1 from a\n@set role=leader\n"
-
 test "a restart that's alone in its quotes doesn't make up a witness" with scenarios {
   a = """
     @start role=leader
@@ -308,8 +263,6 @@ test "a restart that's alone in its quotes doesn't make up a witness" with scena
     expect check_pair() == CommandResult { exit_code: 3, stdout: partly_checked, stderr }
   })
 }
-
-const elected_in_term_1 = "@start role=follower term=0\n@set role=leader term=1\n"
 
 test "a restart that's alone in its quotes outranks half a line" with scenarios {
   a = "@start role=follower\n@set role=follower" + `{"level":"info","msg":"@start"}` + "\n"
@@ -719,18 +672,6 @@ test "a slip in --same doesn't give two leaders the all clear" with scenarios {
   })
 }
 
-// Runs a scene in which the folder logs has these files, and no others.
-fn with_files(files: [(Str, Str)], scene: fn()) {
-  scenarios.run(main, autostart: false, () => {
-    change_files(() => io.make_folders("logs"))
-    for (name, text) in files { write_file("logs/{name}", text) }
-    scene()
-  })
-}
-
-const start_leader = "@start role=leader\n"
-const start_follower = "@start role=follower\n"
-
 test "with no node named, one that nobody hears from isn't forgotten" with scenarios {
   a = "@start role=follower term=1\n@set role=leader\n@send m1 heartbeat\n"
   b = "@start role=follower term=1\n@recv m1 from a\n"
@@ -778,10 +719,6 @@ test "a copy of a log is another node, and a subfolder with a log's name is none
       }
     },
   )
-}
-
-fn change_files(change: concurrent fn() fails io.Error) {
-  main_host().run_function(() => change() catch e { panic("{e}") })
 }
 
 test "a leader and a link to its log aren't two leaders" with scenarios {
@@ -887,74 +824,6 @@ test "the help shows that the names are optional" with scenarios {
   })
 }
 
-// As `echo … >> a.log` does. A scene can call this without `change_files`.
-fn append(node: Str, text: Str) {
-  change_files(() => io.open_to_write("logs/{node}.log").add(text))
-}
-
-// As `echo … > a.log` does.
-fn overwrite(node: Str, text: Str) { overwrite_file("logs/{node}.log", text) }
-
-fn overwrite_file(path: Path, bytes: [u8]) {
-  file = io.open_to_write(path)
-  file.resize(0)
-  file.add(bytes)
-}
-
-// As `cp a.log a.log.1` does, which keeps any old a.log.1's inode.
-fn copy_log(node: Str) {
-  overwrite_file("logs/{node}.log.1", io.read("logs/{node}.log"))
-}
-
-fn copy_and_restart(node: Str, text: Str = "") {
-  copy_log(node)
-  overwrite(node, text)
-}
-
-// Makes room for a new a.log.1.
-fn shift_rotated(node: Str) {
-  var oldest = 0
-  while io.exists("logs/{node}.log.{oldest + 1}") { oldest += 1 }
-  for age in reverse 1..=oldest {
-    io.rename("logs/{node}.log.{age}", "logs/{node}.log.{age + 1}")
-  }
-}
-
-// This leaves no a.log until the node writes again.
-fn rotate_by_renaming(node: Str) {
-  shift_rotated(node)
-  io.rename("logs/{node}.log", "logs/{node}.log.1")
-}
-
-fn rotate_by_copying(node: Str) {
-  shift_rotated(node)
-  copy_and_restart(node)
-}
-
-// What becomes of a.log's lines, and whether a.log is then an emptied file or a new one.
-type Fate = numbered | dated | compressed | destroyed
-data Rotation { fate: Fate, is_copied: Bool }
-
-// `number` tells this rotation's dated or compressed file from the others.
-fn Rotation.apply(self, node: Str, number: Int) {
-  if @fate is :numbered { shift_rotated(node) }
-  live: Path = "logs/{node}.log"
-  kept_as: Path = match @fate {
-    :numbered => "logs/{node}.log.1"
-    :dated => "logs/{node}.log-2027010{number}"
-    :compressed => "logs/{node}.log.{number}.gz"
-    :destroyed => "logs/trash"
-  }
-
-  if @is_copied { overwrite_file(kept_as, io.read(live)) } else { io.rename(live, kept_as) }
-  overwrite(node, "")
-}
-
-fn outcome(process: HostProcess) -> CommandResult {
-  exit_code = process.wait_for_exit(10s) else panic("it's still running")
-  CommandResult { exit_code, stdout: process.stdout(), stderr: process.stderr() }
-}
-
 test "the witness is printed while the cluster runs" with scenarios {
   with_logs("", "", "", () => {
     process = start_command(two_leaders_of_three)
@@ -1055,17 +924,6 @@ test "a log that's replaced is mentioned, and its earlier lines still count" wit
         """,
     }
   })
-}
-
-fn stop_if_running(process: HostProcess, signal: unix.SignalKind = :int) -> CommandResult {
-  if process.exit_code() is none { process.signal(signal) }
-  outcome(process)
-}
-
-fn stopped(process: HostProcess) -> CommandResult {
-  expect process.exit_code() is none
-  process.signal(:int)
-  outcome(process)
 }
 
 test "a log that appears while the watcher follows makes a node" with scenarios {
@@ -1223,12 +1081,6 @@ test "a newcomer doesn't make the watcher forget lost lines, or their loss" with
   })
 }
 
-// Changes the files while the watcher is paused, and then gives it time to look at them.
-fn change_unseen(change: concurrent fn() fails io.Error) {
-  (_, changed) = sim.pause_at_file_operation(1, 1m, () => wait(5s), _ => change_files(change))
-  expect changed is not none
-}
-
 test "a leader whose lines were overwritten or compressed unread doesn't get the all clear"
     with scenarios {
   is_replaced = "the log was replaced, so earlier lines may be missing"
@@ -1254,18 +1106,6 @@ test "a leader whose lines were overwritten or compressed unread doesn't get the
   })
 }
 
-// Lets the watcher read a leading a and this log of b's, and stops it after the steps.
-fn with_watcher(b: Str, steps: fn(), check_result: fn(CommandResult)) {
-  with_files([("a.log", start_leader), ("b.log", b)], () => {
-    process = watch_pair()
-    wait(1s)
-    steps()
-    check_result(stop_if_running(process, :term))
-  })
-}
-
-const set_leader = "@set role=leader\n"
-
 test "a leader that overwrites its log from the top is found" with scenarios {
   // The old lines that are left mustn't be read again, or m1 would seem to be reused.
   b = start_follower + "hello\n".repeat(1000) + each("", "@send m1\n")
@@ -1279,16 +1119,6 @@ test "a leader that overwrites its log from the top is found" with scenarios {
       expect result.stdout == led_at(b.count("\n") + 1) + unsure("b")
     },
   )
-}
-
-// Changes the files, and lets the watcher catch up.
-fn step(change: concurrent fn() fails io.Error) {
-  change_files(change)
-  wait(1s)
-}
-
-fn expect_led_at(line_number: Int, result: CommandResult) {
-  expect result == CommandResult { exit_code: 1, stdout: led_at(line_number) }
 }
 
 test "a leader is found in a copy that's made over one which lacked a line" with scenarios {
@@ -1507,10 +1337,6 @@ test "an older file that arrives after its turn takes away the all clear" with s
     stderr = "both-led: unchecked from a:2: {reason}\n"
     expect outcome(process) == CommandResult { exit_code: 3, stdout: partly_checked, stderr }
   })
-}
-
-fn unsure(node: Str) -> Text {
-  "Unsure: lines may be missing from {node}'s log, so this witness may be false.\n"
 }
 
 test "a witness from after an overwritten receipt says that it's unsure" with scenarios {
