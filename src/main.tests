@@ -5,7 +5,7 @@ import random
 import sim
 import system
 import tasks
-import server/scenarios { CommandResult, run_command, start_command, wait, write_file }
+import server/scenarios { CommandResult, start_command, wait, write_file }
 import ./end_to_end/helpers/commands {
   check, check_pair, expect_led_at, outcome, stop_if_running, stopped, two_leaders,
   two_leaders_in_folder, two_leaders_of_three, watch_pair, with_watcher,
@@ -15,8 +15,8 @@ import ./end_to_end/helpers/files {
   rotate_by_copying, rotate_by_renaming, shift_rotated, step,
 }
 import ./end_to_end/helpers/samples {
-  all_clear, elected_after_m1, elected_in_term_1, elected_with_prefix, in_quotes, led_at, log_a,
-  log_b, log_c, partly_checked, set_leader, start_follower, start_leader, unsure, witness,
+  all_clear, elected_after_m1, elected_in_term_1, in_quotes, led_at, log_a, log_b, log_c,
+  partly_checked, set_leader, start_follower, start_leader, unsure, witness,
 }
 import ./model
 
@@ -30,22 +30,8 @@ pub fn with_files(files: [(Str, Str)], scene: fn()) {
 }
 
 // The same, for the logs of a, b and c.
-fn with_logs(a: Str, b: Str, c: Str, scene: fn()) {
+pub fn with_logs(a: Str, b: Str, c: Str, scene: fn()) {
   with_files([("a.log", a), ("b.log", b), ("c.log", c)], scene)
-}
-
-test "leaders whose times don't overlap could still have coexisted" with scenarios {
-  with_logs(log_a, log_b, log_c("m1"), () => {
-    expect check(two_leaders_of_three) == CommandResult { exit_code: 1, stdout: witness }
-    expect check("{two_leaders} logs c b a").stdout == witness
-    expect check("--same term {two_leaders_of_three}") == CommandResult { stdout: all_clear }
-  })
-}
-
-test "leaders whose times overlap are cleared by a chain of messages" with scenarios {
-  with_logs(log_a, log_b.replace("10:00:0", "09:59:5"), log_c("m2"), () => {
-    expect check(two_leaders_of_three) == CommandResult { stdout: all_clear }
-  })
 }
 
 test "the witness is the same wherever a log was rotated" with scenarios {
@@ -53,32 +39,6 @@ test "the witness is the same wherever a log was rotated" with scenarios {
   with_logs(log_a[split..], log_b, log_c("m1"), () => {
     write_file("logs/a.log.1", log_a[..split])
     expect check(two_leaders_of_three) == CommandResult { exit_code: 1, stdout: witness }
-  })
-}
-
-test "a witness names every log, and can't control the terminal" with scenarios {
-  with_logs("\u{1b}[2J\t@start role=leader\r\n", "@start\n", "@start\n", () => {
-    expect check("--forbid a:role=leader logs a b").stdout == """
-      Witness: a was in the forbidden state.
-        a:1  entered  \u{fffd}[2J @start role=leader
-        b    before its first event
-
-      """
-  })
-}
-
-test "logs that can't be checked to their ends don't get the all clear" with scenarios {
-  with_logs("{log_a}@sned m3\n", log_b, log_c("m3"), () => {
-    expect check(two_leaders_of_three) == CommandResult {
-      exit_code: 3,
-      stdout: partly_checked,
-      stderr: """
-        both-led: unchecked from a:6: expected @start, @set, @send or @recv
-        both-led: unchecked from b:3: no sending of m1 has been reached in c's log
-        both-led: unchecked from c:2: no sending of m3 has been reached in a's log
-
-        """,
-    }
   })
 }
 
@@ -126,192 +86,6 @@ test "files that are dated in digits alone don't make up a witness" with scenari
     reason = "a.log.20270107 seems to be part of the log, but can't be read as one"
     stderr = "both-led: unchecked from a:1: {reason}\n"
     expect check_pair() == CommandResult { exit_code: 3, stdout: partly_checked, stderr }
-  })
-}
-
-test "two leaders are found when a logger's prefix touches their events" with scenarios {
-  with_logs(elected_with_prefix, elected_with_prefix, "", () => {
-    expect check_pair() == CommandResult {
-      exit_code: 1,
-      stdout: """
-        Witness: a and b could have been in the forbidden states together.
-          a:2  entered  INFO:root:@set role=leader term=1
-          b:2  entered  INFO:root:@set role=leader term=1
-
-        """,
-    }
-  })
-}
-
-test "messages that touch their prefix keep two leaders apart" with scenarios {
-  a = "INFO:root:@start role=leader\nINFO:root:@set role=follower\nINFO:root:@send m1\n"
-  b = "INFO:root:@start role=follower\nINFO:root:@recv m1 from a\nINFO:root:@start role=leader\n"
-  with_logs(a, b, "", () => { expect check_pair() == CommandResult { stdout: all_clear } })
-}
-
-test "each node may have its own prefix, which the witness shows" with scenarios {
-  a = """
-    [10:00]@start role=follower
-    [10:01]@set role=leader
-    [10:02]@send m1 heartbeat
-    [10:03]@set role=follower
-
-    """
-  b = "b|@start role=follower\nb|@recv m1 from c\nb|@set role=leader\n"
-  c = "10:00:00@start role=follower\n10:00:05@recv m1 from a\n10:00:06@send m1 vote\n"
-  with_logs(a, b, c, () => {
-    expect check(two_leaders_of_three) == CommandResult {
-      exit_code: 1,
-      stdout: """
-        Witness: a and b could have been in the forbidden states together.
-          a:2  entered  [10:01]@set role=leader
-          a:3  reached  [10:02]@send m1 heartbeat
-          b:3  entered  b|@set role=leader
-          c:3  reached  10:00:06@send m1 vote
-
-        """,
-    }
-  })
-}
-
-test "an address, a message's text and half a line don't make a leader" with scenarios {
-  a = """
-    INFO:root:@start role=follower
-    INFO:root:mail ann@set.example role=leader
-    INFO:root:ops@settings role=leader
-    INFO:root:@send m1 to ann@set.example and @all @sender
-    INFO:root:@send m2 hi@set role=leaderINFO:root:@start role=follower
-
-    """
-  with_logs(a, "INFO:root:@start role=leader\nINFO:root:@recv m1 from a\n", "", () => {
-    expect check_pair() == CommandResult { stdout: all_clear }
-
-    write_file("logs/a.log", a.replace("to ann@set.example", "relay x@set role=leader"))
-    result = check_pair()
-    expect result.exit_code == 3 and result.stdout == partly_checked
-    expect result.stderr.contains("a:4: the line has two events")
-  })
-}
-
-test "a leader on a line with two events doesn't get the all clear" with scenarios {
-  (a, b, place) = each(
-    (start_leader, "{start_follower}@send m1 hi@set role=leader\n\n", "b:2"),
-    (start_leader, "{start_follower}hello\n@send m1 hi@start role=follower@set term=2\n", "b:3"),
-    (
-      "{start_leader}@set role=follower\n@send m1\n",
-      """
-        10:00:01 @start role=follower
-        10:00:02 @send h1 ping10:00:02 @recv m1 from a
-
-        10:00:03 @set role=leader
-
-        """,
-      "b:2",
-    ),
-  )
-  with_logs(a, b, "", () => {
-    stderr = "both-led: unchecked from {place}: the line has two events\n"
-    expect check_pair() == CommandResult { exit_code: 3, stdout: partly_checked, stderr }
-  })
-}
-
-test "a witness from before a line with two events still counts" with scenarios {
-  with_logs(start_leader, "{start_follower}@set role=leader\n@send m1 hi@send m2 hi\n", "", () => {
-    result = check_pair()
-    expect result.exit_code == 1 and result.stdout == led_at(2)
-  })
-}
-
-test "a malformed event that touches its prefix is a bad line" with scenarios {
-  a = "INFO:root:@start role=follower\nINFO:root:@recv m1\nINFO:root:@set role=leader\n"
-  with_logs(a, elected_with_prefix, "", () => {
-    stderr = "both-led: unchecked from a:2: expected @recv ID from NODE\n"
-    expect check_pair() == CommandResult { exit_code: 3, stdout: partly_checked, stderr }
-  })
-}
-
-test "two leaders whose logger quotes its messages don't get the all clear" with scenarios {
-  log = """
-    level=INFO msg="@start role=follower"
-    level=INFO msg="@set role=leader"
-
-    """
-  with_logs(log, log, "", () => {
-    stderr = in_quotes("a:1") + in_quotes("b:1")
-    expect check_pair() == CommandResult { exit_code: 3, stdout: partly_checked, stderr }
-  })
-}
-
-test "an event in the middle of a JSON string is a bad line" with scenarios {
-  a = "@start role=follower\n" + `{"level":"info","msg":"node a: @set role=leader"}` + "\n"
-  with_logs(a, elected_with_prefix, "", () => {
-    stderr = in_quotes("a:2")
-    expect check_pair() == CommandResult { exit_code: 3, stdout: partly_checked, stderr }
-  })
-}
-
-test "a restart that's alone in its quotes doesn't make up a witness" with scenarios {
-  a = """
-    @start role=leader
-    level=INFO msg="@start"
-    @send m1
-
-    """
-  with_logs(a, elected_after_m1, "", () => {
-    held = "both-led: unchecked from b:2: no sending of m1 has been reached in a's log\n"
-    stderr = in_quotes("a:2") + held
-    expect check_pair() == CommandResult { exit_code: 3, stdout: partly_checked, stderr }
-  })
-}
-
-test "a restart that's alone in its quotes outranks half a line" with scenarios {
-  a = "@start role=follower\n@set role=follower" + `{"level":"info","msg":"@start"}` + "\n"
-  with_logs(a, elected_in_term_1, "", () => {
-    stderr = in_quotes("a:2")
-    expect check_pair() == CommandResult { exit_code: 3, stdout: partly_checked, stderr }
-  })
-}
-
-test "text that only looks like a restart in quotes stays plain" with scenarios {
-  a = """
-    @start role=leader
-    mail to="ann@start.example"
-    msg="@starting"
-    "x" y@start"
-    @send m1
-
-    """
-  with_logs(a, elected_after_m1, "", () => {
-    expect check_pair() == CommandResult {
-      exit_code: 1,
-      stdout: """
-        Witness: a and b could have been in the forbidden states together.
-          a:1  entered  @start role=leader
-          a:5  reached  @send m1
-          b:3  entered  @set role=leader
-
-        """,
-    }
-  })
-}
-
-test "quotes that don't enclose an event have no effect" with scenarios {
-  a = """
-    "a":@start role=follower
-    "a":@send m1 say "hi@start role=follower
-    "a":@set role=leader cmd="put"
-
-    """
-  with_logs(a, elected_with_prefix, "", () => {
-    expect check_pair() == CommandResult {
-      exit_code: 1,
-      stdout: """
-        Witness: a and b could have been in the forbidden states together.
-          a:3  entered  "a":@set role=leader cmd="put"
-          b:2  entered  INFO:root:@set role=leader term=1
-
-        """,
-    }
   })
 }
 
@@ -616,62 +390,6 @@ test "a.log.old and a.1.log aren't part of a log" with scenarios {
   })
 }
 
-test "an id that's reused once the watcher has ended doesn't take its witness back" with scenarios {
-  with_logs("@start role=leader\n@send m1\n", elected_after_m1, "", () => {
-    process = watch_pair()
-    printed = outcome(process)
-    append("a", "@start\n@send m1\n")
-    wait(5s)
-    expect printed.exit_code == 1 and outcome(process) == printed
-    expect check_pair().exit_code == 2
-  })
-}
-
-test "a reused id leaves no verdict" with scenarios {
-  with_logs("{log_a}@start\n@send m1\n", log_b, log_c("m1"), () => {
-    stderr = "both-led: a:7: m1 was sent before, and each message needs an id of its own\n"
-    expect check(two_leaders_of_three) == CommandResult { exit_code: 2, stderr }
-  })
-}
-
-test "a mistake on the command line exits with 2" with scenarios {
-  with_logs("", "", "", () => {
-    for (arguments, message) in [
-      ("--forbid x=1 logs a a", "a is listed twice"),
-      ("--forbid x=1 logs logs/a.log", "\"logs/a.log\" can't be a node's name"),
-      ("--forbid x=1&x=1 logs a", "--forbid: each part needs a node of its own"),
-      ("--forbid x=1 nowhere a", "\"nowhere\": no such file or folder"),
-      (
-        "--forbid x=1&last<=commit logs a b",
-        "--forbid: expected a whole number or first.KEY on the right of last<=commit",
-      ),
-      ("--forbid x=first. logs a", "--forbid: expected a key at the end of x=first."),
-      ("--forbid d:x=1 logs a", "--forbid: d isn't one of the nodes"),
-    ] {
-      expect check(arguments) == CommandResult { exit_code: 2, stderr: "both-led: {message}\n" }
-    }
-
-    expect check("--forbid x=1").exit_code == 2
-  })
-}
-
-test "a second rule is refused, and doesn't silence the first" with scenarios {
-  with_logs(elected_with_prefix, elected_with_prefix, "", () => {
-    result = check("{two_leaders} --forbid role=king logs a b")
-    expect result.exit_code == 2 and result.stdout == ""
-    expect result.stderr.contains("--forbid was given twice")
-  })
-}
-
-test "a slip in --same doesn't give two leaders the all clear" with scenarios {
-  key = each("term zone", "term,zone", "term=1", "")
-  log = "@start role=leader term=1 zone=1\n"
-  with_logs(log, log, "@start\n", () => {
-    stderr = "both-led: --same: expected one key, but found \"{key}\"\n"
-    expect check("--same '{key}' {two_leaders_of_three}") == CommandResult { exit_code: 2, stderr }
-  })
-}
-
 test "with no node named, one that nobody hears from isn't forgotten" with scenarios {
   a = "@start role=follower term=1\n@set role=leader\n@send m1 heartbeat\n"
   b = "@start role=follower term=1\n@recv m1 from a\n"
@@ -815,12 +533,6 @@ test "a folder with no log in it is refused" with scenarios {
   with_files([("a.txt", start_leader), ("old/a.log", start_leader)], () => {
     stderr = "both-led: the folder has no log in it\n"
     expect check("--forbid role=leader logs") == CommandResult { exit_code: 2, stderr }
-  })
-}
-
-test "the help shows that the names are optional" with scenarios {
-  with_files([], () => {
-    expect run_command("--help").stdout.contains("FOLDER [NODE...]")
   })
 }
 
@@ -1864,65 +1576,6 @@ test "a leader after a hole isn't a witness" with scenarios {
   ]
   with_files(files, () => {
     stderr = "both-led: unchecked from b:2: b.log.2 is missing\n"
-    expect check_pair() == CommandResult { exit_code: 3, stdout: partly_checked, stderr }
-  })
-}
-
-test "a witness of three nodes has each one's state since its last restart" with scenarios {
-  a = "@start s=waiting\n@start\n@send m1\n@set s=waiting\n"
-  b = "@start s=eating\n@recv m1 from a\n@set s=waiting\n"
-  with_logs(a, b, "@start s=waiting\n@set s=eating\n", () => {
-    expect check("--forbid 's=waiting & s=waiting & s=waiting' logs c a b") == CommandResult {
-      exit_code: 1,
-      stdout: """
-        Witness: a, b and c could have been in the forbidden states together.
-          a:4  entered  @set s=waiting
-          b:3  entered  @set s=waiting
-          c:1  entered  @start s=waiting
-
-        """,
-    }
-  })
-}
-
-test "a tie goes to the witness that's least far into the first log by name" with scenarios {
-  with_logs(start_leader, start_leader, start_leader, () => {
-    expect check(two_leaders_of_three) == CommandResult {
-      exit_code: 1,
-      stdout: """
-        Witness: b and c could have been in the forbidden states together.
-          a    before its first event
-          b:1  entered  @start role=leader
-          c:1  entered  @start role=leader
-
-        """,
-    }
-  })
-}
-
-test "an id that's reused after a restart discredits an earlier witness" with scenarios {
-  with_logs("{start_leader}@send m1\n{start_follower}@send m1\n", elected_after_m1, "", () => {
-    stderr = "both-led: a:4: m1 was sent before, and each message needs an id of its own\n"
-    expect check_pair() == CommandResult { exit_code: 2, stderr }
-  })
-}
-
-test "a leader that's held up by a receipt, or by half a line, isn't a witness" with scenarios {
-  (a, b, reason) = each(
-    (
-      "{start_leader}@send m1\n",
-      "{start_follower}@recv m9 from a\n{set_leader}",
-      "no sending of m9 has been reached in a's log",
-    ),
-    (
-      start_leader,
-      "{start_follower}@recv m1 from c\n{set_leader}",
-      "the sender c isn't one of the nodes",
-    ),
-    (start_leader, "{start_follower}@set role=leader", "the line has no end"),
-  )
-  with_logs(a, b, "{start_follower}@send m1\n", () => {
-    stderr = "both-led: unchecked from b:2: {reason}\n"
     expect check_pair() == CommandResult { exit_code: 3, stdout: partly_checked, stderr }
   })
 }
