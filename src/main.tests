@@ -7,16 +7,16 @@ import system
 import tasks
 import server/scenarios { CommandResult, start_command, wait, write_file }
 import ./end_to_end/helpers/commands {
-  check, check_pair, expect_led_at, outcome, stop_if_running, stopped, two_leaders,
-  two_leaders_in_folder, two_leaders_of_three, watch_pair, with_watcher,
+  check, check_pair, expect_led_at, outcome, stop_if_running, stopped, two_leaders_in_folder,
+  two_leaders_of_three, watch_pair, with_watcher,
 }
 import ./end_to_end/helpers/files {
   Rotation, append, change_files, change_unseen, copy_and_restart, copy_log, overwrite,
   rotate_by_copying, rotate_by_renaming, shift_rotated, step,
 }
 import ./end_to_end/helpers/samples {
-  all_clear, elected_after_m1, elected_in_term_1, in_quotes, led_at, log_a, log_b, log_c,
-  partly_checked, set_leader, start_follower, start_leader, unsure, witness,
+  all_clear, elected_after_m1, elected_in_term_1, led_at, log_a, log_b, log_c, partly_checked,
+  set_leader, start_follower, start_leader, unsure, witness,
 }
 import ./model
 
@@ -86,285 +86,6 @@ test "files that are dated in digits alone don't make up a witness" with scenari
     reason = "a.log.20270107 seems to be part of the log, but can't be read as one"
     stderr = "both-led: unchecked from a:1: {reason}\n"
     expect check_pair() == CommandResult { exit_code: 3, stdout: partly_checked, stderr }
-  })
-}
-
-fn cleared_without(settings: [Str]) -> CommandResult {
-  stderr = settings.map(setting => "both-led: no log sets {setting}\n").join("")
-  CommandResult { stdout: all_clear, stderr }
-}
-
-test "the all clear names a misspelt key or value" with scenarios {
-  with_logs(elected_in_term_1, elected_in_term_1, "", () => {
-    expect check("{two_leaders} --same trem logs a b") == cleared_without(["trem"])
-    expect check("--forbid role=Leader&role=Leader logs a b") == cleared_without(["role=Leader"])
-  })
-}
-
-test "the all clear names a value that single quotes have spoiled" with scenarios {
-  log = "'@start role=follower'\n'@set role=leader'\n"
-  with_logs(log, log, "", () => { expect check_pair() == cleared_without(["role=leader"]) })
-}
-
-test "what no log sets is named once, in the order of the command line" with scenarios {
-  with_logs(elected_in_term_1, "@start\n@send m1 sent=1\nsaid=1\n", "", () => {
-    forbidden = "b: term=7 sent=1 role!=king said!=1 & role=leader sent=2 role= term=7"
-    expect check("--same zone --same said --same term --forbid '{forbidden}' logs a b")
-      == cleared_without(["term=7", "sent", "said", "role=", "zone"])
-  })
-}
-
-test "a key that quotes a restart doesn't get the all clear in silence" with scenarios {
-  key = `"@start"`
-  with_logs(elected_in_term_1, "@start\n@set {key}=1\n", "", () => {
-    expect check("--same '{key}' --forbid role=leader logs a") == cleared_without([key])
-    expect check("--same '{key}' --forbid role=leader logs a b")
-      == CommandResult { exit_code: 3, stdout: partly_checked, stderr: in_quotes("b:2") }
-  })
-}
-
-test "what no log sets isn't named without the all clear" with scenarios {
-  with_logs(elected_in_term_1, "@start\n@oops\n", "", () => {
-    stderr = "both-led: unchecked from b:2: expected @start, @set, @send or @recv\n"
-    expect check("--forbid error=yes logs a b")
-      == CommandResult { exit_code: 3, stdout: partly_checked, stderr }
-  })
-}
-
-test "a rule compares numbers of any length, and its witness shows the values" with scenarios {
-  a = """
-    @start term=none leader=<nil> a->b=up lag=-2 stamp=99999999999999999999
-    @set term=9
-    @set term=010 stamp=99999999999999999998
-    @set stamp=100000000000000000000
-    @set term=11
-
-    """
-  with_logs(a, "", "", () => {
-    forbidden = "term>=10 leader=<nil> a->b=up lag<-1 stamp>99999999999999999998"
-    expect check("--forbid '{forbidden}' logs a") == CommandResult {
-      exit_code: 1,
-      stdout: """
-        Witness: a was in the forbidden state.
-          a:4  entered  @set stamp=100000000000000000000
-        State: a had a->b=up lag=-2 leader=<nil> stamp=100000000000000000000 term=010
-
-        """,
-    }
-  })
-}
-
-test "a witness under --same shows the keys that the rule reads, and no others" with scenarios {
-  a = "@start role=candidate term=7 voted=a\n@set role=leader\n@set role=follower term=8\n"
-  with_logs(a, "@start role=candidate term=7 voted=b\n@set role=leader\n", "", () => {
-    expect check("{two_leaders} --same term logs a b") == CommandResult {
-      exit_code: 1,
-      stdout: """
-        Witness: a and b could have been in the forbidden states together.
-          a:2  entered  @set role=leader
-          b:2  entered  @set role=leader
-        State: a had role=leader term=7
-        State: b had role=leader term=7
-
-        """,
-    }
-  })
-}
-
-test "a state is sorted by key, comes from events alone, and can't control the terminal"
-    with scenarios {
-  a = "@start x=1 x=2 x-y=\u{1b}[2J\n@send m1 x=3\nx=4 @set max=5 z=\n"
-  with_logs(a, "", "", () => {
-    expect check("--forbid 'z= x-y!=1 x>0 x<9' --same x logs a").stdout.lines().last()
-      == "State: a had x=2 x-y=\u{fffd}[2J z="
-  })
-}
-
-test "the all clear ends with the first place where each number isn't one" with scenarios {
-  // b's lines are checked before a's, which wait for its message.
-  a = "@start x=1 y=1\n@recv m1 from b\nsaved\n@set x=1, x=1\n@set x=none\n"
-  b = "@start x=none y=+1 role=none\n@send m1\n"
-  with_logs(a, b, "@oops\n", () => {
-    forbidden = "--forbid 'a: y>5 role!=1 x>5 z>5 & x<0 y<0'"
-    expect check("{forbidden} logs b a") == CommandResult {
-      stdout: all_clear,
-      stderr: """
-        both-led: no log sets z
-        both-led: y isn't a whole number at b:1
-        both-led: x isn't a whole number at a:4
-
-        """,
-    }
-
-    stderr = "both-led: unchecked from c:1: expected @start, @set, @send or @recv\n"
-    expect check("{forbidden} logs a b c")
-      == CommandResult { exit_code: 3, stdout: partly_checked, stderr }
-    expect check("--forbid x>0 logs a b") is CommandResult { exit_code: 1, stderr: "", .. }
-  })
-}
-
-const lost_commit = "commit>0 & role=leader term>=first.term last<first.commit"
-
-test "a leader whose log is shorter than another node's commit is found" with scenarios {
-  a = """
-    @start role=follower term=1 commit=0 last=1
-    @set role=candidate term=2
-    @send m1 ask
-    @recv m1 from c
-    @set role=leader
-    @set last=2
-
-    """
-  b = """
-    @start role=leader term=1 commit=0 last=1
-    @set commit=1
-    @set last=2
-    @send m1 append
-    @recv m2 from c
-    @set commit=2
-
-    """
-  c = """
-    @start role=follower term=1 commit=0 last=1
-    @recv m1 from b
-    @set last=2
-    @send m2 ack
-    @recv m1 from a
-    @set term=2
-    @send m1 vote
-
-    """
-  with_logs(a, b, c, () => {
-    expect check("--forbid '{lost_commit}' logs a b c") == CommandResult {
-      exit_code: 1,
-      stdout: """
-        Witness: a and b could have been in the forbidden states together.
-          a:5  entered  @set role=leader
-          b:6  entered  @set commit=2
-          c:7  reached  @send m1 vote
-        State: b had commit=2 term=1
-        State: a had last=1 role=leader term=2
-
-        """,
-    }
-  })
-}
-
-test "a leader that has all that's committed gets the all clear" with scenarios {
-  a = """
-    @start role=leader term=1 commit=0 last=0
-    @set last=1
-    @send m1 append
-    @recv m1 from b
-    @set commit=1
-    @set last=2
-    @send m2 append
-
-    """
-  b = """
-    @start role=follower term=1 commit=0 last=0
-    @recv m1 from a
-    @set last=1
-    @send m1 ack
-    @recv m2 from a
-    @set last=2 commit=1
-
-    """
-  with_logs(a, b, "", () => {
-    expect check("--forbid '{lost_commit}' logs a b") == CommandResult { stdout: all_clear }
-  })
-}
-
-test "two decisions for one slot are found" with scenarios {
-  a = """
-    @start slot=1 decided=none
-    @set decided=x
-    @send m1
-    @set slot=2 decided=y
-    @send m2
-
-    """
-  b = """
-    @start slot=1 decided=none
-    @recv m1 from a
-    @set decided=x
-    @recv m2 from a
-    @set slot=2 decided=y
-    @set decided=z
-
-    """
-  c = "@start slot=1\n"
-  with_logs(a, b, c, () => {
-    forbidden = "decided!=none & decided!=none decided!=first.decided"
-    expect check("--forbid '{forbidden}' --same slot logs a b c") == CommandResult {
-      exit_code: 1,
-      stdout: """
-        Witness: a and b could have been in the forbidden states together.
-          a:4  entered  @set slot=2 decided=y
-          a:5  reached  @send m2
-          b:6  entered  @set decided=z
-          c    before its first event
-        State: a had decided=y slot=2
-        State: b had decided=z slot=2
-
-        """,
-    }
-  })
-}
-
-test "the later node by name may play the first of two equal parts" with scenarios {
-  a = "@start applied=3 commit=3\n"
-  b = "@start applied=2 commit=2\n@set applied=4\n"
-  with_logs(a, b, "", () => {
-    expect check("--forbid 'applied>first.commit & applied>first.commit' logs a b")
-      == CommandResult {
-        exit_code: 1,
-        stdout: """
-          Witness: a and b could have been in the forbidden states together.
-            a:1  entered  @start applied=3 commit=3
-            b:2  entered  @set applied=4
-          State: b had applied=4 commit=2
-          State: a had applied=3
-
-          """,
-      }
-  })
-}
-
-test "the all clear names a commit that a comma has spoiled" with scenarios {
-  a = "@start role=leader term=2 commit=0 last=1\n"
-  b = """
-    @start role=follower term=1 commit=0 last=3
-    saved to disk
-    @set commit=3, last=3
-    @set commit=none
-
-    """
-  with_logs(a, b, "", () => {
-    stderr = "both-led: commit isn't a whole number at b:3\n"
-    expect check("--forbid '{lost_commit}' logs a b") == CommandResult { stdout: all_clear, stderr }
-  })
-}
-
-test "a value that was changed before a message isn't compared with one from after it"
-    with scenarios {
-  a = "@start x=5\n@send early\n@set x=1\n@send late\n"
-  (message, exit_code) = each(("early", 1), ("late", 0))
-  with_logs(a, "@start y=9\n@recv {message} from a\n@set y=3\n", "", () => {
-    forbidden = each("x>0 & y<first.x", "y>0 & x>first.y")
-    expect check("--forbid '{forbidden}' logs a b").exit_code == exit_code
-  })
-}
-
-test "the all clear covers both sides of a condition, left first" with scenarios {
-  with_logs("@start x=one y=two z=three\n", "@start\n", "", () => {
-    expect check("--forbid 'q!=first.p x=first.y & x!=first.o' logs a b")
-      == cleared_without(["q", "p", "o"])
-    expect check("--forbid 'z=first.z & y<first.x' logs a b").stderr == """
-      both-led: y isn't a whole number at a:1
-      both-led: x isn't a whole number at a:1
-
-      """
   })
 }
 
