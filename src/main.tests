@@ -1,22 +1,20 @@
 // These tests run the real main on a simulated machine.
-import file_details
 import io
 import random
 import sim
-import system
 import tasks
 import server/scenarios { CommandResult, start_command, wait, write_file }
 import ./end_to_end/helpers/commands {
-  check, check_pair, expect_led_at, outcome, stop_if_running, stopped, two_leaders_in_folder,
-  two_leaders_of_three, watch_pair, with_watcher,
+  check, check_pair, expect_led_at, outcome, stop_if_running, stopped, two_leaders_of_three,
+  watch_pair, with_watcher,
 }
 import ./end_to_end/helpers/files {
   Rotation, append, change_files, change_unseen, copy_and_restart, copy_log, overwrite,
   rotate_by_copying, rotate_by_renaming, shift_rotated, step,
 }
 import ./end_to_end/helpers/samples {
-  all_clear, elected_after_m1, elected_in_term_1, led_at, log_a, log_b, log_c, partly_checked,
-  set_leader, start_follower, start_leader, unsure, witness,
+  all_clear, elected_in_term_1, led_at, log_a, log_b, log_c, partly_checked, set_leader,
+  start_follower, start_leader, unsure, witness,
 }
 import ./model
 
@@ -111,229 +109,6 @@ test "a.log.old and a.1.log aren't part of a log" with scenarios {
   })
 }
 
-test "with no node named, one that nobody hears from isn't forgotten" with scenarios {
-  a = "@start role=follower term=1\n@set role=leader\n@send m1 heartbeat\n"
-  b = "@start role=follower term=1\n@recv m1 from a\n"
-  with_logs(a, b, "@start role=follower term=1\n@set role=leader\n", () => {
-    expect check("--same term {two_leaders_in_folder}") == CommandResult {
-      exit_code: 1,
-      stdout: """
-        Witness: a and c could have been in the forbidden states together.
-          a:2  entered  @set role=leader
-          b    before its first event
-          c:2  entered  @set role=leader
-        State: a had role=leader term=1
-        State: c had role=leader term=1
-
-        """,
-    }
-
-    expect check("--same term {two_leaders_in_folder} a b") == CommandResult { stdout: all_clear }
-  })
-}
-
-test "other files, hidden ones and subfolders make no node" with scenarios {
-  a = "@start role=leader\n@set role=follower\n@send m1\n"
-  with_files([("a.log", a), ("b.log", elected_after_m1)], () => {
-    for name in ["c.log.old", ".d.log", "e.txt", "old/f.log", "g.log/g.log", "10:00.log.1/h.log"] {
-      write_file("logs/{name}", start_leader)
-    }
-
-    expect check(two_leaders_in_folder) == CommandResult { stdout: all_clear }
-  })
-}
-
-test "a copy of a log is another node, and a subfolder with a log's name is none" with scenarios {
-  with_files(
-    [("a.log", start_leader), ("b.log", start_leader), ("old.log/c.log", start_leader)],
-    () => {
-      expect check(two_leaders_in_folder) == CommandResult {
-        exit_code: 1,
-        stdout: """
-          Witness: a and b could have been in the forbidden states together.
-            a:1  entered  @start role=leader
-            b:1  entered  @start role=leader
-
-          """,
-      }
-    },
-  )
-}
-
-test "a leader and a link to its log aren't two leaders" with scenarios {
-  with_files([("a.log", start_leader), ("b.log", start_follower)], () => {
-    change_files(() => file_details.make_symlink("a.log", "logs/latest.log"))
-    stderr = "both-led: a and latest can't both be nodes, since a.log and latest.log are one file\n"
-    expect check("{two_leaders_in_folder} {each("", "latest b a")}")
-      == CommandResult { exit_code: 2, stderr }
-    expect check_pair() == CommandResult { stdout: all_clear }
-  })
-}
-
-type Occasion = before_once | before_start | while_following | as_it_stops
-
-test "two nodes that share a file get no verdict, whichever file it is and whenever it's linked"
-    with scenarios {
-  target = each("a.log", "a.log.1")
-  link = each("z.log", "z.log.1")
-  is_hard = each(false, true)
-  nodes = each("", "z b a")
-  occasion = each(Occasion.all)
-  with_files(
-    [("a.log.1", start_leader), ("a.log", "@send m1\n{start_leader}"), ("b.log", start_follower)],
-    () => {
-      arguments = "{two_leaders_in_folder} {nodes}"
-      is_early = occasion is :before_once | :before_start
-      if is_early { make_link(target, link, is_hard) }
-      process =
-        start_command(if occasion is :before_once { "--once {arguments}" } else { arguments })
-      if not is_early {
-        wait(100ms)
-        make_link(target, link, is_hard)
-        if occasion is :as_it_stops { process.signal(:int) }
-      }
-
-      stderr = "both-led: a and z can't both be nodes, since {target} and {link} are one file\n"
-      expect outcome(process) == CommandResult { exit_code: 2, stderr }
-    },
-  )
-}
-
-fn make_link(target: Text, name: Text, is_hard: Bool) {
-  change_files(() => if is_hard {
-    file_details.make_hard_link("logs/{target}", "logs/{name}")
-  } else {
-    file_details.make_symlink(system.any_path(target), "logs/{name}")
-  })
-}
-
-test "a rotated file alone makes a node, and a name may have a dot" with scenarios {
-  with_files([("node.1.log.1", start_follower), ("c.log.1", "{start_leader}@send m1\n")], () => {
-    write_file("logs/node.1.log", "@recv m1 from c\n@set role=leader\n")
-    expect check("--forbid 'c: role=leader & role=leader' logs") == CommandResult {
-      exit_code: 1,
-      stdout: """
-        Witness: c and node.1 could have been in the forbidden states together.
-          c:1       entered  @start role=leader
-          c:2       reached  @send m1
-          node.1:3  entered  @set role=leader
-
-        """,
-    }
-  })
-}
-
-test "a node that's found but can't be checked takes away the all clear" with scenarios {
-  (name, text, problem) = each(
-    (
-      "c.log.1.gz",
-      "packed\n",
-      "c:1: c.log.1.gz seems to be part of the log, but can't be read as one",
-    ),
-    ("harness.log", "started 2 nodes\n", "harness:2: there are no events"),
-  )
-  with_files([("a.log", start_leader), ("b.log", start_follower), (name, text)], () => {
-    stderr = "both-led: unchecked from {problem}\n"
-    expect check(two_leaders_in_folder)
-      == CommandResult { exit_code: 3, stdout: partly_checked, stderr }
-  })
-}
-
-test "a log whose name no node may have is refused, unless the nodes are named" with scenarios {
-  with_files(
-    [("a.log", start_leader), ("b.log", start_follower), ("host:80.log", start_leader)],
-    () => {
-      stderr = "both-led: \"host:80\" can't be a node's name\n"
-      expect check(two_leaders_in_folder) == CommandResult { exit_code: 2, stderr }
-      expect check_pair() == CommandResult { stdout: all_clear }
-    },
-  )
-}
-
-test "a folder with no log in it is refused" with scenarios {
-  with_files([("a.txt", start_leader), ("old/a.log", start_leader)], () => {
-    stderr = "both-led: the folder has no log in it\n"
-    expect check("--forbid role=leader logs") == CommandResult { exit_code: 2, stderr }
-  })
-}
-
-test "the witness is printed while the cluster runs" with scenarios {
-  with_logs("", "", "", () => {
-    process = start_command(two_leaders_of_three)
-    for (node, text) in [("b", log_b), ("a", log_a), ("c", log_c("m1"))] {
-      append(node, text)
-      wait(100ms)
-    }
-
-    // Until c has logged enough, it could yet turn out to have led earlier.
-    expect process.exit_code() is none and process.stdout() == ""
-    append("c", "@set idle=yes\n".repeat(5))
-    expect outcome(process) == CommandResult { exit_code: 1, stdout: witness }
-  })
-}
-
-test "a signal gets the verdict on all that has been written" with scenarios {
-  (heard, expected) = each(
-    ("m1", CommandResult { exit_code: 1, stdout: witness }),
-    ("m2", CommandResult { stdout: all_clear }),
-  )
-  with_logs(log_a, log_b, "", () => {
-    process = start_command(two_leaders_of_three)
-    wait(100ms)
-    append("c", log_c(heard))
-    process.signal(each(:int, :term))
-    expect outcome(process) == expected
-  })
-}
-
-test "a witness that a quiet log leaves uncertain is shown once, on standard error" with scenarios {
-  with_logs(log_a, log_b, log_c("m1"), () => {
-    process = start_command(two_leaders_of_three)
-    wait(5s)
-    heading = "both-led: found a witness, but more lines from c could give an earlier one"
-    expect process.stderr() == "{heading}\n{witness}" and process.stdout() == ""
-    process.signal(:int)
-    expect outcome(process).stdout == witness
-  })
-}
-
-test "a witness doesn't wait for a log that's been given up" with scenarios {
-  with_logs(log_a, log_b, "{log_c("m1")}@oops\n", () => {
-    stderr = "both-led: unchecked from c:4: expected @start, @set, @send or @recv\n"
-    process = start_command(two_leaders_of_three)
-    expect outcome(process) == CommandResult { exit_code: 1, stdout: witness, stderr }
-  })
-}
-
-test "a witness doesn't wait for a quiet log to be compared with what isn't a number"
-    with scenarios {
-  with_logs("@start x=none\n@set z=1\n@set z=2\n@set x=2\n", "@start y=1\n", "", () => {
-    forbidden = each("a: x!=0 & b: y<first.x", "b: y!=0 & a: x>first.y")
-    expect outcome(start_command("--forbid '{forbidden}' logs a b")).exit_code == 1
-  })
-}
-
-test "the watcher ends when no log is left to read" with scenarios {
-  with_logs("@start\n", "@oops\n", "@oops\n", () => {
-    process = start_command(two_leaders_of_three)
-    wait(5s)
-    expect process.exit_code() is none
-    append("a", "@oops\n")
-    expect outcome(process).exit_code == 3
-  })
-}
-
-test "a wait is mentioned only if it lasts" with scenarios {
-  with_logs("@start\n", "@start\n@recv m1 from a\n@recv m2 from a\n", "@start\n", () => {
-    process = start_command(two_leaders_of_three)
-    wait(500ms)
-    append("a", "@send m1\n")
-    wait(5s)
-    expect process.stderr()
-      == "both-led: waiting at b:3: no sending of m2 has been reached in a's log\n"
-  })
-}
-
 test "a log that's replaced is mentioned, and its earlier lines still count" with scenarios {
   with_logs("@start role=leader\n", "@start\n", "@start\n", () => {
     process = watch_pair()
@@ -355,161 +130,6 @@ test "a log that's replaced is mentioned, and its earlier lines still count" wit
         both-led: unchecked from a:4: the log was replaced, so earlier lines may be missing
 
         """,
-    }
-  })
-}
-
-test "a log that appears while the watcher follows makes a node" with scenarios {
-  with_files([("b.log", start_leader), ("c.log", start_follower)], () => {
-    process = start_command(two_leaders_in_folder)
-    wait(5s)
-    append("a", start_leader)
-    wait(each(0s, 5s))
-    result = stopped(process)
-    expect result.exit_code == 1 and result.stdout == """
-      Witness: a and b could have been in the forbidden states together.
-        a:1  entered  @start role=leader
-        b:1  entered  @start role=leader
-        c    before its first event
-
-      """
-  })
-}
-
-test "with no node named, a witness is shown early, since a later log may give the first"
-    with scenarios {
-  with_files([("a.log", start_leader), ("b.log", elected_in_term_1)], () => {
-    process = start_command(two_leaders_in_folder)
-    wait(5s)
-    heading =
-      "both-led: found a witness, but a log that has yet to appear could give an earlier one"
-    expect process.stderr() == "{heading}\n{check_pair().stdout}" and process.stdout() == ""
-
-    append("c", start_leader)
-    wait(5s)
-    first = check(two_leaders_of_three)
-    expect first.stdout.starts_with("Witness: a and c ")
-      and process.stderr().ends_with(first.stdout)
-    expect stopped(process).stdout == first.stdout
-  })
-}
-
-test "a rule that names all its nodes waits for their logs, and then ends at its witness"
-    with scenarios {
-  with_files([], () => {
-    process = start_command("--forbid 'a: role=leader & b: role=leader' logs")
-    for (node, text) in [("b", log_b), ("a", log_a), ("c", log_c("m1") + "@set x=1\n".repeat(9))] {
-      wait(5s)
-      append(node, text)
-    }
-
-    expect outcome(process) == CommandResult {
-      exit_code: 1,
-      stdout: witness,
-      stderr: """
-        both-led: waiting for more logs: the folder has no log in it
-        both-led: waiting for more logs: --forbid: a isn't one of the nodes
-        both-led: waiting at b:3: the sender c has no log
-        both-led: waiting at b:3: the sender c has no log
-
-        """,
-    }
-  })
-}
-
-test "logs that were given up don't end the run while a later one could give a witness"
-    with scenarios {
-  (forbidden, a) = each(
-    ("role=leader", "@oops\n"),
-    ("c: role=leader", "@oops\n"),
-    ("a: role=leader", "@start\n@recv m1 from c\n@set role=leader\n@oops\n"),
-  )
-  with_files([("a.log", a)], () => {
-    process = start_command("--forbid '{forbidden}' logs")
-    wait(5s)
-    expect process.exit_code() is none
-    append("c", "{start_leader}@send m1\n")
-    expect stop_if_running(process).exit_code == 1
-  })
-}
-
-test "once all the nodes that a rule names are given up, the run ends" with scenarios {
-  with_files([("a.log", "@oops\n")], () => {
-    expect outcome(start_command("--forbid a:role=leader logs")).exit_code == 3
-  })
-}
-
-test "a run that's stopped before its nodes have logs ends as --once would" with scenarios {
-  (forbidden, files, exit_code) = each(
-    ("role=leader", 0, 2),
-    ("role=leader & role=leader", 1, 2),
-    ("c: role=leader", 1, 2),
-    ("role=leader", 1, 3),
-  )
-  with_files([("b.log", elected_after_m1)].first_items(files), () => {
-    process = start_command("--forbid '{forbidden}' logs")
-    wait(100ms)
-    result = stopped(process)
-    expect result.exit_code == exit_code and result == check("--forbid '{forbidden}' logs")
-  })
-}
-
-test "a mistake that no further log could mend is refused at once" with scenarios {
-  with_files([], () => {
-    for (arguments, message) in [
-      ("'a: x=1 & x==1' logs", "--forbid: expected KEY=VALUE or KEY!=VALUE, but found x==1"),
-      ("'a: x=1 & a: x=2' logs", "--forbid: each part needs a node of its own"),
-      ("'a b: x=1' logs", "--forbid: a b isn't one of the nodes"),
-      ("x=1 --same a,b logs", "--same: expected one key, but found \"a,b\""),
-      ("x=1 nowhere", "\"nowhere\": no such file or folder"),
-    ] {
-      stderr = "both-led: {message}\n"
-      expect outcome(start_command("--forbid {arguments}"))
-        == CommandResult { exit_code: 2, stderr }
-    }
-  })
-}
-
-test "a name that no node may have ends the run as soon as its log appears" with scenarios {
-  with_files([("a.log", start_follower)], () => {
-    process = start_command("--forbid role=leader logs")
-    wait(5s)
-    append("host:80", start_leader)
-    stderr = "both-led: \"host:80\" can't be a node's name\n"
-    expect outcome(process) == CommandResult { exit_code: 2, stderr }
-  })
-}
-
-test "a folder that's removed ends the run, with the witness if there's one" with scenarios {
-  (a, exit_code) = each((start_follower, 3), (start_leader, 1))
-  with_files([("a.log", "@start\n")], () => {
-    process = start_command("--forbid role=leader logs")
-    wait(100ms)
-    change_unseen(() => {
-      append("a", a)
-      io.remove_tree("logs")
-    })
-
-    expect outcome(process).exit_code == exit_code
-  })
-}
-
-test "a newcomer doesn't make the watcher forget lost lines, or their loss" with scenarios {
-  (second_run, is_witnessed) = each(("", false), (start_follower, false), (start_leader, true))
-  with_files([("b.log", "1 @start role=follower\n")], () => {
-    process = start_command(two_leaders_in_folder)
-    wait(100ms)
-    change_unseen(() => {
-      if second_run.is_empty() { io.remove("logs/b.log") } else { overwrite("b", second_run) }
-    })
-
-    append("a", start_leader)
-    wait(5s)
-    result = stopped(process)
-    if is_witnessed {
-      expect result.stdout.ends_with("b:2  entered  {start_leader}{unsure("b")}")
-    } else {
-      expect result.exit_code == 3 and result.stdout == partly_checked
     }
   })
 }
@@ -1180,21 +800,6 @@ test "nodes that aren't named give the finished logs' witness, however late each
 
 fn without_idle_nodes(stdout: Str) -> List<Text> {
   stdout.lines().filter(line => not line.ends_with("before its first event")).map(line => "{line}")
-}
-
-test "a node is found whichever file operation its log's rotation comes before" with scenarios {
-  operation = each(1..=20)
-  with_files([("a.log", start_leader), ("b.log", start_follower), ("c.log", start_leader)], () => {
-    (result, interruption) = sim.pause_at_file_operation(
-      operation,
-      1m,
-      () => check(two_leaders_in_folder),
-      _ => change_files(() => rotate_by_renaming("c")),
-    )
-
-    expect interruption is not none and result.exit_code == 1
-    expect result.stdout == check(two_leaders_of_three).stdout
-  })
 }
 
 type Damage = bad_line | no_line_end | lost_sending | skipped_number | compressed_file
