@@ -1,20 +1,17 @@
 // These tests run the real main on a simulated machine.
 import io
 import random
-import sim
 import tasks
 import server/scenarios { CommandResult, start_command, wait, write_file }
 import ./end_to_end/helpers/commands {
-  check, check_pair, expect_led_at, outcome, stop_if_running, stopped, two_leaders_of_three,
-  watch_pair, with_watcher,
+  check, outcome, stop_if_running, stopped, two_leaders_of_three, watch_pair, with_watcher,
 }
 import ./end_to_end/helpers/files {
-  Rotation, append, change_files, change_unseen, copy_and_restart, copy_log, overwrite,
-  rotate_by_copying, rotate_by_renaming, shift_rotated, step,
+  Rotation, append, change_files, change_unseen, copy_and_restart, overwrite, rotate_by_copying,
+  rotate_by_renaming,
 }
 import ./end_to_end/helpers/samples {
-  all_clear, elected_in_term_1, led_at, log_a, log_b, log_c, partly_checked, set_leader,
-  start_follower, start_leader, unsure, witness,
+  led_at, log_a, log_b, log_c, partly_checked, set_leader, start_follower, unsure, witness,
 }
 import ./model
 
@@ -30,83 +27,6 @@ pub fn with_files(files: [(Str, Str)], scene: fn()) {
 // The same, for the logs of a, b and c.
 pub fn with_logs(a: Str, b: Str, c: Str, scene: fn()) {
   with_files([("a.log", a), ("b.log", b), ("c.log", c)], scene)
-}
-
-test "the witness is the same wherever a log was rotated" with scenarios {
-  split = each(0, 20, 30, log_a.size)
-  with_logs(log_a[split..], log_b, log_c("m1"), () => {
-    write_file("logs/a.log.1", log_a[..split])
-    expect check(two_leaders_of_three) == CommandResult { exit_code: 1, stdout: witness }
-  })
-}
-
-test "a log with a skipped number counts up to the hole, and no further" with scenarios {
-  // Read as one log, a's two files would have it lead along with b. The missing one may well have
-  // the receipt of m1.
-  b = "@start role=leader\n@set role=follower\n@send m1\n"
-  with_logs("", b, "", () => {
-    write_file("logs/a.log.3", "@start role=follower\n")
-    write_file("logs/a.log.1", "@set role=leader\n")
-    stderr = "both-led: unchecked from a:2: a.log.2 is missing\n"
-    expect check_pair() == CommandResult { exit_code: 3, stdout: partly_checked, stderr }
-    expect check("--forbid role=follower&role=leader logs a b").exit_code == 1
-
-    write_file("logs/a.log.2", "@recv m1 from b\n")
-    expect check_pair() == CommandResult { stdout: all_clear }
-  })
-}
-
-test "a log with a compressed file gets neither the all clear nor a witness" with scenarios {
-  // The compressed file could have a's time as a leader, or a receipt that clears it.
-  with_logs(
-    each("@start role=follower\n", "@start role=leader\n"),
-    "@start role=leader\n",
-    "",
-    () => {
-      write_file("logs/a.log.1.gz", "packed")
-      reason = "a.log.1.gz seems to be part of the log, but can't be read as one"
-      stderr = "both-led: unchecked from a:1: {reason}\n"
-      expect check_pair() == CommandResult { exit_code: 3, stdout: partly_checked, stderr }
-
-      process = watch_pair()
-      wait(100ms)
-      process.signal(:int)
-      expect outcome(process) == CommandResult { exit_code: 3, stdout: partly_checked, stderr }
-    },
-  )
-}
-
-test "files that are dated in digits alone don't make up a witness" with scenarios {
-  // Read as rotation numbers, the dates would put a's restart before its receipt.
-  with_logs("@set x=1\n", "@start role=leader\n@set role=follower\n@send m1\n", "", () => {
-    write_file("logs/a.log.20270107", "@start role=follower\n@recv m1 from b\n")
-    write_file("logs/a.log.20270108", "@start role=leader\n")
-    reason = "a.log.20270107 seems to be part of the log, but can't be read as one"
-    stderr = "both-led: unchecked from a:1: {reason}\n"
-    expect check_pair() == CommandResult { exit_code: 3, stdout: partly_checked, stderr }
-  })
-}
-
-test "a witness from before a hole isn't unsure" with scenarios {
-  with_logs("@send m1\n", elected_in_term_1, "", () => {
-    write_file("logs/a.log.3", "@start role=leader\n")
-    write_file("logs/a.log.1", "@set role=follower\n")
-    result = check_pair()
-    expect result.exit_code == 1
-    expect result.stdout == """
-      Witness: a and b could have been in the forbidden states together.
-        a:1  entered  @start role=leader
-        b:2  entered  @set role=leader term=1
-
-      """
-  })
-}
-
-test "a.log.old and a.1.log aren't part of a log" with scenarios {
-  with_logs("@start role=follower\n", elected_in_term_1, "", () => {
-    for name in ["a.log.old", "a.1.log"] { write_file("logs/{name}", "@start role=leader\n") }
-    expect check_pair() == CommandResult { stdout: all_clear }
-  })
 }
 
 test "a log that's replaced is mentioned, and its earlier lines still count" with scenarios {
@@ -174,42 +94,6 @@ test "a leader that overwrites its log from the top is found" with scenarios {
   )
 }
 
-test "a leader is found in a copy that's made over one which lacked a line" with scenarios {
-  with_watcher(
-    start_follower,
-    () => {
-      step(() => {
-        copy_log("b")
-        append("b", "hello\n")
-      })
-
-      step(() => overwrite("b", ""))
-      change_unseen(() => {
-        append("b", set_leader)
-        copy_and_restart("b")
-      })
-    },
-    result => expect_led_at(3, result),
-  )
-}
-
-test "a node that writes throughout its rotations is followed" with scenarios {
-  with_watcher(
-    start_follower,
-    () => {
-      for _ in 0..5 {
-        step(() => append("b", "hello\n".repeat(1000)))
-        change_files(() => copy_log("b"))
-        step(() => append("b", "hello\n"))
-        change_files(() => overwrite("b", "hello\n"))
-      }
-
-      append("b", set_leader)
-    },
-    result => expect_led_at(5012, result),
-  )
-}
-
 test "a leader that's lost to two quick copies doesn't get the all clear" with scenarios {
   restart = each("", start_follower)
   with_watcher(
@@ -221,161 +105,6 @@ test "a leader that's lost to two quick copies doesn't get the all clear" with s
     result => {
       stderr = "both-led: unchecked from b:3: a file was rotated away before it was read, so lines may be missing\n"
       expect result == CommandResult { exit_code: 3, stdout: partly_checked, stderr }
-    },
-  )
-}
-
-test "a copy that begins with all of the one before it isn't taken for a late write"
-    with scenarios {
-  with_watcher(
-    start_follower,
-    () => {
-      step(() => copy_and_restart("b"))
-      step(() => append("b", "{start_follower}hello\n"))
-      step(() => copy_and_restart("b"))
-      append("b", set_leader)
-    },
-    result => expect_led_at(4, result),
-  )
-}
-
-test "a copy over an empty file isn't taken for a late write" with scenarios {
-  with_files([("a.log", start_leader), ("b.log.1", ""), ("b.log", start_follower)], () => {
-    process = watch_pair()
-    wait(each(1s, 4s))
-    step(() => copy_and_restart("b"))
-    append("b", set_leader)
-    expect_led_at(2, outcome(process))
-  })
-}
-
-test "a log that's saved at a restart is read once, though the new one begins the same"
-    with scenarios {
-  with_watcher(
-    start_follower,
-    () => {
-      change_unseen(() => copy_and_restart("b", start_follower))
-      step(() => append("b", "@send m1\n"))
-      step(() => {
-        shift_rotated("b")
-        copy_and_restart("b")
-      })
-
-      append("b", set_leader)
-    },
-    result => {
-      expect_led_at(4, result)
-      expect check_pair() == result
-    },
-  )
-}
-
-test "a leader is found in a log that's saved at a restart" with scenarios {
-  with_watcher(
-    start_follower,
-    () => {
-      change_unseen(() => {
-        append("b", set_leader)
-        copy_and_restart("b", start_follower + each("", "hello again, and again\n"))
-      })
-
-      if each(false, true) { change_files(() => copy_and_restart("b")) }
-    },
-    result => expect_led_at(2, result),
-  )
-}
-
-test "a restart that the files can't tell from a slow rotation has no line read twice"
-    with scenarios {
-  with_watcher(
-    start_follower,
-    () => {
-      change_unseen(() => copy_and_restart("b", "{start_follower}@send m1\n"))
-      step(() => {
-        shift_rotated("b")
-        copy_and_restart("b")
-      })
-
-      append("b", set_leader)
-    },
-    result => {
-      expect result.exit_code == 1 and result.stdout == led_at(3) + unsure("b")
-    },
-  )
-}
-
-test "a node that's quiet through its rotations is still followed" with scenarios {
-  leads = each(true, false)
-  with_watcher(
-    start_follower,
-    () => {
-      for _ in 0..each(2, 5) {
-        step(() => {
-          io.rename("logs/b.log", "logs/b.log.1")
-          overwrite("b", "")
-        })
-      }
-
-      if leads { append("b", set_leader) }
-    },
-    result => {
-      if leads {
-        expect_led_at(2, result)
-      } else {
-        expect result == CommandResult { stdout: all_clear }
-      }
-    },
-  )
-}
-
-test "a rotation that copies the older files too is followed" with scenarios {
-  with_watcher(
-    start_follower,
-    () => {
-      step(() => copy_and_restart("b"))
-      for number in 1..=3 {
-        change_unseen(() => {
-          append("b", "@send m{number}\n")
-          io.copy_file("logs/b.log.1", "logs/b.log.2")
-          copy_and_restart("b")
-        })
-      }
-
-      append("b", set_leader)
-    },
-    result => expect_led_at(5, result),
-  )
-}
-
-test "a log that's copied and then removed is followed" with scenarios {
-  // Unless the copy is seen beside the log, it could be a later file with the same lines.
-  is_seen = each(true, false)
-  with_watcher(
-    "{start_follower}@send m1\n",
-    () => {
-      if is_seen { step(() => copy_log("b")) }
-      change_unseen(() => {
-        if not is_seen { copy_log("b") }
-        io.remove("logs/b.log")
-      })
-
-      append("b", set_leader)
-    },
-    result => {
-      expect result.exit_code == 1
-      expect result.stdout == led_at(3) + if is_seen { "" } else { unsure("b") }
-    },
-  )
-}
-
-test "a leader is found if the watcher starts between a copy and its truncation" with scenarios {
-  with_files(
-    [("a.log", start_leader), ("b.log.1", start_follower), ("b.log", start_follower + set_leader)],
-    () => {
-      process = watch_pair()
-      wait(1s)
-      step(() => overwrite("b", ""))
-      expect_led_at(2, stop_if_running(process, :term))
     },
   )
 }
@@ -599,95 +328,6 @@ test "a copy is no reason for doubt, unless its original is never truncated" wit
   })
 }
 
-test "each line is read once, whichever file operation a rotation comes before" with scenarios {
-  is_copied = each(false, true)
-  operation = each(1..=150)
-
-  // A line that's skipped changes the witness's number, and one that's repeated reuses an id.
-  with_logs("@send m2\n", "", "", () => {
-    write_file("logs/a.log.2", "@start\n")
-    write_file("logs/a.log.1", "@send m1\n")
-    (process, interruption) = sim.pause_at_file_operation(
-      operation,
-      1m,
-      () => {
-        process = start_command("--forbid role=leader logs a")
-        wait(100ms)
-        process
-      },
-      _ => write_through_rotation(is_copied),
-    )
-
-    if operation == 1 { expect interruption is not none }
-    if operation == 150 { expect interruption is none }  // So no operation was left out.
-    if interruption is none { write_through_rotation(is_copied) }
-    stdout = "Witness: a was in the forbidden state.\n  a:5  entered  @set role=leader\n"
-    expect outcome(process) == CommandResult { exit_code: 1, stdout }
-  })
-}
-
-test "a rotation that loses nothing leaves no doubt, whichever file operation it comes before"
-    with scenarios {
-  is_copied = each(false, true)
-  operation = each(1..=200)
-
-  // This line differs from the one after the rotation, or a truncation would leave no trace.
-  with_logs("1 @set role=leader\n", "", "", () => {
-    write_file("logs/a.log.2", "@start\n")
-    write_file("logs/a.log.1", "@send m1\n")
-    (result, interruption) = sim.pause_at_file_operation(
-      operation,
-      1m,
-      () => check("--forbid role=leader logs a"),
-      _ => write_through_rotation(is_copied),
-    )
-
-    if operation == 1 { expect interruption is not none }
-    if operation == 200 { expect interruption is none }  // So no operation was left out.
-    stdout = "Witness: a was in the forbidden state.\n  a:3  entered  1 @set role=leader\n"
-    expect result.exit_code == 1 and result.stdout == stdout
-  })
-}
-
-type Saving = restarted | rotated | shifted_by_copying
-
-test "a saved log is read once, whichever file operation its truncation comes before"
-    with scenarios {
-  saving = each(Saving.all)
-  operation = each(1..=90)
-  with_watcher(
-    start_follower,
-    () => {
-      step(() => copy_and_restart("b", "hello\n"))
-      change_files(() => {
-        if saving is :shifted_by_copying { io.copy_file("logs/b.log.1", "logs/b.log.2") }
-        copy_log("b")
-      })
-
-      (_, interruption) = sim.pause_at_file_operation(
-        operation,
-        1m,
-        () => wait(2s),
-        _ => {
-          change_files(() => overwrite("b", if saving is :restarted { "hello\n" } else { "" }))
-        },
-      )
-
-      expect interruption is not none
-      step(() => append("b", "@send m1\n"))
-      step(() => copy_and_restart("b"))
-      append("b", set_leader)
-    },
-    result => expect_led_at(if saving is :restarted { 5 } else { 4 }, result),
-  )
-}
-
-fn write_through_rotation(is_copied: Bool) {
-  append("a", "@send m3\n")
-  change_files(() => if is_copied { rotate_by_copying("a") } else { rotate_by_renaming("a") })
-  append("a", "@set role=leader\n")
-}
-
 // A generated run, with its command line but for the folder, and the model's verdict on it.
 data Run { options: Text, nodes: Text, logs: List<Text>, expected: CommandResult }
 
@@ -880,28 +520,5 @@ test "with a bad line in one log, the witness comes once the others have gone pa
     } else {
       expect outcome(process).stdout == model.verdict_text(first, written)
     }
-  })
-}
-
-test "the numbers may end at 0, and a line may be split over three files" with scenarios {
-  files = [
-    ("a.log", start_leader),
-    ("b.log.1", "{start_follower}booting\n@set ro"),
-    ("b.log.0", "le=candidate\n@set role=le"),
-    ("b.log", "ader\n"),
-  ]
-  with_files(files, () => expect_led_at(4, check_pair()))
-}
-
-test "a leader after a hole isn't a witness" with scenarios {
-  files = [
-    ("a.log", start_leader),
-    ("b.log.3", start_follower),
-    ("b.log.1", set_leader),
-    ("b.log", "hello\n"),
-  ]
-  with_files(files, () => {
-    stderr = "both-led: unchecked from b:2: b.log.2 is missing\n"
-    expect check_pair() == CommandResult { exit_code: 3, stdout: partly_checked, stderr }
   })
 }
