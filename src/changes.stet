@@ -7,24 +7,27 @@ import ./log_files
 
 const longest_wait = 250ms
 
-// With no names, it waits for a change to any node's log.
-pub type Changes { names: List<Text>, watch: TreeWatch? }
+pub type Watched = any_log | logs_of(nodes: List<Text>)
+
+pub type Changes { watched: Watched, watch: TreeWatch? }
 
 // This works without notifications if the system has none to spare.
-pub fn Changes.new(folder: Path, names: [Text]) -> Changes {
+pub fn Changes.new(folder: Path, watched: Watched) -> Changes {
   watch = file_watch.watch_tree_filtered(folder, [], (path, is_folder) => {
-    is_folder or not is_log(path, names)
+    is_folder or not watched.covers(path)
   }) catch io.Error { reason: :too_many, .. } {
-    return Changes { names, watch: none }
+    return Changes { watched, watch: none }
   }
 
-  Changes { names, watch }
+  Changes { watched, watch }
 }
 
-fn is_log(path: [u8], names: [Text]) -> Bool {
+fn Watched.covers(self, path: [u8]) -> Bool {
   file_name = path.utf8() else return false
-  if names.is_empty() { return not log_files.nodes_of(file_name).is_empty() }
-  names.any(name => log_files.age_of(file_name, name) is not none)
+  match self {
+    :any_log => not log_files.nodes_of(file_name).is_empty()
+    :logs_of(nodes) => nodes.any(node => log_files.age_of(file_name, node) is not none)
+  }
 }
 
 // Returns when a log may have changed, or the task is canceled.
@@ -36,7 +39,7 @@ pub fn Changes.wait(edit self) {
 
   // A watch ends with its folder. The followers report whatever matters about that.
   _ = tasks.limit_waits(longest_wait, () => {
-    watch.next_skipping((path, is_folder) => is_folder or not is_log(path, @names))
+    watch.next_skipping((path, is_folder) => is_folder or not @watched.covers(path))
   }) catch io.Error(_) {
     @watch = none
     none

@@ -38,8 +38,6 @@ pub type Cluster {
   unmet: List<Need>,
   pub readonly numeric_keys: List<NumericKey>,
   new_problems: List<Problem> = [],
-  // While more nodes may join, a receipt from an unknown sender waits for that sender's log.
-  may_grow: Bool = false,
 }
   claim @logs.size == @detector.names.size
 
@@ -110,7 +108,7 @@ pub fn Cluster.grown(take earlier: Cluster, rule: Rule, names: [Text]) -> Cluste
     logs[places[node]] = log.with_all_held()
   }
 
-  Cluster { ..Cluster.new(rule, names), logs, new_problems, may_grow: true }
+  Cluster { ..Cluster.new(rule, names), logs, new_problems }
 }
 
 spec fn NodeLog.has_read_the_same(self, other: NodeLog) -> Bool {
@@ -131,9 +129,6 @@ fn Line.event(self) -> Event {
   parsed = events.parse(@text) catch _ { panic("the line has been parsed before") }
   parsed else panic("only lines with events are kept")
 }
-
-// From here on, a sender that isn't one of the nodes makes a bad line.
-pub fn Cluster.stop_growing(edit self) { @may_grow = false }
 
 // Takes the next bytes of a node's log, which may end in the middle of a line.
 pub fn Cluster.feed(edit self, node: Size, bytes: [u8]) uses nothing {
@@ -230,21 +225,23 @@ pub fn Cluster.is_fully_checked(self) -> Bool {
 // Returns the reasons that logs have been abandoned for since the last call.
 pub fn Cluster.take_problems(edit self) -> List<Problem> { replace(edit @new_problems, []) }
 
-pub fn Cluster.find(edit self) -> Finding? uses nothing {
+// If more nodes may join, a receipt from an unknown sender waits for that sender's log. Otherwise
+// it makes a bad line.
+pub fn Cluster.find(edit self, may_grow: Bool = false) -> Finding? uses nothing {
   claim if succeeds { @detector.is_first_so_far(result?.witness) }
 
   var has_released = true
   while has_released {
     has_released = false
     for node in 0..@logs.size {
-      while @release_next(node) { has_released = true }
+      while @release_next(node, may_grow) { has_released = true }
     }
   }
 
   @detector.find()
 }
 
-fn Cluster.release_next(edit self, node: Size) -> Bool {
+fn Cluster.release_next(edit self, node: Size, may_grow: Bool) -> Bool {
   edit log = @logs[node]
   event = log.held.first() else return false
   place = Place { node, at: @detector.history.logs[node].steps.size }
@@ -252,7 +249,7 @@ fn Cluster.release_next(edit self, node: Size) -> Bool {
     line_number = log.first_held_number()
     match bad_message {
       :sent_twice(id) => fail ReusedId { name: @detector.names[node], line_number, id }
-      :unknown_sender(_) if @may_grow => return false
+      :unknown_sender(_) if may_grow => return false
       :unknown_sender(name) => {
         reason = "the sender {name} isn't one of the nodes"
         @new_problems.push(Problem { node, line_number, reason })

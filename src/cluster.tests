@@ -128,16 +128,16 @@ test "a receipt from a node that may yet join waits for it" {
   var cluster = grow(two_leaders(["", ""]), ["a", "b"])
   cluster.feed(0, "@start\n@recv m from c\n@set role=leader\n")
   cluster.feed(1, "@start role=leader\n")
-  expect cluster.find() is none and cluster.stalled() == [] and cluster.take_problems() == []
+  expect cluster.find(may_grow: true) is none
+  expect cluster.stalled() == [] and cluster.take_problems() == []
   expect cluster.loose_ends()
     == [Problem { node: 0, line_number: 2, reason: "the sender c has no log" }]
 
   var joined = grow(cluster, ["a", "b", "c"])
   joined.feed(2, "@start\n@send m\n")
-  expect joined.find()?.witness.cut == [3, 1, 2]
+  expect joined.find(may_grow: true)?.witness.cut == [3, 1, 2]
 
-  cluster.stop_growing()
-  expect cluster.find() is none and places(cluster.take_problems()) == [(0, 2)]
+  expect cluster.find(may_grow: false) is none and places(cluster.take_problems()) == [(0, 2)]
 }
 
 test "a log keeps its bad line when another node joins ahead of it" {
@@ -165,7 +165,7 @@ test "when each node joins has no effect" (seed: Int) {
       unread[node][..size],
     )
     unread[node] = unread[node][size..]
-    _ = cluster.find()
+    _ = cluster.find(may_grow: true)
   }
 
   expect cluster.find()?.witness.cut == model.first_witness(model.two_leaders, logs)?.cut

@@ -40,7 +40,7 @@ fn run(options: Options) -> Verdict {
   // Signals stay caught until the verdict is out, because `timeout` sends its signal twice.
   sockets.receive_signals([:int, :term], signals => {
     logs.follow(signals)
-    logs.settle_nodes()
+    logs.close_roster()
     logs.conclude()
   })
 }

@@ -83,22 +83,35 @@ pub fn Wording.rule_for(self, names: [Text]) -> Rule {
   rule.parse(@forbid, @same, names)
 }
 
-// The same, but it only fails if more nodes wouldn't help. Those that the rule lacks are numbered
-// after the real ones, so that it has no casts until they have joined.
+// The same, but it only fails if more nodes wouldn't help. Those that the rule names and that have
+// no log yet are numbered after the real ones, so that it has no casts until they have joined.
 pub fn Wording.rule_for_at_least(self, names: [Text]) -> Rule {
-  rule.parse(@forbid, @same, names) catch mistake {
-    lacking = match mistake {
-      :unknown_node(name) if can_be_name(name) => name
-      :too_few_nodes if names.size <= @forbid.count("&") => ""
-      else => fail mistake
+  rule.parse_for_at_least(@forbid, @same, names) catch mistake {
+    if mistake is :unknown_node(name) and can_be_name(name) {
+      return @rule_for_at_least(names + [name])
     }
 
-    @rule_for_at_least(names + [lacking])
+    fail mistake
   }
 }
 
-// Why the rule can't be checked on just these nodes.
-pub fn Wording.shortfall(self, names: [Text]) -> Text? {
-  _ = @rule_for(names) catch mistake { return "{mistake}" }
-  none
+// Whether a log that appears makes a node. That's only so while a run that names none follows the
+// folder. The rule then has to be parsed again for each newcomer, and `shortfall` says why it can't
+// be checked on the nodes so far, if it can't.
+pub type Roster = closed | open(wording: Wording, shortfall: Text?)
+
+pub fn Roster.open_with(wording: Wording, names: [Text]) -> Roster {
+  _ = wording.rule_for(names) catch mistake { return :open(wording, "{mistake}") }
+  :open(wording, none)
+}
+
+pub fn Roster.is_open(self) -> Bool { self is not :closed }
+
+// True if a node whose log has yet to appear could play a part. Its log might then give the first
+// witness, and that mustn't depend on how late it's written.
+pub fn Roster.could_newcomer_play(self, rule: Rule) -> Bool {
+  match self {
+    :closed => false
+    :open(_, shortfall) => shortfall is not none or rule.parts.any(part => part.node is none)
+  }
 }

@@ -57,15 +57,30 @@ pub BadRule is Shown {
 }
 
 pub fn parse(text: Str, same: [Text], names: [Text]) -> Rule {
+  rule = parse_wording(text, same, names)
+  rule.check_playable(names.size)
+  rule
+}
+
+// The same for nodes that others may join, so it's no mistake if there are too few for the parts.
+pub fn parse_for_at_least(text: Str, same: [Text], names: [Text]) -> Rule {
+  rule = parse_wording(text, same, names)
+  rule.check_playable(max(names.size, rule.parts.size))
+  rule
+}
+
+fn parse_wording(text: Str, same: [Text], names: [Text]) -> Rule {
   for key in same {
     if key.is_empty() or key.bytes.any(byte => byte.is_space() or not_in_keys.has(byte)) {
       fail BadRule.bad_key(key)
     }
   }
 
-  rule = Rule { parts: text.split('&').list().map(part => parse_part(part, names)), same }
-  if rule.casts(names.size).is_empty() { fail BadRule.too_few_nodes }
-  rule
+  Rule { parts: text.split('&').list().map(part => parse_part(part, names)), same }
+}
+
+fn Rule.check_playable(self, node_count: Size) {
+  if @casts(node_count).is_empty() { fail BadRule.too_few_nodes }
 }
 
 fn parse_part(text: Str, names: [Text]) -> Part {

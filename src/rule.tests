@@ -117,3 +117,8 @@ test "a node matches a part only if it has set every key" {
   expect rule.match_part(0, state([("role", "leader")])) is none
   expect rule.match_part(1, state([("term", "2")])) is none
 }
+
+test "while nodes may join, a rule can have more parts than nodes, but can't name one twice" {
+  expect parse_for_at_least("x=1 & a: x=1 & x=2", [], ["a"]).casts(1) == []
+  expect parse_for_at_least("a: x=1 & x=1 & a: x=2", [], ["a"]) fails :too_few_nodes
+}

@@ -3,7 +3,7 @@ import io
 import printf
 import sockets
 import tasks
-import ./changes { Changes }
+import ./changes { Changes, Watched }
 import ./cluster { Cluster, Problem }
 import ./detector { Finding }
 import ./follower { Follower }
@@ -12,7 +12,7 @@ import ./log_files { Hole }
 import ./numeric_keys { Place }
 import ./reminders { Reminders, Wait }
 import ./report
-import ./roster { Wording }
+import ./roster { Roster, Wording }
 import ./rule { Need, Rule }
 import ./witness { Witness }
 
@@ -32,10 +32,7 @@ pub type Watcher {
   cluster: Cluster,
   followers: List<Follower>,
   reminders: Reminders = Reminders.new(),
-  // Set while any log that appears makes a node, for which the rule has to be parsed again.
-  wording: Wording? = none,
-  // Why the rule can't be checked on the nodes so far.
-  shortfall: Text? = none,
+  roster: Roster = :closed,
 }
   claim @followers.size == @cluster.detector.names.size
 
@@ -46,23 +43,22 @@ pub fn Watcher.new(folder: Path, names: [Text], rule: Rule) -> Watcher {
   Watcher { folder, cluster: Cluster.new(rule, names), followers }
 }
 
-// Watches every log in the folder, including those that appear before `settle_nodes`.
+// Watches every log in the folder, including those that appear before `close_roster`.
 pub fn Watcher.of_whole_folder(folder: Path, wording: Wording) -> Watcher {
   names = roster.in_folder(folder)
-  var logs = Watcher { ..Watcher.new(folder, [], wording.rule_for_at_least(names)), wording }
-  logs.grow_to(names, wording)
-  logs
+  rule = wording.rule_for_at_least(names)
+  Watcher { ..Watcher.new(folder, names, rule), roster: Roster.open_with(wording, names) }
 }
 
 fn Watcher.admit_newcomers(edit self) {
-  wording = @wording else return
+  :open(wording, _) = @roster else return
   names = roster.in_folder(@folder, @cluster.detector.names)
   if names != @cluster.detector.names { @grow_to(names, wording) }
 }
 
 fn Watcher.grow_to(edit self, names: [Text], wording: Wording) {
   rule = wording.rule_for_at_least(names)
-  @shortfall = wording.shortfall(names)
+  @roster = Roster.open_with(wording, names)
   var followers = names.map(name => Follower.new(@folder, name))
   for node, name in @cluster.detector.names {
     swap(edit @followers[node], edit followers[names.find(name) else panic("no node leaves")])
@@ -76,7 +72,7 @@ fn Watcher.grow_to(edit self, names: [Text], wording: Wording) {
 }
 
 // Takes a last look for new logs, and from then on is like a watcher that was given the names.
-pub fn Watcher.settle_nodes(edit self) {
+pub fn Watcher.close_roster(edit self) {
   claim if succeeds and roster.in_folder failed _ { @cluster.has_abandoned_all() }
 
   @admit_newcomers() catch io.Error(error) {
@@ -89,22 +85,15 @@ pub fn Watcher.settle_nodes(edit self) {
     }
   }
 
-  wording = @wording.take() else return
-  _ = wording.rule_for(@cluster.detector.names)
-  @cluster.stop_growing()
-}
-
-// True if a node whose log has yet to appear could play a part. Its log might then give the first
-// witness, and that mustn't depend on how late it's written.
-fn Watcher.could_newcomer_play(self) -> Bool {
-  @wording is not none
-    and (@shortfall is not none
-      or @cluster.detector.matches.rule.parts.any(part => part.node is none))
+  // With no more nodes to come, a shortfall is a mistake.
+  if @roster is :open(wording, _) { _ = wording.rule_for(@cluster.detector.names) }
+  @roster = :closed
 }
 
 // Follows the logs until none can give an earlier witness, none is left to read, or a signal comes.
 pub fn Watcher.follow(edit self, signals: sockets.SignalQueue) {
-  var changes = Changes.new(@folder, if @wording is none { @cluster.detector.names } else { [] })
+  watched: Watched = if @roster.is_open() { :any_log } else { :logs_of(@cluster.detector.names) }
+  var changes = Changes.new(@folder, watched)
   loop {
     // Without their folder, the logs go on only as far as the files that are open.
     @admit_newcomers() catch io.Error(_) {
@@ -124,7 +113,7 @@ pub fn Watcher.follow(edit self, signals: sockets.SignalQueue) {
     if has_new_file { @check_apart() }
     finding = @find()
     stalled = @cluster.stalled()
-    if not @could_newcomer_play() {
+    if not @roster.could_newcomer_play(@cluster.detector.matches.rule) {
       if finding is not none and not @cluster.detector.has_rival(stalled) { return }
       if @cluster.has_abandoned_all() and stalled.size == @followers.size { return }
     }
@@ -267,7 +256,7 @@ fn Watcher.read_more(edit self, node: Size, is_ending: Bool) -> Progress {
 }
 
 fn Watcher.find(edit self) -> Finding? {
-  finding = @cluster.find()
+  finding = @cluster.find(may_grow: @roster.is_open())
   for problem in @cluster.take_problems() { @report_unchecked(problem) }
   finding
 }
@@ -292,7 +281,7 @@ fn is_certain(finding: Finding?) -> Bool { finding is some(found) and found.is_f
 fn Watcher.remind(edit self, finding: Finding?, stalled: [Size]) {
   var waits = @cluster.loose_ends().map(problem => Wait.loose_end(problem))
   if finding is some(found) { waits.push(:uncertain(found.witness)) }
-  if @shortfall is some(reason) { waits.push(:more_logs(reason)) }
+  if @roster is :open(_, some(reason)) { waits.push(:more_logs(reason)) }
   for wait in @reminders.due(waits, Clock.monotonic()) {
     match wait {
       :loose_end(problem) => warn("waiting at {report.describe_problem(@cluster, problem)}")
