@@ -5,6 +5,7 @@ import ./events { Assignment, Event }
 import ./meaning
 import ./numeric_keys { NumericKey, Place }
 import ./rule { Need, Rule }
+import ./witness { Witness }
 
 // Lines are numbered from the start of a node's whole log, across its rotated files. `end` counts
 // its bytes in the same way, up to and including this line's newline.
@@ -178,6 +179,11 @@ pub fn Cluster.abandon(edit self, node: Size, reason: Str) {
   @new_problems.push(Problem { node, line_number: @logs[node].line_count + 1, reason })
 }
 
+// By node. They're sorted.
+pub fn Cluster.names(self) -> [Text] { @detector.names }
+
+pub fn Cluster.rule(self) -> read Rule { @detector.matches.rule }
+
 pub fn Cluster.is_abandoned(self, node: Size) -> Bool { @logs[node].is_abandoned }
 
 pub fn Cluster.has_abandoned_all(self) -> Bool { @logs.all(log => log.is_abandoned) }
@@ -290,6 +296,13 @@ fn NodeLog.first_held_number(self) -> Size { @event_lines[@event_lines.size - @h
 // The line that brought a node to a position, or none before its first event.
 pub fn Cluster.line_at(self, node: Size, position: Size) -> read Line? {
   @logs[node].event_lines.get(position - 1)
+}
+
+// The position since which a node has been in the state that it has in a witness, or none if it
+// plays no part.
+pub fn Cluster.entered_at(self, witness: Witness, node: Size) -> Size? {
+  part = try witness.cast.find(node)
+  @detector.matches.at(node, part, witness.cut[node])?.since
 }
 
 // The value that a node last gave a key before a position. Only a witness needs this, so it's read

@@ -155,15 +155,12 @@ test "when each node joins has no effect" (seed: Int) {
   while unread.any(text => not text.is_empty()) {
     node = Size(rng.below(4))
     name = model.names[node]
-    if not cluster.detector.names.has(name) {
-      cluster = grow(cluster, (cluster.detector.names + [name]).sorted())
+    if not cluster.names().has(name) {
+      cluster = grow(cluster, (cluster.names() + [name]).sorted())
     }
 
     size = min(rng.below(80), unread[node].size)
-    cluster.feed(
-      cluster.detector.names.find(name) else panic("it has joined"),
-      unread[node][..size],
-    )
+    cluster.feed(cluster.names().find(name) else panic("it has joined"), unread[node][..size])
     unread[node] = unread[node][size..]
     _ = cluster.find(may_grow: true)
   }

@@ -1,6 +1,7 @@
 // both-led --forbid RULE [--same KEY]... [--once] FOLDER [NODE]...
 import cli
 import sockets
+import ./report
 import ./roster { Wording }
 import ./watcher { Verdict, Watcher }
 
@@ -60,6 +61,6 @@ fn watcher_for(options: Options) -> Watcher {
 }
 
 fn refuse(message: Str) -> u8 {
-  watcher.warn(message)
+  report.warn(message)
   failure_code
 }

@@ -1,22 +1,18 @@
 // Reads the nodes' logs, and gives the verdict.
 import io
-import printf
 import sockets
 import tasks
 import ./changes { Changes, Watched }
-import ./cluster { Cluster, Problem }
+import ./cluster { Cluster }
 import ./detector { Finding }
 import ./follower { Follower }
 import ./follower/progress { Break, Progress, settling_time }
 import ./log_files { Hole }
-import ./numeric_keys { Place }
 import ./reminders { Reminders, Wait }
-import ./report
+import ./report { Rival }
 import ./roster { Roster, Wording }
-import ./rule { Need, Rule }
+import ./rule { Rule }
 import ./witness { Witness }
-
-const all_clear = "No witness.\n"
 
 // Looking at this many leads takes about as long as checking the lines of one read.
 const leads_per_read = 4000
@@ -34,7 +30,7 @@ pub type Watcher {
   reminders: Reminders = Reminders.new(),
   roster: Roster = :closed,
 }
-  claim @followers.size == @cluster.detector.names.size
+  claim @followers.size == @cluster.names().size
 
 pub fn Watcher.new(folder: Path, names: [Text], rule: Rule) -> Watcher {
   // A log may appear later, but a folder that can't be read is a mistake.
@@ -52,15 +48,15 @@ pub fn Watcher.of_whole_folder(folder: Path, wording: Wording) -> Watcher {
 
 fn Watcher.admit_newcomers(edit self) {
   :open(wording, _) = @roster else return
-  names = roster.in_folder(@folder, @cluster.detector.names)
-  if names != @cluster.detector.names { @grow_to(names, wording) }
+  names = roster.in_folder(@folder, @cluster.names())
+  if names != @cluster.names() { @grow_to(names, wording) }
 }
 
 fn Watcher.grow_to(edit self, names: [Text], wording: Wording) {
   rule = wording.rule_for_at_least(names)
   @roster = Roster.open_with(wording, names)
   var followers = names.map(name => Follower.new(@folder, name))
-  for node, name in @cluster.detector.names {
+  for node, name in @cluster.names() {
     swap(edit @followers[node], edit followers[names.find(name) else panic("no node leaves")])
   }
 
@@ -86,13 +82,13 @@ pub fn Watcher.close_roster(edit self) {
   }
 
   // With no more nodes to come, a shortfall is a mistake.
-  if @roster is :open(wording, _) { _ = wording.rule_for(@cluster.detector.names) }
+  if @roster is :open(wording, _) { _ = wording.rule_for(@cluster.names()) }
   @roster = :closed
 }
 
 // Follows the logs until none can give an earlier witness, none is left to read, or a signal comes.
 pub fn Watcher.follow(edit self, signals: sockets.SignalQueue) {
-  watched: Watched = if @roster.is_open() { :any_log } else { :logs_of(@cluster.detector.names) }
+  watched: Watched = if @roster.is_open() { :any_log } else { :logs_of(@cluster.names()) }
   var changes = Changes.new(@folder, watched)
   loop {
     // Without their folder, the logs go on only as far as the files that are open.
@@ -113,7 +109,7 @@ pub fn Watcher.follow(edit self, signals: sockets.SignalQueue) {
     if has_new_file { @check_apart() }
     finding = @find()
     stalled = @cluster.stalled()
-    if not @roster.could_newcomer_play(@cluster.detector.matches.rule) {
+    if not @roster.could_newcomer_play(@cluster.rule()) {
       if finding is not none and not @cluster.detector.has_rival(stalled) { return }
       if @cluster.has_abandoned_all() and stalled.size == @followers.size { return }
     }
@@ -145,26 +141,29 @@ pub fn Watcher.conclude(edit self) -> Verdict {
   }
 
   claim if succeeds { Watcher.read_to_ends returned _ }
-  claim if succeeds { (result is :clear) == (io.printed() == all_clear.bytes) }
+  claim if succeeds {
+    (result is :clear) == (io.printed() == report.all_clear.bytes)
+  }
+
   claim before report.describe_witness(cluster, witness, _) {
     cluster.detector.is_first_so_far(witness)
   }
 
   // The all clear, and nothing else, comes with word of what no log sets.
   claim if succeeds and result is :clear {
-    every need in @cluster.unset() { report_unset(need) called }
+    every need in @cluster.unset() { report.warn_unset(need) called }
   }
 
-  claim if succeeds and result is not :clear { report_unset never called }
+  claim if succeeds and result is not :clear { report.warn_unset never called }
 
   // The same goes for the keys that aren't always numbers.
   claim if succeeds and result is :clear {
     every each in @cluster.numeric_keys {
-      if each.non_number is some(place) { report_non_number(_, each.key, place) called }
+      if each.non_number is some(place) { report.warn_non_number(_, each.key, place) called }
     }
   }
 
-  claim if succeeds and result is not :clear { report_non_number never called }
+  claim if succeeds and result is not :clear { report.warn_non_number never called }
 
   // A link may be there already, or be made while the logs are read.
   @check_apart()
@@ -172,27 +171,27 @@ pub fn Watcher.conclude(edit self) -> Verdict {
   @check_apart()
   finding = @find()
   if not is_certain(finding) {
-    for problem in @cluster.loose_ends() { @report_unchecked(problem) }
+    for problem in @cluster.loose_ends() { report.warn_unchecked(@cluster, problem) }
   }
 
   if finding is some(first) {
     io.write_stdout(@describe(first.witness))
     :witnessed
   } else if not @cluster.is_fully_checked() {
-    io.write_stdout("No witness in the part of the logs that could be checked.\n")
+    io.write_stdout(report.partly_checked)
     :partly_checked
   } else {
-    for need in @cluster.unset() { report_unset(need) }
+    for need in @cluster.unset() { report.warn_unset(need) }
     for each in @cluster.numeric_keys {
-      if each.non_number is some(place) { report_non_number(@cluster, each.key, place) }
+      if each.non_number is some(place) { report.warn_non_number(@cluster, each.key, place) }
     }
 
-    io.write_stdout(all_clear)
+    io.write_stdout(report.all_clear)
     :clear
   }
 }
 
-fn Watcher.check_apart(self) { roster.check_apart(@folder, @cluster.detector.names) }
+fn Watcher.check_apart(self) { roster.check_apart(@folder, @cluster.names()) }
 
 // The logs take turns, so that few receipts have to be held back.
 fn Watcher.read_to_ends(edit self) {
@@ -248,16 +247,13 @@ fn Watcher.read_more(edit self, node: Size, is_ending: Bool) -> Progress {
   }
 
   if progress is :read(bytes) { @cluster.feed(node, bytes) }
-  if progress is :replaced {
-    warn("{@cluster.detector.names[node]}'s log was replaced; going on from the top of the new one")
-  }
-
+  if progress is :replaced { report.warn_replaced(@cluster, node) }
   progress
 }
 
 fn Watcher.find(edit self) -> Finding? {
   finding = @cluster.find(may_grow: @roster.is_open())
-  for problem in @cluster.take_problems() { @report_unchecked(problem) }
+  for problem in @cluster.take_problems() { report.warn_unchecked(@cluster, problem) }
   finding
 }
 
@@ -281,41 +277,21 @@ fn is_certain(finding: Finding?) -> Bool { finding is some(found) and found.is_f
 fn Watcher.remind(edit self, finding: Finding?, stalled: [Size]) {
   var waits = @cluster.loose_ends().map(problem => Wait.loose_end(problem))
   if finding is some(found) { waits.push(:uncertain(found.witness)) }
-  if @roster is :open(_, some(reason)) { waits.push(:more_logs(reason)) }
+  if @roster is :open(_, some(shortfall)) { waits.push(:more_logs(shortfall)) }
   for wait in @reminders.due(waits, Clock.monotonic()) {
     match wait {
-      :loose_end(problem) => warn("waiting at {report.describe_problem(@cluster, problem)}")
-      :more_logs(reason) => warn("waiting for more logs: {reason}")
+      :loose_end(problem) => report.warn_waiting_at(@cluster, problem)
+      :more_logs(shortfall) => report.warn_waiting_for_logs(shortfall)
       :uncertain(witness) => {
-        awaited = finding?.awaited else panic("it has a witness")
-        source = if @cluster.detector.has_rival(stalled) {
-          names = report.list_names(@cluster, awaited.filter(node => not stalled.has(node)))
-          "more lines from {names}"
-        } else {
-          "a log that has yet to appear"
-        }
-
-        warn("found a witness, but {source} could give an earlier one")
+        found = finding else panic("it has a witness")
+        report.warn_uncertain(@cluster, @rival_of(found, stalled))
         io.print_error(@describe(witness).trim_end())
       }
     }
   }
 }
 
-fn Watcher.report_unchecked(self, problem: Problem) {
-  warn("unchecked from {report.describe_problem(@cluster, problem)}")
-}
-
-fn report_unset(need: Need) {
-  suffix = if need.value is some(value) { "={value}" } else { "" }
-  warn("no log sets {need.key}{suffix}")
-}
-
-fn report_non_number(cluster: Cluster, key: Text, place: Place) {
-  line = cluster.line_at(place.node, place.at + 1) else panic("each event has a line")
-  warn("{key} isn't a whole number at {cluster.detector.names[place.node]}:{line.number}")
-}
-
-pub fn warn(message: Str) {
-  io.print_error("both-led: {printf.replace_control_chars(message)}")
+fn Watcher.rival_of(self, finding: Finding, stalled: [Size]) -> Rival {
+  if not @cluster.detector.has_rival(stalled) { return :new_log }
+  :more_lines(finding.awaited.filter(node => not stalled.has(node)))
 }
