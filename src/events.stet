@@ -48,11 +48,12 @@ pub fn parse(line: [u8]) -> Event? {
   at = try (find_start(line) else find_event(line))
   if is_in_quotes(line, at) { fail Malformed.in_quotes }
 
+  // A misspelt event is refused as that, whatever follows it. No @start can, since the last counts.
+  is_followed = has_set_send_or_recv_after(line, at)
+  if is_followed and not is_event_name_at(line, at) { fail Malformed.unknown_event }
+
   // Threads that print at once may leave two events on a line. Nothing says where the first ends.
-  if has_verb_after(line, at) {
-    is_event = is_verb_at(line, at) or is_word_at(line, at, "@start")
-    fail if is_event { Malformed.two_events } else { Malformed.unknown_event }
-  }
+  if is_followed { fail Malformed.two_events }
 
   words = line[at..].words().list()
   [verb, ..] = words else panic("an event begins with a word")
@@ -140,31 +141,35 @@ fn find_start(line: [u8]) -> Size? {
 // word only an event's exact name does, so that an address stays plain text.
 fn find_event(line: [u8]) -> Size? {
   claim every at in 0..line.size {
-    if is_verb_at(line, at) { result is some(found) and found <= at }
+    if is_set_send_or_recv_at(line, at) { result is some(found) and found <= at }
   }
 
   for at, byte in line {
     if byte != '@' { continue }
     begins_word = at == 0 or line[at - 1].is_space()
     if begins_word and line.get(at + 1) is some(next) and next.is_letter() { return at }
-    if is_verb_at(line, at) { return at }
+    if is_set_send_or_recv_at(line, at) { return at }
   }
 
   none
 }
 
-fn has_verb_after(line: [u8], first: Size) -> Bool {
-  claim result == any at in first + 1..line.size { is_verb_at(line, at) }
+fn has_set_send_or_recv_after(line: [u8], first: Size) -> Bool {
+  claim result == any at in first + 1..line.size { is_set_send_or_recv_at(line, at) }
 
   for at in first + 1..line.size {
-    if line[at] == '@' and is_verb_at(line, at) { return true }
+    if line[at] == '@' and is_set_send_or_recv_at(line, at) { return true }
   }
 
   false
 }
 
-// True if an event other than a restart begins there.
-fn is_verb_at(line: [u8], at: Size) -> Bool {
+fn is_event_name_at(line: [u8], at: Size) -> Bool {
+  is_word_at(line, at, "@start") or is_set_send_or_recv_at(line, at)
+}
+
+// @start has rules of its own, which are in `find_start`.
+fn is_set_send_or_recv_at(line: [u8], at: Size) -> Bool {
   is_word_at(line, at, "@set") or is_word_at(line, at, "@send") or is_word_at(line, at, "@recv")
 }
 
