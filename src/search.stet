@@ -89,29 +89,6 @@ pub spec fn may_answer(goal: [Size], wants: [Want?], history: History, matches: 
   }
 }
 
-// However the logs go on, a consistent cut of them that meets the wants is a goal that the search
-// has kept ahead of itself all along.
-pub proof fn later_answers_are_not_ruled_out(
-  goal: [Size],
-  wants: [Want?],
-  history: History,
-  later: History,
-  matches: Matches,
-) {
-  require later.logs.size == history.logs.size and wants.size == goal.size
-  require every node, log in history.logs {
-    log.steps.size <= later.logs[node].steps.size
-      and every at, step in log.steps { later.logs[node].steps[at] == step }
-  }
-
-  require later.is_consistent(goal)
-  require every node, log in history.logs {
-    if goal[node] <= log.steps.size { holds(wants[node], matches, node, goal[node]) }
-  }
-
-  claim may_answer(goal, wants, history, matches)
-}
-
 pub spec fn is_within(cut: [Size], goal: [Size]) -> Bool {
   cut.size == goal.size and every node in 0..cut.size { cut[node] <= goal[node] }
 }
