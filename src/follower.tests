@@ -38,23 +38,47 @@ fn copy_to_rotated() {
 fn copy_over_rotated() { copy_over("a.log", "a.log.1") }
 
 fn copy_over(from: Str, to: Str) {
-  io.open_to_write("logs/{to}").resize(0)
+  truncate(to)
   append(to, io.read_text("logs/{from}"))
 }
 
-fn truncate() { io.open_to_write("logs/a.log").resize(0) }
+fn truncate(name: Str = "a.log") { io.open_to_write("logs/{name}").resize(0) }
 
-// Reads all that there is for now. A | marks where lines may have been missed.
-fn Follower.catch_up(edit self) -> Text {
-  var text = ""
+// Adds all that there is to the text, which keeps it even if this fails. A | marks where lines may
+// have been missed. While the files are unsettled it polls after each pause, or with none it stops.
+fn Follower.read_into(edit self, edit text: Text, pause: Duration?, is_ending: Bool = false) {
   loop {
-    match @poll() {
+    match @poll(is_ending) {
       :read(bytes) => text.add(bytes.utf8_lossy())
       :replaced => text.add("|")
       :moved_on => {}
-      :caught_up | :unsettled => return text
+      :unsettled => _ = tasks.sleep(pause else return)
+      :caught_up => return
     }
   }
+}
+
+fn unmarked(text: Str) -> Text { text.replace("|", "") }
+
+// Reads all that there is for now.
+fn Follower.catch_up(edit self) -> Text {
+  var text = ""
+  @read_into(edit text, pause: none)
+  text
+}
+
+// Waits for any rotation to settle, and adds the hole that it stopped at.
+fn Follower.read_to_end(edit self) -> Text {
+  var text = ""
+  @read_into(edit text, pause: 1s) catch log_files.Hole(hole) { text.add("{hole}") }
+  text
+}
+
+// Reads on as a run that's ending does. Returns the text, and whether the log could be cleared.
+fn Follower.end_run(edit self) -> (Text, Bool) {
+  var text = "", is_clear = true
+  @read_into(edit text, pause: 100ms, is_ending: true) catch _ { is_clear = false }
+  (unmarked(text), is_clear)
 }
 
 test "a log may appear late, and grow" {
@@ -71,20 +95,6 @@ test "the rotated files are read first, and no others" {
   for age in 1..=10 { append("a.log.{age}", "{age} ") }
   var follower = Follower.new("logs", "a")
   expect follower.catch_up() == "10 9 8 7 6 5 4 3 2 1 a.log "
-}
-
-// Reads as --once does, and adds the hole that it stopped at.
-fn Follower.read_to_end(edit self) -> Text {
-  var text = ""
-  loop {
-    match @poll() catch log_files.Hole(hole) { return "{text}{hole}" } {
-      :read(bytes) => text.add(bytes.utf8_lossy())
-      :replaced => text.add("|")
-      :moved_on => {}
-      :unsettled => _ = tasks.sleep(1s)
-      :caught_up => return text
-    }
-  }
 }
 
 type Slot = absent | empty | written
@@ -346,19 +356,6 @@ test "a restart that truncates the log is noticed, however much it then writes" 
   expect follower.catch_up() == "|{text}"
 }
 
-// Reads on as a run that's ending does. Returns the text, and whether the log could be cleared.
-fn Follower.end_run(edit self) -> (Text, Bool) {
-  var text = ""
-  loop {
-    match @poll(is_ending: true) catch _ { return (text, false) } {
-      :read(bytes) => text.add(bytes.utf8_lossy())
-      :replaced | :moved_on => {}
-      :unsettled => _ = tasks.sleep(100ms)
-      :caught_up => return (text, true)
-    }
-  }
-}
-
 type Aftermath = nothing | more_lines | renamed | copied
 
 test "a line that's overwritten is noticed wherever it is, and the others aren't read again" (
@@ -575,12 +572,11 @@ test "every byte is read once and in order, through any rotations" (actions: Lis
 
 type CopyAction = write | poll | copy_more | rotate
 
-// A rotation here takes several steps, between which the follower may look. The node doesn't write
-// during one, since the truncation would destroy that.
-test "every byte is read once and in order, through any copies and truncations" (
-  actions: List<CopyAction>,
-  appends: Bool,
-) {
+// Returns what the node wrote and what the follower read. A rotation here takes several steps,
+// between which the follower may look. The node doesn't write during one, since the truncation
+// would destroy that. Unless old copies are kept, an empty log isn't rotated, and the follower
+// reads each copy before it's overwritten.
+fn play_slow_copies(actions: [CopyAction], appends: Bool, keeps_old_copies: Bool) -> (Text, Text) {
   var follower = Follower.new("logs", "a"), written = "", seen = "", copied: Size? = none
   writer = io.open_to_write("logs/a.log")
   for number, action in actions + [:rotate] {
@@ -592,7 +588,11 @@ test "every byte is read once and in order, through any copies and truncations" 
       }
       :poll => if follower.poll() is :read(bytes) { seen.add(bytes.utf8_lossy()) }
       :copy_more | :rotate => {
-        if copied is none { shift_rotated_files() }
+        if contents.is_empty() and not keeps_old_copies { continue }
+        if copied is none {
+          if keeps_old_copies { shift_rotated_files() } else { truncate("a.log.1") }
+        }
+
         from = copied else 0
         to = if action is :rotate { contents.size } else { min(from + 2, contents.size) }
         append("a.log.1", contents[from..to])
@@ -600,46 +600,31 @@ test "every byte is read once and in order, through any copies and truncations" 
         if action is :rotate {
           truncate()
           copied = none
+          if not keeps_old_copies { seen += follower.catch_up() }
         }
       }
     }
   }
 
-  expect (seen + follower.catch_up()).replace("\0", "") == written
+  if keeps_old_copies { seen += follower.catch_up() }
+  (written, seen)
 }
 
-// The follower has always read the last copy by the time that it's overwritten. It may say that
-// lines could be missing, since it can't always tell that.
+test "every byte is read once and in order, through any copies and truncations" (
+  actions: List<CopyAction>,
+  appends: Bool,
+) {
+  (written, seen) = play_slow_copies(actions, appends, keeps_old_copies: true)
+  expect seen.replace("\0", "") == written
+}
+
+// The follower may say that lines could be missing, since it can't always tell that it read the
+// last copy.
 test "every byte is read once and in order, when each copy overwrites the last" (
   actions: List<CopyAction>,
 ) {
-  var follower = Follower.new("logs", "a"), written = "", seen = "", copied: Size? = none
-  append("a.log", "")
-  for number, action in actions + [:rotate] {
-    contents = io.read_text("logs/a.log")
-    match action {
-      :write => if copied is none {
-        append("a.log", "{number} ")
-        written.add("{number} ")
-      }
-      :poll => if follower.poll() is :read(bytes) { seen.add(bytes.utf8_lossy()) }
-      :copy_more | :rotate => {
-        if contents.is_empty() { continue }
-        if copied is none { io.open_to_write("logs/a.log.1").resize(0) }
-        from = copied else 0
-        to = if action is :rotate { contents.size } else { min(from + 2, contents.size) }
-        append("a.log.1", contents[from..to])
-        copied = to
-        if action is :rotate {
-          truncate()
-          copied = none
-          seen += follower.catch_up()
-        }
-      }
-    }
-  }
-
-  expect seen.replace("|", "") == written
+  (written, seen) = play_slow_copies(actions, appends: true, keeps_old_copies: false)
+  expect unmarked(seen) == written
 }
 
 // How a.log's lines get to a.log.1, and what becomes of the file that had that name.
@@ -753,16 +738,10 @@ fn Scene.pass_time(edit self) {
 
 fn Scene.look(edit self) {
   for line in @live.lines() { @in_view.add(line) }
-  while not @is_given_up {
-    match @follower.poll() catch _ {
-      @is_given_up = true
-      return
-    } {
-      :read(bytes) => @seen.add(bytes.utf8_lossy())
-      :moved_on | :replaced => {}
-      :caught_up | :unsettled => return
-    }
-  }
+  if @is_given_up { return }
+  var text = ""
+  @follower.read_into(edit text, pause: none) catch _ { @is_given_up = true }
+  @seen.add(unmarked(text))
 }
 
 // Ends the run, and returns true if the log could be cleared.
