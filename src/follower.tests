@@ -785,8 +785,9 @@ test "however long the follower is paused, a loss that the files show rules out 
   scene.expect_no_silent_loss()
 }
 
-// Generated runs found faults with these.
+// Generated runs found faults with these. Most are only hard with pauses, or only without.
 const hard_cases: List<List<Step>> = [
+  // The file that the reading waits before is copied and removed, and has to be read just once.
   [
     :rotate(:rename_over, :sudden),
     :look,
@@ -795,19 +796,28 @@ const hard_cases: List<List<Step>> = [
     :rotate(:copy_each_file, :gradual),
     :rotate(:copy_each_file, :busy),
   ],
+  // A log is removed with a line that its copy lacks, and the copy is then shifted by copying.
   [:write, :rotate(:copy_and_remove, :busy), :rotate(:copy_each_file, :sudden)],
+  // The reading begins in a copy, and its original is removed with a line that the copy lacks.
   [:write, :restart(:copy_and_remove, :busy), :restart(:copy_over, :busy)],
+  // The reading waits in a copy for its truncation, and the next copy is made over it.
   [:write, :write, :rotate(:copy_over, :busy), :write, :rotate(:copy_over, :busy)],
+  // The same, but both begin with a banner, so the second looks like more of the first.
   [:write_banner, :restart(:copy_after_shift, :busy), :write_banner, :restart(:copy_over, :busy)],
+  // A copy is made over the renamed file that the reading waits in, before the truncation.
   [:rotate(:rename_over, :sudden), :write, :rotate(:copy_over, :busy)],
+  // An empty log is renamed. The next one's copy is empty too, and lacks a line that's read.
   [:rotate(:rename_over, :gradual), :rotate(:copy_each_file, :busy)],
+  // The same, but the renamed file had a line, and is shifted by copying.
   [:rotate(:rename_after_shift, :busy), :rotate(:copy_each_file, :busy)],
+  // The current file and the next are both removed, so only an empty one keeps the place.
   [
     :rotate(:rename_over, :busy),
     :rotate(:rename_over, :gradual),
     :rotate(:copy_and_remove, :sudden),
     :write,
   ],
+  // A restart leaves the log the same as its copy, so only its time shows the truncation.
   [
     :write_banner,
     :look,
@@ -816,6 +826,7 @@ const hard_cases: List<List<Step>> = [
     :look,
     :restart(:copy_and_remove, :sudden),
   ],
+  // Files with the same banner are shifted by copying, and the newest is then renamed over.
   [
     :write_banner,
     :write,
