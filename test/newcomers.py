@@ -5,29 +5,11 @@ import signal
 import subprocess
 import time
 
+import raft_logs
+
 NODES = ["b", "c", "d", "e"]
 TERMS, HEARTBEATS = 10_000, 24
 WATCH = [os.environ["PROGRAM"], "--forbid", "role=leader & role=leader", "--same", "term"]
-
-
-def write_logs():
-    logs = {node: ["@start role=follower term=0"] for node in NODES}
-    for term in range(1, TERMS + 1):
-        leader = NODES[term % len(NODES)]
-        logs[leader].append(f"@set role=leader term={term}")
-        for beat in range(HEARTBEATS):
-            logs[leader].append(f"@send {term}.{beat}")
-            for node in NODES:
-                if node != leader:
-                    logs[node].append(f"@recv {term}.{beat} from {leader}")
-                    if beat == 0:
-                        logs[node].append(f"@set role=follower term={term}")
-
-    # b leads the last term, so this gives a witness at the very end.
-    logs["c"].append("@set role=leader")
-    for node, events in logs.items():
-        with open(f"logs/{node}.log", "w") as file:
-            file.writelines(f"2027-01-09T10:00:00.000Z {event}\n" for event in events)
 
 
 def await_error(watcher, text):
@@ -43,8 +25,7 @@ def check_once(*nodes):
     return result.stdout
 
 
-os.mkdir("logs")
-write_logs()
+raft_logs.write(NODES, TERMS, HEARTBEATS)
 assert check_once() == check_once(*NODES)
 
 errors = open("err", "w")
