@@ -1,5 +1,5 @@
 # Could Both Have Led
-This program, both-led, checks a small cluster for states that must never coexist, such as two nodes both leading. It's meant for students of distributed systems. Each node logs its changes of state and its messages, and you say which combination is forbidden. The program reads the logs, while the cluster runs or afterward, and shows the lines at which that combination could have held.
+This program, both-led, is a watcher that checks a small cluster for states that must never coexist, such as two nodes both leading. It's meant for students of distributed systems. Each node logs its changes of state and its messages, and you say which combination is forbidden. The watcher reads the logs, while the cluster runs or afterward, and shows the lines at which that combination could have held.
 
 It goes by the order of messages, and never by timestamps. So it also finds the bugs that only lucky timing hid.
 
@@ -48,7 +48,7 @@ A *rule* has a part for each node that's involved, joined by `&`. If you name no
       b:4  entered  10:00:08 @set role=leader term=2
       c:3  reached  10:00:06 @send m1 vote for b
 
-`--once` checks the logs as they are now. Without it, the program follows them as they grow, and they needn't exist yet. Stop it with Ctrl-C or SIGTERM to get its answer. If you named the nodes, it also ends by itself once it's sure of the earliest witness.
+`--once` checks the logs as they are now. Without it, the watcher follows them as they grow, and they needn't exist yet. Stop it with Ctrl-C or SIGTERM to get its answer. If you named the nodes, it also ends by itself once it's sure of the earliest witness.
 
 ### 3. Read the answer
 A *moment* is a place in each log, chosen so that no message has been received without having been sent. The cluster could have been at all those places at once. A *witness* is a moment at which the forbidden combination holds.
@@ -76,7 +76,7 @@ The search is proved, for any number of nodes and any rule. These statements are
 - **A witness is real.** At its moment, the nodes that it names are all different, meet their parts' conditions and agree on the `--same` keys. That includes working out each node's state through its restarts.
 - **A witness never has a receipt without its sending.** Each receipt is tied to the one sending of that id by that sender.
 - **If the events that the search has been given allow a witness, it finds the first,** which is the one with the fewest events behind it. That holds whatever order they came in and however often it looked. The search always ends, and no two witnesses tie for first.
-- **The all clear is given exactly when there's no witness and the program knows of nothing left unchecked.** Apart from `--help`, nothing else exits with 0.
+- **The all clear is given exactly when there's no witness and the watcher knows of nothing left unchecked.** Apart from `--help`, nothing else exits with 0.
 
 The rest is only tested, apart from the few steps in [More on the proofs and tests](#more-on-the-proofs-and-tests). That means finding the nodes, following their files, parsing the lines and the rule, deciding when to end, and wording the witness. So **a line that's lost or misread unnoticed can still give a false witness or a false all clear,** and [Limits and known gaps](#limits-and-known-gaps) lists the known ways. Nor do the proofs rule out a crash, a very long run, or running out of memory.
 
@@ -136,16 +136,16 @@ Name your nodes if the folder has other logs. A harness.log with no events leave
 With or without names, the run is refused if two watched nodes' logs are one file, as when latest.log is a link to a.log. Standard error names both.
 
 ## When a run ends
-Without `--once`, standard output gets the first witness as soon as no log could still give an earlier one. A quiet log, such as a dead node's, can leave that open. The earliest witness so far is then shown on standard error after a second, and standard output gets the answer when you stop the program.
+Without `--once`, standard output gets the first witness as soon as no log could still give an earlier one. A quiet log, such as a dead node's, can leave that open. The earliest witness so far is then shown on standard error after a second, and standard output gets the answer when you stop the watcher.
 
-With no names, the folder may start out empty, and a log that appears later joins the others. Such a log could always give an earlier witness, so **with no names, the program doesn't end by itself at a witness.** The exception is a rule whose parts all name their nodes. If you stop it before the rule's nodes have logs, there's no verdict.
+With no names, the folder may start out empty, and a log that appears later joins the others. Such a log could always give an earlier witness, so **with no names, the watcher doesn't end by itself at a witness.** The exception is a rule whose parts all name their nodes. If you stop it before the rule's nodes have logs, there's no verdict.
 
 ## Restarts and rotation
 Have nodes append, and rotate their logs to plain numbered files. A node's log is NODE.log, after any NODE.log.2, NODE.log.1 and so on. Rotation may rename the file, or copy and truncate it, and may write over the oldest one. Lines are numbered across all of a node's files, so a witness doesn't depend on where they were split.
 
-If a number is skipped, as with a.log.3 and a.log.1 but no a.log.2, the log is checked up to the hole and no further. If the program starts beside a compressed or dated file, such as a.log.1.gz or a.log.20270108, that log isn't checked at all: unpack the file, or give it its number. Either way there's no all clear, and standard error names the file.
+If a number is skipped, as with a.log.3 and a.log.1 but no a.log.2, the log is checked up to the hole and no further. If the watcher starts beside a compressed or dated file, such as a.log.1.gz or a.log.20270108, that log isn't checked at all: unpack the file, or give it its number. Either way there's no all clear, and standard error names the file.
 
-The program also follows a log that's overwritten, removed, compressed or dated as it runs. But lines may then be gone before it reads them, so there's no all clear, and standard error says why.
+The watcher also follows a log that's overwritten, removed, compressed or dated as it runs. But lines may then be gone before it reads them, so there's no all clear, and standard error says why.
 
 If a lost line was a receipt, a witness from later in that log may be false. So the log's lines are *in doubt* from the loss on, and a witness whose moment includes one ends with this line, once for each such log. That goes for one that's shown early too, and the exit code is still 1.
 
@@ -169,14 +169,14 @@ Some files are misread:
 - Numbers that rise with time, so that a.log.2 is newer than a.log.1, have the files read backward.
 - Names such as a.log.old and a.1.log aren't part of a's log, and nor are the files beside a link's target. If one is really a's older file, it's passed over, or with no names may be taken for another node's.
 
-Some losses leave no sign in the files. The program can't tell:
+Some losses leave no sign in the files. The watcher can't tell:
 - that a file was overwritten before it had read any of it, or with the very lines that it had read
 - that a log went through more rotations than the files show, if the oldest new file begins with all that it had read of the log
 - that a log's oldest files were removed before it started, if what's left begins with `@start`
 - that a node wrote between a copy and its truncation, unless it looked in between
 
 ### These give exit code 3 or an `Unsure:` line
-- Where the files can't settle what happened, that's the answer even if nothing was lost. It's so if a log is rotated twice while the program is paused and the first file is gone, or if it's copied and then never truncated. It's also so if, between two looks, a log is copied, restarted with all the same lines and then given more, since that looks like a copy that was never truncated.
+- Where the files can't settle what happened, that's the answer even if nothing was lost. It's so if a log is rotated twice while the watcher is paused and the first file is gone, or if it's copied and then never truncated. It's also so if, between two looks, a log is copied, restarted with all the same lines and then given more, since that looks like a copy that was never truncated.
 - Unread lines in a compressed or dated copy aren't fetched, and count as lost.
 - If a log is written over without being truncated, only the changed lines in its first 64 KB are read, and then whatever is added to its end.
 - A restart doesn't mend a bad line, so `  @property` in a Python traceback ends the checking of that log, and a later witness is missed.
@@ -189,12 +189,12 @@ The node may then be blamed for reusing an id, with exit code 2.
 - `touch` is run on a log that's the same as its untruncated copy, or on both a rotated file and an empty log.
 
 ### These affect how a run ends
-- If a node has a receipt whose sending is never logged, the program may not end by itself at a witness that's certain. The witness is shown on standard error, and printed when you stop the program.
-- If an id is reused after the program has printed its witness and ended, that doesn't take the witness back, though a new run on those logs gives no verdict.
-- A signal that comes just as the program exits can replace its exit code.
+- If a node has a receipt whose sending is never logged, the watcher may not end by itself at a witness that's certain. The witness is shown on standard error, and printed when you stop the watcher.
+- If an id is reused after the watcher has printed its witness and ended, that doesn't take the witness back, though a new run on those logs gives no verdict.
+- A signal that comes just as the watcher exits can replace its exit code.
 
 ### These only affect what's shown
-- If a rotated file repeats all of the one before it, and the program missed the rotation or started just before it, the repeated lines may be skipped. Later lines' numbers are then too low.
+- If a rotated file repeats all of the one before it, and the watcher missed the rotation or started just before it, the repeated lines may be skipped. Later lines' numbers are then too low.
 - A witness has a `before its first event` row for each node that had logged nothing at its moment. With no names, a run that ends by itself has no such row for a node whose log appears after that.
 - Control characters in a node's name reach standard output as they are.
 
@@ -231,7 +231,7 @@ These are only tested:
 - **Finding the nodes:** which files count as logs, that no two nodes share one, and that with no names the answer is the one that naming them all would give. That includes going on from the same place in each log when another appears.
 - **Following files:** that no byte is skipped or repeated, that a hole or a replaced log is noticed, which lines are then in doubt, that a log is given up only for good reason, and that it has really been read to its end.
 - **The rest of parsing:** cutting the bytes into lines, reading events and rules, refusing other events in quotes, and that timestamps and other prefixes have no effect.
-- **Waiting:** that a receipt is held back no longer than until its sending is read, and that the program ends at a witness once it's certain, and no sooner. That includes working out which logs can't go on after a bad line.
+- **Waiting:** that a receipt is held back no longer than until its sending is read, and that the watcher ends at a witness once it's certain, and no sooner. That includes working out which logs can't go on after a bad line.
 - **Wording:** a witness's names, rows, line numbers, `State:` lines and `Unsure:` lines. The same goes for the wording, order and line numbers of the all clear's reports, and that they name nothing twice and nothing else.
 
 Generated runs of one to five nodes, with rules of up to four parts and three `--same` keys, go through the whole program. Some are written and rotated while it follows them, some have nodes that begin late, and some have a damaged log. The finished logs are checked both with names and without. The exit code and all of standard output are compared with a model that tries every moment and every choice of nodes. So is standard error, for logs that are finished and whole.

@@ -697,7 +697,7 @@ fn Scene.play(edit self, steps: [Step]) {
 }
 
 fn Scene.write(edit self, line: Str) {
-  // Rule 19 excuses a line that seems to come between a copy and its truncation.
+  // Rule 8 in NOTES.md excuses a line that seems to come between a copy and its truncation.
   saved = io.read_text("logs/a.log.1") catch io.Error { reason: :missing, .. } { "" }
   is_excused = not saved.is_empty() and @live.starts_with(saved)
   if not is_excused and @live.lines().any(each => each.starts_with("#") and @seen.contains(each)) {
